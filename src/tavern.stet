@@ -1,0 +1,55 @@
+// An evening at the inn, at which she tells one thing to each of three listeners.
+import ./things { Event, Subject }
+
+pub table Teller | title: Str     | habit: Str {
+  miller         | "Big Hob"      | "size"
+  shepherd       | "Tally Meg"    | "number"
+  sexton         | "Sexton Grimm" | "danger"
+}
+
+pub data Telling { teller: Teller, event: Event }
+
+pub type Evening { pub readonly happened: List<Event>, pub readonly told: List<Telling> }
+  // She tells only what happened.
+  claim every telling in @told { @happened.has(telling.event) }
+
+  // The three listeners take one turn each.
+  claim @told.size <= 3
+  claim every turn, telling in @told { Int(telling.teller) == turn }
+
+  // No two of them hear about the same thing.
+  claim every i in 0..@told.size {
+    every j in 0..i { @told[i].event.deed.subject != @told[j].event.deed.subject }
+  }
+
+pub fn Evening.new(take happened: List<Event>) -> Evening { Evening { happened, told: [] } }
+
+// Whose turn it is to listen, or none once they've all heard something.
+pub fn Evening.listener(self) -> Teller? {
+  claim (result is none) == (@told.size == 3)
+
+  Teller.all.get(@told.size)
+}
+
+pub fn Evening.telling_about(self, subject: Subject) -> Telling? {
+  @told.first_where(telling => telling.event.subject() == subject)
+}
+
+// Tells the event at that position to the next listener. It does nothing if there's no such event,
+// if it's been told already, or if nobody is left to listen.
+pub fn Evening.tell(edit self, choice: Int) {
+  claim @happened == old @happened
+  claim if (old @told).size < 3
+      and @happened.get(choice) is some(chosen)
+      and not (old @told).any(telling => telling.event.deed.subject == chosen.deed.subject) {
+    @told.size == (old @told).size + 1 and @told[@told.size - 1].event == chosen
+  } else {
+    @told == old @told
+  }
+
+  teller = @listener() else return
+  event = @happened.get(choice) else return
+  if @telling_about(event.subject()) is none { @told.push(Telling { teller, event }) }
+}
+
+pub fn Evening.take_back(edit self) { _ = @told.pop() }

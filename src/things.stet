@@ -1,0 +1,44 @@
+// What a tale can be about, what she can do to those things, and how far they can grow.
+
+pub const round_count = 5
+
+// An obstacle lies across the lane. Anything else is a prize, which she may leave where it is.
+pub table Subject | is_obstacle: Bool {
+  puddle          | true
+  goose           | true
+  hedge           | true
+  molehill        | true
+  penny           | false
+  apple           | false
+}
+
+// Of two deeds with the same subject, the one with more drama makes the better story.
+pub table Deed | subject: Subject | drama: Int {
+  skirted      | :puddle          | 0
+  crossed      | :puddle          | 1
+  dodged       | :goose           | 0
+  pecked       | :goose           | 1
+  routed       | :goose           | 2
+  squeezed     | :hedge           | 0
+  cut          | :hedge           | 1
+  peered       | :molehill        | 0
+  delved       | :molehill        | 1
+  pocketed     | :penny           | 0
+  ate          | :apple           | 0
+}
+
+// Something that happened on a walk, and the step at which it did.
+pub data Event { deed: Deed, step: Size }
+
+pub fn Event.subject(self) -> Subject { @deed.subject }
+
+// How often a thing has been stretched in one way. At 0, it's the plain truth.
+pub type Level = Int where 0 <= it <= round_count
+
+// A thing as the tavern believes it to be.
+pub data Feature { subject: Subject, size: Level = 0, number: Level = 0, danger: Level = 0 }
+
+pub fn Feature.growth(self) -> Size { @size + @number + @danger }
+
+// How many of the thing there are.
+pub fn Feature.count(self) -> Size { [1, 3, 5, 7, 9, 12][@number] }
