@@ -1,0 +1,96 @@
+// The tale: each fact of the stroll, with the chain of tellings that it has been through.
+//
+// A feature's size isn't stored. It's worked out from the chain, so nothing can be exaggerated
+// without a link that says who did it.
+import ./tavern { Evening, Teller }
+import ./things { Event, Feature, Subject, round_count }
+
+// On the evening of that round, she told the teller about an event of the walk just before it.
+pub data Link { round: Size, teller: Teller, event: Event }
+
+pub data Thread { fact: Event, links: List<Link> } where links.size <= round_count
+
+pub fn Thread.subject(self) -> Subject { @fact.deed.subject }
+
+// The thing as it stood after the first `link_count` links.
+pub fn Thread.feature_after(self, link_count: Size) -> Feature {
+  require link_count <= @links.size
+
+  links = @links[..link_count]
+  Feature {
+    subject: @subject(),
+    size: links.count(link => link.teller is :miller),
+    number: links.count(link => link.teller is :shepherd),
+    danger: links.count(link => link.teller is :sexton),
+  }
+}
+
+pub fn Thread.feature(self) -> Feature { @feature_after(@links.size) }
+
+// Whatever the thing, the round or the chain so far, a link adds one level of its teller's kind.
+pub proof fn tellers_keep_their_habits(thread: Thread, at: Size) {
+  require at < thread.links.size
+
+  spec heard = thread.feature_after(at)
+  spec said = thread.feature_after(at + 1)
+  spec gain = (said.size - heard.size, said.number - heard.number, said.danger - heard.danger)
+  claim said.subject == heard.subject
+  claim match thread.links[at].teller {
+    :miller => gain == (1, 0, 0)
+    :shepherd => gain == (0, 1, 0)
+    :sexton => gain == (0, 0, 1)
+  }
+}
+
+pub type Tale { pub readonly threads: List<Thread>, pub readonly rounds: Size }
+  claim @rounds <= round_count
+  claim every thread in @threads { thread.links.size <= @rounds }
+
+  // A chain never wanders off to another thing.
+  claim every thread in @threads {
+    every link in thread.links { link.event.deed.subject == thread.fact.deed.subject }
+  }
+
+pub fn Tale.new(facts: [Event]) -> Tale {
+  claim result.rounds == 0 and result.threads.size == facts.size
+  claim every at, thread in result.threads { thread.fact == facts[at] and thread.links.is_empty() }
+
+  Tale { threads: facts.map(fact => Thread { fact, links: [] }), rounds: 0 }
+}
+
+pub fn Tale.features(self) -> List<Feature> { @threads.map(thread => thread.feature()) }
+
+// Passes what she told that evening around the tavern.
+pub fn Tale.retell(edit self, evening: Evening) {
+  require @rounds < round_count
+  proved require evening.told.size == 3
+
+  claim @rounds == old @rounds + 1 and @threads.size == old @threads.size
+  claim every at, thread in @threads { follows((old @threads)[at], thread, evening) }
+
+  round = @rounds + 1
+  @threads = @threads.map(thread => thread.retold(evening, round))
+  @rounds = round
+}
+
+fn Thread.retold(self, evening: Evening, round: Size) -> Thread {
+  claim follows(self, result, evening)
+
+  telling = evening.telling_about(@subject()) else return self
+  link = Link { round, teller: telling.teller, event: telling.event }
+  Thread { fact: @fact, links: @links + [link] }
+}
+
+// The fact and the old links stay, and there's one new link exactly if she told about this thing.
+spec fn follows(before: Thread, after: Thread, evening: Evening) -> Bool {
+  if not evening.told.any(telling => telling.event.deed.subject == before.fact.deed.subject) {
+    return after == before
+  }
+
+  after.fact == before.fact
+    and after.links.size == before.links.size + 1
+    and after.links[..before.links.size] == before.links
+    and after.links.last() is some(link)
+    and link.event.deed.subject == before.fact.deed.subject
+    and evening.told.any(telling => telling.teller == link.teller and telling.event == link.event)
+}
