@@ -1,0 +1,134 @@
+// What things are called as they grow, and the sentences that tell of them.
+import ./tale { Thread }
+import ./tavern { Teller }
+import ./things { Deed, Feature, Subject }
+
+// Each of these tables has an entry for each level, from the truth upward.
+table singular_nouns(subject: Subject) -> [Str; 6] {
+  :puddle   => ["puddle", "lake", "gulf", "sea", "ocean", "world-wide flood"]
+  :goose    => ["goose", "pony-sized goose", "cart-sized goose", "barn-sized goose", "church-sized goose", "county-sized goose"]
+  :hedge    => ["hedge", "thicket", "wood", "forest", "wildwood", "endless jungle"]
+  :molehill => ["molehill", "hill", "crag", "mountain", "mountain range", "moon-scraping peak"]
+  :penny    => ["penny", "gold crown", "gold plate", "gold shield", "gold cartwheel", "gold moon"]
+  :apple    => ["apple", "pumpkin-sized apple", "barrel-sized apple", "haystack-sized apple", "house-sized apple", "sun-sized apple"]
+}
+
+table adjectives(subject: Subject) -> [Str; 6] {
+  :puddle   => ["", "choppy", "raging", "boiling", "shark-ridden", "ship-swallowing"]
+  :goose    => ["cross", "vicious", "fanged", "fire-breathing", "knight-eating", "doom-bringing"]
+  :hedge    => ["", "thorny", "lashing", "venomous", "strangling", "man-eating"]
+  :molehill => ["", "crumbling", "quaking", "smoking", "erupting", "hell-spewing"]
+  :penny    => ["", "unlucky", "booby-trapped", "cursed", "haunted", "king-slaying"]
+  :apple    => ["", "waspy", "hornet-ridden", "adder-guarded", "bewitched", "forbidden"]
+}
+
+// What gets her past an obstacle. It grows with the obstacle's size, since whoever makes a puddle a
+// lake has to say how she got over it.
+table means(subject: Subject) -> [Str; 6]? {
+  :puddle          => ["spoon", "oar", "barge sweep", "galley oar", "mast-long oar", "world-tree oar"]
+  :goose           => ["twig", "cudgel", "quarterstaff", "lance", "battering ram", "uprooted oak"]
+  :hedge           => ["scissors", "shears", "billhook", "scythe", "felling axe", "giant's axe"]
+  :molehill        => ["mole hole", "burrow", "tunnel", "mine", "labyrinth", "underworld"]
+  :penny or :apple => none
+}
+
+pub fn means_name(feature: Feature) -> Text? {
+  names = try means(feature.subject)
+  names[feature.size]
+}
+
+fn plural(noun: Str) -> Text {
+  if noun.strip_suffix("goose") is some(stem) { return "{stem}geese" }
+  if noun == "penny" { "pennies" } else { "{noun}s" }
+}
+
+// One of them, with no article: "raging lake".
+pub fn name(feature: Feature) -> Text {
+  adjective = adjectives(feature.subject)[feature.danger]
+  noun = singular_nouns(feature.subject)[feature.size]
+  if adjective.is_empty() { noun } else { "{adjective} {noun}" }
+}
+
+// All of them: "a puddle", or "three raging lakes".
+pub fn phrase(feature: Feature) -> Text {
+  each_one = name(feature)
+  amount = ["one", "three", "five", "seven", "nine", "twelve"][feature.number]
+  if feature.number > 0 { return "{amount} {plural(each_one)}" }
+  if feature.subject is :goose { return "{amount} {each_one}" }
+  if "aeiou".has(each_one[0]) { "an {each_one}" } else { "a {each_one}" }
+}
+
+table wording(deed: Deed, is_enlarged: Bool) -> Str {
+  :skirted  | false => "She stepped round THING, and prodded the water with her MEANS."
+  :skirted  | true  => "She charted THING, and sounded the depths with her MEANS."
+  :crossed  | false => "She splashed through THING, and got her MEANS wet."
+  :crossed  | true  => "She rowed across THING with her MEANS."
+  :dodged   | false => "She hurried past THING, clutching her MEANS."
+  :dodged   | true  => "She outran THING, brandishing her MEANS."
+  :pecked   | false => "She was pecked by THING, in spite of her MEANS."
+  :pecked   | true  => "She was mauled by THING, and kept hold of her MEANS."
+  :routed   | false => "She shooed THING with her MEANS."
+  :routed   | true  => "She vanquished THING with her MEANS."
+  :squeezed | false => "She squeezed through THING, and nearly lost her MEANS."
+  :squeezed | true  => "She forced a way through THING with her MEANS."
+  :cut      | false => "She snipped at THING with her MEANS."
+  :cut      | true  => "She felled THING with her MEANS."
+  :peered   | false => "She passed THING, and peered down the MEANS."
+  :peered   | true  => "She came to THING, and dared the MEANS."
+  :delved   | false => "She trod on THING, and put her foot down the MEANS."
+  :delved   | true  => "She went under THING by way of the MEANS."
+  :pocketed | false => "She picked up THING."
+  :pocketed | true  => "She carried off THING."
+  :ate      | false => "She ate THING."
+  :ate      | true  => "She devoured THING."
+}
+
+// The deed, told of the thing as it now stands.
+pub fn sentence(deed: Deed, feature: Feature) -> Text {
+  told = wording(deed, feature.size > 0).replace("THING", phrase(feature))
+  if means_name(feature) is some(tool) { told.replace("MEANS", tool) } else { told }
+}
+
+pub fn fact(thread: Thread) -> Text { sentence(thread.fact.deed, thread.feature_after(0)) }
+
+// The tavern goes by the last thing that she told it.
+pub fn legend(thread: Thread) -> Text {
+  event = thread.links.last()?.event else thread.fact
+  sentence(event.deed, thread.feature())
+}
+
+// How a teller passes a thing on, given what they've made of it.
+pub fn outcry(teller: Teller, said: Feature) -> Text {
+  match teller {
+    :miller => match means_name(said) {
+      some(tool) => "Bigger! It was {phrase(said)}, and you should have seen the {tool}!"
+      none => "Bigger! It was {phrase(said)}!"
+    }
+    :shepherd => "More! I counted {phrase(said)}!"
+    :sexton => "Worse! It was {phrase(said)}, mark my words."
+  }
+}
+
+// One step of a chain. The first has no teller, since it's the fact itself.
+pub data ChainEntry { teller: Teller?, source: Text, words: Text }
+
+pub fn chain(thread: Thread) -> List<ChainEntry> {
+  var entries: List<ChainEntry> = [
+    ChainEntry {
+      teller: none,
+      source: "The stroll, step {thread.fact.step}:",
+      words: fact(thread),
+    },
+  ]
+
+  for at, link in thread.links {
+    heard = sentence(link.event.deed, thread.feature_after(at))
+    entries.push(ChainEntry {
+      teller: link.teller,
+      source: "Evening {link.round}. {link.teller.title} heard: {heard}",
+      words: "\"{outcry(link.teller, thread.feature_after(at + 1))}\"",
+    })
+  }
+
+  entries
+}

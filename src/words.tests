@@ -1,0 +1,41 @@
+import ./samples
+
+test "the puddle becomes a lake, and her spoon an oar" {
+  puddle = samples.tale_after([[0, 1, 2]]).threads[0]
+  expect fact(puddle) == "She splashed through a puddle, and got her spoon wet."
+  expect legend(puddle) == "She rowed across a lake with her oar."
+}
+
+test "articles and plurals" {
+  expect phrase(Feature { subject: :goose }) == "one cross goose"
+  expect phrase(Feature { subject: :goose, size: 1, number: 1, danger: 3 })
+    == "three fire-breathing pony-sized geese"
+  expect phrase(Feature { subject: :puddle, size: 4 }) == "an ocean"
+  expect phrase(Feature { subject: :penny, danger: 1 }) == "an unlucky penny"
+  expect phrase(Feature { subject: :penny, number: 5 }) == "twelve pennies"
+}
+
+test "no two features have the same name, so every exaggeration shows" {
+  var seen = Set<Text>()
+  for subject in Subject.all {
+    for code in 0..216 {
+      seen.add(phrase(Feature { subject, size: code % 6, number: code / 6 % 6, danger: code / 36 }))
+    }
+  }
+
+  expect seen.size == 6 * 216
+}
+
+test "a chain reads from the fact to the latest telling" {
+  puddle = samples.tale_after([[0, 1, 2], [3, 4, 5], [1, 0, 2], [1, 2, 0]]).threads[0]
+  expect chain(puddle).map(entry => "{entry.source}\n{entry.words}").join("\n") == """
+    The stroll, step 5:
+    She splashed through a puddle, and got her spoon wet.
+    Evening 1. Big Hob heard: She splashed through a puddle, and got her spoon wet.
+    "Bigger! It was a lake, and you should have seen the oar!"
+    Evening 3. Tally Meg heard: She rowed across a lake with her oar.
+    "More! I counted three lakes!"
+    Evening 4. Sexton Grimm heard: She rowed across three lakes with her oar.
+    "Worse! It was three choppy lakes, mark my words."
+    """
+}
