@@ -2,14 +2,15 @@
 
 pub const round_count = 5
 
-// An obstacle lies across the lane. Anything else is a prize, which she may leave where it is.
-pub table Subject | is_obstacle: Bool {
-  puddle          | true
-  goose           | true
-  hedge           | true
-  molehill        | true
-  penny           | false
-  apple           | false
+// An obstacle lies across the lane. Anything else is a prize, which she may leave where it is. The
+// molehill has a route in place of a tool.
+pub table Subject | is_obstacle: Bool | has_tool: Bool {
+  puddle          | true              | true
+  goose           | true              | true
+  hedge           | true              | true
+  molehill        | true              | false
+  penny           | false             | false
+  apple           | false             | false
 }
 
 // Of two deeds with the same subject, the one with more drama makes the better story.

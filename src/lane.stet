@@ -1,0 +1,131 @@
+// The place that she walks: a grid from her gate in the west to the inn's door in the east.
+import ./things { Feature, Subject }
+
+pub const height = 15
+
+pub data Point { x: Int, y: Int }
+
+pub table Direction | dx: Int | dy: Int {
+  east              | 1       | 0
+  north             | 0       | -1
+  south             | 0       | 1
+  west              | -1      | 0
+}
+
+pub fn Point.toward(self, direction: Direction) -> Point {
+  Point { x: @x + direction.dx, y: @y + direction.dy }
+}
+
+pub fn Point.distance(self, other: Point) -> Int { (@x - other.x).abs() + (@y - other.y).abs() }
+
+pub const gate = Point { x: 0, y: height / 2 }
+
+// A tool is known by the obstacle that it's for.
+pub type Footing = open | needs_tool(Subject) | solid
+
+pub table Ground | footing: Footing {
+  nothing        | :solid
+  grass          | :open
+  shallows       | :open
+  deeps          | :needs_tool(:puddle)
+  hedge          | :needs_tool(:hedge)
+  stubble        | :open
+  mound          | :open
+  rock           | :solid
+  tunnel         | :open
+  inn            | :solid
+  door           | :open
+}
+
+pub fn Ground.admits(self, tools: [Subject]) -> Bool {
+  match @footing {
+    :open => true
+    :needs_tool(subject) => tools.has(subject)
+    :solid => false
+  }
+}
+
+pub type Item = tool(Subject) | prize(Subject)
+
+pub data Cell { ground: Ground, item: Item? = none }
+
+// The columns from `west` up to `east` hold one obstacle, such as one lake of three.
+pub data Band { subject: Subject, west: Int, east: Int }
+
+pub data Lane {
+  features: List<Feature>,
+  columns: List<[Cell; height]> = [],
+  bands: List<Band> = [],
+}
+
+pub fn Lane.width(self) -> Size { @columns.size }
+
+pub fn Lane.contains(self, point: Point) -> Bool {
+  0 <= point.x < @width() and 0 <= point.y < height
+}
+
+// There's nothing beyond the edges.
+pub fn Lane.at(self, point: Point) -> Cell {
+  if @contains(point) { @columns[point.x][point.y] } else { Cell { ground: :nothing } }
+}
+
+pub fn Lane.set_ground(edit self, point: Point, ground: Ground) {
+  @columns[point.x][point.y].ground = ground
+}
+
+pub fn Lane.set_item(edit self, point: Point, item: Item?) {
+  @columns[point.x][point.y].item = item
+}
+
+pub fn points_between(west: Int, east: Int) -> List<Point> {
+  var points = List<Point>()
+  for x in west..east {
+    for y in 0..height { points.push(Point { x, y }) }
+  }
+
+  points
+}
+
+pub fn Lane.points(self) -> List<Point> { points_between(0, @width()) }
+
+pub fn Lane.feature(self, subject: Subject) -> Feature {
+  @features.first_where(feature => feature.subject == subject)
+    else panic("all that's in a lane comes from its features")
+}
+
+// A spoon fits in her pocket. Once it's an oar it doesn't, and she has to find it.
+pub fn Lane.pocket_tools(self) -> List<Subject> {
+  @features
+    .filter(feature => feature.subject.has_tool and feature.size == 0)
+    .map(feature => feature.subject)
+}
+
+// Every square that she can get to from the gate, with the tools that she finds on the way.
+fn Lane.reachable(self) -> Set<Point> {
+  var tools = @pocket_tools(), reached = Set<Point>()
+  var pending: List<Point> = [gate], refused = List<Point>()
+  while pending.pop() is some(point) {
+    if reached.has(point) { continue }
+    cell = @at(point)
+    if not cell.ground.admits(tools) {
+      refused.push(point)
+      continue
+    }
+
+    reached.add(point)
+    for direction in Direction.all { pending.push(point.toward(direction)) }
+    if cell.item is some(:tool(subject)) {
+      tools.push(subject)
+      pending.append(replace(edit refused, []))
+    }
+  }
+
+  reached
+}
+
+// Whether she can get to the inn, and to every tool and prize.
+pub fn Lane.is_passable(self) -> Bool {
+  reached = @reachable()
+  reached.any(point => @at(point).ground is :door)
+    and @points().all(point => @at(point).item is none or reached.has(point))
+}
