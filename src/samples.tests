@@ -1,8 +1,9 @@
 // Tales and lanes for the tests of several modules.
+import random
 import ./lane { Cell, Lane }
 import ./tale { Tale }
 import ./tavern { Evening }
-import ./things { Event, Feature }
+import ./things { Event, Feature, Subject }
 
 // Their positions are: 0 puddle, 1 goose, 2 hedge, 3 molehill, 4 penny, 5 apple.
 pub const facts: List<Event> = [
@@ -24,6 +25,34 @@ pub fn tale_after(evenings: [[Int; 3]]) -> Tale {
   }
 
   story
+}
+
+// The features after so many evenings of telling things at random.
+pub fn random_features(rounds: Int, edit rng: random.Rng) -> List<Feature> {
+  var evenings = List<[Int; 3]>()
+  for _ in 0..rounds {
+    choices = rng.sample([0, 1, 2, 3, 4, 5], 3)
+    evenings.push([choices[0], choices[1], choices[2]])
+  }
+
+  tale_after(evenings).features()
+}
+
+// All that five evenings can make of that thing.
+pub fn every_form(subject: Subject) -> List<Feature> {
+  var forms = List<Feature>()
+  for size in 0..=5 {
+    for number in 0..=5 - size {
+      for danger in 0..=5 - size - number { forms.push(Feature { subject, size, number, danger }) }
+    }
+  }
+
+  forms
+}
+
+// The things of the stroll, with one of them changed.
+pub fn truth_but(changed: Feature) -> List<Feature> {
+  Subject.all.map(subject => if subject == changed.subject { changed } else { Feature { subject } })
 }
 
 table cell_for(mark: u8) -> Cell {

@@ -1,0 +1,167 @@
+// Turns the features of a tale into a lane. Each obstacle gets a band of columns, with a clearing
+// before it, so the lane gets longer as the tale grows.
+import random { Rng }
+import ./lane { Band, Cell, Direction, Ground, Lane, Point, gate, height }
+import ./things { Feature }
+
+pub const inn_width = 7
+pub const inn_height = 5
+
+// The verges wander, but never take more than this many rows from either side.
+const max_verge = 2
+
+// The first obstacle of each kind has a wider clearing, with room for its tool.
+const wide_clearing = 4
+const narrow_clearing = 2
+
+pub fn build(features: [Feature], edit rng: Rng) -> Lane {
+  claim result.is_passable()
+
+  built = propose(features, edit rng)
+  if not built.is_passable() { panic("an obstacle was laid out with no way past it") }
+  built
+}
+
+fn propose(features: [Feature], edit rng: Rng) -> Lane {
+  var built = Lane { features }
+  for obstacle in marching_order(features, edit rng) {
+    is_first = not built.bands.any(band => band.subject == obstacle.subject)
+    add_grass(edit built, if is_first { wide_clearing } else { narrow_clearing }, edit rng)
+    if is_first and obstacle.subject.has_tool and obstacle.size > 0 {
+      built.set_item(Point { x: built.width() - 2, y: open_row(edit rng) }, :tool(obstacle.subject))
+    }
+
+    add_obstacle(edit built, obstacle, edit rng)
+  }
+
+  add_grass(edit built, wide_clearing, edit rng)
+  for feature in features {
+    if not feature.subject.is_obstacle { scatter(edit built, feature, edit rng) }
+  }
+
+  add_inn(edit built, edit rng)
+  built
+}
+
+// One of each obstacle comes in the given order, and the extra ones turn up anywhere among them.
+fn marching_order(features: [Feature], edit rng: Rng) -> List<Feature> {
+  obstacles = features.filter(feature => feature.subject.is_obstacle)
+  var order = obstacles
+  for obstacle in obstacles {
+    for _ in 1..obstacle.count() { order.insert(rng.below(order.size + 1), obstacle) }
+  }
+
+  order
+}
+
+// A row that no verge reaches.
+fn open_row(edit rng: Rng) -> Int { rng.between(max_verge, height - 1 - max_verge) }
+
+fn add_grass(edit built: Lane, width: Int, edit rng: Rng) {
+  var north = 0, south = 0
+  for x in 0..width {
+    if x % 3 == 0 {
+      (north, south) = (rng.between(0, max_verge), rng.between(0, max_verge))
+    }
+
+    var column = [Cell { ground: :nothing }; height]
+    for y in north..height - south { column[y].ground = :grass }
+    built.columns.push(column)
+  }
+}
+
+fn band_width(obstacle: Feature) -> Int {
+  match obstacle.subject {
+    :puddle => 3 + 3 * obstacle.size
+    :goose => 3 + obstacle.size
+    :hedge => 1 + 2 * obstacle.size
+    :molehill => 3 + 4 * obstacle.size  // A maze needs an odd width.
+    :penny | :apple => 0
+  }
+}
+
+fn add_obstacle(edit built: Lane, obstacle: Feature, edit rng: Rng) {
+  west = built.width()
+  add_grass(edit built, band_width(obstacle), edit rng)
+  band = Band { subject: obstacle.subject, west, east: built.width() }
+  built.bands.push(band)
+
+  center = Point { x: (band.west + band.east) / 2, y: gate.y + rng.between(-2, 2) }
+  match obstacle.subject {
+    :puddle if obstacle.size == 0 =>
+      cover(edit built, band, :shallows, point => point.distance(center) <= 1)
+    :puddle => {
+      cover(edit built, band, :shallows, _ => true)
+      cover(
+        edit built,
+        band,
+        :deeps,
+        point => band.west < point.x < band.east - 1 or rng.chance(0.3),
+      )
+    }
+    :hedge if obstacle.size == 0 => cover(edit built, band, :hedge, point => point != center)
+    :hedge => cover(edit built, band, :hedge, point => point.x == center.x or rng.chance(0.6))
+    :molehill if obstacle.size == 0 => built.set_ground(center, :mound)
+    :molehill => dig_maze(edit built, band, edit rng)
+    :goose | :penny | :apple => {}
+  }
+}
+
+// Lays that ground on the chosen squares between the band's verges.
+fn cover(edit built: Lane, band: Band, ground: Ground, is_chosen: fn(Point) -> Bool) {
+  for point in lane.points_between(band.west, band.east) {
+    if built.at(point).ground is not :nothing and is_chosen(point) {
+      built.set_ground(point, ground)
+    }
+  }
+}
+
+// Fills the band with rock, and digs a tunnel that joins every second square of every second row.
+fn dig_maze(edit built: Lane, band: Band, edit rng: Rng) {
+  for point in lane.points_between(band.west, band.east) { built.set_ground(point, :rock) }
+
+  var trail: List<Point> = [Point { x: band.west + 1, y: 1 }]
+  while trail.last() is some(here) {
+    built.set_ground(here, :tunnel)
+    ways = Direction.all.filter(way => {
+      next = here.toward(way).toward(way)
+      band.west < next.x < band.east and built.at(next).ground is :rock
+    })
+
+    if rng.choice(ways) is some(way) {
+      built.set_ground(here.toward(way), :tunnel)
+      trail.push(here.toward(way).toward(way))
+    } else {
+      _ = trail.pop()
+    }
+  }
+
+  // The mouths are on rows that the tunnel uses and that no verge reaches.
+  for x in [band.west, band.east - 1] {
+    built.set_ground(Point { x, y: 3 + 2 * rng.below(5) }, :tunnel)
+  }
+}
+
+// Prizes lie anywhere past the first clearing. One in a lake gets an islet.
+fn scatter(edit built: Lane, prize: Feature, edit rng: Rng) {
+  spots = built.points().filter(point => {
+    cell = built.at(point)
+    point.x >= wide_clearing and cell.item is none and cell.ground is :grass | :tunnel | :deeps
+  })
+
+  for spot in rng.sample(spots, prize.count()) {
+    if built.at(spot).ground is :deeps { built.set_ground(spot, :grass) }
+    built.set_item(spot, :prize(prize.subject))
+  }
+}
+
+// The door is the inn's south-west corner, and is level with the gate.
+fn add_inn(edit built: Lane, edit rng: Rng) {
+  west = built.width()
+  add_grass(edit built, inn_width, edit rng)
+  for point in lane.points_between(west, built.width()) {
+    if gate.y - inn_height < point.y <= gate.y { built.set_ground(point, :inn) }
+  }
+
+  built.set_ground(Point { x: west, y: gate.y }, :door)
+}

@@ -1,0 +1,48 @@
+import ./samples
+import ./things { Subject }
+
+fn lane_with(feature: Feature, seed: Int) -> Lane {
+  var rng = random.new(seed)
+  propose(samples.truth_but(feature), edit rng)
+}
+
+fn count_in(built: Lane, subject: Subject) -> Int {
+  built.bands.count(band => band.subject == subject)
+    + built.points().count(point => built.at(point).item == :prize(subject))
+}
+
+test "every form of every thing can be passed, and there are as many as the tale says" {
+  for seed, feature in samples.every_form(each(Subject.all)) {
+    built = lane_with(feature, seed)
+    expect built.is_passable()
+    expect count_in(built, feature.subject) == feature.count()
+  }
+}
+
+test "any whole tale can be passed" (seed: u32) {
+  var rng = random.new(seed)
+  features = samples.random_features(5, edit rng)
+  expect propose(features, edit rng).is_passable()
+}
+
+test "a lake or a thicket really needs its tool" (seed: u32) {
+  subject = each(Subject.puddle, Subject.hedge)
+  var built = lane_with(Feature { subject, size: 1 }, seed)
+  for point in built.points() { built.set_item(point, none) }
+  expect not built.is_passable()
+}
+
+test "the stroll has nothing enlarged, and fits on one screen" (seed: u32) {
+  built = lane_with(Feature { subject: :puddle }, seed)
+  expect built.width() <= 40
+  for point in built.points() {
+    expect not built.at(point).ground is :deeps | :rock | :tunnel
+    expect not built.at(point).item is some(:tool(_))
+  }
+}
+
+test "a thing that isn't in the tale isn't in the lane" {
+  var rng = random.new(1)
+  built = build([Feature { subject: :puddle, size: 2, number: 1 }], edit rng)
+  expect Subject.all.map(subject => count_in(built, subject)) == [3, 0, 0, 0, 0, 0]
+}
