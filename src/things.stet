@@ -43,3 +43,6 @@ pub fn Feature.growth(self) -> Size { @size + @number + @danger }
 
 // How many of the thing there are.
 pub fn Feature.count(self) -> Size { [1, 3, 5, 7, 9, 12][@number] }
+
+// The renown for getting the better of one of them.
+pub fn Feature.worth(self) -> Size { (1 + 2 * @size) * (1 + 2 * @danger) }

@@ -1,0 +1,111 @@
+// One trip along a lane, a turn at a time, and the record of what happened on it.
+import ./lane { Direction, Item, Lane, Point }
+import ./things { Deed, Event, Subject }
+
+// Something for the player to be told.
+pub type Notice = did(Deed) | found_tool(Subject) | lacks_tool(Subject)
+
+pub type Walk {
+  pub readonly lane: Lane,
+  pub readonly position: Point = lane.gate,
+  pub readonly hearts: Size,
+  pub readonly tools: List<Subject>,
+  pub readonly renown: Size = 0,
+  pub readonly turn: Size = 0,
+  // The best story that she has about each thing, in the order that she met them.
+  pub readonly happened: List<Event> = [],
+  // What came of the latest key.
+  pub readonly notices: List<Notice> = [],
+  furthest_column: Int = 0,
+}
+
+pub fn Walk.new(take lane: Lane, hearts: Size) -> Walk {
+  Walk { tools: lane.pocket_tools(), lane, hearts }
+}
+
+pub fn Walk.has_arrived(self) -> Bool { @lane.at(@position).ground is :door }
+
+// Takes a turn, by going that way or else by waiting. Walking into a wall doesn't use the turn.
+pub fn Walk.act(edit self, direction: Direction?) {
+  @notices.clear()
+  if direction is some(way) {
+    target = @position.toward(way)
+    ground = @lane.at(target).ground
+    if not ground.admits(@tools) {
+      if ground.footing is :needs_tool(subject) { @notices.push(:lacks_tool(subject)) }
+      return
+    }
+
+    if ground is :hedge { @cut(target) } else { @enter(target) }
+  }
+
+  @turn += 1
+}
+
+fn Walk.cut(edit self, target: Point) {
+  @lane.set_ground(target, :stubble)
+  @record(:cut)
+}
+
+fn Walk.enter(edit self, target: Point) {
+  @position = target
+  cell = @lane.at(target)
+  if cell.ground is :shallows | :deeps { @record(:crossed) }
+  if cell.ground is :mound | :tunnel { @record(:delved) }
+  if cell.item is some(item) {
+    @lane.set_item(target, none)
+    @pick_up(item)
+  }
+
+  if target.x > @furthest_column {
+    @furthest_column = target.x
+    if @lane.bands.first_where(band => band.east == target.x) is some(passed) {
+      @pass(passed.subject)
+    }
+  }
+}
+
+fn Walk.pick_up(edit self, item: Item) {
+  match item {
+    :tool(subject) => {
+      @tools.push(subject)
+      @notices.push(:found_tool(subject))
+    }
+    :prize(:apple) => {
+      @hearts += 1 + @lane.feature(:apple).size
+      @record(:ate)
+    }
+    :prize(subject) => {
+      @renown += @lane.feature(subject).worth()
+      @record(:pocketed)
+    }
+  }
+}
+
+// Just getting by is an event, so any walk to the inn gives her one for each obstacle.
+table deed_of_passing(subject: Subject) -> Deed? {
+  :puddle          => :skirted
+  :goose           => :dodged
+  :hedge           => :squeezed
+  :molehill        => :peered
+  :penny or :apple => none
+}
+
+fn Walk.pass(edit self, subject: Subject) {
+  if deed_of_passing(subject) is some(deed) { @record(deed) }
+
+  // There's no glory in running from a goose.
+  if subject is not :goose { @renown += @lane.feature(subject).worth() }
+}
+
+fn Walk.record(edit self, deed: Deed) {
+  event = Event { deed, step: @turn + 1 }
+  if @happened.find_where(earlier => earlier.subject() == deed.subject) is some(at) {
+    if @happened[at].deed.drama >= deed.drama { return }
+    @happened[at] = event
+  } else {
+    @happened.push(event)
+  }
+
+  @notices.push(:did(deed))
+}

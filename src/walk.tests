@@ -1,0 +1,53 @@
+import ./lane { Band }
+import ./samples { corridor }
+import ./things { Feature }
+
+// Each letter is a compass direction, or a dot to wait.
+fn Walk.go(edit self, moves: Str) {
+  for letter in moves.bytes {
+    @act(Direction.all.first_where(way => way.name[0] == letter))
+  }
+}
+
+fn walked(marks: Str, feature: Feature, moves: Str) -> Walk {
+  var trip = Walk.new(corridor(marks, [feature]), 5)
+  trip.go(moves)
+  trip
+}
+
+const lake = Feature { subject: :puddle, size: 1 }
+
+test "walls and edges stop her, and cost no turn" {
+  trip = walked("..D", lake, "wns.e")
+  expect trip.position.x == 1 and trip.turn == 2 and not trip.has_arrived()
+}
+
+test "she needs the oar to cross the lake" {
+  stuck = walked(".~D", lake, "ee")
+  expect stuck.position.x == 0 and stuck.notices == [:lacks_tool(:puddle)]
+  expect stuck.happened.is_empty()
+
+  across = walked(".o~~D", lake, "eeee")
+  expect across.has_arrived() and across.happened == [Event { deed: :crossed, step: 2 }]
+}
+
+test "cutting a hedge takes a turn, and leaves a way through" {
+  trip = walked(".%D", Feature { subject: :hedge }, "eee")
+  expect trip.has_arrived() and trip.happened == [Event { deed: :cut, step: 1 }]
+}
+
+test "a prize is had once, and is worth more as it grows" {
+  expect walked(".$.D", Feature { subject: :penny }, "eew").renown == 1
+  expect walked(".$.D", Feature { subject: :penny, size: 1, danger: 2 }, "eew").renown == 15
+  expect walked(".a.D", Feature { subject: :apple, size: 2 }, "eew").hearts == 8
+}
+
+test "passing a thing counts once, and a better story replaces it" {
+  var puddled = corridor(".-.D", [Feature { subject: :puddle }], '.')
+  puddled.bands.push(Band { subject: :puddle, west: 1, east: 2 })
+  var trip = Walk.new(puddled, 5)
+  trip.go("nees")
+  expect trip.happened == [Event { deed: :skirted, step: 3 }]
+  trip.go("we")
+  expect trip.happened == [Event { deed: :crossed, step: 5 }] and trip.renown == 1
+}
