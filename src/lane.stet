@@ -52,10 +52,14 @@ pub data Cell { ground: Ground, item: Item? = none }
 // The columns from `west` up to `east` hold one obstacle, such as one lake of three.
 pub data Band { subject: Subject, west: Int, east: Int }
 
+// A square that a dangerous thing strikes once in every `period` turns.
+pub data Hazard { source: Subject, period: Int, offset: Int } where period >= 3
+
 pub data Lane {
   features: List<Feature>,
   columns: List<[Cell; height]> = [],
   bands: List<Band> = [],
+  hazards: Map<Point, Hazard> = Map(),
 }
 
 pub fn Lane.width(self) -> Size { @columns.size }
@@ -91,6 +95,12 @@ pub fn Lane.points(self) -> List<Point> { points_between(0, @width()) }
 pub fn Lane.feature(self, subject: Subject) -> Feature {
   @features.first_where(feature => feature.subject == subject)
     else panic("all that's in a lane comes from its features")
+}
+
+// What strikes that square at the end of that turn, if anything does.
+pub fn Lane.hazard_at(self, point: Point, turn: Size) -> Subject? {
+  hazard = try @hazards.get(point)
+  if (turn + hazard.offset) % hazard.period == 0 { hazard.source } else { none }
 }
 
 // A spoon fits in her pocket. Once it's an oar it doesn't, and she has to find it.

@@ -1,7 +1,7 @@
 // Turns the features of a tale into a lane. Each obstacle gets a band of columns, with a clearing
 // before it, so the lane gets longer as the tale grows.
 import random { Rng }
-import ./lane { Band, Cell, Direction, Ground, Lane, Point, gate, height }
+import ./lane { Band, Cell, Direction, Ground, Hazard, Lane, Point, gate, height }
 import ./things { Feature }
 
 pub const inn_width = 7
@@ -13,6 +13,9 @@ const max_verge = 2
 // The first obstacle of each kind has a wider clearing, with room for its tool.
 const wide_clearing = 4
 const narrow_clearing = 2
+
+// How far a prize's danger reaches.
+const guard_radius = 2
 
 pub fn build(features: [Feature], edit rng: Rng) -> Lane {
   claim result.is_passable()
@@ -105,6 +108,28 @@ fn add_obstacle(edit built: Lane, obstacle: Feature, edit rng: Rng) {
     :molehill => dig_maze(edit built, band, edit rng)
     :goose | :penny | :apple => {}
   }
+
+  // A goose carries its danger about with it.
+  if obstacle.subject is not :goose {
+    endanger(edit built, obstacle, center, lane.points_between(band.west, band.east))
+  }
+}
+
+// Squares that touch get offsets that are one or two apart, so they're never struck together, and
+// she can always step off a marked square or wait in front of one.
+fn endanger(edit built: Lane, source: Feature, center: Point, area: [Point]) {
+  if source.danger == 0 { return }
+  period = [6, 4, 4, 3, 3][source.danger - 1]
+  for point in area {
+    if built.at(point).ground.footing is :solid { continue }
+    offset = match source.subject {
+      :puddle => point.x + (point.y % 4 - 2).abs()  // waves that roll toward her
+      :hedge => 2 * point.x + point.y               // scattered thorns
+      else => -point.distance(center)               // rings that spread outward
+    }
+
+    built.hazards[point] = Hazard { source: source.subject, period, offset }
+  }
 }
 
 // Lays that ground on the chosen squares between the band's verges.
@@ -152,6 +177,8 @@ fn scatter(edit built: Lane, prize: Feature, edit rng: Rng) {
   for spot in rng.sample(spots, prize.count()) {
     if built.at(spot).ground is :deeps { built.set_ground(spot, :grass) }
     built.set_item(spot, :prize(prize.subject))
+    guarded = built.points().filter(point => point.distance(spot) <= guard_radius)
+    endanger(edit built, prize, spot, guarded)
   }
 }
 

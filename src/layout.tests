@@ -46,3 +46,34 @@ test "a thing that isn't in the tale isn't in the lane" {
   built = build([Feature { subject: :puddle, size: 2, number: 1 }], edit rng)
   expect Subject.all.map(subject => count_in(built, subject)) == [3, 0, 0, 0, 0, 0]
 }
+
+test "only what was told for danger has hazards" {
+  subject = each(Subject.all.filter(any_one => any_one is not :goose))
+  for seed, feature in samples.every_form(subject) {
+    hazards = lane_with(feature, seed).hazards
+    expect hazards.is_empty() == (feature.danger == 0)
+    expect hazards.values().all(hazard => hazard.source == subject)
+  }
+}
+
+// Searches over squares and turns, with every tool in hand. All hazards repeat within 12 turns.
+fn has_unhurt_route(built: Lane) -> Bool {
+  var seen = Set<(Point, Int)>(), pending: List<(Point, Int)> = [(gate, 0)]
+  while pending.pop() is some((point, turn)) {
+    if built.at(point).ground is :door { return true }
+    for next in [point] + Direction.all.reversed().map(way => point.toward(way)) {
+      state = (next, (turn + 1) % 12)
+      if seen.has(state) or built.hazard_at(next, turn) is not none { continue }
+      seen.add(state)
+      if built.at(next).ground.admits(Subject.all) { pending.push(state) }
+    }
+  }
+
+  false
+}
+
+test "good timing gets her past every hazard unhurt" (seed: u32) {
+  var rng = random.new(seed)
+  features = samples.random_features(5, edit rng)
+  expect has_unhurt_route(propose(features, edit rng))
+}

@@ -46,3 +46,6 @@ pub fn Feature.count(self) -> Size { [1, 3, 5, 7, 9, 12][@number] }
 
 // The renown for getting the better of one of them.
 pub fn Feature.worth(self) -> Size { (1 + 2 * @size) * (1 + 2 * @danger) }
+
+// The hearts that one blow from it costs.
+pub fn Feature.harm(self) -> Size { [1, 1, 1, 2, 2, 3][@danger] }

@@ -3,7 +3,7 @@ import ./lane { Direction, Item, Lane, Point }
 import ./things { Deed, Event, Subject }
 
 // Something for the player to be told.
-pub type Notice = did(Deed) | found_tool(Subject) | lacks_tool(Subject)
+pub type Notice = did(Deed) | found_tool(Subject) | lacks_tool(Subject) | hurt_by(Subject)
 
 pub type Walk {
   pub readonly lane: Lane,
@@ -25,21 +25,39 @@ pub fn Walk.new(take lane: Lane, hearts: Size) -> Walk {
 
 pub fn Walk.has_arrived(self) -> Bool { @lane.at(@position).ground is :door }
 
+pub fn Walk.has_fallen(self) -> Bool { @hearts == 0 }
+
+// What will hurt her if she's on that square after her next move. The map marks these squares.
+pub fn Walk.threat_at(self, point: Point) -> Subject? { @lane.hazard_at(point, @turn) }
+
 // Takes a turn, by going that way or else by waiting. Walking into a wall doesn't use the turn.
 pub fn Walk.act(edit self, direction: Direction?) {
-  @notices.clear()
-  if direction is some(way) {
-    target = @position.toward(way)
-    ground = @lane.at(target).ground
-    if not ground.admits(@tools) {
-      if ground.footing is :needs_tool(subject) { @notices.push(:lacks_tool(subject)) }
-      return
-    }
+  claim if @hearts < old @hearts { (old self).threat_at(@position) is not none }
 
-    if ground is :hedge { @cut(target) } else { @enter(target) }
+  // A tool that has got her past one obstacle is still there for the next.
+  claim every tool in old @tools { @tools.has(tool) }
+
+  @notices.clear()
+  if direction is some(way) and not @push_toward(@position.toward(way)) { return }
+  if @threat_at(@position) is some(source) { @suffer(source) }
+  @turn += 1
+}
+
+// Returns false if there's nothing that she can do there.
+fn Walk.push_toward(edit self, target: Point) -> Bool {
+  ground = @lane.at(target).ground
+  if not ground.admits(@tools) {
+    if ground.footing is :needs_tool(subject) { @notices.push(:lacks_tool(subject)) }
+    return false
   }
 
-  @turn += 1
+  if ground is :hedge { @cut(target) } else { @enter(target) }
+  true
+}
+
+fn Walk.suffer(edit self, source: Subject) {
+  @hearts = max(@hearts - @lane.feature(source).harm(), 0)
+  @notices.push(:hurt_by(source))
 }
 
 fn Walk.cut(edit self, target: Point) {

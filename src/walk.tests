@@ -1,4 +1,4 @@
-import ./lane { Band }
+import ./lane { Band, Hazard }
 import ./samples { corridor }
 import ./things { Feature }
 
@@ -50,4 +50,18 @@ test "passing a thing counts once, and a better story replaces it" {
   expect trip.happened == [Event { deed: :skirted, step: 3 }]
   trip.go("we")
   expect trip.happened == [Event { deed: :crossed, step: 5 }] and trip.renown == 1
+}
+
+test "a hazard is marked, and then strikes whoever is on it, until she falls" {
+  var boiling = corridor(".-D", [Feature { subject: :puddle, danger: 3 }])
+  water = lane.gate.toward(:east)
+  boiling.hazards[water] = Hazard { source: :puddle, period: 3, offset: 2 }
+  var trip = Walk.new(boiling, 3)
+  expect trip.threat_at(water) is none
+  trip.go("e")
+  expect trip.hearts == 3 and trip.threat_at(water) == :puddle
+  trip.go(".")
+  expect trip.hearts == 1 and trip.notices == [:hurt_by(:puddle)]
+  trip.go("...")
+  expect trip.has_fallen()
 }
