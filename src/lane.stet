@@ -60,6 +60,7 @@ pub data Lane {
   columns: List<[Cell; height]> = [],
   bands: List<Band> = [],
   hazards: Map<Point, Hazard> = Map(),
+  nests: List<Point> = [],  // where the geese start
 }
 
 pub fn Lane.width(self) -> Size { @columns.size }

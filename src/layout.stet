@@ -1,6 +1,7 @@
 // Turns the features of a tale into a lane. Each obstacle gets a band of columns, with a clearing
 // before it, so the lane gets longer as the tale grows.
 import random { Rng }
+import ./goose
 import ./lane { Band, Cell, Direction, Ground, Hazard, Lane, Point, gate, height }
 import ./things { Feature }
 
@@ -106,7 +107,8 @@ fn add_obstacle(edit built: Lane, obstacle: Feature, edit rng: Rng) {
     :hedge => cover(edit built, band, :hedge, point => point.x == center.x or rng.chance(0.6))
     :molehill if obstacle.size == 0 => built.set_ground(center, :mound)
     :molehill => dig_maze(edit built, band, edit rng)
-    :goose | :penny | :apple => {}
+    :goose => built.nests.push(Point { x: band.west + 1, y: center.y - goose.span(obstacle) / 2 })
+    :penny | :apple => {}
   }
 
   // A goose carries its danger about with it.

@@ -25,6 +25,15 @@ test "any whole tale can be passed" (seed: u32) {
   expect propose(features, edit rng).is_passable()
 }
 
+test "each goose starts on grass" (seed: u32) {
+  feature = Feature { subject: :goose, size: each(0..=5), number: 1 }
+  built = lane_with(feature, seed)
+  expect built.nests.size == 3
+  for nest in built.nests {
+    expect goose.Goose.new(feature, nest).body().all(square => built.at(square).ground is :grass)
+  }
+}
+
 test "a lake or a thicket really needs its tool" (seed: u32) {
   subject = each(Subject.puddle, Subject.hedge)
   var built = lane_with(Feature { subject, size: 1 }, seed)

@@ -1,12 +1,23 @@
 // One trip along a lane, a turn at a time, and the record of what happened on it.
+import ./goose { Goose }
 import ./lane { Direction, Item, Lane, Point }
 import ./things { Deed, Event, Subject }
 
+// The pluck that a goose loses to a blow from the weapon that grew with it. Any other blow takes
+// one.
+const weapon_force = 3
+
 // Something for the player to be told.
-pub type Notice = did(Deed) | found_tool(Subject) | lacks_tool(Subject) | hurt_by(Subject)
+pub type Notice =
+  | did(Deed)
+  | found_tool(Subject)
+  | lacks_tool(Subject)
+  | hurt_by(Subject)
+  | struck(blows_left: Int)
 
 pub type Walk {
   pub readonly lane: Lane,
+  pub readonly geese: List<Goose>,
   pub readonly position: Point = lane.gate,
   pub readonly hearts: Size,
   pub readonly tools: List<Subject>,
@@ -20,7 +31,8 @@ pub type Walk {
 }
 
 pub fn Walk.new(take lane: Lane, hearts: Size) -> Walk {
-  Walk { tools: lane.pocket_tools(), lane, hearts }
+  geese = lane.nests.map(nest => Goose.new(lane.feature(:goose), nest))
+  Walk { tools: lane.pocket_tools(), lane, geese, hearts }
 }
 
 pub fn Walk.has_arrived(self) -> Bool { @lane.at(@position).ground is :door }
@@ -28,7 +40,9 @@ pub fn Walk.has_arrived(self) -> Bool { @lane.at(@position).ground is :door }
 pub fn Walk.has_fallen(self) -> Bool { @hearts == 0 }
 
 // What will hurt her if she's on that square after her next move. The map marks these squares.
-pub fn Walk.threat_at(self, point: Point) -> Subject? { @lane.hazard_at(point, @turn) }
+pub fn Walk.threat_at(self, point: Point) -> Subject? {
+  if @geese.any(bird => bird.threatens(point)) { :goose } else { @lane.hazard_at(point, @turn) }
+}
 
 // Takes a turn, by going that way or else by waiting. Walking into a wall doesn't use the turn.
 pub fn Walk.act(edit self, direction: Direction?) {
@@ -40,11 +54,17 @@ pub fn Walk.act(edit self, direction: Direction?) {
   @notices.clear()
   if direction is some(way) and not @push_toward(@position.toward(way)) { return }
   if @threat_at(@position) is some(source) { @suffer(source) }
+  for at in 0..@geese.size { @geese[at] = @geese[at].after_turn(@position, @lane, @geese) }
   @turn += 1
 }
 
 // Returns false if there's nothing that she can do there.
 fn Walk.push_toward(edit self, target: Point) -> Bool {
+  if @geese.find_where(bird => bird.covers(target)) is some(at) {
+    @strike(at)
+    return true
+  }
+
   ground = @lane.at(target).ground
   if not ground.admits(@tools) {
     if ground.footing is :needs_tool(subject) { @notices.push(:lacks_tool(subject)) }
@@ -58,6 +78,21 @@ fn Walk.push_toward(edit self, target: Point) -> Bool {
 fn Walk.suffer(edit self, source: Subject) {
   @hearts = max(@hearts - @lane.feature(source).harm(), 0)
   @notices.push(:hurt_by(source))
+  if source is :goose { @record(:pecked) }
+}
+
+fn Walk.strike(edit self, at: Size) {
+  feature = @geese[at].feature
+  force = if feature.size > 0 and @tools.has(:goose) { weapon_force } else { 1 }
+  @geese[at].pluck -= force
+  if @geese[at].pluck > 0 {
+    return @notices.push(:struck(@geese[at].pluck.ceil_div(force)))
+  }
+
+  @geese.remove(at)
+  @renown += feature.worth()
+  @notices.push(:struck(0))
+  @record(:routed)
 }
 
 fn Walk.cut(edit self, target: Point) {

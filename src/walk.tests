@@ -65,3 +65,29 @@ test "a hazard is marked, and then strikes whoever is on it, until she falls" {
   trip.go("...")
   expect trip.has_fallen()
 }
+
+fn facing_goose(marks: Str, feature: Feature, column: Int) -> Walk {
+  var green = corridor(marks, [feature], '.')
+  green.nests.push(Point { x: column, y: lane.gate.y })
+  Walk.new(green, 5)
+}
+
+test "she's pecked if she stands her ground" {
+  var trip = facing_goose("....", Feature { subject: :goose }, 2)
+  trip.go("..e")
+  expect trip.hearts == 4 and trip.happened == [Event { deed: :pecked, step: 3 }]
+}
+
+test "she can dodge, and rout the goose while it's winded" {
+  var trip = facing_goose("....", Feature { subject: :goose }, 2)
+  trip.go("..nsee")
+  expect trip.hearts == 5 and trip.geese.is_empty() and trip.renown == 1
+  expect trip.happened == [Event { deed: :routed, step: 6 }]
+}
+
+test "a big goose takes fewer blows from the weapon that grew with it" {
+  (marks, blows_left) = each((".c....", 2), ("......", 7))
+  var trip = facing_goose(marks, Feature { subject: :goose, size: 2 }, 2)
+  trip.go("ee")
+  expect trip.notices == [:struck(blows_left)]
+}
