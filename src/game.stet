@@ -1,0 +1,92 @@
+// A whole game: the stroll, then five rounds of telling a tale and walking it, and then the legend.
+import random
+import ./lane { Direction }
+import ./layout
+import ./tale { Tale }
+import ./tavern { Evening }
+import ./things { Feature, Subject, round_count }
+import ./walk { Walk }
+
+const starting_hearts = 5
+
+pub type Phase = setting_out | walking(Walk) | telling(Evening) | legend
+
+pub type Command = go(Direction) | wait | tell(Int) | take_back | carry_on
+
+pub type Game {
+  pub readonly seed: u32,
+  pub readonly phase: Phase = :setting_out,
+  // This has no threads until the stroll is over.
+  pub readonly tale: Tale,
+  pub readonly renown: Size = 0,
+  // How often she has fallen in this round.
+  pub readonly falls: Size = 0,
+}
+  claim if @phase is :legend { @tale.rounds == 5 }
+  claim if @phase is :telling(_) { @tale.rounds < 5 }
+
+pub fn Game.new(seed: u32) -> Game { Game { seed, tale: Tale.new([]) } }
+
+// Whether the walk that she's on, or is about to make, is the true one.
+pub fn Game.is_stroll(self) -> Bool { @tale.rounds == 0 }
+
+// A command that makes no sense in this phase does nothing.
+pub fn Game.obey(edit self, command: Command) {
+  // Once the stroll is over, no fact is added, lost or changed.
+  claim if old @tale.rounds > 0 or old @phase is :telling(_) {
+    @tale.threads.size == old @tale.threads.size
+      and every at, thread in @tale.threads { thread.fact == (old @tale.threads)[at].fact }
+  }
+
+  match command {
+    :go(direction) => @take_turn(direction)
+    :wait => @take_turn(none)
+    :tell(choice) => if edit @phase is :telling(evening) { evening.tell(choice) }
+    :take_back => if edit @phase is :telling(evening) { evening.take_back() }
+    :carry_on => @carry_on()
+  }
+}
+
+fn Game.carry_on(edit self) {
+  match @phase {
+    :setting_out => @set_out()
+    :walking(trip) if trip.has_fallen() => {
+      @falls += 1
+      @set_out()
+    }
+    :telling(evening) if evening.listener() is none => {
+      @tale.retell(evening)
+      @phase = :setting_out
+    }
+    else => {}
+  }
+}
+
+// After a fall she gets the same lane and one more heart, so that any tale can be survived in time.
+fn Game.set_out(edit self) {
+  features = if @is_stroll() {
+    Subject.all.map(subject => Feature { subject })
+  } else {
+    @tale.features()
+  }
+
+  var rng = random.stream(@seed, @tale.rounds)
+  @phase = :walking(Walk.new(layout.build(features, edit rng), starting_hearts + @falls))
+}
+
+// Her renown if that walk were to end now. It's divided by the number of tries that it took.
+pub fn Game.renown_with(self, trip: Walk) -> Size { @renown + trip.renown / (1 + @falls) }
+
+fn Game.take_turn(edit self, direction: Direction?) {
+  if edit @phase is :walking(trip) and not trip.has_fallen() { trip.act(direction) }
+  if @phase is :walking(ended) and ended.has_arrived() and not ended.has_fallen() { @arrive(ended) }
+}
+
+fn Game.arrive(edit self, trip: Walk) {
+  claim if @phase is :telling(evening) { evening.happened == trip.happened }
+
+  @renown = @renown_with(trip)
+  @falls = 0
+  if @is_stroll() { @tale = Tale.new(trip.happened) }
+  @phase = if @tale.rounds == round_count { :legend } else { :telling(Evening.new(trip.happened)) }
+}

@@ -1,0 +1,71 @@
+import ./player { Manner, play_until }
+import ./things { Event }
+
+test "a game reaches its legend, and every link is an event of the walk before it" {
+  var walks = List<List<Event>>()
+  ended = play_until(each(u32(1), 2, 3), each(Manner.all), state => {
+    if state.phase is :telling(evening) and walks.size == state.tale.rounds {
+      walks.push(evening.happened)
+    }
+
+    if state.phase is :walking(trip) and not state.is_stroll() {
+      expect trip.lane.features == state.tale.features()
+    }
+
+    state.phase is :legend
+  })
+
+  expect walks.size == 5
+  expect ended.tale.threads.map(thread => thread.fact) == walks[0]
+  expect ended.tale.features().sum(feature => feature.growth()) == 15
+  for thread in ended.tale.threads {
+    for link in thread.links { expect walks[link.round - 1].has(link.event) }
+  }
+}
+
+test "however she wanders, the stroll gives her more than three things to tell" (
+  seed: u32,
+  detour: List<Direction>,
+) {
+  var rng = random.new(seed)
+  var trip = Walk.new(layout.build(Subject.all.map(subject => Feature { subject }), edit rng), 1000)
+  for way in detour {
+    if not trip.has_arrived() { trip.act(way) }
+  }
+
+  while not trip.has_arrived() { trip.act(player.heading(trip)) }
+
+  subjects = Set.of(trip.happened.map(event => event.subject()))
+  expect subjects.count(subject => subject.is_obstacle) == 4
+}
+
+test "she can't leave the inn until all three have heard something" {
+  var state = play_until(1, :careful, now => now.phase is :telling(_))
+  for command in [Command.tell(0), :tell(1), :tell(1), :go(:east), :carry_on] {
+    state.obey(command)
+  }
+
+  expect state.phase is :telling(_)
+  state.obey(:tell(2))
+  state.obey(:carry_on)
+  expect state.phase is :setting_out and state.tale.rounds == 1
+}
+
+test "after a fall she starts the same lane again, with one more heart and half the renown" {
+  // She stands still and lets the goose peck her.
+  var state = play_until(1, :reckless, now => {
+    now.phase is :walking(trip) and trip.threat_at(trip.position) == :goose
+  })
+
+  for _ in 0..40 { state.obey(:wait) }
+  :walking(fallen) = copy state.phase else panic("she's on a walk")
+  expect fallen.has_fallen() and fallen.renown > 0
+  state.obey(:go(:west))
+  expect state.phase == :walking(fallen)
+
+  state.obey(:carry_on)
+  :walking(again) = state.phase else panic("she's on a walk")
+  expect again.hearts == 6 and again.position == lane.gate and again.happened.is_empty()
+  expect again.lane.bands == fallen.lane.bands
+  expect state.renown_with(fallen) == state.renown + fallen.renown / 2
+}

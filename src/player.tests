@@ -1,0 +1,62 @@
+// A player for the tests. She fetches every tool and prize from west to east, and then goes to the
+// inn.
+import random { Rng }
+import ./game { Command, Game }
+import ./lane { Direction, Point }
+import ./walk { Walk }
+
+// A careful player keeps off marked squares, and a reckless one ignores them.
+pub type Manner = careful | reckless
+
+// The first step of a shortest way to the nearest item, or to the door if there's none left.
+pub fn heading(trip: Walk) -> Direction {
+  has_items = trip.lane.columns.any(column => column.any(cell => cell.item is not none))
+  var seen = Set.of([trip.position]), pending = Deque<(Point, Direction)>()
+  for way in Direction.all { pending.push_back((trip.position.toward(way), way)) }
+  while pending.pop_front() is some((point, first_step)) {
+    cell = trip.lane.at(point)
+    if seen.has(point) or not cell.ground.admits(trip.tools) { continue }
+    if cell.item is not none or (cell.ground is :door and not has_items) { return first_step }
+    if cell.ground is :door { continue }
+    seen.add(point)
+    for way in Direction.all { pending.push_back((point.toward(way), first_step)) }
+  }
+
+  panic("she's stuck")
+}
+
+fn is_safe(trip: Walk, way: Direction) -> Bool {
+  target = trip.position.toward(way)
+  ground = trip.lane.at(target).ground
+  stays_put = ground is :hedge or trip.geese.any(bird => bird.covers(target))
+  ground.admits(trip.tools)
+    and trip.threat_at(if stays_put { trip.position } else { target }) is none
+}
+
+fn next_move(trip: Walk, manner: Manner) -> Command {
+  wanted = heading(trip)
+  if manner is :reckless or is_safe(trip, wanted) { return :go(wanted) }
+  if trip.threat_at(trip.position) is none { return :wait }
+  :go(Direction.all.first_where(way => is_safe(trip, way)) else wanted)
+}
+
+pub fn next_command(state: Game, manner: Manner, edit rng: Rng) -> Command {
+  match state.phase {
+    // Even a careful player slips now and then, which also ends any dance that goes round in
+    // circles.
+    :walking(trip) if not trip.has_fallen() =>
+      next_move(trip, if rng.chance(0.05) { :reckless } else { manner })
+    :telling(evening) if evening.listener() is not none => :tell(rng.below(evening.happened.size))
+    else => :carry_on
+  }
+}
+
+pub fn play_until(seed: u32, manner: Manner, is_done: fn(Game) -> Bool) -> Game {
+  var state = Game.new(seed), rng = random.new(seed)
+  for _ in 0..200_000 {
+    if is_done(state) { return state }
+    state.obey(next_command(state, manner, edit rng))
+  }
+
+  panic("the game never got that far")
+}
