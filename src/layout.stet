@@ -5,8 +5,8 @@ import ./goose
 import ./lane { Band, Cell, Direction, Ground, Hazard, Lane, Point, gate, height }
 import ./things { Feature }
 
-pub const inn_width = 7
-pub const inn_height = 5
+const inn_width = 7
+const inn_height = 5
 
 // The verges wander, but never take more than this many rows from either side.
 const max_verge = 2
@@ -184,13 +184,18 @@ fn scatter(edit built: Lane, prize: Feature, edit rng: Rng) {
   }
 }
 
+// The inn's north-west square.
+pub fn inn_corner(built: Lane) -> Point {
+  Point { x: built.width() - inn_width, y: gate.y + 1 - inn_height }
+}
+
 // The door is the inn's south-west corner, and is level with the gate.
 fn add_inn(edit built: Lane, edit rng: Rng) {
-  west = built.width()
   add_grass(edit built, inn_width, edit rng)
-  for point in lane.points_between(west, built.width()) {
-    if gate.y - inn_height < point.y <= gate.y { built.set_ground(point, :inn) }
+  corner = inn_corner(built)
+  for point in lane.points_between(corner.x, built.width()) {
+    if corner.y <= point.y <= gate.y { built.set_ground(point, :inn) }
   }
 
-  built.set_ground(Point { x: west, y: gate.y }, :door)
+  built.set_ground(Point { x: corner.x, y: gate.y }, :door)
 }

@@ -1,0 +1,55 @@
+import random
+import ./player
+import ./samples
+import ./things { Feature }
+
+fn drawn(trip: Walk, size: (Int, Int) = (80, 15)) -> Text {
+  var frame = Frame.new(size)
+  draw(edit frame, trip)
+  frame.text()
+}
+
+fn walk_among(features: [Feature], seed: Int = 1) -> Walk {
+  var rng = random.new(seed)
+  Walk.new(layout.build(features, edit rng), 1000)
+}
+
+test "the whole stroll is in view" {
+  picture = drawn(walk_among(samples.truth_but(Feature { subject: :goose })))
+  expect picture.contains(each("@", "--", "<g", "%", "$$", "o'", ">>", "THE LONGBOW"))
+}
+
+test "a goose's picture fills its body" {
+  feature = Feature { subject: :goose, size: each(0..=5) }
+  picture = goose_picture(feature.size)
+  expect picture.size == goose.span(feature)
+  expect picture.all(row => row.size == 2 * goose.span(feature))
+}
+
+test "she stays in view, even on a tiny screen" {
+  var trip = walk_among(samples.truth_but(Feature { subject: :molehill, size: 2, number: 1 }))
+  size = each((2, 1), (21, 6), (80, 15))
+  while not trip.has_arrived() {
+    expect drawn(trip, size).count("@") == 1
+    trip.act(player.heading(trip))
+  }
+}
+
+test "wherever she gets hurt, the map had shown a warning" {
+  var blows = 0
+  for seed in 0..10 {
+    var rng = random.new(seed)
+    var trip = walk_among(samples.random_features(5, edit rng), seed)
+    while not trip.has_arrived() {
+      before = copy trip
+      trip.act(player.heading(trip))
+      if not trip.notices.any(notice => notice is :hurt_by(_)) { continue }
+
+      blows += 1
+      picture = drawn(before, (2 * trip.lane.width(), lane.height))
+      expect picture.lines()[trip.position.y][2 * trip.position.x + 1] == '!'
+    }
+  }
+
+  expect blows > 10
+}
