@@ -1,0 +1,102 @@
+// The screen during a walk.
+import extra/term_ui as ui
+import extra/tui { Key, Run, Style }
+import ./game { Command, Game }
+import ./lane { Direction }
+import ./scenery
+import ./styles
+import ./things { Subject, round_count }
+import ./walk { Notice, Walk }
+import ./words
+
+table keys_for(direction: Direction) -> [Key; 3] {
+  :north => [:up, :char('k'), :char('w')]
+  :south => [:down, :char('j'), :char('s')]
+  :west  => [:left, :char('h'), :char('a')]
+  :east  => [:right, :char('l'), :char('d')]
+}
+
+// Returns the command for the key that was pressed, if there is one.
+pub fn show(state: Game, trip: Walk) -> Command? {
+  status_line(state, trip)
+  ui.label(pack(trip), style: styles.aside)
+  ui.canvas((edit frame) => scenery.draw(edit frame, trip))
+  ui.column(height: :fixed(5), padding: (1, 0), () => {
+    ui.label("")
+    if trip.has_fallen() { protest() } else { latest_event(trip) }
+    ui.styled_text(trip.notices.map(notice => announcement(trip, notice)))
+  })
+
+  ui.label(
+    if trip.has_fallen() {
+      " Enter walk it again   q quit"
+    } else {
+      " arrows move, cut, strike   Space wait   q quit"
+    },
+    style: styles.aside,
+  )
+  read_key()
+}
+
+fn read_key() -> Command? {
+  var command: Command? = none
+  for direction in Direction.all {
+    for key in keys_for(direction) {
+      if ui.is_pressed(key) { command = :go(direction) }
+    }
+  }
+
+  if ui.is_pressed(:char(' ')) { command = :wait }
+  command
+}
+
+fn status_line(state: Game, trip: Walk) {
+  title = if state.is_stroll() { "The stroll" } else { "Tale {state.tale.rounds} of {round_count}" }
+  hearts = if 1 <= trip.hearts <= 12 { "♥ ".repeat(trip.hearts) } else { "♥ x {trip.hearts}" }
+  ui.row(gap: 3, padding: (1, 0), () => {
+    ui.label(title, style: styles.heading)
+    ui.label(hearts, style: styles.alarm)
+    ui.spacer()
+    ui.label("Renown {state.renown_with(trip)}")
+  })
+}
+
+fn tool_name(trip: Walk, tool: Subject) -> Text {
+  words.means_name(trip.lane.feature(tool)) else panic("every tool has a name")
+}
+
+fn pack(trip: Walk) -> Text {
+  names = trip.tools.map(tool => tool_name(trip, tool))
+  if names.is_empty() { " She is empty-handed." } else { " She has her {names.join(", ")}." }
+}
+
+fn latest_event(trip: Walk) {
+  if trip.happened.max_by(event => event.step) is some(latest) {
+    ui.text(words.sentence(latest.deed, trip.lane.feature(latest.subject())))
+  } else {
+    ui.text("She is the @. The inn's door, >>, is to the east. Don't end a move on a red !.")
+  }
+}
+
+fn protest() {
+  ui.text(
+    "She falls. \"That's not how it went!\" roars the tavern. They'll grant her one more heart, and less of the renown.",
+    style: styles.heading,
+  )
+}
+
+fn announcement(trip: Walk, notice: Notice) -> Run {
+  text: Text = match notice {
+    :did(_) => "That's worth telling."
+    :found_tool(tool) => "She takes up her {tool_name(trip, tool)}."
+    :lacks_tool(tool) => "She needs her {tool_name(trip, tool)}, back on this side."
+    :hurt_by(source) => "The {words.name(trip.lane.feature(source))} gets her!"
+    :struck(0) => "The goose flees."
+    :struck(left) => "Thwack! {left.with_noun("more blow", "more blows")} should do it."
+  }
+
+  Run {
+    text: "{text} ",
+    style: if notice is :hurt_by(_) { styles.alarm } else { Style { color: :cyan } },
+  }
+}

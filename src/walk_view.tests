@@ -1,0 +1,38 @@
+import ./samples
+import ./things { Feature }
+
+// The screen, and the commands that those keys give.
+fn rendered(trip: Walk, keys: Str = "") -> (Text, List<Command>) {
+  var session = ui.Session.new((80, 24)), commands = List<Command>()
+  session.send_keys(keys)
+  frame = session.render((edit provider) => with ui.View = edit provider {
+    if show(Game.new(1), trip) is some(command) { commands.push(command) }
+  })
+
+  (frame.text(), commands)
+}
+
+fn by_the_lake(marks: Str) -> Walk {
+  Walk.new(samples.corridor(marks, [Feature { subject: :puddle, size: 1 }]), 3)
+}
+
+test "arrows, hjkl and wasd all move her" {
+  (_, commands) = rendered(by_the_lake(".D"), each("\x1b[A\x1b[B\x1b[D\x1b[C ", "kjhl ", "wsadx "))
+  expect commands == [:go(:north), :go(:south), :go(:west), :go(:east), :wait]
+}
+
+test "it says which tool she lacks" {
+  var trip = by_the_lake(".~D")
+  trip.act(:east)
+  expect rendered(trip).0.contains(each("♥ ♥ ♥", "empty-handed", "She needs her oar"))
+}
+
+test "it says what she has, and what has just happened" {
+  var trip = by_the_lake(".o~D")
+  for _ in 0..2 { trip.act(:east) }
+  expect rendered(trip).0.contains(each("She has her oar.", "She rowed across a lake"))
+}
+
+test "it says how to go on after a fall" {
+  expect rendered(Walk.new(by_the_lake(".D").lane, 0)).0.contains("Enter walk it again")
+}
