@@ -60,6 +60,11 @@ pub fn Tale.new(facts: [Event]) -> Tale {
 
 pub fn Tale.features(self) -> List<Feature> { @threads.map(thread => thread.feature()) }
 
+pub fn Tale.thread(self, subject: Subject) -> Thread {
+  @threads.first_where(thread => thread.subject() == subject)
+    else panic("she can only meet what's in the tale")
+}
+
 // Passes what she told that evening around the tavern.
 pub fn Tale.retell(edit self, evening: Evening) {
   require @rounds < round_count
@@ -73,7 +78,7 @@ pub fn Tale.retell(edit self, evening: Evening) {
   @rounds = round
 }
 
-fn Thread.retold(self, evening: Evening, round: Size) -> Thread {
+pub fn Thread.retold(self, evening: Evening, round: Size) -> Thread {
   claim follows(self, result, evening)
 
   telling = evening.telling_about(@subject()) else return self
