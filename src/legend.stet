@@ -13,8 +13,8 @@ table reputation(renown: Size) -> Str {
 
 pub fn verdict(renown: Size) -> Text { "Renown {renown}. {reputation(renown)}" }
 
-// Two columns and their divider fit in 80.
-const column_width = 38
+// Two columns and their divider fit in 80, with margins and a scroll bar.
+const column_width = 37
 
 fn wrapped(text: Str) -> List<Text> {
   tui.wrap([tui.Run { text }], column_width).map(row => row.map(run => run.text).join(""))

@@ -5,24 +5,24 @@ test "each fact stands beside what became of it" {
   expect broadsheet(story, 150) == """
     IT GROWS IN THE TELLING
 
-    WHAT HAPPENED                          | THE LEGEND
-                                           |
-    She splashed through a puddle, and got | She rowed across three choppy gulfs
-    her spoon wet.                         | with her barge sweep.
-                                           |
-    She was pecked by one cross goose, in  | She was mauled by three fanged
-    spite of her twig.                     | cart-sized geese, and kept hold of her
-                                           | quarterstaff.
-                                           |
-    She snipped at a hedge with her        | She snipped at three lashing hedges
-    scissors.                              | with her scissors.
-                                           |
-    She passed a molehill, and peered down | She came to a hill, and dared the
-    the mole hole.                         | burrow.
-                                           |
-    She picked up a penny.                 | She picked up five pennies.
-                                           |
-    She ate an apple.                      | She ate an apple.
+    WHAT HAPPENED                         | THE LEGEND
+                                          |
+    She splashed through a puddle, and    | She rowed across three choppy gulfs
+    got her spoon wet.                    | with her barge sweep.
+                                          |
+    She was pecked by one cross goose, in | She was mauled by three fanged
+    spite of her twig.                    | cart-sized geese, and kept hold of
+                                          | her quarterstaff.
+                                          |
+    She snipped at a hedge with her       | She snipped at three lashing hedges
+    scissors.                             | with her scissors.
+                                          |
+    She passed a molehill, and peered     | She came to a hill, and dared the
+    down the mole hole.                   | burrow.
+                                          |
+    She picked up a penny.                | She picked up five pennies.
+                                          |
+    She ate an apple.                     | She ate an apple.
 
     Renown 150. They sing of her three parishes away.
     """

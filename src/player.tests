@@ -60,3 +60,24 @@ pub fn play_until(seed: u32, manner: Manner, is_done: fn(Game) -> Bool) -> Game 
 
   panic("the game never got that far")
 }
+
+// The keys that play a whole game, and how it ends.
+pub fn keys_for_game(seed: u32) -> (Text, Game) {
+  var state = Game.new(seed), rng = random.new(seed), keys = ""
+  while state.phase is not :legend {
+    command = next_command(state, :careful, edit rng)
+    state.obey(command)
+    keys.add(match command {
+      :go(:north) => "k"
+      :go(:south) => "j"
+      :go(:west) => "h"
+      :go(:east) => "l"
+      :wait => " "
+      :tell(choice) => "{choice + 1}"
+      :take_back => "\x7f"
+      :carry_on => "\r"
+    })
+  }
+
+  (keys, state)
+}
