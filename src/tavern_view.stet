@@ -34,7 +34,10 @@ pub fn show(story: Tale, evening: Evening) -> Command? {
     choices(story, evening)
   })
 
-  ui.label(" 1-{evening.happened.size} tell   Backspace take back   q quit", style: styles.aside)
+  ui.label(
+    " 1-{evening.happened.size} tell   Backspace take back   c who says so?   q quit",
+    style: styles.aside,
+  )
   var command: Command? = none
   for at, digit in "123456".char_list() {
     if ui.is_pressed(:char(digit)) { command = :tell(at) }

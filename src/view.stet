@@ -1,6 +1,7 @@
 // Chooses the screen for each phase of the game, and has the ones that are only for reading.
 import extra/term_ui as ui
 import extra/tui { Run, Style }
+import ./chain_view
 import ./game { Game }
 import ./legend
 import ./styles
@@ -10,10 +11,24 @@ import ./things { Feature, round_count }
 import ./walk_view
 import ./words
 
-pub data App { game: Game, is_confirming_quit: Bool = false }
+pub data App {
+  game: Game,
+  // The thread whose chain is being read, if any is.
+  chain_page: Size? = none,
+  is_confirming_quit: Bool = false,
+}
 
 pub fn show(edit app: App) {
-  show_phase(edit app.game)
+  if edit app.chain_page is some(shown) {
+    chain_view.show(app.game.tale, edit shown)
+    if ui.is_pressed(:char('c')) or ui.is_pressed(:escape) { app.chain_page = none }
+  } else {
+    show_phase(edit app.game)
+    if not app.game.tale.threads.is_empty() and ui.is_pressed(:char('c')) {
+      app.chain_page = chain_view.first_page(app.game)
+    }
+  }
+
   if ui.is_pressed(:char('q')) {
     if app.game.phase is :legend { ui.quit() } else { app.is_confirming_quit = true }
   }
@@ -73,14 +88,18 @@ fn title_page() {
 }
 
 fn returning_tale(story: Tale) {
-  page("The tale comes back ({story.rounds} of {round_count})", "Enter walk it   q quit", () => {
-    for thread in story.threads {
-      fresh = thread.links.first_where(link => link.round == story.rounds)
-      style = fresh.map(link => styles.voice(link.teller)) else Style {}
-      ui.text("\n{words.legend(thread)}", style: style)
-      if advice(thread.feature()) is some(hint) { ui.text("  {hint}", style: styles.aside) }
-    }
-  })
+  page(
+    "The tale comes back ({story.rounds} of {round_count})",
+    "Enter walk it   c who says so?   q quit",
+    () => {
+      for thread in story.threads {
+        fresh = thread.links.first_where(link => link.round == story.rounds)
+        style = fresh.map(link => styles.voice(link.teller)) else Style {}
+        ui.text("\n{words.legend(thread)}", style: style)
+        if advice(thread.feature()) is some(hint) { ui.text("  {hint}", style: styles.aside) }
+      }
+    },
+  )
 }
 
 // How to get past a thing that has been enlarged.
@@ -97,7 +116,7 @@ fn advice(feature: Feature) -> Text? {
 }
 
 fn legend_page(state: Game) {
-  page(legend.verdict(state.renown), "q quit, and print the legend", () => {
+  page(legend.verdict(state.renown), "c who says so?   q quit, and print the legend", () => {
     ui.label("")
     for line in legend.lines(state.tale) {
       ui.styled_text([

@@ -49,3 +49,37 @@ test "a whole game can be drawn at any size" {
     app.game.obey(player.next_command(app.game, :careful, edit rng))
   }
 }
+
+test "every link of every chain can be read" {
+  ended = player.play_until(3, :careful, state => state.phase is :legend)
+  for at, thread in ended.tale.threads {
+    var app = App { game: ended }
+    screen = press(edit app, "c" + "\x1b[C".repeat(at), (200, 24)).0
+    expect screen.contains(words.fact(thread)) and screen.contains(words.legend(thread))
+    for link in thread.links {
+      expect screen.contains("Evening {link.round}. {link.teller.title}")
+    }
+  }
+}
+
+test "a long chain scrolls to its end" {
+  var app = App { game: player.play_until(3, :careful, state => state.phase is :legend) }
+  expect not press(edit app, "c", (40, 8)).0.contains("So now")
+  expect press(edit app, "\x1b[B".repeat(60), (40, 8)).0.contains("So now")
+}
+
+test "on a walk, the chains open at what's ahead, and reading them takes no turn" {
+  underway = player.play_until(1, :careful, state => {
+    state.tale.rounds == 1 and state.phase is :walking(trip) and trip.notices.has(:did(:cut))
+  })
+
+  var app = App { game: underway }
+  expect press(edit app, "c").0.contains(words.fact(underway.tale.thread(:hedge)))
+  expect press(edit app, "\x1b[C\x1b[Bl c").0.contains("Tale 1 of 5")
+  expect app.game == underway
+}
+
+test "there's no chain to read until the stroll is over" {
+  var app = App { game: Game.new(1) }
+  expect press(edit app, "c\rc").0.contains("The stroll") and app.chain_page is none
+}

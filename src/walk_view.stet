@@ -27,14 +27,14 @@ pub fn show(state: Game, trip: Walk) -> Command? {
     ui.styled_text(trip.notices.map(notice => announcement(trip, notice)))
   })
 
-  ui.label(
-    if trip.has_fallen() {
-      " Enter walk it again   q quit"
-    } else {
-      " arrows move, cut, strike   Space wait   q quit"
-    },
-    style: styles.aside,
-  )
+  action_keys = if trip.has_fallen() {
+    "Enter walk it again"
+  } else {
+    "arrows move, cut, strike   Space wait"
+  }
+
+  chain_key = if state.is_stroll() { "" } else { "   c who says so?" }
+  ui.label(" {action_keys}{chain_key}   q quit", style: styles.aside)
   read_key()
 }
 
