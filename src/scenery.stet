@@ -1,7 +1,7 @@
 // Draws a walk. A square is two characters wide, and can be told from the others without color.
-import extra/tui { Color, Frame, Style }
+import extra/tui { Frame, Style }
 import ./goose { Goose, Mood }
-import ./lane { Ground, Item, Point }
+import ./lane { Direction, Ground, Item, Point }
 import ./layout
 import ./things { Level, Subject }
 import ./walk { Walk }
@@ -69,6 +69,16 @@ fn goose_tile(bird: Goose, point: Point) -> Tile {
   Tile { glyph, ink: mood_ink(bird.mood), paper: 254, is_bold: true }
 }
 
+// From outside, a mountain shows only its slopes and the mouths of its tunnel.
+fn is_hidden(trip: Walk, point: Point) -> Bool {
+  if trip.explored.has(point) { return false }
+  match trip.lane.at(point).ground {
+    :rock => true
+    :tunnel => not Direction.all.any(way => trip.lane.at(point.toward(way)).ground is :grass)
+    else => false
+  }
+}
+
 fn ground_tile(trip: Walk, point: Point) -> Tile {
   cell = trip.lane.at(point)
   (glyphs, ink, paper) = texture(cell.ground)
@@ -83,6 +93,14 @@ fn ground_tile(trip: Walk, point: Point) -> Tile {
 
   if cell.ground is :inn {
     return Tile { glyph: piece(inn_picture, layout.inn_corner(trip.lane), point), ink, paper }
+  }
+
+  if is_hidden(trip, point) {
+    return Tile {
+      glyph: if (point.x + point.y) % 2 == 0 { `/\` } else { "^^" },
+      ink: 250,
+      paper: 238,
+    }
   }
 
   grain = (point.x * point.x * 7 + point.y * point.y * 13 + point.x * point.y * 5 + point.x) % 31

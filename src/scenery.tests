@@ -53,3 +53,10 @@ test "wherever she gets hurt, the map had shown a warning" {
 
   expect blows > 10
 }
+
+test "a tunnel is hidden until she's been near it, apart from its mouths" {
+  var trip = Walk.new(samples.corridor(".____________.D", []), 1)
+  expect drawn(trip, (30, 15)).lines()[lane.gate.y].count("^^") == 5
+  for _ in 0..12 { trip.act(:east) }
+  expect drawn(trip, (30, 15)).lines()[lane.gate.y].count("^^") == 0
+}

@@ -7,6 +7,9 @@ import ./things { Deed, Event, Subject }
 // one.
 const weapon_force = 3
 
+// How far she can see underground.
+const sight_in_the_dark = 4
+
 // Something for the player to be told.
 pub type Notice =
   | did(Deed)
@@ -27,6 +30,8 @@ pub type Walk {
   pub readonly happened: List<Event> = [],
   // What came of the latest key.
   pub readonly notices: List<Notice> = [],
+  // The squares that she has been near enough to see, were they underground.
+  pub readonly explored: Set<Point> = Set(),
   furthest_column: Int = 0,
 }
 
@@ -102,6 +107,7 @@ fn Walk.cut(edit self, target: Point) {
 
 fn Walk.enter(edit self, target: Point) {
   @position = target
+  @look_around()
   cell = @lane.at(target)
   if cell.ground is :shallows | :deeps { @record(:crossed) }
   if cell.ground is :mound | :tunnel { @record(:delved) }
@@ -115,6 +121,15 @@ fn Walk.enter(edit self, target: Point) {
     if @lane.bands.first_where(band => band.east == target.x) is some(passed) {
       @pass(passed.subject)
     }
+  }
+}
+
+fn Walk.look_around(edit self) {
+  for point in lane.points_between(
+    @position.x - sight_in_the_dark,
+    @position.x + sight_in_the_dark + 1,
+  ) {
+    if point.distance(@position) <= sight_in_the_dark { @explored.add(point) }
   }
 }
 
