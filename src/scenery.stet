@@ -12,10 +12,10 @@ data Tile { glyph: Text, ink: u8, paper: u8, is_bold: Bool = false }
 const warning_paper: u8 = 124
 const white: u8 = 231
 
-// The glyphs are picked by position, to give the ground some grain.
+// Most squares get the first glyph. The others are sprinkled in, to give the ground some grain.
 table texture(ground: Ground) -> ([Str; 4], u8, u8) {
   :nothing  => (["  ", "  ", "  ", "  "], 16, 16)
-  :grass    => (["  ", ". ", "  ", " ,"], 70, 22)
+  :grass    => (["  ", ". ", " \"", " ,"], 70, 22)
   :shallows => (["--", "-~", "--", "~-"], 159, 31)
   :deeps    => (["~~", "~ ", "~~", " ~"], 39, 19)
   :hedge    => (["%%", "%&", "&%", "%%"], 118, 28)
@@ -104,7 +104,7 @@ fn ground_tile(trip: Walk, point: Point) -> Tile {
   }
 
   grain = (point.x * point.x * 7 + point.y * point.y * 13 + point.x * point.y * 5 + point.x) % 31
-  Tile { glyph: glyphs[grain % 4], ink, paper }
+  Tile { glyph: if grain < 8 { glyphs[grain % 4] } else { glyphs[0] }, ink, paper }
 }
 
 // A warning goes over everything that she could end her move on, herself included.
