@@ -11,14 +11,14 @@ test "each fact stands beside what became of it" {
     got her spoon wet.                    | with her barge sweep.
                                           |
     She was pecked by one cross goose, in | She was mauled by three fanged
-    spite of her twig.                    | cart-sized geese, and kept hold of
-                                          | her quarterstaff.
+    spite of her twig.                    | cart-sized geese, and no quarterstaff
+                                          | saved her.
                                           |
     She snipped at a hedge with her       | She snipped at three lashing hedges
     scissors.                             | with her scissors.
                                           |
-    She passed a molehill, and peered     | She came to a hill, and dared the
-    down the mole hole.                   | burrow.
+    She passed a molehill, and kept out   | She strode over a hill, scorning the
+    of the mole hole.                     | burrow.
                                           |
     She picked up a penny.                | She picked up five pennies.
                                           |

@@ -10,7 +10,7 @@ pub const facts: List<Event> = [
   Event { deed: :crossed, step: 5 },
   Event { deed: :pecked, step: 9 },
   Event { deed: :cut, step: 14 },
-  Event { deed: :peered, step: 20 },
+  Event { deed: :passed, step: 20 },
   Event { deed: :pocketed, step: 23 },
   Event { deed: :ate, step: 30 },
 ]

@@ -22,7 +22,7 @@ pub table Deed | subject: Subject | drama: Int {
   routed       | :goose           | 2
   squeezed     | :hedge           | 0
   cut          | :hedge           | 1
-  peered       | :molehill        | 0
+  passed       | :molehill        | 0
   delved       | :molehill        | 1
   pocketed     | :penny           | 0
   ate          | :apple           | 0

@@ -155,7 +155,7 @@ table deed_of_passing(subject: Subject) -> Deed? {
   :puddle          => :skirted
   :goose           => :dodged
   :hedge           => :squeezed
-  :molehill        => :peered
+  :molehill        => :passed
   :penny or :apple => none
 }
 

@@ -58,23 +58,24 @@ pub fn phrase(feature: Feature) -> Text {
   if "aeiou".has(each_one[0]) { "an {each_one}" } else { "a {each_one}" }
 }
 
+// Each sentence names the tool or route, so that it has a place in the facts before it grows.
 table wording(deed: Deed, is_enlarged: Bool) -> Str {
-  :skirted  | false => "She stepped round THING, and prodded the water with her MEANS."
+  :skirted  | false => "She stepped round THING, and kept her MEANS dry."
   :skirted  | true  => "She charted THING, and sounded the depths with her MEANS."
   :crossed  | false => "She splashed through THING, and got her MEANS wet."
   :crossed  | true  => "She rowed across THING with her MEANS."
   :dodged   | false => "She hurried past THING, clutching her MEANS."
-  :dodged   | true  => "She outran THING, brandishing her MEANS."
+  :dodged   | true  => "She outran THING, and spared her MEANS."
   :pecked   | false => "She was pecked by THING, in spite of her MEANS."
-  :pecked   | true  => "She was mauled by THING, and kept hold of her MEANS."
+  :pecked   | true  => "She was mauled by THING, and no MEANS saved her."
   :routed   | false => "She shooed THING with her MEANS."
   :routed   | true  => "She vanquished THING with her MEANS."
-  :squeezed | false => "She squeezed through THING, and nearly lost her MEANS."
+  :squeezed | false => "She squeezed through THING, with no help from her MEANS."
   :squeezed | true  => "She forced a way through THING with her MEANS."
   :cut      | false => "She snipped at THING with her MEANS."
   :cut      | true  => "She felled THING with her MEANS."
-  :peered   | false => "She passed THING, and peered down the MEANS."
-  :peered   | true  => "She came to THING, and dared the MEANS."
+  :passed   | false => "She passed THING, and kept out of the MEANS."
+  :passed   | true  => "She strode over THING, scorning the MEANS."
   :delved   | false => "She trod on THING, and put her foot down the MEANS."
   :delved   | true  => "She went under THING by way of the MEANS."
   :pocketed | false => "She picked up THING."
