@@ -30,11 +30,14 @@ pub fn Game.new(seed: u32) -> Game { Game { seed, tale: Tale.new([]) } }
 // Whether the walk that she's on, or is about to make, is the true one.
 pub fn Game.is_stroll(self) -> Bool { @tale.rounds == 0 }
 
+spec fn Game.is_past_stroll(self) -> Bool { @tale.rounds > 0 or @phase is :telling(_) }
+
 // A command that makes no sense in this phase does nothing.
 pub fn Game.obey(edit self, command: Command) {
   // Once the stroll is over, no fact is added, lost or changed.
-  claim if old @tale.rounds > 0 or old @phase is :telling(_) {
-    @tale.threads.size == old @tale.threads.size
+  claim if (old self).is_past_stroll() {
+    @is_past_stroll()
+      and @tale.threads.size == old @tale.threads.size
       and every at, thread in @tale.threads { thread.fact == (old @tale.threads)[at].fact }
   }
 
