@@ -20,3 +20,18 @@
 6. The legend comes after exactly five rounds, and the facts beside it are still the facts.
 
 ## Other rules
+- She has one story about each thing that she met on a walk: the most dramatic thing she did to it.
+  Just getting past an obstacle counts, so she always has at least four to choose from.
+- The tale uses the last story that she told about a thing. What she doesn't tell stays as it was.
+- Being told for number makes 3, 5, 7, 9 and then 12 of a thing.
+- A tool or route grows only with its obstacle's size. She starts a walk with the tools that haven't
+  grown, and finds each of the others just before the first obstacle that it's for.
+- A thing is worth (1 + 2 × its tellings for size) × (1 + 2 × its tellings for danger) in renown.
+  She gets that for each penny picked up, goose routed or other obstacle passed.
+- An apple gives no renown. It gives one heart, and one more for each telling for size.
+- Each walk starts with five hearts. A blow costs one, or two after three tellings for danger, or
+  three after five. She takes at most one blow in a turn.
+- After each fall she starts the same lane with one more heart. Only the try that reaches the inn
+  counts, and its renown is divided by the number of tries.
+- Several dangers together can mark every square that she could move to.
+- Nothing is saved. Quitting before the legend asks first, and prints nothing.

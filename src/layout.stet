@@ -117,8 +117,8 @@ fn add_obstacle(edit built: Lane, obstacle: Feature, edit rng: Rng) {
   }
 }
 
-// Squares that touch get offsets that are one or two apart, so they're never struck together, and
-// she can always step off a marked square or wait in front of one.
+// Squares that touch get offsets that are one or two apart, so one source never strikes both at
+// once, and she can step off a marked square or wait in front of one.
 fn endanger(edit built: Lane, source: Feature, center: Point, area: [Point]) {
   if source.danger == 0 { return }
   period = [6, 4, 4, 3, 3][source.danger - 1]
