@@ -27,3 +27,8 @@ test "each fact stands beside what became of it" {
     Renown 150. They sing of her three parishes away.
     """
 }
+
+test "a penny that's told for number and for danger becomes unlucky pennies" {
+  expect broadsheet(samples.tale_after([[0, 4, 1], [0, 1, 4]]), 0)
+    .contains("She picked up a penny.                | She picked up three unlucky pennies.")
+}
