@@ -15,6 +15,13 @@ test "articles and plurals" {
   expect phrase(Feature { subject: :penny, number: 5 }) == "twelve pennies"
 }
 
+test "an adjective never changes how a plural is spelled" {
+  for feature in samples.every_form(each(Subject.all)).filter(form => form.number > 0) {
+    harmless = Feature { ..feature, danger: 0 }
+    expect phrase(feature).words().last() == phrase(harmless).words().last()
+  }
+}
+
 test "no two features have the same name, so every exaggeration shows" {
   var seen = Set<Text>()
   for subject in Subject.all {
