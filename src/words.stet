@@ -39,7 +39,8 @@ pub fn means_name(feature: Feature) -> Text? {
 
 fn plural(noun: Str) -> Text {
   if noun.strip_suffix("goose") is some(stem) { return "{stem}geese" }
-  if noun == "penny" { "pennies" } else { "{noun}s" }
+  if noun.strip_suffix("penny") is some(stem) { return "{stem}pennies" }
+  "{noun}s"
 }
 
 // One of them, with no article: "raging lake".
