@@ -8,21 +8,39 @@ import ./walk { Walk }
 // A careful player keeps off marked squares, and a reckless one ignores them.
 pub type Manner = careful | reckless
 
-// The first step of a shortest way to the nearest item, or to the door if there's none left.
-pub fn heading(trip: Walk) -> Direction {
-  has_items = trip.lane.columns.any(column => column.any(cell => cell.item is not none))
+// The first step of a shortest way to a goal that crosses no shunned square, if there is one.
+pub fn heading_for(
+  trip: Walk,
+  is_goal: fn(Point) -> Bool,
+  is_shunned: fn(Point) -> Bool,
+) -> Direction? {
   var seen = Set.of([trip.position]), pending = Deque<(Point, Direction)>()
   for way in Direction.all { pending.push_back((trip.position.toward(way), way)) }
   while pending.pop_front() is some((point, first_step)) {
-    cell = trip.lane.at(point)
-    if seen.has(point) or not cell.ground.admits(trip.tools) { continue }
-    if cell.item is not none or (cell.ground is :door and not has_items) { return first_step }
-    if cell.ground is :door { continue }
+    ground = trip.lane.at(point).ground
+    if seen.has(point) or not ground.admits(trip.tools) { continue }
+    if is_goal(point) { return first_step }
+    if ground is :door or is_shunned(point) { continue }
     seen.add(point)
     for way in Direction.all { pending.push_back((point.toward(way), first_step)) }
   }
 
-  panic("she's stuck")
+  none
+}
+
+// The way to the nearest item, or to the door if there's none left.
+pub fn heading(trip: Walk) -> Direction {
+  has_items = trip.lane.columns.any(column => column.any(cell => cell.item is not none))
+  way = heading_for(
+    trip,
+    point => {
+      cell = trip.lane.at(point)
+      if has_items { cell.item is not none } else { cell.ground is :door }
+    },
+    _ => false,
+  )
+
+  way else panic("she's stuck")
 }
 
 fn is_safe(trip: Walk, way: Direction) -> Bool {

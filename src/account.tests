@@ -1,0 +1,91 @@
+// Her own account, as it's read under the map, at the inn and in a chain, in games with seed 7.
+import extra/term_ui as ui
+import ./game { Game }
+import ./lane { Band, Item, Point }
+import ./player
+import ./things { Subject }
+import ./view { App }
+import ./walk { Walk }
+
+// The words on the screen at 80 by 24, with one space between them.
+fn screen(state: Game) -> Text {
+  var app = App { game: state }, session = ui.Session.new((80, 24))
+  frame = session.render((edit provider) => with ui.View = edit provider { view.show(edit app) })
+  frame.text().words().list().join(" ")
+}
+
+fn Game.trip(self) -> Walk {
+  :walking(trip) = @phase else panic("she's on a walk")
+  trip
+}
+
+fn Game.bands(self, subject: Subject) -> List<Band> {
+  @trip().lane.bands.filter(band => band.subject == subject)
+}
+
+// Tells those things to Hob, Meg and Grimm.
+fn Game.tell(edit self, subjects: [Subject; 3]) {
+  :telling(evening) = copy @phase else panic("she's at the inn")
+  for subject in subjects {
+    choice = evening.happened.find_where(event => event.subject() == subject)
+    @obey(:tell(choice else panic("she has a story about it")))
+  }
+
+  @obey(:carry_on)
+}
+
+// The start of the first tale, after a stroll on which she picked up the penny and the apple.
+fn after_telling(subjects: [Subject; 3]) -> Game {
+  var state = player.play_until(7, :careful, now => now.phase is :telling(_))
+  state.tell(subjects)
+  state.obey(:carry_on)
+  state
+}
+
+// She goes round any item, goose or water, if she can.
+fn Game.walk_to(edit self, is_goal: fn(Point) -> Bool) {
+  while @phase is :walking(trip) and not is_goal(trip.position) {
+    expect not trip.has_fallen()
+    way = player.heading_for(trip, is_goal, point => {
+      cell = trip.lane.at(point)
+      cell.item is not none
+        or cell.ground is :shallows
+        or trip.geese.any(bird => bird.covers(point))
+    })
+
+    @obey(:go(way else player.heading_for(trip, is_goal, _ => false) else panic("she's stuck")))
+  }
+}
+
+fn Game.fetch(edit self, item: Item) {
+  place = @trip().lane
+  @walk_to(point => place.at(point).item == item)
+}
+
+test "she has rowed across a lake only once she's on the far shore" {
+  var state = after_telling([:puddle, :penny, :apple])
+  lake = state.bands(:puddle)[0]
+  state.walk_to(point => point.x == lake.west)
+  expect not state.trip().tools.has(:puddle) and not screen(state).contains("lake")
+
+  state.fetch(:tool(:puddle))
+  for x in lake.west..lake.east {
+    state.walk_to(point => point.x == x)
+    expect not screen(state).contains("lake")
+  }
+
+  state.walk_to(point => point.x == lake.east)
+  expect screen(state).contains("She rowed across a lake with her oar.")
+}
+
+test "she has gone under a hill only once she's out on the far side" {
+  var state = after_telling([:molehill, :penny, :apple])
+  hill = state.bands(:molehill)[0]
+  for x in hill.west..hill.east {
+    state.walk_to(point => point.x == x)
+    expect not screen(state).contains("hill")
+  }
+
+  state.walk_to(point => point.x == hill.east)
+  expect screen(state).contains("She went under a hill by way of the burrow.")
+}
