@@ -27,15 +27,19 @@ pub fn tale_after(evenings: [[Int; 3]]) -> Tale {
   story
 }
 
-// The features after so many evenings of telling things at random.
-pub fn random_features(rounds: Int, edit rng: random.Rng) -> List<Feature> {
+// The tale after so many evenings of telling things at random.
+pub fn random_tale(rounds: Int, edit rng: random.Rng) -> Tale {
   var evenings = List<[Int; 3]>()
   for _ in 0..rounds {
     choices = rng.sample([0, 1, 2, 3, 4, 5], 3)
     evenings.push([choices[0], choices[1], choices[2]])
   }
 
-  tale_after(evenings).features()
+  tale_after(evenings)
+}
+
+pub fn random_features(rounds: Int, edit rng: random.Rng) -> List<Feature> {
+  random_tale(rounds, edit rng).features()
 }
 
 // All that five evenings can make of that thing.

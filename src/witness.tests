@@ -1,0 +1,91 @@
+// A model of her own account. A witness watches the map as she wanders through a random tale, and
+// works out what she has done without looking at her record of it.
+import random { Rng }
+import ./lane { Direction }
+import ./layout
+import ./player
+import ./samples
+import ./things { Deed, Feature, Subject }
+import ./walk { Walk }
+
+// A deed, and which of the tale's geese, say, she did it to.
+data Feat { deed: Deed, which: Int }
+
+// What being east of an obstacle shows that she did.
+fn deed_of_being_beyond(obstacle: Feature) -> Deed {
+  match obstacle.subject {
+    :puddle => if obstacle.size > 0 { :crossed } else { :skirted }
+    :molehill => if obstacle.size > 0 { :delved } else { :passed }
+    :goose => :dodged
+    :hedge => :squeezed
+    :penny | :apple => panic("a prize isn't an obstacle")
+  }
+}
+
+// All that the map shows at this moment.
+fn feats_in_sight(trip: Walk) -> List<Feat> {
+  var feats = List<Feat>()
+  underfoot = trip.lane.at(trip.position).ground
+  for which, band in trip.lane.bands {
+    obstacle = trip.lane.feature(band.subject)
+    if trip.position.x >= band.east {
+      feats.push(Feat { deed: deed_of_being_beyond(obstacle), which })
+    }
+
+    if band.west <= trip.position.x < band.east and obstacle.size == 0 {
+      if underfoot is :shallows { feats.push(Feat { deed: :crossed, which }) }
+      if underfoot is :mound { feats.push(Feat { deed: :delved, which }) }
+    }
+
+    columns = trip.lane.columns[band.west..band.east]
+    if columns.any(column => column.any(cell => cell.ground is :stubble)) {
+      feats.push(Feat { deed: :cut, which })
+    }
+  }
+
+  for deed in [Deed.pocketed, :ate] {
+    left = trip.lane.columns.sum(column => column.count(cell => cell.item == :prize(deed.subject)))
+    for which in left..trip.lane.feature(deed.subject).count() { feats.push(Feat { deed, which }) }
+  }
+
+  for which in trip.geese.size..trip.lane.nests.size { feats.push(Feat { deed: :routed, which }) }
+  if trip.notices.has(:hurt_by(:goose)) { feats.push(Feat { deed: :pecked, which: 0 }) }
+  feats
+}
+
+// What she's after for a few turns. Hurrying leaves prizes and weapons lying.
+type Whim = dawdle | hurry | fetch | fight
+
+fn next_move(trip: Walk, whim: Whim, furthest_column: Int, edit rng: Rng) -> Direction {
+  way: Direction? = match whim {
+    :dawdle => Direction.all[rng.below(4)]
+    :hurry => player.heading_for(trip, point => point.x > furthest_column, _ => false)
+    :fight => player.heading_for(
+      trip,
+      point => trip.geese.any(bird => bird.covers(point)),
+      point => point.distance(trip.position) > 4,
+    )
+    :fetch => none
+  }
+
+  way else player.heading(trip)
+}
+
+test "at every turn, her account is what a witness saw" (seed: u32) {
+  var rng = random.new(seed)
+  story = samples.random_tale(rng.between(0, 5), edit rng)
+  var trip = Walk.new(layout.build(story.features(), edit rng), 100_000)
+  var seen = Set<Feat>(), whim = Whim.hurry, furthest_column = 0
+  while furthest_column < layout.inn_corner(trip.lane).x {
+    if rng.chance(0.15) { whim = Whim.all[rng.below(Whim.all.size)] }
+    trip.act(next_move(trip, whim, furthest_column, edit rng))
+    furthest_column = max(furthest_column, trip.position.x)
+    seen.extend(feats_in_sight(trip))
+
+    for subject in Subject.all {
+      feats = seen.keys().filter(feat => feat.deed.subject == subject)
+      best = feats.max_by(feat => feat.deed.drama)?.deed
+      expect trip.happened.first_where(event => event.subject() == subject)?.deed == best
+    }
+  }
+}
