@@ -1,6 +1,6 @@
 // Tales and lanes for the tests of several modules.
 import random
-import ./lane { Cell, Lane }
+import ./lane { Band, Cell, Lane }
 import ./tale { Tale }
 import ./tavern { Evening }
 import ./things { Event, Feature, Subject }
@@ -74,13 +74,27 @@ table cell_for(mark: u8) -> Cell {
   else => Cell { ground: :rock }
 }
 
-// A lane whose middle row is drawn in `marks`. Its other rows are all `verge`.
+table obstacle_for(mark: u8) -> Subject? {
+  '-' or '~' => :puddle
+  '%'        => :hedge
+  else       => none
+}
+
+// A lane whose middle row is drawn in `marks`. Its other rows are all `verge`. Each stretch of
+// water or hedge is one obstacle.
 pub fn corridor(marks: Str, features: [Feature], verge: u8 = '#') -> Lane {
   var built = Lane { features }
   for mark in marks.bytes {
     var column = [cell_for(verge); lane.height]
     column[lane.gate.y] = cell_for(mark)
     built.columns.push(column)
+  }
+
+  var west = 0
+  for stretch in marks.bytes.chunks_by(mark => obstacle_for(mark)) {
+    east = west + stretch.size
+    if obstacle_for(stretch[0]) is some(subject) { built.bands.push(Band { subject, west, east }) }
+    west = east
   }
 
   built

@@ -109,8 +109,8 @@ fn Walk.enter(edit self, target: Point) {
   @position = target
   @look_around()
   cell = @lane.at(target)
-  if cell.ground is :shallows | :deeps { @record(:crossed) }
-  if cell.ground is :mound | :tunnel { @record(:delved) }
+  if cell.ground is :shallows and @lane.feature(:puddle).size == 0 { @record(:crossed) }
+  if cell.ground is :mound { @record(:delved) }
   if cell.item is some(item) {
     @lane.set_item(target, none)
     @pick_up(item)
@@ -150,20 +150,24 @@ fn Walk.pick_up(edit self, item: Item) {
   }
 }
 
-// Just getting by is an event, so any walk to the inn gives her one for each obstacle.
-table deed_of_passing(subject: Subject) -> Deed? {
-  :puddle          => :skirted
-  :goose           => :dodged
-  :hedge           => :squeezed
-  :molehill        => :passed
-  :penny or :apple => none
+// Just getting by is an event, so any walk to the inn gives her one for each obstacle. There's no
+// way round a lake or a hill, and she hasn't crossed it or gone under it until she's past.
+table deed_of_passing(subject: Subject, is_enlarged: Bool) -> Deed? {
+  :puddle          | false => :skirted
+  :puddle          | true  => :crossed
+  :goose           | _     => :dodged
+  :hedge           | _     => :squeezed
+  :molehill        | false => :passed
+  :molehill        | true  => :delved
+  :penny or :apple | _     => none
 }
 
 fn Walk.pass(edit self, subject: Subject) {
-  if deed_of_passing(subject) is some(deed) { @record(deed) }
+  feature = @lane.feature(subject)
+  if deed_of_passing(subject, feature.size > 0) is some(deed) { @record(deed) }
 
   // There's no glory in running from a goose.
-  if subject is not :goose { @renown += @lane.feature(subject).worth() }
+  if subject is not :goose { @renown += feature.worth() }
 }
 
 fn Walk.record(edit self, deed: Deed) {

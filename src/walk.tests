@@ -1,4 +1,4 @@
-import ./lane { Band, Hazard }
+import ./lane { Hazard }
 import ./samples { corridor }
 import ./things { Feature }
 
@@ -28,7 +28,7 @@ test "she needs the oar to cross the lake" {
   expect stuck.happened.is_empty()
 
   across = walked(".o~~D", lake, "eeee")
-  expect across.has_arrived() and across.happened == [Event { deed: :crossed, step: 2 }]
+  expect across.has_arrived() and across.happened == [Event { deed: :crossed, step: 4 }]
 }
 
 test "cutting a hedge takes a turn, and leaves a way through" {
@@ -43,9 +43,7 @@ test "a prize is had once, and is worth more as it grows" {
 }
 
 test "passing a thing counts once, and a better story replaces it" {
-  var puddled = corridor(".-.D", [Feature { subject: :puddle }], '.')
-  puddled.bands.push(Band { subject: :puddle, west: 1, east: 2 })
-  var trip = Walk.new(puddled, 5)
+  var trip = Walk.new(corridor(".-.D", [Feature { subject: :puddle }], '.'), 5)
   trip.go("nees")
   expect trip.happened == [Event { deed: :skirted, step: 3 }]
   trip.go("we")

@@ -29,7 +29,7 @@ test "it says which tool she lacks" {
 
 test "it says what she has, and what has just happened" {
   var trip = by_the_lake(".o~D")
-  for _ in 0..2 { trip.act(:east) }
+  for _ in 0..3 { trip.act(:east) }
   expect rendered(trip).0.contains(each("She has her oar.", "She rowed across a lake"))
 }
 
