@@ -8,8 +8,9 @@ import ./view { App }
 import ./walk { Walk }
 
 // The words on the screen at 80 by 24, with one space between them.
-fn screen(state: Game) -> Text {
-  var app = App { game: state }, session = ui.Session.new((80, 24))
+fn screen(state: Game, chain_of: Subject? = none) -> Text {
+  chain_page = state.tale.threads.find_where(thread => thread.subject() == chain_of)
+  var app = App { game: state, chain_page }, session = ui.Session.new((80, 24))
   frame = session.render((edit provider) => with ui.View = edit provider { view.show(edit app) })
   frame.text().words().list().join(" ")
 }
@@ -62,6 +63,25 @@ fn Game.fetch(edit self, item: Item) {
   @walk_to(point => place.at(point).item == item)
 }
 
+fn Game.walk_to_inn(edit self) {
+  place = @trip().lane
+  @walk_to(point => place.at(point).ground is :door)
+}
+
+// She walks at the nearest goose until one flees.
+fn Game.rout_goose(edit self) {
+  while not @trip().notices.has(:struck(0)) {
+    trip = @trip()
+    expect not trip.has_fallen()
+    way = player.heading_for(
+      trip,
+      point => trip.geese.any(bird => bird.covers(point)),
+      point => trip.lane.at(point).item is not none,
+    )
+    @obey(:go(way else panic("there's a goose within reach")))
+  }
+}
+
 test "she has rowed across a lake only once she's on the far shore" {
   var state = after_telling([:puddle, :penny, :apple])
   lake = state.bands(:puddle)[0]
@@ -88,4 +108,50 @@ test "she has gone under a hill only once she's out on the far side" {
 
   state.walk_to(point => point.x == hill.east)
   expect screen(state).contains("She went under a hill by way of the burrow.")
+}
+
+test "she counts the pennies as she picks them up" {
+  var state = after_telling([:goose, :penny, :molehill])
+  for amount in ["one of three", "two of three", "three"] {
+    state.fetch(:prize(:penny))
+    expect screen(state).contains("She picked up {amount} pennies.")
+  }
+}
+
+test "Meg hears of one penny in three, and makes it five" {
+  var state = after_telling([:apple, :penny, :goose])
+  state.fetch(:prize(:penny))
+  state.walk_to_inn()
+  expect screen(state).contains("] She picked up one of three pennies.")
+
+  state.tell([:apple, :penny, :goose])
+  expect screen(state).contains("She picked up five pennies.")
+  expect screen(state, chain_of: :penny).contains(
+    `Evening 2. Tally Meg heard: She picked up one of three pennies. "More! I counted five pennies!" So now: She picked up five pennies.`
+  )
+
+  state.obey(:carry_on)
+  place = state.trip().lane
+  expect place.points().count(point => place.at(point).item == :prize(:penny)) == 5
+}
+
+test "shooing one goose beats hurrying past three" {
+  var state = after_telling([:apple, :goose, :penny])
+  state.rout_goose()
+  state.walk_to_inn()
+  expect screen(state).contains("] She shooed one of three cross geese with her twig.")
+}
+
+test "a puddle counts once, however often she steps in it" {
+  var state = after_telling([:apple, :puddle, :penny])
+  place = state.trip().lane
+  puddle = state.bands(:puddle)[0]
+  for _ in 0..3 {
+    state.walk_to(point => point.x == puddle.west and place.at(point).ground is :shallows)
+    state.walk_to(point => point.x < puddle.west)
+  }
+
+  state.walk_to_inn()
+  expect screen(state)
+    .contains("] She splashed through one of three puddles, and got her spoon wet.")
 }
