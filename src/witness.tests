@@ -1,12 +1,17 @@
 // A model of her own account. A witness watches the map as she wanders through a random tale, and
 // works out what she has done without looking at her record of it.
 import random { Rng }
+import extra/term_ui as ui
 import ./lane { Direction }
 import ./layout
 import ./player
 import ./samples
+import ./tale { Tale }
+import ./tavern { Evening }
+import ./tavern_view
 import ./things { Deed, Feature, Subject }
 import ./walk { Walk }
+import ./words
 
 // A deed, and which of the tale's geese, say, she did it to.
 data Feat { deed: Deed, which: Int }
@@ -53,6 +58,32 @@ fn feats_in_sight(trip: Walk) -> List<Feat> {
   feats
 }
 
+const amounts = [
+  "one", "two", "three", "four", "five", "six", "seven", "eight", "nine", "ten", "eleven",
+]
+
+// What she should say of that thing, if anything.
+fn true_account(seen: Set<Feat>, feature: Feature) -> Text? {
+  feats = seen.keys().filter(feat => feat.deed.subject == feature.subject)
+  deed = try feats.max_by(feat => feat.deed.drama)?.deed
+  count = feats.count(feat => feat.deed == deed)
+  all_of_them = words.phrase(feature)
+  (before, some(after)) =
+    words.sentence(deed, feature).cut_text(all_of_them) else panic("each sentence names its thing")
+  share = if count == feature.count() { "" } else { "{amounts[count - 1]} of " }
+  "{before}{share}{all_of_them}{after}"
+}
+
+// The list that the inn would show, if the walk ended now.
+fn offered(story: Tale, trip: Walk) -> List<Text> {
+  var session = ui.Session.new((120, 24))
+  frame = session.render((edit provider) => with ui.View = edit provider {
+    _ = tavern_view.show(story, Evening.new(trip.happened))
+  })
+
+  frame.text().lines().filter_map(line => line.cut(']').1.map(told => Text(told.trim())))
+}
+
 // What she's after for a few turns. Hurrying leaves prizes and weapons lying.
 type Whim = dawdle | hurry | fetch | fight
 
@@ -78,14 +109,13 @@ test "at every turn, her account is what a witness saw" (seed: u32) {
   var seen = Set<Feat>(), whim = Whim.hurry, furthest_column = 0
   while furthest_column < layout.inn_corner(trip.lane).x {
     if rng.chance(0.15) { whim = Whim.all[rng.below(Whim.all.size)] }
+    earlier = (seen.size, trip.happened)
     trip.act(next_move(trip, whim, furthest_column, edit rng))
     furthest_column = max(furthest_column, trip.position.x)
     seen.extend(feats_in_sight(trip))
+    if (seen.size, trip.happened) == earlier { continue }
 
-    for subject in Subject.all {
-      feats = seen.keys().filter(feat => feat.deed.subject == subject)
-      best = feats.max_by(feat => feat.deed.drama)?.deed
-      expect trip.happened.first_where(event => event.subject() == subject)?.deed == best
-    }
+    expected = story.features().filter_map(feature => true_account(seen, feature))
+    expect offered(story, trip).sorted() == expected.sorted()
   }
 }
