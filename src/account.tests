@@ -124,7 +124,7 @@ test "Meg hears of one penny in three, and makes it five" {
   state.walk_to_inn()
   expect screen(state).contains("] She picked up one of three pennies.")
 
-  state.tell([:apple, :penny, :goose])
+  state.tell([:hedge, :penny, :goose])
   expect screen(state).contains("She picked up five pennies.")
   expect screen(state, chain_of: :penny).contains(
     `Evening 2. Tally Meg heard: She picked up one of three pennies. "More! I counted five pennies!" So now: She picked up five pennies.`

@@ -98,6 +98,11 @@ pub fn Lane.feature(self, subject: Subject) -> Feature {
     else panic("all that's in a lane comes from its features")
 }
 
+pub fn Lane.band_at(self, point: Point) -> Band {
+  @bands.first_where(band => band.west <= point.x < band.east)
+    else panic("every square of an obstacle is in its band")
+}
+
 // What strikes that square at the end of that turn, if anything does.
 pub fn Lane.hazard_at(self, point: Point, turn: Size) -> Subject? {
   hazard = try @hazards.get(point)

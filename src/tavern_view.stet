@@ -72,7 +72,7 @@ fn choices(story: Tale, evening: Evening) {
     ui.row(() => {
       ui.label(mark, style: style, width: :fixed(6))
       ui.text(
-        words.sentence(event.deed, story.thread(event.subject()).feature()),
+        words.account(event, story.thread(event.subject()).feature()),
         style: style,
         width: :fill,
       )

@@ -28,8 +28,9 @@ pub table Deed | subject: Subject | drama: Int {
   ate          | :apple           | 0
 }
 
-// Something that happened on a walk, and the step at which it did.
-pub data Event { deed: Deed, step: Size }
+// Something that happened on a walk. She did the deed to `count` different ones of its subject, and
+// to the last of them at that step.
+pub data Event { deed: Deed, step: Size, count: Size = 1 }
 
 pub fn Event.subject(self) -> Subject { @deed.subject }
 

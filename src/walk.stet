@@ -1,6 +1,6 @@
 // One trip along a lane, a turn at a time, and the record of what happened on it.
 import ./goose { Goose }
-import ./lane { Direction, Item, Lane, Point }
+import ./lane { Band, Direction, Item, Lane, Point }
 import ./things { Deed, Event, Subject }
 
 // The pluck that a goose loses to a blow from the weapon that grew with it. Any other blow takes
@@ -33,6 +33,8 @@ pub type Walk {
   // The squares that she has been near enough to see, were they underground.
   pub readonly explored: Set<Point> = Set(),
   furthest_column: Int = 0,
+  // What she has done to which obstacle, so that doing it again doesn't count.
+  done: Set<(Deed, Band)> = Set(),
 }
 
 pub fn Walk.new(take lane: Lane, hearts: Size) -> Walk {
@@ -83,7 +85,9 @@ fn Walk.push_toward(edit self, target: Point) -> Bool {
 fn Walk.suffer(edit self, source: Subject) {
   @hearts = max(@hearts - @lane.feature(source).harm(), 0)
   @notices.push(:hurt_by(source))
-  if source is :goose { @record(:pecked) }
+
+  // She can't tell one beak from another, so she only ever counts the first.
+  if source is :goose and not @happened.any(event => event.deed is :pecked) { @record(:pecked) }
 }
 
 fn Walk.strike(edit self, at: Size) {
@@ -102,15 +106,18 @@ fn Walk.strike(edit self, at: Size) {
 
 fn Walk.cut(edit self, target: Point) {
   @lane.set_ground(target, :stubble)
-  @record(:cut)
+  @record_once(:cut, target)
 }
 
 fn Walk.enter(edit self, target: Point) {
   @position = target
   @look_around()
   cell = @lane.at(target)
-  if cell.ground is :shallows and @lane.feature(:puddle).size == 0 { @record(:crossed) }
-  if cell.ground is :mound { @record(:delved) }
+  if cell.ground is :shallows and @lane.feature(:puddle).size == 0 {
+    @record_once(:crossed, target)
+  }
+
+  if cell.ground is :mound { @record_once(:delved, target) }
   if cell.item is some(item) {
     @lane.set_item(target, none)
     @pick_up(item)
@@ -170,10 +177,22 @@ fn Walk.pass(edit self, subject: Subject) {
   if subject is not :goose { @renown += feature.worth() }
 }
 
+// For a deed that she can repeat, on the obstacle that has that square.
+fn Walk.record_once(edit self, deed: Deed, square: Point) {
+  if @done.add((deed, @lane.band_at(square))) { @record(deed) }
+}
+
+// She has done that deed to one that she hadn't done it to before.
 fn Walk.record(edit self, deed: Deed) {
   event = Event { deed, step: @turn + 1 }
-  if @happened.find_where(earlier => earlier.subject() == deed.subject) is some(at) {
-    if @happened[at].deed.drama >= deed.drama { return }
+  if @happened.find_where(story => story.subject() == deed.subject) is some(at) {
+    earlier = @happened[at]
+    if earlier.deed == deed {
+      @happened[at] = Event { ..event, count: earlier.count + 1 }
+      return
+    }
+
+    if earlier.deed.drama > deed.drama { return }
     @happened[at] = event
   } else {
     @happened.push(event)

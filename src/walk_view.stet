@@ -72,7 +72,7 @@ fn pack(trip: Walk) -> Text {
 
 fn latest_event(trip: Walk) {
   if trip.happened.max_by(event => event.step) is some(latest) {
-    ui.text(words.sentence(latest.deed, trip.lane.feature(latest.subject())))
+    ui.text(words.account(latest, trip.lane.feature(latest.subject())))
   } else {
     ui.text("She is the @. The inn's door, >>, is to the east. Don't end a move on a red !.")
   }

@@ -1,7 +1,7 @@
 // What things are called as they grow, and the sentences that tell of them.
 import ./tale { Thread }
 import ./tavern { Teller }
-import ./things { Deed, Feature, Subject }
+import ./things { Deed, Event, Feature, Subject }
 
 // Each of these tables has an entry for each level, from the truth upward.
 table singular_nouns(subject: Subject) -> [Str; 6] {
@@ -50,10 +50,17 @@ pub fn name(feature: Feature) -> Text {
   if adjective.is_empty() { noun } else { "{adjective} {noun}" }
 }
 
+fn numeral(count: Size) -> Text {
+  [
+    "one", "two", "three", "four", "five", "six", "seven", "eight", "nine", "ten", "eleven",
+    "twelve",
+  ][count - 1]
+}
+
 // All of them: "a puddle", or "three raging lakes".
 pub fn phrase(feature: Feature) -> Text {
   each_one = name(feature)
-  amount = ["one", "three", "five", "seven", "nine", "twelve"][feature.number]
+  amount = numeral(feature.count())
   if feature.number > 0 { return "{amount} {plural(each_one)}" }
   if feature.subject is :goose { return "{amount} {each_one}" }
   if "aeiou".has(each_one[0]) { "an {each_one}" } else { "a {each_one}" }
@@ -85,10 +92,22 @@ table wording(deed: Deed, is_enlarged: Bool) -> Str {
   :ate      | true  => "She devoured THING."
 }
 
-// The deed, told of the thing as it now stands.
-pub fn sentence(deed: Deed, feature: Feature) -> Text {
-  told = wording(deed, feature.size > 0).replace("THING", phrase(feature))
+fn filled_in(pattern: Str, thing: Str, feature: Feature) -> Text {
+  told = pattern.replace("THING", thing)
   if means_name(feature) is some(tool) { told.replace("MEANS", tool) } else { told }
+}
+
+// The tavern's version of a deed: done to all of the thing as it now stands, with the grown tool.
+pub fn sentence(deed: Deed, feature: Feature) -> Text {
+  filled_in(wording(deed, feature.size > 0), phrase(feature), feature)
+}
+
+// Her own account of an event, given the thing as it stood on that walk.
+pub fn account(event: Event, feature: Feature) -> Text {
+  require 1 <= event.count <= feature.count()
+
+  share = if event.count < feature.count() { "{numeral(event.count)} of " } else { "" }
+  filled_in(wording(event.deed, feature.size > 0), "{share}{phrase(feature)}", feature)
 }
 
 pub fn fact(thread: Thread) -> Text { sentence(thread.fact.deed, thread.feature_after(0)) }
@@ -124,7 +143,7 @@ pub fn chain(thread: Thread) -> List<ChainEntry> {
   ]
 
   for at, link in thread.links {
-    heard = sentence(link.event.deed, thread.feature_after(at))
+    heard = account(link.event, thread.feature_after(at))
     entries.push(ChainEntry {
       teller: link.teller,
       source: "Evening {link.round}. {link.teller.title} heard: {heard}",

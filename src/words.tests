@@ -42,7 +42,7 @@ test "a chain reads from the fact to the latest telling" {
     "Bigger! It was a lake, and you should have seen the oar!"
     Evening 3. Tally Meg heard: She rowed across a lake with her oar.
     "More! I counted three lakes!"
-    Evening 4. Sexton Grimm heard: She rowed across three lakes with her oar.
+    Evening 4. Sexton Grimm heard: She rowed across one of three lakes with her oar.
     "Worse! It was three choppy lakes, mark my words."
     """
 }
