@@ -155,3 +155,18 @@ test "a puddle counts once, however often she steps in it" {
   expect screen(state)
     .contains("] She splashed through one of three puddles, and got her spoon wet.")
 }
+
+test "she names the cudgel only if she had it when the goose fled" {
+  (is_armed, ending) = each((false, "."), (true, " with her cudgel."))
+  var state = after_telling([:goose, :penny, :molehill])
+  if is_armed { state.fetch(:tool(:goose)) }
+  state.rout_goose()
+  if not is_armed { state.fetch(:tool(:goose)) }
+  state.walk_to_inn()
+  expect screen(state).contains("] She vanquished one cross pony-sized goose{ending}")
+
+  state.tell([:hedge, :goose, :puddle])
+  expect screen(state, chain_of: :goose).contains(
+    "heard: She vanquished one cross pony-sized goose{ending} \"More! I counted three cross pony-sized geese!\" So now: She vanquished three cross pony-sized geese with her cudgel."
+  )
+}
