@@ -62,8 +62,8 @@ const amounts = [
   "one", "two", "three", "four", "five", "six", "seven", "eight", "nine", "ten", "eleven",
 ]
 
-// What she should say of that thing, if anything.
-fn true_account(seen: Set<Feat>, feature: Feature) -> Text? {
+// What she should say of that thing, if anything. `seen` has the tools that she held for each feat.
+fn true_account(seen: Map<Feat, List<Subject>>, feature: Feature) -> Text? {
   feats = seen.keys().filter(feat => feat.deed.subject == feature.subject)
   deed = try feats.max_by(feat => feat.deed.drama)?.deed
   count = feats.count(feat => feat.deed == deed)
@@ -71,7 +71,9 @@ fn true_account(seen: Set<Feat>, feature: Feature) -> Text? {
   (before, some(after)) =
     words.sentence(deed, feature).cut_text(all_of_them) else panic("each sentence names its thing")
   share = if count == feature.count() { "" } else { "{amounts[count - 1]} of " }
-  "{before}{share}{all_of_them}{after}"
+  was_without = seen.any((feat, tools) => feat.deed == deed and not tools.has(feature.subject))
+  ending = if feature.subject.has_tool and was_without { "." } else { after }
+  "{before}{share}{all_of_them}{ending}"
 }
 
 // The list that the inn would show, if the walk ended now.
@@ -106,13 +108,16 @@ test "at every turn, her account is what a witness saw" (seed: u32) {
   var rng = random.new(seed)
   story = samples.random_tale(rng.between(0, 5), edit rng)
   var trip = Walk.new(layout.build(story.features(), edit rng), 100_000)
-  var seen = Set<Feat>(), whim = Whim.hurry, furthest_column = 0
+  var seen = Map<Feat, List<Subject>>(), whim = Whim.hurry, furthest_column = 0
   while furthest_column < layout.inn_corner(trip.lane).x {
     if rng.chance(0.15) { whim = Whim.all[rng.below(Whim.all.size)] }
     earlier = (seen.size, trip.happened)
     trip.act(next_move(trip, whim, furthest_column, edit rng))
     furthest_column = max(furthest_column, trip.position.x)
-    seen.extend(feats_in_sight(trip))
+    for feat in feats_in_sight(trip) {
+      if not seen.has(feat) { seen[feat] = trip.tools }
+    }
+
     if (seen.size, trip.happened) == earlier { continue }
 
     expected = story.features().filter_map(feature => true_account(seen, feature))
