@@ -29,8 +29,9 @@ pub table Deed | subject: Subject | drama: Int {
 }
 
 // Something that happened on a walk. She did the deed to `count` different ones of its subject, and
-// to the last of them at that step.
-pub data Event { deed: Deed, step: Size, count: Size = 1 }
+// to the last of them at that step. `lacked_tool` says that she was without its tool for any of
+// them.
+pub data Event { deed: Deed, step: Size, count: Size = 1, lacked_tool: Bool = false }
 
 pub fn Event.subject(self) -> Subject { @deed.subject }
 

@@ -184,11 +184,17 @@ fn Walk.record_once(edit self, deed: Deed, square: Point) {
 
 // She has done that deed to one that she hadn't done it to before.
 fn Walk.record(edit self, deed: Deed) {
-  event = Event { deed, step: @turn + 1 }
+  lacked_tool = deed.subject.has_tool and not @tools.has(deed.subject)
+  event = Event { deed, step: @turn + 1, lacked_tool }
   if @happened.find_where(story => story.subject() == deed.subject) is some(at) {
     earlier = @happened[at]
     if earlier.deed == deed {
-      @happened[at] = Event { ..event, count: earlier.count + 1 }
+      @happened[at] = Event {
+        ..event,
+        count: earlier.count + 1,
+        lacked_tool: earlier.lacked_tool or lacked_tool,
+      }
+
       return
     }
 

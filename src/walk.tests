@@ -89,3 +89,14 @@ test "a big goose takes fewer blows from the weapon that grew with it" {
   trip.go("ee")
   expect trip.notices == [:struck(blows_left)]
 }
+
+test "a cudgel that she had for only the second goose isn't in her story" {
+  var trip = facing_goose("....c.......", Feature { subject: :goose, size: 1, number: 1 }, 2)
+  trip.geese.push(Goose.new(trip.geese[0].feature, Point { x: 10, y: lane.gate.y }))
+  trip.hearts = 100
+  trip.go("eeeeee")
+  expect trip.geese.size == 1 and trip.tools.is_empty()
+  trip.go("eeeeeeeeee")
+  expect trip.tools == [:goose]
+  expect trip.happened is [Event { deed: :routed, count: 2, lacked_tool: true, .. }]
+}

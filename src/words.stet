@@ -66,30 +66,31 @@ pub fn phrase(feature: Feature) -> Text {
   if "aeiou".has(each_one[0]) { "an {each_one}" } else { "a {each_one}" }
 }
 
-// Each sentence names the tool or route, so that it has a place in the facts before it grows.
-table wording(deed: Deed, is_enlarged: Bool) -> Str {
-  :skirted  | false => "She stepped round THING, and kept her MEANS dry."
-  :skirted  | true  => "She charted THING, and sounded the depths with her MEANS."
-  :crossed  | false => "She splashed through THING, and got her MEANS wet."
-  :crossed  | true  => "She rowed across THING with her MEANS."
-  :dodged   | false => "She hurried past THING, clutching her MEANS."
-  :dodged   | true  => "She outran THING, and spared her MEANS."
-  :pecked   | false => "She was pecked by THING, in spite of her MEANS."
-  :pecked   | true  => "She was mauled by THING, and no MEANS saved her."
-  :routed   | false => "She shooed THING with her MEANS."
-  :routed   | true  => "She vanquished THING with her MEANS."
-  :squeezed | false => "She squeezed through THING, with no help from her MEANS."
-  :squeezed | true  => "She forced a way through THING with her MEANS."
-  :cut      | false => "She snipped at THING with her MEANS."
-  :cut      | true  => "She felled THING with her MEANS."
-  :passed   | false => "She passed THING, and kept out of the MEANS."
-  :passed   | true  => "She strode over THING, scorning the MEANS."
-  :delved   | false => "She trod on THING, and put her foot down the MEANS."
-  :delved   | true  => "She went under THING by way of the MEANS."
-  :pocketed | false => "She picked up THING."
-  :pocketed | true  => "She carried off THING."
-  :ate      | false => "She ate THING."
-  :ate      | true  => "She devoured THING."
+// Each sentence names the tool or route, so that it has a place in the facts before it grows. That
+// part comes second, and can be left out.
+table wording(deed: Deed, is_enlarged: Bool) -> (Str, Str) {
+  :skirted  | false => ("She stepped round THING", ", and kept her MEANS dry")
+  :skirted  | true  => ("She charted THING", ", and sounded the depths with her MEANS")
+  :crossed  | false => ("She splashed through THING", ", and got her MEANS wet")
+  :crossed  | true  => ("She rowed across THING", " with her MEANS")
+  :dodged   | false => ("She hurried past THING", ", clutching her MEANS")
+  :dodged   | true  => ("She outran THING", ", and spared her MEANS")
+  :pecked   | false => ("She was pecked by THING", ", in spite of her MEANS")
+  :pecked   | true  => ("She was mauled by THING", ", and no MEANS saved her")
+  :routed   | false => ("She shooed THING", " with her MEANS")
+  :routed   | true  => ("She vanquished THING", " with her MEANS")
+  :squeezed | false => ("She squeezed through THING", ", with no help from her MEANS")
+  :squeezed | true  => ("She forced a way through THING", " with her MEANS")
+  :cut      | false => ("She snipped at THING", " with her MEANS")
+  :cut      | true  => ("She felled THING", " with her MEANS")
+  :passed   | false => ("She passed THING", ", and kept out of the MEANS")
+  :passed   | true  => ("She strode over THING", ", scorning the MEANS")
+  :delved   | false => ("She trod on THING", ", and put her foot down the MEANS")
+  :delved   | true  => ("She went under THING", " by way of the MEANS")
+  :pocketed | false => ("She picked up THING", "")
+  :pocketed | true  => ("She carried off THING", "")
+  :ate      | false => ("She ate THING", "")
+  :ate      | true  => ("She devoured THING", "")
 }
 
 fn filled_in(pattern: Str, thing: Str, feature: Feature) -> Text {
@@ -99,7 +100,8 @@ fn filled_in(pattern: Str, thing: Str, feature: Feature) -> Text {
 
 // The tavern's version of a deed: done to all of the thing as it now stands, with the grown tool.
 pub fn sentence(deed: Deed, feature: Feature) -> Text {
-  filled_in(wording(deed, feature.size > 0), phrase(feature), feature)
+  (action, by_means) = wording(deed, feature.size > 0)
+  filled_in("{action}{by_means}.", phrase(feature), feature)
 }
 
 // Her own account of an event, given the thing as it stood on that walk.
@@ -107,7 +109,9 @@ pub fn account(event: Event, feature: Feature) -> Text {
   require 1 <= event.count <= feature.count()
 
   share = if event.count < feature.count() { "{numeral(event.count)} of " } else { "" }
-  filled_in(wording(event.deed, feature.size > 0), "{share}{phrase(feature)}", feature)
+  (action, by_means) = wording(event.deed, feature.size > 0)
+  pattern = if event.lacked_tool { "{action}." } else { "{action}{by_means}." }
+  filled_in(pattern, "{share}{phrase(feature)}", feature)
 }
 
 pub fn fact(thread: Thread) -> Text { sentence(thread.fact.deed, thread.feature_after(0)) }
