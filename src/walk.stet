@@ -184,6 +184,10 @@ fn Walk.record_once(edit self, deed: Deed, square: Point) {
 
 // She has done that deed to one that she hadn't done it to before.
 fn Walk.record(edit self, deed: Deed) {
+  claim every story in @happened {
+    (old @happened).has(story) or (story.deed == deed and is_earned(story, old @happened, @tools))
+  }
+
   lacked_tool = deed.subject.has_tool and not @tools.has(deed.subject)
   event = Event { deed, step: @turn + 1, lacked_tool }
   if @happened.find_where(story => story.subject() == deed.subject) is some(at) {
@@ -205,4 +209,16 @@ fn Walk.record(edit self, deed: Deed) {
   }
 
   @notices.push(:did(deed))
+}
+
+// A story starts at a count of one or goes up by one, names only a tool that she holds, and never
+// gets back a tool that it has left out.
+spec fn is_earned(story: Event, before: [Event], tools: [Subject]) -> Bool {
+  subject = story.deed.subject
+  (story.lacked_tool or not subject.has_tool or tools.has(subject))
+    and (story.count == 1 or any earlier in before {
+      earlier.deed == story.deed
+        and story.count == earlier.count + 1
+        and (story.lacked_tool or not earlier.lacked_tool)
+    })
 }
