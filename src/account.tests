@@ -1,4 +1,4 @@
-// Her own account, as it's read under the map, at the inn and in a chain, in games with seed 7.
+// Her own account, as it's read under the map, at the inn and in a chain.
 import extra/term_ui as ui
 import ./game { Game }
 import ./lane { Band, Item, Point }
@@ -7,10 +7,10 @@ import ./things { Subject }
 import ./view { App }
 import ./walk { Walk }
 
-// The words on the screen at 80 by 24, with one space between them.
-fn screen(state: Game, chain_of: Subject? = none) -> Text {
+// The words on the screen, with one space between them.
+fn screen(state: Game, chain_of: Subject? = none, rows: Int = 24) -> Text {
   chain_page = state.tale.threads.find_where(thread => thread.subject() == chain_of)
-  var app = App { game: state, chain_page }, session = ui.Session.new((80, 24))
+  var app = App { game: state, chain_page }, session = ui.Session.new((80, rows))
   frame = session.render((edit provider) => with ui.View = edit provider { view.show(edit app) })
   frame.text().words().list().join(" ")
 }
@@ -169,4 +169,25 @@ test "she names the cudgel only if she had it when the goose fled" {
   expect screen(state, chain_of: :goose).contains(
     "heard: She vanquished one cross pony-sized goose{ending} \"More! I counted three cross pony-sized geese!\" So now: She vanquished three cross pony-sized geese with her cudgel."
   )
+}
+
+test "each listener heard, word for word, what was picked at the inn" {
+  var picked = Set<(Subject, Text)>()  // A key that does nothing shows the same telling again.
+  ended = player.play_until(each(u32(1), 2, 7), :reckless, state => {
+    if state.phase is :telling(evening) and evening.told.last() is some(telling) {
+      var before = copy state
+      before.obey(:take_back)
+      choice = evening.happened.find(telling.event) else panic("she tells only what happened")
+      inn = screen(before)
+      offer = inn.cut_text("[{choice + 1}] ").1 else panic("it was on the list")
+      round = state.tale.rounds + 1
+      entry = "Evening {round}. {telling.teller.title} heard: {offer.cut('.').0}."
+      picked.add((telling.event.subject(), entry))
+    }
+
+    state.phase is :legend
+  })
+
+  expect picked.size == 15
+  for (subject, entry) in picked { expect screen(ended, subject, rows: 40).contains(entry) }
 }

@@ -1,7 +1,7 @@
 // What things are called as they grow, and the sentences that tell of them.
 import ./tale { Thread }
-import ./tavern { Teller }
-import ./things { Deed, Event, Feature, Subject }
+import ./tavern { Evening, Teller }
+import ./things { Deed, Event, Feature, Subject, round_count }
 
 // Each of these tables has an entry for each level, from the truth upward.
 table singular_nouns(subject: Subject) -> [Str; 6] {
@@ -134,6 +134,25 @@ pub fn outcry(teller: Teller, said: Feature) -> Text {
   }
 }
 
+// What the teller of that link heard from her.
+fn heard(thread: Thread, at: Size) -> Text {
+  account(thread.links[at].event, thread.feature_after(at))
+}
+
+// An evening's link has her account of the thing as it stood that evening, and no later evening
+// changes a word of it.
+pub proof fn tellers_hear_her_own_words(thread: Thread, evening: Evening, round: Size, at: Size) {
+  require thread.links.size < round_count
+
+  spec later = thread.retold(evening, round)
+  claim if evening.telling_about(thread.subject()) is some(telling)
+      and 1 <= telling.event.count <= thread.feature().count() {
+    heard(later, thread.links.size) == account(telling.event, thread.feature())
+  }
+
+  claim if at < thread.links.size { heard(later, at) == heard(thread, at) }
+}
+
 // One step of a chain. The first has no teller, since it's the fact itself.
 pub data ChainEntry { teller: Teller?, source: Text, words: Text }
 
@@ -147,10 +166,9 @@ pub fn chain(thread: Thread) -> List<ChainEntry> {
   ]
 
   for at, link in thread.links {
-    heard = account(link.event, thread.feature_after(at))
     entries.push(ChainEntry {
       teller: link.teller,
-      source: "Evening {link.round}. {link.teller.title} heard: {heard}",
+      source: "Evening {link.round}. {link.teller.title} heard: {heard(thread, at)}",
       words: "\"{outcry(link.teller, thread.feature_after(at + 1))}\"",
     })
   }
