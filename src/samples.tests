@@ -3,7 +3,7 @@ import random
 import ./lane { Band, Cell, Lane }
 import ./tale { Tale }
 import ./tavern { Evening }
-import ./things { Event, Feature, Subject }
+import ./things { Deed, Event, Feature, Subject }
 
 // Their positions are: 0 puddle, 1 goose, 2 hedge, 3 molehill, 4 penny, 5 apple.
 pub const facts: List<Event> = [
@@ -98,4 +98,12 @@ pub fn corridor(marks: Str, features: [Feature], verge: u8 = '#') -> Lane {
   }
 
   built
+}
+
+// For each deed, her account at its longest: "one of three", or "three of five" and up.
+pub fn wordiest_events(feature: Feature) -> List<Event> {
+  count = if feature.count() == 12 { 11 } else if feature.count() > 3 { 3 } else { 1 }
+  Deed.all
+    .filter(deed => deed.subject == feature.subject)
+    .map(deed => Event { deed, step: 1, count })
 }

@@ -36,3 +36,19 @@ test "it says what she has, and what has just happened" {
 test "it says how to go on after a fall" {
   expect rendered(Walk.new(by_the_lake(".D").lane, 0)).0.contains("Enter walk it again")
 }
+
+test "a long account is shown in full, with the notices below it" {
+  geese = Feature { subject: :goose, size: 2, number: 1, danger: 2 }
+  var green = samples.corridor(".c.....", [geese], '.')
+  green.nests.push(lane.Point { x: 3, y: lane.gate.y })
+  var trip = Walk.new(green, 5)
+  trip.act(:east)
+  while trip.hearts == 5 { trip.act(none) }
+  expect rendered(trip).0
+    .words()
+    .list()
+    .join(" ")
+    .contains(
+      "She was mauled by one of three fanged cart-sized geese, and no quarterstaff saved her. The fanged cart-sized goose gets her! That's worth telling."
+    )
+}

@@ -1,3 +1,4 @@
+import extra/tui
 import ./samples
 
 test "the puddle becomes a lake, and her spoon an oar" {
@@ -45,4 +46,14 @@ test "a chain reads from the fact to the latest telling" {
     Evening 4. Sexton Grimm heard: She rowed across one of three lakes with her oar.
     "Worse! It was three choppy lakes, mark my words."
     """
+}
+
+// That's the room under the map, and in the inn's list, on a screen of 80 by 24.
+test "in 72 columns, her account takes one line for a prize and at most two for an obstacle" {
+  for feature in samples.every_form(each(Subject.all)) {
+    for event in samples.wordiest_events(feature) {
+      rows = tui.wrap([tui.Run { text: account(event, feature) }], 72)
+      expect rows.size <= if feature.subject.is_obstacle { 2 } else { 1 }
+    }
+  }
 }
