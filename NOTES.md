@@ -1,14 +1,7 @@
 # Notes
 
 ## Open questions about the spec
-- **Is the stroll one of the five rounds?** Here it isn't. A round is an evening at the inn and then
-  a walk through the tale, so a game has five evenings and six walks.
-- **Is "the actual walk" the first stroll, or the latest trip?** Both readings are kept. Every chain
-  starts at an event of the stroll, and each later link is an event of the trip just before that
-  evening. So a penny that she leaves lying on the stroll is in no tale.
-- **Does the stroll have only the puddle and the goose?** Picking three things needs more than
-  three, so it also has a hedge, a molehill, a penny and an apple.
-- **What if she doesn't survive?** She walks the same tale again, so every game can reach its legend.
+None.
 
 ## Rules that must always hold
 1. Everything that's exaggerated goes back to something that happened on my stroll, by a chain that
@@ -18,8 +11,31 @@
 4. Each evening I tell three different things, and they all happened on the trip I've just made.
 5. Nothing hurts me unless its square was marked before I moved.
 6. The legend comes after exactly five rounds, and the facts beside it are still the facts.
+7. Her own account never says more than she did, in number or in tools.
+8. What a chain says a listener heard is word for word what I picked at the inn.
 
 ## Other rules
+The owner has settled these four readings of the spec:
+- The stroll isn't one of the five rounds. A round is an evening at the inn and then a walk through
+  the tale, so a game has five evenings and six walks.
+- Every chain starts at an event of the stroll, and each later link is an event of the trip just
+  before that evening. So a penny that she leaves lying on the stroll is in no tale.
+- Besides the puddle and the goose, the stroll has a hedge, a molehill, a penny and an apple.
+- If she doesn't survive, she walks the same tale again, so every game can reach its legend.
+
+Her own account is the line under the map, the list at the inn, and what a listener "heard":
+- It counts only those that she did that very deed to, each once: "two of three pennies", or just
+  "three pennies" for all of them. Of several geese, she's always pecked or mauled by "one of" them.
+- It names a tool only if she held it for each one that it counts, when she first did the deed to
+  that one. For a rout, that's at the last blow. A route, such as the burrow, is always named.
+- She has crossed a lake or gone under a hill, or anything larger, only on the first square beyond
+  it. One step in a puddle or on a molehill counts, and so does one cut at a hedge of any size.
+- The line under the map is the story that changed last, or the one that's listed first if a move
+  changed two. "That's worth telling." is for a new or better deed, and not for a higher count.
+- The tavern's version (the cries, the tale that comes back, "So now" and the legend) always has the
+  whole number and the grown tool.
+
+The rest:
 - She has one story about each thing that she met on a walk: the most dramatic thing she did to it.
   Just getting past an obstacle counts, so she always has at least four to choose from.
 - The tale uses the last story that she told about a thing. What she doesn't tell stays as it was.

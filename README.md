@@ -10,6 +10,9 @@ the game prints the legend beside the facts:
     She stepped round a puddle, and kept  | She rowed across three raging lakes
     her spoon dry.                        | with her oar.
 
+She only ever tells what she did, as in "She picked up one of three pennies." The stretching is all
+the listeners'.
+
 ## Playing
 
     stet build
@@ -40,14 +43,20 @@ Nothing moves until she does. Get the `@` to the inn's door, `>>`, and don't end
   exactly five evenings.
 - She loses hearts only on a square that was under threat before she moved, and never loses a tool
   in the course of a walk.
+- Recording a deed starts a story's count at one or raises it by one. The story then names its tool
+  only if she's holding it, and a higher count never brings back a tool that was left out.
+- What a listener heard is her account of the event that she told, with the thing as it stood that
+  evening, and later evenings don't change it. That the inn and the chain show those same words on
+  the screen is only tested.
 
 **Checked each time a lane is laid out:** she can reach the inn and every tool and prize, using only
 the tools that she has by then. The check itself is tested, and so is that lanes pass it, for every
 form that each thing can take.
 
-**Only tested:** that the record of a walk matches what she did, that a lane has what the tale says,
-that threatened squares are drawn as warnings, that whole games reach the legend, and the geese, the
-wording, the screens and the keys.
+**Only tested:** that each deed is recorded when she does it, and once for each thing. A witness
+reads that off the map in random tales, and checks her sentences against it. Also that a lane has
+what the tale says, that threatened squares are drawn as warnings, that whole games reach the
+legend, and the geese, the wording, the screens and the keys.
 
 ## The code
 

@@ -26,7 +26,7 @@ pub type Walk {
   pub readonly tools: List<Subject>,
   pub readonly renown: Size = 0,
   pub readonly turn: Size = 0,
-  // The best story that she has about each thing, in the order that she met them.
+  // The best story that she has about each thing, in the order that they first gave her one.
   pub readonly happened: List<Event> = [],
   // What came of the latest key.
   pub readonly notices: List<Notice> = [],
