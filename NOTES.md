@@ -37,7 +37,8 @@ Her own account is the line under the map, the list at the inn, and what a liste
 
 The rest:
 - She has one story about each thing that she met on a walk: the most dramatic thing she did to it.
-  Just getting past an obstacle counts, so she always has at least four to choose from.
+  Just getting past an obstacle counts, so she always has at least four to choose from. The inn lists
+  them in the order that she met them, and she meets a lake or a hill at her first step into it.
 - The tale uses the last story that she told about a thing. What she doesn't tell stays as it was.
 - Being told for number makes 3, 5, 7, 9 and then 12 of a thing.
 - A tool or route grows only with its obstacle's size. She starts a walk with the tools that haven't

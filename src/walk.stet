@@ -26,13 +26,15 @@ pub type Walk {
   pub readonly tools: List<Subject>,
   pub readonly renown: Size = 0,
   pub readonly turn: Size = 0,
-  // The best story that she has about each thing, in the order that they first gave her one.
+  // The best story that she has about each thing, in the order that she met them.
   pub readonly happened: List<Event> = [],
   // What came of the latest key.
   pub readonly notices: List<Notice> = [],
   // The squares that she has been near enough to see, were they underground.
   pub readonly explored: Set<Point> = Set(),
   furthest_column: Int = 0,
+  // She meets a lake or a hill when she steps into it, before she has any story about it.
+  met: List<Subject> = [],
   // What she has done to which obstacle, so that doing it again doesn't count.
   done: Set<(Deed, Band)> = Set(),
 }
@@ -113,6 +115,8 @@ fn Walk.enter(edit self, target: Point) {
   @position = target
   @look_around()
   cell = @lane.at(target)
+  if cell.ground is :shallows | :deeps { @met.push_unique(:puddle) }
+  if cell.ground is :tunnel { @met.push_unique(:molehill) }
   if cell.ground is :shallows and @lane.feature(:puddle).size == 0 {
     @record_once(:crossed, target)
   }
@@ -205,7 +209,9 @@ fn Walk.record(edit self, deed: Deed) {
     if earlier.deed.drama > deed.drama { return }
     @happened[at] = event
   } else {
+    @met.push_unique(deed.subject)
     @happened.push(event)
+    @happened.sort_by(story => @met.find(story.subject()) else panic("she has met it"))
   }
 
   @notices.push(:did(deed))
