@@ -43,8 +43,8 @@ Nothing moves until she does. Get the `@` to the inn's door, `>>`, and don't end
   exactly five evenings.
 - She loses hearts only on a square that was under threat before she moved, and never loses a tool
   in the course of a walk.
-- Recording a deed starts a story's count at one or raises it by one. The story then names its tool
-  only if she's holding it, and a higher count never brings back a tool that was left out.
+- Recording a deed adds at most one to a story's count. It credits her with the tool only if she's
+  holding it, and a higher count never brings back a tool that was left out.
 - What a listener heard is her account of the event that she told, with the thing as it stood that
   evening, and later evenings don't change it. That the inn and the chain show those same words on
   the screen is only tested.
