@@ -41,6 +41,16 @@ pub fn Game.obey(edit self, command: Command) {
       and every at, thread in @tale.threads { thread.fact == (old @tale.threads)[at].fact }
   }
 
+  // A round begins when she leaves the inn with three things told, and its links bear its number.
+  // Nothing else changes the tale, once the stroll has given it its facts.
+  claim if old @phase is :telling(evening) and evening.told.size == 3 and command is :carry_on {
+    @phase is :setting_out and @tale.is_retelling(old @tale, evening)
+  } else if (old self).is_past_stroll() {
+    @tale == old @tale
+  } else {
+    @tale.rounds == 0
+  }
+
   match command {
     :go(direction) => @take_turn(direction)
     :wait => @take_turn(none)

@@ -51,6 +51,13 @@ pub type Tale { pub readonly threads: List<Thread>, pub readonly rounds: Size }
     every link in thread.links { link.event.deed.subject == thread.fact.deed.subject }
   }
 
+  // Its links are from evenings that have been, in order, and no two are from the same one.
+  claim every thread in @threads {
+    every at, link in thread.links {
+      1 <= link.round <= @rounds and (at == 0 or thread.links[at - 1].round < link.round)
+    }
+  }
+
 pub fn Tale.new(facts: [Event]) -> Tale {
   claim result.rounds == 0 and result.threads.size == facts.size
   claim every at, thread in result.threads { thread.fact == facts[at] and thread.links.is_empty() }
@@ -70,16 +77,22 @@ pub fn Tale.retell(edit self, evening: Evening) {
   require @rounds < round_count
   proved require evening.told.size == 3
 
-  claim @rounds == old @rounds + 1 and @threads.size == old @threads.size
-  claim every at, thread in @threads { follows((old @threads)[at], thread, evening) }
+  claim @is_retelling(old self, evening)
 
   round = @rounds + 1
   @threads = @threads.map(thread => thread.retold(evening, round))
   @rounds = round
 }
 
+// This is the earlier tale one round later, with a link for each thing that she told that evening.
+pub spec fn Tale.is_retelling(self, earlier: Tale, evening: Evening) -> Bool {
+  @rounds == earlier.rounds + 1
+    and @threads.size == earlier.threads.size
+    and every at, thread in @threads { follows(earlier.threads[at], thread, evening, @rounds) }
+}
+
 pub fn Thread.retold(self, evening: Evening, round: Size) -> Thread {
-  claim follows(self, result, evening)
+  claim follows(self, result, evening, round)
 
   telling = evening.telling_about(@subject()) else return self
   link = Link { round, teller: telling.teller, event: telling.event }
@@ -87,7 +100,7 @@ pub fn Thread.retold(self, evening: Evening, round: Size) -> Thread {
 }
 
 // The fact and the old links stay, and there's one new link exactly if she told about this thing.
-spec fn follows(before: Thread, after: Thread, evening: Evening) -> Bool {
+spec fn follows(before: Thread, after: Thread, evening: Evening, round: Int) -> Bool {
   if not evening.told.any(telling => telling.event.deed.subject == before.fact.deed.subject) {
     return after == before
   }
@@ -96,6 +109,7 @@ spec fn follows(before: Thread, after: Thread, evening: Evening) -> Bool {
     and after.links.size == before.links.size + 1
     and after.links[..before.links.size] == before.links
     and after.links.last() is some(link)
+    and link.round == round
     and link.event.deed.subject == before.fact.deed.subject
     and evening.told.any(telling => telling.teller == link.teller and telling.event == link.event)
 }

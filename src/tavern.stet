@@ -52,4 +52,8 @@ pub fn Evening.tell(edit self, choice: Int) {
   if @telling_about(event.subject()) is none { @told.push(Telling { teller, event }) }
 }
 
-pub fn Evening.take_back(edit self) { _ = @told.pop() }
+pub fn Evening.take_back(edit self) {
+  claim @happened == old @happened and @told == (old @told)[..max(old @told.size - 1, 0)]
+
+  _ = @told.pop()
+}
