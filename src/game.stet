@@ -32,6 +32,18 @@ pub fn Game.is_stroll(self) -> Bool { @tale.rounds == 0 }
 
 spec fn Game.is_past_stroll(self) -> Bool { @tale.rounds > 0 or @phase is :telling(_) }
 
+// She has just come in from that walk. The inn offers its record, which is also the facts if it was
+// the stroll, and she has gained its renown divided by her tries.
+spec fn Game.is_end_of(self, trip: Walk, before: Game) -> Bool {
+  is_offered =
+    @phase is :telling(evening) and evening.happened == trip.happened and evening.told.is_empty()
+
+  (if before.tale.rounds == 5 { @phase is :legend } else { is_offered })
+    and (before.tale.rounds > 0 or @tale.threads.map(thread => thread.fact) == trip.happened)
+    and @renown == before.renown + trip.renown / (before.falls + 1)
+    and @falls == 0
+}
+
 // A command that makes no sense in this phase does nothing.
 pub fn Game.obey(edit self, command: Command) {
   // Once the stroll is over, no fact is added, lost or changed.
@@ -49,6 +61,21 @@ pub fn Game.obey(edit self, command: Command) {
     @tale == old @tale
   } else {
     @tale.rounds == 0
+  }
+
+  // A move is one turn of her walk, and is the only thing that gets her to the inn or gives renown.
+  claim if old @phase is :walking(trip) and not trip.has_fallen() and command is :go(_) | :wait {
+    walked = trip.after(if command is :go(direction) { direction } else { none })
+    if walked.has_arrived() and not walked.has_fallen() {
+      @is_end_of(walked, old self)
+    } else {
+      identical(@phase, :walking(walked)) and @renown == old @renown and @falls == old @falls
+    }
+  } else {
+    @renown == old @renown
+      and if @phase is :telling(evening) {
+        old @phase is :telling(earlier) and evening.happened == earlier.happened
+      }
   }
 
   match command {
@@ -96,8 +123,6 @@ fn Game.take_turn(edit self, direction: Direction?) {
 }
 
 fn Game.arrive(edit self, trip: Walk) {
-  claim if @phase is :telling(evening) { evening.happened == trip.happened }
-
   @renown = @renown_with(trip)
   @falls = 0
   if @is_stroll() { @tale = Tale.new(trip.happened) }

@@ -67,6 +67,13 @@ pub fn Walk.act(edit self, direction: Direction?) {
   @turn += 1
 }
 
+// The walk as it would be after that turn, for claims to name.
+pub fn Walk.after(self, direction: Direction?) -> Walk {
+  var later = copy self
+  later.act(direction)
+  later
+}
+
 // Returns false if there's nothing that she can do there.
 fn Walk.push_toward(edit self, target: Point) -> Bool {
   if @geese.find_where(bird => bird.covers(target)) is some(at) {
