@@ -27,7 +27,15 @@ fn Goose.nearest_to(self, point: Point) -> Point {
 
 pub fn Goose.distance(self, point: Point) -> Int { @nearest_to(point).distance(point) }
 
-pub fn Goose.covers(self, point: Point) -> Bool { @distance(point) == 0 }
+pub spec fn Goose.stands_on(self, x: Int, y: Int) -> Bool {
+  @corner.x <= x <= @corner.x + @feature.size and @corner.y <= y <= @corner.y + @feature.size
+}
+
+pub fn Goose.covers(self, point: Point) -> Bool {
+  claim result == @stands_on(point.x, point.y)
+
+  @distance(point) == 0
+}
 
 pub fn Goose.threatens(self, point: Point) -> Bool { @mood is :rearing(marks) and marks.has(point) }
 

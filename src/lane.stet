@@ -74,6 +74,15 @@ pub fn Lane.at(self, point: Point) -> Cell {
   if @contains(point) { @columns[point.x][point.y] } else { Cell { ground: :nothing } }
 }
 
+// The same, for claims, whose numbers can be of any size.
+pub spec fn Lane.cell(self, x: Int, y: Int) -> Cell {
+  if 0 <= x < @columns.size and 0 <= y < height {
+    @columns[x][y]
+  } else {
+    Cell { ground: :nothing }
+  }
+}
+
 pub fn Lane.set_ground(edit self, point: Point, ground: Ground) {
   @columns[point.x][point.y].ground = ground
 }
@@ -93,7 +102,14 @@ pub fn points_between(west: Int, east: Int) -> List<Point> {
 
 pub fn Lane.points(self) -> List<Point> { points_between(0, @width()) }
 
+// The thing as this lane has it, or the plain truth if it has no such thing.
+pub spec fn Lane.form_of(self, subject: Subject) -> Feature {
+  @features.first_where(feature => feature.subject == subject) else Feature { subject }
+}
+
 pub fn Lane.feature(self, subject: Subject) -> Feature {
+  claim result == @form_of(subject)
+
   @features.first_where(feature => feature.subject == subject)
     else panic("all that's in a lane comes from its features")
 }

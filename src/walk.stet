@@ -1,7 +1,9 @@
 // One trip along a lane, a turn at a time, and the record of what happened on it.
+part walk_rules
+
 import ./goose { Goose }
 import ./lane { Band, Direction, Item, Lane, Point }
-import ./things { Deed, Event, Subject }
+import ./things { Deed, Event, Feature, Subject }
 
 // The pluck that a goose loses to a blow from the weapon that grew with it. Any other blow takes
 // one.
@@ -55,7 +57,24 @@ pub fn Walk.threat_at(self, point: Point) -> Subject? {
 
 // Takes a turn, by going that way or else by waiting. Walking into a wall doesn't use the turn.
 pub fn Walk.act(edit self, direction: Direction?) {
+  spec move = (old self).move_for(direction)
+  claim if move is :step(x, y) {
+    (@position.x, @position.y) == (x, y)
+  } else {
+    @position == old @position
+  }
+
+  claim @hearts == max(
+    old @hearts + (old self).hearts_gained(move) - (old self).hearts_lost(move, @position),
+    0,
+  )
+
+  claim @renown == old @renown + (old self).renown_gained(move)
+
+  // Whatever those rules say, nothing hurts her without a warning, takes more than three hearts in
+  // a turn, or takes her renown.
   claim if @hearts < old @hearts { (old self).threat_at(@position) is not none }
+  claim @hearts >= old @hearts - 3 and @renown >= old @renown
 
   // A tool that has got her past one obstacle is still there for the next.
   claim every tool in old @tools { @tools.has(tool) }

@@ -1,0 +1,72 @@
+// The rules of a turn, as NOTES.md gives them, for the claims on a Walk. They use none of the
+// code's own numbers or helpers, so that one slip can't change both.
+part of walk
+
+// What a key comes to. A goose in her way is struck, whatever ground it stands on.
+spec type Move = wait | blocked | strike(goose_at: Int) | cut | step(x: Int, y: Int)
+
+spec fn Walk.move_for(self, direction: Direction?) -> Move {
+  way = direction else return :wait
+  (x, y) = (@position.x + way.dx, @position.y + way.dy)
+  if @geese.find_where(bird => bird.stands_on(x, y)) is some(at) { return :strike(at) }
+
+  match @lane.cell(x, y).ground {
+    :nothing | :rock | :inn => :blocked
+    :deeps => if @tools.has(:puddle) { :step(x, y) } else { :blocked }
+    :hedge => if @tools.has(:hedge) { :cut } else { :blocked }
+    :grass | :shallows | :stubble | :mound | :tunnel | :door => :step(x, y)
+  }
+}
+
+// The geese once she has moved, and before they do. One with no pluck left has fled.
+spec fn Walk.geese_after(self, move: Move) -> [Goose] {
+  :strike(at) = move else return @geese
+  bird = @geese.get(at) else return @geese
+  force = if bird.feature.size > 0 and @tools.has(:goose) { 3 } else { 1 }
+  if bird.pluck <= force { return @geese.without(at) }
+  @geese.with_item_at(at, Goose { ..bird, pluck: bird.pluck - force })
+}
+
+spec fn Walk.hearts_gained(self, move: Move) -> Int {
+  :step(x, y) = move else return 0
+  if @lane.cell(x, y).item == :prize(:apple) { 1 + @lane.form_of(:apple).size } else { 0 }
+}
+
+// If she ends that move on that square. She takes at most one blow, and a goose's comes first.
+spec fn Walk.hearts_lost(self, move: Move, square: Point) -> Int {
+  if move is :blocked { return 0 }
+  if @geese_after(move).any(bird => bird.mood is :rearing(marks) and marks.has(square)) {
+    return cost_of_blow(@lane.form_of(:goose))
+  }
+
+  hazard = @lane.hazards.get(square) else return 0
+  if (@turn + hazard.offset) % hazard.period != 0 { return 0 }
+  cost_of_blow(@lane.form_of(hazard.source))
+}
+
+spec fn cost_of_blow(source: Feature) -> Int {
+  if source.danger >= 5 { 3 } else if source.danger >= 3 { 2 } else { 1 }
+}
+
+// For a goose that she routs, a penny that she picks up, or another obstacle that she passes.
+spec fn Walk.renown_gained(self, move: Move) -> Int {
+  if move is :strike(at) and @geese.get(at) is some(bird) {
+    return if @geese_after(move).size < @geese.size { renown_for(bird.feature) } else { 0 }
+  }
+
+  :step(x, y) = move else return 0
+  var gained = 0
+  if @lane.cell(x, y).item is some(:prize(subject)) and subject is not :apple {
+    gained += renown_for(@lane.form_of(subject))
+  }
+
+  if x > @furthest_column
+      and @lane.bands.first_where(band => band.east == x) is some(passed)
+      and passed.subject is not :goose {
+    gained += renown_for(@lane.form_of(passed.subject))
+  }
+
+  gained
+}
+
+spec fn renown_for(thing: Feature) -> Int { (2 * thing.size + 1) * (2 * thing.danger + 1) }
