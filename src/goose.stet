@@ -50,6 +50,11 @@ pub fn Goose.body(self) -> List<Point> {
 
 // The goose a turn later. `flock` is all the geese, with this one among them.
 pub fn Goose.after_turn(self, prey: Point, place: Lane, flock: [Goose]) -> Goose {
+  claim result.feature == @feature and result.pluck == @pluck
+
+  // It never treads on her, which would hide her and any warning on her square.
+  claim if not @stands_on(prey.x, prey.y) { not result.stands_on(prey.x, prey.y) }
+
   match @mood {
     :grazing if @distance(prey) > eyesight => self
     :rearing(_) => Goose { ..self, mood: :winded(winded_turns) }

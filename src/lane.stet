@@ -126,7 +126,13 @@ pub fn Lane.hazard_at(self, point: Point, turn: Size) -> Subject? {
 }
 
 // A spoon fits in her pocket. Once it's an oar it doesn't, and she has to find it.
+pub spec fn pocket(features: [Feature]) -> [Subject] {
+  features.filter(thing => thing.subject.has_tool and thing.size == 0).map(thing => thing.subject)
+}
+
 pub fn Lane.pocket_tools(self) -> List<Subject> {
+  claim result == pocket(@features)
+
   @features
     .filter(feature => feature.subject.has_tool and feature.size == 0)
     .map(feature => feature.subject)

@@ -2,7 +2,7 @@
 part walk_rules
 
 import ./goose { Goose }
-import ./lane { Band, Direction, Item, Lane, Point }
+import ./lane { Band, Cell, Direction, Item, Lane, Point }
 import ./things { Deed, Event, Feature, Subject }
 
 // The pluck that a goose loses to a blow from the weapon that grew with it. Any other blow takes
@@ -78,6 +78,15 @@ pub fn Walk.act(edit self, direction: Direction?) {
 
   // A tool that has got her past one obstacle is still there for the next.
   claim every tool in old @tools { @tools.has(tool) }
+  claim @tools == old @tools + (old self).tools_gained(move)
+  claim is_left_by(move, old @lane, @lane)
+
+  // Each blow wears a goose down, and none ever recovers or is replaced.
+  claim if move is :strike(_) {
+    pluck_of(@geese) < pluck_of(old @geese)
+  } else {
+    pluck_of(@geese) == pluck_of(old @geese)
+  }
 
   @notices.clear()
   if direction is some(way) and not @push_toward(@position.toward(way)) { return }

@@ -3,7 +3,7 @@
 part of walk
 
 // What a key comes to. A goose in her way is struck, whatever ground it stands on.
-spec type Move = wait | blocked | strike(goose_at: Int) | cut | step(x: Int, y: Int)
+spec type Move = wait | blocked | strike(goose_at: Int) | cut(x: Int, y: Int) | step(x: Int, y: Int)
 
 spec fn Walk.move_for(self, direction: Direction?) -> Move {
   way = direction else return :wait
@@ -13,7 +13,7 @@ spec fn Walk.move_for(self, direction: Direction?) -> Move {
   match @lane.cell(x, y).ground {
     :nothing | :rock | :inn => :blocked
     :deeps => if @tools.has(:puddle) { :step(x, y) } else { :blocked }
-    :hedge => if @tools.has(:hedge) { :cut } else { :blocked }
+    :hedge => if @tools.has(:hedge) { :cut(x, y) } else { :blocked }
     :grass | :shallows | :stubble | :mound | :tunnel | :door => :step(x, y)
   }
 }
@@ -25,6 +25,26 @@ spec fn Walk.geese_after(self, move: Move) -> [Goose] {
   force = if bird.feature.size > 0 and @tools.has(:goose) { 3 } else { 1 }
   if bird.pluck <= force { return @geese.without(at) }
   @geese.with_item_at(at, Goose { ..bird, pluck: bird.pluck - force })
+}
+
+// The most blows that it could take to rout them all.
+pub spec fn pluck_of(geese: [Goose]) -> Int { geese.sum(bird => max(bird.pluck, 1)) }
+
+spec fn Walk.tools_gained(self, move: Move) -> [Subject] {
+  if move is :step(x, y) and @lane.cell(x, y).item is some(:tool(found)) { [found] } else { [] }
+}
+
+// She takes what she steps on, and leaves stubble where she cuts. The rest of the lane stays.
+spec fn is_left_by(move: Move, before: Lane, after: Lane) -> Bool {
+  identical(after, Lane { ..before, columns: after.columns }) and every x: Int {
+    every y: Int {
+      was = before.cell(x, y)
+      after.cell(x, y) == Cell {
+        ground: if move == :cut(x, y) { :stubble } else { was.ground },
+        item: if move == :step(x, y) { none } else { was.item },
+      }
+    }
+  }
 }
 
 spec fn Walk.hearts_gained(self, move: Move) -> Int {
