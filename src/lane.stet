@@ -83,7 +83,22 @@ pub spec fn Lane.cell(self, x: Int, y: Int) -> Cell {
   }
 }
 
+// This is the earlier lane, with that cell at that point.
+pub spec fn Lane.is_with_cell(self, earlier: Lane, point: Point, cell: Cell) -> Bool {
+  @columns.size == earlier.columns.size and every x: Int {
+    every y: Int {
+      @cell(x, y) == if x == point.x and y == point.y { cell } else { earlier.cell(x, y) }
+    }
+  }
+}
+
+pub spec fn Lane.is_with_ground(self, earlier: Lane, point: Point, ground: Ground) -> Bool {
+  @is_with_cell(earlier, point, Cell { ..earlier.cell(point.x, point.y), ground })
+}
+
 pub fn Lane.set_ground(edit self, point: Point, ground: Ground) {
+  claim @is_with_ground(old self, point, ground)
+
   @columns[point.x][point.y].ground = ground
 }
 
@@ -92,9 +107,24 @@ pub fn Lane.set_item(edit self, point: Point, item: Item?) {
 }
 
 pub fn points_between(west: Int, east: Int) -> List<Point> {
+  claim every point: Point {
+    result.has(point) == (west <= point.x < east and 0 <= point.y < height)
+  }
+
   var points = List<Point>()
   for x in west..east {
-    for y in 0..height { points.push(Point { x, y }) }
+    invariant every point: Point {
+      points.has(point) == (west <= point.x < x and 0 <= point.y < height)
+    }
+
+    for y in 0..height {
+      invariant every point: Point {
+        points.has(point)
+          == (west <= point.x <= x and 0 <= point.y < if point.x == x { y } else { height })
+      }
+
+      points.push(Point { x, y })
+    }
   }
 
   points
