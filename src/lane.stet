@@ -45,6 +45,19 @@ pub fn Ground.admits(self, tools: [Subject]) -> Bool {
   }
 }
 
+// Whether an obstacle of that form may have this ground in its band.
+pub spec fn Ground.suits(self, obstacle: Feature) -> Bool {
+  match self {
+    :nothing | :grass | :stubble => true
+    :shallows => obstacle.subject is :puddle
+    :deeps => obstacle.subject is :puddle and obstacle.size > 0
+    :hedge => obstacle.subject is :hedge
+    :mound => obstacle.subject is :molehill and obstacle.size == 0
+    :rock | :tunnel => obstacle.subject is :molehill and obstacle.size > 0
+    :inn | :door => false
+  }
+}
+
 pub type Item = tool(Subject) | prize(Subject)
 
 pub data Cell { ground: Ground, item: Item? = none }
@@ -103,6 +116,8 @@ pub fn Lane.set_ground(edit self, point: Point, ground: Ground) {
 }
 
 pub fn Lane.set_item(edit self, point: Point, item: Item?) {
+  claim @is_with_cell(old self, point, Cell { ..(old self).cell(point.x, point.y), item })
+
   @columns[point.x][point.y].item = item
 }
 
@@ -166,34 +181,4 @@ pub fn Lane.pocket_tools(self) -> List<Subject> {
   @features
     .filter(feature => feature.subject.has_tool and feature.size == 0)
     .map(feature => feature.subject)
-}
-
-// Every square that she can get to from the gate, with the tools that she finds on the way.
-fn Lane.reachable(self) -> Set<Point> {
-  var tools = @pocket_tools(), reached = Set<Point>()
-  var pending: List<Point> = [gate], refused = List<Point>()
-  while pending.pop() is some(point) {
-    if reached.has(point) { continue }
-    cell = @at(point)
-    if not cell.ground.admits(tools) {
-      refused.push(point)
-      continue
-    }
-
-    reached.add(point)
-    for direction in Direction.all { pending.push(point.toward(direction)) }
-    if cell.item is some(:tool(subject)) {
-      tools.push(subject)
-      pending.append(replace(edit refused, []))
-    }
-  }
-
-  reached
-}
-
-// Whether she can get to the inn, and to every tool and prize.
-pub fn Lane.is_passable(self) -> Bool {
-  reached = @reachable()
-  reached.any(point => @at(point).ground is :door)
-    and @points().all(point => @at(point).item is none or reached.has(point))
 }

@@ -1,11 +1,12 @@
 // Turns the features of a tale into a lane. Each obstacle gets a band of columns, with a clearing
 // before it, so the lane gets longer as the tale grows.
-part proofs/maze
+part proofs/maze, proofs/way_through
 
 import random { Rng }
 import ./goose
 import ./lane { Band, Cell, Direction, Ground, Hazard, Lane, Point, gate, height }
-import ./things { Feature }
+import ./route { can_bring, can_reach, can_tread }
+import ./things { Feature, Subject }
 
 const inn_width = 7
 const inn_height = 5
@@ -21,27 +22,23 @@ const narrow_clearing = 2
 const guard_radius = 2
 
 pub fn build(features: [Feature], edit rng: Rng) -> Lane {
-  claim result.is_passable()
+  claim route.is_passable(result)
 
-  built = propose(features, edit rng)
-  if not built.is_passable() { panic("an obstacle was laid out with no way past it") }
-  built
-}
-
-fn propose(features: [Feature], edit rng: Rng) -> Lane {
   var built = Lane { features }
+  proof route.starts_at_gate(built)
   for obstacle in marching_order(features, edit rng) {
-    is_first = not built.bands.any(band => band.subject == obstacle.subject)
-    add_grass(edit built, if is_first { wide_clearing } else { narrow_clearing }, edit rng)
-    if is_first and obstacle.subject.has_tool and obstacle.size > 0 {
-      built.set_item(Point { x: built.width() - 2, y: open_row(edit rng) }, :tool(obstacle.subject))
-    }
+    invariant built.features == features and leads_on(built, tools_so_far(built))
 
+    add_clearing(edit built, obstacle, edit rng)
     add_obstacle(edit built, obstacle, edit rng)
   }
 
+  spec crossed = built
   add_grass(edit built, wide_clearing, edit rng)
+  proof open_ground_leads_on(crossed, built, tools_so_far(built))
   for feature in features {
+    invariant built.columns.size > 0 and ends_in_clearing(built, tools_so_far(built))
+
     if not feature.subject.is_obstacle { scatter(edit built, feature, edit rng) }
   }
 
@@ -49,8 +46,31 @@ fn propose(features: [Feature], edit rng: Rng) -> Lane {
   built
 }
 
+// The grass before that obstacle, with its tool if she has yet to come by that.
+fn add_clearing(edit built: Lane, obstacle: Feature, edit rng: Rng) {
+  proved require leads_on(built, tools_so_far(built)) and built.features.has(obstacle)
+  claim ends_in_clearing(built, tools_so_far(built) + tool_for(obstacle.subject))
+
+  is_first = not built.bands.any(band => band.subject == obstacle.subject)
+  add_grass(edit built, if is_first { wide_clearing } else { narrow_clearing }, edit rng)
+  proof open_ground_leads_on(old built, built, tools_so_far(built))
+  if is_first and obstacle.subject.has_tool and obstacle.size > 0 {
+    spot = Point { x: built.width() - 2, y: open_row(edit rng) }
+    built.set_item(spot, :tool(obstacle.subject))
+    proof tool_is_brought(old built, built, spot, obstacle.subject, tools_so_far(built))
+  } else {
+    proof fewer_are_brought(
+      built,
+      tools_so_far(built),
+      tools_so_far(built) + tool_for(obstacle.subject),
+    )
+  }
+}
+
 // One of each obstacle comes in the given order, and the extra ones turn up anywhere among them.
 fn marching_order(features: [Feature], edit rng: Rng) -> List<Feature> {
+  claim every obstacle in result { features.has(obstacle) and obstacle.subject.is_obstacle }
+
   obstacles = features.filter(feature => feature.subject.is_obstacle)
   var order = obstacles
   for obstacle in obstacles {
@@ -64,6 +84,10 @@ fn marching_order(features: [Feature], edit rng: Rng) -> List<Feature> {
 fn open_row(edit rng: Rng) -> Int { rng.between(max_verge, height - 1 - max_verge) }
 
 fn add_grass(edit built: Lane, width: Int, edit rng: Rng) {
+  proved require width > 0
+  claim is_extension(built, old built) and built.columns.size == old built.columns.size + width
+  claim every x in old built.columns.size..built.columns.size { is_bare_grass(built, x) }
+
   var north = 0, south = 0
   for x in 0..width {
     if x % 3 == 0 {
@@ -87,12 +111,41 @@ fn band_width(obstacle: Feature) -> Int {
 }
 
 fn add_obstacle(edit built: Lane, obstacle: Feature, edit rng: Rng) {
+  proved require obstacle.subject.is_obstacle
+  proved require ends_in_clearing(built, tools_so_far(built) + tool_for(obstacle.subject))
+  claim leads_on(built, tools_so_far(built))
+
   west = built.width()
   add_grass(edit built, band_width(obstacle), edit rng)
   band = Band { subject: obstacle.subject, west, east: built.width() }
   built.bands.push(band)
 
   center = Point { x: (band.west + band.east) / 2, y: gate.y + rng.between(-2, 2) }
+  fill_band(edit built, obstacle, band, center, edit rng)
+
+  // A goose carries its danger about with it.
+  if obstacle.subject is not :goose {
+    endanger(edit built, obstacle, center, lane.points_between(band.west, band.east))
+  }
+
+  prove tools_so_far(built) == tools_so_far(old built) + tool_for(obstacle.subject)
+  proof if is_hill(obstacle) {
+    maze_leads_on(old built, built, band, tools_so_far(built))
+  } else {
+    open_ground_leads_on(old built, built, tools_so_far(built))
+  }
+}
+
+fn fill_band(edit built: Lane, obstacle: Feature, band: Band, center: Point, edit rng: Rng) {
+  proved require band.east == band.west + band_width(obstacle) and band.west <= center.x < band.east
+  proved require built.cell(center.x, center.y).ground is :grass
+  proved require every x in band.west..band.east { is_bare_grass(built, x) }
+  claim differs_only_in(band, old built, built)
+  claim if is_hill(obstacle) { is_maze(built, band) } else { has_same_verges(built, old built) }
+  claim every x in band.west..band.east {
+    every y in 0..height { built.cell(x, y).ground.suits(obstacle) }
+  }
+
   match obstacle.subject {
     :puddle if obstacle.size == 0 =>
       cover(edit built, band, :shallows, point => point.distance(center) <= 1)
@@ -111,11 +164,6 @@ fn add_obstacle(edit built: Lane, obstacle: Feature, edit rng: Rng) {
     :molehill => dig_maze(edit built, band, edit rng)
     :goose => built.nests.push(Point { x: band.west + 1, y: center.y - goose.span(obstacle) / 2 })
     :penny | :apple => {}
-  }
-
-  // A goose carries its danger about with it.
-  if obstacle.subject is not :goose {
-    endanger(edit built, obstacle, center, lane.points_between(band.west, band.east))
   }
 }
 
@@ -138,19 +186,13 @@ fn endanger(edit built: Lane, source: Feature, center: Point, area: [Point]) {
 
 // Lays that ground on the chosen squares between the band's verges.
 fn cover(edit built: Lane, band: Band, ground: Ground, is_chosen: fn(Point) -> Bool) {
+  claim is_covering(built, old built, band, ground)
+
   for point in lane.points_between(band.west, band.east) {
+    invariant is_covering(built, old built, band, ground)
+
     if built.at(point).ground is not :nothing and is_chosen(point) {
       built.set_ground(point, ground)
-    }
-  }
-}
-
-// Nothing has changed but the ground in that band.
-spec fn differs_only_in(band: Band, before: Lane, after: Lane) -> Bool {
-  after.columns.size == before.columns.size and every x: Int {
-    every y: Int {
-      after.cell(x, y).item == before.cell(x, y).item
-        and (band.west <= x < band.east or after.cell(x, y) == before.cell(x, y))
     }
   }
 }
@@ -233,17 +275,24 @@ fn ways_to_dig(built: Lane, band: Band, here: Point) -> List<Direction> {
 
 // Prizes lie anywhere past the first clearing. One in a lake gets an islet.
 fn scatter(edit built: Lane, prize: Feature, edit rng: Rng) {
+  proved require ends_in_clearing(built, tools_so_far(built))
+  claim ends_in_clearing(built, tools_so_far(built))
+
   spots = built.points().filter(point => {
     cell = built.at(point)
     point.x >= wide_clearing and cell.item is none and cell.ground is :grass | :tunnel | :deeps
   })
 
   for spot in rng.sample(spots, prize.count()) {
+    invariant is_strewn(built, old built)
+
     if built.at(spot).ground is :deeps { built.set_ground(spot, :grass) }
     built.set_item(spot, :prize(prize.subject))
     guarded = built.points().filter(point => point.distance(spot) <= guard_radius)
     endanger(edit built, prize, spot, guarded)
   }
+
+  proof prizes_block_nothing(old built, built, tools_so_far(built))
 }
 
 // The inn's north-west square.
@@ -253,11 +302,17 @@ pub fn inn_corner(built: Lane) -> Point {
 
 // The door is the inn's south-west corner, and is level with the gate.
 fn add_inn(edit built: Lane, edit rng: Rng) {
+  proved require ends_in_clearing(built, tools_so_far(built))
+  claim route.is_passable(built)
+
   add_grass(edit built, inn_width, edit rng)
   corner = inn_corner(built)
   for point in lane.points_between(corner.x, built.width()) {
+    invariant is_built_on(built, old built)
+
     if corner.y <= point.y <= gate.y { built.set_ground(point, :inn) }
   }
 
   built.set_ground(Point { x: corner.x, y: gate.y }, :door)
+  proof inn_is_reached(old built, built, tools_so_far(built))
 }

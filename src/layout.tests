@@ -1,9 +1,9 @@
+import ./flood { is_passable }
 import ./samples
-import ./things { Subject }
 
 fn lane_with(feature: Feature, seed: Int) -> Lane {
   var rng = random.new(seed)
-  propose(samples.truth_but(feature), edit rng)
+  build(samples.truth_but(feature), edit rng)
 }
 
 fn count_in(built: Lane, subject: Subject) -> Int {
@@ -14,7 +14,7 @@ fn count_in(built: Lane, subject: Subject) -> Int {
 test "every form of every thing can be passed, and there are as many as the tale says" {
   for seed, feature in samples.every_form(each(Subject.all)) {
     built = lane_with(feature, seed)
-    expect built.is_passable()
+    expect is_passable(built)
     expect count_in(built, feature.subject) == feature.count()
   }
 }
@@ -22,7 +22,7 @@ test "every form of every thing can be passed, and there are as many as the tale
 test "any whole tale can be passed" (seed: u32) {
   var rng = random.new(seed)
   features = samples.random_features(5, edit rng)
-  expect propose(features, edit rng).is_passable()
+  expect is_passable(build(features, edit rng))
 }
 
 test "each goose starts on grass" (seed: u32) {
@@ -38,7 +38,7 @@ test "a lake or a thicket really needs its tool" (seed: u32) {
   subject = each(Subject.puddle, Subject.hedge)
   var built = lane_with(Feature { subject, size: 1 }, seed)
   for point in built.points() { built.set_item(point, none) }
-  expect not built.is_passable()
+  expect not is_passable(built)
 }
 
 test "the stroll has nothing enlarged, and fits on one screen" (seed: u32) {
@@ -84,5 +84,5 @@ fn has_unhurt_route(built: Lane) -> Bool {
 test "good timing gets her past every hazard unhurt" (seed: u32) {
   var rng = random.new(seed)
   features = samples.random_features(5, edit rng)
-  expect has_unhurt_route(propose(features, edit rng))
+  expect has_unhurt_route(build(features, edit rng))
 }

@@ -1,5 +1,7 @@
 // What it means that she can get somewhere in a lane, and why no goose or hazard can stop her.
-import ./lane { Direction, Ground, Lane, gate }
+part proofs/reach
+
+import ./lane { Cell, Direction, Ground, Lane, gate }
 import ./things { Subject }
 import ./walk { Walk, pluck_of }
 
@@ -8,6 +10,10 @@ pub spec data Progress { x: Int, y: Int, tools: List<Subject> }
 
 pub spec fn can_tread(ground: Ground, tools: [Subject]) -> Bool {
   ground.footing is :open or (ground.footing is :needs_tool(tool) and tools.has(tool))
+}
+
+spec fn tools_in(cell: Cell) -> [Subject] {
+  if cell.item is some(:tool(tool)) { [tool] } else { [] }
 }
 
 // Where those steps lead from the gate. It's none if one of them is into a wall, needs a tool that
@@ -19,8 +25,34 @@ pub spec fn progress(place: Lane, steps: [Direction]) -> Progress? {
   (x, y) = (from.x + way.dx, from.y + way.dy)
   if place.cell(from.x, from.y).ground is :door { return none }
   if not can_tread(place.cell(x, y).ground, from.tools) { return none }
-  found: [Subject] = if place.cell(x, y).item is some(:tool(tool)) { [tool] } else { [] }
-  Progress { x, y, tools: from.tools + found }
+  Progress { x, y, tools: from.tools + tools_in(place.cell(x, y)) }
+}
+
+spec data Route { steps: List<Direction> }
+
+spec fn Route.leads_to(self, place: Lane, x: Int, y: Int, tools: [Subject]) -> Bool {
+  progress(place, @steps) is some(end)
+    and end.x == x
+    and end.y == y
+    and every tool in tools { end.tools.has(tool) }
+}
+
+// Some route takes her to that square, with at least those tools.
+pub spec fn can_bring(place: Lane, x: Int, y: Int, tools: [Subject]) -> Bool {
+  opaque
+  any route: Route { route.leads_to(place, x, y, tools) }
+}
+
+pub spec fn can_reach(place: Lane, x: Int, y: Int) -> Bool { can_bring(place, x, y, []) }
+
+// She can get to the inn, and to every tool and prize.
+pub spec fn is_passable(place: Lane) -> Bool {
+  (any x in 0..place.columns.size {
+    place.cell(x, gate.y).ground is :door and can_reach(place, x, gate.y)
+  })
+    and every x in 0..place.columns.size {
+      every y in 0..lane.height { place.cell(x, y).item is none or can_reach(place, x, y) }
+    }
 }
 
 // Walks those steps by the game's own turns, cutting any hedge and striking any goose that's in the
@@ -99,9 +131,4 @@ spec fn is_no_harder(trip: Walk, place: Lane) -> Bool {
         and if was.item is some(:tool(tool)) { now.item == was.item or trip.tools.has(tool) }
     }
   }
-}
-
-proof fn every_start_leads_somewhere(place: Lane, steps: [Direction], count: Int) {
-  require progress(place, steps) is not none, 0 <= count <= steps.size
-  claim progress(place, steps[..count]) is not none
 }

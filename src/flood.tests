@@ -1,0 +1,54 @@
+// A search of a lane, as a second opinion on the proof that she can get through it.
+import ./lane { Direction, Lane, Point, gate }
+import ./samples { corridor }
+import ./things { Feature }
+
+// Every square that she can get to from the gate, with the tools that she finds on the way.
+fn reachable(place: Lane) -> Set<Point> {
+  var tools = place.pocket_tools(), reached = Set<Point>()
+  var pending: List<Point> = [gate], refused = List<Point>()
+  while pending.pop() is some(point) {
+    if reached.has(point) { continue }
+    cell = place.at(point)
+    if not cell.ground.admits(tools) {
+      refused.push(point)
+      continue
+    }
+
+    reached.add(point)
+    if cell.ground is :door { continue }  // The walk ends there.
+    for direction in Direction.all { pending.push(point.toward(direction)) }
+    if cell.item is some(:tool(subject)) {
+      tools.push(subject)
+      pending.append(replace(edit refused, []))
+    }
+  }
+
+  reached
+}
+
+// Whether she can get to the inn, and to every tool and prize.
+pub fn is_passable(place: Lane) -> Bool {
+  reached = reachable(place)
+  reached.any(point => place.at(point).ground is :door)
+    and place.points().all(point => place.at(point).item is none or reached.has(point))
+}
+
+const enlarged = [Feature { subject: :puddle, size: 1 }, Feature { subject: :hedge, size: 1 }]
+
+test "a lane is passable if each tool can be had before it's needed" {
+  expect is_passable(corridor(each("..D", ".-_D", ".o~~D", ".o~s%$D", ".s%o~D"), enlarged))
+}
+
+test "it isn't if a tool is missing, wrong or on the far side" {
+  expect not is_passable(corridor(each(".~D", ".s~D", ".~oD", ".o~%sD"), enlarged))
+}
+
+test "it isn't if the door or a prize is walled off" {
+  expect not is_passable(corridor(each("", "...", ".#D", "#.D", ".D#$", ".D$"), enlarged))
+}
+
+test "she has her scissors with her until they grow" {
+  expect is_passable(corridor(".%D", [Feature { subject: :hedge, number: 2 }]))
+  expect not is_passable(corridor(".%D", enlarged))
+}
