@@ -1,7 +1,8 @@
 // A whole game: the stroll, then five rounds of telling a tale and walking it, and then the legend.
 import random
-import ./lane { Direction }
+import ./lane { Direction, Lane }
 import ./layout
+import ./route
 import ./tale { Tale }
 import ./tavern { Evening }
 import ./things { Feature, Subject, round_count }
@@ -24,6 +25,17 @@ pub type Game {
 }
   claim if @phase is :legend { @tale.rounds == 5 }
   claim if @phase is :telling(_) { @tale.rounds < 5 }
+  claim if @phase is :walking(trip) { has_features_of(trip.lane, @tale) }
+
+// The stroll has the plain truth of every thing. A later lane has just what the chains have made.
+spec fn has_features_of(place: Lane, story: Tale) -> Bool {
+  place.features
+    == if story.rounds == 0 {
+      Subject.all.map(subject => Feature { subject })
+    } else {
+      story.threads.map(thread => thread.feature())
+    }
+}
 
 pub fn Game.new(seed: u32) -> Game { Game { seed, tale: Tale.new([]) } }
 
@@ -31,6 +43,10 @@ pub fn Game.new(seed: u32) -> Game { Game { seed, tale: Tale.new([]) } }
 pub fn Game.is_stroll(self) -> Bool { @tale.rounds == 0 }
 
 spec fn Game.is_past_stroll(self) -> Bool { @tale.rounds > 0 or @phase is :telling(_) }
+
+spec fn Game.is_ready_to_set_out(self) -> Bool {
+  @phase is :setting_out or (@phase is :walking(trip) and trip.hearts == 0)
+}
 
 // She has just come in from that walk. The inn offers its record, which is also the facts if it was
 // the stroll, and she has gained its renown divided by her tries.
@@ -78,6 +94,18 @@ pub fn Game.obey(edit self, command: Command) {
       }
   }
 
+  // Enter starts a walk on this round's lane, with five hearts and one more for each fall.
+  claim if command is :carry_on and (old self).is_ready_to_set_out() {
+    @falls == old @falls + Int(old @phase is :walking(_))
+      and @phase is :walking(trip)
+      and identical(trip, Walk.new(lane_for(@tale, @seed), 5 + @falls))
+      and route.is_passable(trip.lane)
+  } else if command is :carry_on | :tell(_) | :take_back or old @phase is not :walking(_) {
+    @falls == old @falls and (old @phase is :telling(_) or identical(@phase, old @phase))
+  }
+
+  claim @seed == old @seed
+
   match command {
     :go(direction) => @take_turn(direction)
     :wait => @take_turn(none)
@@ -104,14 +132,20 @@ fn Game.carry_on(edit self) {
 
 // After a fall she gets the same lane and one more heart, so that any tale can be survived in time.
 fn Game.set_out(edit self) {
-  features = if @is_stroll() {
+  @phase = :walking(Walk.new(lane_for(@tale, @seed), starting_hearts + @falls))
+}
+
+fn lane_for(story: Tale, seed: u32) -> Lane {
+  claim has_features_of(result, story) and route.is_passable(result)
+
+  features = if story.rounds == 0 {
     Subject.all.map(subject => Feature { subject })
   } else {
-    @tale.features()
+    story.features()
   }
 
-  var rng = random.stream(@seed, @tale.rounds)
-  @phase = :walking(Walk.new(layout.build(features, edit rng), starting_hearts + @falls))
+  var rng = random.stream(seed, story.rounds)
+  layout.build(features, edit rng)
 }
 
 // Her renown if that walk were to end now. It's divided by the number of tries that it took.

@@ -22,6 +22,9 @@ const narrow_clearing = 2
 const guard_radius = 2
 
 pub fn build(features: [Feature], edit rng: Rng) -> Lane {
+  proved require features.all_distinct(feature => feature.subject)
+
+  claim result.features == features
   claim route.is_passable(result)
 
   var built = Lane { features }

@@ -45,6 +45,7 @@ pub proof fn tellers_keep_their_habits(thread: Thread, at: Size) {
 pub type Tale { pub readonly threads: List<Thread>, pub readonly rounds: Size }
   claim @rounds <= round_count
   claim every thread in @threads { thread.links.size <= @rounds }
+  claim @threads.all_distinct(thread => thread.fact.deed.subject)
 
   // A chain never wanders off to another thing.
   claim every thread in @threads {
@@ -59,6 +60,8 @@ pub type Tale { pub readonly threads: List<Thread>, pub readonly rounds: Size }
   }
 
 pub fn Tale.new(facts: [Event]) -> Tale {
+  proved require facts.all_distinct(fact => fact.deed.subject)
+
   claim result.rounds == 0 and result.threads.size == facts.size
   claim every at, thread in result.threads { thread.fact == facts[at] and thread.links.is_empty() }
 

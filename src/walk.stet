@@ -40,6 +40,10 @@ pub type Walk {
   // What she has done to which obstacle, so that doing it again doesn't count.
   done: Set<(Deed, Band)> = Set(),
 }
+  claim @happened.all_distinct(story => story.deed.subject)
+
+  // Each goose is the goose of the lane's tale.
+  claim every bird in @geese { bird.feature == @lane.form_of(:goose) }
 
 pub fn Walk.new(take lane: Lane, hearts: Size) -> Walk {
   geese = lane.nests.map(nest => Goose.new(lane.feature(:goose), nest))
