@@ -137,6 +137,7 @@ fn Game.set_out(edit self) {
 
 fn lane_for(story: Tale, seed: u32) -> Lane {
   claim has_features_of(result, story) and route.is_passable(result)
+  claim result.has_its_obstacles() and result.has_no_untold_danger()
 
   features = if story.rounds == 0 {
     Subject.all.map(subject => Feature { subject })

@@ -1,4 +1,6 @@
 // The place that she walks: a grid from her gate in the west to the inn's door in the east.
+part lane_rules
+
 import ./things { Feature, Subject }
 
 pub const height = 15
@@ -42,19 +44,6 @@ pub fn Ground.admits(self, tools: [Subject]) -> Bool {
     :open => true
     :needs_tool(subject) => tools.has(subject)
     :solid => false
-  }
-}
-
-// Whether an obstacle of that form may have this ground in its band.
-pub spec fn Ground.suits(self, obstacle: Feature) -> Bool {
-  match self {
-    :nothing | :grass | :stubble => true
-    :shallows => obstacle.subject is :puddle
-    :deeps => obstacle.subject is :puddle and obstacle.size > 0
-    :hedge => obstacle.subject is :hedge
-    :mound => obstacle.subject is :molehill and obstacle.size == 0
-    :rock | :tunnel => obstacle.subject is :molehill and obstacle.size > 0
-    :inn | :door => false
   }
 }
 

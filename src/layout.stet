@@ -1,6 +1,6 @@
 // Turns the features of a tale into a lane. Each obstacle gets a band of columns, with a clearing
 // before it, so the lane gets longer as the tale grows.
-part proofs/maze, proofs/way_through
+part proofs/maze, proofs/way_through, proofs/counts
 
 import random { Rng }
 import ./goose
@@ -25,12 +25,19 @@ pub fn build(features: [Feature], edit rng: Rng) -> Lane {
   proved require features.all_distinct(feature => feature.subject)
 
   claim result.features == features
+  claim result.has_its_obstacles() and result.has_no_untold_danger()
   claim route.is_passable(result)
 
   var built = Lane { features }
   proof route.starts_at_gate(built)
-  for obstacle in marching_order(features, edit rng) {
+  order = marching_order(features, edit rng)
+  for at, obstacle in order {
     invariant built.features == features and leads_on(built, tools_so_far(built))
+    invariant built.is_banded() and built.has_no_untold_danger()
+    invariant every subject: Subject {
+      built.bands.count(band => band.subject == subject)
+        == order[..at].count(done => done.subject == subject)
+    }
 
     add_clearing(edit built, obstacle, edit rng)
     add_obstacle(edit built, obstacle, edit rng)
@@ -41,6 +48,7 @@ pub fn build(features: [Feature], edit rng: Rng) -> Lane {
   proof open_ground_leads_on(crossed, built, tools_so_far(built))
   for feature in features {
     invariant built.columns.size > 0 and ends_in_clearing(built, tools_so_far(built))
+    invariant built.is_banded() and built.has_no_untold_danger()
 
     if not feature.subject.is_obstacle { scatter(edit built, feature, edit rng) }
   }
@@ -53,6 +61,7 @@ pub fn build(features: [Feature], edit rng: Rng) -> Lane {
 fn add_clearing(edit built: Lane, obstacle: Feature, edit rng: Rng) {
   proved require leads_on(built, tools_so_far(built)) and built.features.has(obstacle)
   claim ends_in_clearing(built, tools_so_far(built) + tool_for(obstacle.subject))
+  claim if (old built).is_banded() { built.is_banded() }
 
   is_first = not built.bands.any(band => band.subject == obstacle.subject)
   add_grass(edit built, if is_first { wide_clearing } else { narrow_clearing }, edit rng)
@@ -73,11 +82,24 @@ fn add_clearing(edit built: Lane, obstacle: Feature, edit rng: Rng) {
 // One of each obstacle comes in the given order, and the extra ones turn up anywhere among them.
 fn marching_order(features: [Feature], edit rng: Rng) -> List<Feature> {
   claim every obstacle in result { features.has(obstacle) and obstacle.subject.is_obstacle }
+  claim every subject: Subject {
+    result.count(obstacle => obstacle.subject == subject)
+      == if subject.is_obstacle { total_of(features, subject) } else { 0 }
+  }
 
   obstacles = features.filter(feature => feature.subject.is_obstacle)
   var order = obstacles
-  for obstacle in obstacles {
-    for _ in 1..obstacle.count() { order.insert(rng.below(order.size + 1), obstacle) }
+  for at, obstacle in obstacles {
+    invariant every subject: Subject { surplus(order, obstacles, at, subject) == 0 }
+
+    for placed in 1..obstacle.count() {
+      invariant every subject: Subject {
+        surplus(order, obstacles, at, subject)
+          == if subject == obstacle.subject { placed - 1 } else { 0 }
+      }
+
+      order.insert(rng.below(order.size + 1), obstacle)
+    }
   }
 
   order
@@ -116,7 +138,10 @@ fn band_width(obstacle: Feature) -> Int {
 fn add_obstacle(edit built: Lane, obstacle: Feature, edit rng: Rng) {
   proved require obstacle.subject.is_obstacle
   proved require ends_in_clearing(built, tools_so_far(built) + tool_for(obstacle.subject))
+  proved require obstacle == built.form_of(obstacle.subject)
   claim leads_on(built, tools_so_far(built))
+  claim if (old built).is_banded() { built.is_banded() }
+  claim if (old built).has_no_untold_danger() { built.has_no_untold_danger() }
 
   west = built.width()
   add_grass(edit built, band_width(obstacle), edit rng)
@@ -173,6 +198,9 @@ fn fill_band(edit built: Lane, obstacle: Feature, band: Band, center: Point, edi
 // Squares that touch get offsets that are one or two apart, so one source never strikes both at
 // once, and she can step off a marked square or wait in front of one.
 fn endanger(edit built: Lane, source: Feature, center: Point, area: [Point]) {
+  proved require source == built.form_of(source.subject)
+  claim if (old built).has_no_untold_danger() { built.has_no_untold_danger() }
+
   if source.danger == 0 { return }
   period = [6, 4, 4, 3, 3][source.danger - 1]
   for point in area {
@@ -279,7 +307,9 @@ fn ways_to_dig(built: Lane, band: Band, here: Point) -> List<Direction> {
 // Prizes lie anywhere past the first clearing. One in a lake gets an islet.
 fn scatter(edit built: Lane, prize: Feature, edit rng: Rng) {
   proved require ends_in_clearing(built, tools_so_far(built))
-  claim ends_in_clearing(built, tools_so_far(built))
+  proved require prize == built.form_of(prize.subject)
+  claim ends_in_clearing(built, tools_so_far(built)) and is_strewn(built, old built)
+  claim if (old built).has_no_untold_danger() { built.has_no_untold_danger() }
 
   spots = built.points().filter(point => {
     cell = built.at(point)
@@ -306,7 +336,7 @@ pub fn inn_corner(built: Lane) -> Point {
 // The door is the inn's south-west corner, and is level with the gate.
 fn add_inn(edit built: Lane, edit rng: Rng) {
   proved require ends_in_clearing(built, tools_so_far(built))
-  claim route.is_passable(built)
+  claim route.is_passable(built) and is_built_on(built, old built)
 
   add_grass(edit built, inn_width, edit rng)
   corner = inn_corner(built)

@@ -1,0 +1,59 @@
+// What it means that a lane has what its tale says, for the claims on layouts and walks.
+part of lane
+
+// How many of that thing the lane's tale has.
+pub spec fn Lane.number_of(self, subject: Subject) -> Int {
+  thing = @features.first_where(feature => feature.subject == subject) else return 0
+  if thing.number == 5 { 12 } else { 2 * thing.number + 1 }
+}
+
+// It has a band for each of its tale's obstacles, and no others.
+pub spec fn Lane.has_its_obstacles(self) -> Bool {
+  @is_banded() and every subject: Subject {
+    @bands.count(band => band.subject == subject)
+      == if subject.is_obstacle { @number_of(subject) } else { 0 }
+  }
+}
+
+// Each band has only ground that suits its obstacle, or its goose. No such ground lies outside a
+// band, and they all come before the door.
+pub spec fn Lane.is_banded(self) -> Bool {
+  @has_bands_in_order()
+    and @nests.size == @bands.count(band => band.subject is :goose)
+    and every x in 0..@columns.size {
+      every y in 0..height { @may_have(@cell(x, y).ground, x) }
+    }
+}
+
+spec fn Lane.has_bands_in_order(self) -> Bool {
+  every at, band in @bands {
+    0 <= band.west < band.east <= @columns.size
+      and every earlier in 0..at { @bands[earlier].east <= band.west }
+  }
+}
+
+spec fn Lane.may_have(self, ground: Ground, x: Int) -> Bool {
+  (ground is :nothing | :grass | :inn | :door or @bands.any(band => band.west <= x < band.east))
+    and every band in @bands {
+      x >= band.east
+        or if x >= band.west { ground.suits(@form_of(band.subject)) } else { ground is not :door }
+    }
+}
+
+// Whether an obstacle of that form may have this ground in its band.
+pub spec fn Ground.suits(self, obstacle: Feature) -> Bool {
+  match self {
+    :nothing | :grass | :stubble => true
+    :shallows => obstacle.subject is :puddle
+    :deeps => obstacle.subject is :puddle and obstacle.size > 0
+    :hedge => obstacle.subject is :hedge
+    :mound => obstacle.subject is :molehill and obstacle.size == 0
+    :rock | :tunnel => obstacle.subject is :molehill and obstacle.size > 0
+    :inn | :door => false
+  }
+}
+
+// Only a thing that has been told for danger has hazards.
+pub spec fn Lane.has_no_untold_danger(self) -> Bool {
+  every _, hazard in @hazards { @form_of(hazard.source).danger > 0 }
+}
