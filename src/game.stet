@@ -5,7 +5,7 @@ import ./layout
 import ./route
 import ./tale { Tale }
 import ./tavern { Evening }
-import ./things { Feature, Subject, round_count }
+import ./things { Event, Feature, Subject, round_count }
 import ./walk { Walk }
 
 const starting_hearts = 5
@@ -25,7 +25,20 @@ pub type Game {
 }
   claim if @phase is :legend { @tale.rounds == 5 }
   claim if @phase is :telling(_) { @tale.rounds < 5 }
-  claim if @phase is :walking(trip) { has_features_of(trip.lane, @tale) }
+  claim if @phase is :walking(trip) {
+    has_features_of(trip.lane, @tale) and trip.lane.has_its_obstacles()
+  }
+
+  // Every tale has all four obstacles, so she's never stuck at the inn with too little to tell.
+  claim if @phase is :walking(trip) { trip.has_story_of_all_passed() }
+  claim if @tale.rounds > 0 or @phase is :telling(_) {
+    has_every_obstacle(@tale.threads.map(thread => thread.fact))
+  }
+  claim if @phase is :telling(evening) { has_every_obstacle(evening.happened) }
+
+spec fn has_every_obstacle(events: [Event]) -> Bool {
+  every subject: Subject { not subject.is_obstacle or things.is_about(events, subject) }
+}
 
 // The stroll has the plain truth of every thing. A later lane has just what the chains have made.
 spec fn has_features_of(place: Lane, story: Tale) -> Bool {
@@ -158,6 +171,8 @@ fn Game.take_turn(edit self, direction: Direction?) {
 }
 
 fn Game.arrive(edit self, trip: Walk) {
+  proved require identical(@phase, :walking(trip)) and trip.has_arrived()
+
   @renown = @renown_with(trip)
   @falls = 0
   if @is_stroll() { @tale = Tale.new(trip.happened) }

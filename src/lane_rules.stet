@@ -25,7 +25,7 @@ pub spec fn Lane.is_banded(self) -> Bool {
     }
 }
 
-spec fn Lane.has_bands_in_order(self) -> Bool {
+pub spec fn Lane.has_bands_in_order(self) -> Bool {
   every at, band in @bands {
     0 <= band.west < band.east <= @columns.size
       and every earlier in 0..at { @bands[earlier].east <= band.west }

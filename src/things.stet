@@ -35,6 +35,11 @@ pub data Event { deed: Deed, step: Size, count: Size = 1, lacked_tool: Bool = fa
 
 pub fn Event.subject(self) -> Subject { @deed.subject }
 
+pub spec fn is_about(events: [Event], subject: Subject) -> Bool {
+  opaque
+  events.any(event => event.deed.subject == subject)
+}
+
 // How often a thing has been stretched in one way. At 0, it's the plain truth.
 pub type Level = Int where 0 <= it <= round_count
 

@@ -3,7 +3,7 @@ part walk_rules
 
 import ./goose { Goose }
 import ./lane { Band, Cell, Direction, Item, Lane, Point }
-import ./things { Deed, Event, Feature, Subject }
+import ./things { Deed, Event, Feature, Subject, is_about }
 
 // The pluck that a goose loses to a blow from the weapon that grew with it. Any other blow takes
 // one.
@@ -84,6 +84,8 @@ pub fn Walk.act(edit self, direction: Direction?) {
   claim every tool in old @tools { @tools.has(tool) }
   claim @tools == old @tools + (old self).tools_gained(move)
   claim is_left_by(move, old @lane, @lane)
+  claim if (old @lane).has_its_obstacles() { @lane.has_its_obstacles() }
+  claim if (old self).has_story_of_all_passed() { @has_story_of_all_passed() }
 
   // Each blow wears a goose down, and none ever recovers or is replaced.
   claim if move is :strike(_) {
@@ -93,10 +95,16 @@ pub fn Walk.act(edit self, direction: Direction?) {
   }
 
   @notices.clear()
-  if direction is some(way) and not @push_toward(@position.toward(way)) { return }
+  if direction is some(way) and not @push_toward(way) { return }
   if @threat_at(@position) is some(source) { @suffer(source) }
-  for at in 0..@geese.size { @geese[at] = @geese[at].after_turn(@position, @lane, @geese) }
+  @move_geese()
   @turn += 1
+}
+
+fn Walk.move_geese(edit self) {
+  claim @geese.size == old @geese.size and pluck_of(@geese) == pluck_of(old @geese)
+
+  for at in 0..@geese.size { @geese[at] = @geese[at].after_turn(@position, @lane, @geese) }
 }
 
 // The walk as it would be after that turn, for claims to name.
@@ -107,7 +115,12 @@ pub fn Walk.after(self, direction: Direction?) -> Walk {
 }
 
 // Returns false if there's nothing that she can do there.
-fn Walk.push_toward(edit self, target: Point) -> Bool {
+fn Walk.push_toward(edit self, way: Direction) -> Bool {
+  spec move = (old self).move_for(way)
+  claim result == (move is not :blocked) and @is_after_move(old self, move)
+  claim if move is :strike(_) { pluck_of(@geese) < pluck_of(old @geese) }
+
+  target = @position.toward(way)
   if @geese.find_where(bird => bird.covers(target)) is some(at) {
     @strike(at)
     return true
@@ -132,6 +145,8 @@ fn Walk.suffer(edit self, source: Subject) {
 }
 
 fn Walk.strike(edit self, at: Size) {
+  claim @geese == (old self).geese_after(:strike(at)) and pluck_of(@geese) < pluck_of(old @geese)
+
   feature = @geese[at].feature
   force = if feature.size > 0 and @tools.has(:goose) { weapon_force } else { 1 }
   @geese[at].pluck -= force
@@ -151,6 +166,9 @@ fn Walk.cut(edit self, target: Point) {
 }
 
 fn Walk.enter(edit self, target: Point) {
+  proved require target.x <= @position.x + 1
+  claim @is_after_move(old self, :step(target.x, target.y))
+
   @position = target
   @look_around()
   cell = @lane.at(target)
@@ -229,6 +247,10 @@ fn Walk.record_once(edit self, deed: Deed, square: Point) {
 fn Walk.record(edit self, deed: Deed) {
   claim every story in @happened {
     (old @happened).has(story) or (story.deed == deed and is_earned(story, old @happened, @tools))
+  }
+
+  claim every subject: Subject {
+    is_about(@happened, subject) == (subject == deed.subject or is_about(old @happened, subject))
   }
 
   lacked_tool = deed.subject.has_tool and not @tools.has(deed.subject)

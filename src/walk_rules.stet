@@ -36,15 +36,17 @@ spec fn Walk.tools_gained(self, move: Move) -> [Subject] {
 
 // She takes what she steps on, and leaves stubble where she cuts. The rest of the lane stays.
 spec fn is_left_by(move: Move, before: Lane, after: Lane) -> Bool {
-  identical(after, Lane { ..before, columns: after.columns }) and every x: Int {
-    every y: Int {
-      was = before.cell(x, y)
-      after.cell(x, y) == Cell {
-        ground: if move == :cut(x, y) { :stubble } else { was.ground },
-        item: if move == :step(x, y) { none } else { was.item },
+  identical(after, Lane { ..before, columns: after.columns })
+    and after.columns.size == before.columns.size
+    and every x: Int {
+      every y: Int {
+        was = before.cell(x, y)
+        after.cell(x, y) == Cell {
+          ground: if move == :cut(x, y) { :stubble } else { was.ground },
+          item: if move == :step(x, y) { none } else { was.item },
+        }
       }
     }
-  }
 }
 
 spec fn Walk.hearts_gained(self, move: Move) -> Int {
@@ -90,3 +92,24 @@ spec fn Walk.renown_gained(self, move: Move) -> Int {
 }
 
 spec fn renown_for(thing: Feature) -> Int { (2 * thing.size + 1) * (2 * thing.danger + 1) }
+
+// She has made that move, and nothing has struck her or moved since.
+spec fn Walk.is_after_move(self, before: Walk, move: Move) -> Bool {
+  square = if move is :step(x, y) { (x, y) } else { (before.position.x, before.position.y) }
+  (@position.x, @position.y) == square
+    and @hearts == before.hearts + before.hearts_gained(move)
+    and @renown == before.renown + before.renown_gained(move)
+    and @tools == before.tools + before.tools_gained(move)
+    and @geese == before.geese_after(move)
+    and is_left_by(move, before.lane, @lane)
+    and if before.has_story_of_all_passed() { @has_story_of_all_passed() }
+}
+
+// She has a story about each obstacle that she has been beyond.
+pub spec fn Walk.has_story_of_all_passed(self) -> Bool {
+  @lane.has_bands_in_order() and @position.x <= @furthest_column and every band in @lane.bands {
+    if band.subject.is_obstacle and band.east <= @furthest_column {
+      is_about(@happened, band.subject)
+    }
+  }
+}
