@@ -149,13 +149,18 @@ fn Game.set_out(edit self) {
 }
 
 fn lane_for(story: Tale, seed: u32) -> Lane {
+  proved require story.rounds == 0 or has_every_obstacle(story.threads.map(thread => thread.fact))
   claim has_features_of(result, story) and route.is_passable(result)
-  claim result.has_its_obstacles() and result.has_no_untold_danger()
+  claim result.has_its_obstacles() and result.has_its_prizes() and result.has_no_untold_danger()
 
   features = if story.rounds == 0 {
     Subject.all.map(subject => Feature { subject })
   } else {
     story.features()
+  }
+
+  prove features.any(feature => feature.subject is :puddle) by {
+    cases things.is_about(story.threads.map(thread => thread.fact), :puddle)
   }
 
   var rng = random.stream(seed, story.rounds)

@@ -100,12 +100,19 @@ pub spec fn Lane.is_with_ground(self, earlier: Lane, point: Point, ground: Groun
 
 pub fn Lane.set_ground(edit self, point: Point, ground: Ground) {
   claim @is_with_ground(old self, point, ground)
+  claim every subject: Subject { @prizes_left(subject) == (old self).prizes_left(subject) }
 
   @columns[point.x][point.y].ground = ground
 }
 
 pub fn Lane.set_item(edit self, point: Point, item: Item?) {
   claim @is_with_cell(old self, point, Cell { ..(old self).cell(point.x, point.y), item })
+  claim every subject: Subject {
+    @prizes_left(subject)
+      == (old self).prizes_left(subject)
+        + Int(item == :prize(subject))
+        - Int((old self).cell(point.x, point.y).item == :prize(subject))
+  }
 
   @columns[point.x][point.y].item = item
 }
@@ -114,6 +121,8 @@ pub fn points_between(west: Int, east: Int) -> List<Point> {
   claim every point: Point {
     result.has(point) == (west <= point.x < east and 0 <= point.y < height)
   }
+
+  claim result.all_distinct(point => point)
 
   var points = List<Point>()
   for x in west..east {

@@ -57,3 +57,20 @@ pub spec fn Ground.suits(self, obstacle: Feature) -> Bool {
 pub spec fn Lane.has_no_untold_danger(self) -> Bool {
   every _, hazard in @hazards { @form_of(hazard.source).danger > 0 }
 }
+
+pub spec fn Lane.prizes_left(self, subject: Subject) -> Int { prizes_in(@columns, subject) }
+
+spec fn prizes_in(columns: [[Cell; height]], subject: Subject) -> Int {
+  opaque
+
+  claim result >= 0
+
+  columns.sum(column => column.count(cell => cell.item == :prize(subject)))
+}
+
+// It has each of its tale's pennies and apples, and no others.
+pub spec fn Lane.has_its_prizes(self) -> Bool {
+  every subject: Subject {
+    @prizes_left(subject) == if subject.is_obstacle { 0 } else { @number_of(subject) }
+  }
+}

@@ -23,9 +23,10 @@ const guard_radius = 2
 
 pub fn build(features: [Feature], edit rng: Rng) -> Lane {
   proved require features.all_distinct(feature => feature.subject)
+  proved require features.any(feature => feature.subject.is_obstacle)
 
   claim result.features == features
-  claim result.has_its_obstacles() and result.has_no_untold_danger()
+  claim result.has_its_obstacles() and result.has_its_prizes() and result.has_no_untold_danger()
   claim route.is_passable(result)
 
   var built = Lane { features }
@@ -34,6 +35,8 @@ pub fn build(features: [Feature], edit rng: Rng) -> Lane {
   for at, obstacle in order {
     invariant built.features == features and leads_on(built, tools_so_far(built))
     invariant built.is_banded() and built.has_no_untold_danger()
+    invariant every subject: Subject { built.prizes_left(subject) == 0 }
+    invariant at == 0 or built.columns.size > narrow_clearing
     invariant every subject: Subject {
       built.bands.count(band => band.subject == subject)
         == order[..at].count(done => done.subject == subject)
@@ -43,10 +46,18 @@ pub fn build(features: [Feature], edit rng: Rng) -> Lane {
     add_obstacle(edit built, obstacle, edit rng)
   }
 
+  prove built.has_its_obstacles() by { totals_are_as_told(built) }
   spec crossed = built
   add_grass(edit built, wide_clearing, edit rng)
   proof open_ground_leads_on(crossed, built, tools_so_far(built))
-  for feature in features {
+  proof clearing_has_room(built)
+  for at, feature in features {
+    invariant has_room(built, room_needed(built))
+    invariant every subject: Subject {
+      is_done = not subject.is_obstacle and features[..at].any(done => done.subject == subject)
+      built.prizes_left(subject) == if is_done { built.number_of(subject) } else { 0 }
+    }
+
     invariant built.columns.size > 0 and ends_in_clearing(built, tools_so_far(built))
     invariant built.is_banded() and built.has_no_untold_danger()
 
@@ -62,6 +73,7 @@ fn add_clearing(edit built: Lane, obstacle: Feature, edit rng: Rng) {
   proved require leads_on(built, tools_so_far(built)) and built.features.has(obstacle)
   claim ends_in_clearing(built, tools_so_far(built) + tool_for(obstacle.subject))
   claim if (old built).is_banded() { built.is_banded() }
+  claim has_same_prizes(built, old built) and built.columns.size >= narrow_clearing
 
   is_first = not built.bands.any(band => band.subject == obstacle.subject)
   add_grass(edit built, if is_first { wide_clearing } else { narrow_clearing }, edit rng)
@@ -112,6 +124,7 @@ fn add_grass(edit built: Lane, width: Int, edit rng: Rng) {
   proved require width > 0
   claim is_extension(built, old built) and built.columns.size == old built.columns.size + width
   claim every x in old built.columns.size..built.columns.size { is_bare_grass(built, x) }
+  claim has_same_prizes(built, old built)
 
   var north = 0, south = 0
   for x in 0..width {
@@ -140,6 +153,12 @@ fn add_obstacle(edit built: Lane, obstacle: Feature, edit rng: Rng) {
   proved require ends_in_clearing(built, tools_so_far(built) + tool_for(obstacle.subject))
   proved require obstacle == built.form_of(obstacle.subject)
   claim leads_on(built, tools_so_far(built))
+  claim every subject: Subject {
+    built.bands.count(band => band.subject == subject)
+      == (old built.bands).count(band => band.subject == subject) + Int(subject == obstacle.subject)
+  }
+
+  claim has_same_prizes(built, old built) and built.columns.size > old built.columns.size
   claim if (old built).is_banded() { built.is_banded() }
   claim if (old built).has_no_untold_danger() { built.has_no_untold_danger() }
 
@@ -169,6 +188,7 @@ fn fill_band(edit built: Lane, obstacle: Feature, band: Band, center: Point, edi
   proved require built.cell(center.x, center.y).ground is :grass
   proved require every x in band.west..band.east { is_bare_grass(built, x) }
   claim differs_only_in(band, old built, built)
+  claim built.nests.size == old built.nests.size + Int(obstacle.subject is :goose)
   claim if is_hill(obstacle) { is_maze(built, band) } else { has_same_verges(built, old built) }
   claim every x in band.west..band.east {
     every y in 0..height { built.cell(x, y).ground.suits(obstacle) }
@@ -282,7 +302,7 @@ fn dig_maze(edit built: Lane, band: Band, edit rng: Rng) {
 // Takes the tunnel one square further, and returns that square.
 fn dig(edit built: Lane, from: Point, way: Direction) -> Point {
   claim result.x == from.x + way.dx and result.y == from.y + way.dy
-  claim built.is_with_ground(old built, result, :tunnel)
+  claim built.is_with_ground(old built, result, :tunnel) and has_same_prizes(built, old built)
   claim keeps_one_tunnel(old built, built, from)
 
   to = from.toward(way)
@@ -307,25 +327,42 @@ fn ways_to_dig(built: Lane, band: Band, here: Point) -> List<Direction> {
 // Prizes lie anywhere past the first clearing. One in a lake gets an islet.
 fn scatter(edit built: Lane, prize: Feature, edit rng: Rng) {
   proved require ends_in_clearing(built, tools_so_far(built))
-  proved require prize == built.form_of(prize.subject)
+  proved require prize == built.form_of(prize.subject) and not prize.subject.is_obstacle
+  proved require has_room(built, room_needed(built)) and prize.count() <= room_needed(built)
+  claim has_more_prizes(built, old built, prize.subject, prize.count())
+  claim has_room(built, room_needed(built))
   claim ends_in_clearing(built, tools_so_far(built)) and is_strewn(built, old built)
   claim if (old built).has_no_untold_danger() { built.has_no_untold_danger() }
+
+  spots = choose_spots(built, prize.count(), edit rng)
+  for placed, spot in spots {
+    invariant is_strewn(built, old built)
+      and has_more_prizes(built, old built, prize.subject, placed)
+    invariant every later in spots[placed..] { is_spot(built, later) }
+    invariant has_room(built, room_needed(built))
+
+    spec earlier = built
+    if built.at(spot).ground is :deeps { built.set_ground(spot, :grass) }
+    built.set_item(spot, :prize(prize.subject))
+    proof prize_takes_one_spot(earlier, built, spot, room_needed(earlier))
+    guarded = built.points().filter(point => point.distance(spot) <= guard_radius)
+    endanger(edit built, prize, spot, guarded)
+  }
+
+  proof prizes_block_nothing(old built, built, tools_so_far(built))
+}
+
+fn choose_spots(built: Lane, count: Size, edit rng: Rng) -> List<Point> {
+  proved require has_room(built, count)
+  claim result.size == count and are_spots(built, result)
 
   spots = built.points().filter(point => {
     cell = built.at(point)
     point.x >= wide_clearing and cell.item is none and cell.ground is :grass | :tunnel | :deeps
   })
 
-  for spot in rng.sample(spots, prize.count()) {
-    invariant is_strewn(built, old built)
-
-    if built.at(spot).ground is :deeps { built.set_ground(spot, :grass) }
-    built.set_item(spot, :prize(prize.subject))
-    guarded = built.points().filter(point => point.distance(spot) <= guard_radius)
-    endanger(edit built, prize, spot, guarded)
-  }
-
-  proof prizes_block_nothing(old built, built, tools_so_far(built))
+  proof room_is_found(built, spots, count)
+  rng.sample(spots, count)
 }
 
 // The inn's north-west square.
@@ -337,6 +374,7 @@ pub fn inn_corner(built: Lane) -> Point {
 fn add_inn(edit built: Lane, edit rng: Rng) {
   proved require ends_in_clearing(built, tools_so_far(built))
   claim route.is_passable(built) and is_built_on(built, old built)
+  claim has_same_prizes(built, old built)
 
   add_grass(edit built, inn_width, edit rng)
   corner = inn_corner(built)

@@ -70,7 +70,7 @@ spec fn is_bare_grass(built: Lane, x: Int) -> Bool {
 
 // Nothing has changed but the ground in that band.
 spec fn differs_only_in(band: Band, before: Lane, after: Lane) -> Bool {
-  after.columns.size == before.columns.size and every x: Int {
+  after.columns.size == before.columns.size and has_same_prizes(after, before) and every x: Int {
     every y: Int {
       after.cell(x, y).item == before.cell(x, y).item
         and (band.west <= x < band.east or after.cell(x, y) == before.cell(x, y))
