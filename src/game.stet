@@ -26,7 +26,7 @@ pub type Game {
   claim if @phase is :legend { @tale.rounds == 5 }
   claim if @phase is :telling(_) { @tale.rounds < 5 }
   claim if @phase is :walking(trip) {
-    has_features_of(trip.lane, @tale) and trip.lane.has_its_obstacles()
+    has_features_of(trip.lane, @tale) and trip.lane.has_its_obstacles() and trip.keeps_count()
   }
 
   // Every tale has all four obstacles, so she's never stuck at the inn with too little to tell.
@@ -113,6 +113,7 @@ pub fn Game.obey(edit self, command: Command) {
       and @phase is :walking(trip)
       and identical(trip, Walk.new(lane_for(@tale, @seed), 5 + @falls))
       and route.is_passable(trip.lane)
+      and trip.lane.is_as_told()
   } else if command is :carry_on | :tell(_) | :take_back or old @phase is not :walking(_) {
     @falls == old @falls and (old @phase is :telling(_) or identical(@phase, old @phase))
   }
@@ -151,7 +152,7 @@ fn Game.set_out(edit self) {
 fn lane_for(story: Tale, seed: u32) -> Lane {
   proved require story.rounds == 0 or has_every_obstacle(story.threads.map(thread => thread.fact))
   claim has_features_of(result, story) and route.is_passable(result)
-  claim result.has_its_obstacles() and result.has_its_prizes() and result.has_no_untold_danger()
+  claim result.is_as_told()
 
   features = if story.rounds == 0 {
     Subject.all.map(subject => Feature { subject })

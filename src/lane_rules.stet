@@ -1,6 +1,11 @@
 // What it means that a lane has what its tale says, for the claims on layouts and walks.
 part of lane
 
+// As it's laid out, before she has taken anything.
+pub spec fn Lane.is_as_told(self) -> Bool {
+  @has_its_obstacles() and @has_its_prizes() and @has_no_untold_danger()
+}
+
 // How many of that thing the lane's tale has.
 pub spec fn Lane.number_of(self, subject: Subject) -> Int {
   thing = @features.first_where(feature => feature.subject == subject) else return 0

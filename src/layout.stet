@@ -26,7 +26,7 @@ pub fn build(features: [Feature], edit rng: Rng) -> Lane {
   proved require features.any(feature => feature.subject.is_obstacle)
 
   claim result.features == features
-  claim result.has_its_obstacles() and result.has_its_prizes() and result.has_no_untold_danger()
+  claim result.is_as_told()
   claim route.is_passable(result)
 
   var built = Lane { features }

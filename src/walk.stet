@@ -1,8 +1,8 @@
 // One trip along a lane, a turn at a time, and the record of what happened on it.
-part walk_rules
+part walk_rules, account_rules
 
 import ./goose { Goose }
-import ./lane { Band, Cell, Direction, Item, Lane, Point }
+import ./lane { Band, Cell, Direction, Lane, Point }
 import ./things { Deed, Event, Feature, Subject, is_about }
 
 // The pluck that a goose loses to a blow from the weapon that grew with it. Any other blow takes
@@ -41,11 +41,14 @@ pub type Walk {
   done: Set<(Deed, Band)> = Set(),
 }
   claim @happened.all_distinct(story => story.deed.subject)
+  claim every story in @happened { story.count >= 1 }
 
   // Each goose is the goose of the lane's tale.
   claim every bird in @geese { bird.feature == @lane.form_of(:goose) }
 
 pub fn Walk.new(take lane: Lane, hearts: Size) -> Walk {
+  claim if result.lane.is_as_told() { result.keeps_count() }
+
   geese = lane.nests.map(nest => Goose.new(lane.feature(:goose), nest))
   Walk { tools: lane.pocket_tools(), lane, geese, hearts }
 }
@@ -86,6 +89,7 @@ pub fn Walk.act(edit self, direction: Direction?) {
   claim is_left_by(move, old @lane, @lane)
   claim if (old @lane).has_its_obstacles() { @lane.has_its_obstacles() }
   claim if (old self).has_story_of_all_passed() { @has_story_of_all_passed() }
+  claim if (old self).keeps_count() { @keeps_count() }
 
   // Each blow wears a goose down, and none ever recovers or is replaced.
   claim if move is :strike(_) {
@@ -137,6 +141,8 @@ fn Walk.push_toward(edit self, way: Direction) -> Bool {
 }
 
 fn Walk.suffer(edit self, source: Subject) {
+  claim if (old self).keeps_count() { @keeps_count() }
+
   @hearts = max(@hearts - @lane.feature(source).harm(), 0)
   @notices.push(:hurt_by(source))
 
@@ -146,6 +152,7 @@ fn Walk.suffer(edit self, source: Subject) {
 
 fn Walk.strike(edit self, at: Size) {
   claim @geese == (old self).geese_after(:strike(at)) and pluck_of(@geese) < pluck_of(old @geese)
+  claim if (old self).keeps_count() { @keeps_count() }
 
   feature = @geese[at].feature
   force = if feature.size > 0 and @tools.has(:goose) { weapon_force } else { 1 }
@@ -161,8 +168,11 @@ fn Walk.strike(edit self, at: Size) {
 }
 
 fn Walk.cut(edit self, target: Point) {
-  @lane.set_ground(target, :stubble)
+  proved require @lane.cell(target.x, target.y).ground is :hedge
+  claim if (old self).keeps_count() { @keeps_count() }
+
   @record_once(:cut, target)
+  @lane.set_ground(target, :stubble)
 }
 
 fn Walk.enter(edit self, target: Point) {
@@ -171,25 +181,28 @@ fn Walk.enter(edit self, target: Point) {
 
   @position = target
   @look_around()
-  cell = @lane.at(target)
-  if cell.ground is :shallows | :deeps { @met.push_unique(:puddle) }
-  if cell.ground is :tunnel { @met.push_unique(:molehill) }
-  if cell.ground is :shallows and @lane.feature(:puddle).size == 0 {
-    @record_once(:crossed, target)
-  }
+  @tread(target)
+  @pick_up(target)
+  if target.x > @furthest_column { @advance_to(target.x) }
+}
 
-  if cell.ground is :mound { @record_once(:delved, target) }
-  if cell.item is some(item) {
-    @lane.set_item(target, none)
-    @pick_up(item)
-  }
+fn Walk.tread(edit self, square: Point) {
+  claim if (old self).keeps_count() { @keeps_count() }
 
-  if target.x > @furthest_column {
-    @furthest_column = target.x
-    if @lane.bands.first_where(band => band.east == target.x) is some(passed) {
-      @pass(passed.subject)
-    }
-  }
+  ground = @lane.at(square).ground
+  if ground is :shallows | :deeps { @met.push_unique(:puddle) }
+  if ground is :tunnel { @met.push_unique(:molehill) }
+  if ground is :shallows and @lane.feature(:puddle).size == 0 { @record_once(:crossed, square) }
+  if ground is :mound { @record_once(:delved, square) }
+}
+
+fn Walk.advance_to(edit self, column: Int) {
+  proved require column > @furthest_column
+  claim if (old self).keeps_count() { @keeps_count() }
+
+  proof passing_adds_one(@lane.bands, @furthest_column, column)
+  @furthest_column = column
+  if @lane.bands.first_where(band => band.east == column) is some(passed) { @pass(passed.subject) }
 }
 
 fn Walk.look_around(edit self) {
@@ -201,7 +214,11 @@ fn Walk.look_around(edit self) {
   }
 }
 
-fn Walk.pick_up(edit self, item: Item) {
+fn Walk.pick_up(edit self, square: Point) {
+  claim if (old self).keeps_count() { @keeps_count() }
+
+  item = @lane.at(square).item else return
+  @lane.set_item(square, none)
   match item {
     :tool(subject) => {
       @tools.push(subject)
@@ -240,13 +257,23 @@ fn Walk.pass(edit self, subject: Subject) {
 
 // For a deed that she can repeat, on the obstacle that has that square.
 fn Walk.record_once(edit self, deed: Deed, square: Point) {
-  if @done.add((deed, @lane.band_at(square))) { @record(deed) }
+  claim if (old self).keeps_count() and is_repeatable(deed, old @lane, square.x) { @keeps_count() }
+
+  band = @lane.band_at(square)
+  if @done.add((deed, band)) { @record(deed) }
+  proof if band.subject == deed.subject {
+    touching_adds_one(@lane.bands, old @done, @done, (deed, band))
+  }
 }
 
 // She has done that deed to one that she hadn't done it to before.
 fn Walk.record(edit self, deed: Deed) {
   claim every story in @happened {
     (old @happened).has(story) or (story.deed == deed and is_earned(story, old @happened, @tools))
+  }
+
+  claim every told: Deed {
+    count_told(@happened, told) <= count_told(old @happened, told) + Int(told == deed)
   }
 
   claim every subject: Subject {
@@ -276,16 +303,4 @@ fn Walk.record(edit self, deed: Deed) {
   }
 
   @notices.push(:did(deed))
-}
-
-// A story starts at a count of one or goes up by one, names only a tool that she holds, and never
-// gets back a tool that it has left out.
-spec fn is_earned(story: Event, before: [Event], tools: [Subject]) -> Bool {
-  subject = story.deed.subject
-  (story.lacked_tool or not subject.has_tool or tools.has(subject))
-    and (story.count == 1 or any earlier in before {
-      earlier.deed == story.deed
-        and story.count == earlier.count + 1
-        and (story.lacked_tool or not earlier.lacked_tool)
-    })
 }

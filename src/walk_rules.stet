@@ -103,13 +103,5 @@ spec fn Walk.is_after_move(self, before: Walk, move: Move) -> Bool {
     and @geese == before.geese_after(move)
     and is_left_by(move, before.lane, @lane)
     and if before.has_story_of_all_passed() { @has_story_of_all_passed() }
-}
-
-// She has a story about each obstacle that she has been beyond.
-pub spec fn Walk.has_story_of_all_passed(self) -> Bool {
-  @lane.has_bands_in_order() and @position.x <= @furthest_column and every band in @lane.bands {
-    if band.subject.is_obstacle and band.east <= @furthest_column {
-      is_about(@happened, band.subject)
-    }
-  }
+    and if before.keeps_count() { @keeps_count() }
 }

@@ -1,0 +1,107 @@
+// What her record of a walk may say, for the claims on a Walk.
+part of walk
+
+// No story counts more than the walk shows that she did.
+pub spec fn Walk.keeps_count(self) -> Bool {
+  opaque
+  @lane.has_its_obstacles()
+    and every subject: Subject { not subject.is_obstacle or @lane.prizes_left(subject) == 0 }
+    and every deed: Deed { count_told(@happened, deed) <= @count_shown(deed) }
+}
+
+// How many she has done that to, going by what's gone from the lane and how far she has got.
+spec fn Walk.count_shown(self, deed: Deed) -> Int {
+  match deed {
+    :pocketed | :ate => @lane.number_of(deed.subject) - @lane.prizes_left(deed.subject)
+    :routed => @lane.nests.size - @geese.size
+    :pecked => min(@lane.number_of(:goose), 1)
+    :cut => count_touched(@lane.bands, deed, @done)
+    :crossed | :delved if @lane.form_of(deed.subject).size == 0 =>
+      count_touched(@lane.bands, deed, @done)
+    :crossed | :delved | :skirted | :dodged | :squeezed | :passed =>
+      count_passed(@lane.bands, deed.subject, @furthest_column)
+  }
+}
+
+// She can do that again and again to the obstacle in that column.
+spec fn is_repeatable(deed: Deed, place: Lane, x: Int) -> Bool {
+  (deed is :cut or (deed is :crossed | :delved and place.form_of(deed.subject).size == 0))
+    and every band in place.bands {
+      if band.west <= x < band.east { band.subject == deed.subject }
+    }
+}
+
+spec fn count_touched(bands: [Band], deed: Deed, done: Set<(Deed, Band)>) -> Int {
+  opaque
+
+  claim 0 <= result <= bands.count(band => band.subject == deed.subject)
+
+  bands.count(band => band.subject == deed.subject and done.has((deed, band)))
+}
+
+spec fn count_passed(bands: [Band], subject: Subject, column: Int) -> Int {
+  opaque
+
+  claim 0 <= result <= bands.count(band => band.subject == subject)
+
+  bands.count(band => band.subject == subject and band.east <= column)
+}
+
+spec fn count_told(stories: [Event], deed: Deed) -> Int {
+  opaque
+
+  claim result >= 0
+
+  stories.first_where(story => story.deed == deed)?.count else 0
+}
+
+// So she never tells of four pennies when there were three.
+pub proof fn no_story_outnumbers_its_thing(trip: Walk) {
+  require trip.keeps_count()
+  claim every story in trip.happened { 1 <= story.count <= trip.lane.number_of(story.deed.subject) }
+
+  prove every story in trip.happened { story.count == count_told(trip.happened, story.deed) }
+}
+
+proof fn touching_adds_one(
+  bands: [Band],
+  before: Set<(Deed, Band)>,
+  after: Set<(Deed, Band)>,
+  added: (Deed, Band),
+) {
+  require bands.has(added.1), added.1.subject == added.0.subject
+  require after.has(added), every entry in before { after.has(entry) }
+  claim every deed: Deed {
+    count_touched(bands, deed, after)
+      >= count_touched(bands, deed, before) + Int(deed == added.0 and not before.has(added))
+  }
+}
+
+proof fn passing_adds_one(bands: [Band], from: Int, to: Int) {
+  require from < to
+  claim every subject: Subject {
+    is_passed = bands.any(band => band.subject == subject and band.east == to)
+    count_passed(bands, subject, to) >= count_passed(bands, subject, from) + Int(is_passed)
+  }
+}
+
+// She has a story about each obstacle that she has been beyond.
+pub spec fn Walk.has_story_of_all_passed(self) -> Bool {
+  @lane.has_bands_in_order() and @position.x <= @furthest_column and every band in @lane.bands {
+    if band.subject.is_obstacle and band.east <= @furthest_column {
+      is_about(@happened, band.subject)
+    }
+  }
+}
+
+// A story starts at a count of one or goes up by one, names only a tool that she holds, and never
+// gets back a tool that it has left out.
+spec fn is_earned(story: Event, before: [Event], tools: [Subject]) -> Bool {
+  subject = story.deed.subject
+  (story.lacked_tool or not subject.has_tool or tools.has(subject))
+    and (story.count == 1 or any earlier in before {
+      earlier.deed == story.deed
+        and story.count == earlier.count + 1
+        and (story.lacked_tool or not earlier.lacked_tool)
+    })
+}
