@@ -9,26 +9,36 @@ pub spec fn Walk.keeps_count(self) -> Bool {
     and every deed: Deed { count_told(@happened, deed) <= @count_shown(deed) }
 }
 
+// What makes her record a deed.
+spec type Occasion = touch | prize | passing | rout | blow
+
+spec fn occasion_of(deed: Deed, place: Lane) -> Occasion {
+  match deed {
+    :cut => :touch
+    :crossed | :delved => if place.form_of(deed.subject).size == 0 { :touch } else { :passing }
+    :skirted | :dodged | :squeezed | :passed => :passing
+    :pocketed | :ate => :prize
+    :routed => :rout
+    :pecked => :blow
+  }
+}
+
 // How many she has done that to, going by what's gone from the lane and how far she has got.
 spec fn Walk.count_shown(self, deed: Deed) -> Int {
-  match deed {
-    :pocketed | :ate => @lane.number_of(deed.subject) - @lane.prizes_left(deed.subject)
-    :routed => @lane.nests.size - @geese.size
-    :pecked => min(@lane.number_of(:goose), 1)
-    :cut => count_touched(@lane.bands, deed, @done)
-    :crossed | :delved if @lane.form_of(deed.subject).size == 0 =>
-      count_touched(@lane.bands, deed, @done)
-    :crossed | :delved | :skirted | :dodged | :squeezed | :passed =>
-      count_passed(@lane.bands, deed.subject, @furthest_column)
+  match occasion_of(deed, @lane) {
+    :touch => count_touched(@lane.bands, deed, @done)
+    :prize => @lane.number_of(deed.subject) - @lane.prizes_left(deed.subject)
+    :passing => count_passed(@lane.bands, deed.subject, @furthest_column)
+    :rout => @lane.nests.size - @geese.size
+    :blow => min(@lane.number_of(:goose), 1)
   }
 }
 
 // She can do that again and again to the obstacle in that column.
 spec fn is_repeatable(deed: Deed, place: Lane, x: Int) -> Bool {
-  (deed is :cut or (deed is :crossed | :delved and place.form_of(deed.subject).size == 0))
-    and every band in place.bands {
-      if band.west <= x < band.east { band.subject == deed.subject }
-    }
+  occasion_of(deed, place) is :touch and every band in place.bands {
+    if band.west <= x < band.east { band.subject == deed.subject }
+  }
 }
 
 spec fn count_touched(bands: [Band], deed: Deed, done: Set<(Deed, Band)>) -> Int {
@@ -91,6 +101,14 @@ pub spec fn Walk.has_story_of_all_passed(self) -> Bool {
     if band.subject.is_obstacle and band.east <= @furthest_column {
       is_about(@happened, band.subject)
     }
+  }
+}
+
+// Each story is as it was, or has been earned on one of those occasions.
+spec fn Walk.adds_only(self, before: [Event], occasions: [Occasion]) -> Bool {
+  every story in @happened {
+    before.has(story)
+      or (occasions.has(occasion_of(story.deed, @lane)) and is_earned(story, before, @tools))
   }
 }
 

@@ -91,6 +91,13 @@ pub fn Walk.act(edit self, direction: Direction?) {
   claim if (old self).has_story_of_all_passed() { @has_story_of_all_passed() }
   claim if (old self).keeps_count() { @keeps_count() }
 
+  // A turn adds at most one to a story's count, and no tool that she lacks.
+  claim if (old @lane).is_banded() {
+    every story in @happened {
+      (old @happened).has(story) or is_earned(story, old @happened, @tools)
+    }
+  }
+
   // Each blow wears a goose down, and none ever recovers or is replaced.
   claim if move is :strike(_) {
     pluck_of(@geese) < pluck_of(old @geese)
@@ -99,6 +106,7 @@ pub fn Walk.act(edit self, direction: Direction?) {
   }
 
   @notices.clear()
+  prove @keeps_count() == (old self).keeps_count()  // This keeps the proof quick.
   if direction is some(way) and not @push_toward(way) { return }
   if @threat_at(@position) is some(source) { @suffer(source) }
   @move_geese()
@@ -107,6 +115,7 @@ pub fn Walk.act(edit self, direction: Direction?) {
 
 fn Walk.move_geese(edit self) {
   claim @geese.size == old @geese.size and pluck_of(@geese) == pluck_of(old @geese)
+  claim if (old self).keeps_count() { @keeps_count() }
 
   for at in 0..@geese.size { @geese[at] = @geese[at].after_turn(@position, @lane, @geese) }
 }
@@ -141,6 +150,7 @@ fn Walk.push_toward(edit self, way: Direction) -> Bool {
 }
 
 fn Walk.suffer(edit self, source: Subject) {
+  claim @adds_only(old @happened, [:blow])
   claim if (old self).keeps_count() { @keeps_count() }
 
   @hearts = max(@hearts - @lane.feature(source).harm(), 0)
@@ -187,6 +197,7 @@ fn Walk.enter(edit self, target: Point) {
 }
 
 fn Walk.tread(edit self, square: Point) {
+  claim if @lane.is_banded() { @adds_only(old @happened, [:touch]) }
   claim if (old self).keeps_count() { @keeps_count() }
 
   ground = @lane.at(square).ground
@@ -198,6 +209,7 @@ fn Walk.tread(edit self, square: Point) {
 
 fn Walk.advance_to(edit self, column: Int) {
   proved require column > @furthest_column
+  claim @adds_only(old @happened, [:passing])
   claim if (old self).keeps_count() { @keeps_count() }
 
   proof passing_adds_one(@lane.bands, @furthest_column, column)
@@ -215,6 +227,7 @@ fn Walk.look_around(edit self) {
 }
 
 fn Walk.pick_up(edit self, square: Point) {
+  claim @adds_only(old @happened, [:prize])
   claim if (old self).keeps_count() { @keeps_count() }
 
   item = @lane.at(square).item else return
