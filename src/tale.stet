@@ -27,6 +27,11 @@ pub fn Thread.feature_after(self, link_count: Size) -> Feature {
 
 pub fn Thread.feature(self) -> Feature { @feature_after(@links.size) }
 
+// Each link's event fits the thing as it stood on the walk that she told of.
+pub spec fn Thread.has_fitting_links(self) -> Bool {
+  every at, link in @links { link.event.fits(@feature_after(at)) }
+}
+
 // Whatever the thing, the round or the chain so far, a link adds one level of its teller's kind.
 pub proof fn tellers_keep_their_habits(thread: Thread, at: Size) {
   require at < thread.links.size
@@ -46,6 +51,7 @@ pub type Tale { pub readonly threads: List<Thread>, pub readonly rounds: Size }
   claim @rounds <= round_count
   claim every thread in @threads { thread.links.size <= @rounds }
   claim @threads.all_distinct(thread => thread.fact.deed.subject)
+  claim every thread in @threads { thread.has_fitting_links() }
 
   // A chain never wanders off to another thing.
   claim every thread in @threads {
@@ -75,10 +81,15 @@ pub fn Tale.thread(self, subject: Subject) -> Thread {
     else panic("she can only meet what's in the tale")
 }
 
+// Each of those events fits a thing as this tale has it.
+pub spec fn Tale.allows(self, events: [Event]) -> Bool {
+  every event in events { @threads.any(thread => event.fits(thread.feature())) }
+}
+
 // Passes what she told that evening around the tavern.
 pub fn Tale.retell(edit self, evening: Evening) {
   require @rounds < round_count
-  proved require evening.told.size == 3
+  proved require evening.told.size == 3 and @allows(evening.happened)
 
   claim @is_retelling(old self, evening)
 
@@ -96,10 +107,18 @@ pub spec fn Tale.is_retelling(self, earlier: Tale, evening: Evening) -> Bool {
 
 pub fn Thread.retold(self, evening: Evening, round: Size) -> Thread {
   claim follows(self, result, evening, round)
+  claim if @can_take(evening) { result.has_fitting_links() }
 
   telling = evening.telling_about(@subject()) else return self
   link = Link { round, teller: telling.teller, event: telling.event }
   Thread { fact: @fact, links: @links + [link] }
+}
+
+// Its links fit, and so does anything that she told about it that evening.
+pub spec fn Thread.can_take(self, evening: Evening) -> Bool {
+  @has_fitting_links() and every telling in evening.told {
+    telling.event.deed.subject != @fact.deed.subject or telling.event.fits(@feature())
+  }
 }
 
 // The fact and the old links stay, and there's one new link exactly if she told about this thing.

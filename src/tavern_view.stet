@@ -16,6 +16,8 @@ table portrait(teller: Teller) -> [Str; 3] {
 
 // Returns the command for the key that was pressed, if there is one.
 pub fn show(story: Tale, evening: Evening) -> Command? {
+  proved require story.allows(evening.happened)
+
   ui.label(" The Longbow Inn, evening {story.rounds + 1} of {round_count}", style: styles.heading)
   ui.scroll("evening", () => {
     ui.row(height: :fixed(10), () => for teller in Teller.all { seat(story, evening, teller) })
@@ -63,6 +65,8 @@ fn seat(story: Tale, evening: Evening, teller: Teller) {
 }
 
 fn choices(story: Tale, evening: Evening) {
+  proved require story.allows(evening.happened)
+
   for at, event in evening.happened {
     (mark, style) = match evening.telling_about(event.subject()) {
       some(telling) => (Text(" told"), styles.voice(telling.teller))

@@ -56,3 +56,8 @@ pub fn Feature.worth(self) -> Size { (1 + 2 * @size) * (1 + 2 * @danger) }
 
 // The hearts that one blow from it costs.
 pub fn Feature.harm(self) -> Size { [1, 1, 1, 2, 2, 3][@danger] }
+
+// It's about that thing, and counts at least one of them and no more than there are.
+pub spec fn Event.fits(self, thing: Feature) -> Bool {
+  @deed.subject == thing.subject and 1 <= @count <= thing.count()
+}

@@ -18,6 +18,8 @@ table keys_for(direction: Direction) -> [Key; 3] {
 
 // Returns the command for the key that was pressed, if there is one.
 pub fn show(state: Game, trip: Walk) -> Command? {
+  proved require trip.keeps_count()
+
   status_line(state, trip)
   ui.label(pack(trip), style: styles.aside)
   ui.canvas((edit frame) => scenery.draw(edit frame, trip))
@@ -71,6 +73,9 @@ fn pack(trip: Walk) -> Text {
 }
 
 fn latest_event(trip: Walk) {
+  proved require trip.keeps_count()
+
+  proof walk.no_story_outnumbers_its_thing(trip)
   if trip.happened.max_by(event => event.step) is some(latest) {
     ui.text(words.account(latest, trip.lane.feature(latest.subject())))
   } else {

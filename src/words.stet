@@ -107,6 +107,7 @@ pub fn sentence(deed: Deed, feature: Feature) -> Text {
 // Her own account of an event, given the thing as it stood on that walk.
 pub fn account(event: Event, feature: Feature) -> Text {
   require 1 <= event.count <= feature.count()
+  proved require event.fits(feature)
 
   share = if event.count < feature.count() { "{numeral(event.count)} of " } else { "" }
   (action, by_means) = wording(event.deed, feature.size > 0)
@@ -136,17 +137,18 @@ pub fn outcry(teller: Teller, said: Feature) -> Text {
 
 // What the teller of that link heard from her.
 fn heard(thread: Thread, at: Size) -> Text {
+  proved require thread.has_fitting_links()
+
   account(thread.links[at].event, thread.feature_after(at))
 }
 
 // An evening's link has her account of the thing as it stood that evening, and no later evening
 // changes a word of it.
 pub proof fn tellers_hear_her_own_words(thread: Thread, evening: Evening, round: Size, at: Size) {
-  require thread.links.size < round_count
+  require thread.links.size < round_count, thread.can_take(evening)
 
   spec later = thread.retold(evening, round)
-  claim if evening.telling_about(thread.subject()) is some(telling)
-      and 1 <= telling.event.count <= thread.feature().count() {
+  claim if evening.telling_about(thread.subject()) is some(telling) {
     heard(later, thread.links.size) == account(telling.event, thread.feature())
   }
 
@@ -157,6 +159,8 @@ pub proof fn tellers_hear_her_own_words(thread: Thread, evening: Evening, round:
 pub data ChainEntry { teller: Teller?, source: Text, words: Text }
 
 pub fn chain(thread: Thread) -> List<ChainEntry> {
+  proved require thread.has_fitting_links()
+
   var entries: List<ChainEntry> = [
     ChainEntry {
       teller: none,
