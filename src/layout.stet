@@ -25,6 +25,8 @@ pub fn build(features: [Feature], edit rng: Rng) -> Lane {
   proved require features.all_distinct(feature => feature.subject)
   proved require features.any(feature => feature.subject.is_obstacle)
 
+  claim never panics
+  claim terminates
   claim result.features == features
   claim result.is_as_told()
   claim route.is_passable(result)
@@ -71,6 +73,7 @@ pub fn build(features: [Feature], edit rng: Rng) -> Lane {
 // The grass before that obstacle, with its tool if she has yet to come by that.
 fn add_clearing(edit built: Lane, obstacle: Feature, edit rng: Rng) {
   proved require leads_on(built, tools_so_far(built)) and built.features.has(obstacle)
+  claim never panics
   claim ends_in_clearing(built, tools_so_far(built) + tool_for(obstacle.subject))
   claim if (old built).is_banded() { built.is_banded() }
   claim has_same_prizes(built, old built) and built.columns.size >= narrow_clearing
@@ -152,6 +155,7 @@ fn add_obstacle(edit built: Lane, obstacle: Feature, edit rng: Rng) {
   proved require obstacle.subject.is_obstacle
   proved require ends_in_clearing(built, tools_so_far(built) + tool_for(obstacle.subject))
   proved require obstacle == built.form_of(obstacle.subject)
+  claim never panics
   claim leads_on(built, tools_so_far(built))
   claim every subject: Subject {
     built.bands.count(band => band.subject == subject)
@@ -185,9 +189,11 @@ fn add_obstacle(edit built: Lane, obstacle: Feature, edit rng: Rng) {
 
 fn fill_band(edit built: Lane, obstacle: Feature, band: Band, center: Point, edit rng: Rng) {
   proved require band.east == band.west + band_width(obstacle) and band.west <= center.x < band.east
+  proved require is_within(band, built)
   proved require built.cell(center.x, center.y).ground is :grass
   proved require every x in band.west..band.east { is_bare_grass(built, x) }
   claim differs_only_in(band, old built, built)
+  claim never panics
   claim built.nests.size == old built.nests.size + Int(obstacle.subject is :goose)
   claim if is_hill(obstacle) { is_maze(built, band) } else { has_same_verges(built, old built) }
   claim every x in band.west..band.east {
@@ -270,6 +276,9 @@ fn fill_with_rock(edit built: Lane, band: Band) {
 // Fills the band with rock, and digs a tunnel that joins every second square of every second row.
 fn dig_maze(edit built: Lane, band: Band, edit rng: Rng) {
   proved require band.east - band.west >= 3 and (band.east - band.west) % 2 == 1
+  proved require is_within(band, built)
+  claim never panics
+  claim terminates
   claim is_maze(built, band) and differs_only_in(band, old built, built)
 
   fill_with_rock(edit built, band)
@@ -281,6 +290,7 @@ fn dig_maze(edit built: Lane, band: Band, edit rng: Rng) {
   while trail.last() is some(here) {
     invariant differs_only_in(band, old built, built) and has_one_tunnel(built, band)
     invariant is_being_dug(built, band, trail)
+    decreases 2 * rock_left(built) + trail.size
 
     if rng.choice(ways_to_dig(built, band, here)) is some(way) {
       wall = dig(edit built, here, way)
@@ -304,6 +314,8 @@ fn dig(edit built: Lane, from: Point, way: Direction) -> Point {
   claim result.x == from.x + way.dx and result.y == from.y + way.dy
   claim built.is_with_ground(old built, result, :tunnel) and has_same_prizes(built, old built)
   claim keeps_one_tunnel(old built, built, from)
+  claim rock_left(built)
+    == rock_left(old built) - Int((old built).cell(result.x, result.y).ground is :rock)
 
   to = from.toward(way)
   built.set_ground(to, :tunnel)
@@ -331,6 +343,7 @@ fn scatter(edit built: Lane, prize: Feature, edit rng: Rng) {
   proved require has_room(built, room_needed(built)) and prize.count() <= room_needed(built)
   claim has_more_prizes(built, old built, prize.subject, prize.count())
   claim has_room(built, room_needed(built))
+  claim never panics
   claim ends_in_clearing(built, tools_so_far(built)) and is_strewn(built, old built)
   claim if (old built).has_no_untold_danger() { built.has_no_untold_danger() }
 
@@ -373,6 +386,7 @@ pub fn inn_corner(built: Lane) -> Point {
 // The door is the inn's south-west corner, and is level with the gate.
 fn add_inn(edit built: Lane, edit rng: Rng) {
   proved require ends_in_clearing(built, tools_so_far(built))
+  claim never panics
   claim route.is_passable(built) and is_built_on(built, old built)
   claim has_same_prizes(built, old built)
 

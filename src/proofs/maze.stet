@@ -67,6 +67,14 @@ spec fn is_being_dug(built: Lane, band: Band, trail: [Point]) -> Bool {
     }
 }
 
+spec fn rock_left(built: Lane) -> Int {
+  opaque
+
+  claim result >= 0
+
+  built.columns.sum(column => column.count(cell => cell.ground is :rock))
+}
+
 proof fn junction_is_dug(built: Lane, band: Band, x: Int, y: Int) {
   require is_being_dug(built, band, []), is_junction(band, x, y)
   decreases x - band.west + y

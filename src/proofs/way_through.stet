@@ -119,6 +119,10 @@ spec fn is_built_on(after: Lane, before: Lane) -> Bool {
   }
 }
 
+spec fn is_within(band: Band, built: Lane) -> Bool {
+  0 <= band.west < band.east <= built.columns.size
+}
+
 spec fn is_hill(obstacle: Feature) -> Bool { obstacle.subject is :molehill and obstacle.size > 0 }
 
 spec fn tool_for(subject: Subject) -> [Subject] {
