@@ -1,5 +1,5 @@
 import ./player { Manner, play_until }
-import ./things { Event }
+import ./words
 
 test "a game reaches its legend, and every link is an event of the walk before it" {
   var walks = List<List<Event>>()
@@ -68,4 +68,14 @@ test "after a fall she starts the same lane again, with one more heart and half 
   expect again.hearts == 6 and again.position == lane.gate and again.happened.is_empty()
   expect again.lane.bands == fallen.lane.bands
   expect state.renown_with(fallen) == state.renown + fallen.renown / 2
+}
+
+test "the fact beside the legend is word for word her account of the stroll" (
+  seed: u32,
+  manner: Manner,
+) {
+  story = play_until(seed, manner, state => state.phase is :telling(_)).tale
+  for thread in story.threads {
+    expect words.fact(thread) == words.account(thread.fact, Feature { subject: thread.subject() })
+  }
 }

@@ -117,6 +117,11 @@ pub fn account(event: Event, feature: Feature) -> Text {
 
 pub fn fact(thread: Thread) -> Text { sentence(thread.fact.deed, thread.feature_after(0)) }
 
+// However a thing has been told, its fact reads the same.
+pub proof fn tellings_leave_the_fact(thread: Thread) {
+  claim fact(thread) == fact(Thread { fact: thread.fact, links: [] })
+}
+
 // The tavern goes by the last thing that she told it.
 pub fn legend(thread: Thread) -> Text {
   event = thread.links.last()?.event else thread.fact
@@ -160,6 +165,10 @@ pub data ChainEntry { teller: Teller?, source: Text, words: Text }
 
 pub fn chain(thread: Thread) -> List<ChainEntry> {
   proved require thread.has_fitting_links()
+
+  // It has the fact, and then every link in order.
+  claim result.size == 1 + thread.links.size and result[0].words == fact(thread)
+  claim every at, link in thread.links { result[1 + at].teller == link.teller }
 
   var entries: List<ChainEntry> = [
     ChainEntry {
