@@ -65,10 +65,16 @@ spec fn count_told(stories: [Event], deed: Deed) -> Int {
   stories.first_where(story => story.deed == deed)?.count else 0
 }
 
-// So she never tells of four pennies when there were three.
+// She never tells of four pennies when there were three.
+pub spec fn Walk.has_fitting_stories(self) -> Bool {
+  every story in @happened { 1 <= story.count <= @lane.number_of(story.deed.subject) }
+}
+
 pub proof fn no_story_outnumbers_its_thing(trip: Walk) {
   require trip.keeps_count()
-  claim every story in trip.happened { 1 <= story.count <= trip.lane.number_of(story.deed.subject) }
+
+  about trip.keeps_count()
+  claim trip.has_fitting_stories()
 
   prove every story in trip.happened { story.count == count_told(trip.happened, story.deed) }
 }

@@ -26,8 +26,11 @@ pub type Game {
   claim if @phase is :legend { @tale.rounds == 5 }
   claim if @phase is :telling(_) { @tale.rounds < 5 }
   claim if @phase is :walking(trip) {
-    has_features_of(trip.lane, @tale) and trip.lane.has_its_obstacles() and trip.keeps_count()
+    has_features_of(trip.lane, @tale) and trip.lane.has_its_obstacles()
   }
+
+  // No story counts more than she did, or more than there are.
+  claim if @phase is :walking(trip) { trip.keeps_count() and trip.has_fitting_stories() }
   claim if @phase is :telling(evening) { @tale.allows(evening.happened) }
 
   // Every tale has all four obstacles, so she's never stuck at the inn with too little to tell.
@@ -180,7 +183,6 @@ fn Game.take_turn(edit self, direction: Direction?) {
 fn Game.arrive(edit self, trip: Walk) {
   proved require identical(@phase, :walking(trip)) and trip.has_arrived()
 
-  proof walk.no_story_outnumbers_its_thing(trip)
   @renown = @renown_with(trip)
   @falls = 0
   if @is_stroll() { @tale = Tale.new(trip.happened) }

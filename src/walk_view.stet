@@ -18,7 +18,7 @@ table keys_for(direction: Direction) -> [Key; 3] {
 
 // Returns the command for the key that was pressed, if there is one.
 pub fn show(state: Game, trip: Walk) -> Command? {
-  proved require trip.keeps_count()
+  proved require trip.has_fitting_stories()
 
   status_line(state, trip)
   ui.label(pack(trip), style: styles.aside)
@@ -73,9 +73,8 @@ fn pack(trip: Walk) -> Text {
 }
 
 fn latest_event(trip: Walk) {
-  proved require trip.keeps_count()
+  proved require trip.has_fitting_stories()
 
-  proof walk.no_story_outnumbers_its_thing(trip)
   if trip.happened.max_by(event => event.step) is some(latest) {
     ui.text(words.account(latest, trip.lane.feature(latest.subject())))
   } else {
