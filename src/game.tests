@@ -1,4 +1,5 @@
 import ./player { Manner, play_until }
+import ./samples
 import ./words
 
 test "a game reaches its legend, and every link is an event of the walk before it" {
@@ -78,4 +79,31 @@ test "the fact beside the legend is word for word her account of the stroll" (
   for thread in story.threads {
     expect words.fact(thread) == words.account(thread.fact, Feature { subject: thread.subject() })
   }
+}
+
+test "each seed lays out its own lanes, and the same ones each time" {
+  story = samples.tale_after([[0, 1, 2]])
+  expect lane_for(story, 7) == lane_for(story, 7) and lane_for(story, 7) != lane_for(story, 8)
+}
+
+test "a player who ignores every warning gets through the tallest tales in the end" {
+  subjects = each(
+    [Subject.goose, :hedge, :molehill],
+    [:molehill, :goose, :hedge],
+    [:hedge, :molehill, :goose],
+  )
+  var state = Game.new(1), rng = random.new(1), most_falls = 0
+  while state.phase is not :legend {
+    var command = player.next_command(state, :reckless, edit rng)
+    if state.phase is :telling(evening) and subjects.get(evening.told.size) is some(subject) {
+      choice = evening.happened.find_where(event => event.subject() == subject)
+      command = :tell(choice else panic("she has a story about every obstacle"))
+    }
+
+    state.obey(command)
+    most_falls = max(most_falls, state.falls)
+  }
+
+  expect subjects.all(subject => state.tale.thread(subject).feature().growth() == 5)
+  expect most_falls > 0
 }

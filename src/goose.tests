@@ -39,3 +39,9 @@ test "one goose always leaves her a square to dodge to" {
     }
   }
 }
+
+test "it waits behind another, and doesn't stand on it" {
+  place = corridor(".....", [true_goose])
+  flock = [2, 3].map(x => Goose { ..Goose.new(true_goose, Point { x, y: gate.y }), mood: :chasing })
+  expect flock.map(bird => bird.after_turn(gate, place, flock).corner.x) == [1, 3]
+}

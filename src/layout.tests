@@ -41,6 +41,33 @@ test "a lake or a thicket really needs its tool" (seed: u32) {
   expect not is_passable(built)
 }
 
+test "each telling for size makes an obstacle larger, and there's then no way round it" (
+  seed: u32,
+) {
+  subject = each(Subject.puddle, :hedge, :molehill)
+  var smaller_width = 0
+  for size in 0..=5 {
+    built = lane_with(Feature { subject, size }, seed)
+    band = built.bands.first_where(one => one.subject == subject) else panic("it's in the tale")
+    expect band.east - band.west > smaller_width
+    smaller_width = band.east - band.west
+
+    is_spanned = built.columns[band.west..band.east].any(
+      column => column.all(cell => cell.ground is not :grass and cell.ground is not :shallows)
+    )
+
+    expect is_spanned == (size > 0)
+  }
+}
+
+test "no telling for danger makes a thing strike less often" {
+  subject = each(Subject.all.filter(any_one => any_one is not :goose))
+  periods = [5, 4, 3, 2, 1].map(
+    danger => lane_with(Feature { subject, danger }, 1).hazards.values()[0].period
+  )
+  expect periods.is_sorted() and periods[0] < periods[4]
+}
+
 test "the stroll has nothing enlarged, and fits on one screen" (seed: u32) {
   built = lane_with(Feature { subject: :puddle }, seed)
   expect built.width() <= 40
