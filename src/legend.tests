@@ -1,4 +1,5 @@
 import ./samples
+import ./tavern { Evening }
 
 test "each fact stands beside what became of it" {
   story = samples.tale_after([[0, 1, 2], [1, 0, 2], [1, 4, 0], [3, 2, 1], [0, 4, 1]])
@@ -31,4 +32,22 @@ test "each fact stands beside what became of it" {
 test "a penny that's told for number and for danger becomes unlucky pennies" {
   expect broadsheet(samples.tale_after([[0, 4, 1], [0, 1, 4]]), 0)
     .contains("She picked up a penny.                | She picked up three unlucky pennies.")
+}
+
+test "the legend has the last story that she told, and the fact stays the first" {
+  var story = samples.tale_after([[1, 0, 2]]), happened = samples.facts
+  happened[1].deed = :routed
+  var evening = Evening.new(happened)
+  for choice in [0, 2, 1] { evening.tell(choice) }
+  story.retell(evening)
+  expect broadsheet(story, 0)
+    .contains("She was pecked by one cross goose, in | She vanquished one vicious pony-sized")
+}
+
+test reputation {
+  79  => "They'll talk of her until closing time."
+  80  => "They'll talk of her all winter."
+  140 => "They sing of her three parishes away."
+  220 => "They've renamed the inn after her."
+  320 => "Scholars now doubt that she ever existed."
 }

@@ -1,4 +1,5 @@
 import random
+import ./lane { Direction }
 import ./player
 
 // The screen after those keys, and whether they quit the program.
@@ -82,4 +83,59 @@ test "on a walk, the chains open at what's ahead, and reading them takes no turn
 test "there's no chain to read until the stroll is over" {
   var app = App { game: Game.new(1) }
   expect press(edit app, "c\rc").0.contains("The stroll") and app.chain_page is none
+}
+
+// Whether the screen has a warning on the square that's that way from her, or on her own.
+fn shows_warning(screen: Str, way: Direction?) -> Bool {
+  lines = screen.lines()
+  row = lines.find_where(line => line.has('@')) else panic("she's in view")
+  column = lines[row].find_or_end('@')
+  lines[row + (way?.dy else 0)].get(column + 2 * (way?.dx else 0) + 1) == '!'
+}
+
+test "all through a game, the screen has her renown, the evening, and just the true warnings" {
+  var warnings = 0
+  _ = player.play_until(each(u32(1), 4), :reckless, state => {
+    var app = App { game: state }
+    screen = press(edit app, "").0
+    title = screen.lines()[0].trim()
+    match state.phase {
+      :setting_out => {}
+      :telling(_) => expect title.ends_with("evening {state.tale.rounds + 1} of 5")
+      :legend => expect title.starts_with("Renown {state.renown}.")
+      :walking(trip) => {
+        expect title.ends_with("Renown {state.renown + trip.renown / (state.falls + 1)}")
+        expect shows_warning(screen, none) == (trip.threat_at(trip.position) is not none)
+        for way in Direction.all {
+          square = trip.position.toward(way)
+          if trip.lane.at(square).ground.footing is :solid { continue }
+          if trip.geese.any(bird => bird.covers(square)) { continue }
+          expect shows_warning(screen, way) == (trip.threat_at(square) is not none)
+          warnings += Int(shows_warning(screen, way))
+        }
+      }
+    }
+
+    state.phase is :legend
+  })
+
+  expect warnings > 0  // Or else this game tested nothing.
+}
+
+const stray_keys = [
+  "h", "j", "k", "l", " ", "1", "4", "6", "7", "\r", "\x7f", "cc", "c\x1b[Dc", "qn",
+]
+
+test "stray keys never stop a game from reaching its legend" {
+  seed = each(u32(5), 6)
+  var app = App { game: Game.new(seed) }, rng = random.new(seed)
+  while app.game.phase is not :legend {
+    if rng.chance(if app.game.phase is :walking(_) { 0.1 } else { 0.8 }) {
+      expect not press(edit app, stray_keys[rng.below(stray_keys.size)]).1
+    } else {
+      app.game.obey(player.next_command(app.game, :careful, edit rng))
+    }
+  }
+
+  expect app.game.tale.threads.sum(thread => thread.links.size) == 15
 }

@@ -52,3 +52,9 @@ test "a long account is shown in full, with the notices below it" {
       "She was mauled by one of three fanged cart-sized geese, and no quarterstaff saved her. The fanged cart-sized goose gets her! That's worth telling."
     )
 }
+
+test "it shows exactly her hearts" {
+  (hearts, shown) = each((0, "♥ x 0"), (1, "♥"), (3, "♥ ♥ ♥"), (13, "♥ x 13"))
+  screen = rendered(Walk.new(by_the_lake(".D").lane, hearts)).0
+  expect screen.lines()[0].words().list().join(" ") == "The stroll {shown} Renown 0"
+}
