@@ -164,10 +164,6 @@ fn lane_for(story: Tale, seed: u32) -> Lane {
     story.features()
   }
 
-  prove features.any(feature => feature.subject is :puddle) by {
-    cases things.is_about(story.threads.map(thread => thread.fact), :puddle)
-  }
-
   var rng = random.stream(seed, story.rounds)
   layout.build(features, edit rng)
 }

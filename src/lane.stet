@@ -126,10 +126,6 @@ pub fn points_between(west: Int, east: Int) -> List<Point> {
 
   var points = List<Point>()
   for x in west..east {
-    invariant every point: Point {
-      points.has(point) == (west <= point.x < x and 0 <= point.y < height)
-    }
-
     for y in 0..height {
       invariant every point: Point {
         points.has(point)

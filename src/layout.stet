@@ -35,6 +35,7 @@ pub fn build(features: [Feature], edit rng: Rng) -> Lane {
   proof route.starts_at_gate(built)
   order = marching_order(features, edit rng)
   for at, obstacle in order {
+    // She can reach all of the lane so far, and bring every tool so far to its east end.
     invariant built.features == features and leads_on(built, tools_so_far(built))
     invariant built.is_banded() and built.has_no_untold_danger()
     invariant every subject: Subject { built.prizes_left(subject) == 0 }
@@ -61,7 +62,6 @@ pub fn build(features: [Feature], edit rng: Rng) -> Lane {
     }
 
     invariant built.columns.size > 0 and ends_in_clearing(built, tools_so_far(built))
-    invariant built.is_banded() and built.has_no_untold_danger()
 
     if not feature.subject.is_obstacle { scatter(edit built, feature, edit rng) }
   }
@@ -105,8 +105,6 @@ fn marching_order(features: [Feature], edit rng: Rng) -> List<Feature> {
   obstacles = features.filter(feature => feature.subject.is_obstacle)
   var order = obstacles
   for at, obstacle in obstacles {
-    invariant every subject: Subject { surplus(order, obstacles, at, subject) == 0 }
-
     for placed in 1..obstacle.count() {
       invariant every subject: Subject {
         surplus(order, obstacles, at, subject)

@@ -8,8 +8,6 @@ proof fn every_start_leads_somewhere(place: Lane, steps: [Direction], count: Int
 
 pub proof fn starts_at_gate(place: Lane) {
   claim can_bring(place, gate.x, gate.y, lane.pocket(place.features))
-
-  prove Route { steps: [] }.leads_to(place, gate.x, gate.y, lane.pocket(place.features))
 }
 
 pub proof fn brings_fewer(place: Lane, x: Int, y: Int, tools: [Subject], fewer: [Subject]) {

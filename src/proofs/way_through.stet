@@ -191,11 +191,6 @@ proof fn open_columns_are_crossed(built: Lane, west: Int, x: Int, tools: [Subjec
       column_is_joined(built, x, y, tools)
     }
   }
-
-  prove can_bring(built, x, gate.y, tools)
-  prove every y in 0..height { is_solid(built, x, y) or can_bring(built, x, y, tools) } by {
-    column_is_joined(built, x, y, tools)
-  }
 }
 
 proof fn open_ground_leads_on(before: Lane, after: Lane, tools: [Subject]) {
@@ -209,16 +204,13 @@ proof fn open_ground_leads_on(before: Lane, after: Lane, tools: [Subject]) {
     every y in 0..height { is_solid(after, x, y) or can_bring(after, x, y, tools) }
   }
 
-  route.routes_are_kept(before, after, tools)
   route.routes_are_kept(before, after, [])
-  prove can_approach(after, west, tools)
   prove every x in west..after.columns.size {
     every y in 0..height {
       is_solid(after, x, y) or (can_bring(after, x, y, tools) and can_reach(after, x, y))
     }
   } by {
     open_columns_are_crossed(after, west, x, tools)
-    route.brings_fewer(after, x, y, tools, [])
   }
 
   prove can_bring(after, after.columns.size - 1, gate.y, tools)
@@ -286,7 +278,6 @@ proof fn maze_leads_on(before: Lane, after: Lane, band: Band, tools: [Subject]) 
 
   claim leads_on(after, tools)
 
-  route.routes_are_kept(before, after, tools)
   route.routes_are_kept(before, after, [])
   prove every dug: Tunnel {
     every row in max_verge..height - max_verge {
@@ -298,7 +289,6 @@ proof fn maze_leads_on(before: Lane, after: Lane, band: Band, tools: [Subject]) 
     tunnel_is_explored(after, band, dug, row, tools)
   }
 
-  prove can_explore(after, band, tools)
   prove every x in band.west..band.east {
     every y in 0..height { is_solid(after, x, y) or can_reach(after, x, y) }
   } by {
@@ -333,7 +323,6 @@ proof fn prizes_block_nothing(before: Lane, after: Lane, tools: [Subject]) {
   require ends_in_clearing(before, tools), is_strewn(after, before)
   claim ends_in_clearing(after, tools)
 
-  route.routes_are_kept(before, after, tools)
   route.routes_are_kept(before, after, [])
 }
 
@@ -346,6 +335,5 @@ proof fn inn_is_reached(before: Lane, after: Lane, tools: [Subject]) {
   claim route.is_passable(after)
 
   route.routes_are_kept(before, after, [])
-  route.brings_fewer(before, x - 1, gate.y, tools, [])
   route.takes_step(after, x - 1, gate.y, :east, [])
 }
