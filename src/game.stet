@@ -118,7 +118,7 @@ pub fn Game.obey(edit self, command: Command) {
       and identical(trip, Walk.new(lane_for(@tale, @seed), 5 + @falls))
       and route.is_passable(trip.lane)
       and trip.lane.is_as_told()
-  } else if command is :carry_on | :tell(_) | :take_back or old @phase is not :walking(_) {
+  } else if not (old @phase is :walking(trip) and trip.hearts > 0 and command is :go(_) | :wait) {
     @falls == old @falls and (old @phase is :telling(_) or identical(@phase, old @phase))
   }
 
