@@ -68,9 +68,9 @@ pub fn Walk.threat_at(self, point: Point) -> Subject? {
 pub fn Walk.act(edit self, direction: Direction?) {
   spec move = (old self).move_for(direction)
   claim if move is :step(x, y) {
-    (@position.x, @position.y) == (x, y)
+    (@position.x, @position.y) == (x, y) and @furthest_column == max(old @furthest_column, x)
   } else {
-    @position == old @position
+    @position == old @position and @furthest_column == old @furthest_column
   }
 
   claim @hearts == max(

@@ -97,6 +97,8 @@ spec fn renown_for(thing: Feature) -> Int { (2 * thing.size + 1) * (2 * thing.da
 spec fn Walk.is_after_move(self, before: Walk, move: Move) -> Bool {
   square = if move is :step(x, y) { (x, y) } else { (before.position.x, before.position.y) }
   (@position.x, @position.y) == square
+    and @furthest_column
+      == if move is :step(x, _) { max(before.furthest_column, x) } else { before.furthest_column }
     and @hearts == before.hearts + before.hearts_gained(move)
     and @renown == before.renown + before.renown_gained(move)
     and @tools == before.tools + before.tools_gained(move)
