@@ -50,5 +50,7 @@ The rest:
   three after five. She takes at most one blow in a turn.
 - After each fall she starts the same lane with one more heart. Only the try that reaches the inn
   counts, and its renown is divided by the number of tries.
+- A goose may stand in her only way, such as a tunnel. She can always rout it, with or without a
+  weapon, and it never recovers from a blow.
 - Several dangers together can mark every square that she could move to.
 - Nothing is saved. Quitting before the legend asks first, and prints nothing.

@@ -33,30 +33,50 @@ Nothing moves until she does. Get the `@` to the inn's door, `>>`, and don't end
 
 ## How sure it is
 
-**Proved**
+**Proved of the tale**
 - A thing's size, number and danger are worked out from its chain, and each link adds one level of
   its teller's kind and none of any other.
 - An evening adds one link to each chain whose thing she told about, and leaves the others alone.
-  Every link is about the same thing as its chain's fact.
-- She tells three different things, one to each listener, all from the record of the walk just made.
-- Once the stroll is over, no fact is added, lost or changed. The legend only ever comes after
-  exactly five evenings.
-- She loses hearts only on a square that was under threat before she moved, and never loses a tool
-  in the course of a walk.
-- Recording a deed adds at most one to a story's count. It credits her with the tool only if she's
-  holding it, and a higher count never brings back a tool that was left out.
+  The link bears that round's number, and is about the same thing as its chain's fact.
+- The inn offers the record of the walk just made, which has at least four different things. She
+  tells three of them, one to each listener.
 - What a listener heard is her account of the event that she told, with the thing as it stood that
-  evening, and later evenings don't change it. That the inn and the chain show those same words on
-  the screen is only tested.
+  evening, and later evenings don't change it.
+- The facts are the record of the stroll, and after it none is added, lost or changed. The legend
+  only ever comes after exactly five evenings.
 
-**Checked each time a lane is laid out:** she can reach the inn and every tool and prize, using only
-the tools that she has by then. The check itself is tested, and so is that lanes pass it, for every
-form that each thing can take.
+**Proved of a lane,** for every tale and seed
+- Laying it out always ends, and never panics.
+- It has the tale's features, and exactly as many of each obstacle, goose, penny and apple as the
+  tale says. Deep water, rock and tunnels come only from a telling for size, and hazards only from
+  one for danger. An obstacle is counted by the stretch of lane that's set aside for it. That water
+  or hedge really fills that stretch, and that a dangerous thing does have hazards, is only tested.
+- There's a route from the gate to the inn, and one to each tool and prize, that needs only the
+  tools that she has come by on the way.
+- Given enough hearts, she gets to the end of any such route, wherever the geese stand. Each fall
+  gives her the same lane and one more heart. Nothing is proved of how many falls that should take.
 
-**Only tested:** that each deed is recorded when she does it, and once for each thing. A witness
-reads that off the map in random tales, and checks her sentences against it. Also that a lane has
-what the tale says, that threatened squares are drawn as warnings, that whole games reach the
-legend, and the geese, the wording, the screens and the keys.
+**Proved of a walk**
+- She starts with five hearts, and one for each fall. Each turn gives exactly the hearts and renown
+  that NOTES.md says, for a blow, an apple, a penny, a rout or an obstacle passed. Her renown from a
+  walk is added when she reaches the inn, divided by her tries.
+- She loses hearts only on a square that was under threat before she moved, and at most three in a
+  turn. She never loses a tool or renown in the course of a walk.
+- A turn adds at most one to a story's count. It credits her with the tool only if she's holding
+  it, and a higher count never brings back a tool that was left out.
+- A story's count is at least one, and never more than the number of the thing, whether it's under
+  the map, at the inn or in a chain. Nor does she count more prizes taken or geese routed than are
+  gone, or more lakes crossed or hills gone under than she has been beyond.
+
+Apart from laying out a lane, these are about the calls that return. That the rest never panics is
+only tested, by whole games.
+
+**Only tested**
+- That each deed is recorded when she does it, and that none is missed. A witness reads that off the
+  map in random tales, and checks her sentences against it.
+- That the screens show what's proved: the warnings, her hearts and renown, the same words at the
+  inn and in the chain, and the facts beside the legend.
+- That good timing gets her past the hazards unhurt, how the geese move, the wording and the keys.
 
 ## The code
 
@@ -68,3 +88,5 @@ legend, and the geese, the wording, the screens and the keys.
 | game | The order of the rounds |
 | words, legend | Names, sentences and the last page |
 | view, walk_view, tavern_view, chain_view, scenery, styles | The screens |
+| lane_rules, walk_rules, account_rules, route | The terms that the claims use |
+| proofs/ | Lemmas about routes and layouts |
