@@ -113,3 +113,9 @@ test "good timing gets her past every hazard unhurt" (seed: u32) {
   features = samples.random_features(5, edit rng)
   expect has_unhurt_route(build(features, edit rng))
 }
+
+test "good timing gets her through a smoking crag that has booby-trapped pennies in it" {
+  story = samples.tale_after([[3, 0, 4], [3, 0, 4], [5, 4, 3], [5, 4, 3], [5, 4, 3]])
+  var rng = random.new(904)
+  expect has_unhurt_route(build(story.features(), edit rng))
+}
