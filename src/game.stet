@@ -117,6 +117,7 @@ pub fn Game.obey(edit self, command: Command) {
       and @phase is :walking(trip)
       and identical(trip, Walk.new(lane_for(@tale, @seed), 5 + @falls))
       and route.is_passable(trip.lane)
+      and trip.lane.has_staggered_hazards()
       and trip.lane.is_as_told()
   } else if not (old @phase is :walking(trip) and trip.hearts > 0 and command is :go(_) | :wait) {
     @falls == old @falls and (old @phase is :telling(_) or identical(@phase, old @phase))
@@ -156,7 +157,7 @@ fn Game.set_out(edit self) {
 fn lane_for(story: Tale, seed: u32) -> Lane {
   proved require story.rounds == 0 or has_every_obstacle(story.threads.map(thread => thread.fact))
   claim has_features_of(result, story) and route.is_passable(result)
-  claim result.is_as_told()
+  claim result.is_as_told() and result.has_staggered_hazards()
 
   features = if story.rounds == 0 {
     Subject.all.map(subject => Feature { subject })

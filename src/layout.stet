@@ -29,7 +29,7 @@ pub fn build(features: [Feature], edit rng: Rng) -> Lane {
   claim terminates
   claim result.features == features
   claim result.is_as_told()
-  claim route.is_passable(result)
+  claim route.is_passable(result) and result.has_staggered_hazards()
 
   var built = Lane { features }
   proof route.starts_at_gate(built)
