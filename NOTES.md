@@ -52,5 +52,7 @@ The rest:
   counts, and its renown is divided by the number of tries.
 - A goose may stand in her only way, such as a tunnel. She can always rout it, with or without a
   weapon, and it never recovers from a blow.
-- Several dangers together can mark every square that she could move to.
+- A dangerous prize takes over the squares round it from any other danger. Where two dangers meet, a
+  square is left calm if it could be struck in the same turn as the one next to it.
+- A goose's marks, alone or with other dangers, can cover every square that she could move to.
 - Nothing is saved. Quitting before the legend asks first, and prints nothing.

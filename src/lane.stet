@@ -57,6 +57,12 @@ pub data Band { subject: Subject, west: Int, east: Int }
 // A square that a dangerous thing strikes once in every `period` turns.
 pub data Hazard { source: Subject, period: Int, offset: Int } where period >= 3
 
+fn Hazard.can_strike_with(self, other: Hazard) -> Bool {
+  claim result or @never_strikes_with(other)
+
+  @period != other.period or @offset.floor_mod(@period) == other.offset.floor_mod(@period)
+}
+
 pub data Lane {
   features: List<Feature>,
   columns: List<[Cell; height]> = [],
@@ -156,6 +162,17 @@ pub fn Lane.feature(self, subject: Subject) -> Feature {
 pub fn Lane.band_at(self, point: Point) -> Band {
   @bands.first_where(band => band.west <= point.x < band.east)
     else panic("every square of an obstacle is in its band")
+}
+
+// Leaves the square as it is if that hazard could strike in the same turn as one next to it.
+pub fn Lane.add_hazard(edit self, point: Point, hazard: Hazard) {
+  claim if (old self).has_staggered_hazards() { @has_staggered_hazards() }
+
+  for way in Direction.all {
+    if @hazards.get(point.toward(way)) is some(other) and hazard.can_strike_with(other) { return }
+  }
+
+  @hazards[point] = hazard
 }
 
 // What strikes that square at the end of that turn, if anything does.

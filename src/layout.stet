@@ -37,7 +37,7 @@ pub fn build(features: [Feature], edit rng: Rng) -> Lane {
   for at, obstacle in order {
     // She can reach all of the lane so far, and bring every tool so far to its east end.
     invariant built.features == features and leads_on(built, tools_so_far(built))
-    invariant built.is_banded() and built.has_no_untold_danger()
+    invariant built.is_banded() and built.has_no_untold_danger() and built.has_staggered_hazards()
     invariant every subject: Subject { built.prizes_left(subject) == 0 }
     invariant at == 0 or built.columns.size > narrow_clearing
     invariant every subject: Subject {
@@ -163,6 +163,7 @@ fn add_obstacle(edit built: Lane, obstacle: Feature, edit rng: Rng) {
   claim has_same_prizes(built, old built) and built.columns.size > old built.columns.size
   claim if (old built).is_banded() { built.is_banded() }
   claim if (old built).has_no_untold_danger() { built.has_no_untold_danger() }
+  claim if (old built).has_staggered_hazards() { built.has_staggered_hazards() }
 
   west = built.width()
   add_grass(edit built, band_width(obstacle), edit rng)
@@ -219,13 +220,16 @@ fn fill_band(edit built: Lane, obstacle: Feature, band: Band, center: Point, edi
   }
 }
 
-// Squares that touch get offsets that are one or two apart, so one source never strikes both at
-// once, and she can step off a marked square or wait in front of one.
+// The source takes over that area from any earlier danger. Squares that touch get offsets that are
+// one or two apart, so it leaves calm only those squares where it meets another danger.
 fn endanger(edit built: Lane, source: Feature, center: Point, area: [Point]) {
   proved require source == built.form_of(source.subject)
   claim if (old built).has_no_untold_danger() { built.has_no_untold_danger() }
+  claim if (old built).has_staggered_hazards() { built.has_staggered_hazards() }
 
   if source.danger == 0 { return }
+  for point in area { built.hazards.swap_remove(point) }
+
   period = [6, 4, 4, 3, 3][source.danger - 1]
   for point in area {
     if built.at(point).ground.footing is :solid { continue }
@@ -235,7 +239,7 @@ fn endanger(edit built: Lane, source: Feature, center: Point, area: [Point]) {
       else => -point.distance(center)               // rings that spread outward
     }
 
-    built.hazards[point] = Hazard { source: source.subject, period, offset }
+    built.add_hazard(point, Hazard { source: source.subject, period, offset })
   }
 }
 
@@ -344,6 +348,7 @@ fn scatter(edit built: Lane, prize: Feature, edit rng: Rng) {
   claim never panics
   claim ends_in_clearing(built, tools_so_far(built)) and is_strewn(built, old built)
   claim if (old built).has_no_untold_danger() { built.has_no_untold_danger() }
+  claim if (old built).has_staggered_hazards() { built.has_staggered_hazards() }
 
   spots = choose_spots(built, prize.count(), edit rng)
   for placed, spot in spots {

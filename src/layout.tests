@@ -92,6 +92,29 @@ test "only what was told for danger has hazards" {
   }
 }
 
+test "a dangerous obstacle has a hazard on every square that she could stand on" {
+  subject = each(Subject.puddle, :hedge, :molehill)
+  for seed, feature in samples.every_form(subject).filter(form => form.danger > 0) {
+    built = lane_with(feature, seed)
+    for band in built.bands.filter(one => one.subject == subject) {
+      for point in lane.points_between(band.west, band.east) {
+        expect built.hazards.has(point) == (built.at(point).ground.footing is not :solid)
+      }
+    }
+  }
+}
+
+test "a dangerous prize has its own hazard, even inside another danger" (seed: u32) {
+  features = [
+    Feature { subject: :molehill, size: 3, danger: 2 },
+    Feature { subject: :penny, danger: 3 },
+  ]
+  var rng = random.new(seed)
+  built = build(features, edit rng)
+  penny = built.points().first_where(point => built.at(point).item is not none)
+  expect built.hazards[penny else panic("it's in the tale")].source is :penny
+}
+
 // Searches over squares and turns, with every tool in hand. All hazards repeat within 12 turns.
 fn has_unhurt_route(built: Lane) -> Bool {
   var seen = Set<(Point, Int)>(), pending: List<(Point, Int)> = [(gate, 0)]
