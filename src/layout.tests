@@ -115,6 +115,12 @@ test "a dangerous prize has its own hazard, even inside another danger" (seed: u
   expect built.hazards[penny else panic("it's in the tale")].source is :penny
 }
 
+test "an unlucky penny among nine waspy apples can still hurt her" {
+  story = samples.tale_after([[1, 5, 4], [4, 5, 1], [4, 5, 1], [4, 5, 1], [4, 1, 5]])
+  var rng = random.new(72)
+  expect build(story.features(), edit rng).hazards.values().any(hazard => hazard.source is :penny)
+}
+
 // Searches over squares and turns, with every tool in hand. All hazards repeat within 12 turns.
 fn has_unhurt_route(built: Lane) -> Bool {
   var seen = Set<(Point, Int)>(), pending: List<(Point, Int)> = [(gate, 0)]
