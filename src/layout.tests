@@ -104,15 +104,23 @@ test "a dangerous obstacle has a hazard on every square that she could stand on"
   }
 }
 
-test "a dangerous prize has its own hazard, even inside another danger" (seed: u32) {
+test "a dangerous prize has its own hazard, whatever other dangers are near" (seed: u32) {
   features = [
-    Feature { subject: :molehill, size: 3, danger: 2 },
-    Feature { subject: :penny, danger: 3 },
+    Feature { subject: each(Subject.puddle, :hedge, :molehill), size: 2, danger: 2 },
+    Feature { subject: :penny, number: 2, danger: 2 },
+    Feature { subject: :apple, number: 3, danger: 1 },
   ]
+
   var rng = random.new(seed)
   built = build(features, edit rng)
-  penny = built.points().first_where(point => built.at(point).item is not none)
-  expect built.hazards[penny else panic("it's in the tale")].source is :penny
+  for point in built.points() {
+    some(:prize(subject)) = built.at(point).item else continue
+
+    // Of two prizes that touch, one may be calm, since they mustn't strike together.
+    is_crowded = Direction.all.any(way => built.at(point.toward(way)).item is some(:prize(_)))
+    expect built.hazards.get(point)?.source == subject
+      or (is_crowded and not built.hazards.has(point))
+  }
 }
 
 test "an unlucky penny among nine waspy apples can still hurt her" {
