@@ -52,7 +52,8 @@ The rest:
   counts, and its renown is divided by the number of tries.
 - A goose may stand in her only way, such as a tunnel. She can always rout it, with or without a
   weapon, and it never recovers from a blow.
-- A dangerous prize takes over the squares round it from any other danger. Where two dangers meet, a
-  square is left calm if it could be struck in the same turn as the one next to it.
+- A dangerous prize takes over the squares round it from any other danger, but never an earlier
+  prize's own square. Where two dangers meet, a square is left calm if it could be struck in the
+  same turn as the one next to it.
 - A goose's marks, alone or with other dangers, can cover every square that she could move to.
 - Nothing is saved. Quitting before the legend asks first, and prints nothing.

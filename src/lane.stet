@@ -167,6 +167,9 @@ pub fn Lane.band_at(self, point: Point) -> Band {
 // Leaves the square as it is if that hazard could strike in the same turn as one next to it.
 pub fn Lane.add_hazard(edit self, point: Point, hazard: Hazard) {
   claim if (old self).has_staggered_hazards() { @has_staggered_hazards() }
+  claim if (old self).has_no_untold_danger() and @form_of(hazard.source).danger > 0 {
+    @has_no_untold_danger()
+  }
 
   for way in Direction.all {
     if @hazards.get(point.toward(way)) is some(other) and hazard.can_strike_with(other) { return }

@@ -361,11 +361,18 @@ fn scatter(edit built: Lane, prize: Feature, edit rng: Rng) {
     if built.at(spot).ground is :deeps { built.set_ground(spot, :grass) }
     built.set_item(spot, :prize(prize.subject))
     proof prize_takes_one_spot(earlier, built, spot, room_needed(earlier))
-    guarded = built.points().filter(point => point.distance(spot) <= guard_radius)
-    endanger(edit built, prize, spot, guarded)
+    endanger(edit built, prize, spot, guarded_by(built, spot))
   }
 
   proof prizes_block_nothing(old built, built, tools_so_far(built))
+}
+
+// The squares that the prize on that spot may endanger. It leaves another item's square alone, so
+// that an earlier prize keeps its own danger.
+fn guarded_by(built: Lane, spot: Point) -> List<Point> {
+  built.points().filter(point => {
+    point == spot or (point.distance(spot) <= guard_radius and built.at(point).item is none)
+  })
 }
 
 fn choose_spots(built: Lane, count: Size, edit rng: Rng) -> List<Point> {
