@@ -86,6 +86,14 @@ test "she's pecked if she stands her ground" {
   expect trip.hearts == 4 and trip.happened == [Event { deed: :pecked, step: 3 }]
 }
 
+test "a step back dodges a cross goose, even if it's one of three" {
+  var trip = facing_goose("......", Feature { subject: :goose, number: each(0, 1) }, 2)
+  trip.go("e.")
+  expect trip.threat_at(trip.position) == :goose
+  trip.go("w")
+  expect trip.hearts == 5
+}
+
 test "she can dodge, and rout the goose while it's winded" {
   var trip = facing_goose("....", Feature { subject: :goose }, 2)
   trip.go("..nsee")
