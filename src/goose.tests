@@ -29,6 +29,26 @@ test "a dangerous one strikes from afar, but not into a tunnel" {
   expect not goose_after(2, "_#...", fiery).threatens(gate)
 }
 
+// What a goose that can't move does next, if that square is the nearest to her of its body.
+fn mood_with_beak_at(beak: Point, feature: Feature) -> Mood {
+  corner = Point {
+    x: if beak.x < gate.x { beak.x - feature.size } else { beak.x },
+    y: if beak.y < gate.y { beak.y - feature.size } else { beak.y },
+  }
+
+  bird = Goose { ..Goose.new(feature, corner), mood: :chasing }
+  bird.after_turn(gate, Lane { features: [feature] }, [bird]).mood
+}
+
+test "each of many geese reaches and strikes just as it would alone" {
+  for feature in samples.every_form(:goose).filter(form => form.number > 0) {
+    alone = Feature { ..feature, number: 0 }
+    for beak in lane.points_between(-7, 8).filter(point => point != gate) {
+      expect mood_with_beak_at(beak, feature) == mood_with_beak_at(beak, alone)
+    }
+  }
+}
+
 test "one goose always leaves her a square to dodge to" {
   for feature in samples.every_form(:goose) {
     bird = Goose.new(feature, Point { x: 5, y: 5 })

@@ -60,6 +60,19 @@ test "each telling for size makes an obstacle larger, and there's then no way ro
   }
 }
 
+// How wide each kind of obstacle is, and how often the hazards strike.
+fn measures(built: Lane) -> (Set<(Subject, Int)>, Set<Int>) {
+  widths = built.bands.map(band => (band.subject, band.east - band.west))
+  (Set.of(widths), Set.of(built.hazards.values().map(hazard => hazard.period)))
+}
+
+test "each of many things is as wide, and strikes as often, as it would alone" {
+  for seed, feature in samples.every_form(each(Subject.all)).filter(form => form.number > 0) {
+    alone = Feature { ..feature, number: 0 }
+    expect measures(lane_with(feature, seed)) == measures(lane_with(alone, seed))
+  }
+}
+
 test "no telling for danger makes a thing strike less often" {
   subject = each(Subject.all.filter(any_one => any_one is not :goose))
   periods = [5, 4, 3, 2, 1].map(
