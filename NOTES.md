@@ -55,5 +55,7 @@ The rest:
 - A dangerous prize takes over the squares round it from any other danger, but never an earlier
   prize's own square. Where two dangers meet, a square is left calm if it could be struck in the
   same turn as the one next to it.
+- A goose strikes just the square where she stood. Once it's told for size or danger, it strikes a
+  line through her and the square to her east. Only danger lengthens that line, or its reach.
 - A goose's marks, alone or with other dangers, can cover every square that she could move to.
 - Nothing is saved. Quitting before the legend asks first, and prints nothing.

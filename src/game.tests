@@ -2,6 +2,8 @@ import ./player { Manner, play_until }
 import ./samples
 import ./words
 
+fn Feature.growth(self) -> Size { @size + @number + @danger }
+
 test "a game reaches its legend, and every link is an event of the walk before it" {
   var walks = List<List<Event>>()
   ended = play_until(each(u32(1), 2, 3), each(Manner.all), state => {

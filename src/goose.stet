@@ -74,9 +74,9 @@ fn Goose.can_reach(self, prey: Point, place: Lane) -> Bool {
   @distance(prey) <= if is_underground { 1 } else { 1 + @feature.danger }
 }
 
-// The true goose pecks where she stands. A tale's goose lunges through her, and heads her off too.
+// A goose pecks where she stands. A large or dangerous one lunges through her, and heads her off.
 fn Goose.aim(self, prey: Point) -> List<Point> {
-  if @feature.growth() == 0 { return [prey] }
+  if @feature.size == 0 and @feature.danger == 0 { return [prey] }
 
   beak = @nearest_to(prey)
   line: Direction = if (beak.x - prey.x).abs() >= (beak.y - prey.y).abs() { :east } else { :south }

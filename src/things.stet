@@ -46,8 +46,6 @@ pub type Level = Int where 0 <= it <= round_count
 // A thing as the tavern believes it to be.
 pub data Feature { subject: Subject, size: Level = 0, number: Level = 0, danger: Level = 0 }
 
-pub fn Feature.growth(self) -> Size { @size + @number + @danger }
-
 // How many of the thing there are.
 pub fn Feature.count(self) -> Size { [1, 3, 5, 7, 9, 12][@number] }
 
