@@ -1,6 +1,7 @@
 import ./lane { Hazard }
 import ./samples { corridor }
 import ./things { Feature }
+import ./words
 
 // Each letter is a compass direction, or a dot to wait.
 fn Walk.go(edit self, moves: Str) {
@@ -117,4 +118,15 @@ test "a cudgel that she had for only the second goose isn't in her story" {
   trip.go("eeeeeeeeee")
   expect trip.tools == [:goose]
   expect trip.happened is [Event { deed: :routed, count: 2, lacked_tool: true, .. }]
+}
+
+test "she doesn't say that she spared a cudgel that she has struck with" {
+  pony_sized = Feature { subject: :goose, size: 1 }
+  var trip = facing_goose(".c........", pony_sized, 3)
+  trip.lane.bands = [Band { subject: :goose, west: 2, east: 6 }]
+  trip.go("eense")
+  expect trip.notices == [:struck(1)]
+  trip.go("nneeewee")
+  expect trip.happened is [Event { deed: :dodged, .. }]
+  expect not words.account(trip.happened[0], pony_sized).contains("spared")
 }
