@@ -124,3 +124,52 @@ test "at every turn, her account is what a witness saw" (seed: u32) {
     expect offered(story, trip).sorted() == expected.sorted()
   }
 }
+
+// The words by which a sentence says that a tool or a route went unused.
+const denials = [" dry", "spared", "no help", "kept out", "scorning"]
+
+// The thing whose tool or route she used in that turn, if any.
+fn means_used(before: Walk, after: Walk, way: Direction) -> Subject? {
+  if after.notices.any(notice => notice is :struck(_)) {
+    return if after.tools.has(:goose) { :goose } else { none }
+  }
+
+  ground = before.lane.at(before.position.toward(way)).ground
+  if not ground.admits(before.tools) { return none }
+  match ground {
+    :shallows | :deeps => :puddle
+    :hedge => :hedge
+    :mound | :tunnel => :molehill
+    else => none
+  }
+}
+
+fn is_painless(trip: Walk, way: Direction) -> Bool {
+  later = trip.after(way)
+  later.turn > trip.turn and later.hearts >= trip.hearts
+}
+
+test "she never says that she left unused what she has used" (seed: u32) {
+  var rng = random.new(seed)
+  features = Subject.all.map(subject => Feature { subject, size: rng.below(3) })
+  var trip = Walk.new(layout.build(features, edit rng), 100_000)
+  var used = Set<Subject>(), whim = Whim.fetch, furthest_column = 0
+  while furthest_column < layout.inn_corner(trip.lane).x {
+    if rng.chance(0.3) { whim = Whim.all[rng.below(Whim.all.size)] }
+
+    // She dodges when she can, since a peck would be a better story than getting by.
+    var way = next_move(trip, whim, furthest_column, edit rng)
+    if not is_painless(trip, way) {
+      way = Direction.all.first_where(one => is_painless(trip, one)) else way
+    }
+
+    before = copy trip
+    trip.act(way)
+    furthest_column = max(furthest_column, trip.position.x)
+    if means_used(before, trip, way) is some(subject) { used.add(subject) }
+    for story in trip.happened.filter(event => used.has(event.subject())) {
+      account = words.account(story, trip.lane.feature(story.subject()))
+      for denial in denials { expect not account.contains(denial) }
+    }
+  }
+}
