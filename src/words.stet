@@ -74,7 +74,7 @@ table wording(deed: Deed, is_enlarged: Bool) -> (Str, Str) {
   :crossed  | false => ("She splashed through THING", ", and got her MEANS wet")
   :crossed  | true  => ("She rowed across THING", " with her MEANS")
   :dodged   | false => ("She hurried past THING", ", clutching her MEANS")
-  :dodged   | true  => ("She outran THING", ", and spared her MEANS")
+  :dodged   | true  => ("She outran THING", ", with her MEANS in hand")
   :pecked   | false => ("She was pecked by THING", ", in spite of her MEANS")
   :pecked   | true  => ("She was mauled by THING", ", and no MEANS saved her")
   :routed   | false => ("She shooed THING", " with her MEANS")
