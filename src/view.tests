@@ -41,6 +41,13 @@ test "the legend is shown beside the facts, and q then quits at once" {
   expect press(edit app, "q").1
 }
 
+test "at 60 columns, the legend is still beside the facts" {
+  var app = App { game: player.play_until(7, :careful, state => state.phase is :legend) }
+  rows = press(edit app, "", (60, 40)).0.lines()
+  first = rows.find_where(row => row.contains("She stepped round")) else panic("that's a fact")
+  for row in rows[first..first + 4] { expect row.has('|') }
+}
+
 test "a whole game can be drawn at any size" {
   size = each((0, 0), (1, 1), (20, 6), (200, 60))
   var app = App { game: Game.new(2) }, rng = random.new(2)
