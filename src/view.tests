@@ -48,6 +48,25 @@ test "at 60 columns, the legend is still beside the facts" {
   for row in rows[first..first + 4] { expect row.has('|') }
 }
 
+// The text without its spaces, since a narrow column breaks words too.
+fn letters(text: Str) -> Text { text.words().list().join("") }
+
+test "at any width, one column reads as just the facts and the other as just the legend" {
+  var app = App {
+    game: player.play_until(each(u32(1), 7), :careful, state => state.phase is :legend),
+  }
+
+  threads = app.game.tale.threads
+  facts = "WHAT HAPPENED" + threads.map(thread => words.fact(thread)).join("")
+  told = "THE LEGEND" + threads.map(thread => words.legend(thread)).join("")
+  for width in 20..=100 {
+    rows = press(edit app, "", (width, 150)).0.lines()
+    columns = rows[1..149].map(row => row.cut('|'))
+    expect letters(columns.map(sides => sides.0).join("")) == letters(facts)
+    expect letters(columns.map(sides => sides.1 else "").join("")) == letters(told)
+  }
+}
+
 test "a whole game can be drawn at any size" {
   size = each((0, 0), (1, 1), (20, 6), (200, 60))
   var app = App { game: Game.new(2) }, rng = random.new(2)
