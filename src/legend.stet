@@ -13,31 +13,34 @@ table reputation(renown: Size) -> Str {
 
 pub fn verdict(renown: Size) -> Text { "Renown {renown}. {reputation(renown)}" }
 
-// Two columns and their divider fit in 80, with margins and a scroll bar.
-const column_width = 37
+pub const divider = " | "
 
-fn wrapped(text: Str) -> List<Text> {
-  tui.wrap([tui.Run { text }], column_width).map(row => row.map(run => run.text).join(""))
+// Two columns of this width and their divider fit in 80, with margins and a scroll bar.
+const widest_column = 37
+
+// The widest that each column can be on a page with that much room.
+pub fn column_width(room: Size) -> Size { ((room - divider.size) / 2).clamp(1, widest_column) }
+
+fn wrapped(text: Str, width: Size) -> List<Text> {
+  rows = tui.wrap([tui.Run { text }], width)
+  rows.map(row => Text(row.map(run => run.text).join("").trim_end()))
 }
 
 // One line of the page. `fact` is padded to the width of its column.
 pub data Line { fact: Text, legend: Text }
 
-fn side_by_side(fact: Str, legend: Str) -> List<Line> {
-  var left = wrapped(fact), right = wrapped(legend)
+fn side_by_side(fact: Str, legend: Str, width: Size) -> List<Line> {
+  var left = wrapped(fact, width), right = wrapped(legend, width)
   left.grow_to(right.size, "")
   right.grow_to(left.size, "")
-  List.filled_by(left.size, at => Line {
-    fact: left[at].trim_end().pad_end(column_width),
-    legend: right[at],
-  })
+  List.filled_by(left.size, at => Line { fact: left[at].pad_end(width), legend: right[at] })
 }
 
-pub fn lines(story: Tale) -> List<Line> {
-  var page = side_by_side("WHAT HAPPENED", "THE LEGEND")
+pub fn lines(story: Tale, width: Size = widest_column) -> List<Line> {
+  var page = side_by_side("WHAT HAPPENED", "THE LEGEND", width)
   for thread in story.threads {
-    page.push(Line { fact: " ".repeat(column_width), legend: "" })
-    page += side_by_side(words.fact(thread), words.legend(thread))
+    page.push(Line { fact: " ".repeat(width), legend: "" })
+    page += side_by_side(words.fact(thread), words.legend(thread), width)
   }
 
   page
@@ -47,7 +50,7 @@ pub fn lines(story: Tale) -> List<Line> {
 pub fn broadsheet(story: Tale, renown: Size) -> Text {
   var text = "IT GROWS IN THE TELLING\n\n"
   for line in lines(story) {
-    row = "{line.fact} | {line.legend}"
+    row = "{line.fact}{divider}{line.legend}"
     text.add("{row.trim_end()}\n")
   }
 

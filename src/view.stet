@@ -118,12 +118,14 @@ fn advice(feature: Feature) -> Text? {
 fn legend_page(state: Game) {
   page(legend.verdict(state.renown), "c who says so?   q quit, and print the legend", () => {
     ui.label("")
-    for line in legend.lines(state.tale) {
-      ui.styled_text([
-        Run { text: line.fact },
-        Run { text: " | ", style: styles.aside },
-        Run { text: line.legend, style: styles.heading },
-      ])
-    }
+    ui.with_size(height: :fit, (columns, _) => {
+      for line in legend.lines(state.tale, legend.column_width(columns)) {
+        ui.styled_text([
+          Run { text: line.fact },
+          Run { text: legend.divider, style: styles.aside },
+          Run { text: line.legend, style: styles.heading },
+        ])
+      }
+    })
   })
 }

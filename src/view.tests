@@ -165,3 +165,11 @@ test "stray keys never stop a game from reaching its legend" {
 
   expect app.game.tale.threads.sum(thread => thread.links.size) == 15
 }
+
+test "on a small screen, the legend scrolls to its end" {
+  var app = App { game: player.play_until(7, :careful, state => state.phase is :legend) }
+  size = each((50, 10), (51, 10), (80, 10))
+  expect not press(edit app, "", size).0.contains("apple")
+  rows = press(edit app, "\x1b[B".repeat(60), size).0.lines()
+  expect rows[1..9].all(row => row.has('|')) and rows[8].contains("She ate an apple.")
+}
