@@ -80,6 +80,9 @@ pub fn Walk.act(edit self, direction: Direction?) {
 
   claim @renown == old @renown + (old self).renown_gained(move)
 
+  // The hazards keep time by this, so waiting really does let one pass.
+  claim @turn == old @turn + Int(move is not :blocked)
+
   // Whatever those rules say, nothing hurts her without a warning, takes more than three hearts in
   // a turn, or takes her renown.
   claim if @hearts < old @hearts { (old self).threat_at(@position) is not none }
