@@ -1,7 +1,12 @@
 # Notes
 
 ## Open questions about the spec
-None.
+- **May a goose leave her no safe move?** Here it may. One large or dangerous goose can do it in a
+  narrow place, and so can several geese, or a goose among hazards. She's warned, but loses hearts.
+  The alternative is that a goose holds back unless she has a square to dodge to.
+- **Is a large goose's wider strike part of its size?** Here it is, so Big Hob's first telling makes
+  it strike three or four squares and not one. If only Sexton Grimm may do that, then no goose that
+  he hasn't been told of can hit her while she keeps moving.
 
 ## Rules that must always hold
 1. Everything that's exaggerated goes back to something that happened on my stroll, by a chain that
@@ -57,5 +62,4 @@ The rest:
   same turn as the one next to it.
 - A goose strikes just the square where she stood. Once it's told for size or danger, it strikes a
   line through her and the square to her east. Only danger lengthens that line, or its reach.
-- A goose's marks, alone or with other dangers, can cover every square that she could move to.
 - Nothing is saved. Quitting before the legend asks first, and prints nothing.

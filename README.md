@@ -53,8 +53,9 @@ Nothing moves until she does. Get the `@` to the inn's door, `>>`, and don't end
   or hedge really fills that stretch, and that a dangerous thing does have hazards, is only tested.
 - There's a route from the gate to the inn, and one to each tool and prize, that needs only the
   tools that she has come by on the way.
-- Hazards never strike two squares that touch in the same turn. So but for the geese, she can always
-  step ahead unhurt, or wait one turn and then step.
+- Hazards never strike two squares that touch in the same turn. So if one marks the square ahead,
+  she can wait a turn unhurt, and that square is then clear. That leaves out the geese, which can
+  corner her.
 - Given enough hearts, she gets to the end of any such route, wherever the geese stand. Each fall
   gives her the same lane and one more heart. Nothing is proved of how many falls that should take.
 
@@ -75,9 +76,10 @@ only tested, by whole games.
 
 **Only tested**
 - That each deed is recorded when she does it, and that none is missed. A witness reads that off the
-  map in random tales, and checks her sentences against it.
+  map in random tales, and checks her sentences against it, and against the tools that she used.
 - That the screens show what's proved: the warnings, her hearts and renown, the same words at the
   inn and in the chain, and the facts beside the legend.
+- That being told for number changes nothing about each one, such as its width or how it strikes.
 - How the geese move, the wording and the keys.
 
 ## The code
