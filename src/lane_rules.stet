@@ -82,10 +82,6 @@ pub spec fn Hazard.never_strikes_with(self, other: Hazard) -> Bool {
 
 spec fn Hazard.strikes(self, turn: Int) -> Bool { (turn + @offset) % @period == 0 }
 
-proof fn hazard_rests(hazard: Hazard, turn: Int) {
-  claim not (hazard.strikes(turn) and hazard.strikes(turn + 1))
-}
-
 // So hazards never corner her, even in a tunnel. If the square ahead is marked then her own isn't,
 // and a turn later the one ahead is clear.
 pub proof fn she_can_step_or_wait(place: Lane, square: Point, way: Direction, turn: Size) {
@@ -94,14 +90,6 @@ pub proof fn she_can_step_or_wait(place: Lane, square: Point, way: Direction, tu
   spec ahead = square.toward(way)
   claim place.hazard_at(ahead, turn) is none
     or (place.hazard_at(square, turn) is none and place.hazard_at(ahead, turn + 1) is none)
-
-  if place.hazards.get(ahead) is some(hazard) {
-    hazard_rests(hazard, turn)
-    if place.hazards.get(square) is some(own) {
-      prove own.never_strikes_with(hazard)
-      prove not (own.strikes(turn) and hazard.strikes(turn))
-    }
-  }
 }
 
 pub spec fn Lane.prizes_left(self, subject: Subject) -> Int { prizes_in(@columns, subject) }
