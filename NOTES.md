@@ -7,6 +7,9 @@
 - **Is a large goose's wider strike part of its size?** Here it is, so Big Hob's first telling makes
   it strike three or four squares and not one. If only Sexton Grimm may do that, then no goose that
   he hasn't been told of can hit her while she keeps moving.
+- **May dangerous prizes take over all of a small obstacle's danger?** Here they may, very rarely. A
+  thorny hedge then has only their hazards, and none of its own. The alternative is to keep such
+  prizes clear of dangerous obstacles.
 
 ## Rules that must always hold
 1. Everything that's exaggerated goes back to something that happened on my stroll, by a chain that

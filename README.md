@@ -51,6 +51,7 @@ Nothing moves until she does. Get the `@` to the inn's door, `>>`, and don't end
   tale says. Deep water, rock and tunnels come only from a telling for size, and hazards only from
   one for danger. An obstacle is counted by the stretch of lane that's set aside for it. That water
   or hedge really fills that stretch, and that a dangerous thing does have hazards, is only tested.
+  Very rarely, dangerous prizes take over all of a hedge's hazards (see NOTES.md).
 - There's a route from the gate to the inn, and one to each tool and prize, that needs only the
   tools that she has come by on the way.
 - Hazards never strike two squares that touch in the same turn. So if one marks the square ahead,
