@@ -1,15 +1,8 @@
 # Notes
 
 ## Open questions about the spec
-- **May a goose leave her no safe move?** Here it may. One large or dangerous goose can do it in a
-  narrow place, and so can several geese, or a goose among hazards. She's warned, but loses hearts.
-  The alternative is that a goose holds back unless she has a square to dodge to.
-- **Is a large goose's wider strike part of its size?** Here it is, so Big Hob's first telling makes
-  it strike three or four squares and not one. If only Sexton Grimm may do that, then no goose that
-  he hasn't been told of can hit her while she keeps moving.
-- **May dangerous prizes take over all of a small obstacle's danger?** Here they may, very rarely. A
-  thorny hedge then has only their hazards, and none of its own. The alternative is to keep such
-  prizes clear of dangerous obstacles.
+- **Does the landlady name all of a home that is several?** Here she does, as every cry does: "Near?
+  It was in the middle of three lakes!" Her own account names just one: "That was near a lake."
 
 ## Rules that must always hold
 1. Everything that's exaggerated goes back to something that happened on my stroll, by a chain that
@@ -21,15 +14,23 @@
 6. The legend comes after exactly five rounds, and the facts beside it are still the facts.
 7. Her own account never says more than she did, in number or in tools.
 8. What a chain says a listener heard is word for word what I picked at the inn.
+9. A thing has a home only because I told the landlady of a deed that really happened near that
+   place, and its chain shows it.
+10. Every one that the tale houses starts inside its home, with none lost or added.
+11. Whatever lives where, I can reach every tool, prize and goose, and the inn, with the tools that
+    I find on the way.
 
 ## Other rules
-The owner has settled these four readings of the spec:
+The owner has settled these readings of the spec:
 - The stroll isn't one of the five rounds. A round is an evening at the inn and then a walk through
   the tale, so a game has five evenings and six walks.
 - Every chain starts at an event of the stroll, and each later link is an event of the trip just
   before that evening. So a penny that she leaves lying on the stroll is in no tale.
 - Besides the puddle and the goose, the stroll has a hedge, a molehill, a penny and an apple.
 - If she doesn't survive, she walks the same tale again, so every game can reach its legend.
+- A goose may leave her no safe move.
+- A large goose's wider strike is part of its size.
+- Prizes may take over all the hazards of an obstacle that isn't a home.
 
 Her own account is the line under the map, the list at the inn, and what a listener "heard":
 - It counts only those that she did that very deed to, each once: "two of three pennies", or just
@@ -38,10 +39,36 @@ Her own account is the line under the map, the list at the inn, and what a liste
   that one. For a rout, that's at the last blow. A route, such as the burrow, is always named.
 - She has crossed a lake or gone under a hill, or anything larger, only on the first square beyond
   it. One step in a puddle or on a molehill counts, and so does one cut at a hedge of any size.
+- A story of a peck, rout, penny or apple ends "That was near a raging lake.", or "The last was
+  near…" if it counts several. That's the closest place within four squares, across plus down, of
+  where she stood when the story last changed. The places are the puddle (water), the hedge (cut or
+  not) and the molehill (mound, rock or tunnel), and ties go in that order.
 - The line under the map is the story that changed last, or the one that's listed first if a move
   changed two. "That's worth telling." is for a new or better deed, and not for a higher count.
 - The tavern's version (the cries, the tale that comes back, "So now" and the legend) always has the
   whole number and the grown tool.
+
+The landlady:
+- Once three things are told, she asks about those that were near a place that has been told for
+  size, counting this evening, and isn't already their home. The inn then lists just the three told
+  stories, and marks those with their numbers and what each would be worth.
+- A marked number answers her, once an evening. Backspace takes back the answer first, and Enter
+  goes on with or without one.
+- That place is the thing's home until a later answer moves it, and things may share a home. Her cry
+  has the place as it stood at the end of that evening, and the tale has it as it stands now.
+
+Homes:
+- Each one of a housed thing starts inside its home. Among several, the counts differ by one at
+  most, and the homes that she comes to first have the larger shares.
+- A home bars the lane from edge to edge, with no verges. A hedge that's a home has no gap in either
+  face.
+- Housed geese have no stretch of their own, and may leave home. A home is widened by as much as its
+  geese would need if it had been told for size just once, so Big Hob still always makes it larger.
+- She has outrun all the geese that started in a home on first getting beyond it.
+- Whatever prizes are in or near a dangerous home, it keeps its own hazards along its west edge. In
+  a thicket, which is only three squares deep, that may be just the two ends of that edge.
+- A housed goose or penny is worth its own renown plus its home's, wherever she routs the goose. A
+  housed apple gives one more heart. A prize that only happens to lie in a place gains nothing.
 
 The rest:
 - She has one story about each thing that she met on a walk: the most dramatic thing she did to it.
@@ -50,7 +77,8 @@ The rest:
 - The tale uses the last story that she told about a thing. What she doesn't tell stays as it was.
 - Being told for number makes 3, 5, 7, 9 and then 12 of a thing.
 - A tool or route grows only with its obstacle's size. She starts a walk with the tools that haven't
-  grown, and finds each of the others just before the first obstacle that it's for.
+  grown, and finds each of the others just before the first obstacle that it's for. For housed
+  geese, that's their first home.
 - A thing is worth (1 + 2 × its tellings for size) × (1 + 2 × its tellings for danger) in renown.
   She gets that for each penny picked up, goose routed or other obstacle passed.
 - An apple gives no renown. It gives one heart, and one more for each telling for size.
