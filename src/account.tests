@@ -6,6 +6,7 @@ import ./player
 import ./things { Subject }
 import ./view { App }
 import ./walk { Walk }
+import ./legend
 
 // The words on the screen, with one space between them.
 fn screen(state: Game, chain_of: Subject? = none, rows: Int = 24) -> Text {
@@ -103,7 +104,7 @@ test "she has gone under a hill only once she's out on the far side" {
   hill = state.bands(:molehill)[0]
   for x in hill.west..hill.east {
     state.walk_to(point => point.x == x)
-    expect not screen(state).contains("hill")
+    expect not screen(state).replace("That was near a hill.", "").contains("hill")
   }
 
   state.walk_to(point => point.x == hill.east)
@@ -157,7 +158,7 @@ test "a puddle counts once, however often she steps in it" {
 }
 
 test "she names the cudgel only if she had it when the goose fled" {
-  (is_armed, ending) = each((false, "."), (true, " with her cudgel."))
+  (is_armed, ending) = each((false, ". That was near a puddle."), (true, " with her cudgel."))
   var state = after_telling([:goose, :penny, :molehill])
   if is_armed { state.fetch(:tool(:goose)) }
   state.rout_goose()
@@ -190,4 +191,27 @@ test "each listener heard, word for word, what was picked at the inn" {
 
   expect picked.size == 15
   for (subject, entry) in picked { expect screen(ended, subject, rows: 40).contains(entry) }
+}
+
+// The start of the stroll.
+fn strolling(seed: u32) -> Game {
+  var state = Game.new(seed)
+  state.obey(:carry_on)
+  state
+}
+
+test "a penny is near a place four squares off but not five, and a hedge comes before a molehill" {
+  (seed, story) = each(
+    (u32(17), "She picked up a penny. That was near a puddle."),
+    (6, "She picked up a penny."),
+    (27, "She picked up a penny. That was near a hedge."),
+  )
+
+  var state = strolling(seed)
+  state.fetch(:prize(:penny))
+  expect screen(state).contains("{story} That's worth telling.")
+  state.walk_to_inn()
+  expect screen(state).contains("] {story}")
+  expect screen(state, chain_of: :penny).contains(": {story} Nobody has improved on it yet.")
+  expect legend.lines(state.tale, 100).any(line => line.fact.trim_end() == story)
 }

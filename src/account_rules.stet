@@ -129,3 +129,17 @@ spec fn is_earned(story: Event, before: [Event], tools: [Subject]) -> Bool {
         and (story.lacked_tool or not earlier.lacked_tool)
     })
 }
+
+// Each story is as it was, or names the place that she's near now.
+spec fn Walk.says_where(self, before: [Event]) -> Bool {
+  every story in @happened {
+    before.has(story) or is_where(story.deed, story.near, @lane, @position)
+  }
+}
+
+// A story of a place names no other, and nor does one of getting past a goose.
+spec fn is_where(deed: Deed, near: Feature?, place: Lane, square: Point) -> Bool {
+  if deed.subject.is_place or deed is :dodged { return near is none }
+  place.is_whereabouts(square, near?.subject)
+    and if near is some(found) { found == place.form_of(found.subject) }
+}

@@ -5,6 +5,9 @@ import ./things { Feature, Subject }
 
 pub const height = 15
 
+// How far she can be from a place, and still be near it.
+const near_distance = 4
+
 pub data Point { x: Int, y: Int }
 
 pub table Direction | dx: Int | dy: Int {
@@ -25,18 +28,18 @@ pub const gate = Point { x: 0, y: height / 2 }
 // A tool is known by the obstacle that it's for.
 pub type Footing = open | needs_tool(Subject) | solid
 
-pub table Ground | footing: Footing {
-  nothing        | :solid
-  grass          | :open
-  shallows       | :open
-  deeps          | :needs_tool(:puddle)
-  hedge          | :needs_tool(:hedge)
-  stubble        | :open
-  mound          | :open
-  rock           | :solid
-  tunnel         | :open
-  inn            | :solid
-  door           | :open
+pub table Ground | footing: Footing     | place: Subject? {
+  nothing        | :solid               | none
+  grass          | :open                | none
+  shallows       | :open                | :puddle
+  deeps          | :needs_tool(:puddle) | :puddle
+  hedge          | :needs_tool(:hedge)  | :hedge
+  stubble        | :open                | :hedge
+  mound          | :open                | :molehill
+  rock           | :solid               | :molehill
+  tunnel         | :open                | :molehill
+  inn            | :solid               | none
+  door           | :open                | none
 }
 
 pub fn Ground.admits(self, tools: [Subject]) -> Bool {
@@ -162,6 +165,25 @@ pub fn Lane.feature(self, subject: Subject) -> Feature {
 pub fn Lane.band_at(self, point: Point) -> Band {
   @bands.first_where(band => band.west <= point.x < band.east)
     else panic("every square of an obstacle is in its band")
+}
+
+// The closest place that's near that point. Of two that are as close, it's the earlier subject.
+pub fn Lane.place_near(self, point: Point) -> Subject? {
+  claim @is_whereabouts(point, result)
+
+  var closest: (Int, Subject)? = none
+  for square in points_between(point.x - near_distance, point.x + near_distance + 1) {
+    place = @at(square).ground.place else continue
+    distance = square.distance(point)
+    if distance > near_distance { continue }
+    if closest is some((least, rival)) and (least, Int(rival)) <= (distance, Int(place)) {
+      continue
+    }
+
+    closest = (distance, place)
+  }
+
+  closest?.1
 }
 
 // Leaves the square as it is if that hazard could strike in the same turn as one next to it.

@@ -108,3 +108,23 @@ pub spec fn Lane.has_its_prizes(self) -> Bool {
     @prizes_left(subject) == if subject.is_obstacle { 0 } else { @number_of(subject) }
   }
 }
+
+// That place has a square within four of the point, and no place has a better claim to be the
+// closest. If it's none, no place has such a square.
+pub spec fn Lane.is_whereabouts(self, point: Point, place: Subject?) -> Bool {
+  opaque
+  found = place else return every square: Point {
+    if squares_apart(square, point) <= 4 { @cell(square.x, square.y).ground.place is none }
+  }
+
+  any square: Point {
+    gap = squares_apart(square, point)
+    gap <= 4 and @cell(square.x, square.y).ground.place == found and every other: Point {
+      if @cell(other.x, other.y).ground.place is some(rival) {
+        squares_apart(other, point) >= gap + Int(Int(rival) < Int(found))
+      }
+    }
+  }
+}
+
+spec fn squares_apart(a: Point, b: Point) -> Int { (a.x - b.x).abs() + (a.y - b.y).abs() }

@@ -81,9 +81,13 @@ table obstacle_for(mark: u8) -> Subject? {
 }
 
 // A lane whose middle row is drawn in `marks`. Its other rows are all `verge`. Each stretch of
-// water or hedge is one obstacle.
+// water or hedge is one obstacle, and any rock is a hill's.
 pub fn corridor(marks: Str, features: [Feature], verge: u8 = '#') -> Lane {
   var built = Lane { features }
+  if not features.any(feature => feature.subject is :molehill) {
+    built.features.push(Feature { subject: :molehill, size: 1 })
+  }
+
   for mark in marks.bytes {
     var column = [cell_for(verge); lane.height]
     column[lane.gate.y] = cell_for(mark)

@@ -3,14 +3,14 @@
 pub const round_count = 5
 
 // An obstacle lies across the lane. Anything else is a prize, which she may leave where it is. The
-// molehill has a route in place of a tool.
-pub table Subject | is_obstacle: Bool | has_tool: Bool {
-  puddle          | true              | true
-  goose           | true              | true
-  hedge           | true              | true
-  molehill        | true              | false
-  penny           | false             | false
-  apple           | false             | false
+// molehill has a route in place of a tool. A place is somewhere that a deed can be near.
+pub table Subject | is_obstacle: Bool | has_tool: Bool | is_place: Bool {
+  puddle          | true              | true           | true
+  goose           | true              | true           | false
+  hedge           | true              | true           | true
+  molehill        | true              | false          | true
+  penny           | false             | false          | false
+  apple           | false             | false          | false
 }
 
 // Of two deeds with the same subject, the one with more drama makes the better story.
@@ -30,8 +30,14 @@ pub table Deed | subject: Subject | drama: Int {
 
 // Something that happened on a walk. She did the deed to `count` different ones of its subject, and
 // to the last of them at that step. `lacked_tool` says that she was without its tool for any of
-// them.
-pub data Event { deed: Deed, step: Size, count: Size = 1, lacked_tool: Bool = false }
+// them. `near` is the place that she was near at that step, as it stood on that walk.
+pub data Event {
+  deed: Deed,
+  step: Size,
+  count: Size = 1,
+  lacked_tool: Bool = false,
+  near: Feature? = none,
+}
 
 pub fn Event.subject(self) -> Subject { @deed.subject }
 

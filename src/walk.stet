@@ -103,6 +103,9 @@ pub fn Walk.act(edit self, direction: Direction?) {
     }
   }
 
+  // A story that changes says where she now stands.
+  claim @says_where(old @happened)
+
   // Each blow wears a goose down, and none ever recovers or is replaced.
   claim if move is :strike(_) {
     pluck_of(@geese) < pluck_of(old @geese)
@@ -290,6 +293,7 @@ fn Walk.record(edit self, deed: Deed) {
     (old @happened).has(story) or (story.deed == deed and is_earned(story, old @happened, @tools))
   }
 
+  claim @says_where(old @happened)
   claim every told: Deed {
     count_told(@happened, told) <= count_told(old @happened, told) + Int(told == deed)
   }
@@ -299,7 +303,7 @@ fn Walk.record(edit self, deed: Deed) {
   }
 
   lacked_tool = deed.subject.has_tool and not @tools.has(deed.subject)
-  event = Event { deed, step: @turn + 1, lacked_tool }
+  event = Event { deed, step: @turn + 1, lacked_tool, near: @whereabouts(deed) }
   if @happened.find_where(story => story.subject() == deed.subject) is some(at) {
     earlier = @happened[at]
     if earlier.deed == deed {
@@ -321,4 +325,12 @@ fn Walk.record(edit self, deed: Deed) {
   }
 
   @notices.push(:did(deed))
+}
+
+// The place that a story of that deed would name, if she did it where she stands.
+fn Walk.whereabouts(self, deed: Deed) -> Feature? {
+  claim is_where(deed, result, @lane, @position)
+
+  if deed is not :pecked | :routed | :pocketed | :ate { return none }
+  @lane.feature(try @lane.place_near(@position))
 }

@@ -34,12 +34,12 @@ test "she needs the oar to cross the lake" {
 
 test "a lake or a hill is listed before a penny that she finds halfway through it" {
   (marks, deed) = each((".o~$~D", Deed.crossed), (".._$_D", Deed.delved))
-  var place =
-    corridor(marks, [Feature { subject: deed.subject, size: 1 }, Feature { subject: :penny }])
+  near = Feature { subject: deed.subject, size: 1 }
+  var place = corridor(marks, [near, Feature { subject: :penny }])
   place.bands = [Band { subject: deed.subject, west: 2, east: 5 }]
   var trip = Walk.new(place, 5)
   trip.go("eeeee")
-  expect trip.happened == [Event { deed, step: 5 }, Event { deed: :pocketed, step: 3 }]
+  expect trip.happened == [Event { deed, step: 5 }, Event { deed: :pocketed, step: 3, near }]
 }
 
 test "cutting a hedge takes a turn, and leaves a way through" {

@@ -104,6 +104,7 @@ spec fn Walk.is_after_move(self, before: Walk, move: Move) -> Bool {
     and @tools == before.tools + before.tools_gained(move)
     and @geese == before.geese_after(move)
     and is_left_by(move, before.lane, @lane)
+    and @says_where(before.happened)
     and if before.has_story_of_all_passed() { @has_story_of_all_passed() }
     and if before.keeps_count() { @keeps_count() }
     and if before.lane.is_banded() {

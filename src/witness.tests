@@ -2,7 +2,7 @@
 // works out what she has done without looking at her record of it.
 import random { Rng }
 import extra/term_ui as ui
-import ./lane { Direction }
+import ./lane { Direction, Ground }
 import ./layout
 import ./player
 import ./samples
@@ -58,12 +58,42 @@ fn feats_in_sight(trip: Walk) -> List<Feat> {
   feats
 }
 
+// What she held when she did a feat, and what she was near.
+data Scene { tools: List<Subject>, near: Feature? }
+
+const squares_of_places: List<(Subject, List<Ground>)> = [
+  (:puddle, [:shallows, :deeps]),
+  (:hedge, [:hedge, :stubble]),
+  (:molehill, [:mound, :rock, :tunnel]),
+]
+
+// Looks further and further out, for each place in turn.
+fn closest_place(trip: Walk) -> Feature? {
+  for reach in 0..=4 {
+    ring = trip.lane.points().filter(point => point.distance(trip.position) == reach)
+    for (subject, grounds) in squares_of_places {
+      if ring.any(point => grounds.has(trip.lane.at(point).ground)) {
+        return trip.lane.feature(subject)
+      }
+    }
+  }
+
+  none
+}
+
+fn true_whereabouts(deed: Deed, count: Int, last: Scene) -> Text {
+  if not [Deed.pecked, :routed, :pocketed, :ate].has(deed) { return "" }
+  name = words.name(last.near else return "")
+  article = if "aeiou".has(name[0]) { "an" } else { "a" }
+  " {if count == 1 { "That" } else { "The last" }} was near {article} {name}."
+}
+
 const amounts = [
   "one", "two", "three", "four", "five", "six", "seven", "eight", "nine", "ten", "eleven",
 ]
 
-// What she should say of that thing, if anything. `seen` has the tools that she held for each feat.
-fn true_account(seen: Map<Feat, List<Subject>>, feature: Feature) -> Text? {
+// What she should say of that thing, if anything.
+fn true_account(seen: Map<Feat, Scene>, feature: Feature) -> Text? {
   feats = seen.keys().filter(feat => feat.deed.subject == feature.subject)
   deed = try feats.max_by(feat => feat.deed.drama)?.deed
   count = feats.count(feat => feat.deed == deed)
@@ -71,9 +101,11 @@ fn true_account(seen: Map<Feat, List<Subject>>, feature: Feature) -> Text? {
   (before, some(after)) =
     words.sentence(deed, feature).cut_text(all_of_them) else panic("each sentence names its thing")
   share = if count == feature.count() { "" } else { "{amounts[count - 1]} of " }
-  was_without = seen.any((feat, tools) => feat.deed == deed and not tools.has(feature.subject))
+  was_without =
+    seen.any((feat, scene) => feat.deed == deed and not scene.tools.has(feature.subject))
   ending = if feature.subject.has_tool and was_without { "." } else { after }
-  "{before}{share}{all_of_them}{ending}"
+  scenes = seen.filter_map((feat, scene) => if feat.deed == deed { scene } else { none })
+  "{before}{share}{all_of_them}{ending}{true_whereabouts(deed, count, scenes[count - 1])}"
 }
 
 // The list that the inn would show, if the walk ended now.
@@ -108,14 +140,16 @@ test "at every turn, her account is what a witness saw" (seed: u32) {
   var rng = random.new(seed)
   story = samples.random_tale(rng.between(0, 5), edit rng)
   var trip = Walk.new(layout.build(story.features(), edit rng), 100_000)
-  var seen = Map<Feat, List<Subject>>(), whim = Whim.hurry, furthest_column = 0
+  var seen = Map<Feat, Scene>(), whim = Whim.hurry, furthest_column = 0
   while furthest_column < layout.inn_corner(trip.lane).x {
     if rng.chance(0.15) { whim = Whim.all[rng.below(Whim.all.size)] }
     earlier = (seen.size, trip.happened)
     trip.act(next_move(trip, whim, furthest_column, edit rng))
     furthest_column = max(furthest_column, trip.position.x)
     for feat in feats_in_sight(trip) {
-      if not seen.has(feat) { seen[feat] = trip.tools }
+      if not seen.has(feat) {
+        seen[feat] = Scene { tools: trip.tools, near: closest_place(trip) }
+      }
     }
 
     if (seen.size, trip.happened) == earlier { continue }

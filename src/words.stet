@@ -112,10 +112,19 @@ pub fn account(event: Event, feature: Feature) -> Text {
   share = if event.count < feature.count() { "{numeral(event.count)} of " } else { "" }
   (action, by_means) = wording(event.deed, feature.size > 0)
   pattern = if event.lacked_tool { "{action}." } else { "{action}{by_means}." }
-  filled_in(pattern, "{share}{phrase(feature)}", feature)
+  filled_in(pattern, "{share}{phrase(feature)}", feature) + whereabouts(event)
 }
 
-pub fn fact(thread: Thread) -> Text { sentence(thread.fact.deed, thread.feature_after(0)) }
+// She was near just one of the place, however many there were.
+fn whereabouts(event: Event) -> Text {
+  place = event.near else return ""
+  which = if event.count > 1 { "The last" } else { "That" }
+  " {which} was near {phrase(Feature { ..place, number: 0 })}."
+}
+
+pub fn fact(thread: Thread) -> Text {
+  sentence(thread.fact.deed, thread.feature_after(0)) + whereabouts(thread.fact)
+}
 
 // However a thing has been told, its fact reads the same.
 pub proof fn tellings_leave_the_fact(thread: Thread) {
