@@ -24,9 +24,14 @@ pub fn show(story: Tale, edit page: Size) {
 
   shown = story.threads[page]
   ui.scroll("chain {page}", () => ui.column(padding: (1, 0), () => {
-    for entry in words.chain(shown) {
+    for entry in words.chain(story, shown) {
       ui.text("\n{entry.source}", style: styles.aside)
-      style = entry.teller.map(teller => styles.voice(teller)) else styles.heading
+      style = match entry.voice {
+        :stroll => styles.heading
+        :teller(teller) => styles.voice(teller)
+        :landlady => styles.landlady
+      }
+
       ui.column(padding: (2, 0), () => ui.text(entry.words, style: style))
     }
 
@@ -34,7 +39,7 @@ pub fn show(story: Tale, edit page: Size) {
       if shown.links.is_empty() {
         "\nNobody has improved on it yet."
       } else {
-        "\nSo now: {words.legend(shown)}"
+        "\nSo now: {words.legend(story, shown)}"
       }
     )
   }))

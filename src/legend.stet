@@ -40,7 +40,7 @@ pub fn lines(story: Tale, width: Size = widest_column) -> List<Line> {
   var page = side_by_side("WHAT HAPPENED", "THE LEGEND", width)
   for thread in story.threads {
     page.push(Line { fact: " ".repeat(width), legend: "" })
-    page += side_by_side(words.fact(thread), words.legend(thread), width)
+    page += side_by_side(words.fact(thread), words.legend(story, thread), width)
   }
 
   page

@@ -27,6 +27,22 @@ pub fn tale_after(evenings: [[Int; 3]]) -> Tale {
   story
 }
 
+// The facts, with the story of that thing having been near that place.
+pub fn facts_near(story: Tale, thing: Subject, place: Subject) -> List<Event> {
+  var happened = facts
+  happened[Int(thing)].near = story.thread(place).feature()
+  happened
+}
+
+// One more evening, on which she tells the landlady, if she asks, that the thing was near the
+// place.
+pub fn house(edit story: Tale, choices: [Int], thing: Subject, place: Subject) {
+  var evening = Evening.new(facts_near(story, thing, place))
+  for choice in choices { evening.tell(choice) }
+  evening.answer_with(Int(thing), story.features())
+  story.retell(evening)
+}
+
 // The tale after so many evenings of telling things at random.
 pub fn random_tale(rounds: Int, edit rng: random.Rng) -> Tale {
   var evenings = List<[Int; 3]>()

@@ -5,6 +5,7 @@ import ./tavern { Teller }
 pub const heading = Style { color: :yellow, bold: true }
 pub const aside = Style { dim: true }
 pub const alarm = Style { color: :red, bold: true }
+pub const landlady = Style { color: :yellow }
 
 pub table voice(teller: Teller) -> Style {
   :miller   => Style { color: :green }

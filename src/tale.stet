@@ -1,12 +1,18 @@
 // The tale: each fact of the stroll, with the chain of tellings that it has been through.
 //
-// A feature's size isn't stored. It's worked out from the chain, so nothing can be exaggerated
-// without a link that says who did it.
+// A feature's size and home aren't stored. They're worked out from the chain, so nothing can be
+// exaggerated without a link that says who did it.
 import ./tavern { Evening, Teller }
 import ./things { Event, Feature, Subject, round_count }
 
 // On the evening of that round, she told the teller about an event of the walk just before it.
-pub data Link { round: Size, teller: Teller, event: Event }
+// `is_answer` says that she told the landlady too.
+pub data Link { round: Size, teller: Teller, event: Event, is_answer: Bool }
+
+// Where the landlady put the thing that evening. She always turns near into in.
+pub fn Link.new_home(self) -> Subject? {
+  if @is_answer { @event.near?.subject } else { none }
+}
 
 pub data Thread { fact: Event, links: List<Link> } where links.size <= round_count
 
@@ -22,10 +28,16 @@ pub fn Thread.feature_after(self, link_count: Size) -> Feature {
     size: links.count(link => link.teller is :miller),
     number: links.count(link => link.teller is :shepherd),
     danger: links.count(link => link.teller is :sexton),
+    home: links.last_where(link => link.is_answer)?.new_home(),
   }
 }
 
 pub fn Thread.feature(self) -> Feature { @feature_after(@links.size) }
+
+// The thing as it stood at the end of that round's evening.
+pub fn Thread.feature_on(self, round: Size) -> Feature {
+  @feature_after(@links.count(link => link.round <= round))
+}
 
 // Each link's event fits the thing as it stood on the walk that she told of.
 pub spec fn Thread.has_fitting_links(self) -> Bool {
@@ -45,6 +57,16 @@ pub proof fn tellers_keep_their_habits(thread: Thread, at: Size) {
     :shepherd => gain == (0, 1, 0)
     :sexton => gain == (0, 0, 1)
   }
+}
+
+// A thing starts with no home. Only an answer moves it, and only to where that story was near.
+pub proof fn only_an_answer_gives_a_home(thread: Thread, at: Size) {
+  require at < thread.links.size
+
+  spec link = thread.links[at]
+  claim thread.feature_after(0).home is none
+  claim thread.feature_after(at + 1).home
+    == if link.is_answer { link.event.near?.subject } else { thread.feature_after(at).home }
 }
 
 pub type Tale { pub readonly threads: List<Thread>, pub readonly rounds: Size }
@@ -86,10 +108,15 @@ pub spec fn Tale.allows(self, events: [Event]) -> Bool {
   every event in events { @threads.any(thread => event.fits(thread.feature())) }
 }
 
+// If she has answered the landlady, it's with a story that she was asked about.
+pub spec fn Tale.allows_answer(self, evening: Evening) -> Bool {
+  if evening.answer is some(event) { evening.is_asked_about(event, @features()) }
+}
+
 // Passes what she told that evening around the tavern.
 pub fn Tale.retell(edit self, evening: Evening) {
   require @rounds < round_count
-  proved require evening.told.size == 3 and @allows(evening.happened)
+  proved require evening.told.size == 3 and @allows(evening.happened) and @allows_answer(evening)
 
   claim @is_retelling(old self, evening)
 
@@ -110,7 +137,13 @@ pub fn Thread.retold(self, evening: Evening, round: Size) -> Thread {
   claim if @can_take(evening) { result.has_fitting_links() }
 
   telling = evening.telling_about(@subject()) else return self
-  link = Link { round, teller: telling.teller, event: telling.event }
+  link = Link {
+    round,
+    teller: telling.teller,
+    event: telling.event,
+    is_answer: evening.answer == telling.event,
+  }
+
   Thread { fact: @fact, links: @links + [link] }
 }
 
@@ -132,6 +165,7 @@ spec fn follows(before: Thread, after: Thread, evening: Evening, round: Int) -> 
     and after.links[..before.links.size] == before.links
     and after.links.last() is some(link)
     and link.round == round
+    and link.is_answer == (evening.answer == link.event)
     and link.event.deed.subject == before.fact.deed.subject
     and evening.told.any(telling => telling.teller == link.teller and telling.event == link.event)
 }

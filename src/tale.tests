@@ -18,3 +18,15 @@ test "exaggerations pile up over five rounds, on top of the same fact" {
   expect goose.feature_after(0) == Feature { subject: :goose }
   expect goose.feature() == Feature { subject: :goose, size: 2, number: 1, danger: 1 }
 }
+
+test "a home lasts until an answer moves it, and can be shared" {
+  var story = samples.tale_after([])
+  samples.house(edit story, [0, 4, 2], :penny, :puddle)
+  samples.house(edit story, [3, 4, 1], :goose, :puddle)
+  expect story.features().map(thing => thing.home) == [none, :puddle, none, none, :puddle, none]
+  samples.house(edit story, [0, 1, 4], :penny, :molehill)
+  expect story.features().map(thing => thing.home) == [none, :puddle, none, none, :molehill, none]
+
+  unanswered = samples.tale_after([[0, 4, 2], [3, 4, 1], [0, 1, 4]])
+  expect story.features().map(thing => Feature { ..thing, home: none }) == unanswered.features()
+}

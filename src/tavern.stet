@@ -1,5 +1,6 @@
-// An evening at the inn, at which she tells one thing to each of three listeners.
-import ./things { Event, Subject }
+// An evening at the inn, at which she tells one thing to each of three listeners, and may then tell
+// the landlady where one of them happened.
+import ./things { Event, Feature, Subject }
 
 pub table Teller | title: Str     | habit: Str {
   miller         | "Big Hob"      | "size"
@@ -9,7 +10,12 @@ pub table Teller | title: Str     | habit: Str {
 
 pub data Telling { teller: Teller, event: Event }
 
-pub type Evening { pub readonly happened: List<Event>, pub readonly told: List<Telling> }
+pub type Evening {
+  pub readonly happened: List<Event>,
+  pub readonly told: List<Telling>,
+  // The story that she has answered the landlady with.
+  pub readonly answer: Event? = none,
+}
   // She tells only what happened.
   claim every telling in @told { @happened.has(telling.event) }
 
@@ -20,6 +26,11 @@ pub type Evening { pub readonly happened: List<Event>, pub readonly told: List<T
   // No two of them hear about the same thing.
   claim every i in 0..@told.size {
     every j in 0..i { @told[i].event.deed.subject != @told[j].event.deed.subject }
+  }
+
+  // The landlady comes last, and hears one of the same three stories.
+  claim if @answer is some(event) {
+    @told.size == 3 and @told.any(telling => telling.event == event) and event.near is not none
   }
 
 pub fn Evening.new(take happened: List<Event>) -> Evening { Evening { happened, told: [] } }
@@ -52,8 +63,35 @@ pub fn Evening.tell(edit self, choice: Int) {
   if @telling_about(event.subject()) is none { @told.push(Telling { teller, event }) }
 }
 
-pub fn Evening.take_back(edit self) {
-  claim @happened == old @happened and @told == (old @told)[..max(old @told.size - 1, 0)]
+// Whether the landlady asks where that happened. `features` is the tale as the evening began.
+pub fn Evening.is_asked_about(self, event: Event, features: [Feature]) -> Bool {
+  place = event.near?.subject else return false
+  is_enlarged_tonight = @telling_about(place)?.teller == :miller
+  @told.size == 3
+    and @told.any(telling => telling.event == event)
+    and features.any(thing => thing.subject == place and (thing.size > 0 or is_enlarged_tonight))
+    and not features.any(thing => thing.subject == event.subject() and thing.home == place)
+}
 
-  _ = @told.pop()
+// Answers the landlady with the event at that position, if she's asking about it.
+pub fn Evening.answer_with(edit self, choice: Int, features: [Feature]) {
+  claim @happened == old @happened and @told == old @told
+  claim if old @answer is none
+      and @happened.get(choice) is some(chosen)
+      and @is_asked_about(chosen, features) {
+    @answer == chosen
+  } else {
+    @answer == old @answer
+  }
+
+  event = @happened.get(choice) else return
+  if @answer is none and @is_asked_about(event, features) { @answer = event }
+}
+
+pub fn Evening.take_back(edit self) {
+  claim @happened == old @happened and @answer is none
+  claim @told
+    == if old @answer is none { (old @told)[..max(old @told.size - 1, 0)] } else { old @told }
+
+  if @answer is none { _ = @told.pop() } else { @answer = none }
 }

@@ -37,7 +37,7 @@ pub data Event {
   count: Size = 1,
   lacked_tool: Bool = false,
   near: Feature? = none,
-}
+} where near is not some(place) or (place.subject.is_place and not deed.subject.is_place)
 
 pub fn Event.subject(self) -> Subject { @deed.subject }
 
@@ -49,8 +49,14 @@ pub spec fn is_about(events: [Event], subject: Subject) -> Bool {
 // How often a thing has been stretched in one way. At 0, it's the plain truth.
 pub type Level = Int where 0 <= it <= round_count
 
-// A thing as the tavern believes it to be.
-pub data Feature { subject: Subject, size: Level = 0, number: Level = 0, danger: Level = 0 }
+// A thing as the tavern believes it to be. Its home is the place that the landlady has put it in.
+pub data Feature {
+  subject: Subject,
+  size: Level = 0,
+  number: Level = 0,
+  danger: Level = 0,
+  home: Subject? = none,
+}
 
 // How many of the thing there are.
 pub fn Feature.count(self) -> Size { [1, 3, 5, 7, 9, 12][@number] }

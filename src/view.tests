@@ -58,7 +58,7 @@ test "at any width, one column reads as just the facts and the other as just the
 
   threads = app.game.tale.threads
   facts = "WHAT HAPPENED" + threads.map(thread => words.fact(thread)).join("")
-  told = "THE LEGEND" + threads.map(thread => words.legend(thread)).join("")
+  told = "THE LEGEND" + threads.map(thread => words.legend(app.game.tale, thread)).join("")
   for width in 20..=100 {
     rows = press(edit app, "", (width, 150)).0.lines()
     columns = rows[1..149].map(row => row.cut('|'))
@@ -82,7 +82,7 @@ test "every link of every chain can be read" {
   for at, thread in ended.tale.threads {
     var app = App { game: ended }
     screen = press(edit app, "c" + "\x1b[C".repeat(at), (200, 24)).0
-    expect screen.contains(words.fact(thread)) and screen.contains(words.legend(thread))
+    expect screen.contains(words.fact(thread)) and screen.contains(words.legend(ended.tale, thread))
     for link in thread.links {
       expect screen.contains("Evening {link.round}. {link.teller.title}")
     }

@@ -1,5 +1,5 @@
 // What things are called as they grow, and the sentences that tell of them.
-import ./tale { Thread }
+import ./tale { Link, Tale, Thread }
 import ./tavern { Evening, Teller }
 import ./things { Deed, Event, Feature, Subject, round_count }
 
@@ -131,11 +131,25 @@ pub proof fn tellings_leave_the_fact(thread: Thread) {
   claim fact(thread) == fact(Thread { fact: thread.fact, links: [] })
 }
 
-// The tavern goes by the last thing that she told it.
-pub fn legend(thread: Thread) -> Text {
-  event = thread.links.last()?.event else thread.fact
-  sentence(event.deed, thread.feature())
+// Where a thing is that has that home: "deep under three crags".
+pub fn inside(home: Feature) -> Text {
+  match home.subject {
+    :puddle => "in the middle of {phrase(home)}"
+    :hedge => "in the heart of {phrase(home)}"
+    :molehill => "deep under {phrase(home)}"
+    :goose | :penny | :apple => panic("only a place can be a home")
+  }
 }
+
+// The tavern goes by the last thing that she told it.
+pub fn legend(story: Tale, thread: Thread) -> Text {
+  event = thread.links.last()?.event else thread.fact
+  told = sentence(event.deed, thread.feature())
+  home = thread.feature().home else return told
+  "{told.trim_suffix(".")}, {inside(story.thread(home).feature())}."
+}
+
+pub fn landladys_cry(home: Feature) -> Text { "Near? It was {inside(home)}!" }
 
 // How a teller passes a thing on, given what they've made of it.
 pub fn outcry(teller: Teller, said: Feature) -> Text {
@@ -169,19 +183,29 @@ pub proof fn tellers_hear_her_own_words(thread: Thread, evening: Evening, round:
   claim if at < thread.links.size { heard(later, at) == heard(thread, at) }
 }
 
-// One step of a chain. The first has no teller, since it's the fact itself.
-pub data ChainEntry { teller: Teller?, source: Text, words: Text }
+// Who a step of a chain comes from.
+pub type Voice = stroll | teller(Teller) | landlady
 
-pub fn chain(thread: Thread) -> List<ChainEntry> {
+pub data ChainEntry { voice: Voice, source: Text, words: Text }
+
+spec fn voices_of(link: Link) -> [Voice] {
+  if link.new_home() is none { [:teller(link.teller)] } else { [:teller(link.teller), :landlady] }
+}
+
+pub fn chain(story: Tale, thread: Thread) -> List<ChainEntry> {
   proved require thread.has_fitting_links()
 
-  // It has the fact, and then every link in order.
-  claim result.size == 1 + thread.links.size and result[0].words == fact(thread)
-  claim every at, link in thread.links { result[1 + at].teller == link.teller }
+  // It has the fact, and then every link in order, with the landlady after each that she heard.
+  claim result.size > 0 and result[0].words == fact(thread)
+  claim result.map(entry => entry.voice)
+    == [Voice.stroll] + thread.links.flat_map(link => voices_of(link))
+
+  // So nothing has a home that its chain doesn't show.
+  claim thread.feature().home is none or result.any(entry => entry.voice is :landlady)
 
   var entries: List<ChainEntry> = [
     ChainEntry {
-      teller: none,
+      voice: :stroll,
       source: "The stroll, step {thread.fact.step}:",
       words: fact(thread),
     },
@@ -189,9 +213,16 @@ pub fn chain(thread: Thread) -> List<ChainEntry> {
 
   for at, link in thread.links {
     entries.push(ChainEntry {
-      teller: link.teller,
+      voice: :teller(link.teller),
       source: "Evening {link.round}. {link.teller.title} heard: {heard(thread, at)}",
       words: "\"{outcry(link.teller, thread.feature_after(at + 1))}\"",
+    })
+
+    home = link.new_home() else continue
+    entries.push(ChainEntry {
+      voice: :landlady,
+      source: "Evening {link.round}. The landlady heard: {heard(thread, at)}",
+      words: "\"{landladys_cry(story.thread(home).feature_on(link.round))}\"",
     })
   }
 

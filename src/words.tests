@@ -2,9 +2,10 @@ import extra/tui
 import ./samples
 
 test "the puddle becomes a lake, and her spoon an oar" {
-  puddle = samples.tale_after([[0, 1, 2]]).threads[0]
+  story = samples.tale_after([[0, 1, 2]])
+  puddle = story.threads[0]
   expect fact(puddle) == "She splashed through a puddle, and got her spoon wet."
-  expect legend(puddle) == "She rowed across a lake with her oar."
+  expect legend(story, puddle) == "She rowed across a lake with her oar."
 }
 
 test "articles and plurals" {
@@ -34,9 +35,13 @@ test "no two features have the same name, so every exaggeration shows" {
   expect seen.size == 6 * 216
 }
 
+fn read_chain(story: Tale, subject: Subject) -> Text {
+  chain(story, story.thread(subject)).map(entry => "{entry.source}\n{entry.words}").join("\n")
+}
+
 test "a chain reads from the fact to the latest telling" {
-  puddle = samples.tale_after([[0, 1, 2], [3, 4, 5], [1, 0, 2], [1, 2, 0]]).threads[0]
-  expect chain(puddle).map(entry => "{entry.source}\n{entry.words}").join("\n") == """
+  story = samples.tale_after([[0, 1, 2], [3, 4, 5], [1, 0, 2], [1, 2, 0]])
+  expect read_chain(story, :puddle) == """
     The stroll, step 5:
     She splashed through a puddle, and got her spoon wet.
     Evening 1. Big Hob heard: She splashed through a puddle, and got her spoon wet.
@@ -56,4 +61,32 @@ test "in 72 columns, her account takes one line for a prize and at most two for 
       expect rows.size <= if feature.subject.is_obstacle { 2 } else { 1 }
     }
   }
+}
+
+test "the landlady's cry keeps the home as it stood that evening, and the legend has it as it is" {
+  var story = samples.tale_after([])
+  samples.house(edit story, [0, 4, 2], :penny, :puddle)
+  samples.house(edit story, [3, 0, 4], :penny, :molehill)
+  samples.house(edit story, [2, 3, 5], :apple, :hedge)
+  samples.house(edit story, [3, 0, 1], :goose, :molehill)
+  expect read_chain(story, :penny) == """
+    The stroll, step 23:
+    She picked up a penny.
+    Evening 1. Tally Meg heard: She picked up a penny. That was near a puddle.
+    "More! I counted three pennies!"
+    Evening 1. The landlady heard: She picked up a penny. That was near a puddle.
+    "Near? It was in the middle of a lake!"
+    Evening 2. Sexton Grimm heard: She picked up one of three pennies. That was near a molehill.
+    "Worse! It was three unlucky pennies, mark my words."
+    Evening 2. The landlady heard: She picked up one of three pennies. That was near a molehill.
+    "Near? It was deep under a hill!"
+    """
+
+  expect read_chain(story, :goose)
+    .ends_with("near a hill.\n\"Near? It was deep under three crags!\"")
+  expect [Subject.goose, :penny, :apple].map(subject => legend(story, story.thread(subject))) == [
+    "She was pecked by one vicious goose, in spite of her twig, deep under three crags.",
+    "She picked up three unlucky pennies, deep under three crags.",
+    "She ate a waspy apple, in the heart of a thorny thicket.",
+  ]
 }
