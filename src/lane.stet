@@ -162,6 +162,8 @@ pub fn Lane.feature(self, subject: Subject) -> Feature {
     else panic("all that's in a lane comes from its features")
 }
 
+pub fn Lane.is_home(self, place: Subject) -> Bool { @features.any(thing => thing.home == place) }
+
 pub fn Lane.band_at(self, point: Point) -> Band {
   @bands.first_where(band => band.west <= point.x < band.east)
     else panic("every square of an obstacle is in its band")

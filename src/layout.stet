@@ -1,6 +1,6 @@
 // Turns the features of a tale into a lane. Each obstacle gets a band of columns, with a clearing
 // before it, so the lane gets longer as the tale grows.
-part proofs/maze, proofs/way_through, proofs/counts
+part homes, proofs/maze, proofs/way_through, proofs/counts
 
 import random { Rng }
 import ./goose
@@ -63,7 +63,7 @@ pub fn build(features: [Feature], edit rng: Rng) -> Lane {
 
     invariant built.columns.size > 0 and ends_in_clearing(built, tools_so_far(built))
 
-    if not feature.subject.is_obstacle { scatter(edit built, feature, edit rng) }
+    if not feature.subject.is_obstacle { add_prizes(edit built, feature, edit rng) }
   }
 
   add_inn(edit built, edit rng)
@@ -121,7 +121,7 @@ fn marching_order(features: [Feature], edit rng: Rng) -> List<Feature> {
 // A row that no verge reaches.
 fn open_row(edit rng: Rng) -> Int { rng.between(max_verge, height - 1 - max_verge) }
 
-fn add_grass(edit built: Lane, width: Int, edit rng: Rng) {
+fn add_grass(edit built: Lane, width: Int, edit rng: Rng, with_verges: Bool = true) {
   proved require width > 0
   claim is_extension(built, old built) and built.columns.size == old built.columns.size + width
   claim every x in old built.columns.size..built.columns.size { is_bare_grass(built, x) }
@@ -129,7 +129,7 @@ fn add_grass(edit built: Lane, width: Int, edit rng: Rng) {
 
   var north = 0, south = 0
   for x in 0..width {
-    if x % 3 == 0 {
+    if with_verges and x % 3 == 0 {
       (north, south) = (rng.between(0, max_verge), rng.between(0, max_verge))
     }
 
@@ -166,7 +166,12 @@ fn add_obstacle(edit built: Lane, obstacle: Feature, edit rng: Rng) {
   claim if (old built).has_staggered_hazards() { built.has_staggered_hazards() }
 
   west = built.width()
-  add_grass(edit built, band_width(obstacle), edit rng)
+  add_grass(
+    edit built,
+    band_width(obstacle),
+    edit rng,
+    with_verges: not built.is_home(obstacle.subject),
+  )
   band = Band { subject: obstacle.subject, west, east: built.width() }
   built.bands.push(band)
 
@@ -212,7 +217,11 @@ fn fill_band(edit built: Lane, obstacle: Feature, band: Band, center: Point, edi
       )
     }
     :hedge if obstacle.size == 0 => cover(edit built, band, :hedge, point => point != center)
-    :hedge => cover(edit built, band, :hedge, point => point.x == center.x or rng.chance(0.6))
+    :hedge => {
+      var unbroken: List<Int> = [center.x]
+      if built.is_home(:hedge) { unbroken += [band.west, band.east - 1] }
+      cover(edit built, band, :hedge, point => unbroken.has(point.x) or rng.chance(0.6))
+    }
     :molehill if obstacle.size == 0 => built.set_ground(center, :mound)
     :molehill => dig_maze(edit built, band, edit rng)
     :goose => built.nests.push(Point { x: band.west + 1, y: center.y - goose.span(obstacle) / 2 })
@@ -338,8 +347,8 @@ fn ways_to_dig(built: Lane, band: Band, here: Point) -> List<Direction> {
   })
 }
 
-// Prizes lie anywhere past the first clearing. One in a lake gets an islet.
-fn scatter(edit built: Lane, prize: Feature, edit rng: Rng) {
+// Lays out so many of a prize. One in a lake gets an islet, and one in a hedge gets a glade.
+fn scatter(edit built: Lane, prize: Feature, count: Size, home: Band?, edit rng: Rng) {
   proved require ends_in_clearing(built, tools_so_far(built))
   proved require prize == built.form_of(prize.subject) and not prize.subject.is_obstacle
   proved require has_room(built, room_needed(built)) and prize.count() <= room_needed(built)
@@ -350,7 +359,7 @@ fn scatter(edit built: Lane, prize: Feature, edit rng: Rng) {
   claim if (old built).has_no_untold_danger() { built.has_no_untold_danger() }
   claim if (old built).has_staggered_hazards() { built.has_staggered_hazards() }
 
-  spots = choose_spots(built, prize.count(), edit rng)
+  spots = choose_spots(built, count, home, edit rng)
   for placed, spot in spots {
     invariant is_strewn(built, old built)
       and has_more_prizes(built, old built, prize.subject, placed)
@@ -358,7 +367,7 @@ fn scatter(edit built: Lane, prize: Feature, edit rng: Rng) {
     invariant has_room(built, room_needed(built))
 
     spec earlier = built
-    if built.at(spot).ground is :deeps { built.set_ground(spot, :grass) }
+    if built.at(spot).ground is :deeps | :hedge { built.set_ground(spot, :grass) }
     built.set_item(spot, :prize(prize.subject))
     proof prize_takes_one_spot(earlier, built, spot, room_needed(earlier))
     endanger(edit built, prize, spot, guarded_by(built, spot))
@@ -368,23 +377,31 @@ fn scatter(edit built: Lane, prize: Feature, edit rng: Rng) {
 }
 
 // The squares that the prize on that spot may endanger. It leaves another item's square alone, so
-// that an earlier prize keeps its own danger.
+// that an earlier prize keeps its own danger, and so it does those that a home keeps.
 fn guarded_by(built: Lane, spot: Point) -> List<Point> {
+  homes = built.bands.filter(band => built.is_home(band.subject))
   built.points().filter(point => {
-    point == spot or (point.distance(spot) <= guard_radius and built.at(point).item is none)
+    point == spot
+      or (point.distance(spot) <= guard_radius
+        and built.at(point).item is none
+        and not homes.any(home => is_kept_by(home, point)))
   })
 }
 
-fn choose_spots(built: Lane, count: Size, edit rng: Rng) -> List<Point> {
+fn choose_spots(built: Lane, count: Size, home: Band?, edit rng: Rng) -> List<Point> {
   proved require has_room(built, count)
   claim result.size == count and are_spots(built, result)
 
-  spots = built.points().filter(point => {
-    cell = built.at(point)
-    point.x >= wide_clearing and cell.item is none and cell.ground is :grass | :tunnel | :deeps
-  })
-
+  spots = built.points().filter(point => can_hold_prize(built, home, point))
   proof room_is_found(built, spots, count)
+
+  // Of two prizes that touch, the later may be left with no hazard. Homes crowd them together, so
+  // where there are homes, apples keep away from pennies if there's room.
+  if built.features.any(thing => thing.home is not none) {
+    apart = spots.filter(spot => Direction.all.all(way => built.at(spot.toward(way)).item is none))
+    if apart.size >= count { return rng.sample(apart, count) }
+  }
+
   rng.sample(spots, count)
 }
 

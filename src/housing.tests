@@ -1,0 +1,95 @@
+// Lanes in which the landlady has housed something.
+import random
+import ./flood
+import ./lane { Band, Direction, Lane, Point }
+import ./layout
+import ./samples
+import ./things { Feature, Subject }
+
+const places = [Subject.puddle, :hedge, :molehill]
+
+fn built_from(features: [Feature], seed: Int) -> Lane {
+  var rng = random.new(seed)
+  layout.build(features, edit rng)
+}
+
+fn Lane.homes_of(self, thing: Feature) -> List<Band> {
+  @bands.filter(band => band.subject == thing.home)
+}
+
+// The squares of each one of that thing.
+fn Lane.bodies_of(self, thing: Feature) -> List<List<Point>> {
+  @points()
+    .filter(point => @at(point).item == :prize(thing.subject))
+    .map(point => List.filled(1, point))
+}
+
+fn is_inside(built: Lane, home: Band, square: Point) -> Bool {
+  ground = built.at(square).ground
+  home.west < square.x < home.east - 1 and 0 < square.y < lane.height - 1 and match home.subject {
+    :puddle => ground is :deeps | :grass
+    :hedge => ground is :grass
+    else => ground is :tunnel
+  }
+}
+
+// Whether she could get from one side to the other with no oar, no blade and no tunnel.
+fn has_dry_way_across(built: Lane, band: Band) -> Bool {
+  var seen = Set<Point>(), pending = lane.points_between(band.west, band.west + 1)
+  while pending.pop() is some(point) {
+    if point.x == band.east { return true }
+    if point.x >= band.west and built.at(point).ground is :grass | :shallows and seen.add(point) {
+      pending += Direction.all.map(way => point.toward(way))
+    }
+  }
+
+  false
+}
+
+fn expect_good_homes(built: Lane) {
+  expect flood.is_passable(built)
+  for thing in built.features.filter(feature => feature.home is not none) {
+    (homes, bodies) = (built.homes_of(thing), built.bodies_of(thing))
+    shares =
+      homes.map(home => bodies.count(body => body.all(square => is_inside(built, home, square))))
+    expect bodies.size == thing.count() and shares.sum() == thing.count()
+    expect shares.reversed().is_sorted() and shares[0] - shares[shares.size - 1] <= 1
+
+    for home in homes {
+      expect not has_dry_way_across(built, home)
+      has_own_hazard = built.hazards.any((point, hazard) => {
+        home.west <= point.x < home.east and hazard.source == home.subject
+      })
+
+      expect has_own_hazard == (built.feature(home.subject).danger > 0)
+    }
+  }
+}
+
+test "every form of a thing is shared out inside its homes, which still bar the lane" {
+  place = Feature { subject: each(places), size: 1, number: each(0, 1), danger: 1 }
+  for seed, form in samples.every_form(each(Subject.penny, :apple)) {
+    expect_good_homes(built_from([place, Feature { ..form, home: place.subject }], seed))
+  }
+}
+
+test "the smallest home holds thirteen dangerous prizes, and it and they all keep their hazards" {
+  home = each(places)
+  (pennies, apples) = each((5, 0), (0, 5), (2, 3))
+  features = [
+    Feature { subject: home, size: 1, danger: 2 },
+    Feature { subject: :penny, number: pennies, danger: 1, home },
+    Feature { subject: :apple, number: apples, danger: 2, home: each(home, none) },
+  ]
+
+  for seed in 0..30 {
+    built = built_from(features, seed)
+    expect_good_homes(built)
+    expect Set.of(built.hazards.values().map(hazard => hazard.source)).size == 3
+    for point in built.points() {
+      some(:prize(subject)) = built.at(point).item else continue
+      is_crowded = Direction.all.any(way => built.at(point.toward(way)).item is not none)
+      expect is_crowded or built.hazards.get(point)?.source == subject
+    }
+  }
+}
