@@ -27,11 +27,12 @@ fn reachable(place: Lane) -> Set<Point> {
   reached
 }
 
-// Whether she can get to the inn, and to every tool and prize.
+// Whether she can get to the inn, and to every tool, prize and goose.
 pub fn is_passable(place: Lane) -> Bool {
   reached = reachable(place)
   reached.any(point => place.at(point).ground is :door)
     and place.points().all(point => place.at(point).item is none or reached.has(point))
+    and place.nests.all(nest => reached.has(nest))
 }
 
 const enlarged = [Feature { subject: :puddle, size: 1 }, Feature { subject: :hedge, size: 1 }]

@@ -1,6 +1,7 @@
 // Lanes in which the landlady has housed something.
 import random
 import ./flood
+import ./goose
 import ./lane { Band, Direction, Lane, Point }
 import ./layout
 import ./samples
@@ -19,6 +20,10 @@ fn Lane.homes_of(self, thing: Feature) -> List<Band> {
 
 // The squares of each one of that thing.
 fn Lane.bodies_of(self, thing: Feature) -> List<List<Point>> {
+  if thing.subject is :goose {
+    return @nests.map(nest => goose.Goose.new(thing, nest).body())
+  }
+
   @points()
     .filter(point => @at(point).item == :prize(thing.subject))
     .map(point => List.filled(1, point))
@@ -53,6 +58,8 @@ fn expect_good_homes(built: Lane) {
     shares =
       homes.map(home => bodies.count(body => body.all(square => is_inside(built, home, square))))
     expect bodies.size == thing.count() and shares.sum() == thing.count()
+    expect Set.of(bodies.flat_map(body => body)).size == bodies.sum(body => body.size)
+    expect not built.bands.any(band => band.subject == thing.subject)
     expect shares.reversed().is_sorted() and shares[0] - shares[shares.size - 1] <= 1
 
     for home in homes {
@@ -68,9 +75,14 @@ fn expect_good_homes(built: Lane) {
 
 test "every form of a thing is shared out inside its homes, which still bar the lane" {
   place = Feature { subject: each(places), size: 1, number: each(0, 1), danger: 1 }
-  for seed, form in samples.every_form(each(Subject.penny, :apple)) {
+  for seed, form in samples.every_form(each(Subject.goose, :penny, :apple)) {
     expect_good_homes(built_from([place, Feature { ..form, home: place.subject }], seed))
   }
+}
+
+test "so is all that any whole tale houses" (seed: u32) {
+  var rng = random.new(seed)
+  expect_good_homes(layout.build(samples.random_housed_tale(5, edit rng).features(), edit rng))
 }
 
 test "the smallest home holds thirteen dangerous prizes, and it and they all keep their hazards" {
@@ -91,5 +103,35 @@ test "the smallest home holds thirteen dangerous prizes, and it and they all kee
       is_crowded = Direction.all.any(way => built.at(point.toward(way)).item is not none)
       expect is_crowded or built.hazards.get(point)?.source == subject
     }
+  }
+}
+
+test "her grown weapon lies just before the first home that has a goose" (seed: u32) {
+  home = each(places)
+  geese = Feature { subject: :goose, size: each(0, 2), home }
+  built = built_from(places.map(subject => Feature { subject, size: 1, number: 1 }) + [geese], seed)
+  weapons = built.points().filter(point => built.at(point).item == :tool(:goose))
+  expect weapons.size == Int(geese.size > 0)
+  for weapon in weapons {
+    first_home = built.bands.first_where(band => built.nests.any(nest => band.contains(nest)))
+    expect built.bands.first_where(band => band.east > weapon.x) == first_home
+    expect built.bands.first_where(band => band.west > weapon.x) == first_home
+  }
+}
+
+test "only geese widen a home, and each telling for size still adds as much to it" {
+  home = each(places)
+  for seed, form in samples.every_form(each(Subject.goose, :penny)) {
+    thing = Feature { ..form, home }
+    gains = [1, 2, 3].map(size => {
+      widths = [form, thing].map(one => {
+        band = built_from([Feature { subject: home, size }, one], seed).homes_of(thing)[0]
+        band.east - band.west
+      })
+
+      widths[1] - widths[0]
+    })
+
+    expect gains.all(gain => gain == gains[0]) and (gains[0] == 0 or form.subject is :goose)
   }
 }

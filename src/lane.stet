@@ -57,6 +57,8 @@ pub data Cell { ground: Ground, item: Item? = none }
 // The columns from `west` up to `east` hold one obstacle, such as one lake of three.
 pub data Band { subject: Subject, west: Int, east: Int }
 
+pub fn Band.contains(self, point: Point) -> Bool { @west <= point.x < @east }
+
 // A square that a dangerous thing strikes once in every `period` turns.
 pub data Hazard { source: Subject, period: Int, offset: Int } where period >= 3
 
@@ -165,7 +167,7 @@ pub fn Lane.feature(self, subject: Subject) -> Feature {
 pub fn Lane.is_home(self, place: Subject) -> Bool { @features.any(thing => thing.home == place) }
 
 pub fn Lane.band_at(self, point: Point) -> Band {
-  @bands.first_where(band => band.west <= point.x < band.east)
+  @bands.first_where(band => band.contains(point))
     else panic("every square of an obstacle is in its band")
 }
 

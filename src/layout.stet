@@ -70,7 +70,8 @@ pub fn build(features: [Feature], edit rng: Rng) -> Lane {
   built
 }
 
-// The grass before that obstacle, with its tool if she has yet to come by that.
+// The grass before that obstacle, with its tool if she has yet to come by that. The first of the
+// geese's homes always has one of them, so their weapon lies there too.
 fn add_clearing(edit built: Lane, obstacle: Feature, edit rng: Rng) {
   proved require leads_on(built, tools_so_far(built)) and built.features.has(obstacle)
   claim never panics
@@ -80,6 +81,10 @@ fn add_clearing(edit built: Lane, obstacle: Feature, edit rng: Rng) {
 
   is_first = not built.bands.any(band => band.subject == obstacle.subject)
   add_grass(edit built, if is_first { wide_clearing } else { narrow_clearing }, edit rng)
+  if is_first and geese_housed_in(built, obstacle) is some(geese) and geese.size > 0 {
+    built.set_item(Point { x: built.width() - 3, y: open_row(edit rng) }, :tool(:goose))
+  }
+
   proof open_ground_leads_on(old built, built, tools_so_far(built))
   if is_first and obstacle.subject.has_tool and obstacle.size > 0 {
     spot = Point { x: built.width() - 2, y: open_row(edit rng) }
@@ -102,7 +107,7 @@ fn marching_order(features: [Feature], edit rng: Rng) -> List<Feature> {
       == if subject.is_obstacle { total_of(features, subject) } else { 0 }
   }
 
-  obstacles = features.filter(feature => feature.subject.is_obstacle)
+  obstacles = features.filter(feature => feature.has_band())
   var order = obstacles
   for at, obstacle in obstacles {
     for placed in 1..obstacle.count() {
@@ -166,9 +171,10 @@ fn add_obstacle(edit built: Lane, obstacle: Feature, edit rng: Rng) {
   claim if (old built).has_staggered_hazards() { built.has_staggered_hazards() }
 
   west = built.width()
+  flock = next_flock(built, obstacle)
   add_grass(
     edit built,
-    band_width(obstacle),
+    band_width(obstacle) + widening(obstacle, flock),
     edit rng,
     with_verges: not built.is_home(obstacle.subject),
   )
@@ -177,6 +183,7 @@ fn add_obstacle(edit built: Lane, obstacle: Feature, edit rng: Rng) {
 
   center = Point { x: (band.west + band.east) / 2, y: gate.y + rng.between(-2, 2) }
   fill_band(edit built, obstacle, band, center, edit rng)
+  if flock is some(geese) { settle(edit built, geese, band, edit rng) }
 
   // A goose carries its danger about with it.
   if obstacle.subject is not :goose {

@@ -164,6 +164,12 @@ test "good timing gets her past every hazard unhurt" (seed: u32) {
   expect has_unhurt_route(build(features, edit rng))
 }
 
+test "it does in a tale with homes too" (seed: u32) {
+  var rng = random.new(seed)
+  features = samples.random_housed_tale(5, edit rng).features()
+  expect has_unhurt_route(build(features, edit rng))
+}
+
 test "good timing gets her through a smoking crag that has booby-trapped pennies in it" {
   story = samples.tale_after([[3, 0, 4], [3, 0, 4], [5, 4, 3], [5, 4, 3], [5, 4, 3]])
   var rng = random.new(904)

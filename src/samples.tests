@@ -54,6 +54,22 @@ pub fn random_tale(rounds: Int, edit rng: random.Rng) -> Tale {
   tale_after(evenings)
 }
 
+// The same, but each evening she tries the landlady with one of the three.
+pub fn random_housed_tale(rounds: Int, edit rng: random.Rng) -> Tale {
+  var story = tale_after([])
+  places = rng.sample([Subject.puddle, :hedge, :molehill], 2)
+  for round in 0..rounds {
+    thing = [Subject.goose, :penny, :apple][rng.below(3)]
+    place = places[rng.below(2)]
+    others = Subject.all.filter(subject => subject != thing and subject != place)
+    var told = [place, thing] + rng.sample(others, 2)
+    if round > 0 { rng.shuffle(edit told) }
+    house(edit story, told.map(subject => Int(subject)), thing, place)
+  }
+
+  story
+}
+
 pub fn random_features(rounds: Int, edit rng: random.Rng) -> List<Feature> {
   random_tale(rounds, edit rng).features()
 }

@@ -61,6 +61,9 @@ pub data Feature {
 // How many of the thing there are.
 pub fn Feature.count(self) -> Size { [1, 3, 5, 7, 9, 12][@number] }
 
+// Whether each one has a stretch of lane to itself. A housed goose doesn't.
+pub fn Feature.has_band(self) -> Bool { @subject.is_obstacle and @home is none }
+
 // The renown for getting the better of one of them.
 pub fn Feature.worth(self) -> Size { (1 + 2 * @size) * (1 + 2 * @danger) }
 

@@ -222,7 +222,9 @@ fn Walk.advance_to(edit self, column: Int) {
 
   proof passing_adds_one(@lane.bands, @furthest_column, column)
   @furthest_column = column
-  if @lane.bands.first_where(band => band.east == column) is some(passed) { @pass(passed.subject) }
+  passed = @lane.bands.first_where(band => band.east == column) else return
+  @pass(passed.subject)
+  @outrun(@lane.nests.count(nest => passed.contains(nest)))
 }
 
 fn Walk.look_around(edit self) {
@@ -259,21 +261,24 @@ fn Walk.pick_up(edit self, square: Point) {
 // Just getting by is an event, so any walk to the inn gives her one for each obstacle. There's no
 // way round a lake or a hill, and she hasn't crossed it or gone under it until she's past.
 table deed_of_passing(subject: Subject, is_enlarged: Bool) -> Deed? {
-  :puddle          | false => :skirted
-  :puddle          | true  => :crossed
-  :goose           | _     => :dodged
-  :hedge           | _     => :squeezed
-  :molehill        | false => :passed
-  :molehill        | true  => :delved
-  :penny or :apple | _     => none
+  :puddle                    | false => :skirted
+  :puddle                    | true  => :crossed
+  :hedge                     | _     => :squeezed
+  :molehill                  | false => :passed
+  :molehill                  | true  => :delved
+  :goose or :penny or :apple | _     => none
 }
 
 fn Walk.pass(edit self, subject: Subject) {
   feature = @lane.feature(subject)
-  if deed_of_passing(subject, feature.size > 0) is some(deed) { @record(deed) }
+  deed = deed_of_passing(subject, feature.size > 0) else return
+  @record(deed)
+  @renown += feature.worth()
+}
 
-  // There's no glory in running from a goose.
-  if subject is not :goose { @renown += feature.worth() }
+// She has got beyond where those geese started. There's no glory in running from a goose.
+fn Walk.outrun(edit self, geese: Size) {
+  for _ in 0..geese { @record(:dodged) }
 }
 
 // For a deed that she can repeat, on the obstacle that has that square.

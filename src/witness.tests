@@ -16,14 +16,13 @@ import ./words
 // A deed, and which of the tale's geese, say, she did it to.
 data Feat { deed: Deed, which: Int }
 
-// What being east of an obstacle shows that she did.
+// What being east of a place shows that she did.
 fn deed_of_being_beyond(obstacle: Feature) -> Deed {
   match obstacle.subject {
     :puddle => if obstacle.size > 0 { :crossed } else { :skirted }
     :molehill => if obstacle.size > 0 { :delved } else { :passed }
-    :goose => :dodged
     :hedge => :squeezed
-    :penny | :apple => panic("a prize isn't an obstacle")
+    :goose | :penny | :apple => panic("it isn't a place")
   }
 }
 
@@ -33,7 +32,7 @@ fn feats_in_sight(trip: Walk) -> List<Feat> {
   underfoot = trip.lane.at(trip.position).ground
   for which, band in trip.lane.bands {
     obstacle = trip.lane.feature(band.subject)
-    if trip.position.x >= band.east {
+    if trip.position.x >= band.east and band.subject is not :goose {
       feats.push(Feat { deed: deed_of_being_beyond(obstacle), which })
     }
 
@@ -46,6 +45,10 @@ fn feats_in_sight(trip: Walk) -> List<Feat> {
     if columns.any(column => column.any(cell => cell.ground is :stubble)) {
       feats.push(Feat { deed: :cut, which })
     }
+  }
+
+  for which, nest in trip.lane.nests {
+    if trip.position.x >= trip.lane.band_at(nest).east { feats.push(Feat { deed: :dodged, which }) }
   }
 
   for deed in [Deed.pocketed, :ate] {
@@ -136,9 +139,15 @@ fn next_move(trip: Walk, whim: Whim, furthest_column: Int, edit rng: Rng) -> Dir
   way else player.heading(trip)
 }
 
-test "at every turn, her account is what a witness saw" (seed: u32) {
+test "at every turn, her account is what a witness saw" (seed: u32, has_homes: Bool) {
   var rng = random.new(seed)
-  story = samples.random_tale(rng.between(0, 5), edit rng)
+  rounds = rng.between(0, 5)
+  story = if has_homes {
+    samples.random_housed_tale(rounds, edit rng)
+  } else {
+    samples.random_tale(rounds, edit rng)
+  }
+
   var trip = Walk.new(layout.build(story.features(), edit rng), 100_000)
   var seen = Map<Feat, Scene>(), whim = Whim.hurry, furthest_column = 0
   while furthest_column < layout.inn_corner(trip.lane).x {
