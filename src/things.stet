@@ -67,6 +67,17 @@ pub fn Feature.has_band(self) -> Bool { @subject.is_obstacle and @home is none }
 // The renown for getting the better of one of them.
 pub fn Feature.worth(self) -> Size { (1 + 2 * @size) * (1 + 2 * @danger) }
 
+// The same, with its home's added. `features` is the tale that it's in.
+pub fn Feature.worth_in(self, features: [Feature]) -> Size {
+  place = @home else return @worth()
+  home =
+    features.first_where(feature => feature.subject == place) else panic("a home is in the tale")
+  @worth() + home.worth()
+}
+
+// The hearts for eating one of them.
+pub fn Feature.healing(self) -> Size { 1 + @size + Int(@home is not none) }
+
 // The hearts that one blow from it costs.
 pub fn Feature.harm(self) -> Size { [1, 1, 1, 2, 2, 3][@danger] }
 

@@ -180,7 +180,7 @@ fn Walk.strike(edit self, at: Size) {
   }
 
   @geese.remove(at)
-  @renown += feature.worth()
+  @renown += feature.worth_in(@lane.features)
   @notices.push(:struck(0))
   @record(:routed)
 }
@@ -248,11 +248,11 @@ fn Walk.pick_up(edit self, square: Point) {
       @notices.push(:found_tool(subject))
     }
     :prize(:apple) => {
-      @hearts += 1 + @lane.feature(:apple).size
+      @hearts += @lane.feature(:apple).healing()
       @record(:ate)
     }
     :prize(subject) => {
-      @renown += @lane.feature(subject).worth()
+      @renown += @lane.feature(subject).worth_in(@lane.features)
       @record(:pocketed)
     }
   }

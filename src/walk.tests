@@ -53,6 +53,19 @@ test "a prize is had once, and is worth more as it grows" {
   expect walked(".a.D", Feature { subject: :apple, size: 2 }, "eew").hearts == 8
 }
 
+test "a housed penny adds its home's worth, and a housed apple a heart" {
+  home: Subject? = each(:puddle, none)
+  features = [
+    Feature { subject: :puddle, size: 1, number: 1, danger: 2 },
+    Feature { subject: :penny, size: 1, home },
+    Feature { subject: :apple, size: 1, home },
+  ]
+
+  var trip = Walk.new(corridor(".$a.D", features), 5)
+  trip.go("eew")
+  expect (trip.renown, trip.hearts) == if home is none { (3, 7) } else { (3 + 15, 8) }
+}
+
 test "passing a thing counts once, and a better story replaces it" {
   var trip = Walk.new(corridor(".-.D", [Feature { subject: :puddle }], '.'), 5)
   trip.go("nees")
@@ -129,4 +142,12 @@ test "she doesn't say that she spared a cudgel that she has struck with" {
   trip.go("nneeewee")
   expect trip.happened is [Event { deed: :dodged, .. }]
   expect not words.account(trip.happened[0], pony_sized).contains("spared")
+}
+
+test "a housed goose adds its home's worth, even if it's routed elsewhere" {
+  var green = corridor("....", [lake, Feature { subject: :goose, home: :puddle }], '.')
+  green.nests.push(Point { x: 1, y: lane.gate.y })
+  var trip = Walk.new(green, 5)
+  trip.go("ee")
+  expect trip.geese.is_empty() and trip.renown == 4
 }

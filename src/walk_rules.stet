@@ -51,7 +51,9 @@ spec fn is_left_by(move: Move, before: Lane, after: Lane) -> Bool {
 
 spec fn Walk.hearts_gained(self, move: Move) -> Int {
   :step(x, y) = move else return 0
-  if @lane.cell(x, y).item == :prize(:apple) { 1 + @lane.form_of(:apple).size } else { 0 }
+  if @lane.cell(x, y).item != :prize(:apple) { return 0 }
+  apple = @lane.form_of(:apple)
+  apple.size + if apple.home is none { 1 } else { 2 }
 }
 
 // If she ends that move on that square. She takes at most one blow, and a goose's comes first.
@@ -73,13 +75,17 @@ spec fn cost_of_blow(source: Feature) -> Int {
 // For a goose that she routs, a penny that she picks up, or another obstacle that she passes.
 spec fn Walk.renown_gained(self, move: Move) -> Int {
   if move is :strike(at) and @geese.get(at) is some(bird) {
-    return if @geese_after(move).size < @geese.size { renown_for(bird.feature) } else { 0 }
+    return if @geese_after(move).size < @geese.size {
+      renown_with_home(bird.feature, @lane)
+    } else {
+      0
+    }
   }
 
   :step(x, y) = move else return 0
   var gained = 0
   if @lane.cell(x, y).item is some(:prize(subject)) and subject is not :apple {
-    gained += renown_for(@lane.form_of(subject))
+    gained += renown_with_home(@lane.form_of(subject), @lane)
   }
 
   if x > @furthest_column
@@ -92,6 +98,10 @@ spec fn Walk.renown_gained(self, move: Move) -> Int {
 }
 
 spec fn renown_for(thing: Feature) -> Int { (2 * thing.size + 1) * (2 * thing.danger + 1) }
+
+spec fn renown_with_home(thing: Feature, place: Lane) -> Int {
+  renown_for(thing) + if thing.home is some(home) { renown_for(place.form_of(home)) } else { 0 }
+}
 
 // She has made that move, and nothing has struck her or moved since.
 spec fn Walk.is_after_move(self, before: Walk, move: Move) -> Bool {
