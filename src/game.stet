@@ -12,7 +12,7 @@ const starting_hearts = 5
 
 pub type Phase = setting_out | walking(Walk) | telling(Evening) | legend
 
-pub type Command = go(Direction) | wait | tell(Int) | take_back | carry_on
+pub type Command = go(Direction) | wait | tell(Int) | answer(Int) | take_back | carry_on
 
 pub type Game {
   pub readonly seed: u32,
@@ -32,6 +32,9 @@ pub type Game {
   // No story counts more than she did, or more than there are.
   claim if @phase is :walking(trip) { trip.keeps_count() and trip.has_fitting_stories() }
   claim if @phase is :telling(evening) { @tale.allows(evening.happened) }
+
+  // The landlady gets an answer only to what she asked.
+  claim if @phase is :telling(evening) { @tale.allows_answer(evening) }
 
   // Every tale has all four obstacles, so she's never stuck at the inn with too little to tell.
   claim if @phase is :walking(trip) { trip.has_story_of_all_passed() }
@@ -123,12 +126,22 @@ pub fn Game.obey(edit self, command: Command) {
     @falls == old @falls and (old @phase is :telling(_) or identical(@phase, old @phase))
   }
 
+  // Only the player answers the landlady.
+  claim if @phase is :telling(evening) and evening.answer is some(event) {
+    old @phase is :telling(earlier)
+      and (earlier.answer == event
+        or (command is :answer(choice) and earlier.happened.get(choice) == event))
+  }
+
   claim @seed == old @seed
 
   match command {
     :go(direction) => @take_turn(direction)
     :wait => @take_turn(none)
     :tell(choice) => if edit @phase is :telling(evening) { evening.tell(choice) }
+    :answer(choice) => if edit @phase is :telling(evening) {
+      evening.answer_with(choice, @tale.features())
+    }
     :take_back => if edit @phase is :telling(evening) { evening.take_back() }
     :carry_on => @carry_on()
   }

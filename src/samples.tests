@@ -137,9 +137,10 @@ pub fn corridor(marks: Str, features: [Feature], verge: u8 = '#') -> Lane {
 }
 
 // For each deed, her account at its longest: "one of three", or "three of five" and up.
-pub fn wordiest_events(feature: Feature) -> List<Event> {
+pub fn wordiest_events(feature: Feature, place: Feature? = none) -> List<Event> {
+  near = if feature.subject.is_place { none } else { place }
   count = if feature.count() == 12 { 11 } else if feature.count() > 3 { 3 } else { 1 }
   Deed.all
     .filter(deed => deed.subject == feature.subject)
-    .map(deed => Event { deed, step: 1, count })
+    .map(deed => Event { deed, step: 1, count, near })
 }

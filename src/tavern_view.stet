@@ -5,7 +5,7 @@ import ./game { Command }
 import ./styles
 import ./tale { Tale }
 import ./tavern { Evening, Teller }
-import ./things { round_count }
+import ./things { Event, Feature, Subject, round_count }
 import ./words
 
 table portrait(teller: Teller) -> [Str; 3] {
@@ -18,13 +18,20 @@ table portrait(teller: Teller) -> [Str; 3] {
 pub fn show(story: Tale, evening: Evening) -> Command? {
   proved require story.allows(evening.happened)
 
+  has_landlady = evening.happened.any(event => evening.is_asked_about(event, story.features()))
   ui.label(" The Longbow Inn, evening {story.rounds + 1} of {round_count}", style: styles.heading)
   ui.scroll("evening", () => {
     ui.row(height: :fixed(10), () => for teller in Teller.all { seat(story, evening, teller) })
+    if has_landlady { landlady(story, evening) }
     if evening.listener() is some(teller) {
       ui.label(
         " What does she tell {teller.title}, who stretches the {teller.habit} of things?",
         style: styles.voice(teller),
+      )
+    } else if has_landlady and evening.answer is none {
+      ui.label(
+        " Answer with a story's number, or press Enter to go on without.",
+        style: styles.heading,
       )
     } else {
       ui.label(
@@ -33,20 +40,25 @@ pub fn show(story: Tale, evening: Evening) -> Command? {
       )
     }
 
-    choices(story, evening)
+    choices(story, evening, has_landlady)
   })
 
-  ui.label(
-    " 1-{evening.happened.size} tell   Backspace take back   c who says so?   q quit",
-    style: styles.aside,
-  )
+  first_key: Text = if has_landlady { "Enter go on" } else { "1-{evening.happened.size} tell" }
+  ui.label(" {first_key}   Backspace take back   c who says so?   q quit", style: styles.aside)
   var command: Command? = none
   for at, digit in "123456".char_list() {
-    if ui.is_pressed(:char(digit)) { command = :tell(at) }
+    if ui.is_pressed(:char(digit)) {
+      command = if evening.listener() is none { :answer(at) } else { :tell(at) }
+    }
   }
 
   if ui.is_pressed(:backspace) { command = :take_back }
   command
+}
+
+// That thing, with what has been made of it so far this evening.
+fn as_retold(story: Tale, evening: Evening, subject: Subject) -> Feature {
+  story.thread(subject).retold(evening, story.rounds + 1).feature()
 }
 
 fn seat(story: Tale, evening: Evening, teller: Teller) {
@@ -55,8 +67,10 @@ fn seat(story: Tale, evening: Evening, teller: Teller) {
   ui.panel("{teller.title}: {teller.habit}", width: :fill, border_style: border, () => {
     for line in portrait(teller) { ui.label(line, style: styles.voice(teller), align: :center) }
     if evening.told.first_where(telling => telling.teller == teller) is some(heard) {
-      retold = story.thread(heard.event.subject()).retold(evening, story.rounds + 1)
-      ui.text(words.outcry(teller, retold.feature()), align: :center)
+      ui.text(
+        words.outcry(teller, as_retold(story, evening, heard.event.subject())),
+        align: :center,
+      )
     } else {
       ui.label("")
       ui.label(if is_listening { "\"Go on, then.\"" } else { "(drinking)" }, align: :center)
@@ -64,22 +78,53 @@ fn seat(story: Tale, evening: Evening, teller: Teller) {
   })
 }
 
-fn choices(story: Tale, evening: Evening) {
+fn landlady(story: Tale, evening: Evening) {
+  said: Text = match evening.answer?.near {
+    some(place) => words.landladys_cry(as_retold(story, evening, place.subject))
+    none => "And where was this?"
+  }
+
+  ui.column(padding: (1, 0), () => ui.text("The landlady: \"{said}\"", style: styles.landlady))
+}
+
+// The untold stories make way for the landlady, or it wouldn't all fit in 24 rows.
+fn choices(story: Tale, evening: Evening, has_landlady: Bool) {
   proved require story.allows(evening.happened)
 
   for at, event in evening.happened {
-    (mark, style) = match evening.telling_about(event.subject()) {
-      some(telling) => (Text(" told"), styles.voice(telling.teller))
-      none => ("  [{at + 1}]", Style {})
+    teller = evening.telling_about(event.subject())?.teller
+    account = words.account(event, story.thread(event.subject()).feature())
+    if evening.answer is none and evening.is_asked_about(event, story.features()) {
+      list_item("  [{at + 1}]", account, styles.landlady)
+      list_item("", prospect(story, evening, event), styles.landlady)
+    } else if teller is some(listener) {
+      list_item(" told", account, styles.voice(listener))
+      if evening.answer == event {
+        list_item("", prospect(story, evening, event), styles.landlady)
+      }
+    } else if not has_landlady {
+      list_item("  [{at + 1}]", account, Style {})
     }
-
-    ui.row(() => {
-      ui.label(mark, style: style, width: :fixed(6))
-      ui.text(
-        words.account(event, story.thread(event.subject()).feature()),
-        style: style,
-        width: :fill,
-      )
-    })
   }
+}
+
+fn list_item(mark: Str, text: Str, style: Style) {
+  ui.row(() => {
+    ui.label(mark, style: style, width: :fixed(6))
+    ui.text(text, style: style, width: :fill)
+  })
+}
+
+// What that story's thing would be worth, if it lived where the story was near.
+fn prospect(story: Tale, evening: Evening, event: Event) -> Text {
+  place = event.near?.subject else panic("the landlady asks only about what was near a place")
+  home = as_retold(story, evening, place)
+  thing = Feature { ..as_retold(story, evening, event.subject()), home: place }
+  reward = if thing.subject is :apple {
+    "{thing.healing()} hearts"
+  } else {
+    "{thing.worth_in([home])} renown"
+  }
+
+  "Worth {reward} each, {words.inside(home)}."
 }

@@ -78,6 +78,7 @@ const introduction = [
   "It's a short stroll to the inn, past a puddle and one cross goose. There she'll tell three things that happened, the regulars will improve on them, and tomorrow she must walk the tale as it comes back. Five evenings of that make a legend.",
   "Only what really happens can get into the tale, so look out for a penny, $$, and an apple, o'. Apples give hearts. Pennies, obstacles passed and geese routed give renown, and the taller the tale, the more they give.",
   "Nothing moves until she does. A red square with a ! is about to be struck, so end each move somewhere else. Dodge a goose, and then walk into it while it's winded.",
+  "If a goose or prize was near a place that has been made bigger, the landlady asks where. Answer, and she moves it into that place, where it's worth more.",
 ]
 
 fn title_page() {
@@ -116,7 +117,8 @@ fn advice(feature: Feature) -> Text? {
 }
 
 fn legend_page(state: Game) {
-  page(legend.verdict(state.renown), "c who says so?   q quit, and print the legend", () => {
+  keys = "c who says so?   q quit, and print the legend   up, down scroll"
+  page(legend.verdict(state.renown), keys, () => {
     ui.label("")
     ui.with_size(height: :fit, (columns, _) => {
       for line in legend.lines(state.tale, legend.column_width(columns)) {

@@ -13,6 +13,7 @@ fn press(edit app: App, keys: Str, size: (Int, Int) = (80, 24)) -> (Text, Bool) 
 test "the title page leads to the stroll" {
   var app = App { game: Game.new(1) }
   expect press(edit app, "").0.contains("while it's\n winded.")
+  expect press(edit app, "").0.contains(each("the landlady\n asks where", "worth more."))
   expect press(edit app, "\r").0.contains("The stroll")
 }
 

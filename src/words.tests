@@ -63,6 +63,18 @@ test "in 72 columns, her account takes one line for a prize and at most two for 
   }
 }
 
+test "with its whereabouts, it takes at most two" {
+  forms = [Subject.puddle, :hedge, :molehill].flat_map(place => samples.every_form(place))
+  for feature in samples.every_form(each(Subject.goose, :penny, :apple)) {
+    // Each listener hears only five stories in all.
+    places =
+      forms.filter(place => place.size + feature.size <= 5 and place.danger + feature.danger <= 5)
+    for event in samples.wordiest_events(feature, places.max_by(place => name(place).size)) {
+      expect tui.wrap([tui.Run { text: account(event, feature) }], 72).size <= 2
+    }
+  }
+}
+
 test "the landlady's cry keeps the home as it stood that evening, and the legend has it as it is" {
   var story = samples.tale_after([])
   samples.house(edit story, [0, 4, 2], :penny, :puddle)
