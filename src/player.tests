@@ -53,7 +53,11 @@ fn is_safe(trip: Walk, way: Direction) -> Bool {
 
 fn next_move(trip: Walk, manner: Manner) -> Command {
   wanted = heading(trip)
-  if manner is :reckless or is_safe(trip, wanted) { return :go(wanted) }
+  if manner is :reckless { :go(wanted) } else { careful_move(trip, wanted) }
+}
+
+pub fn careful_move(trip: Walk, wanted: Direction) -> Command {
+  if is_safe(trip, wanted) { return :go(wanted) }
   if trip.threat_at(trip.position) is none { return :wait }
   :go(Direction.all.first_where(way => is_safe(trip, way)) else wanted)
 }
