@@ -28,6 +28,7 @@ spec fn Walk.count_shown(self, deed: Deed) -> Int {
   match occasion_of(deed, @lane) {
     :touch => count_touched(@lane.bands, deed, @done)
     :prize => @lane.number_of(deed.subject) - @lane.prizes_left(deed.subject)
+    :passing if deed is :dodged => count_outrun(@lane.nests, @lane.bands, @furthest_column)
     :passing => count_passed(@lane.bands, deed.subject, @furthest_column)
     :rout => @lane.nests.size - @geese.size
     :blow => min(@lane.number_of(:goose), 1)
@@ -55,6 +56,19 @@ spec fn count_passed(bands: [Band], subject: Subject, column: Int) -> Int {
   claim 0 <= result <= bands.count(band => band.subject == subject)
 
   bands.count(band => band.subject == subject and band.east <= column)
+}
+
+spec fn count_outrun(nests: [Point], bands: [Band], column: Int) -> Int {
+  opaque
+
+  claim 0 <= result <= nests.size
+
+  nests.count(nest => is_behind(nest, bands, column))
+}
+
+// That square is in a band that ends by that column.
+spec fn is_behind(square: Point, bands: [Band], column: Int) -> Bool {
+  bands.any(band => band.west <= square.x < band.east and band.east <= column)
 }
 
 spec fn count_told(stories: [Event], deed: Deed) -> Int {
@@ -101,31 +115,51 @@ proof fn passing_adds_one(bands: [Band], from: Int, to: Int) {
   }
 }
 
+proof fn outrunning_adds_all(place: Lane, from: Int, to: Int) {
+  require place.has_bands_in_order(), from < to
+  claim count_outrun(place.nests, place.bands, to)
+    >= count_outrun(place.nests, place.bands, from) + count_gained(:dodged, place, to)
+}
+
 // She has a story about each obstacle that she has been beyond.
 pub spec fn Walk.has_story_of_all_passed(self) -> Bool {
-  @lane.has_bands_in_order() and @position.x <= @furthest_column and every band in @lane.bands {
-    if band.subject.is_obstacle and band.east <= @furthest_column {
-      is_about(@happened, band.subject)
+  @position.x <= @furthest_column and has_stories_up_to(@furthest_column, @lane, @happened)
+}
+
+spec fn has_stories_up_to(column: Int, place: Lane, stories: [Event]) -> Bool {
+  place.has_bands_in_order()
+    and (every band in place.bands {
+      if band.subject.is_place and band.east <= column { is_about(stories, band.subject) }
+    })
+    and every nest in place.nests {
+      if is_behind(nest, place.bands, column) { is_about(stories, :goose) }
     }
-  }
 }
 
 // Each story is as it was, or has been earned on one of those occasions.
 spec fn Walk.adds_only(self, before: [Event], occasions: [Occasion]) -> Bool {
   every story in @happened {
     before.has(story)
-      or (occasions.has(occasion_of(story.deed, @lane)) and is_earned(story, before, @tools))
+      or (occasions.has(occasion_of(story.deed, @lane))
+        and is_earned(story, before, @tools, count_gained(story.deed, @lane, @position.x)))
   }
 }
 
-// A story starts at a count of one or goes up by one, names only a tool that she holds, and never
+// How many she does that to at once, in that column.
+spec fn count_gained(deed: Deed, place: Lane, x: Int) -> Int {
+  if deed is not :dodged { return 1 }
+  passed = place.bands.first_where(band => band.east == x) else return 0
+  place.nests.count(nest => passed.west <= nest.x < passed.east)
+}
+
+// A story starts at that count or goes up by it, names only a tool that she holds, and never
 // gets back a tool that it has left out.
-spec fn is_earned(story: Event, before: [Event], tools: [Subject]) -> Bool {
+spec fn is_earned(story: Event, before: [Event], tools: [Subject], count: Int) -> Bool {
   subject = story.deed.subject
   (story.lacked_tool or not subject.has_tool or tools.has(subject))
-    and (story.count == 1 or any earlier in before {
+    and (story.count == count or any earlier in before {
       earlier.deed == story.deed
-        and story.count == earlier.count + 1
+        and story.count == earlier.count + count
         and (story.lacked_tool or not earlier.lacked_tool)
     })
 }
@@ -139,6 +173,7 @@ spec fn Walk.says_where(self, before: [Event]) -> Bool {
 
 // A story of a place names no other, and nor does one of getting past a goose.
 spec fn is_where(deed: Deed, near: Feature?, place: Lane, square: Point) -> Bool {
+  opaque
   if deed.subject.is_place or deed is :dodged { return near is none }
   place.is_whereabouts(square, near?.subject)
     and if near is some(found) { found == place.form_of(found.subject) }

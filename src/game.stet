@@ -193,8 +193,31 @@ fn Game.take_turn(edit self, direction: Direction?) {
 fn Game.arrive(edit self, trip: Walk) {
   proved require identical(@phase, :walking(trip)) and trip.has_arrived()
 
+  prove every band in trip.lane.bands { band.east <= trip.position.x }
+  prove trip.lane.nests.size > 0 and trip.lane.bands.any(band => band.contains(trip.lane.nests[0]))
+  prove things.is_about(trip.happened, :goose)
+  prove every place: Subject {
+    if place.is_place { trip.lane.form_of(place).home is none }
+  }
+
+  prove has_every_obstacle(trip.happened)
   @renown = @renown_with(trip)
   @falls = 0
   if @is_stroll() { @tale = Tale.new(trip.happened) }
+  proof stories_fit_the_tale(@tale, trip)
   @phase = if @tale.rounds == round_count { :legend } else { :telling(Evening.new(trip.happened)) }
+}
+
+proof fn stories_fit_the_tale(story: Tale, trip: Walk) {
+  require trip.has_fitting_stories(), has_features_of(trip.lane, story)
+  require story.rounds > 0 or story.threads.map(thread => thread.fact) == trip.happened
+  claim story.allows(trip.happened)
+
+  if story.rounds == 0 {
+    prove every at, event in trip.happened {
+      event.count == 1 and event.fits(story.threads[at].feature())
+    }
+  } else {
+    prove every event in trip.happened { trip.lane.features.any(thing => event.fits(thing)) }
+  }
 }

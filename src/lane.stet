@@ -176,7 +176,10 @@ pub fn Lane.place_near(self, point: Point) -> Subject? {
   claim @is_whereabouts(point, result)
 
   var closest: (Int, Subject)? = none
-  for square in points_between(point.x - near_distance, point.x + near_distance + 1) {
+  squares = points_between(point.x - near_distance, point.x + near_distance + 1)
+  for at, square in squares {
+    invariant @is_closest_of(squares[..at], point, closest)
+
     place = @at(square).ground.place else continue
     distance = square.distance(point)
     if distance > near_distance { continue }

@@ -3,7 +3,7 @@ part of lane
 
 // As it's laid out, before she has taken anything.
 pub spec fn Lane.is_as_told(self) -> Bool {
-  @has_its_obstacles() and @has_its_prizes() and @has_no_untold_danger()
+  @has_its_obstacles() and @has_its_prizes() and @has_no_untold_danger() and @has_prizes_at_home()
 }
 
 // How many of that thing the lane's tale has.
@@ -12,22 +12,52 @@ pub spec fn Lane.number_of(self, subject: Subject) -> Int {
   if thing.number == 5 { 12 } else { 2 * thing.number + 1 }
 }
 
-// It has a band for each of its tale's obstacles, and no others.
+// It has all of its tale's geese, and a band for each obstacle that has no home, and no others.
 pub spec fn Lane.has_its_obstacles(self) -> Bool {
-  @is_banded() and every subject: Subject {
-    @bands.count(band => band.subject == subject)
-      == if subject.is_obstacle { @number_of(subject) } else { 0 }
+  @is_banded()
+    and @nests.size == @number_of(:goose)
+    and @has_geese_at_home()
+    and every subject: Subject {
+      @bands.count(band => band.subject == subject)
+        == if subject.is_obstacle and @form_of(subject).home is none {
+          @number_of(subject)
+        } else {
+          0
+        }
+    }
+}
+
+// Each goose starts with all of its body inside its home, or else inside a band of its own.
+pub spec fn Lane.has_geese_at_home(self) -> Bool {
+  bird = @form_of(:goose)
+  every nest in @nests {
+    @bands.any(
+      band => band.subject == (bird.home else :goose) and band.surrounds(nest.x, nest.y, bird.size)
+    )
   }
+}
+
+pub spec fn Lane.has_prizes_at_home(self) -> Bool {
+  every x in 0..@columns.size {
+    every y in 0..height {
+      if @cell(x, y).item is some(:prize(prize)) and @form_of(prize).home is some(home) {
+        @bands.any(band => band.subject == home and band.surrounds(x, y, 0))
+      }
+    }
+  }
+}
+
+// It lies on every side of that square, and of the `extent` more to its east and south.
+pub spec fn Band.surrounds(self, x: Int, y: Int, extent: Int) -> Bool {
+  @west < x and x + extent < @east - 1 and 0 < y and y + extent < height - 1
 }
 
 // Each band has only ground that suits its obstacle, or its goose. No such ground lies outside a
 // band, and they all come before the door.
 pub spec fn Lane.is_banded(self) -> Bool {
-  @has_bands_in_order()
-    and @nests.size == @bands.count(band => band.subject is :goose)
-    and every x in 0..@columns.size {
-      every y in 0..height { @may_have(@cell(x, y).ground, x) }
-    }
+  @has_bands_in_order() and every x in 0..@columns.size {
+    every y in 0..height { @may_have(@cell(x, y).ground, x) }
+  }
 }
 
 pub spec fn Lane.has_bands_in_order(self) -> Bool {
@@ -125,6 +155,24 @@ pub spec fn Lane.is_whereabouts(self, point: Point, place: Subject?) -> Bool {
       }
     }
   }
+}
+
+// The same among just those squares, with how far off the place is.
+spec fn Lane.is_closest_of(self, squares: [Point], point: Point, closest: (Int, Subject)?) -> Bool {
+  (gap, found) = closest else return every square in squares {
+    if squares_apart(square, point) <= 4 { @cell(square.x, square.y).ground.place is none }
+  }
+
+  gap <= 4
+    and squares.any(
+      square => squares_apart(square, point) == gap
+        and @cell(square.x, square.y).ground.place == found
+    )
+    and every other in squares {
+      if @cell(other.x, other.y).ground.place is some(rival) {
+        squares_apart(other, point) >= gap + Int(Int(rival) < Int(found))
+      }
+    }
 }
 
 spec fn squares_apart(a: Point, b: Point) -> Int { (a.x - b.x).abs() + (a.y - b.y).abs() }

@@ -1,6 +1,6 @@
 // Turns the features of a tale into a lane. Each obstacle gets a band of columns, with a clearing
 // before it, so the lane gets longer as the tale grows.
-part homes, proofs/maze, proofs/way_through, proofs/counts
+part homes, proofs/maze, proofs/way_through, proofs/counts, proofs/room, proofs/nests
 
 import random { Rng }
 import ./goose
@@ -24,6 +24,10 @@ const guard_radius = 2
 pub fn build(features: [Feature], edit rng: Rng) -> Lane {
   proved require features.all_distinct(feature => feature.subject)
   proved require features.any(feature => feature.subject.is_obstacle)
+  proved require things.has_sound_homes(features)
+  proved require if features.any(thing => thing.home is not none) {
+    things.has_few_prizes(features, things.round_count)
+  }
 
   claim never panics
   claim terminates
@@ -39,6 +43,7 @@ pub fn build(features: [Feature], edit rng: Rng) -> Lane {
     invariant built.features == features and leads_on(built, tools_so_far(built))
     invariant built.is_banded() and built.has_no_untold_danger() and built.has_staggered_hazards()
     invariant every subject: Subject { built.prizes_left(subject) == 0 }
+    invariant has_geese_so_far(built) and is_settled(built) and has_empty_homes(built)
     invariant at == 0 or built.columns.size > narrow_clearing
     invariant every subject: Subject {
       built.bands.count(band => band.subject == subject)
@@ -50,12 +55,15 @@ pub fn build(features: [Feature], edit rng: Rng) -> Lane {
   }
 
   prove built.has_its_obstacles() by { totals_are_as_told(built) }
+  proof homes_have_bands(built)
   spec crossed = built
   add_grass(edit built, wide_clearing, edit rng)
   proof open_ground_leads_on(crossed, built, tools_so_far(built))
-  proof clearing_has_room(built)
+  proof lane_is_roomy(built)
+  proof no_prize_is_astray(built)
   for at, feature in features {
-    invariant has_room(built, room_needed(built))
+    invariant is_roomy(built) and built.has_prizes_at_home() and is_settled(built)
+    invariant built.has_its_obstacles() and built.has_no_untold_danger()
     invariant every subject: Subject {
       is_done = not subject.is_obstacle and features[..at].any(done => done.subject == subject)
       built.prizes_left(subject) == if is_done { built.number_of(subject) } else { 0 }
@@ -78,6 +86,7 @@ fn add_clearing(edit built: Lane, obstacle: Feature, edit rng: Rng) {
   claim ends_in_clearing(built, tools_so_far(built) + tool_for(obstacle.subject))
   claim if (old built).is_banded() { built.is_banded() }
   claim has_same_prizes(built, old built) and built.columns.size >= narrow_clearing
+  claim is_extension(built, old built)
 
   is_first = not built.bands.any(band => band.subject == obstacle.subject)
   add_grass(edit built, if is_first { wide_clearing } else { narrow_clearing }, edit rng)
@@ -101,10 +110,9 @@ fn add_clearing(edit built: Lane, obstacle: Feature, edit rng: Rng) {
 
 // One of each obstacle comes in the given order, and the extra ones turn up anywhere among them.
 fn marching_order(features: [Feature], edit rng: Rng) -> List<Feature> {
-  claim every obstacle in result { features.has(obstacle) and obstacle.subject.is_obstacle }
+  claim every obstacle in result { features.has(obstacle) and obstacle.has_band() }
   claim every subject: Subject {
-    result.count(obstacle => obstacle.subject == subject)
-      == if subject.is_obstacle { total_of(features, subject) } else { 0 }
+    result.count(obstacle => obstacle.subject == subject) == total_of(features, subject)
   }
 
   obstacles = features.filter(feature => feature.has_band())
@@ -131,6 +139,9 @@ fn add_grass(edit built: Lane, width: Int, edit rng: Rng, with_verges: Bool = tr
   claim is_extension(built, old built) and built.columns.size == old built.columns.size + width
   claim every x in old built.columns.size..built.columns.size { is_bare_grass(built, x) }
   claim has_same_prizes(built, old built)
+  claim with_verges or every x in old built.columns.size..built.columns.size {
+    every y in 0..height { built.cell(x, y).ground is :grass }
+  }
 
   var north = 0, south = 0
   for x in 0..width {
@@ -155,9 +166,13 @@ fn band_width(obstacle: Feature) -> Int {
 }
 
 fn add_obstacle(edit built: Lane, obstacle: Feature, edit rng: Rng) {
-  proved require obstacle.subject.is_obstacle
+  proved require obstacle.has_band()
   proved require ends_in_clearing(built, tools_so_far(built) + tool_for(obstacle.subject))
-  proved require obstacle == built.form_of(obstacle.subject)
+  proved require obstacle == built.form_of(obstacle.subject) and is_due(built, obstacle)
+  proved require has_geese_so_far(built)
+  claim has_geese_so_far(built)
+  claim if is_settled(old built) { is_settled(built) }
+  claim if has_empty_homes(old built) { has_empty_homes(built) }
   claim never panics
   claim leads_on(built, tools_so_far(built))
   claim every subject: Subject {
@@ -199,13 +214,17 @@ fn add_obstacle(edit built: Lane, obstacle: Feature, edit rng: Rng) {
 }
 
 fn fill_band(edit built: Lane, obstacle: Feature, band: Band, center: Point, edit rng: Rng) {
-  proved require band.east == band.west + band_width(obstacle) and band.west <= center.x < band.east
+  spec extra_width = band.east - band.west - band_width(obstacle)
+  proved require extra_width >= 0 and extra_width % 2 == 0
+  proved require band.west <= center.x < band.east and (center.y - gate.y).abs() <= 2
   proved require is_within(band, built)
   proved require built.cell(center.x, center.y).ground is :grass
   proved require every x in band.west..band.east { is_bare_grass(built, x) }
   claim differs_only_in(band, old built, built)
   claim never panics
-  claim built.nests.size == old built.nests.size + Int(obstacle.subject is :goose)
+  claim has_new_nests(built, old built, band, Int(obstacle.subject is :goose), 1 + obstacle.size)
+  claim obstacle.subject is :goose or built.nests == old built.nests
+  claim if is_hill(obstacle) { has_all_junctions(built, band) }
   claim if is_hill(obstacle) { is_maze(built, band) } else { has_same_verges(built, old built) }
   claim every x in band.west..band.east {
     every y in 0..height { built.cell(x, y).ground.suits(obstacle) }
@@ -298,6 +317,7 @@ fn dig_maze(edit built: Lane, band: Band, edit rng: Rng) {
   claim never panics
   claim terminates
   claim is_maze(built, band) and differs_only_in(band, old built, built)
+  claim has_all_junctions(built, band)
 
   fill_with_rock(edit built, band)
   start = Point { x: band.west + 1, y: 1 }
@@ -321,8 +341,7 @@ fn dig_maze(edit built: Lane, band: Band, edit rng: Rng) {
   // The mouths are on rows that the tunnel uses and that no verge reaches.
   first = Point { x: band.west + 1, y: 3 + 2 * rng.below(5) }
   last = Point { x: band.east - 2, y: 3 + 2 * rng.below(5) }
-  proof junction_is_dug(built, band, first.x, first.y)
-  proof junction_is_dug(built, band, last.x, last.y)
+  proof junctions_are_dug(built, band)
   _ = dig(edit built, first, :west)
   _ = dig(edit built, last, :east)
 }
@@ -358,25 +377,23 @@ fn ways_to_dig(built: Lane, band: Band, here: Point) -> List<Direction> {
 fn scatter(edit built: Lane, prize: Feature, count: Size, home: Band?, edit rng: Rng) {
   proved require ends_in_clearing(built, tools_so_far(built))
   proved require prize == built.form_of(prize.subject) and not prize.subject.is_obstacle
-  proved require has_room(built, room_needed(built)) and prize.count() <= room_needed(built)
-  claim has_more_prizes(built, old built, prize.subject, prize.count())
-  claim has_room(built, room_needed(built))
+  proved require is_roomy(built) and count <= room_needed(built) and built.has_bands_in_order()
+  proved require home?.subject == prize.home and if home is some(band) { built.bands.has(band) }
   claim never panics
-  claim ends_in_clearing(built, tools_so_far(built)) and is_strewn(built, old built)
-  claim if (old built).has_no_untold_danger() { built.has_no_untold_danger() }
-  claim if (old built).has_staggered_hazards() { built.has_staggered_hazards() }
+  claim has_gained(built, old built, prize.subject, count)
 
   spots = choose_spots(built, count, home, edit rng)
   for placed, spot in spots {
     invariant is_strewn(built, old built)
       and has_more_prizes(built, old built, prize.subject, placed)
-    invariant every later in spots[placed..] { is_spot(built, later) }
-    invariant has_room(built, room_needed(built))
+    invariant every later in spots[placed..] { is_spot(built, home, later) }
+    invariant is_roomy(built)
+    invariant if (old built).has_prizes_at_home() { built.has_prizes_at_home() }
 
     spec earlier = built
     if built.at(spot).ground is :deeps | :hedge { built.set_ground(spot, :grass) }
     built.set_item(spot, :prize(prize.subject))
-    proof prize_takes_one_spot(earlier, built, spot, room_needed(earlier))
+    proof lane_stays_roomy(earlier, built, spot)
     endanger(edit built, prize, spot, guarded_by(built, spot))
   }
 
@@ -386,6 +403,9 @@ fn scatter(edit built: Lane, prize: Feature, count: Size, home: Band?, edit rng:
 // The squares that the prize on that spot may endanger. It leaves another item's square alone, so
 // that an earlier prize keeps its own danger, and so it does those that a home keeps.
 fn guarded_by(built: Lane, spot: Point) -> List<Point> {
+  proved require built.has_bands_in_order() and built.contains(spot)
+  claim never panics
+
   homes = built.bands.filter(band => built.is_home(band.subject))
   built.points().filter(point => {
     point == spot
@@ -396,16 +416,19 @@ fn guarded_by(built: Lane, spot: Point) -> List<Point> {
 }
 
 fn choose_spots(built: Lane, count: Size, home: Band?, edit rng: Rng) -> List<Point> {
-  proved require has_room(built, count)
-  claim result.size == count and are_spots(built, result)
+  proved require built.has_bands_in_order() and if home is some(band) { built.bands.has(band) }
+  proved require has_room(built, home, count)
+  claim never panics
+  claim result.size == count and are_spots(built, home, result)
 
   spots = built.points().filter(point => can_hold_prize(built, home, point))
-  proof room_is_found(built, spots, count)
+  proof room_is_found(built, home, spots, count)
 
   // Of two prizes that touch, the later may be left with no hazard. Homes crowd them together, so
   // where there are homes, apples keep away from pennies if there's room.
   if built.features.any(thing => thing.home is not none) {
     apart = spots.filter(spot => Direction.all.all(way => built.at(spot.toward(way)).item is none))
+    prove are_spots(built, home, apart)
     if apart.size >= count { return rng.sample(apart, count) }
   }
 
@@ -419,7 +442,7 @@ pub fn inn_corner(built: Lane) -> Point {
 
 // The door is the inn's south-west corner, and is level with the gate.
 fn add_inn(edit built: Lane, edit rng: Rng) {
-  proved require ends_in_clearing(built, tools_so_far(built))
+  proved require ends_in_clearing(built, tools_so_far(built)) and is_settled(built)
   claim never panics
   claim route.is_passable(built) and is_built_on(built, old built)
   claim has_same_prizes(built, old built)

@@ -45,7 +45,7 @@ pub spec fn can_bring(place: Lane, x: Int, y: Int, tools: [Subject]) -> Bool {
 
 pub spec fn can_reach(place: Lane, x: Int, y: Int) -> Bool { can_bring(place, x, y, []) }
 
-// She can get to the inn, and to every tool and prize.
+// She can get to the inn, and to every tool, prize and goose.
 pub spec fn is_passable(place: Lane) -> Bool {
   (any x in 0..place.columns.size {
     place.cell(x, gate.y).ground is :door and can_reach(place, x, gate.y)
@@ -53,6 +53,7 @@ pub spec fn is_passable(place: Lane) -> Bool {
     and every x in 0..place.columns.size {
       every y in 0..lane.height { place.cell(x, y).item is none or can_reach(place, x, y) }
     }
+    and every nest in place.nests { can_reach(place, nest.x, nest.y) }
 }
 
 // Walks those steps by the game's own turns, cutting any hedge and striking any goose that's in the

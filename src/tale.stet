@@ -87,6 +87,12 @@ pub type Tale { pub readonly threads: List<Thread>, pub readonly rounds: Size }
     }
   }
 
+  // Only a goose or a prize has a home, and that's a place that has been told for size.
+  claim things.has_sound_homes(@threads.map(thread => thread.feature()))
+
+  // Tally Meg hears of just one thing in an evening, so any home has room for all the prizes.
+  claim things.has_few_prizes(@threads.map(thread => thread.feature()), @rounds)
+
 pub fn Tale.new(facts: [Event]) -> Tale {
   proved require facts.all_distinct(fact => fact.deed.subject)
 
@@ -123,6 +129,12 @@ pub fn Tale.retell(edit self, evening: Evening) {
   round = @rounds + 1
   @threads = @threads.map(thread => thread.retold(evening, round))
   @rounds = round
+  proof homes_stay_sound(
+    (old @threads).map(thread => thread.feature()),
+    @threads.map(thread => thread.feature()),
+    evening,
+    old @rounds,
+  )
 }
 
 // This is the earlier tale one round later, with a link for each thing that she told that evening.
@@ -135,6 +147,7 @@ pub spec fn Tale.is_retelling(self, earlier: Tale, evening: Evening) -> Bool {
 pub fn Thread.retold(self, evening: Evening, round: Size) -> Thread {
   claim follows(self, result, evening, round)
   claim if @can_take(evening) { result.has_fitting_links() }
+  claim is_stretched(@feature(), result.feature(), evening)
 
   telling = evening.telling_about(@subject()) else return self
   link = Link {
@@ -168,4 +181,31 @@ spec fn follows(before: Thread, after: Thread, evening: Evening, round: Int) -> 
     and link.is_answer == (evening.answer == link.event)
     and link.event.deed.subject == before.fact.deed.subject
     and evening.told.any(telling => telling.teller == link.teller and telling.event == link.event)
+}
+
+// What that evening makes of a thing.
+spec fn is_stretched(before: Feature, after: Feature, evening: Evening) -> Bool {
+  opaque
+  teller = evening.telling_about(before.subject)?.teller
+  after.subject == before.subject
+    and after.size == before.size + Int(teller == :miller)
+    and after.number == before.number + Int(teller == :shepherd)
+    and after.danger == before.danger + Int(teller == :sexton)
+    and after.home
+      == if evening.answer is some(event) and event.subject() == before.subject {
+        event.near?.subject
+      } else {
+        before.home
+      }
+}
+
+proof fn homes_stay_sound(before: [Feature], after: [Feature], evening: Evening, rounds: Int) {
+  require after.size == before.size,
+    before.size <= 1 << 48,
+    every at, thing in after { is_stretched(before[at], thing, evening) }
+  require if evening.answer is some(event) { evening.is_asked_about(event, before) }
+  require things.has_sound_homes(before), things.has_few_prizes(before, rounds)
+  claim things.has_sound_homes(after) and things.has_few_prizes(after, rounds + 1)
+
+  prove every at, thing in before { is_stretched(thing, after[at], evening) }
 }

@@ -85,3 +85,27 @@ pub fn Feature.harm(self) -> Size { [1, 1, 1, 2, 2, 3][@danger] }
 pub spec fn Event.fits(self, thing: Feature) -> Bool {
   @deed.subject == thing.subject and 1 <= @count <= thing.count()
 }
+
+// Each home is an enlarged place, and what lives there isn't a place.
+pub spec fn has_sound_homes(features: [Feature]) -> Bool {
+  opaque
+  every thing in features {
+    if thing.home is some(home) {
+      home.is_place
+        and not thing.subject.is_place
+        and features.any(place => place.subject == home and place.size > 0)
+    }
+  }
+}
+
+// Between them, the penny and the apple have been told for number at most that often.
+pub spec fn has_few_prizes(features: [Feature], tellings: Int) -> Bool {
+  opaque
+  every penny in features {
+    every apple in features {
+      if penny.subject is :penny and apple.subject is :apple {
+        penny.number + apple.number <= tellings
+      }
+    }
+  }
+}

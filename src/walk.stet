@@ -96,10 +96,12 @@ pub fn Walk.act(edit self, direction: Direction?) {
   claim if (old self).has_story_of_all_passed() { @has_story_of_all_passed() }
   claim if (old self).keeps_count() { @keeps_count() }
 
-  // A turn adds at most one to a story's count, and no tool that she lacks.
+  // A turn adds to a story's count only one, or the geese that she has just got beyond, and it adds
+  // no tool that she lacks.
   claim if (old @lane).is_banded() {
     every story in @happened {
-      (old @happened).has(story) or is_earned(story, old @happened, @tools)
+      (old @happened).has(story)
+        or is_earned(story, old @happened, @tools, count_gained(story.deed, @lane, @position.x))
     }
   }
 
@@ -216,15 +218,28 @@ fn Walk.tread(edit self, square: Point) {
 }
 
 fn Walk.advance_to(edit self, column: Int) {
-  proved require column > @furthest_column
-  claim @adds_only(old @happened, [:passing])
+  proved require column > @furthest_column and column == @position.x
+  claim @adds_only(old @happened, [:passing]) and @says_where(old @happened)
   claim if (old self).keeps_count() { @keeps_count() }
+  claim if column == old @furthest_column + 1
+      and has_stories_up_to(old @furthest_column, @lane, old @happened) {
+    has_stories_up_to(column, @lane, @happened)
+  }
 
   proof passing_adds_one(@lane.bands, @furthest_column, column)
+  proof if @lane.has_bands_in_order() { outrunning_adds_all(@lane, @furthest_column, column) }
   @furthest_column = column
   passed = @lane.bands.first_where(band => band.east == column) else return
   @pass(passed.subject)
-  @outrun(@lane.nests.count(nest => passed.contains(nest)))
+
+  // She has outrun all the geese that started there.
+  geese = @lane.nests.count(nest => passed.contains(nest))
+  prove geese == count_gained(:dodged, @lane, column)
+  prove if (old self).keeps_count() {
+    @keeps_count() and count_told(@happened, :dodged) + geese <= @count_shown(:dodged)
+  }
+
+  if geese > 0 { @record(:dodged, geese) }
 }
 
 fn Walk.look_around(edit self) {
@@ -270,15 +285,19 @@ table deed_of_passing(subject: Subject, is_enlarged: Bool) -> Deed? {
 }
 
 fn Walk.pass(edit self, subject: Subject) {
-  feature = @lane.feature(subject)
-  deed = deed_of_passing(subject, feature.size > 0) else return
-  @record(deed)
-  @renown += feature.worth()
-}
+  claim @adds_only(old @happened, [:passing]) and @says_where(old @happened)
+  claim every story in @happened { story.deed is not :dodged or (old @happened).has(story) }
+  claim every deed: Deed {
+    is_passing =
+      deed.subject == subject and deed is not :dodged and occasion_of(deed, @lane) is :passing
+    count_told(@happened, deed) <= count_told(old @happened, deed) + Int(is_passing)
+  }
 
-// She has got beyond where those geese started. There's no glory in running from a goose.
-fn Walk.outrun(edit self, geese: Size) {
-  for _ in 0..geese { @record(:dodged) }
+  feature = @lane.feature(subject)
+  if deed_of_passing(subject, feature.size > 0) is some(deed) { @record(deed) }
+
+  // There's no glory in running from a goose.
+  if subject is not :goose { @renown += feature.worth() }
 }
 
 // For a deed that she can repeat, on the obstacle that has that square.
@@ -292,15 +311,18 @@ fn Walk.record_once(edit self, deed: Deed, square: Point) {
   }
 }
 
-// She has done that deed to one that she hadn't done it to before.
-fn Walk.record(edit self, deed: Deed) {
+// She has done that deed to so many that she hadn't done it to before.
+fn Walk.record(edit self, deed: Deed, count: Size = 1) {
+  proved require count > 0
   claim every story in @happened {
-    (old @happened).has(story) or (story.deed == deed and is_earned(story, old @happened, @tools))
+    (old @happened).has(story)
+      or (story.deed == deed and is_earned(story, old @happened, @tools, count))
   }
 
   claim @says_where(old @happened)
   claim every told: Deed {
-    count_told(@happened, told) <= count_told(old @happened, told) + Int(told == deed)
+    count_told(@happened, told)
+      <= count_told(old @happened, told) + if told == deed { count } else { 0 }
   }
 
   claim every subject: Subject {
@@ -308,13 +330,13 @@ fn Walk.record(edit self, deed: Deed) {
   }
 
   lacked_tool = deed.subject.has_tool and not @tools.has(deed.subject)
-  event = Event { deed, step: @turn + 1, lacked_tool, near: @whereabouts(deed) }
+  event = Event { deed, step: @turn + 1, count, lacked_tool, near: @whereabouts(deed) }
   if @happened.find_where(story => story.subject() == deed.subject) is some(at) {
     earlier = @happened[at]
     if earlier.deed == deed {
       @happened[at] = Event {
         ..event,
-        count: earlier.count + 1,
+        count: earlier.count + count,
         lacked_tool: earlier.lacked_tool or lacked_tool,
       }
 

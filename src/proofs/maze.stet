@@ -87,6 +87,27 @@ proof fn junction_is_dug(built: Lane, band: Band, x: Int, y: Int) {
   }
 }
 
+spec fn has_all_junctions(built: Lane, band: Band) -> Bool {
+  every x in band.west..band.east {
+    every y in 0..height {
+      if is_junction(band, x, y) { built.cell(x, y).ground is :tunnel }
+    }
+  }
+}
+
+proof fn junctions_are_dug(built: Lane, band: Band) {
+  require is_being_dug(built, band, []), has_one_tunnel(built, band)
+  claim has_all_junctions(built, band)
+
+  prove every x in band.west..band.east {
+    every y in 0..height {
+      if is_junction(band, x, y) { built.cell(x, y).ground is not :rock }
+    }
+  } by {
+    junction_is_dug(built, band, x, y)
+  }
+}
+
 spec fn is_hollow(built: Lane, band: Band, square: Point) -> Bool {
   band.west <= square.x < band.east
     and 0 <= square.y < height
@@ -111,5 +132,25 @@ proof fn digging_extends_tunnel(before: Lane, after: Lane, from: Point, to: Poin
         has_tunnel(after, band, Tunnel { squares: dug.squares + [to] })
       }
     }
+  }
+}
+
+// A cave is dug a square at a time, each of which is on the tunnel or is east or south of it.
+proof fn cave_joins_tunnel(before: Lane, after: Lane, band: Band, square: Point) {
+  require after.is_with_ground(before, square, :tunnel), has_one_tunnel(before, band)
+  require 0 <= band.west < square.x < band.east, 0 < square.y < height
+  require before.cell(square.x, square.y).ground is :tunnel
+    or before.cell(square.x - 1, square.y).ground is :tunnel
+    or before.cell(square.x, square.y - 1).ground is :tunnel
+  claim has_one_tunnel(after, band)
+
+  if before.cell(square.x, square.y).ground is :tunnel {
+    prove every dug: Tunnel {
+      if has_tunnel(before, band, dug) { has_tunnel(after, band, dug) }
+    }
+  } else if before.cell(square.x - 1, square.y).ground is :tunnel {
+    digging_extends_tunnel(before, after, Point { ..square, x: square.x - 1 }, square)
+  } else {
+    digging_extends_tunnel(before, after, Point { ..square, y: square.y - 1 }, square)
   }
 }

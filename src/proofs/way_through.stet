@@ -96,14 +96,15 @@ spec fn is_covering(after: Lane, before: Lane, band: Band, ground: Ground) -> Bo
   }
 }
 
-// Some empty squares that she could reach have been given a prize, and an islet if they needed one.
+// Some empty squares that she could reach have been given a prize, and any islet or glade that they
+// needed.
 spec fn is_strewn(after: Lane, before: Lane) -> Bool {
   after.features == before.features and after.columns.size == before.columns.size and every x: Int {
     every y: Int {
       (was, now) = (before.cell(x, y), after.cell(x, y))
       now == was
         or (was.item is none
-          and was.ground is :grass | :tunnel | :deeps
+          and was.ground.footing is not :solid
           and now.item is some(:prize(_))
           and (now.ground == was.ground or now.ground is :grass))
     }
@@ -330,10 +331,11 @@ proof fn inn_is_reached(before: Lane, after: Lane, tools: [Subject]) {
   spec x = before.columns.size
 
   require ends_in_clearing(before, tools), is_built_on(after, before)
-  require after.cell(x, gate.y).ground is :door
+  require after.cell(x, gate.y).ground is :door, is_settled(before), after.nests == before.nests
 
   claim route.is_passable(after)
 
   route.routes_are_kept(before, after, [])
   route.takes_step(after, x - 1, gate.y, :east, [])
+  prove every nest in before.nests { can_reach(before, nest.x, nest.y) }
 }
