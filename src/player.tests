@@ -73,6 +73,22 @@ pub fn next_command(state: Game, manner: Manner, edit rng: Rng) -> Command {
   }
 }
 
+// She tells a place to Hob and then all else that she can, and answers whenever the landlady asks.
+pub fn next_command_with_answers(state: Game, manner: Manner, edit rng: Rng) -> Command {
+  :telling(evening) = state.phase else return next_command(state, manner, edit rng)
+  choices = rng.sample(List.filled_by(evening.happened.size, at => at), evening.happened.size)
+  if evening.listener() is some(teller) {
+    untold = choices.filter(at => evening.telling_about(evening.happened[at].subject()) is none)
+    wanted =
+      untold.first_where(at => evening.happened[at].subject().is_place == (teller is :miller))
+    return :tell(wanted else untold[0])
+  }
+
+  asked =
+    choices.first_where(at => evening.is_asked_about(evening.happened[at], state.tale.features()))
+  if evening.answer is none and asked is some(choice) { :answer(choice) } else { :carry_on }
+}
+
 pub fn play_until(seed: u32, manner: Manner, is_done: fn(Game) -> Bool) -> Game {
   var state = Game.new(seed), rng = random.new(seed)
   for _ in 0..200_000 {

@@ -39,6 +39,17 @@ pub fn Thread.feature_on(self, round: Size) -> Feature {
   @feature_after(@links.count(link => link.round <= round))
 }
 
+// So the landlady's cry, which names a place as it stood that evening, never changes.
+pub proof fn later_evenings_leave_the_past(
+  thread: Thread,
+  evening: Evening,
+  round: Size,
+  past: Size,
+) {
+  require thread.links.size < round_count, past < round
+  claim thread.retold(evening, round).feature_on(past) == thread.feature_on(past)
+}
+
 // Each link's event fits the thing as it stood on the walk that she told of.
 pub spec fn Thread.has_fitting_links(self) -> Bool {
   every at, link in @links { link.event.fits(@feature_after(at)) }

@@ -174,3 +174,32 @@ test "on a small screen, the legend scrolls to its end" {
   rows = press(edit app, "\x1b[B".repeat(60), size).0.lines()
   expect rows[1..9].all(row => row.has('|')) and rows[8].contains("She ate an apple.")
 }
+
+test "a game with answers reaches its legend, and its homes can all be read at 80 by 24" {
+  (seed, manner) = each((u32(1), player.Manner.careful), (14, :reckless), (17, :careful))
+  var app = App { game: Game.new(seed) }, rng = random.new(seed)
+  while app.game.phase is not :legend {
+    app.game.obey(player.next_command_with_answers(app.game, manner, edit rng))
+    if app.game.phase is not :setting_out { continue }
+    screen = letters(press(edit app, "").0)
+    for thread in app.game.tale.threads {
+      expect screen.contains(letters(words.legend(app.game.tale, thread)))
+    }
+  }
+
+  story = copy app.game.tale
+  expect story.features().any(thing => thing.home is not none)
+  scrolling = ["", "\x1b[B".repeat(60)]
+  pages = scrolling.map(keys => press(edit app, keys).0)
+  for line in legend.lines(story) {
+    expect pages.any(shown => shown.contains("{line.fact} | {line.legend}".trim_end()))
+  }
+
+  for at, thread in story.threads {
+    app.chain_page = at
+    chain_pages = scrolling.map(keys => letters(press(edit app, keys).0.replace("┃", "")))
+    for entry in words.chain(story, thread) {
+      expect chain_pages.any(shown => shown.contains(letters(entry.source + entry.words)))
+    }
+  }
+}
