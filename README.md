@@ -13,6 +13,10 @@ the game prints the legend beside the facts:
 She only ever tells what she did, as in "She picked up one of three pennies." The stretching is all
 the listeners'.
 
+If she tells of a goose, penny or apple that was near a place that Big Hob has enlarged, the landlady
+asks "And where was this?" Answer, and she turns near into in: "Near? It was in the middle of a
+lake!" That's the thing's home from then on, and it's worth more there.
+
 ## Playing
 
     stet build
@@ -23,13 +27,14 @@ the listeners'.
 |-|-|
 | arrows, `hjkl` or `wasd` | Move. Walk into a hedge to cut it, or a goose to strike it |
 | Space | Wait a turn |
-| `1` to `6`, Backspace | At the inn, tell a thing or take it back |
+| `1` to `6`, Backspace | At the inn, tell a thing or answer the landlady, or take that back |
 | Enter | Go on |
 | `c` | "Who says so?": trace each thing back to the stroll |
 | `q` | Quit |
 
 Nothing moves until she does. Get the `@` to the inn's door, `>>`, and don't end a move on a red
-`!`. For the most renown, take the same thing to different listeners on different evenings.
+`!`. For the most renown, take the same thing to different listeners on different evenings,
+and give it a home.
 
 ## How sure it is
 
@@ -42,6 +47,9 @@ Nothing moves until she does. Get the `@` to the inn's door, `>>`, and don't end
   tells three of them, one to each listener.
 - What a listener heard is her account of the event that she told, with the thing as it stood that
   evening, and later evenings don't change it.
+- A thing gets a home, or a new one, only by the player's answer to the landlady. That's one of the
+  three stories told that evening, and the home is the place that the story was near, which has been
+  told for size. The thing's chain then has an entry for the landlady, after that evening's listener.
 - The facts are the record of the stroll, and after it none is added, lost or changed. The legend
   only ever comes after exactly five evenings.
 
@@ -51,9 +59,11 @@ Nothing moves until she does. Get the `@` to the inn's door, `>>`, and don't end
   tale says. Deep water, rock and tunnels come only from a telling for size, and hazards only from
   one for danger. An obstacle is counted by the stretch of lane that's set aside for it. That water
   or hedge really fills that stretch, and that a dangerous thing does have hazards, is only tested.
-  Very rarely, dangerous prizes take over all of a hedge's hazards (see NOTES.md).
-- There's a route from the gate to the inn, and one to each tool and prize, that needs only the
-  tools that she has come by on the way.
+  Very rarely, dangerous prizes take over all the hazards of a hedge that isn't a home.
+- Each housed penny, apple and goose starts wholly inside the stretch of one of its homes. Housed
+  geese have no stretch of their own.
+- There's a route from the gate to the inn, and one to each tool, each prize and where each goose
+  starts, that needs only the tools that she has come by on the way.
 - Hazards never strike two squares that touch in the same turn. So if one marks the square ahead,
   she can wait a turn unhurt, and that square is then clear. That leaves out the geese, which can
   corner her.
@@ -66,8 +76,11 @@ Nothing moves until she does. Get the `@` to the inn's door, `>>`, and don't end
   walk is added when she reaches the inn, divided by her tries.
 - She loses hearts only on a square that was under threat before she moved, and at most three in a
   turn. She never loses a tool or renown in the course of a walk.
-- A turn adds at most one to a story's count. It credits her with the tool only if she's holding
-  it, and a higher count never brings back a tool that was left out.
+- A turn adds at most one to a story's count, except that she outruns all the geese of a home at
+  once. It credits her with the tool only if she's holding it, and a higher count never brings back
+  a tool that was left out.
+- Whenever a story of a peck, rout, penny or apple changes, it takes the closest place within four
+  squares of her, or none if there's none. No other story has a place.
 - A story's count is at least one, and never more than the number of the thing, whether it's under
   the map, at the inn or in a chain. Nor does she count more prizes taken or geese routed than are
   gone, or more lakes crossed or hills gone under than she has been beyond.
@@ -81,14 +94,18 @@ only tested, by whole games.
 - That the screens show what's proved: the warnings, her hearts and renown, the same words at the
   inn and in the chain, and the facts beside the legend.
 - That being told for number changes nothing about each one, such as its width or how it strikes.
+- That a thing is shared evenly among its homes, no two geese overlap, and her weapon lies before
+  the first of them. That a home still bars the lane, and keeps some hazards if it's dangerous.
+- That the landlady asks whenever she should, what she says, and the worth that the inn promises.
+- That a game with no answer has the lanes and renown that it had before there was a landlady.
 - How the geese move, the wording and the keys.
 
 ## The code
 
 | In src/ | What it has |
 |-|-|
-| things, tavern, tale | Events, an evening's tellings, and the chains that they make |
-| lane, layout | The map, and how a tale becomes one |
+| things, tavern, tale | Events, an evening's tellings and answer, and the chains that they make |
+| lane, layout, homes | The map, and how a tale becomes one |
 | walk, goose | The rules of a turn |
 | game | The order of the rounds |
 | words, legend | Names, sentences and the last page |
