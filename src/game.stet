@@ -212,12 +212,4 @@ proof fn stories_fit_the_tale(story: Tale, trip: Walk) {
   require trip.has_fitting_stories(), has_features_of(trip.lane, story)
   require story.rounds > 0 or story.threads.map(thread => thread.fact) == trip.happened
   claim story.allows(trip.happened)
-
-  if story.rounds == 0 {
-    prove every at, event in trip.happened {
-      event.count == 1 and event.fits(story.threads[at].feature())
-    }
-  } else {
-    prove every event in trip.happened { trip.lane.features.any(thing => event.fits(thing)) }
-  }
 }

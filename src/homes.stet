@@ -110,7 +110,6 @@ fn settle(edit built: Lane, flock: Flock, home: Band, edit rng: Rng) {
     invariant home.west < x and x + (flock.count - placed) * flock.span < home.east
     invariant is_refloored(built, old built, home)
       and has_new_nests(built, old built, home, placed, flock.span)
-    invariant if is_tunneled(old built, home) { is_tunneled(built, home) }
 
     // A hill's tunnel has a junction on or beside every square of an odd row.
     nest = Point { x, y: 1 + 2 * rng.below((height - flock.span) / 2) }
@@ -139,10 +138,6 @@ fn make_room(edit built: Lane, home: Band, corner: Point, span: Int) {
 
   floor = floor_of(home.subject)
   for x in corner.x..corner.x + span {
-    invariant is_refloored(built, old built, home)
-    invariant x == corner.x or built.cell(corner.x, corner.y).ground == floor
-    invariant if is_tunneled(old built, home) { is_tunneled(built, home) }
-
     for y in corner.y..corner.y + span {
       invariant is_refloored(built, old built, home)
       invariant (x == corner.x and y == corner.y) or built.cell(corner.x, corner.y).ground == floor

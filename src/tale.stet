@@ -217,6 +217,4 @@ proof fn homes_stay_sound(before: [Feature], after: [Feature], evening: Evening,
   require if evening.answer is some(event) { evening.is_asked_about(event, before) }
   require things.has_sound_homes(before), things.has_few_prizes(before, rounds)
   claim things.has_sound_homes(after) and things.has_few_prizes(after, rounds + 1)
-
-  prove every at, thing in before { is_stretched(thing, after[at], evening) }
 }

@@ -144,13 +144,9 @@ proof fn cave_joins_tunnel(before: Lane, after: Lane, band: Band, square: Point)
     or before.cell(square.x, square.y - 1).ground is :tunnel
   claim has_one_tunnel(after, band)
 
-  if before.cell(square.x, square.y).ground is :tunnel {
-    prove every dug: Tunnel {
-      if has_tunnel(before, band, dug) { has_tunnel(after, band, dug) }
-    }
-  } else if before.cell(square.x - 1, square.y).ground is :tunnel {
+  if before.cell(square.x - 1, square.y).ground is :tunnel {
     digging_extends_tunnel(before, after, Point { ..square, x: square.x - 1 }, square)
-  } else {
+  } else if before.cell(square.x, square.y - 1).ground is :tunnel {
     digging_extends_tunnel(before, after, Point { ..square, y: square.y - 1 }, square)
   }
 }

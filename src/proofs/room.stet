@@ -131,7 +131,7 @@ proof fn lane_is_roomy(built: Lane) {
   prove every band in built.bands {
     if built.is_home(band.subject) { has_room(built, band, room_needed(built)) }
   } by {
-    prove room_needed(built) <= 13
+    prove room_needed(built) <= 13  // That's twelve of one prize, and one of the other.
     home_has_room(built, band)
   }
 }

@@ -337,5 +337,4 @@ proof fn inn_is_reached(before: Lane, after: Lane, tools: [Subject]) {
 
   route.routes_are_kept(before, after, [])
   route.takes_step(after, x - 1, gate.y, :east, [])
-  prove every nest in before.nests { can_reach(before, nest.x, nest.y) }
 }
