@@ -49,6 +49,7 @@ pub type Walk {
 pub fn Walk.new(take lane: Lane, hearts: Size) -> Walk {
   claim if result.lane.is_as_told() { result.keeps_count() }
   claim identical(result.lane, old lane) and result.geese.size == result.lane.nests.size
+  claim every at, bird in result.geese { bird.corner == result.lane.nests[at] }
   claim result.hearts == hearts and result.renown == 0 and result.happened.is_empty()
 
   geese = lane.nests.map(nest => Goose.new(lane.feature(:goose), nest))
