@@ -13,9 +13,9 @@ the game prints the legend beside the facts:
 She only ever tells what she did, as in "She picked up one of three pennies." The stretching is all
 the listeners'.
 
-If she tells of a goose, penny or apple that was near a place that Big Hob has enlarged, the landlady
-asks "And where was this?" Answer, and she turns near into in: "Near? It was in the middle of a
-lake!" That's the thing's home from then on, and it's worth more there.
+If she tells of a goose, penny or apple that was near a place that Big Hob has enlarged, the
+landlady asks "And where was this?" Answer, and she turns near into in: "Near? It was in the middle
+of a lake!" That's the thing's home from then on, and it's worth more there.
 
 ## Playing
 
@@ -49,7 +49,7 @@ and give it a home.
   evening, and later evenings don't change it.
 - A thing gets a home, or a new one, only by the player's answer to the landlady. That's one of the
   three stories told that evening, and the home is the place that the story was near, which has been
-  told for size. The thing's chain then has an entry for the landlady, after that evening's listener.
+  told for size. The thing's chain then has the landlady after that evening's listener.
 - The facts are the record of the stroll, and after it none is added, lost or changed. The legend
   only ever comes after exactly five evenings.
 
