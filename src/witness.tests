@@ -113,7 +113,7 @@ fn true_account(seen: Map<Feat, Scene>, feature: Feature) -> Text? {
 
 // The list that the inn would show, if the walk ended now.
 fn offered(story: Tale, trip: Walk) -> List<Text> {
-  var session = ui.Session.new((120, 24))
+  var session = ui.Session.new((160, 24))  // This keeps each story on one line.
   frame = session.render((edit provider) => with ui.View = edit provider {
     _ = tavern_view.show(story, Evening.new(trip.happened))
   })
