@@ -1,8 +1,12 @@
 # Notes
 
 ## Open questions about the spec
-- **Does the landlady name all of a home that is several?** Here she does, as every cry does: "Near?
-  It was in the middle of three lakes!" Her own account names just one: "That was near a lake."
+- **May she throw a tool where she can't get it back?** Not here, since rules 3 and 11 come first.
+  Her oar in deep water, or her shears in a thicket, would strand her. So the tool drops on the
+  square nearest the goose that she can still get to, and with no such square she doesn't throw.
+- **If she can't throw at the nearest goose, does she try the next?** She passes over one that's
+  behind rock, the inn or another goose. If it's only that the tool has nowhere to drop, she doesn't
+  throw, so that she never spends a turn on a goose that the player didn't expect.
 
 ## Rules that must always hold
 1. Everything that's exaggerated goes back to something that happened on my stroll, by a chain that
@@ -19,6 +23,8 @@
 10. Every one that the tale houses starts inside its home, with none lost or added.
 11. Whatever lives where, I can reach every tool, prize and goose, and the inn, with the tools that
     I find on the way.
+12. Throwing never copies a tool or makes one vanish. I'm holding it, or it's lying on the map.
+13. A game with no throw plays just as it would if there were no `t`, key for key.
 
 ## Other rules
 The owner has settled these readings of the spec:
@@ -31,6 +37,8 @@ The owner has settled these readings of the spec:
 - A goose may leave her no safe move.
 - A large goose's wider strike is part of its size.
 - Prizes may take over all the hazards of an obstacle that isn't a home.
+- The landlady names all of a home that is several: "Near? It was in the middle of three lakes!" Her
+  own account names just one: "That was near a lake."
 
 Her own account is the line under the map, the list at the inn, and what a listener "heard":
 - It counts only those that she did that very deed to, each once: "two of three pennies", or just
@@ -47,6 +55,8 @@ Her own account is the line under the map, the list at the inn, and what a liste
   changed two. "That's worth telling." is for a new or better deed, and not for a higher count.
 - The tavern's version (the cries, the tale that comes back, "So now" and the legend) always has the
   whole number and the grown tool.
+- A fact leaves out a tool that she had thrown and not yet taken up. So does the tavern's version,
+  until she first tells of that thing.
 
 The landlady:
 - Once three things are told, she asks about those that were near a place that has been told for
@@ -69,6 +79,22 @@ Homes:
   a thicket, which is only three squares deep, that may be just the two ends of that edge.
 - A housed goose or penny is worth its own renown plus its home's, wherever she routs the goose. A
   housed apple gives one more heart. A prize that only happens to lie in a place gains nothing.
+
+Throwing:
+- She throws the last tool in her list at the nearest goose that's two to five squares away in her
+  row or column, counting to the first square of its body there. Ties go east, west, north, south.
+- A throw flies over anything but rock, the inn (with its door) or another goose.
+- It takes a turn, in which she stays where she is, and hazards and other geese strike as usual. One
+  that can't be made takes no turn, and the screen says why.
+- The goose's marks go at once, and it neither moves nor rears on that turn or the next three. It's
+  drawn as a winded goose is. Another hit starts the count afresh.
+- A throw isn't a blow, gives no renown, and makes no story.
+- The tool drops as near the goose as it can, on a square of its flight that has no tool or prize,
+  and that she can get to with her other tools and any that she finds on the way.
+- If she's left in deep water with no oar, her first step ashore can't be taken back. So there she
+  throws only if she can step ashore, and can get to the tool from wherever she does.
+- She takes a tool up by stepping on it, after cutting any hedge there, and it goes to the end of
+  her list. What she leaves lying makes no difference to the next walk or try.
 
 The rest:
 - She has one story about each thing that she met on a walk: the most dramatic thing she did to it.
