@@ -203,3 +203,19 @@ test "a game with answers reaches its legend, and its homes can all be read at 8
     }
   }
 }
+
+// These numbers are from before she could throw. They leave out the last row, which lists the keys.
+test "a game with no throw has the screens that it always had, key for key" {
+  fingerprints = [(u32(1), player.Manner.careful), (10, :reckless)].map(((seed, manner)) => {
+    var app = App { game: Game.new(seed) }, rng = random.new(seed), hash: u32 = 0
+    while app.game.phase is not :legend {
+      app.game.obey(player.next_command_with_answers(app.game, manner, edit rng))
+      screen = press(edit app, "").0.lines()[..23].join("\n")
+      for byte in screen.bytes { hash = hash *% 31 +% u32(byte) }
+    }
+
+    hash
+  })
+
+  expect fingerprints == [2041516674, 4095260370]
+}
