@@ -270,7 +270,7 @@ fn Game.rewards(self, deed: Deed) -> List<(Int, Int)> {
   while not trip.has_arrived() {
     (renown, hearts) = (trip.renown, trip.hearts)
     way = player.heading_for(trip, point => trip.geese.any(bird => bird.covers(point)), _ => false)
-    trip.act(way else player.heading(trip))
+    trip.act(:go(way else player.heading(trip)))
     harm = trip.notices.sum(notice => if notice is :hurt_by(source) {
       trip.lane.feature(source).harm()
     } else {

@@ -6,7 +6,7 @@ import ./route
 import ./tale { Tale }
 import ./tavern { Evening }
 import ./things { Event, Feature, Subject, round_count }
-import ./walk { Walk }
+import ./walk { Action, Walk }
 
 const starting_hearts = 5
 
@@ -101,7 +101,7 @@ pub fn Game.obey(edit self, command: Command) {
 
   // A move is one turn of her walk, and is the only thing that gets her to the inn or gives renown.
   claim if old @phase is :walking(trip) and not trip.has_fallen() and command is :go(_) | :wait {
-    walked = trip.after(if command is :go(direction) { direction } else { none })
+    walked = trip.after(if command is :go(direction) { :go(direction) } else { :wait })
     if walked.has_arrived() and not walked.has_fallen() {
       @is_end_of(walked, old self)
     } else {
@@ -136,8 +136,8 @@ pub fn Game.obey(edit self, command: Command) {
   claim @seed == old @seed
 
   match command {
-    :go(direction) => @take_turn(direction)
-    :wait => @take_turn(none)
+    :go(direction) => @take_turn(:go(direction))
+    :wait => @take_turn(:wait)
     :tell(choice) => if edit @phase is :telling(evening) { evening.tell(choice) }
     :answer(choice) => if edit @phase is :telling(evening) {
       evening.answer_with(choice, @tale.features())
@@ -185,8 +185,8 @@ fn lane_for(story: Tale, seed: u32) -> Lane {
 // Her renown if that walk were to end now. It's divided by the number of tries that it took.
 pub fn Game.renown_with(self, trip: Walk) -> Size { @renown + trip.renown / (1 + @falls) }
 
-fn Game.take_turn(edit self, direction: Direction?) {
-  if edit @phase is :walking(trip) and not trip.has_fallen() { trip.act(direction) }
+fn Game.take_turn(edit self, action: Action) {
+  if edit @phase is :walking(trip) and not trip.has_fallen() { trip.act(action) }
   if @phase is :walking(ended) and ended.has_arrived() and not ended.has_fallen() { @arrive(ended) }
 }
 

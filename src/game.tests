@@ -33,10 +33,10 @@ test "however she wanders, the stroll gives her more than three things to tell" 
   var rng = random.new(seed)
   var trip = Walk.new(layout.build(Subject.all.map(subject => Feature { subject }), edit rng), 1000)
   for way in detour {
-    if not trip.has_arrived() { trip.act(way) }
+    if not trip.has_arrived() { trip.act(:go(way)) }
   }
 
-  while not trip.has_arrived() { trip.act(player.heading(trip)) }
+  while not trip.has_arrived() { trip.act(:go(player.heading(trip))) }
 
   subjects = Set.of(trip.happened.map(event => event.subject()))
   expect subjects.count(subject => subject.is_obstacle) == 4

@@ -110,7 +110,7 @@ fn press_on(edit trip: Walk, way: Direction, place: ProofOnly<Lane>) {
     invariant hearts_to_spare(trip) - 3 * turns_left >= hearts_to_spare(old trip) - 6
     decreases pluck_of(trip.geese) + turns_left
 
-    trip.act(way)
+    trip.act(:go(way))
   }
 }
 

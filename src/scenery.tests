@@ -31,7 +31,7 @@ test "she stays in view, even on a tiny screen" {
   size = each((2, 1), (21, 6), (80, 15))
   while not trip.has_arrived() {
     expect drawn(trip, size).count("@") == 1
-    trip.act(player.heading(trip))
+    trip.act(:go(player.heading(trip)))
   }
 }
 
@@ -42,7 +42,7 @@ test "wherever she gets hurt, the map had shown a warning" {
     var trip = walk_among(samples.random_features(5, edit rng), seed)
     while not trip.has_arrived() {
       before = copy trip
-      trip.act(player.heading(trip))
+      trip.act(:go(player.heading(trip)))
       if not trip.notices.any(notice => notice is :hurt_by(_)) { continue }
 
       blows += 1
@@ -57,6 +57,6 @@ test "wherever she gets hurt, the map had shown a warning" {
 test "a tunnel is hidden until she's been near it, apart from its mouths" {
   var trip = Walk.new(samples.corridor(".____________.D", []), 1)
   expect drawn(trip, (30, 15)).lines()[lane.gate.y].count("^^") == 5
-  for _ in 0..12 { trip.act(:east) }
+  for _ in 0..12 { trip.act(:go(:east)) }
   expect drawn(trip, (30, 15)).lines()[lane.gate.y].count("^^") == 0
 }

@@ -12,6 +12,8 @@ const weapon_force = 3
 // How far she can see underground.
 const sight_in_the_dark = 4
 
+pub type Action = go(Direction) | wait
+
 // Something for the player to be told.
 pub type Notice =
   | did(Deed)
@@ -65,9 +67,9 @@ pub fn Walk.threat_at(self, point: Point) -> Subject? {
   if @geese.any(bird => bird.threatens(point)) { :goose } else { @lane.hazard_at(point, @turn) }
 }
 
-// Takes a turn, by going that way or else by waiting. Walking into a wall doesn't use the turn.
-pub fn Walk.act(edit self, direction: Direction?) {
-  spec move = (old self).move_for(direction)
+// Takes a turn. Walking into a wall doesn't use the turn.
+pub fn Walk.act(edit self, action: Action) {
+  spec move = (old self).move_for(action)
   claim if move is :step(x, y) {
     (@position.x, @position.y) == (x, y) and @furthest_column == max(old @furthest_column, x)
   } else {
@@ -118,7 +120,12 @@ pub fn Walk.act(edit self, direction: Direction?) {
 
   @notices.clear()
   prove @keeps_count() == (old self).keeps_count()  // This keeps the proof quick.
-  if direction is some(way) and not @push_toward(way) { return }
+  takes_turn = match action {
+    :go(way) => @push_toward(way)
+    :wait => true
+  }
+
+  if not takes_turn { return }
   if @threat_at(@position) is some(source) { @suffer(source) }
   @move_geese()
   @turn += 1
@@ -132,15 +139,15 @@ fn Walk.move_geese(edit self) {
 }
 
 // The walk as it would be after that turn, for claims to name.
-pub fn Walk.after(self, direction: Direction?) -> Walk {
+pub fn Walk.after(self, action: Action) -> Walk {
   var later = copy self
-  later.act(direction)
+  later.act(action)
   later
 }
 
 // Returns false if there's nothing that she can do there.
 fn Walk.push_toward(edit self, way: Direction) -> Bool {
-  spec move = (old self).move_for(way)
+  spec move = (old self).move_toward(way)
   claim result == (move is not :blocked) and @is_after_move(old self, move)
   claim if move is :strike(_) { pluck_of(@geese) < pluck_of(old @geese) }
 

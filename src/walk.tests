@@ -6,7 +6,8 @@ import ./words
 // Each letter is a compass direction, or a dot to wait.
 fn Walk.go(edit self, moves: Str) {
   for letter in moves.bytes {
-    @act(Direction.all.first_where(way => way.name[0] == letter))
+    direction = Direction.all.first_where(way => way.name[0] == letter)
+    @act(if direction is some(way) { :go(way) } else { :wait })
   }
 }
 

@@ -5,8 +5,14 @@ part of walk
 // What a key comes to. A goose in her way is struck, whatever ground it stands on.
 spec type Move = wait | blocked | strike(goose_at: Int) | cut(x: Int, y: Int) | step(x: Int, y: Int)
 
-spec fn Walk.move_for(self, direction: Direction?) -> Move {
-  way = direction else return :wait
+spec fn Walk.move_for(self, action: Action) -> Move {
+  match action {
+    :go(way) => @move_toward(way)
+    :wait => :wait
+  }
+}
+
+spec fn Walk.move_toward(self, way: Direction) -> Move {
   (x, y) = (@position.x + way.dx, @position.y + way.dy)
   if @geese.find_where(bird => bird.stands_on(x, y)) is some(at) { return :strike(at) }
 

@@ -23,13 +23,13 @@ test "arrows, hjkl and wasd all move her" {
 
 test "it says which tool she lacks" {
   var trip = by_the_lake(".~D")
-  trip.act(:east)
+  trip.act(:go(:east))
   expect rendered(trip).0.contains(each("♥ ♥ ♥", "empty-handed", "She needs her oar"))
 }
 
 test "it says what she has, and what has just happened" {
   var trip = by_the_lake(".o~D")
-  for _ in 0..3 { trip.act(:east) }
+  for _ in 0..3 { trip.act(:go(:east)) }
   expect rendered(trip).0.contains(each("She has her oar.", "She rowed across a lake"))
 }
 
@@ -42,8 +42,8 @@ test "a long account is shown in full, with the notices below it" {
   var green = samples.corridor(".c.....", [geese], '.')
   green.nests.push(lane.Point { x: 3, y: lane.gate.y })
   var trip = Walk.new(green, 5)
-  trip.act(:east)
-  while trip.hearts == 5 { trip.act(none) }
+  trip.act(:go(:east))
+  while trip.hearts == 5 { trip.act(:wait) }
   expect rendered(trip).0
     .words()
     .list()

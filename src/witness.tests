@@ -153,7 +153,7 @@ test "at every turn, her account is what a witness saw" (seed: u32, has_homes: B
   while furthest_column < layout.inn_corner(trip.lane).x {
     if rng.chance(0.15) { whim = Whim.all[rng.below(Whim.all.size)] }
     earlier = (seen.size, trip.happened)
-    trip.act(next_move(trip, whim, furthest_column, edit rng))
+    trip.act(:go(next_move(trip, whim, furthest_column, edit rng)))
     furthest_column = max(furthest_column, trip.position.x)
     for feat in feats_in_sight(trip) {
       if not seen.has(feat) {
@@ -188,7 +188,7 @@ fn means_used(before: Walk, after: Walk, way: Direction) -> Subject? {
 }
 
 fn is_painless(trip: Walk, way: Direction) -> Bool {
-  later = trip.after(way)
+  later = trip.after(:go(way))
   later.turn > trip.turn and later.hearts >= trip.hearts
 }
 
@@ -207,7 +207,7 @@ test "she never says that she left unused what she has used" (seed: u32) {
     }
 
     before = copy trip
-    trip.act(way)
+    trip.act(:go(way))
     furthest_column = max(furthest_column, trip.position.x)
     if means_used(before, trip, way) is some(subject) { used.add(subject) }
     for story in trip.happened.filter(event => used.has(event.subject())) {
