@@ -93,15 +93,16 @@ table wording(deed: Deed, is_enlarged: Bool) -> (Str, Str) {
   :ate      | true  => ("She devoured THING", "")
 }
 
-fn filled_in(pattern: Str, thing: Str, feature: Feature) -> Text {
+fn filled_in(deed: Deed, thing: Str, feature: Feature, lacked_tool: Bool) -> Text {
+  (action, by_means) = wording(deed, feature.size > 0)
+  pattern = if lacked_tool { "{action}." } else { "{action}{by_means}." }
   told = pattern.replace("THING", thing)
   if means_name(feature) is some(tool) { told.replace("MEANS", tool) } else { told }
 }
 
-// The tavern's version of a deed: done to all of the thing as it now stands, with the grown tool.
-pub fn sentence(deed: Deed, feature: Feature) -> Text {
-  (action, by_means) = wording(deed, feature.size > 0)
-  filled_in("{action}{by_means}.", phrase(feature), feature)
+// A deed as done to all of the thing as it now stands. Any tool that it names is the grown one.
+pub fn sentence(deed: Deed, feature: Feature, lacked_tool: Bool = false) -> Text {
+  filled_in(deed, phrase(feature), feature, lacked_tool)
 }
 
 // Her own account of an event, given the thing as it stood on that walk.
@@ -110,9 +111,8 @@ pub fn account(event: Event, feature: Feature) -> Text {
   proved require event.fits(feature)
 
   share = if event.count < feature.count() { "{numeral(event.count)} of " } else { "" }
-  (action, by_means) = wording(event.deed, feature.size > 0)
-  pattern = if event.lacked_tool { "{action}." } else { "{action}{by_means}." }
-  filled_in(pattern, "{share}{phrase(feature)}", feature) + whereabouts(event)
+  told = filled_in(event.deed, "{share}{phrase(feature)}", feature, event.lacked_tool)
+  told + whereabouts(event)
 }
 
 // She was near just one of the place, however many there were.
@@ -123,7 +123,8 @@ fn whereabouts(event: Event) -> Text {
 }
 
 pub fn fact(thread: Thread) -> Text {
-  sentence(thread.fact.deed, thread.feature_after(0)) + whereabouts(thread.fact)
+  told = sentence(thread.fact.deed, thread.feature_after(0), thread.fact.lacked_tool)
+  told + whereabouts(thread.fact)
 }
 
 // However a thing has been told, its fact reads the same.
@@ -141,10 +142,10 @@ pub fn inside(home: Feature) -> Text {
   }
 }
 
-// The tavern goes by the last thing that she told it.
+// The tavern goes by the last thing that she told it. It adds no tool to what she has never told.
 pub fn legend(story: Tale, thread: Thread) -> Text {
   event = thread.links.last()?.event else thread.fact
-  told = sentence(event.deed, thread.feature())
+  told = sentence(event.deed, thread.feature(), event.lacked_tool and thread.links.is_empty())
   home = thread.feature().home else return told
   "{told.trim_suffix(".")}, {inside(story.thread(home).feature())}."
 }

@@ -8,6 +8,18 @@ test "the puddle becomes a lake, and her spoon an oar" {
   expect legend(story, puddle) == "She rowed across a lake with her oar."
 }
 
+test "a fact names no tool that she lacked, and nor does the legend until she tells of it" {
+  var facts = samples.facts
+  for edit event in facts[..3] { event.lacked_tool = true }
+  var story = Tale.new(facts), evening = Evening.new(facts)
+  for choice in [0, 3, 4] { evening.tell(choice) }
+  story.retell(evening)
+  expect story.threads[..2].map(thread => (fact(thread), legend(story, thread))) == [
+    ("She splashed through a puddle.", "She rowed across a lake with her oar."),
+    ("She was pecked by one cross goose.", "She was pecked by one cross goose."),
+  ]
+}
+
 test "articles and plurals" {
   expect phrase(Feature { subject: :goose }) == "one cross goose"
   expect phrase(Feature { subject: :goose, size: 1, number: 1, danger: 3 })
