@@ -17,8 +17,8 @@ pub table Direction | dx: Int | dy: Int {
   west              | -1      | 0
 }
 
-pub fn Point.toward(self, direction: Direction) -> Point {
-  Point { x: @x + direction.dx, y: @y + direction.dy }
+pub fn Point.toward(self, direction: Direction, distance: Int = 1) -> Point {
+  Point { x: @x + distance * direction.dx, y: @y + distance * direction.dy }
 }
 
 pub fn Point.distance(self, other: Point) -> Int { (@x - other.x).abs() + (@y - other.y).abs() }

@@ -1,0 +1,88 @@
+import ./lane { Ground, gate }
+import ./samples { corridor }
+import ./things { Feature }
+
+const middle = Point { x: 8, y: gate.y }
+
+fn open_grass() -> Lane { corridor(".".repeat(20), [], '.') }
+
+fn goose_at(corner: Point) -> Goose { Goose.new(Feature { subject: :goose }, corner) }
+
+// Which of the geese she hits from the middle. Each is so many squares that way from her.
+fn hit(spots: [(Direction, Int)], place: Lane = open_grass()) -> Size {
+  geese = spots.map(((way, distance)) => goose_at(middle.toward(way, distance)))
+  plan(place, geese, middle, [:goose]).goose_at
+}
+
+test "she hits a goose that's two to five squares away in her row or column" {
+  way = each(Direction.all)
+  expect hit([(way, each(2..=5))]) == 0
+  expect hit([(way, each(1, 6))]) fails :no_target
+}
+
+test "she aims at the nearest, and ties go east, west, north, south" {
+  expect hit([(:north, 3), (:east, 3)]) == 1
+  expect hit([(:north, 2), (:east, 3)]) == 0
+  expect hit([(:south, 4), (:north, 4), (:west, 4), (:east, 4)]) == 3
+  expect hit([(:south, 4), (:north, 4), (:west, 4)]) == 2
+  expect hit([(:south, 4), (:north, 4)]) == 1
+}
+
+test "a goose that's next to her shields the one behind it" {
+  expect hit([(:east, 1), (:east, 3)]) fails :no_target
+  expect hit([(:east, 1), (:east, 3), (:south, 5)]) == 2
+}
+
+test "a throw flies over anything but rock or the inn" {
+  ground = each(Ground.all)
+  var place = open_grass()
+  place.set_ground(middle.toward(:east), ground)
+  expect hit([(:east, 3), (:south, 5)], place) == if ground is :rock | :inn | :door { 1 } else { 0 }
+}
+
+test "she counts to the first square of a large goose that's on her line" {
+  cart_sized = Feature { subject: :goose, size: 2 }
+  y = middle.y - each(0..=2)
+  far = Goose.new(cart_sized, Point { x: 1, y })
+  expect plan(open_grass(), [far], middle, [:goose]).landing == middle.toward(:west, 4)
+
+  beside = Goose.new(cart_sized, Point { x: 5, y })
+  expect plan(open_grass(), [beside], middle, [:goose]) fails :no_target
+}
+
+// The column where the last of those tools drops, if she throws from the gate at a goose that's at
+// the far end.
+fn drop(marks: Str, tools: [Subject], verge: u8 = '#') -> Int {
+  bird = goose_at(gate.toward(:east, marks.size - 1))
+  plan(corridor(marks, [], verge), [bird], gate, tools).landing.x
+}
+
+test "the tool drops as near the goose as it can, but not on a tool or a prize" {
+  expect ["......", "....$.", "..oa$.", "..$.a."].map(marks => drop(marks, [:goose]))
+    == [4, 3, 1, 3]
+  expect drop(".$o.", [:goose]) fails :no_room
+  expect drop("....", []) fails :empty_handed
+}
+
+test "it drops in deep water or a hedge only if she can get it out" {
+  (marks, tool) = each(("..~~.", Subject.puddle), ("..%%.", :hedge))
+  expect drop(marks, [tool, :goose]) == 3
+  expect drop(marks, [:goose, tool]) == 1 and drop(marks, [:goose]) == 1
+  expect drop(marks[1..], [tool]) fails :out_of_reach
+  expect drop(".o~~.", [:goose]) == 3
+}
+
+test "her scissors go over a hedge only if there's a way round it" {
+  expect drop("..%..", [:hedge], '.') == 3 and drop("..%..", [:hedge]) == 1
+}
+
+test "she throws her oar from deep water only if she can step ashore" {
+  expect drop("~-..", [:puddle]) == 2
+  expect drop("~~..", [:puddle]) fails :out_of_reach
+}
+
+test "it never drops beyond the edge of the lane" {
+  var place = corridor("....", [], '.')
+  place.set_ground(gate.toward(:east, 2), :nothing)
+  expect plan(place, [goose_at(gate.toward(:east, 3))], gate, [:goose]).landing.x == 1
+}
