@@ -1,10 +1,15 @@
 // Whether she could go and fetch a thing, from where she stands partway through a walk.
+part fetch_rules
+
 import ./lane { Direction, Lane, Point }
+import ./route { can_tread }
 import ./things { Subject }
 
 // Whether she can get to that square, with those tools and any that she finds on the way. If she's
 // afloat with no oar, she can't take back her first step, so it mustn't matter which way that goes.
 pub fn is_sure_to_reach(place: Lane, from: Point, tools: [Subject], goal: Point) -> Bool {
+  claim result == can_fetch(place, from, tools, goal.x, goal.y)
+
   if place.at(from).ground.admits(tools) { return reachable(place, from, tools).has(goal) }
 
   shores =
@@ -14,9 +19,27 @@ pub fn is_sure_to_reach(place: Lane, from: Point, tools: [Subject], goal: Point)
 
 // This leaves out the door, since the walk would end there.
 fn reachable(place: Lane, start: Point, held: [Subject]) -> Set<Point> {
+  spec outset = Start { x: start.x, y: start.y, held }
+  claim every goal: Point { result.has(goal) == can_walk(place, outset, goal.x, goal.y) }
+
   var tools = copy held, reached = Set<Point>()
   var pending: List<Point> = [start], barred = List<Point>()
+  spec var tour: List<Point> = []
   while pending.pop() is some(square) {
+    invariant is_tour(place, outset, tour)
+    invariant every point: Point { reached.has(point) == tour.has(point) }
+    invariant every tool: Subject { tools.has(tool) == has_come_by(place, outset, tour, tool) }
+    invariant every next in pending { adjoins(outset, tour, next) }
+    invariant every next in barred {
+      adjoins(outset, tour, next) and not can_enter(place, outset, tour, next)
+    }
+
+    invariant every next: Point {
+      if adjoins(outset, tour, next) and place.cell(next.x, next.y).ground is not :door {
+        reached.has(next) or pending.has(next) or barred.has(next)
+      }
+    }
+
     cell = place.at(square)
     if reached.has(square) or cell.ground is :door { continue }
     if not cell.ground.admits(tools) {
@@ -25,6 +48,7 @@ fn reachable(place: Lane, start: Point, held: [Subject]) -> Set<Point> {
     }
 
     reached.add(square)
+    spec tour += [square]
     pending += Direction.all.map(way => square.toward(way))
     if cell.item is some(:tool(found)) {
       tools.push(found)
@@ -32,5 +56,6 @@ fn reachable(place: Lane, start: Point, held: [Subject]) -> Set<Point> {
     }
   }
 
+  proof full_tour_has_all(place, outset, Tour { squares: tour })
   reached
 }

@@ -1,4 +1,6 @@
 // Which goose a throw would hit, and where the tool would drop.
+part throwing_rules
+
 import ./fetch
 import ./goose { Goose }
 import ./lane { Direction, Lane, Point }
@@ -16,11 +18,23 @@ pub type Refusal = empty_handed | no_target | no_room | out_of_reach
 
 // `tools` is what she holds, and she throws the last of them.
 pub fn plan(place: Lane, geese: [Goose], from: Point, tools: [Subject]) -> Throw {
+  claim if outcome(place, geese, from, tools) is some(due) {
+    succeeds
+      and (result.goose_at, result.landing.x, result.landing.y) == (due.goose_at, due.x, due.y)
+  } else {
+    fails
+  }
+
   if tools.is_empty() { fail Refusal.empty_handed }
   target = aim(place, geese, from) else fail Refusal.no_target
 
   var refusal = Refusal.no_room
   for distance in reverse 1..target.distance {
+    spec kept = tools[..tools.size - 1]
+
+    invariant drop_distance(place, from, kept, target.way, distance - 1)
+      == drop_distance(place, from, kept, target.way, target.distance - 1)
+
     landing = from.toward(target.way, distance)
     if place.at(landing).item is not none { continue }
 
@@ -38,8 +52,21 @@ pub fn plan(place: Lane, geese: [Goose], from: Point, tools: [Subject]) -> Throw
 data Target { goose_at: Size, way: Direction, distance: Int }
 
 fn aim(place: Lane, geese: [Goose], from: Point) -> Target? {
+  claim if result is some(target) {
+    line_of_throw(place, geese, from) == (target.way, target.distance)
+      and goose_along(geese, from, target.way, target.distance) == target.goose_at
+  } else {
+    line_of_throw(place, geese, from) is none
+  }
+
   for distance in min_range..=max_range {
-    for way in aiming_order {
+    invariant every nearer in 2..distance { line_at(place, geese, from, nearer) is none }
+
+    for at, way in aiming_order {
+      invariant every earlier in aiming_order[..at] {
+        not can_hit(place, geese, from, earlier, distance)
+      }
+
       goose_at = geese.find_where(bird => bird.covers(from.toward(way, distance))) else continue
       if is_clear(place, geese, from, way, distance) { return Target { goose_at, way, distance } }
     }
@@ -50,6 +77,8 @@ fn aim(place: Lane, geese: [Goose], from: Point) -> Target? {
 
 // Whether nothing stops a throw short of that distance.
 fn is_clear(place: Lane, geese: [Goose], from: Point, way: Direction, distance: Int) -> Bool {
+  claim result == flies_to(place, geese, from, way, distance)
+
   for along in 1..distance {
     square = from.toward(way, along)
     if place.at(square).ground is :rock | :inn | :door { return false }

@@ -1,0 +1,64 @@
+// The rules of a throw, as NOTES.md gives them. They use none of the code's own numbers or helpers.
+part of throwing
+
+// Which goose she hits, and where the tool drops.
+pub spec data Outcome { goose_at: Int, x: Int, y: Int }
+
+// It's none if she can't throw.
+pub spec fn outcome(place: Lane, geese: [Goose], from: Point, tools: [Subject]) -> Outcome? {
+  opaque
+
+  if tools.is_empty() { return none }
+  (way, distance) = try line_of_throw(place, geese, from)
+  along = try drop_distance(place, from, tools[..tools.size - 1], way, distance - 1)
+  Outcome {
+    goose_at: try goose_along(geese, from, way, distance),
+    x: from.x + along * way.dx,
+    y: from.y + along * way.dy,
+  }
+}
+
+// The way to the nearest goose that she can hit, and how far it is.
+spec fn line_of_throw(place: Lane, geese: [Goose], from: Point) -> (Direction, Int)? {
+  line_at(place, geese, from, 2)
+    else line_at(place, geese, from, 3)
+    else line_at(place, geese, from, 4)
+    else line_at(place, geese, from, 5)
+}
+
+spec fn line_at(place: Lane, geese: [Goose], from: Point, distance: Int) -> (Direction, Int)? {
+  ways = [Direction.east, :west, :north, :south]
+  (try ways.first_where(way => can_hit(place, geese, from, way, distance)), distance)
+}
+
+spec fn can_hit(place: Lane, geese: [Goose], from: Point, way: Direction, distance: Int) -> Bool {
+  goose_along(geese, from, way, distance) is not none
+    and flies_to(place, geese, from, way, distance)
+}
+
+spec fn flies_to(place: Lane, geese: [Goose], from: Point, way: Direction, distance: Int) -> Bool {
+  opaque
+  every along in 1..distance {
+    goose_along(geese, from, way, along) is none
+      and place.cell(from.x + along * way.dx, from.y + along * way.dy).ground is not :rock | :inn
+        | :door
+  }
+}
+
+spec fn goose_along(geese: [Goose], from: Point, way: Direction, along: Int) -> Int? {
+  geese.find_where(bird => bird.stands_on(from.x + along * way.dx, from.y + along * way.dy))
+}
+
+// The furthest square, up to that one, that has nothing on it and that she's sure to get to.
+spec fn drop_distance(
+  place: Lane,
+  from: Point,
+  kept: [Subject],
+  way: Direction,
+  along: Int,
+) -> Int? {
+  if along < 1 { return none }
+  (x, y) = (from.x + along * way.dx, from.y + along * way.dy)
+  if place.cell(x, y).item is none and fetch.can_fetch(place, from, kept, x, y) { return along }
+  drop_distance(place, from, kept, way, along - 1)
+}
