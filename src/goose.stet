@@ -5,6 +5,9 @@ import ./things { Feature }
 const eyesight = 6
 const winded_turns = 2
 
+// A throw winds it for that turn and the next three.
+const reeling_turns = 4
+
 pub type Mood = grazing | chasing | rearing(List<Point>) | winded(turns_left: Int)
 
 // Its body is a square, with `corner` at the north-west. It flees when its pluck runs out.
@@ -47,6 +50,9 @@ pub fn Goose.body(self) -> List<Point> {
 
   squares
 }
+
+// A thrown tool has hit it, so it gives up any squares that it has marked.
+pub fn Goose.reel(edit self) { @mood = :winded(reeling_turns) }
 
 // The goose a turn later. `flock` is all the geese, with this one among them.
 pub fn Goose.after_turn(self, prey: Point, place: Lane, flock: [Goose]) -> Goose {

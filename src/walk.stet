@@ -4,6 +4,7 @@ part walk_rules, account_rules
 import ./goose { Goose }
 import ./lane { Band, Cell, Direction, Lane, Point }
 import ./things { Deed, Event, Feature, Subject, is_about }
+import ./throwing { Refusal }
 
 // The pluck that a goose loses to a blow from the weapon that grew with it. Any other blow takes
 // one.
@@ -12,7 +13,7 @@ const weapon_force = 3
 // How far she can see underground.
 const sight_in_the_dark = 4
 
-pub type Action = go(Direction) | wait
+pub type Action = go(Direction) | wait | throw
 
 // Something for the player to be told.
 pub type Notice =
@@ -21,6 +22,8 @@ pub type Notice =
   | lacks_tool(Subject)
   | hurt_by(Subject)
   | struck(blows_left: Int)
+  | threw(Subject)
+  | cannot_throw(Refusal)
 
 pub type Walk {
   pub readonly lane: Lane,
@@ -67,7 +70,7 @@ pub fn Walk.threat_at(self, point: Point) -> Subject? {
   if @geese.any(bird => bird.threatens(point)) { :goose } else { @lane.hazard_at(point, @turn) }
 }
 
-// Takes a turn. Walking into a wall doesn't use the turn.
+// Takes a turn. Walking into a wall doesn't use the turn, and nor does a throw that she can't make.
 pub fn Walk.act(edit self, action: Action) {
   spec move = (old self).move_for(action)
   claim if move is :step(x, y) {
@@ -91,9 +94,9 @@ pub fn Walk.act(edit self, action: Action) {
   claim if @hearts < old @hearts { (old self).threat_at(@position) is not none }
   claim @hearts >= old @hearts - 3 and @renown >= old @renown
 
-  // A tool that has got her past one obstacle is still there for the next.
-  claim every tool in old @tools { @tools.has(tool) }
-  claim @tools == old @tools + (old self).tools_gained(move)
+  // A tool that has got her past one obstacle is still there for the next, unless she throws it.
+  claim move is :throw(_, _) or every tool in old @tools { @tools.has(tool) }
+  claim @tools == (old self).tools_after(move)
   claim is_left_by(move, old @lane, @lane)
   claim if (old @lane).has_its_obstacles() { @lane.has_its_obstacles() }
   claim if (old self).has_story_of_all_passed() { @has_story_of_all_passed() }
@@ -123,6 +126,7 @@ pub fn Walk.act(edit self, action: Action) {
   takes_turn = match action {
     :go(way) => @push_toward(way)
     :wait => true
+    :throw => @throw()
   }
 
   if not takes_turn { return }
@@ -164,6 +168,23 @@ fn Walk.push_toward(edit self, way: Direction) -> Bool {
   }
 
   if ground is :hedge { @cut(target) } else { @enter(target) }
+  true
+}
+
+// Returns false if she can't.
+fn Walk.throw(edit self) -> Bool {
+  spec move = (old self).move_for(:throw)
+  claim result == (move is not :blocked) and @is_after_move(old self, move)
+
+  planned = throwing.plan(@lane, @geese, @position, @tools) catch refusal {
+    @notices.push(:cannot_throw(refusal))
+    return false
+  }
+
+  tool = @tools.pop() else panic("a throw is refused if she's empty-handed")
+  @lane.set_item(planned.landing, :tool(tool))
+  @geese[planned.goose_at].reel()
+  @notices.push(:threw(tool))
   true
 }
 

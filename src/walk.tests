@@ -3,11 +3,14 @@ import ./samples { corridor }
 import ./things { Feature }
 import ./words
 
-// Each letter is a compass direction, or a dot to wait.
+// Each letter is a compass direction, t to throw, or a dot to wait.
 fn Walk.go(edit self, moves: Str) {
   for letter in moves.bytes {
-    direction = Direction.all.first_where(way => way.name[0] == letter)
-    @act(if direction is some(way) { :go(way) } else { :wait })
+    @act(match letter {
+      't' => :throw
+      '.' => :wait
+      else => :go(Direction.all.first_where(way => way.name[0] == letter) else panic("no such way"))
+    })
   }
 }
 
@@ -151,4 +154,70 @@ test "a housed goose adds its home's worth, even if it's routed elsewhere" {
   var trip = Walk.new(green, 5)
   trip.go("ee")
   expect trip.geese.is_empty() and trip.renown == 4
+}
+
+const vicious = Feature { subject: :goose, danger: 1 }
+
+test "a throw takes away a goose's marks at once, and is no blow and no story" {
+  var trip = facing_goose("......", vicious, 2)
+  trip.go("..")
+  expect trip.threat_at(trip.position) == :goose
+  trip.go("t")
+  expect trip.lane.points().all(point => trip.threat_at(point) is none)
+  expect trip.hearts == 5 and trip.turn == 3 and trip.position == lane.gate
+  expect trip.tools.is_empty() and trip.lane.at(lane.gate.toward(:east)).item == :tool(:goose)
+  expect trip.geese[0].pluck == 2 and trip.renown == 0 and trip.happened.is_empty()
+  expect trip.notices == [:threw(:goose)]
+}
+
+test "a cudgel that she throws and takes up again strikes as hard as ever" {
+  var trip = facing_goose(".c......", Feature { subject: :goose, size: 1 }, 4)
+  trip.go("et")
+  expect trip.lane.at(trip.position.toward(:east, 2)).item == :tool(:goose)
+  trip.go("eee")
+  expect trip.notices == [:struck(1)]
+}
+
+test "a goose reels for that turn and the next three, and another hit starts the count afresh" {
+  var trip = facing_goose("........", vicious, 3)
+  trip.tools.push(:puddle)
+  trip.go(each("t", "tt", "t..t", "t...t"))
+  for _ in 0..4 {
+    expect trip.geese[0].corner.x == 3 and trip.threat_at(trip.position) is none
+    trip.go(".")
+  }
+
+  expect trip.geese[0].corner.x == 2 and trip.threat_at(trip.position) == :goose
+}
+
+test "a hazard still strikes as she throws" {
+  var trip = facing_goose("......", vicious, 4)
+  trip.lane.hazards[lane.gate] = Hazard { source: :molehill, period: 3, offset: 0 }
+  trip.go("t")
+  expect trip.hearts == 4 and trip.notices == [:threw(:goose), :hurt_by(:molehill)]
+}
+
+test "so does another goose" {
+  var trip = facing_goose("......", Feature { ..vicious, number: 1 }, 2)
+  trip.geese.push(Goose.new(trip.geese[0].feature, lane.gate.toward(:north, 2)))
+  trip.go("..t")
+  expect trip.hearts == 4
+  expect trip.happened is [Event { deed: :pecked, lacked_tool: true, .. }]
+}
+
+test "with rock between her and the goose, a throw changes nothing and takes no turn" {
+  var hill = corridor("_#_", [vicious])
+  hill.nests.push(lane.gate.toward(:east, 2))
+  trip = Walk.new(hill, 5)
+  expect trip.after(:throw) == Walk { ..trip, notices: [:cannot_throw(:no_target)] }
+}
+
+test "she cuts her way to a twig that has dropped in a hedge" {
+  var green = corridor(".%..", [Feature { subject: :hedge }, vicious])
+  green.nests.push(lane.gate.toward(:east, 2))
+  var trip = Walk.new(green, 5)
+  trip.go("te")
+  expect trip.tools == [:hedge]
+  trip.go("e")
+  expect trip.tools == [:hedge, :goose]
 }

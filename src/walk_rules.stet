@@ -3,12 +3,23 @@
 part of walk
 
 // What a key comes to. A goose in her way is struck, whatever ground it stands on.
-spec type Move = wait | blocked | strike(goose_at: Int) | cut(x: Int, y: Int) | step(x: Int, y: Int)
+spec type Move =
+  | wait
+  | blocked
+  | strike(goose_at: Int)
+  | cut(x: Int, y: Int)
+  | step(x: Int, y: Int)
+  | throw(tool: Subject, throwing.Outcome)
 
 spec fn Walk.move_for(self, action: Action) -> Move {
   match action {
     :go(way) => @move_toward(way)
     :wait => :wait
+    :throw => {
+      tool = @tools.last() else return :blocked
+      hit = throwing.outcome(@lane, @geese, @position, @tools) else return :blocked
+      :throw(tool, hit)
+    }
   }
 }
 
@@ -26,6 +37,10 @@ spec fn Walk.move_toward(self, way: Direction) -> Move {
 
 // The geese once she has moved, and before they do. One with no pluck left has fled.
 spec fn Walk.geese_after(self, move: Move) -> [Goose] {
+  if move is :throw(_, hit) and @geese.get(hit.goose_at) is some(target) {
+    return @geese.with_item_at(hit.goose_at, Goose { ..target, mood: :winded(4) })
+  }
+
   :strike(at) = move else return @geese
   bird = @geese.get(at) else return @geese
   force = if bird.feature.size > 0 and @tools.has(:goose) { 3 } else { 1 }
@@ -36,11 +51,16 @@ spec fn Walk.geese_after(self, move: Move) -> [Goose] {
 // The most blows that it could take to rout them all.
 pub spec fn pluck_of(geese: [Goose]) -> Int { geese.sum(bird => max(bird.pluck, 1)) }
 
-spec fn Walk.tools_gained(self, move: Move) -> [Subject] {
-  if move is :step(x, y) and @lane.cell(x, y).item is some(:tool(found)) { [found] } else { [] }
+spec fn Walk.tools_after(self, move: Move) -> [Subject] {
+  match move {
+    :step(x, y) if @lane.cell(x, y).item is some(:tool(found)) => @tools + [found]
+    :throw(_, _) if not @tools.is_empty() => @tools[..@tools.size - 1]
+    else => @tools
+  }
 }
 
-// She takes what she steps on, and leaves stubble where she cuts. The rest of the lane stays.
+// She takes what she steps on, and leaves stubble where she cuts and a tool where it drops. The
+// rest of the lane stays.
 spec fn is_left_by(move: Move, before: Lane, after: Lane) -> Bool {
   identical(after, Lane { ..before, columns: after.columns })
     and after.columns.size == before.columns.size
@@ -49,7 +69,10 @@ spec fn is_left_by(move: Move, before: Lane, after: Lane) -> Bool {
         was = before.cell(x, y)
         after.cell(x, y) == Cell {
           ground: if move == :cut(x, y) { :stubble } else { was.ground },
-          item: if move == :step(x, y) { none } else { was.item },
+          item: match move {
+            :throw(tool, hit) if (hit.x, hit.y) == (x, y) => :tool(tool)
+            else => if move == :step(x, y) { none } else { was.item }
+          },
         }
       }
     }
@@ -117,7 +140,7 @@ spec fn Walk.is_after_move(self, before: Walk, move: Move) -> Bool {
       == if move is :step(x, _) { max(before.furthest_column, x) } else { before.furthest_column }
     and @hearts == before.hearts + before.hearts_gained(move)
     and @renown == before.renown + before.renown_gained(move)
-    and @tools == before.tools + before.tools_gained(move)
+    and @tools == before.tools_after(move)
     and @geese == before.geese_after(move)
     and is_left_by(move, before.lane, @lane)
     and @says_where(before.happened)

@@ -6,6 +6,7 @@ import ./lane { Direction }
 import ./scenery
 import ./styles
 import ./things { Subject, round_count }
+import ./throwing { Refusal }
 import ./walk { Notice, Walk }
 import ./words
 
@@ -89,6 +90,13 @@ fn protest() {
   )
 }
 
+table excuse(refusal: Refusal) -> Str {
+  :empty_handed => "She has nothing to throw."
+  :no_target    => "No goose is in a clear line, two to five squares away."
+  :no_room      => "There's nowhere for it to drop."
+  :out_of_reach => "She might never get it back."
+}
+
 fn announcement(trip: Walk, notice: Notice) -> Run {
   text: Text = match notice {
     :did(_) => "That's worth telling."
@@ -97,6 +105,8 @@ fn announcement(trip: Walk, notice: Notice) -> Run {
     :hurt_by(source) => "The {words.name(trip.lane.feature(source))} gets her!"
     :struck(0) => "The goose flees."
     :struck(left) => "Thwack! {left.with_noun("more blow", "more blows")} should do it."
+    :threw(tool) => "She throws her {tool_name(trip, tool)}. The goose reels."
+    :cannot_throw(refusal) => excuse(refusal)
   }
 
   Run {
