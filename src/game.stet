@@ -12,7 +12,7 @@ const starting_hearts = 5
 
 pub type Phase = setting_out | walking(Walk) | telling(Evening) | legend
 
-pub type Command = go(Direction) | wait | tell(Int) | answer(Int) | take_back | carry_on
+pub type Command = go(Direction) | wait | throw | tell(Int) | answer(Int) | take_back | carry_on
 
 pub type Game {
   pub readonly seed: u32,
@@ -80,6 +80,15 @@ spec fn Game.is_end_of(self, trip: Walk, before: Game) -> Bool {
     and @falls == 0
 }
 
+spec fn action_for(command: Command) -> Action? {
+  match command {
+    :go(direction) => :go(direction)
+    :wait => :wait
+    :throw => :throw
+    :tell(_) | :answer(_) | :take_back | :carry_on => none
+  }
+}
+
 // A command that makes no sense in this phase does nothing.
 pub fn Game.obey(edit self, command: Command) {
   // Once the stroll is over, no fact is added, lost or changed.
@@ -100,8 +109,10 @@ pub fn Game.obey(edit self, command: Command) {
   }
 
   // A move is one turn of her walk, and is the only thing that gets her to the inn or gives renown.
-  claim if old @phase is :walking(trip) and not trip.has_fallen() and command is :go(_) | :wait {
-    walked = trip.after(if command is :go(direction) { :go(direction) } else { :wait })
+  claim if old @phase is :walking(trip)
+      and not trip.has_fallen()
+      and action_for(command) is some(action) {
+    walked = trip.after(action)
     if walked.has_arrived() and not walked.has_fallen() {
       @is_end_of(walked, old self)
     } else {
@@ -122,7 +133,9 @@ pub fn Game.obey(edit self, command: Command) {
       and route.is_passable(trip.lane)
       and trip.lane.has_staggered_hazards()
       and trip.lane.is_as_told()
-  } else if not (old @phase is :walking(trip) and trip.hearts > 0 and command is :go(_) | :wait) {
+  } else if not (old @phase is :walking(trip)
+      and trip.hearts > 0
+      and action_for(command) is not none) {
     @falls == old @falls and (old @phase is :telling(_) or identical(@phase, old @phase))
   }
 
@@ -138,6 +151,7 @@ pub fn Game.obey(edit self, command: Command) {
   match command {
     :go(direction) => @take_turn(:go(direction))
     :wait => @take_turn(:wait)
+    :throw => @take_turn(:throw)
     :tell(choice) => if edit @phase is :telling(evening) { evening.tell(choice) }
     :answer(choice) => if edit @phase is :telling(evening) {
       evening.answer_with(choice, @tale.features())

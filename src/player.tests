@@ -111,6 +111,7 @@ pub fn keys_for_game(seed: u32) -> (Text, Game) {
       :go(:west) => "h"
       :go(:east) => "l"
       :wait => " "
+      :throw => "t"
       :tell(choice) | :answer(choice) => "{choice + 1}"
       :take_back => "\x7f"
       :carry_on => "\r"

@@ -1,6 +1,7 @@
 import random
 import ./lane { Direction }
 import ./player
+import ./walk { Walk }
 
 // The screen after those keys, and whether they quit the program.
 fn press(edit app: App, keys: Str, size: (Int, Int) = (80, 24)) -> (Text, Bool) {
@@ -150,7 +151,7 @@ test "all through a game, the screen has her renown, the evening, and just the t
 }
 
 const stray_keys = [
-  "h", "j", "k", "l", " ", "1", "4", "6", "7", "\r", "\x7f", "cc", "c\x1b[Dc", "qn",
+  "h", "j", "k", "l", " ", "t", "1", "4", "6", "7", "\r", "\x7f", "cc", "c\x1b[Dc", "qn",
 ]
 
 test "stray keys never stop a game from reaching its legend" {
@@ -218,4 +219,73 @@ test "a game with no throw has the screens that it always had, key for key" {
   })
 
   expect fingerprints == [2041516674, 4095260370]
+}
+
+fn App.trip(self) -> Walk {
+  :walking(trip) = @game.phase else panic("she's on a walk")
+  trip
+}
+
+// What the screen shows so many squares east of her.
+fn glyph_east(screen: Str, squares: Int) -> Text {
+  row = screen.lines().first_where(line => line.has('@')) else panic("she's in view")
+  row[row.find_or_end('@') + 2 * squares..][..2]
+}
+
+test "she throws her scissors once the goose is in range, takes them up and routs it" {
+  var app = App { game: Game.new(10) }
+  expect press(edit app, "\rllllllt").0.contains("No goose is in a clear line")
+  expect app.trip().turn == 6 and app.trip().tools.size == 3
+
+  screen = press(edit app, "lt").0
+  expect screen.contains("She throws her scissors. The goose reels.")
+  expect screen.contains("She has her spoon, twig.")
+  expect glyph_east(screen, 3) == "8<" and glyph_east(screen, 4) == "<g"
+
+  for squares in reverse 1..=3 {
+    expect glyph_east(press(edit app, "l").0, squares) == "<g"
+    expect app.trip().lane.points().all(point => app.trip().threat_at(point) is none)
+  }
+
+  expect press(edit app, "").0.contains("She takes up her scissors.")
+  expect press(edit app, "l").0.contains("Thwack! 1 more blow should do it.")
+  expect press(edit app, "l").0.contains("The goose flees.") and app.trip().hearts == 5
+}
+
+test "she throws all three tools, and gathers them before the goose moves" {
+  var app = App { game: Game.new(10) }
+  thrown = press(edit app, "\rlllllllttt").0
+  expect [1, 2, 3, 4].map(squares => glyph_east(thrown, squares)) == ["-D", "+-", "8<", "<g"]
+  expect thrown.contains("She is empty-handed.")
+  expect press(edit app, "t").0.contains("She has nothing to throw.") and app.trip().turn == 10
+
+  gathered = press(edit app, "lll").0
+  expect gathered.contains("She has her spoon, twig, scissors.") and glyph_east(gathered, 1) == "<g"
+}
+
+test "she can't throw at a goose that's out of line, or next to her" {
+  var app = App { game: Game.new(1) }
+  expect press(edit app, "\rlllllllt").0.contains("No goose is in a clear line")
+  expect app.trip().geese[0].corner == app.trip().position.toward(:east, 5).toward(:south)
+
+  screen = press(edit app, "lllt").0
+  expect screen.contains("No goose is in a clear line") and shows_warning(screen, none)
+  expect app.trip().turn == 10 and app.trip().hearts == 5 and app.trip().tools.size == 3
+}
+
+test "once she has fallen she can't throw, and the next try starts with all her tools" {
+  var app = App { game: Game.new(10) }
+  _ = press(edit app, "\r")
+  outset = app.trip()
+  fallen = press(edit app, "lllllllt" + " ".repeat(40)).0
+  expect fallen.contains("She falls.") and not fallen.contains("t throw")
+  expect press(edit app, "t").0 == fallen
+  expect press(edit app, "\r").0.contains("She has her spoon, twig, scissors.")
+  expect app.trip().lane == outset.lane
+}
+
+test "a tale's line of keys fits in 80 columns" {
+  var app = App { game: player.play_until(1, :careful, state => state.tale.rounds == 1) }
+  expect press(edit app, "\r").0.lines()[23].trim()
+    == "arrows move, cut, strike   Space wait   t throw   c who says so?   q quit"
 }

@@ -33,7 +33,7 @@ pub fn show(state: Game, trip: Walk) -> Command? {
   action_keys = if trip.has_fallen() {
     "Enter walk it again"
   } else {
-    "arrows move, cut, strike   Space wait"
+    "arrows move, cut, strike   Space wait   t throw"
   }
 
   chain_key = if state.is_stroll() { "" } else { "   c who says so?" }
@@ -50,6 +50,7 @@ fn read_key() -> Command? {
   }
 
   if ui.is_pressed(:char(' ')) { command = :wait }
+  if ui.is_pressed(:char('t')) { command = :throw }
   command
 }
 
@@ -101,6 +102,9 @@ fn announcement(trip: Walk, notice: Notice) -> Run {
   text: Text = match notice {
     :did(_) => "That's worth telling."
     :found_tool(tool) => "She takes up her {tool_name(trip, tool)}."
+    // She can only lack a pocket tool by throwing it, and then it may lie on either side.
+    :lacks_tool(tool) if trip.lane.feature(tool).size == 0 =>
+      "She needs her {tool_name(trip, tool)}."
     :lacks_tool(tool) => "She needs her {tool_name(trip, tool)}, back on this side."
     :hurt_by(source) => "The {words.name(trip.lane.feature(source))} gets her!"
     :struck(0) => "The goose flees."

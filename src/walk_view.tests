@@ -27,6 +27,29 @@ test "it says which tool she lacks" {
   expect rendered(trip).0.contains(each("♥ ♥ ♥", "empty-handed", "She needs her oar"))
 }
 
+test "it doesn't say which side of a hedge her thrown scissors are on" {
+  var green =
+    samples.corridor(".%..", [Feature { subject: :goose }, Feature { subject: :hedge }], '.')
+  green.nests.push(lane.gate.toward(:east, 3))
+  trip = Walk.new(green, 5).after(:throw).after(:go(:east))
+  expect rendered(trip).0.contains("She needs her scissors.")
+}
+
+test "it says why she can't throw" {
+  (marks, reason) = each(
+    ("....", "She has nothing to throw."),
+    (".o#.", "No goose is in a clear line, two to five squares away."),
+    (".o$.", "There's nowhere for it to drop."),
+    (".o~.", "She might never get it back."),
+  )
+
+  features = [Subject.puddle, :goose].map(subject => Feature { subject, size: 1 })
+  var place = samples.corridor(marks, features)
+  place.nests.push(lane.gate.toward(:east, 3))
+  trip = Walk.new(place, 5).after(:go(:east)).after(:throw)
+  expect rendered(trip).0.contains(reason) and trip.turn == 1
+}
+
 test "it says what she has, and what has just happened" {
   var trip = by_the_lake(".o~D")
   for _ in 0..3 { trip.act(:go(:east)) }
