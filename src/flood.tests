@@ -1,12 +1,13 @@
 // A search of a lane, as a second opinion on the proof that she can get through it.
 import ./lane { Direction, Lane, Point, gate }
 import ./samples { corridor }
-import ./things { Feature }
+import ./things { Feature, Subject }
+import ./walk { Walk }
 
-// Every square that she can get to from the gate, with the tools that she finds on the way.
-fn reachable(place: Lane) -> Set<Point> {
-  var tools = place.pocket_tools(), reached = Set<Point>()
-  var pending: List<Point> = [gate], refused = List<Point>()
+// Every square that she can get to from those, with her tools and any that she finds on the way.
+fn reachable(place: Lane, starts: [Point], held: [Subject]) -> Set<Point> {
+  var tools = copy held, reached = Set<Point>()
+  var pending = copy starts, refused = List<Point>()
   while pending.pop() is some(point) {
     if reached.has(point) { continue }
     cell = place.at(point)
@@ -29,7 +30,16 @@ fn reachable(place: Lane) -> Set<Point> {
 
 // Whether she can get to the inn, and to every tool, prize and goose.
 pub fn is_passable(place: Lane) -> Bool {
-  reached = reachable(place)
+  has_every_goal(place, reachable(place, [gate], place.pocket_tools()))
+}
+
+// The same from where she has got to. She may be afloat, so it starts with the squares round her.
+pub fn is_still_passable(trip: Walk) -> Bool {
+  starts = Direction.all.map(way => trip.position.toward(way))
+  has_every_goal(trip.lane, reachable(trip.lane, starts, trip.tools))
+}
+
+fn has_every_goal(place: Lane, reached: Set<Point>) -> Bool {
   reached.any(point => place.at(point).ground is :door)
     and place.points().all(point => place.at(point).item is none or reached.has(point))
     and place.nests.all(nest => reached.has(nest))

@@ -83,6 +83,28 @@ test "the fact beside the legend is word for word her account of the stroll" (
   }
 }
 
+test "the facts are still her own account if she has thrown her tools away" {
+  var state = Game.new(10)
+  state.obey(:carry_on)
+  for command in List.filled(7, Command.go(:east)) + [:throw, :throw, :throw, :go(:north)] {
+    state.obey(command)
+  }
+
+  while state.phase is :walking(trip) {
+    way = player.heading_for(
+      trip,
+      point => trip.lane.at(point).ground is :door,
+      point => trip.lane.at(point).item is not none,
+    )
+    state.obey(:go(way else panic("the stroll needs no tool")))
+  }
+
+  expect words.fact(state.tale.thread(:hedge)) == "She squeezed through a hedge."
+  for thread in state.tale.threads {
+    expect words.fact(thread) == words.account(thread.fact, Feature { subject: thread.subject() })
+  }
+}
+
 test "each seed lays out its own lanes, and the same ones each time" {
   story = samples.tale_after([[0, 1, 2]])
   expect lane_for(story, 7) == lane_for(story, 7) and lane_for(story, 7) != lane_for(story, 8)

@@ -1,6 +1,11 @@
+import random
+import ./flood
 import ./lane { Ground, gate }
+import ./layout
+import ./player
 import ./samples { corridor }
 import ./things { Feature }
+import ./walk { Walk }
 
 const middle = Point { x: 8, y: gate.y }
 
@@ -85,4 +90,60 @@ test "it never drops beyond the edge of the lane" {
   var place = corridor("....", [], '.')
   place.set_ground(gate.toward(:east, 2), :nothing)
   expect plan(place, [goose_at(gate.toward(:east, 3))], gate, [:goose]).landing.x == 1
+}
+
+// How many of each tool she holds or could find.
+fn census(trip: Walk) -> List<Int> {
+  Subject.all.map(tool => {
+    trip.tools.count(held => held == tool)
+      + trip.lane.columns.sum(column => column.count(cell => cell.item == :tool(tool)))
+  })
+}
+
+test "however she throws and wanders among pools and hedges, she's never stranded" {
+  features = [Subject.puddle, :goose, :hedge].map(subject => Feature { subject })
+  var turns_adrift = 0
+  for seed in 0..300 {
+    var rng = random.new(seed), place = corridor("........D", rng.sample(features, 3))
+    place.bands = [lane.Band { subject: :hedge, west: 0, east: 8 }]
+    patch = lane.points_between(1, 8).filter(point => (point.y - gate.y).abs() <= 1)
+    for point in patch {
+      place.set_ground(point, [Ground.grass, :deeps, :hedge][rng.below(3)])
+    }
+
+    place.nests = rng.sample(patch, 4)
+
+    var trip = Walk.new(place, 1000)
+    tools = census(trip)
+    for _ in 0..100 {
+      trip.act(if rng.chance(0.4) { :throw } else { :go(Direction.all[rng.below(4)]) })
+      if trip.has_arrived() { break }
+      expect flood.is_still_passable(trip) and census(trip) == tools
+      turns_adrift += Int(not trip.lane.at(trip.position).ground.admits(trip.tools))
+    }
+  }
+
+  expect turns_adrift > 0  // Or else she never threw her oar from deep water.
+}
+
+test "she gets through a tall tale with all her tools, however often she throws them" {
+  var throws = 0, refusals = 0
+  for seed in 0..20 {
+    var rng = random.new(seed)
+    story = samples.random_housed_tale(5, edit rng)
+    var trip = Walk.new(layout.build(story.features(), edit rng), 100_000)
+    tools = census(trip)
+    while not trip.has_arrived() {
+      trip.act(if rng.chance(0.5) { :throw } else { :go(player.heading(trip)) })
+      refusals += Int(trip.notices.has(:cannot_throw(:out_of_reach)))
+      if trip.notices is [:threw(_), ..] {
+        expect flood.is_still_passable(trip) and census(trip) == tools
+        throws += 1
+      }
+    }
+
+    expect trip.tools.size == 3
+  }
+
+  expect throws > 100 and refusals > 0
 }

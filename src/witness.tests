@@ -139,7 +139,7 @@ fn next_move(trip: Walk, whim: Whim, furthest_column: Int, edit rng: Rng) -> Dir
   way else player.heading(trip)
 }
 
-test "at every turn, her account is what a witness saw" (seed: u32, has_homes: Bool) {
+test "at every turn, her account is what a witness saw" (seed: u32, has_homes: Bool, throws: Bool) {
   var rng = random.new(seed)
   rounds = rng.between(0, 5)
   story = if has_homes {
@@ -153,7 +153,8 @@ test "at every turn, her account is what a witness saw" (seed: u32, has_homes: B
   while furthest_column < layout.inn_corner(trip.lane).x {
     if rng.chance(0.15) { whim = Whim.all[rng.below(Whim.all.size)] }
     earlier = (seen.size, trip.happened)
-    trip.act(:go(next_move(trip, whim, furthest_column, edit rng)))
+    way = next_move(trip, whim, furthest_column, edit rng)
+    trip.act(if throws and rng.chance(0.3) { :throw } else { :go(way) })
     furthest_column = max(furthest_column, trip.position.x)
     for feat in feats_in_sight(trip) {
       if not seen.has(feat) {
