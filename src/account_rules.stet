@@ -136,6 +136,13 @@ spec fn has_stories_up_to(column: Int, place: Lane, stories: [Event]) -> Bool {
     }
 }
 
+// She still has a story about each thing that she had one about.
+spec fn Walk.forgets_nothing(self, before: [Event]) -> Bool {
+  every subject: Subject {
+    not is_about(before, subject) or is_about(@happened, subject)
+  }
+}
+
 // Each story is as it was, or has been earned on one of those occasions.
 spec fn Walk.adds_only(self, before: [Event], occasions: [Occasion]) -> Bool {
   every story in @happened {

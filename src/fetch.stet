@@ -40,6 +40,9 @@ fn reachable(place: Lane, start: Point, held: [Subject]) -> Set<Point> {
       }
     }
 
+    invariant tour.all_distinct(point => point) and every point in tour { place.contains(point) }
+    decreases (place.columns.size * lane.height - tour.size, pending.size)
+
     cell = place.at(square)
     if reached.has(square) or cell.ground is :door { continue }
     if not cell.ground.admits(tools) {
@@ -49,6 +52,7 @@ fn reachable(place: Lane, start: Point, held: [Subject]) -> Set<Point> {
 
     reached.add(square)
     spec tour += [square]
+    proof tour_fits_in_lane(place, tour)
     pending += Direction.all.map(way => square.toward(way))
     if cell.item is some(:tool(found)) {
       tools.push(found)

@@ -91,3 +91,15 @@ proof fn full_tour_has_all(place: Lane, start: Start, full: Tour) {
     tour_stays_within(place, start, full.squares, tour.squares)
   }
 }
+
+proof fn tour_fits_in_lane(place: Lane, squares: [Point]) {
+  require squares.all_distinct(square => square), every square in squares { place.contains(square) }
+  claim squares.size <= place.columns.size * lane.height
+
+  pigeonhole_in_range(
+    squares,
+    square => square.x * lane.height + square.y,
+    0,
+    place.columns.size * lane.height,
+  )
+}

@@ -54,9 +54,20 @@ pub fn Goose.body(self) -> List<Point> {
 // A thrown tool has hit it, so it gives up any squares that it has marked.
 pub fn Goose.reel(edit self) { @mood = :winded(reeling_turns) }
 
+// If it was winded, it has neither moved nor reared, and has one turn less to wait.
+pub spec fn Goose.has_rested_since(self, before: Goose) -> Bool {
+  :winded(turns_left) = before.mood else return true
+  @corner == before.corner
+    and if turns_left > 1 {
+      @mood is :winded(left) and left == turns_left - 1
+    } else {
+      @mood is :chasing
+    }
+}
+
 // The goose a turn later. `flock` is all the geese, with this one among them.
 pub fn Goose.after_turn(self, prey: Point, place: Lane, flock: [Goose]) -> Goose {
-  claim result.feature == @feature and result.pluck == @pluck
+  claim result.feature == @feature and result.pluck == @pluck and result.has_rested_since(self)
 
   // It never treads on her, which would hide her and any warning on her square.
   claim if not @stands_on(prey.x, prey.y) { not result.stands_on(prey.x, prey.y) }

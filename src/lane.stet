@@ -112,6 +112,7 @@ pub spec fn Lane.is_with_ground(self, earlier: Lane, point: Point, ground: Groun
 pub fn Lane.set_ground(edit self, point: Point, ground: Ground) {
   claim @is_with_ground(old self, point, ground)
   claim every subject: Subject { @prizes_left(subject) == (old self).prizes_left(subject) }
+  claim every tool: Subject { @tools_lying(tool) == (old self).tools_lying(tool) }
 
   @columns[point.x][point.y].ground = ground
 }
@@ -123,6 +124,13 @@ pub fn Lane.set_item(edit self, point: Point, item: Item?) {
       == (old self).prizes_left(subject)
         + Int(item == :prize(subject))
         - Int((old self).cell(point.x, point.y).item == :prize(subject))
+  }
+
+  claim every tool: Subject {
+    @tools_lying(tool)
+      == (old self).tools_lying(tool)
+        + Int(item == :tool(tool))
+        - Int((old self).cell(point.x, point.y).item == :tool(tool))
   }
 
   @columns[point.x][point.y].item = item

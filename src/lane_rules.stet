@@ -132,6 +132,13 @@ spec fn prizes_in(columns: [[Cell; height]], subject: Subject) -> Int {
   columns.sum(column => column.count(cell => cell.item == :prize(subject)))
 }
 
+pub spec fn Lane.tools_lying(self, tool: Subject) -> Int { tools_in(@columns, tool) }
+
+spec fn tools_in(columns: [[Cell; height]], tool: Subject) -> Int {
+  opaque
+  columns.sum(column => column.count(cell => cell.item == :tool(tool)))
+}
+
 // It has each of its tale's pennies and apples, and no others.
 pub spec fn Lane.has_its_prizes(self) -> Bool {
   every subject: Subject {

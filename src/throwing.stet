@@ -25,6 +25,12 @@ pub fn plan(place: Lane, geese: [Goose], from: Point, tools: [Subject]) -> Throw
     fails
   }
 
+  // Whatever those rules say, the tool covers nothing, and she can get it back without it.
+  claim if succeeds {
+    (x, y) = (result.landing.x, result.landing.y)
+    place.cell(x, y).item is none and fetch.can_fetch(place, from, tools[..tools.size - 1], x, y)
+  }
+
   if tools.is_empty() { fail Refusal.empty_handed }
   target = aim(place, geese, from) else fail Refusal.no_target
 

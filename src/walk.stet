@@ -97,6 +97,7 @@ pub fn Walk.act(edit self, action: Action) {
   // A tool that has got her past one obstacle is still there for the next, unless she throws it.
   claim move is :throw(_, _) or every tool in old @tools { @tools.has(tool) }
   claim @tools == (old self).tools_after(move)
+  claim @has_tools_of(old self)
   claim is_left_by(move, old @lane, @lane)
   claim if (old @lane).has_its_obstacles() { @lane.has_its_obstacles() }
   claim if (old self).has_story_of_all_passed() { @has_story_of_all_passed() }
@@ -121,6 +122,13 @@ pub fn Walk.act(edit self, action: Action) {
     pluck_of(@geese) == pluck_of(old @geese)
   }
 
+  // A goose that's winded, by its own strike or by a throw, sits the turn out.
+  claim move is :blocked or have_rested((old self).geese_after(move), @geese)
+
+  // A throw makes no story, though another goose may peck her as she throws.
+  claim if action is :throw { @adds_only(old @happened, [:blow]) }
+  claim if move is :blocked { @geese == old @geese }
+
   @notices.clear()
   prove @keeps_count() == (old self).keeps_count()  // This keeps the proof quick.
   takes_turn = match action {
@@ -138,6 +146,7 @@ pub fn Walk.act(edit self, action: Action) {
 fn Walk.move_geese(edit self) {
   claim @geese.size == old @geese.size and pluck_of(@geese) == pluck_of(old @geese)
   claim if (old self).keeps_count() { @keeps_count() }
+  claim have_rested(old @geese, @geese)
 
   for at in 0..@geese.size { @geese[at] = @geese[at].after_turn(@position, @lane, @geese) }
 }
@@ -153,6 +162,7 @@ pub fn Walk.after(self, action: Action) -> Walk {
 fn Walk.push_toward(edit self, way: Direction) -> Bool {
   spec move = (old self).move_toward(way)
   claim result == (move is not :blocked) and @is_after_move(old self, move)
+  claim @has_tools_of(old self)
   claim if move is :strike(_) { pluck_of(@geese) < pluck_of(old @geese) }
 
   target = @position.toward(way)
@@ -175,6 +185,7 @@ fn Walk.push_toward(edit self, way: Direction) -> Bool {
 fn Walk.throw(edit self) -> Bool {
   spec move = (old self).move_for(:throw)
   claim result == (move is not :blocked) and @is_after_move(old self, move)
+  claim @has_tools_of(old self)
 
   planned = throwing.plan(@lane, @geese, @position, @tools) catch refusal {
     @notices.push(:cannot_throw(refusal))
@@ -227,16 +238,31 @@ fn Walk.cut(edit self, target: Point) {
 fn Walk.enter(edit self, target: Point) {
   proved require target.x <= @position.x + 1
   claim @is_after_move(old self, :step(target.x, target.y))
+  claim @has_tools_of(old self)
 
   @position = target
   @look_around()
   @tread(target)
   @pick_up(target)
+  prove is_left_by(:step(target.x, target.y), old @lane, @lane)
+  prove @says_where(old @happened)
+  prove if (old self).keeps_count() { @keeps_count() }
+  prove if (old @lane).is_banded() { @adds_only(old @happened, [:touch, :prize]) }
+  prove if (old self).has_story_of_all_passed() {
+    has_stories_up_to(@furthest_column, @lane, @happened)
+  }
+
   if target.x > @furthest_column { @advance_to(target.x) }
+  prove @renown == old @renown + (old self).renown_gained(:step(target.x, target.y))
+  prove @says_where(old @happened)
+  prove if (old self).has_story_of_all_passed() { @has_story_of_all_passed() }
+  prove if (old @lane).is_banded() { @adds_only(old @happened, [:touch, :prize, :passing, :rout]) }
 }
 
 fn Walk.tread(edit self, square: Point) {
   claim if @lane.is_banded() { @adds_only(old @happened, [:touch]) }
+  claim @forgets_nothing(old @happened)
+  claim every story in @happened { (old @happened).has(story) or story.deed.subject.is_place }
   claim if (old self).keeps_count() { @keeps_count() }
 
   ground = @lane.at(square).ground
@@ -248,6 +274,7 @@ fn Walk.tread(edit self, square: Point) {
 
 fn Walk.advance_to(edit self, column: Int) {
   proved require column > @furthest_column and column == @position.x
+  claim @furthest_column == column and @renown == old @renown + renown_for_passing(@lane, column)
   claim @adds_only(old @happened, [:passing]) and @says_where(old @happened)
   claim if (old self).keeps_count() { @keeps_count() }
   claim if column == old @furthest_column + 1
@@ -281,7 +308,12 @@ fn Walk.look_around(edit self) {
 }
 
 fn Walk.pick_up(edit self, square: Point) {
-  claim @adds_only(old @happened, [:prize])
+  spec move = Move.step(square.x, square.y)
+  claim is_left_by(move, old @lane, @lane) and @tools == (old self).tools_after(move)
+  claim @hearts == old @hearts + (old self).hearts_gained(move)
+  claim @renown == old @renown + renown_for_prize(old @lane, square.x, square.y)
+  claim @adds_only(old @happened, [:prize]) and @forgets_nothing(old @happened)
+  claim @has_tools_of(old self) and @says_where(old @happened)
   claim if (old self).keeps_count() { @keeps_count() }
 
   item = @lane.at(square).item else return

@@ -48,6 +48,11 @@ spec fn Walk.geese_after(self, move: Move) -> [Goose] {
   @geese.with_item_at(at, Goose { ..bird, pluck: bird.pluck - force })
 }
 
+// Those geese have had their turn, and each one that was winded has sat it out.
+spec fn have_rested(before: [Goose], after: [Goose]) -> Bool {
+  after.size == before.size and every at, bird in before { after[at].has_rested_since(bird) }
+}
+
 // The most blows that it could take to rout them all.
 pub spec fn pluck_of(geese: [Goose]) -> Int { geese.sum(bird => max(bird.pluck, 1)) }
 
@@ -56,6 +61,14 @@ spec fn Walk.tools_after(self, move: Move) -> [Subject] {
     :step(x, y) if @lane.cell(x, y).item is some(:tool(found)) => @tools + [found]
     :throw(_, _) if not @tools.is_empty() => @tools[..@tools.size - 1]
     else => @tools
+  }
+}
+
+// Between her hands and the map, there are as many of each tool as there were.
+spec fn Walk.has_tools_of(self, before: Walk) -> Bool {
+  every tool: Subject {
+    @tools.count(held => held == tool) + @lane.tools_lying(tool)
+      == before.tools.count(held => held == tool) + before.lane.tools_lying(tool)
   }
 }
 
@@ -112,18 +125,18 @@ spec fn Walk.renown_gained(self, move: Move) -> Int {
   }
 
   :step(x, y) = move else return 0
-  var gained = 0
-  if @lane.cell(x, y).item is some(:prize(subject)) and subject is not :apple {
-    gained += renown_with_home(@lane.form_of(subject), @lane)
-  }
+  renown_for_prize(@lane, x, y)
+    + if x > @furthest_column { renown_for_passing(@lane, x) } else { 0 }
+}
 
-  if x > @furthest_column
-      and @lane.bands.first_where(band => band.east == x) is some(passed)
-      and passed.subject is not :goose {
-    gained += renown_for(@lane.form_of(passed.subject))
-  }
+spec fn renown_for_prize(place: Lane, x: Int, y: Int) -> Int {
+  some(:prize(subject)) = place.cell(x, y).item else return 0
+  if subject is :apple { 0 } else { renown_with_home(place.form_of(subject), place) }
+}
 
-  gained
+spec fn renown_for_passing(place: Lane, column: Int) -> Int {
+  passed = place.bands.first_where(band => band.east == column) else return 0
+  if passed.subject is :goose { 0 } else { renown_for(place.form_of(passed.subject)) }
 }
 
 spec fn renown_for(thing: Feature) -> Int { (2 * thing.size + 1) * (2 * thing.danger + 1) }
