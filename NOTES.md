@@ -88,7 +88,7 @@ Throwing:
   that can't be made takes no turn, and the screen says why.
 - The goose's marks go at once, and it neither moves nor rears on that turn or the next three. It's
   drawn as a winded goose is. Another hit starts the count afresh.
-- A throw isn't a blow, gives no renown, and makes no story.
+- A throw isn't a blow, gives no renown, and neither makes a story nor changes one that she has.
 - The tool drops as near the goose as it can, on a square of its flight that has no tool or prize,
   and that she can get to with her other tools and any that she finds on the way.
 - If she's left in deep water with no oar, her first step ashore can't be taken back. So there she

@@ -27,6 +27,7 @@ of a lake!" That's the thing's home from then on, and it's worth more there.
 |-|-|
 | arrows, `hjkl` or `wasd` | Move. Walk into a hedge to cut it, or a goose to strike it |
 | Space | Wait a turn |
+| `t` | Throw her last tool at the nearest goose, two to five squares off in her row or column |
 | `1` to `6`, Backspace | At the inn, tell a thing or answer the landlady, or take that back |
 | Enter | Go on |
 | `c` | "Who says so?": trace each thing back to the stroll |
@@ -35,6 +36,9 @@ of a lake!" That's the thing's home from then on, and it's worth more there.
 Nothing moves until she does. Get the `@` to the inn's door, `>>`, and don't end a move on a red
 `!`. For the most renown, take the same thing to different listeners on different evenings,
 and give it a home.
+
+A goose that's hit by a throw loses its marks, and reels for that turn and three more. The tool
+drops near it, but only where she can get it back, and she takes it up by stepping there.
 
 ## How sure it is
 
@@ -75,7 +79,14 @@ and give it a home.
   that NOTES.md says, for a blow, an apple, a penny, a rout or an obstacle passed. Her renown from a
   walk is added when she reaches the inn, divided by her tries.
 - She loses hearts only on a square that was under threat before she moved, and at most three in a
-  turn. She never loses a tool or renown in the course of a walk.
+  turn. She never loses renown in the course of a walk, nor a tool unless she throws it.
+- No turn copies a tool or makes one vanish: between her hands and the map, there are as many of
+  each as before. Each walk and each try starts with the lane's own tools.
+- She throws just when NOTES.md says that she can, at the goose that it says, and the tool drops
+  where it says. From where she stands, she can get to it without it. A throw that can't be made
+  takes no turn.
+- A throw takes that goose's marks away before anything strikes, and it neither moves nor rears for
+  four turns. It doesn't wear the goose down, give renown or make a story.
 - A turn adds at most one to a story's count, except that she outruns all the geese of a home at
   once. It credits her with the tool only if she's holding it, and a higher count never brings back
   a tool that was left out.
@@ -98,6 +109,10 @@ only tested, by whole games.
   the first of them. That a home still bars the lane, and keeps some hazards if it's dangerous.
 - That the landlady asks whenever she should, what she says, and the worth that the inn promises.
 - That a game with no answer has the lanes and renown that it had before there was a landlady.
+- That the inn and every tool and prize stay within her reach through any run of throws and moves.
+  Only that each throw can be fetched is proved.
+- That a game with no throw has the screens that it had before she could throw, and that the facts
+  leave out a tool that she had thrown.
 - How the geese move, the wording and the keys.
 
 ## The code
@@ -107,8 +122,9 @@ only tested, by whole games.
 | things, tavern, tale | Events, an evening's tellings and answer, and the chains that they make |
 | lane, layout, homes | The map, and how a tale becomes one |
 | walk, goose | The rules of a turn |
+| throwing, fetch | Where a throw goes, and whether she could get the tool back |
 | game | The order of the rounds |
 | words, legend | Names, sentences and the last page |
 | view, walk_view, tavern_view, chain_view, scenery, styles | The screens |
-| lane_rules, walk_rules, account_rules, route | The terms that the claims use |
+| route, and the files that end in _rules | The terms that the claims use |
 | proofs/ | Lemmas about routes and layouts |
