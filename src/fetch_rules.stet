@@ -68,15 +68,6 @@ spec fn is_full(place: Lane, start: Start, squares: [Point]) -> Bool {
   }
 }
 
-proof fn tour_stays_within(place: Lane, start: Start, full: [Point], squares: [Point]) {
-  require is_full(place, start, full), is_tour(place, start, squares)
-  claim every square in squares { full.has(square) }
-
-  if squares.size > 0 {
-    tour_stays_within(place, start, full, squares[..squares.size - 1])
-  }
-}
-
 proof fn full_tour_has_all(place: Lane, start: Start, full: Tour) {
   require is_full(place, start, full.squares), is_tour(place, start, full.squares)
   claim every goal: Point {
@@ -87,8 +78,6 @@ proof fn full_tour_has_all(place: Lane, start: Start, full: Tour) {
     if is_tour(place, start, tour.squares) {
       every square in tour.squares { full.squares.has(square) }
     }
-  } by {
-    tour_stays_within(place, start, full.squares, tour.squares)
   }
 }
 

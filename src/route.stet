@@ -103,7 +103,6 @@ fn press_on(edit trip: Walk, way: Direction, place: ProofOnly<Lane>) {
       1
     }
 
-    invariant every tool in old trip.tools { trip.tools.has(tool) }
     invariant is_no_harder(trip, place) and can_tread(trip.lane.cell(x, y).ground, trip.tools)
     invariant trip.position == from
       or (trip.position.x == x and trip.position.y == y and trip.lane.cell(x, y).item is none)
