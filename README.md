@@ -81,7 +81,8 @@ drops near it, but only where she can get it back, and she takes it up by steppi
 - She loses hearts only on a square that was under threat before she moved, and at most three in a
   turn. She never loses renown in the course of a walk, nor a tool unless she throws it.
 - No turn copies a tool or makes one vanish: between her hands and the map, there are as many of
-  each as before. Each walk and each try starts with the lane's own tools.
+  each as before. Whatever she has thrown, each walk and try starts with the tools that haven't
+  grown.
 - She throws just when NOTES.md says that she can, at the goose that it says, and the tool drops
   where it says. From where she stands, she can get to it without it. A throw that can't be made
   takes no turn.

@@ -2,7 +2,7 @@
 part walk_rules, account_rules
 
 import ./goose { Goose }
-import ./lane { Band, Cell, Direction, Lane, Point }
+import ./lane { Band, Cell, Direction, Lane, Point, pocket }
 import ./things { Deed, Event, Feature, Subject, is_about }
 import ./throwing { Refusal }
 
@@ -56,6 +56,7 @@ pub fn Walk.new(take lane: Lane, hearts: Size) -> Walk {
   claim identical(result.lane, old lane) and result.geese.size == result.lane.nests.size
   claim every at, bird in result.geese { bird.corner == result.lane.nests[at] }
   claim result.hearts == hearts and result.renown == 0 and result.happened.is_empty()
+  claim result.tools == pocket(result.lane.features)
 
   geese = lane.nests.map(nest => Goose.new(lane.feature(:goose), nest))
   Walk { tools: lane.pocket_tools(), lane, geese, hearts }
