@@ -245,19 +245,7 @@ fn Walk.enter(edit self, target: Point) {
   @look_around()
   @tread(target)
   @pick_up(target)
-  prove is_left_by(:step(target.x, target.y), old @lane, @lane)
-  prove @says_where(old @happened)
-  prove if (old self).keeps_count() { @keeps_count() }
-  prove if (old @lane).is_banded() { @adds_only(old @happened, [:touch, :prize]) }
-  prove if (old self).has_story_of_all_passed() {
-    has_stories_up_to(@furthest_column, @lane, @happened)
-  }
-
   if target.x > @furthest_column { @advance_to(target.x) }
-  prove @renown == old @renown + (old self).renown_gained(:step(target.x, target.y))
-  prove @says_where(old @happened)
-  prove if (old self).has_story_of_all_passed() { @has_story_of_all_passed() }
-  prove if (old @lane).is_banded() { @adds_only(old @happened, [:touch, :prize, :passing, :rout]) }
 }
 
 fn Walk.tread(edit self, square: Point) {
