@@ -42,79 +42,87 @@ drops near it, but only where she can get it back, and she takes it up by steppi
 
 ## How sure it is
 
+A *story* is her own account of one thing that she met on a walk. A thing's *chain* is what `c`
+shows: its story from the stroll, and then a link for each time that she told of it. A *lane* is the
+map of one walk.
+
 **Proved of the tale**
-- A thing's size, number and danger are worked out from its chain, and each link adds one level of
-  its teller's kind and none of any other.
-- An evening adds one link to each chain whose thing she told about, and leaves the others alone.
-  The link bears that round's number, and is about the same thing as its chain's fact.
-- The inn offers the record of the walk just made, which has at least four different things. She
-  tells three of them, one to each listener.
-- What a listener heard is her account of the event that she told, with the thing as it stood that
-  evening, and later evenings don't change it.
-- A thing gets a home, or a new one, only by the player's answer to the landlady. That's one of the
-  three stories told that evening, and the home is the place that the story was near, which has been
-  told for size. The thing's chain then has the landlady after that evening's listener.
-- The facts are the record of the stroll, and after it none is added, lost or changed. The legend
+- A thing's size, number and danger come from its chain alone. Each link adds one level of what its
+  listener exaggerates, and none of the other two.
+- An evening adds one link, dated that evening, to the chain of each thing that she told about. It
+  leaves the other chains alone.
+- The inn offers the stories of the walk just made, which are about at least four different things.
+  She tells three of them, one to each listener.
+- What a listener heard is the story that she told, with the thing as it stood that evening. Later
+  evenings don't change it.
+- A thing gets a home, or a new one, only when the player answers the landlady with one of that
+  evening's three stories. The home is the place that the story was near, and Big Hob has enlarged
+  it. The thing's chain then shows the landlady after that evening's listener.
+- The facts are the stories of the stroll, and after it none is added, lost or changed. The legend
   only ever comes after exactly five evenings.
 
-**Proved of a lane,** for every tale and seed
-- Laying it out always ends, and never panics.
-- It has the tale's features, and exactly as many of each obstacle, goose, penny and apple as the
-  tale says. Deep water, rock and tunnels come only from a telling for size, and hazards only from
-  one for danger. An obstacle is counted by the stretch of lane that's set aside for it. That water
-  or hedge really fills that stretch, and that a dangerous thing does have hazards, is only tested.
-  Very rarely, dangerous prizes take over all the hazards of a hedge that isn't a home.
-- Each housed penny, apple and goose starts wholly inside the stretch of one of its homes. Housed
-  geese have no stretch of their own.
+**Proved of a lane,** as it's laid out, for every tale and seed
+- Laying it out always ends, and never crashes.
+- It has exactly as many geese, pennies and apples as the tale says, and a strip set aside for each
+  puddle, hedge and molehill. What fills that strip is only tested.
+- Deep water, rock and tunnels come only from a telling for size. Hazards, the squares that strike
+  every few turns, come only from a telling for danger.
+- Each penny, apple or goose that has a home starts wholly inside the strip of one of its homes.
+  Such geese get no strip of their own.
 - There's a route from the gate to the inn, and one to each tool, each prize and where each goose
   starts, that needs only the tools that she has come by on the way.
+- If she has enough hearts and throws nothing, she can walk any such route, wherever the geese
+  stand. Each fall gives her the same lane and one more heart. Nothing is proved of how many falls
+  that should take.
 - Hazards never strike two squares that touch in the same turn. So if one marks the square ahead,
-  she can wait a turn unhurt, and that square is then clear. That leaves out the geese, which can
-  corner her.
-- Given enough hearts, she gets to the end of any such route, wherever the geese stand. Each fall
-  gives her the same lane and one more heart. Nothing is proved of how many falls that should take.
+  she can wait a turn unhurt, and that square is then clear. Geese can still corner her.
 
 **Proved of a walk**
-- She starts with five hearts, and one for each fall. Each turn gives exactly the hearts and renown
-  that NOTES.md says, for a blow, an apple, a penny, a rout or an obstacle passed. Her renown from a
-  walk is added when she reaches the inn, divided by her tries.
+- She starts with five hearts, and one more for each fall. Each turn changes her hearts and renown
+  exactly as NOTES.md says, for a blow, an apple, a penny, a rout or an obstacle passed. Her renown
+  from a walk is added when she reaches the inn, divided by her tries.
 - She loses hearts only on a square that was under threat before she moved, and at most three in a
   turn. She never loses renown in the course of a walk, nor a tool unless she throws it.
-- No turn copies a tool or makes one vanish: between her hands and the map, there are as many of
-  each as before. Whatever she has thrown, each walk and try starts with the tools that haven't
-  grown.
+- No turn copies a tool or makes one vanish: she's holding it, or it's on the map. Whatever she has
+  thrown, each walk and try starts with the tools that haven't grown.
 - She throws just when NOTES.md says that she can, at the goose that it says, and the tool drops
-  where it says. From where she stands, she can get to it without it. A throw that can't be made
-  takes no turn.
-- A throw takes that goose's marks away before anything strikes, and it neither moves nor rears for
-  four turns. It doesn't wear the goose down, give renown or make a story.
-- A turn adds at most one to a story's count, except that she outruns all the geese of a home at
-  once. It credits her with the tool only if she's holding it, and a higher count never brings back
-  a tool that was left out.
+  where it says. There's then a route to that square that doesn't need the thrown tool, though geese
+  or hazards may be on it. A throw that can't be made takes no turn.
+- A throw takes that goose's marks away before anything strikes, and the goose neither moves nor
+  rears for four turns. The throw doesn't wear it down or give renown. That turn makes no story,
+  unless it's of a peck.
+- A turn adds at most one to a story's count, such as the "two" in "two of three pennies", except
+  that she outruns all the geese of a home at once.
+- That count is at least one, and never more than there are of the thing, whether it's under the
+  map, at the inn or in a chain. Nor does she count more prizes taken or geese routed than are gone,
+  or more lakes crossed or hills gone under than she has been beyond.
+- A story that's new or changed credits her with a tool only if she's holding it. Once a story has
+  left the tool out, doing the same deed again doesn't bring it back.
 - Whenever a story of a peck, rout, penny or apple changes, it takes the closest place within four
   squares of her, or none if there's none. No other story has a place.
-- A story's count is at least one, and never more than the number of the thing, whether it's under
-  the map, at the inn or in a chain. Nor does she count more prizes taken or geese routed than are
-  gone, or more lakes crossed or hills gone under than she has been beyond.
 
-Apart from laying out a lane, these are about the calls that return. That the rest never panics is
-only tested, by whole games.
+That the game never crashes is proved only of laying out a lane. For the rest it's only tested, by
+whole games.
 
 **Only tested**
-- That each deed is recorded when she does it, and that none is missed. A witness reads that off the
-  map in random tales, and checks her sentences against it, and against the tools that she used.
+- That each story is of a deed that she really did, and that no deed is missed. A test reads her
+  deeds off the map in random tales, and checks her sentences against them and against her tools.
 - That the screens show what's proved: the warnings, her hearts and renown, the same words at the
   inn and in the chain, and the facts beside the legend.
-- That being told for number changes nothing about each one, such as its width or how it strikes.
+- That the exaggeration shows on the map: a telling for size makes an obstacle larger, a lake or a
+  thicket really bars the lane, and a dangerous place or prize has hazards. Very rarely, dangerous
+  prizes take over all the hazards of a hedge that isn't a home.
+- That being told for number changes nothing about each one, such as its width or how it strikes. A
+  home can be narrower once there are more homes to share its geese.
 - That a thing is shared evenly among its homes, no two geese overlap, and her weapon lies before
   the first of them. That a home still bars the lane, and keeps some hazards if it's dangerous.
 - That the landlady asks whenever she should, what she says, and the worth that the inn promises.
 - That a game with no answer has the lanes and renown that it had before there was a landlady.
 - That the inn and every tool and prize stay within her reach through any run of throws and moves.
-  Only that each throw can be fetched is proved.
 - That a game with no throw has the screens that it had before she could throw, and that the facts
   leave out a tool that she had thrown.
-- How the geese move, the wording and the keys.
+- How the geese move, the wording and the keys, including that a number at the inn tells the story
+  that it stands beside.
 
 ## The code
 
