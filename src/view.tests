@@ -1,6 +1,7 @@
 import random
 import ./lane { Direction }
 import ./player
+import ./things { Subject }
 import ./walk { Walk }
 
 // The screen after those keys, and whether they quit the program.
@@ -288,4 +289,33 @@ test "a tale's line of keys fits in 80 columns" {
   var app = App { game: player.play_until(1, :careful, state => state.tale.rounds == 1) }
   expect press(edit app, "\r").0.lines()[23].trim()
     == "arrows move, cut, strike   Space wait   t throw   c who says so?   q quit"
+}
+
+test "a bewitched apple that's in a tunnel among twelve pennies marks its square, and gets her" {
+  seed = each(u32(954), 4723, 5439)
+  var app = App { game: Game.new(seed) }, rng = random.new(seed)
+  while app.game.tale.rounds < 5 {
+    var command = player.next_command(app.game, :careful, edit rng)
+    subjects: [Subject; 3] = if app.game.tale.rounds == 2 {
+      [:puddle, :penny, :molehill]
+    } else {
+      [:molehill, :penny, :apple]
+    }
+
+    if app.game.phase is :telling(evening) and subjects.get(evening.told.size) is some(subject) {
+      choice = evening.happened.find_where(event => event.subject() == subject)
+      command = :tell(choice else panic("she takes every prize"))
+    }
+
+    app.game.obey(command)
+  }
+
+  while not (app.game.phase is :walking(trip) and trip.notices.has(:did(:ate))) {
+    app.game.obey(player.next_command(app.game, :careful, edit rng))
+  }
+
+  screens = List.filled_by(4, _ => press(edit app, " ").0)
+  expect [0, 1, 2].any(at => {
+    shows_warning(screens[at], none) and screens[at + 1].contains("The bewitched apple gets her!")
+  })
 }
