@@ -100,8 +100,7 @@ test "the smallest home holds thirteen dangerous prizes, and it and they all kee
     expect Set.of(built.hazards.values().map(hazard => hazard.source)).size == 3
     for point in built.points() {
       some(:prize(subject)) = built.at(point).item else continue
-      is_crowded = Direction.all.any(way => built.at(point.toward(way)).item is not none)
-      expect is_crowded or built.hazards.get(point)?.source == subject
+      expect built.hazards.get(point)?.source == subject
     }
   }
 }

@@ -3,7 +3,11 @@ part of lane
 
 // As it's laid out, before she has taken anything.
 pub spec fn Lane.is_as_told(self) -> Bool {
-  @has_its_obstacles() and @has_its_prizes() and @has_no_untold_danger() and @has_prizes_at_home()
+  @has_its_obstacles()
+    and @has_its_prizes()
+    and @has_prizes_at_home()
+    and @has_no_untold_danger()
+    and @has_armed_prizes()
 }
 
 // How many of that thing the lane's tale has.
@@ -91,6 +95,15 @@ pub spec fn Ground.suits(self, obstacle: Feature) -> Bool {
 // Only a thing that has been told for danger has hazards.
 pub spec fn Lane.has_no_untold_danger(self) -> Bool {
   every _, hazard in @hazards { @form_of(hazard.source).danger > 0 }
+}
+
+// Each prize that has been told for danger has a hazard of its own kind on its own square.
+pub spec fn Lane.has_armed_prizes(self) -> Bool {
+  every square: Point {
+    if @cell(square.x, square.y).item is some(:prize(prize)) and @form_of(prize).danger > 0 {
+      @hazards.get(square)?.source == prize
+    }
+  }
 }
 
 // No two squares that touch are ever struck in the same turn.

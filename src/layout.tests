@@ -128,11 +128,7 @@ test "a dangerous prize has its own hazard, whatever other dangers are near" (se
   built = build(features, edit rng)
   for point in built.points() {
     some(:prize(subject)) = built.at(point).item else continue
-
-    // Of two prizes that touch, one may be calm, since they mustn't strike together.
-    is_crowded = Direction.all.any(way => built.at(point.toward(way)).item is some(:prize(_)))
     expect built.hazards.get(point)?.source == subject
-      or (is_crowded and not built.hazards.has(point))
   }
 }
 
