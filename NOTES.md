@@ -25,6 +25,7 @@
     I find on the way.
 12. Throwing never copies a tool or makes one vanish. I'm holding it, or it's lying on the map.
 13. A game with no throw plays just as it would if there were no `t`, key for key.
+14. Every penny or apple that Sexton Grimm has made dangerous really has a hazard.
 
 ## Other rules
 The owner has settled these readings of the spec:
@@ -114,9 +115,9 @@ The rest:
   counts, and its renown is divided by the number of tries.
 - A goose may stand in her only way, such as a tunnel. She can always rout it, with or without a
   weapon, and it never recovers from a blow.
-- A dangerous prize takes over the squares round it from any other danger, but never an earlier
-  prize's own square. Where two dangers meet, a square is left calm if it could be struck in the
-  same turn as the one next to it.
+- A dangerous prize always has its hazard on its own square, and takes over the squares within two
+  of it from any other danger. Where two dangers meet, a square is left calm if it could be struck
+  in the same turn as the one next to it. Dangerous prizes that touch take turns instead.
 - A goose strikes just the square where she stood. Once it's told for size or danger, it strikes a
   line through her and the square to her east. Only danger lengthens that line, or its reach.
 - Nothing is saved. Quitting before the legend asks first, and prints nothing.

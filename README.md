@@ -67,6 +67,7 @@ map of one walk.
   puddle, hedge and molehill. What fills that strip is only tested.
 - Deep water, rock and tunnels come only from a telling for size. Hazards, the squares that strike
   every few turns, come only from a telling for danger.
+- Each penny or apple that has been told for danger has a hazard of its own kind on its square.
 - Each penny, apple or goose that has a home starts wholly inside the strip of one of its homes.
   Such geese get no strip of their own.
 - There's a route from the gate to the inn, and one to each tool, each prize and where each goose
@@ -110,8 +111,8 @@ whole games.
 - That the screens show what's proved: the warnings, her hearts and renown, the same words at the
   inn and in the chain, and the facts beside the legend.
 - That the exaggeration shows on the map: a telling for size makes an obstacle larger, a lake or a
-  thicket really bars the lane, and a dangerous place or prize has hazards. Very rarely, dangerous
-  prizes take over all the hazards of a hedge that isn't a home.
+  thicket really bars the lane, and a dangerous place has hazards. Very rarely, dangerous prizes
+  take over all the hazards of a hedge that isn't a home.
 - That being told for number changes nothing about each one, such as its width or how it strikes. A
   home can be narrower once there are more homes to share its geese.
 - That a thing is shared evenly among its homes, no two geese overlap, and her weapon lies before

@@ -15,8 +15,8 @@ fn is_interior(home: Band, point: Point) -> Bool {
   0 < point.y < height - 1 and min(home.west + 2, home.east - 2) <= point.x < home.east - 1
 }
 
-// The squares whose hazards a home never gives up. No prize lies on one or touches one, since that
-// would cost the prize its own hazard.
+// The squares whose hazards a home never gives up. No prize lies on one or touches one, since
+// they'd have to give way to the prize's own hazard.
 fn is_kept_by(home: Band, point: Point) -> Bool {
   point.x == home.west and not is_interior(home, point.toward(:east))
 }

@@ -1,6 +1,6 @@
 // Turns the features of a tale into a lane. Each obstacle gets a band of columns, with a clearing
 // before it, so the lane gets longer as the tale grows.
-part homes, proofs/maze, proofs/way_through, proofs/counts, proofs/room, proofs/nests
+part homes, prize_hazards, proofs/maze, proofs/way_through, proofs/counts, proofs/room, proofs/nests
 
 import random { Rng }
 import ./goose
@@ -28,6 +28,8 @@ pub fn build(features: [Feature], edit rng: Rng) -> Lane {
   proved require if features.any(thing => thing.home is not none) {
     things.has_few_prizes(features, things.round_count)
   }
+
+  proved require things.has_few_dangers(features, things.round_count)
 
   claim never panics
   claim terminates
@@ -74,6 +76,7 @@ pub fn build(features: [Feature], edit rng: Rng) -> Lane {
     if not feature.subject.is_obstacle { add_prizes(edit built, feature, edit rng) }
   }
 
+  arm_prizes(edit built)
   add_inn(edit built, edit rng)
   built
 }
@@ -255,6 +258,9 @@ fn fill_band(edit built: Lane, obstacle: Feature, band: Band, center: Point, edi
   }
 }
 
+// How often a dangerous thing strikes each of its squares.
+fn period_of(source: Feature) -> Int { [6, 4, 4, 3, 3][source.danger - 1] }
+
 // The source takes over that area from any earlier danger. Squares that touch get offsets that are
 // one or two apart, so it leaves calm only those squares where it meets another danger.
 fn endanger(edit built: Lane, source: Feature, center: Point, area: [Point]) {
@@ -265,7 +271,7 @@ fn endanger(edit built: Lane, source: Feature, center: Point, area: [Point]) {
   if source.danger == 0 { return }
   for point in area { built.hazards.swap_remove(point) }
 
-  period = [6, 4, 4, 3, 3][source.danger - 1]
+  period = period_of(source)
   for point in area {
     if built.at(point).ground.footing is :solid { continue }
     offset = match source.subject {
@@ -424,8 +430,8 @@ fn choose_spots(built: Lane, count: Size, home: Band?, edit rng: Rng) -> List<Po
   spots = built.points().filter(point => can_hold_prize(built, home, point))
   proof room_is_found(built, home, spots, count)
 
-  // Of two prizes that touch, the later may be left with no hazard. Homes crowd them together, so
-  // where there are homes, apples keep away from pennies if there's room.
+  // Homes crowd prizes together, so where there are homes, apples keep away from pennies if there's
+  // room.
   if built.features.any(thing => thing.home is not none) {
     apart = spots.filter(spot => Direction.all.all(way => built.at(spot.toward(way)).item is none))
     prove are_spots(built, home, apart)

@@ -104,6 +104,9 @@ pub type Tale { pub readonly threads: List<Thread>, pub readonly rounds: Size }
   // Tally Meg hears of just one thing in an evening, so any home has room for all the prizes.
   claim things.has_few_prizes(@threads.map(thread => thread.feature()), @rounds)
 
+  // So does Sexton Grimm, so a penny and an apple that touch can take turns to strike.
+  claim things.has_few_dangers(@threads.map(thread => thread.feature()), @rounds)
+
 pub fn Tale.new(facts: [Event]) -> Tale {
   proved require facts.all_distinct(fact => fact.deed.subject)
 
@@ -140,7 +143,7 @@ pub fn Tale.retell(edit self, evening: Evening) {
   round = @rounds + 1
   @threads = @threads.map(thread => thread.retold(evening, round))
   @rounds = round
-  proof homes_stay_sound(
+  proof tale_stays_sound(
     (old @threads).map(thread => thread.feature()),
     @threads.map(thread => thread.feature()),
     evening,
@@ -210,11 +213,13 @@ spec fn is_stretched(before: Feature, after: Feature, evening: Evening) -> Bool 
       }
 }
 
-proof fn homes_stay_sound(before: [Feature], after: [Feature], evening: Evening, rounds: Int) {
+proof fn tale_stays_sound(before: [Feature], after: [Feature], evening: Evening, rounds: Int) {
   require after.size == before.size,
     before.size <= 1 << 48,
     every at, thing in after { is_stretched(before[at], thing, evening) }
   require if evening.answer is some(event) { evening.is_asked_about(event, before) }
   require things.has_sound_homes(before), things.has_few_prizes(before, rounds)
+  require things.has_few_dangers(before, rounds)
   claim things.has_sound_homes(after) and things.has_few_prizes(after, rounds + 1)
+  claim things.has_few_dangers(after, rounds + 1)
 }

@@ -109,3 +109,13 @@ pub spec fn has_few_prizes(features: [Feature], tellings: Int) -> Bool {
     }
   }
 }
+
+// Between them, any two things have been told for danger at most that often.
+pub spec fn has_few_dangers(features: [Feature], tellings: Int) -> Bool {
+  opaque
+  every one in features {
+    every other in features {
+      one.subject == other.subject or one.danger + other.danger <= tellings
+    }
+  }
+}
