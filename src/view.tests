@@ -319,3 +319,22 @@ test "a bewitched apple that's in a tunnel among twelve pennies marks its square
     shows_warning(screens[at], none) and screens[at + 1].contains("The bewitched apple gets her!")
   })
 }
+
+// On seed 1494, these keys take her to the inn, and tell Big Hob of the hedge and Meg of the apple.
+const two_told = "\rlllllllllklllljjllllllllllllllllllk53"
+
+test "it names no side for shears that she has thrown, but does for ones that she hasn't found" {
+  (keys, hint) = each(
+    ("lllllllkkklklllklllllllllllllljjjjjjjhhhhhhhjjtl", "She needs her shears."),
+    ("llllllllllllllllllll", "She needs her shears, back on this side."),
+  )
+
+  var app = App { game: Game.new(1494) }
+  expect press(edit app, "{two_told}4\r\r{keys}").0.contains(hint)
+}
+
+test "nor for an oar that she has thrown to the far shore" {
+  var app = App { game: Game.new(333) }
+  _ = press(edit app, "\rllllllllllkkkkklllllllllllllllklllljljjjjjl135\r\r")
+  expect press(edit app, "lllklllllljjlllllltk").0.contains("She needs her oar.")
+}

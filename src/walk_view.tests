@@ -35,6 +35,23 @@ test "it doesn't say which side of a hedge her thrown scissors are on" {
   expect rendered(trip).0.contains("She needs her scissors.")
 }
 
+test "it doesn't say that her oar is on this side of a lake that she has crossed by its islets" {
+  lake = Feature { subject: :puddle, size: 1, number: 1 }
+  var place = samples.corridor(".-~~~~-.-~D", [lake, Feature { subject: :penny, number: 2 }], '~')
+  place.set_item(lane.gate, :tool(:puddle))
+  for x in 2..6 {
+    place.columns[x][lane.gate.y] = lane.Cell { ground: :grass, item: :prize(:penny) }
+  }
+
+  var trip = Walk.new(place, 5)
+  for _ in 0..6 { trip.act(:go(:east)) }
+  expect rendered(trip.after(:go(:north))).0.contains("She needs her oar.")
+
+  // It is on this side of the next one.
+  for _ in 0..3 { trip.act(:go(:east)) }
+  expect rendered(trip).0.contains("She needs her oar, back on this side.")
+}
+
 test "it says why she can't throw" {
   (marks, reason) = each(
     ("....", "She has nothing to throw."),
