@@ -1,3 +1,6 @@
+import random
+import ./layout
+import ./player
 import ./samples
 import ./things { Feature }
 
@@ -50,6 +53,50 @@ test "it doesn't say that her oar is on this side of a lake that she has crossed
   // It is on this side of the next one.
   for _ in 0..3 { trip.act(:go(:east)) }
   expect rendered(trip).0.contains("She needs her oar, back on this side.")
+}
+
+// Whether she can get to that tool without going through the middle of that obstacle.
+fn is_on_her_side(trip: Walk, tool: Subject, obstacle: lane.Band) -> Bool {
+  way = player.heading_for(
+    trip,
+    point => trip.lane.at(point).item == :tool(tool),
+    point => point.x == (obstacle.west + obstacle.east) / 2,
+  )
+
+  way is not none
+}
+
+test "however she throws and wanders, it names a side just for a tool that she hasn't found" {
+  var hints = Set<(Subject, Bool, Bool)>()
+  for seed in 0..60 {
+    var rng = random.new(seed)
+    features = [
+      Feature { subject: :puddle, size: 1 },
+      Feature { subject: :hedge, size: rng.below(3) },
+      Feature { subject: :goose, number: 2, home: if seed % 2 == 0 { :puddle } else { none } },
+    ]
+
+    var trip = Walk.new(layout.build(rng.sample(features, 3), edit rng), 100_000)
+    var found = Set.of(trip.tools)
+    while not trip.has_arrived() {
+      way = if rng.chance(0.5) { player.heading(trip) } else { Direction.all[rng.below(4)] }
+      target = trip.position.toward(way)
+      trip.act(if rng.chance(0.3) { :throw } else { :go(way) })
+      found.extend(trip.tools)
+
+      said = trip.notices.map(notice => announcement(trip, notice).text).join("").trim()
+      if not said.starts_with("She needs") { continue }
+      obstacle = trip.lane.band_at(target)
+      tool = obstacle.subject
+      side = if found.has(tool) { "" } else { ", back on this side" }
+      expect said == "She needs her {tool_name(trip, tool)}{side}."
+      expect side.is_empty() or is_on_her_side(trip, tool, obstacle)
+      hints.add((tool, found.has(tool), is_on_her_side(trip, tool, obstacle)))
+    }
+  }
+
+  // For both tools, she lacked one that she hadn't found, and one that she'd thrown to each side.
+  expect hints.size == 6
 }
 
 test "it says why she can't throw" {
