@@ -7,6 +7,10 @@
 - **If she can't throw at the nearest goose, does she try the next?** She passes over one that's
   behind rock, the inn or another goose. If it's only that the tool has nowhere to drop, she doesn't
   throw, so that she never spends a turn on a goose that the player didn't expect.
+- **May islets make a way over a lake?** Very rarely, prizes lie in a line across one that isn't a
+  home, and she can cross with no oar. Lanes are to stay as they are, so they may. From the east
+  shore, "back on this side" would be wrong, so rule 15 comes first and the screen names no side,
+  though she hasn't found the oar.
 
 ## Rules that must always hold
 1. Everything that's exaggerated goes back to something that happened on my stroll, by a chain that
@@ -26,6 +30,7 @@
 12. Throwing never copies a tool or makes one vanish. I'm holding it, or it's lying on the map.
 13. A game with no throw plays just as it would if there were no `t`, key for key.
 14. Every penny or apple that Sexton Grimm has made dangerous really has a hazard.
+15. The screen never sends me the wrong way for a tool.
 
 ## Other rules
 The owner has settled these readings of the spec:
@@ -106,6 +111,8 @@ The rest:
 - A tool or route grows only with its obstacle's size. She starts a walk with the tools that haven't
   grown, and finds each of the others just before the first obstacle that it's for. For housed
   geese, that's their first home.
+- When she lacks a tool that she hasn't found on this try, the screen says that it's "back on this
+  side". For one that she has thrown, it names no side.
 - A thing is worth (1 + 2 × its tellings for size) × (1 + 2 × its tellings for danger) in renown.
   She gets that for each penny picked up, goose routed or other obstacle passed.
 - An apple gives no renown. It gives one heart, and one more for each telling for size.

@@ -120,8 +120,9 @@ whole games.
 - That the landlady asks whenever she should, what she says, and the worth that the inn promises.
 - That a game with no answer has the lanes and renown that it had before there was a landlady.
 - That the inn and every tool and prize stay within her reach through any run of throws and moves.
-- That a game with no throw has the screens that it had before she could throw, and that the facts
-  leave out a tool that she had thrown.
+- That the screen says a tool is "back on this side" only when it is.
+- That throwing changes no screen of a game with no throw, and that the facts leave out a tool that
+  she had thrown.
 - How the geese move, the wording and the keys, including that a number at the inn tells the story
   that it stands beside.
 

@@ -19,7 +19,7 @@ pub type Action = go(Direction) | wait | throw
 pub type Notice =
   | did(Deed)
   | found_tool(Subject)
-  | lacks_tool(Subject)
+  | lacks_tool(Subject, is_on_this_side: Bool)
   | hurt_by(Subject)
   | struck(blows_left: Int)
   | threw(Subject)
@@ -42,6 +42,8 @@ pub type Walk {
   furthest_column: Int = 0,
   // She meets a lake or a hill when she steps into it, before she has any story about it.
   met: List<Subject> = [],
+  // The tools that she has thrown on this try, which may lie anywhere.
+  thrown: Set<Subject> = Set(),
   // What she has done to which obstacle, so that doing it again doesn't count.
   done: Set<(Deed, Band)> = Set(),
 }
@@ -174,12 +176,21 @@ fn Walk.push_toward(edit self, way: Direction) -> Bool {
 
   ground = @lane.at(target).ground
   if not ground.admits(@tools) {
-    if ground.footing is :needs_tool(subject) { @notices.push(:lacks_tool(subject)) }
+    if ground.footing is :needs_tool(subject) {
+      @notices.push(:lacks_tool(subject, @is_on_this_side(subject, target)))
+    }
+
     return false
   }
 
   if ground is :hedge { @cut(target) } else { @enter(target) }
   true
+}
+
+// Whether the tool that she lacks is sure to be on her side of the obstacle that has that square.
+// It starts to the west, but islets may have taken her to a lake's east shore without it.
+fn Walk.is_on_this_side(self, tool: Subject, barred: Point) -> Bool {
+  not @thrown.has(tool) and @position.x < @lane.band_at(barred).east - 1
 }
 
 // Returns false if she can't.
@@ -194,6 +205,7 @@ fn Walk.throw(edit self) -> Bool {
   }
 
   tool = @tools.pop() else panic("a throw is refused if she's empty-handed")
+  @thrown.add(tool)
   @lane.set_item(planned.landing, :tool(tool))
   @geese[planned.goose_at].reel()
   @notices.push(:threw(tool))

@@ -29,7 +29,7 @@ test "walls and edges stop her, and cost no turn" {
 
 test "she needs the oar to cross the lake" {
   stuck = walked(".~D", lake, "ee")
-  expect stuck.position.x == 0 and stuck.notices == [:lacks_tool(:puddle)]
+  expect stuck.position.x == 0 and stuck.notices == [:lacks_tool(:puddle, true)]
   expect stuck.happened.is_empty()
 
   across = walked(".o~~D", lake, "eeee")

@@ -102,10 +102,9 @@ fn announcement(trip: Walk, notice: Notice) -> Run {
   text: Text = match notice {
     :did(_) => "That's worth telling."
     :found_tool(tool) => "She takes up her {tool_name(trip, tool)}."
-    // She can only lack a pocket tool by throwing it, and then it may lie on either side.
-    :lacks_tool(tool) if trip.lane.feature(tool).size == 0 =>
-      "She needs her {tool_name(trip, tool)}."
-    :lacks_tool(tool) => "She needs her {tool_name(trip, tool)}, back on this side."
+    :lacks_tool(tool, is_on_this_side) if is_on_this_side =>
+      "She needs her {tool_name(trip, tool)}, back on this side."
+    :lacks_tool(tool, _) => "She needs her {tool_name(trip, tool)}."
     :hurt_by(source) => "The {words.name(trip.lane.feature(source))} gets her!"
     :struck(0) => "The goose flees."
     :struck(left) => "Thwack! {left.with_noun("more blow", "more blows")} should do it."

@@ -95,8 +95,9 @@ test "however she throws and wanders, it names a side just for a tool that she h
     }
   }
 
-  // For both tools, she lacked one that she hadn't found, and one that she'd thrown to each side.
-  expect hints.size == 6
+  // She lacked each tool before she found it, and after she threw it to either side. But her oar
+  // never drops across the water, where she couldn't get it back.
+  expect hints.size == 5 and not hints.has((:puddle, true, false))
 }
 
 test "it says why she can't throw" {
