@@ -338,3 +338,16 @@ test "nor for an oar that she has thrown to the far shore" {
   _ = press(edit app, "\rllllllllllkkkkklllllllllllllllklllljljjjjjl135\r\r")
   expect press(edit app, "lllklllllljjlllllltk").0.contains("She needs her oar.")
 }
+
+test "afloat, she keeps her oar and throws her twig, and then takes it up" {
+  var app = App { game: Game.new(173) }
+  _ = press(edit app, "\rllllllkkklllklllllllllllllljjjjjjllllllllkk231\r\r")
+  _ = press(edit app, "lllkllllljjjjjllllllklklkhhhhlllllllllllklllllllllllllllljlllllk4511\r\r")
+  expect press(edit app, "lljjjlkklllkl").0.contains("She has her twig, oar.")
+
+  screen = press(edit app, "t").0
+  expect screen.contains("She throws her twig. The goose reels.")
+  expect screen.contains("She has her oar.")
+  expect app.trip().lane.at(app.trip().position.toward(:south)).item == :tool(:goose)
+  expect press(edit app, "j").0.contains("She has her oar, twig.")
+}

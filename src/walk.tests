@@ -221,3 +221,28 @@ test "she cuts her way to a twig that has dropped in a hedge" {
   trip.go("e")
   expect trip.tools == [:hedge, :goose]
 }
+
+// She holds those tools at the gate, with deep water to each side, and a goose three squares east.
+fn wading(marks: Str, tools: [Subject]) -> Walk {
+  var water = corridor(marks, [lake, vicious, Feature { subject: :hedge }], '~')
+  water.nests.push(lane.gate.toward(:east, 3))
+  Walk { ..Walk.new(water, 5), tools }
+}
+
+test "she throws the last tool that she can get back, and the others keep their order" {
+  (marks, tool, column, kept) = each(
+    ("-~~~", Subject.hedge, 2, [Subject.goose, :puddle]),
+    ("--~~", :puddle, 1, [:goose, :hedge]),
+  )
+
+  trip = wading(marks, [:goose, :hedge, :puddle]).after(:throw)
+  expect trip.notices == [:threw(tool)] and trip.tools == kept
+  expect trip.lane.at(lane.gate.toward(:east, column)).item == :tool(tool)
+}
+
+test "with only her oar, and deep water all round, a throw changes nothing and takes no turn" {
+  var trip = wading("~~~~~", [:puddle])
+  trip.position.x += 1
+  trip.geese[0].corner.x += 1
+  expect trip.after(:throw) == Walk { ..trip, notices: [:cannot_throw(:out_of_reach)] }
+}
