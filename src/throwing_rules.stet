@@ -1,17 +1,17 @@
 // The rules of a throw, as NOTES.md gives them. They use none of the code's own numbers or helpers.
 part of throwing
 
-// Which goose she hits, and where the tool drops.
-pub spec data Outcome { goose_at: Int, x: Int, y: Int }
+// Which tool she throws, which goose she hits, and where the tool drops.
+pub spec data Outcome { tool_at: Int, goose_at: Int, x: Int, y: Int }
 
 // It's none if she can't throw.
 pub spec fn outcome(place: Lane, geese: [Goose], from: Point, tools: [Subject]) -> Outcome? {
   opaque
 
-  if tools.is_empty() { return none }
   (way, distance) = try line_of_throw(place, geese, from)
-  along = try drop_distance(place, from, tools[..tools.size - 1], way, distance - 1)
+  (tool_at, along) = try last_to_drop(place, from, tools, tools.size - 1, way, distance - 1)
   Outcome {
+    tool_at,
     goose_at: try goose_along(geese, from, way, distance),
     x: from.x + along * way.dx,
     y: from.y + along * way.dy,
@@ -47,6 +47,23 @@ spec fn flies_to(place: Lane, geese: [Goose], from: Point, way: Direction, dista
 
 spec fn goose_along(geese: [Goose], from: Point, way: Direction, along: Int) -> Int? {
   geese.find_where(bird => bird.stands_on(from.x + along * way.dx, from.y + along * way.dy))
+}
+
+// The last tool, up to the one at `tool_at`, that has somewhere to drop, and how far off that is.
+spec fn last_to_drop(
+  place: Lane,
+  from: Point,
+  tools: [Subject],
+  tool_at: Int,
+  way: Direction,
+  furthest: Int,
+) -> (Int, Int)? {
+  if not 0 <= tool_at < tools.size { return none }
+  if drop_distance(place, from, tools.without(tool_at), way, furthest) is some(along) {
+    return (tool_at, along)
+  }
+
+  last_to_drop(place, from, tools, tool_at - 1, way, furthest)
 }
 
 // The furthest square, up to that one, that has nothing on it and that she's sure to get to.

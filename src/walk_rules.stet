@@ -16,8 +16,8 @@ spec fn Walk.move_for(self, action: Action) -> Move {
     :go(way) => @move_toward(way)
     :wait => :wait
     :throw => {
-      tool = @tools.last() else return :blocked
       hit = throwing.outcome(@lane, @geese, @position, @tools) else return :blocked
+      tool = @tools.get(hit.tool_at) else return :blocked
       :throw(tool, hit)
     }
   }
@@ -59,7 +59,7 @@ pub spec fn pluck_of(geese: [Goose]) -> Int { geese.sum(bird => max(bird.pluck, 
 spec fn Walk.tools_after(self, move: Move) -> [Subject] {
   match move {
     :step(x, y) if @lane.cell(x, y).item is some(:tool(found)) => @tools + [found]
-    :throw(_, _) if not @tools.is_empty() => @tools[..@tools.size - 1]
+    :throw(_, hit) if 0 <= hit.tool_at < @tools.size => @tools.without(hit.tool_at)
     else => @tools
   }
 }
