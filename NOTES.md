@@ -1,12 +1,6 @@
 # Notes
 
 ## Open questions about the spec
-- **May she throw a tool where she can't get it back?** Not here, since rules 3 and 11 come first.
-  Her oar in deep water, or her shears in a thicket, would strand her. So the tool drops on the
-  square nearest the goose that she can still get to, and with no such square she doesn't throw.
-- **If she can't throw at the nearest goose, does she try the next?** She passes over one that's
-  behind rock, the inn or another goose. If it's only that the tool has nowhere to drop, she doesn't
-  throw, so that she never spends a turn on a goose that the player didn't expect.
 - **May islets make a way over a lake?** Very rarely, prizes lie in a line across one that isn't a
   home, and she can cross with no oar. Lanes are to stay as they are, so they may. From the east
   shore, "back on this side" would be wrong, so rule 15 comes first and the screen names no side,
@@ -87,18 +81,22 @@ Homes:
   housed apple gives one more heart. A prize that only happens to lie in a place gains nothing.
 
 Throwing:
-- She throws the last tool in her list at the nearest goose that's two to five squares away in her
-  row or column, counting to the first square of its body there. Ties go east, west, north, south.
-- A throw flies over anything but rock, the inn (with its door) or another goose.
+- She throws at the nearest goose that's two to five squares away in her row or column, counting to
+  the first square of its body there. Ties go east, west, north, south.
+- She throws the last tool in her list that has somewhere to drop, and the others keep their order.
+  If none has, she doesn't throw, and doesn't try a further goose.
+- A throw flies over anything but rock, the inn (with its door) or another goose. She passes over a
+  goose that's behind one of those.
 - It takes a turn, in which she stays where she is, and hazards and other geese strike as usual. One
   that can't be made takes no turn, and the screen says why.
 - The goose's marks go at once, and it neither moves nor rears on that turn or the next three. It's
   drawn as a winded goose is. Another hit starts the count afresh.
 - A throw isn't a blow, gives no renown, and neither makes a story nor changes one that she has.
+  So "kept her spoon dry" is about the moment when she passed the puddle.
 - The tool drops as near the goose as it can, on a square of its flight that has no tool or prize,
   and that she can get to with her other tools and any that she finds on the way.
-- If she's left in deep water with no oar, her first step ashore can't be taken back. So there she
-  throws only if she can step ashore, and can get to the tool from wherever she does.
+- If a throw would leave her in deep water with no oar, her first step ashore can't be taken back.
+  So she makes it only if she can step ashore, and can get to the tool from wherever she does.
 - She takes a tool up by stepping on it, after cutting any hedge there, and it goes to the end of
   her list. What she leaves lying makes no difference to the next walk or try.
 

@@ -27,7 +27,7 @@ of a lake!" That's the thing's home from then on, and it's worth more there.
 |-|-|
 | arrows, `hjkl` or `wasd` | Move. Walk into a hedge to cut it, or a goose to strike it |
 | Space | Wait a turn |
-| `t` | Throw her last tool at the nearest goose, two to five squares off in her row or column |
+| `t` | Throw a tool at the nearest goose, two to five squares off in her row or column |
 | `1` to `6`, Backspace | At the inn, tell a thing or answer the landlady, or take that back |
 | Enter | Go on |
 | `c` | "Who says so?": trace each thing back to the stroll |
@@ -38,7 +38,9 @@ Nothing moves until she does. Get the `@` to the inn's door, `>>`, and don't end
 and give it a home.
 
 A goose that's hit by a throw loses its marks, and reels for that turn and three more. The tool
-drops near it, but only where she can get it back, and she takes it up by stepping there.
+drops near it, but only where she can get it back, and she takes it up by stepping there. She throws
+the last tool in her list that has such a place to drop, so out on a lake she keeps her oar and
+throws something else. She refuses only if no tool will do.
 
 ## How sure it is
 
@@ -86,9 +88,9 @@ map of one walk.
   turn. She never loses renown in the course of a walk, nor a tool unless she throws it.
 - No turn copies a tool or makes one vanish: she's holding it, or it's on the map. Whatever she has
   thrown, each walk and try starts with the tools that haven't grown.
-- She throws just when NOTES.md says that she can, at the goose that it says, and the tool drops
-  where it says. There's then a route to that square that doesn't need the thrown tool, though geese
-  or hazards may be on it. A throw that can't be made takes no turn.
+- She throws just when NOTES.md says that she can, and the tool, the goose and the drop are as it
+  says. Her other tools keep their order. There's then a route to that square that doesn't need the
+  thrown tool, though geese or hazards may be on it. A throw that can't be made takes no turn.
 - A throw takes that goose's marks away before anything strikes, and the goose neither moves nor
   rears for four turns. The throw doesn't wear it down or give renown. That turn makes no story,
   unless it's of a peck.

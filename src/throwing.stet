@@ -1,4 +1,4 @@
-// Which goose a throw would hit, and where the tool would drop.
+// Which tool she would throw, which goose it would hit, and where it would drop.
 part throwing_rules
 
 import ./fetch
@@ -12,15 +12,16 @@ const max_range = 5
 // Of two geese that are as near, she aims at the one that's the earlier of these ways.
 const aiming_order: [Direction; 4] = [:east, :west, :north, :south]
 
-pub data Throw { goose_at: Size, landing: Point }
+pub data Throw { tool_at: Size, goose_at: Size, landing: Point }
 
 pub type Refusal = empty_handed | no_target | no_room | out_of_reach
 
-// `tools` is what she holds, and she throws the last of them.
+// `tools` is what she holds, and she throws the last of them that has somewhere to drop.
 pub fn plan(place: Lane, geese: [Goose], from: Point, tools: [Subject]) -> Throw {
   claim if outcome(place, geese, from, tools) is some(due) {
     succeeds
-      and (result.goose_at, result.landing.x, result.landing.y) == (due.goose_at, due.x, due.y)
+      and (result.tool_at, result.goose_at) == (due.tool_at, due.goose_at)
+      and (result.landing.x, result.landing.y) == (due.x, due.y)
   } else {
     fails
   }
@@ -28,28 +29,34 @@ pub fn plan(place: Lane, geese: [Goose], from: Point, tools: [Subject]) -> Throw
   // Whatever those rules say, the tool covers nothing, and she can get it back without it.
   claim if succeeds {
     (x, y) = (result.landing.x, result.landing.y)
-    place.cell(x, y).item is none and fetch.can_fetch(place, from, tools[..tools.size - 1], x, y)
+    result.tool_at < tools.size
+      and place.cell(x, y).item is none
+      and fetch.can_fetch(place, from, tools.without(result.tool_at), x, y)
   }
 
   if tools.is_empty() { fail Refusal.empty_handed }
   target = aim(place, geese, from) else fail Refusal.no_target
 
   var refusal = Refusal.no_room
-  for distance in reverse 1..target.distance {
-    spec kept = tools[..tools.size - 1]
+  for tool_at in reverse 0..tools.size {
+    invariant last_to_drop(place, from, tools, tool_at - 1, target.way, target.distance - 1)
+      == last_to_drop(place, from, tools, tools.size - 1, target.way, target.distance - 1)
 
-    invariant drop_distance(place, from, kept, target.way, distance - 1)
-      == drop_distance(place, from, kept, target.way, target.distance - 1)
+    kept = tools[..tool_at] + tools[tool_at + 1..]
+    for distance in reverse 1..target.distance {
+      invariant drop_distance(place, from, kept, target.way, distance - 1)
+        == drop_distance(place, from, kept, target.way, target.distance - 1)
 
-    landing = from.toward(target.way, distance)
-    if place.at(landing).item is not none { continue }
+      landing = from.toward(target.way, distance)
+      if place.at(landing).item is not none { continue }
 
-    // A tool that she couldn't get back might strand her, as her oar would in deep water.
-    if fetch.is_sure_to_reach(place, from, tools[..tools.size - 1], landing) {
-      return Throw { goose_at: target.goose_at, landing }
+      // A tool that she couldn't get back might strand her, as her oar would in deep water.
+      if fetch.is_sure_to_reach(place, from, kept, landing) {
+        return Throw { tool_at, goose_at: target.goose_at, landing }
+      }
+
+      refusal = :out_of_reach
     }
-
-    refusal = :out_of_reach
   }
 
   fail refusal

@@ -55,7 +55,7 @@ test "she counts to the first square of a large goose that's on her line" {
   expect plan(open_grass(), [beside], middle, [:goose]) fails :no_target
 }
 
-// The column where the last of those tools drops, if she throws from the gate at a goose that's at
+// The column where one of those tools drops, if she throws from the gate at a goose that's at
 // the far end.
 fn drop(marks: Str, tools: [Subject], verge: u8 = '#') -> Int {
   bird = goose_at(gate.toward(:east, marks.size - 1))
@@ -102,7 +102,7 @@ fn census(trip: Walk) -> List<Int> {
 
 test "however she throws and wanders among pools and hedges, she's never stranded" {
   features = [Subject.puddle, :goose, :hedge].map(subject => Feature { subject })
-  var turns_adrift = 0
+  var turns_adrift = 0, earlier_tools_thrown = 0
   for seed in 0..300 {
     var rng = random.new(seed), place = corridor("........D", rng.sample(features, 3))
     place.bands = [lane.Band { subject: :hedge, west: 0, east: 8 }]
@@ -116,14 +116,17 @@ test "however she throws and wanders among pools and hedges, she's never strande
     var trip = Walk.new(place, 1000)
     tools = census(trip)
     for _ in 0..100 {
+      last_tool = trip.tools.last()
       trip.act(if rng.chance(0.4) { :throw } else { :go(Direction.all[rng.below(4)]) })
       if trip.has_arrived() { break }
       expect flood.is_still_passable(trip) and census(trip) == tools
       turns_adrift += Int(not trip.lane.at(trip.position).ground.admits(trip.tools))
+      earlier_tools_thrown += Int(trip.notices is [:threw(tool), ..] and last_tool != tool)
     }
   }
 
   expect turns_adrift > 0  // Or else she never threw her oar from deep water.
+  expect earlier_tools_thrown > 0
 }
 
 test "she gets through a tall tale with all her tools, however often she throws them" {

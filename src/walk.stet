@@ -204,7 +204,7 @@ fn Walk.throw(edit self) -> Bool {
     return false
   }
 
-  tool = @tools.pop() else panic("a throw is refused if she's empty-handed")
+  tool = @tools.remove(planned.tool_at)
   @thrown.add(tool)
   @lane.set_item(planned.landing, :tool(tool))
   @geese[planned.goose_at].reel()
