@@ -351,3 +351,11 @@ test "afloat, she keeps her oar and throws her twig, and then takes it up" {
   expect app.trip().lane.at(app.trip().position.toward(:south)).item == :tool(:goose)
   expect press(edit app, "j").0.contains("She has her oar, twig.")
 }
+
+test "Ctrl-H takes back the apple, and leaves the hedge told" {
+  var app = App { game: Game.new(1494) }
+  screen = press(edit app, "{two_told}\x08").0
+  expect screen.contains("What does she tell Tally Meg, who stretches the number of things?")
+  expect app.game.phase is :telling(evening)
+    and evening.told.map(telling => telling.event.subject()) == [:hedge]
+}
