@@ -359,3 +359,22 @@ test "Ctrl-H takes back the apple, and leaves the hedge told" {
   expect app.game.phase is :telling(evening)
     and evening.told.map(telling => telling.event.subject()) == [:hedge]
 }
+
+test "on every kind of screen, Ctrl-H does just what Backspace does, and never moves her" {
+  var state = Game.new(1), rng = random.new(1), answers = 0
+  loop {
+    // These keys open a chain, or the question about quitting.
+    for opening in ["", "c", "q"] {
+      if state.phase is :walking(trip) and trip.turn % 50 != 0 { continue }
+      var by_ctrl_h = App { game: state }, by_backspace = App { game: state }
+      expect press(edit by_ctrl_h, "{opening}\x08") == press(edit by_backspace, "{opening}\x7f")
+      expect by_ctrl_h == by_backspace and (state.phase is :telling(_) or by_ctrl_h.game == state)
+    }
+
+    if state.phase is :legend { break }
+    answers += Int(state.phase is :telling(evening) and evening.answer is not none)
+    state.obey(player.next_command_with_answers(state, :careful, edit rng))
+  }
+
+  expect answers > 0  // Or else it never took back an answer to the landlady.
+}
