@@ -28,7 +28,7 @@ of a lake!" That's the thing's home from then on, and it's worth more there.
 | arrows, `hjkl` or `wasd` | Move. Walk into a hedge to cut it, or a goose to strike it |
 | Space | Wait a turn |
 | `t` | Throw a tool at the nearest goose, two to five squares off in her row or column |
-| `1` to `6`, Backspace | At the inn, tell a thing or answer the landlady, or take that back |
+| `1` to `6`, Backspace or Ctrl-H | At the inn, tell a thing or answer the landlady, or take that back |
 | Enter | Go on |
 | `c` | "Who says so?": trace each thing back to the stroll |
 | `q` | Quit |

@@ -52,7 +52,8 @@ pub fn show(story: Tale, evening: Evening) -> Command? {
     }
   }
 
-  if ui.is_pressed(:backspace) { command = :take_back }
+  // Some terminals send Backspace as Ctrl-H.
+  if ui.is_pressed(:backspace) or ui.is_pressed(:char('h'), :ctrl) { command = :take_back }
   command
 }
 
