@@ -378,3 +378,15 @@ test "on every kind of screen, Ctrl-H does just what Backspace does, and never m
 
   expect answers > 0  // Or else it never took back an answer to the landlady.
 }
+
+test "a move that makes two stories is worth telling just once, and the inn offers both" {
+  var app = App { game: Game.new(122) }, rng = random.new(122)
+  expect press(edit app, "\rlllllll").0.lines()[19..21].map(line => line.trim())
+    == ["She ate an apple. That was near a puddle.", "That's worth telling."]
+
+  while app.game.phase is :walking(_) {
+    app.game.obey(player.next_command(app.game, :careful, edit rng))
+  }
+
+  expect press(edit app, "").0.contains(each("] She ate an apple.", "] She stepped round a puddle"))
+}
