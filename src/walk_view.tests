@@ -141,6 +141,28 @@ test "a long account is shown in full, with the notices below it" {
     )
 }
 
+test "a turn is worth telling once if it has any new or better deeds, however many" {
+  vicious = Feature { subject: :goose, danger: 1 }
+  var busy_turns = 0, busy_turns_with_a_blow = 0
+  for seed in 0..100 {
+    var rng = random.new(seed)
+    marks = rng.sample(["-", "%", "$", "a", "."], 5).join("")
+    var green = samples.corridor(".{marks}.D", samples.truth_but(vicious), '.')
+    green.nests.push(lane.Point { x: rng.below(7), y: lane.gate.y + 1 })
+    var trip = Walk.new(green, 1000)
+    while not trip.has_arrived() {
+      earlier = trip.happened.map(story => story.deed)
+      trip.act(if rng.chance(0.8) { :go(:east) } else { :wait })
+      deeds = trip.happened.count(story => not earlier.has(story.deed))
+      expect rendered(trip).0.count("telling.") == Int(deeds > 0)
+      busy_turns += Int(deeds > 1)
+      busy_turns_with_a_blow += Int(deeds > 1 and trip.notices.has(:hurt_by(:goose)))
+    }
+  }
+
+  expect busy_turns > busy_turns_with_a_blow > 0
+}
+
 test "it shows exactly her hearts" {
   (hearts, shown) = each((0, "♥ x 0"), (1, "♥"), (3, "♥ ♥ ♥"), (13, "♥ x 13"))
   screen = rendered(Walk.new(by_the_lake(".D").lane, hearts)).0
