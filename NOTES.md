@@ -53,6 +53,7 @@ Her own account is the line under the map, the list at the inn, and what a liste
   not) and the molehill (mound, rock or tunnel), and ties go in that order.
 - The line under the map is the story that changed last, or the one that's listed first if a move
   changed two. "That's worth telling." is for a new or better deed, and not for a higher count.
+  It's said at most once in a turn.
 - The tavern's version (the cries, the tale that comes back, "So now" and the legend) always has the
   whole number and the grown tool.
 - A fact leaves out a tool that she had thrown and not yet taken up. So does the tavern's version,

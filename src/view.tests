@@ -219,7 +219,7 @@ test "a game with no throw has the screens that it always had, key for key" {
     hash
   })
 
-  expect fingerprints == [2041516674, 1208285616]
+  expect fingerprints == [1748224382, 1208285616]
 }
 
 fn App.trip(self) -> Walk {

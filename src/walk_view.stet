@@ -27,7 +27,7 @@ pub fn show(state: Game, trip: Walk) -> Command? {
   ui.column(height: :fixed(5), padding: (1, 0), () => {
     ui.label("")
     if trip.has_fallen() { protest() } else { latest_event(trip) }
-    ui.styled_text(trip.notices.map(notice => announcement(trip, notice)))
+    ui.styled_text(announcements(trip))
   })
 
   action_keys = if trip.has_fallen() {
@@ -96,6 +96,13 @@ table excuse(refusal: Refusal) -> Str {
   :no_target    => "No goose is in a clear line, two to five squares away."
   :no_room      => "There's nowhere for it to drop."
   :out_of_reach => "She might never get it back."
+}
+
+// One turn can make several stories, but nothing is said twice.
+fn announcements(trip: Walk) -> List<Run> {
+  var said = List<Run>()
+  for notice in trip.notices { said.push_unique(announcement(trip, notice)) }
+  said
 }
 
 fn announcement(trip: Walk, notice: Notice) -> Run {
