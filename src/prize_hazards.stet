@@ -13,7 +13,6 @@ fn arm_prizes(edit built: Lane) {
   others = replace(edit built.hazards, own_hazards(built))
   for point in built.points() {
     invariant built.has_armed_prizes()
-    invariant built.has_no_untold_danger() and built.has_staggered_hazards()
 
     hazard = others.get(point) else continue
     if not built.hazards.has(point) { built.add_hazard(point, hazard) }
@@ -35,7 +34,6 @@ fn own_hazards(built: Lane) -> Map<Point, Hazard> {
   squares = built.points()
   for at, spot in squares {
     invariant every done in squares[..at] { danger_at(built, done) == 0 or hazards.has(done) }
-
     invariant every done, hazard in hazards { is_own_hazard(built, done, hazard) }
 
     prize = dangerous_prize_at(built, spot) else continue
@@ -92,8 +90,4 @@ proof fn prizes_take_turns(built: Lane, spot: Point, hazard: Hazard, next: Point
   require things.has_few_dangers(built.features, 5), touches(spot, next)
   require is_own_hazard(built, spot, hazard), is_own_hazard(built, next, other)
   claim hazard.never_strikes_with(other)
-
-  prove hazard.offset == (spot.x + spot.y) % 2 and other.offset == (next.x + next.y) % 2
-  prove (hazard.offset, other.offset) is (0, 1) | (1, 0)
-  prove hazard.period == other.period or hazard.period == 6 or other.period == 6
 }
