@@ -25,6 +25,7 @@
 13. A game with no throw plays just as it would if there were no `t`, key for key.
 14. Every penny or apple that Sexton Grimm has made dangerous really has a hazard.
 15. The screen never sends me the wrong way for a tool.
+16. No throw leaves a tool, a prize or the inn out of my reach.
 
 ## Other rules
 The owner has settled these readings of the spec:

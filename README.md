@@ -114,9 +114,10 @@ whole games.
   inn and in the chain, and the facts beside the legend.
 - That the exaggeration shows on the map: a telling for size makes an obstacle larger, a lake or a
   thicket really bars the lane, and a dangerous place has hazards. Very rarely, dangerous prizes
-  take over all the hazards of a hedge that isn't a home.
-- That being told for number changes nothing about each one, such as its width or how it strikes. A
-  home can be narrower once there are more homes to share its geese.
+  take over all the hazards of a hedge that isn't a home, or islets make a way over a lake that
+  isn't one.
+- That being told for number changes nothing about each one, such as its width or how often it
+  strikes. A home can be narrower once there are more homes to share its geese.
 - That a thing is shared evenly among its homes, no two geese overlap, and her weapon lies before
   the first of them. That a home still bars the lane, and keeps some hazards if it's dangerous.
 - That the landlady asks whenever she should, what she says, and the worth that the inn promises.
@@ -133,7 +134,7 @@ whole games.
 | In src/ | What it has |
 |-|-|
 | things, tavern, tale | Events, an evening's tellings and answer, and the chains that they make |
-| lane, layout, homes | The map, and how a tale becomes one |
+| lane, layout, homes, prize_hazards | The map, and how a tale becomes one |
 | walk, goose | The rules of a turn |
 | throwing, fetch | Where a throw goes, and whether she could get the tool back |
 | game | The order of the rounds |
