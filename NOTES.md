@@ -123,8 +123,9 @@ The rest:
 - A goose may stand in her only way, such as a tunnel. She can always rout it, with or without a
   weapon, and it never recovers from a blow.
 - A dangerous prize always has its hazard on its own square, and takes over the squares within two
-  of it from any other danger. Where two dangers meet, a square is left calm if it could be struck
-  in the same turn as the one next to it. Dangerous prizes that touch take turns instead.
+  of it from any other danger, but never an earlier prize's own square. Where two dangers meet, a
+  square is left calm if it could be struck in the same turn as the one next to it. Dangerous prizes
+  that touch take turns instead.
 - A goose strikes just the square where she stood. Once it's told for size or danger, it strikes a
   line through her and the square to her east. Only danger lengthens that line, or its reach.
 - Nothing is saved. Quitting before the legend asks first, and prints nothing.
