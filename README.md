@@ -88,8 +88,8 @@ map of one walk.
   turn. She never loses renown in the course of a walk, nor a tool unless she throws it.
 - No turn copies a tool or makes one vanish: she's holding it, or it's on the map. Whatever she has
   thrown, each walk and try starts with the tools that haven't grown.
-- She throws just when NOTES.md says that she can, and the tool, the goose and the drop are as it
-  says. Her other tools keep their order. There's then a route to that square that doesn't need the
+- She throws just when this page and NOTES.md say, and the tool, the goose and the drop are as they
+  say. Her other tools keep their order. There's then a route to that square that doesn't need the
   thrown tool, though geese or hazards may be on it. A throw that can't be made takes no turn.
 - A throw takes that goose's marks away before anything strikes, and the goose neither moves nor
   rears for four turns. The throw doesn't wear it down or give renown. That turn makes no story,

@@ -1,4 +1,5 @@
-// The rules of a throw, as NOTES.md gives them. They use none of the code's own numbers or helpers.
+// The rules of a throw, as README.md and NOTES.md give them. They use none of the code's own
+// numbers or helpers.
 part of throwing
 
 // Which tool she throws, which goose she hits, and where the tool drops.

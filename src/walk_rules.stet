@@ -1,5 +1,5 @@
-// The rules of a turn, as NOTES.md gives them, for the claims on a Walk. They use none of the
-// code's own numbers or helpers, so that one slip can't change both.
+// The rules of a turn, as README.md and NOTES.md give them, for the claims on a Walk. They use none
+// of the code's own numbers or helpers, so that one slip can't change both.
 part of walk
 
 // What a key comes to. A goose in her way is struck, whatever ground it stands on.
