@@ -1,22 +1,14 @@
 // Her own account, as it's read under the map, at the inn and in a chain, and what the landlady
 // makes of it.
 import random
-import extra/term_ui as ui
 import ./game { Game }
 import ./lane { Band, Item, Point }
+import ./legend
 import ./player
+import ./screens { look, press }
 import ./things { Deed, Subject }
 import ./view { App }
 import ./walk { Walk }
-import ./legend
-
-// The words on the screen, with one space between them.
-fn screen(state: Game, chain_of: Subject? = none, rows: Int = 24) -> Text {
-  chain_page = state.tale.threads.find_where(thread => thread.subject() == chain_of)
-  var app = App { game: state, chain_page }, session = ui.Session.new((80, rows))
-  frame = session.render((edit provider) => with ui.View = edit provider { view.show(edit app) })
-  frame.text().words().list().join(" ")
-}
 
 fn Game.trip(self) -> Walk {
   :walking(trip) = @phase else panic("she's on a walk")
@@ -28,33 +20,26 @@ fn Game.bands(self, subject: Subject) -> List<Band> {
 }
 
 // Tells those things to Hob, Meg and Grimm, and any fourth to the landlady.
-fn Game.tell(edit self, subjects: [Subject]) {
+fn App.tell(edit self, subjects: [Subject]) {
   @press_numbers(subjects)
-  @obey(:carry_on)
+  @game.obey(:carry_on)
 }
 
-fn Game.press_numbers(edit self, subjects: [Subject]) {
-  :telling(evening) = copy @phase else panic("she's at the inn")
+fn App.press_numbers(edit self, subjects: [Subject]) {
+  :telling(evening) = copy @game.phase else panic("she's at the inn")
   for subject in subjects {
     choice = evening.happened.find_where(event => event.subject() == subject)
       else panic("she has a story about it")
-    @press("{choice + 1}")
+    _ = press(edit self, "{choice + 1}")
   }
 }
 
-fn Game.press(edit self, keys: Str) {
-  var app = App { game: self }, session = ui.Session.new((80, 24))
-  session.send_keys(keys, uses_alt: false)
-  _ = session.render((edit provider) => with ui.View = edit provider { view.show(edit app) })
-  self = app.game
-}
-
 // The start of the first tale, after a stroll on which she picked up the penny and the apple.
-fn after_telling(subjects: [Subject; 3]) -> Game {
-  var state = player.play_until(7, :careful, now => now.phase is :telling(_))
-  state.tell(subjects)
-  state.obey(:carry_on)
-  state
+fn after_telling(subjects: [Subject; 3]) -> App {
+  var app = App { game: player.play_until(7, :careful, now => now.phase is :telling(_)) }
+  app.tell(subjects)
+  app.game.obey(:carry_on)
+  app
 }
 
 // She goes round any item, goose or water, if she can.
@@ -116,90 +101,89 @@ fn Game.rout_goose(edit self) {
 }
 
 test "she has rowed across a lake only once she's on the far shore" {
-  var state = after_telling([:puddle, :penny, :apple])
-  lake = state.bands(:puddle)[0]
-  state.walk_to(point => point.x == lake.west)
-  expect not state.trip().tools.has(:puddle) and not screen(state).contains("lake")
+  var app = after_telling([:puddle, :penny, :apple])
+  lake = app.game.bands(:puddle)[0]
+  app.game.walk_to(point => point.x == lake.west)
+  expect not app.game.trip().tools.has(:puddle) and not look(app.game).says("lake")
 
-  state.fetch(:tool(:puddle))
+  app.game.fetch(:tool(:puddle))
   for x in lake.west..lake.east {
-    state.walk_to(point => point.x == x)
-    expect not screen(state).contains("lake")
+    app.game.walk_to(point => point.x == x)
+    expect not look(app.game).says("lake")
   }
 
-  state.walk_to(point => point.x == lake.east)
-  expect screen(state).contains("She rowed across a lake with her oar.")
+  app.game.walk_to(point => point.x == lake.east)
+  expect look(app.game).says("She rowed across a lake with her oar.")
 }
 
 test "she has gone under a hill only once she's out on the far side" {
-  var state = after_telling([:molehill, :penny, :apple])
-  hill = state.bands(:molehill)[0]
+  var app = after_telling([:molehill, :penny, :apple])
+  hill = app.game.bands(:molehill)[0]
   for x in hill.west..hill.east {
-    state.walk_to(point => point.x == x)
-    expect not screen(state).replace("That was near a hill.", "").contains("hill")
+    app.game.walk_to(point => point.x == x)
+    expect not look(app.game).prose().replace("That was near a hill.", "").contains("hill")
   }
 
-  state.walk_to(point => point.x == hill.east)
-  expect screen(state).contains("She went under a hill by way of the burrow.")
+  app.game.walk_to(point => point.x == hill.east)
+  expect look(app.game).says("She went under a hill by way of the burrow.")
 }
 
 test "she counts the pennies as she picks them up" {
-  var state = after_telling([:goose, :penny, :molehill])
+  var app = after_telling([:goose, :penny, :molehill])
   for amount in ["one of three", "two of three", "three"] {
-    state.fetch(:prize(:penny))
-    expect screen(state).contains("She picked up {amount} pennies.")
+    app.game.fetch(:prize(:penny))
+    expect look(app.game).says("She picked up {amount} pennies.")
   }
 }
 
 test "Meg hears of one penny in three, and makes it five" {
-  var state = after_telling([:apple, :penny, :goose])
-  state.fetch(:prize(:penny))
-  state.walk_to_inn()
-  expect screen(state).contains("] She picked up one of three pennies.")
+  var app = after_telling([:apple, :penny, :goose])
+  app.game.fetch(:prize(:penny))
+  app.game.walk_to_inn()
+  expect look(app.game).says("] She picked up one of three pennies.")
 
-  state.tell([:hedge, :penny, :goose])
-  expect screen(state).contains("She picked up five pennies.")
-  expect screen(state, chain_of: :penny).contains(
+  app.tell([:hedge, :penny, :goose])
+  expect look(app.game).says("She picked up five pennies.")
+  expect look(app.game, chain_of: :penny).says(
     `Evening 2. Tally Meg heard: She picked up one of three pennies. "More! I counted five pennies!" So now: She picked up five pennies.`
   )
 
-  state.obey(:carry_on)
-  place = state.trip().lane
+  app.game.obey(:carry_on)
+  place = app.game.trip().lane
   expect place.points().count(point => place.at(point).item == :prize(:penny)) == 5
 }
 
 test "shooing one goose beats hurrying past three" {
-  var state = after_telling([:apple, :goose, :penny])
-  state.rout_goose()
-  state.walk_to_inn()
-  expect screen(state).contains("] She shooed one of three cross geese with her twig.")
+  var app = after_telling([:apple, :goose, :penny])
+  app.game.rout_goose()
+  app.game.walk_to_inn()
+  expect look(app.game).says("] She shooed one of three cross geese with her twig.")
 }
 
 test "a puddle counts once, however often she steps in it" {
-  var state = after_telling([:apple, :puddle, :penny])
-  place = state.trip().lane
-  puddle = state.bands(:puddle)[0]
+  var app = after_telling([:apple, :puddle, :penny])
+  place = app.game.trip().lane
+  puddle = app.game.bands(:puddle)[0]
   for _ in 0..3 {
-    state.walk_to(point => point.x == puddle.west and place.at(point).ground is :shallows)
-    state.walk_to(point => point.x < puddle.west)
+    app.game.walk_to(point => point.x == puddle.west and place.at(point).ground is :shallows)
+    app.game.walk_to(point => point.x < puddle.west)
   }
 
-  state.walk_to_inn()
-  expect screen(state)
-    .contains("] She splashed through one of three puddles, and got her spoon wet.")
+  app.game.walk_to_inn()
+  expect look(app.game).says("] She splashed through one of three puddles, and got her spoon wet.")
 }
 
 test "she names the cudgel only if she had it when the goose fled" {
   (is_armed, ending) = each((false, ". That was near a puddle."), (true, " with her cudgel."))
-  var state = after_telling([:goose, :penny, :molehill])
-  if is_armed { state.fetch(:tool(:goose)) }
-  state.rout_goose()
-  if not is_armed { state.fetch(:tool(:goose)) }
-  state.walk_to_inn()
-  expect screen(state).contains("] She vanquished one cross pony-sized goose{ending}")
+  var app = after_telling([:goose, :penny, :molehill])
+  if is_armed { app.game.fetch(:tool(:goose)) }
+  app.game.rout_goose()
+  if not is_armed { app.game.fetch(:tool(:goose)) }
+  app.game.walk_to_inn()
+  expect look(app.game).says("] She vanquished one cross pony-sized goose{ending}")
 
-  state.tell([:hedge, :goose, :puddle])
-  expect screen(state, chain_of: :goose).contains(
+  app.tell([:hedge, :goose, :puddle])
+  expect look(app.game, chain_of: :goose).says(
     "heard: She vanquished one cross pony-sized goose{ending} \"More! I counted three cross pony-sized geese!\" So now: She vanquished three cross pony-sized geese with her cudgel."
   )
 }
@@ -211,7 +195,7 @@ test "each listener heard, word for word, what was picked at the inn" {
       var before = copy state
       before.obey(:take_back)
       choice = evening.happened.find(telling.event) else panic("she tells only what happened")
-      inn = screen(before)
+      inn = look(before).prose()
       offer = inn.cut_text("[{choice + 1}] ").1 else panic("it was on the list")
       round = state.tale.rounds + 1
       entry = "Evening {round}. {telling.teller.title} heard: {offer.cut('.').0}."
@@ -222,14 +206,14 @@ test "each listener heard, word for word, what was picked at the inn" {
   })
 
   expect picked.size == 15
-  for (subject, entry) in picked { expect screen(ended, subject, rows: 40).contains(entry) }
+  for (subject, entry) in picked { expect look(ended, (80, 40), subject).says(entry) }
 }
 
 // The start of the stroll.
-fn strolling(seed: u32) -> Game {
-  var state = Game.new(seed)
-  state.obey(:carry_on)
-  state
+fn strolling(seed: u32) -> App {
+  var app = App { game: Game.new(seed) }
+  app.game.obey(:carry_on)
+  app
 }
 
 test "a penny is near a place four squares off but not five, and a hedge comes before a molehill" {
@@ -239,21 +223,21 @@ test "a penny is near a place four squares off but not five, and a hedge comes b
     (27, "She picked up a penny. That was near a hedge."),
   )
 
-  var state = strolling(seed)
-  state.fetch(:prize(:penny))
-  expect screen(state).contains("{story} That's worth telling.")
-  state.walk_to_inn()
-  expect screen(state).contains("] {story}")
-  expect screen(state, chain_of: :penny).contains(": {story} Nobody has improved on it yet.")
-  expect legend.lines(state.tale, 100).any(line => line.fact.trim_end() == story)
+  var app = strolling(seed)
+  app.game.fetch(:prize(:penny))
+  expect look(app.game).says("{story} That's worth telling.")
+  app.game.walk_to_inn()
+  expect look(app.game).says("] {story}")
+  expect look(app.game, chain_of: :penny).says(": {story} Nobody has improved on it yet.")
+  expect legend.lines(app.game.tale, 100).any(line => line.fact.trim_end() == story)
 }
 
 // At the inn, after a stroll on which she picked up those prizes.
-fn after_stroll(seed: u32, prizes: [Subject]) -> Game {
-  var state = strolling(seed)
-  for prize in prizes { state.fetch(:prize(prize)) }
-  state.walk_to_inn()
-  state
+fn after_stroll(seed: u32, prizes: [Subject]) -> App {
+  var app = strolling(seed)
+  for prize in prizes { app.game.fetch(:prize(prize)) }
+  app.game.walk_to_inn()
+  app
 }
 
 fn Game.prizes_in_each(self, place: Subject, prize: Subject) -> List<Int> {
@@ -288,19 +272,19 @@ fn Game.rewards(self, deed: Deed) -> List<(Int, Int)> {
 const question = "And where was this?"
 
 test "a penny that was near the puddle becomes three in the middle of a lake" {
-  var state = after_stroll(17, [:penny])
-  state.press_numbers([:puddle, :penny, :hedge])
-  for shown in [question, "Worth 4 renown each"] { expect screen(state).contains(shown) }
-  state.press_numbers([:penny])
-  expect screen(state).contains(`"Near? It was in the middle of a lake!"`)
-  state.press("\r")
-  expect screen(state).contains("She picked up three pennies, in the middle of a lake.")
+  var app = after_stroll(17, [:penny])
+  app.press_numbers([:puddle, :penny, :hedge])
+  for shown in [question, "Worth 4 renown each"] { expect look(app.game).says(shown) }
+  app.press_numbers([:penny])
+  expect look(app.game).says(`"Near? It was in the middle of a lake!"`)
+  _ = press(edit app, "\r")
+  expect look(app.game).says("She picked up three pennies, in the middle of a lake.")
 
-  state.press("\r")
-  expect state.prizes_in_each(:puddle, :penny) == [3]
-  expect state.rewards(:pocketed) == List.filled(3, (4, 0))
-  for _ in 0..2 { state.fetch_by_boat() }
-  expect screen(state).contains("She picked up two of three pennies. The last was near a lake.")
+  _ = press(edit app, "\r")
+  expect app.game.prizes_in_each(:puddle, :penny) == [3]
+  expect app.game.rewards(:pocketed) == List.filled(3, (4, 0))
+  for _ in 0..2 { app.game.fetch_by_boat() }
+  expect look(app.game).says("She picked up two of three pennies. The last was near a lake.")
 }
 
 fn Game.fetch_by_boat(edit self) {
@@ -309,58 +293,58 @@ fn Game.fetch_by_boat(edit self) {
 }
 
 test "the pennies stay in their home as it grows, and the landlady doesn't ask again" {
-  var state = after_stroll(17, [:penny])
-  state.tell([:puddle, :penny, :hedge, :penny])
-  state.press("\r")
-  for _ in 0..2 { state.fetch_by_boat() }
-  state.walk_to_inn()
-  state.tell([:hedge, :puddle, :molehill])
-  state.press("\r")
-  expect state.prizes_in_each(:puddle, :penny) == [1, 1, 1]
+  var app = after_stroll(17, [:penny])
+  app.tell([:puddle, :penny, :hedge, :penny])
+  _ = press(edit app, "\r")
+  for _ in 0..2 { app.game.fetch_by_boat() }
+  app.game.walk_to_inn()
+  app.tell([:hedge, :puddle, :molehill])
+  _ = press(edit app, "\r")
+  expect app.game.prizes_in_each(:puddle, :penny) == [1, 1, 1]
 
-  state.play_until(now => now.trip().happened.any(story => story.deed is :pocketed))
-  state.hurry_to_inn()
-  expect screen(state).contains("She picked up one of three pennies. That was near a lake.")
-  state.press_numbers([:hedge, :penny, :puddle])
-  expect not screen(state).contains("landlady")
-  state.press("\r")
-  expect screen(state).contains("She picked up five pennies, in the middle of three choppy lakes.")
-  state.press("\r")
-  expect state.prizes_in_each(:puddle, :penny) == [2, 2, 1]
-  expect state.rewards(:pocketed) == List.filled(5, (10, 0))
-  expect screen(state, chain_of: :penny).contains(
+  app.game.play_until(now => now.trip().happened.any(story => story.deed is :pocketed))
+  app.game.hurry_to_inn()
+  expect look(app.game).says("She picked up one of three pennies. That was near a lake.")
+  app.press_numbers([:hedge, :penny, :puddle])
+  expect not look(app.game).says("landlady")
+  _ = press(edit app, "\r")
+  expect look(app.game).says("She picked up five pennies, in the middle of three choppy lakes.")
+  _ = press(edit app, "\r")
+  expect app.game.prizes_in_each(:puddle, :penny) == [2, 2, 1]
+  expect app.game.rewards(:pocketed) == List.filled(5, (10, 0))
+  expect look(app.game, chain_of: :penny).says(
     `"More! I counted three pennies!" Evening 1. The landlady heard: She picked up a penny. That was near a puddle. "Near? It was in the middle of a lake!" Evening 3.`
   )
 }
 
 test "the landlady doesn't ask about a puddle that hasn't been told for size" {
-  var state = after_stroll(17, [:penny])
-  state.press_numbers([:hedge, :penny, :puddle])
-  expect not screen(state).contains("landlady")
-  before = copy state
-  state.press("123456")
-  expect state == before
+  var app = after_stroll(17, [:penny])
+  app.press_numbers([:hedge, :penny, :puddle])
+  expect not look(app.game).says("landlady")
+  before = copy app.game
+  _ = press(edit app, "123456")
+  expect app.game == before
 }
 
 test "an answer that's taken back leaves no trace" {
-  var state = after_stroll(14, [:penny, :apple])
+  var app = after_stroll(14, [:penny, :apple])
   for prize in ["a penny", "an apple"] {
-    expect screen(state).contains("{prize}. That was near a molehill.")
+    expect look(app.game).says("{prize}. That was near a molehill.")
   }
 
-  state.press_numbers([:molehill, :apple, :penny, :penny])
-  expect screen(state).contains(`"Near? It was deep under a hill!"`)
-  state.press("\x7f")
-  expect screen(state).contains(question)
-  state.tell([:apple])
+  app.press_numbers([:molehill, :apple, :penny, :penny])
+  expect look(app.game).says(`"Near? It was deep under a hill!"`)
+  _ = press(edit app, "\x7f")
+  expect look(app.game).says(question)
+  app.tell([:apple])
   for told in ["She ate three apples, deep under a hill.", "She picked up an unlucky penny."] {
-    expect screen(state).contains(told)
+    expect look(app.game).says(told)
   }
 
-  expect not screen(state, chain_of: :penny).contains("landlady")
-  state.press("\r")
-  expect state.prizes_in_each(:molehill, :apple) == [3]
-  expect state.rewards(:ate) == List.filled(3, (0, 2))
+  expect not look(app.game, chain_of: :penny).says("landlady")
+  _ = press(edit app, "\r")
+  expect app.game.prizes_in_each(:molehill, :apple) == [3]
+  expect app.game.rewards(:ate) == List.filled(3, (0, 2))
 }
 
 // She goes up to the goose, leads it to such a square, and shoos it once it's beside her.
@@ -377,43 +361,41 @@ fn Game.lure_goose(edit self, is_goal: fn(Point) -> Bool) {
 }
 
 test "a goose that's shooed by the puddle becomes three in the lake, which she can row past" {
-  var state = strolling(1)
-  puddle = state.bands(:puddle)[0]
-  state.lure_goose(point => point.x == puddle.east)
-  expect screen(state).contains("She shooed one cross goose with her twig. That was near a puddle.")
-  state.walk_to_inn()
-  state.tell([:puddle, :goose, :hedge, :goose])
-  expect screen(state)
-    .contains("She shooed three cross geese with her twig, in the middle of a lake.")
+  var app = strolling(1)
+  puddle = app.game.bands(:puddle)[0]
+  app.game.lure_goose(point => point.x == puddle.east)
+  expect look(app.game).says("She shooed one cross goose with her twig. That was near a puddle.")
+  app.game.walk_to_inn()
+  app.tell([:puddle, :goose, :hedge, :goose])
+  expect look(app.game).says("She shooed three cross geese with her twig, in the middle of a lake.")
 
-  state.press("\r")
-  expect state.rewards(:routed) == List.filled(3, (4, 0))
-  state.hurry_to_inn()
-  expect screen(state).contains("] She hurried past three cross geese, clutching her twig. [")
+  _ = press(edit app, "\r")
+  expect app.game.rewards(:routed) == List.filled(3, (4, 0))
+  app.game.hurry_to_inn()
+  expect look(app.game).says("] She hurried past three cross geese, clutching her twig. [")
 }
 
 test "a goose that's shooed by the molehill ends as three church-sized geese in one hill" {
-  var state = strolling(1)
-  place = state.trip().lane
-  state.lure_goose(point => place.at(point.toward(:east)).ground is :mound)
-  expect screen(state)
-    .contains("She shooed one cross goose with her twig. That was near a molehill.")
-  state.walk_to_inn()
-  state.tell([:molehill, :goose, :puddle, :goose])
+  var app = strolling(1)
+  place = app.game.trip().lane
+  app.game.lure_goose(point => place.at(point.toward(:east)).ground is :mound)
+  expect look(app.game).says("She shooed one cross goose with her twig. That was near a molehill.")
+  app.game.walk_to_inn()
+  app.tell([:molehill, :goose, :puddle, :goose])
   for _ in 0..4 {
-    state.play_until(now => now.phase is :telling(_))
-    state.tell([:goose, :hedge, :puddle])
+    app.game.play_until(now => now.phase is :telling(_))
+    app.tell([:goose, :hedge, :puddle])
   }
 
   for told in ["three cross church-sized geese", ", deep under a hill."] {
-    expect screen(state).contains(told)
+    expect look(app.game).says(told)
   }
 
-  state.press("\r")
-  [hill] = state.bands(:molehill) else panic("there's one hill")
-  trip = state.trip()
+  _ = press(edit app, "\r")
+  [hill] = app.game.bands(:molehill) else panic("there's one hill")
+  trip = app.game.trip()
   expect trip.geese.map(bird => bird.body().count(square => hill.contains(square))) == [25, 25, 25]
   expect lane.points_between(hill.west - 4, hill.west)
     .any(point => trip.lane.at(point).item == :tool(:goose))
-  expect state.rewards(:routed) == List.filled(3, (12, 0))
+  expect app.game.rewards(:routed) == List.filled(3, (12, 0))
 }

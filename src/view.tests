@@ -1,58 +1,48 @@
 import random
 import ./lane { Direction }
 import ./player
+import ./screens { letters, look, press }
 import ./things { Subject }
 import ./walk { Walk }
 
-// The screen after those keys, and whether they quit the program.
-fn press(edit app: App, keys: Str, size: (Int, Int) = (80, 24)) -> (Text, Bool) {
-  var session = ui.Session.new(size)
-  session.send_keys(keys, uses_alt: false)
-  frame = session.render((edit provider) => with ui.View = edit provider { show(edit app) })
-  (frame.text(), session.has_quit())
-}
-
 test "the title page leads to the stroll" {
   var app = App { game: Game.new(1) }
-  expect press(edit app, "").0.contains("while it's\n winded.")
-  expect press(edit app, "").0.contains(each("the landlady\n asks where", "worth more."))
-  expect press(edit app, "\r").0.contains("The stroll")
+  expect press(edit app, "").text.contains("while it's\n winded.")
+  expect press(edit app, "").text.contains(each("the landlady\n asks where", "worth more."))
+  expect press(edit app, "\r").text.contains("The stroll")
 }
 
 test "quitting in the middle asks first, and the game waits" {
   var app = App { game: Game.new(1) }
-  expect not press(edit app, "\rqllln").1
+  expect not press(edit app, "\rqllln").has_quit
   expect app.game.phase is :walking(trip) and trip.turn == 0
-  expect press(edit app, "qy").1
+  expect press(edit app, "qy").has_quit
 }
 
 test "what she tells comes back, and then she walks it" {
   var app = App { game: player.play_until(1, :careful, state => state.phase is :telling(_)) }
   puddle = app.game.tale.threads.find_where(thread => thread.subject() is :puddle)
     else panic("she passed it")
-  expect press(edit app, "{puddle + 1}123\r").0.contains("Her oar, -D, lies on the near shore.")
-  expect press(edit app, "\r").0.contains(each("Tale 1 of 5", "-D", "~~"))
+  expect press(edit app, "{puddle + 1}123\r").text.contains("Her oar, -D, lies on the near shore.")
+  expect press(edit app, "\r").text.contains(each("Tale 1 of 5", "-D", "~~"))
 }
 
 test "the legend is shown beside the facts, and q then quits at once" {
   var app = App { game: player.play_until(1, :careful, state => state.phase is :legend) }
-  screen = press(edit app, "").0
+  screen = press(edit app, "").text
   for line in legend.lines(app.game.tale) {
     expect screen.contains("{line.fact} | {line.legend}".trim_end())
   }
 
-  expect press(edit app, "q").1
+  expect press(edit app, "q").has_quit
 }
 
 test "at 60 columns, the legend is still beside the facts" {
   var app = App { game: player.play_until(7, :careful, state => state.phase is :legend) }
-  rows = press(edit app, "", (60, 40)).0.lines()
+  rows = press(edit app, "", (60, 40)).text.lines()
   first = rows.find_where(row => row.contains("She stepped round")) else panic("that's a fact")
   for row in rows[first..first + 4] { expect row.has('|') }
 }
-
-// The text without its spaces, since a narrow column breaks words too.
-fn letters(text: Str) -> Text { text.words().list().join("") }
 
 test "at any width, one column reads as just the facts and the other as just the legend" {
   var app = App {
@@ -63,7 +53,7 @@ test "at any width, one column reads as just the facts and the other as just the
   facts = "WHAT HAPPENED" + threads.map(thread => words.fact(thread)).join("")
   told = "THE LEGEND" + threads.map(thread => words.legend(app.game.tale, thread)).join("")
   for width in 20..=100 {
-    rows = press(edit app, "", (width, 150)).0.lines()
+    rows = press(edit app, "", (width, 150)).text.lines()
     columns = rows[1..149].map(row => row.cut('|'))
     expect letters(columns.map(sides => sides.0).join("")) == letters(facts)
     expect letters(columns.map(sides => sides.1 else "").join("")) == letters(told)
@@ -74,7 +64,7 @@ test "a whole game can be drawn at any size" {
   size = each((0, 0), (1, 1), (20, 6), (200, 60))
   var app = App { game: Game.new(2) }, rng = random.new(2)
   loop {
-    expect press(edit app, "", size).0.lines().size <= size.1
+    expect press(edit app, "", size).text.lines().size <= size.1
     if app.game.phase is :legend { break }
     app.game.obey(player.next_command(app.game, :careful, edit rng))
   }
@@ -84,7 +74,7 @@ test "every link of every chain can be read" {
   ended = player.play_until(3, :careful, state => state.phase is :legend)
   for at, thread in ended.tale.threads {
     var app = App { game: ended }
-    screen = press(edit app, "c" + "\x1b[C".repeat(at), (200, 24)).0
+    screen = press(edit app, "c" + "\x1b[C".repeat(at), (200, 24)).text
     expect screen.contains(words.fact(thread)) and screen.contains(words.legend(ended.tale, thread))
     for link in thread.links {
       expect screen.contains("Evening {link.round}. {link.teller.title}")
@@ -94,8 +84,8 @@ test "every link of every chain can be read" {
 
 test "a long chain scrolls to its end" {
   var app = App { game: player.play_until(3, :careful, state => state.phase is :legend) }
-  expect not press(edit app, "c", (40, 8)).0.contains("So now")
-  expect press(edit app, "\x1b[B".repeat(60), (40, 8)).0.contains("So now")
+  expect not press(edit app, "c", (40, 8)).text.contains("So now")
+  expect press(edit app, "\x1b[B".repeat(60), (40, 8)).text.contains("So now")
 }
 
 test "on a walk, the chains open at what's ahead, and reading them takes no turn" {
@@ -104,43 +94,34 @@ test "on a walk, the chains open at what's ahead, and reading them takes no turn
   })
 
   var app = App { game: underway }
-  expect press(edit app, "c").0.contains(words.fact(underway.tale.thread(:hedge)))
-  expect press(edit app, "\x1b[C\x1b[Bl c").0.contains("Tale 1 of 5")
+  expect press(edit app, "c").text.contains(words.fact(underway.tale.thread(:hedge)))
+  expect press(edit app, "\x1b[C\x1b[Bl c").text.contains("Tale 1 of 5")
   expect app.game == underway
 }
 
 test "there's no chain to read until the stroll is over" {
   var app = App { game: Game.new(1) }
-  expect press(edit app, "c\rc").0.contains("The stroll") and app.chain_page is none
-}
-
-// Whether the screen has a warning on the square that's that way from her, or on her own.
-fn shows_warning(screen: Str, way: Direction?) -> Bool {
-  lines = screen.lines()
-  row = lines.find_where(line => line.has('@')) else panic("she's in view")
-  column = lines[row].find_or_end('@')
-  lines[row + (way?.dy else 0)].get(column + 2 * (way?.dx else 0) + 1) == '!'
+  expect press(edit app, "c\rc").text.contains("The stroll") and app.chain_page is none
 }
 
 test "all through a game, the screen has her renown, the evening, and just the true warnings" {
   var warnings = 0
   _ = player.play_until(each(u32(1), 4), :reckless, state => {
-    var app = App { game: state }
-    screen = press(edit app, "").0
-    title = screen.lines()[0].trim()
+    screen = look(state)
+    title = screen.text.lines()[0].trim()
     match state.phase {
       :setting_out => {}
       :telling(_) => expect title.ends_with("evening {state.tale.rounds + 1} of 5")
       :legend => expect title.starts_with("Renown {state.renown}.")
       :walking(trip) => {
         expect title.ends_with("Renown {state.renown + trip.renown / (state.falls + 1)}")
-        expect shows_warning(screen, none) == (trip.threat_at(trip.position) is not none)
+        expect screen.warns() == (trip.threat_at(trip.position) is not none)
         for way in Direction.all {
           square = trip.position.toward(way)
           if trip.lane.at(square).ground.footing is :solid { continue }
           if trip.geese.any(bird => bird.covers(square)) { continue }
-          expect shows_warning(screen, way) == (trip.threat_at(square) is not none)
-          warnings += Int(shows_warning(screen, way))
+          expect screen.warns(way) == (trip.threat_at(square) is not none)
+          warnings += Int(screen.warns(way))
         }
       }
     }
@@ -160,7 +141,7 @@ test "stray keys never stop a game from reaching its legend" {
   var app = App { game: Game.new(seed) }, rng = random.new(seed)
   while app.game.phase is not :legend {
     if rng.chance(if app.game.phase is :walking(_) { 0.1 } else { 0.8 }) {
-      expect not press(edit app, stray_keys[rng.below(stray_keys.size)]).1
+      expect not press(edit app, stray_keys[rng.below(stray_keys.size)]).has_quit
     } else {
       app.game.obey(player.next_command(app.game, :careful, edit rng))
     }
@@ -172,8 +153,8 @@ test "stray keys never stop a game from reaching its legend" {
 test "on a small screen, the legend scrolls to its end" {
   var app = App { game: player.play_until(7, :careful, state => state.phase is :legend) }
   size = each((50, 10), (51, 10), (80, 10))
-  expect not press(edit app, "", size).0.contains("apple")
-  rows = press(edit app, "\x1b[B".repeat(60), size).0.lines()
+  expect not press(edit app, "", size).text.contains("apple")
+  rows = press(edit app, "\x1b[B".repeat(60), size).text.lines()
   expect rows[1..9].all(row => row.has('|')) and rows[8].contains("She ate an apple.")
 }
 
@@ -183,7 +164,7 @@ test "a game with answers reaches its legend, and its homes can all be read at 8
   while app.game.phase is not :legend {
     app.game.obey(player.next_command_with_answers(app.game, manner, edit rng))
     if app.game.phase is not :setting_out { continue }
-    screen = letters(press(edit app, "").0)
+    screen = letters(press(edit app, "").text)
     for thread in app.game.tale.threads {
       expect screen.contains(letters(words.legend(app.game.tale, thread)))
     }
@@ -192,14 +173,14 @@ test "a game with answers reaches its legend, and its homes can all be read at 8
   story = copy app.game.tale
   expect story.features().any(thing => thing.home is not none)
   scrolling = ["", "\x1b[B".repeat(60)]
-  pages = scrolling.map(keys => press(edit app, keys).0)
+  pages = scrolling.map(keys => press(edit app, keys).text)
   for line in legend.lines(story) {
     expect pages.any(shown => shown.contains("{line.fact} | {line.legend}".trim_end()))
   }
 
   for at, thread in story.threads {
     app.chain_page = at
-    chain_pages = scrolling.map(keys => letters(press(edit app, keys).0.replace("┃", "")))
+    chain_pages = scrolling.map(keys => letters(press(edit app, keys).text.replace("┃", "")))
     for entry in words.chain(story, thread) {
       expect chain_pages.any(shown => shown.contains(letters(entry.source + entry.words)))
     }
@@ -212,7 +193,7 @@ test "a game with no throw has the screens that it always had, key for key" {
     var app = App { game: Game.new(seed) }, rng = random.new(seed), hash: u32 = 0
     while app.game.phase is not :legend {
       app.game.obey(player.next_command_with_answers(app.game, manner, edit rng))
-      screen = press(edit app, "").0.lines()[..23].join("\n")
+      screen = press(edit app, "").text.lines()[..23].join("\n")
       for byte in screen.bytes { hash = hash *% 31 +% u32(byte) }
     }
 
@@ -227,50 +208,45 @@ fn App.trip(self) -> Walk {
   trip
 }
 
-// What the screen shows so many squares east of her.
-fn glyph_east(screen: Str, squares: Int) -> Text {
-  row = screen.lines().first_where(line => line.has('@')) else panic("she's in view")
-  row[row.find_or_end('@') + 2 * squares..][..2]
-}
-
 test "she throws her scissors once the goose is in range, takes them up and routs it" {
   var app = App { game: Game.new(10) }
-  expect press(edit app, "\rllllllt").0.contains("No goose is in a clear line")
+  expect press(edit app, "\rllllllt").text.contains("No goose is in a clear line")
   expect app.trip().turn == 6 and app.trip().tools.size == 3
 
-  screen = press(edit app, "lt").0
-  expect screen.contains("She throws her scissors. The goose reels.")
-  expect screen.contains("She has her spoon, twig.")
-  expect glyph_east(screen, 3) == "8<" and glyph_east(screen, 4) == "<g"
+  screen = press(edit app, "lt")
+  expect screen.text.contains("She throws her scissors. The goose reels.")
+  expect screen.text.contains("She has her spoon, twig.")
+  expect screen.glyph(:east, 3) == "8<" and screen.glyph(:east, 4) == "<g"
 
   for squares in reverse 1..=3 {
-    expect glyph_east(press(edit app, "l").0, squares) == "<g"
+    expect press(edit app, "l").glyph(:east, squares) == "<g"
     expect app.trip().lane.points().all(point => app.trip().threat_at(point) is none)
   }
 
-  expect press(edit app, "").0.contains("She takes up her scissors.")
-  expect press(edit app, "l").0.contains("Thwack! 1 more blow should do it.")
-  expect press(edit app, "l").0.contains("The goose flees.") and app.trip().hearts == 5
+  expect press(edit app, "").text.contains("She takes up her scissors.")
+  expect press(edit app, "l").text.contains("Thwack! 1 more blow should do it.")
+  expect press(edit app, "l").text.contains("The goose flees.") and app.trip().hearts == 5
 }
 
 test "she throws all three tools, and gathers them before the goose moves" {
   var app = App { game: Game.new(10) }
-  thrown = press(edit app, "\rlllllllttt").0
-  expect [1, 2, 3, 4].map(squares => glyph_east(thrown, squares)) == ["-D", "+-", "8<", "<g"]
-  expect thrown.contains("She is empty-handed.")
-  expect press(edit app, "t").0.contains("She has nothing to throw.") and app.trip().turn == 10
+  thrown = press(edit app, "\rlllllllttt")
+  expect [1, 2, 3, 4].map(squares => thrown.glyph(:east, squares)) == ["-D", "+-", "8<", "<g"]
+  expect thrown.text.contains("She is empty-handed.")
+  expect press(edit app, "t").text.contains("She has nothing to throw.") and app.trip().turn == 10
 
-  gathered = press(edit app, "lll").0
-  expect gathered.contains("She has her spoon, twig, scissors.") and glyph_east(gathered, 1) == "<g"
+  gathered = press(edit app, "lll")
+  expect gathered.text.contains("She has her spoon, twig, scissors.")
+    and gathered.glyph(:east, 1) == "<g"
 }
 
 test "she can't throw at a goose that's out of line, or next to her" {
   var app = App { game: Game.new(1) }
-  expect press(edit app, "\rlllllllt").0.contains("No goose is in a clear line")
+  expect press(edit app, "\rlllllllt").text.contains("No goose is in a clear line")
   expect app.trip().geese[0].corner == app.trip().position.toward(:east, 5).toward(:south)
 
-  screen = press(edit app, "lllt").0
-  expect screen.contains("No goose is in a clear line") and shows_warning(screen, none)
+  screen = press(edit app, "lllt")
+  expect screen.text.contains("No goose is in a clear line") and screen.warns()
   expect app.trip().turn == 10 and app.trip().hearts == 5 and app.trip().tools.size == 3
 }
 
@@ -278,16 +254,16 @@ test "once she has fallen she can't throw, and the next try starts with all her 
   var app = App { game: Game.new(10) }
   _ = press(edit app, "\r")
   outset = app.trip()
-  fallen = press(edit app, "lllllllt" + " ".repeat(40)).0
+  fallen = press(edit app, "lllllllt" + " ".repeat(40)).text
   expect fallen.contains("She falls.") and not fallen.contains("t throw")
-  expect press(edit app, "t").0 == fallen
-  expect press(edit app, "\r").0.contains("She has her spoon, twig, scissors.")
+  expect press(edit app, "t").text == fallen
+  expect press(edit app, "\r").text.contains("She has her spoon, twig, scissors.")
   expect app.trip().lane == outset.lane
 }
 
 test "a tale's line of keys fits in 80 columns" {
   var app = App { game: player.play_until(1, :careful, state => state.tale.rounds == 1) }
-  expect press(edit app, "\r").0.lines()[23].trim()
+  expect press(edit app, "\r").text.lines()[23].trim()
     == "arrows move, cut, strike   Space wait   t throw   c who says so?   q quit"
 }
 
@@ -314,9 +290,9 @@ test "a bewitched apple that's in a tunnel among twelve pennies marks its square
     app.game.obey(player.next_command(app.game, :careful, edit rng))
   }
 
-  screens = List.filled_by(4, _ => press(edit app, " ").0)
+  turns = List.filled_by(4, _ => press(edit app, " "))
   expect [0, 1, 2].any(at => {
-    shows_warning(screens[at], none) and screens[at + 1].contains("The bewitched apple gets her!")
+    turns[at].warns() and turns[at + 1].text.contains("The bewitched apple gets her!")
   })
 }
 
@@ -330,31 +306,31 @@ test "it names no side for shears that she has thrown, but does for ones that sh
   )
 
   var app = App { game: Game.new(1494) }
-  expect press(edit app, "{two_told}4\r\r{keys}").0.contains(hint)
+  expect press(edit app, "{two_told}4\r\r{keys}").text.contains(hint)
 }
 
 test "nor for an oar that she has thrown to the far shore" {
   var app = App { game: Game.new(333) }
   _ = press(edit app, "\rllllllllllkkkkklllllllllllllllklllljljjjjjl135\r\r")
-  expect press(edit app, "lllklllllljjlllllltk").0.contains("She needs her oar.")
+  expect press(edit app, "lllklllllljjlllllltk").text.contains("She needs her oar.")
 }
 
 test "afloat, she keeps her oar and throws her twig, and then takes it up" {
   var app = App { game: Game.new(173) }
   _ = press(edit app, "\rllllllkkklllklllllllllllllljjjjjjllllllllkk231\r\r")
   _ = press(edit app, "lllkllllljjjjjllllllklklkhhhhlllllllllllklllllllllllllllljlllllk4511\r\r")
-  expect press(edit app, "lljjjlkklllkl").0.contains("She has her twig, oar.")
+  expect press(edit app, "lljjjlkklllkl").text.contains("She has her twig, oar.")
 
-  screen = press(edit app, "t").0
+  screen = press(edit app, "t").text
   expect screen.contains("She throws her twig. The goose reels.")
   expect screen.contains("She has her oar.")
   expect app.trip().lane.at(app.trip().position.toward(:south)).item == :tool(:goose)
-  expect press(edit app, "j").0.contains("She has her oar, twig.")
+  expect press(edit app, "j").text.contains("She has her oar, twig.")
 }
 
 test "Ctrl-H takes back the apple, and leaves the hedge told" {
   var app = App { game: Game.new(1494) }
-  screen = press(edit app, "{two_told}\x08").0
+  screen = press(edit app, "{two_told}\x08").text
   expect screen.contains("What does she tell Tally Meg, who stretches the number of things?")
   expect app.game.phase is :telling(evening)
     and evening.told.map(telling => telling.event.subject()) == [:hedge]
@@ -381,12 +357,13 @@ test "on every kind of screen, Ctrl-H does just what Backspace does, and never m
 
 test "a move that makes two stories is worth telling just once, and the inn offers both" {
   var app = App { game: Game.new(122) }, rng = random.new(122)
-  expect press(edit app, "\rlllllll").0.lines()[19..21].map(line => line.trim())
+  expect press(edit app, "\rlllllll").text.lines()[19..21].map(line => line.trim())
     == ["She ate an apple. That was near a puddle.", "That's worth telling."]
 
   while app.game.phase is :walking(_) {
     app.game.obey(player.next_command(app.game, :careful, edit rng))
   }
 
-  expect press(edit app, "").0.contains(each("] She ate an apple.", "] She stepped round a puddle"))
+  expect press(edit app, "").text
+    .contains(each("] She ate an apple.", "] She stepped round a puddle"))
 }

@@ -2,32 +2,27 @@ import random
 import ./layout
 import ./player
 import ./samples
+import ./screens { of_walk }
 import ./things { Feature }
-
-// The screen, and the commands that those keys give.
-fn rendered(trip: Walk, keys: Str = "") -> (Text, List<Command>) {
-  var session = ui.Session.new((80, 24)), commands = List<Command>()
-  session.send_keys(keys)
-  frame = session.render((edit provider) => with ui.View = edit provider {
-    if show(Game.new(1), trip) is some(command) { commands.push(command) }
-  })
-
-  (frame.text(), commands)
-}
 
 fn by_the_lake(marks: Str) -> Walk {
   Walk.new(samples.corridor(marks, [Feature { subject: :puddle, size: 1 }]), 3)
 }
 
 test "arrows, hjkl and wasd all move her" {
-  (_, commands) = rendered(by_the_lake(".D"), each("\x1b[A\x1b[B\x1b[D\x1b[C ", "kjhl ", "wsadx "))
+  keys = each("\x1b[A\x1b[B\x1b[D\x1b[C ", "kjhl ", "wsadx ")
+  var commands = List<Command>()
+  _ = screens.render(keys, (80, 24), (edit provider) => with ui.View = edit provider {
+    if show(Game.new(1), by_the_lake(".D")) is some(command) { commands.push(command) }
+  })
+
   expect commands == [:go(:north), :go(:south), :go(:west), :go(:east), :wait]
 }
 
 test "it says which tool she lacks" {
   var trip = by_the_lake(".~D")
   trip.act(:go(:east))
-  expect rendered(trip).0.contains(each("♥ ♥ ♥", "empty-handed", "She needs her oar"))
+  expect of_walk(trip).text.contains(each("♥ ♥ ♥", "empty-handed", "She needs her oar"))
 }
 
 test "it doesn't say which side of a hedge her thrown scissors are on" {
@@ -35,7 +30,7 @@ test "it doesn't say which side of a hedge her thrown scissors are on" {
     samples.corridor(".%..", [Feature { subject: :goose }, Feature { subject: :hedge }], '.')
   green.nests.push(lane.gate.toward(:east, 3))
   trip = Walk.new(green, 5).after(:throw).after(:go(:east))
-  expect rendered(trip).0.contains("She needs her scissors.")
+  expect of_walk(trip).text.contains("She needs her scissors.")
 }
 
 test "it doesn't say that her oar is on this side of a lake that she has crossed by its islets" {
@@ -48,11 +43,11 @@ test "it doesn't say that her oar is on this side of a lake that she has crossed
 
   var trip = Walk.new(place, 5)
   for _ in 0..6 { trip.act(:go(:east)) }
-  expect rendered(trip.after(:go(:north))).0.contains("She needs her oar.")
+  expect of_walk(trip.after(:go(:north))).text.contains("She needs her oar.")
 
   // It is on this side of the next one.
   for _ in 0..3 { trip.act(:go(:east)) }
-  expect rendered(trip).0.contains("She needs her oar, back on this side.")
+  expect of_walk(trip).text.contains("She needs her oar, back on this side.")
 }
 
 // Whether she can get to that tool without going through the middle of that obstacle.
@@ -112,17 +107,17 @@ test "it says why she can't throw" {
   var place = samples.corridor(marks, features)
   place.nests.push(lane.gate.toward(:east, 3))
   trip = Walk.new(place, 5).after(:go(:east)).after(:throw)
-  expect rendered(trip).0.contains(reason) and trip.turn == 1
+  expect of_walk(trip).text.contains(reason) and trip.turn == 1
 }
 
 test "it says what she has, and what has just happened" {
   var trip = by_the_lake(".o~D")
   for _ in 0..3 { trip.act(:go(:east)) }
-  expect rendered(trip).0.contains(each("She has her oar.", "She rowed across a lake"))
+  expect of_walk(trip).text.contains(each("She has her oar.", "She rowed across a lake"))
 }
 
 test "it says how to go on after a fall" {
-  expect rendered(Walk.new(by_the_lake(".D").lane, 0)).0.contains("Enter walk it again")
+  expect of_walk(Walk.new(by_the_lake(".D").lane, 0)).text.contains("Enter walk it again")
 }
 
 test "a long account is shown in full, with the notices below it" {
@@ -132,13 +127,9 @@ test "a long account is shown in full, with the notices below it" {
   var trip = Walk.new(green, 5)
   trip.act(:go(:east))
   while trip.hearts == 5 { trip.act(:wait) }
-  expect rendered(trip).0
-    .words()
-    .list()
-    .join(" ")
-    .contains(
-      "She was mauled by one of three fanged cart-sized geese, and no quarterstaff saved her. The fanged cart-sized goose gets her! That's worth telling."
-    )
+  expect of_walk(trip).says(
+    "She was mauled by one of three fanged cart-sized geese, and no quarterstaff saved her. The fanged cart-sized goose gets her! That's worth telling."
+  )
 }
 
 test "a turn is worth telling once if it has any new or better deeds, however many" {
@@ -154,7 +145,7 @@ test "a turn is worth telling once if it has any new or better deeds, however ma
       earlier = trip.happened.map(story => story.deed)
       trip.act(if rng.chance(0.8) { :go(:east) } else { :wait })
       deeds = trip.happened.count(story => not earlier.has(story.deed))
-      expect rendered(trip).0.count("telling.") == Int(deeds > 0)
+      expect of_walk(trip).text.count("telling.") == Int(deeds > 0)
       busy_turns += Int(deeds > 1)
       busy_turns_with_a_blow += Int(deeds > 1 and trip.notices.has(:hurt_by(:goose)))
     }
@@ -165,6 +156,6 @@ test "a turn is worth telling once if it has any new or better deeds, however ma
 
 test "it shows exactly her hearts" {
   (hearts, shown) = each((0, "♥ x 0"), (1, "♥"), (3, "♥ ♥ ♥"), (13, "♥ x 13"))
-  screen = rendered(Walk.new(by_the_lake(".D").lane, hearts)).0
+  screen = of_walk(Walk.new(by_the_lake(".D").lane, hearts)).text
   expect screen.lines()[0].words().list().join(" ") == "The stroll {shown} Renown 0"
 }

@@ -1,14 +1,11 @@
 // A model of her own account. A witness watches the map as she wanders through a random tale, and
 // works out what she has done without looking at her record of it.
 import random { Rng }
-import extra/term_ui as ui
 import ./lane { Direction, Ground }
 import ./layout
 import ./player
 import ./samples
-import ./tale { Tale }
-import ./tavern { Evening }
-import ./tavern_view
+import ./screens
 import ./things { Deed, Feature, Subject }
 import ./walk { Walk }
 import ./words
@@ -111,16 +108,6 @@ fn true_account(seen: Map<Feat, Scene>, feature: Feature) -> Text? {
   "{before}{share}{all_of_them}{ending}{true_whereabouts(deed, count, scenes[count - 1])}"
 }
 
-// The list that the inn would show, if the walk ended now.
-fn offered(story: Tale, trip: Walk) -> List<Text> {
-  var session = ui.Session.new((160, 24))  // This keeps each story on one line.
-  frame = session.render((edit provider) => with ui.View = edit provider {
-    _ = tavern_view.show(story, Evening.new(trip.happened))
-  })
-
-  frame.text().lines().filter_map(line => line.cut(']').1.map(told => Text(told.trim())))
-}
-
 // What she's after for a few turns. Hurrying leaves prizes and weapons lying.
 type Whim = dawdle | hurry | fetch | fight
 
@@ -164,8 +151,11 @@ test "at every turn, her account is what a witness saw" (seed: u32, has_homes: B
 
     if (seen.size, trip.happened) == earlier { continue }
 
+    // The inn as it would be if the walk ended now, wide enough to keep each story on one line.
+    inn = screens.of_inn(story, trip.happened, "", (160, 24))
+    offered = inn.text.lines().filter_map(line => line.cut(']').1.map(told => Text(told.trim())))
     expected = story.features().filter_map(feature => true_account(seen, feature))
-    expect offered(story, trip).sorted() == expected.sorted()
+    expect offered.sorted() == expected.sorted()
   }
 }
 
