@@ -1,22 +1,16 @@
 // Her own account, as it's read under the map, at the inn and in a chain, and what the landlady
 // makes of it.
-import random
 import ./game { Game }
 import ./lane { Band, Item, Point }
 import ./legend
-import ./player
+import ./player { is_at_inn, is_over, play_until, trip_of }
 import ./screens { look, press }
 import ./things { Deed, Subject }
 import ./view { App }
 import ./walk { Walk }
 
-fn Game.trip(self) -> Walk {
-  :walking(trip) = @phase else panic("she's on a walk")
-  trip
-}
-
 fn Game.bands(self, subject: Subject) -> List<Band> {
-  @trip().lane.bands.filter(band => band.subject == subject)
+  trip_of(self).lane.bands.filter(band => band.subject == subject)
 }
 
 // Tells those things to Hob, Meg and Grimm, and any fourth to the landlady.
@@ -28,15 +22,13 @@ fn App.tell(edit self, subjects: [Subject]) {
 fn App.press_numbers(edit self, subjects: [Subject]) {
   :telling(evening) = copy @game.phase else panic("she's at the inn")
   for subject in subjects {
-    choice = evening.happened.find_where(event => event.subject() == subject)
-      else panic("she has a story about it")
-    _ = press(edit self, "{choice + 1}")
+    _ = press(edit self, "{player.choice_for(evening, subject) + 1}")
   }
 }
 
 // The start of the first tale, after a stroll on which she picked up the penny and the apple.
 fn after_telling(subjects: [Subject; 3]) -> App {
-  var app = App { game: player.play_until(7, :careful, now => now.phase is :telling(_)) }
+  var app = App { game: play_until(Game.new(7), is_at_inn) }
   app.tell(subjects)
   app.game.obey(:carry_on)
   app
@@ -58,12 +50,12 @@ fn Game.walk_to(edit self, is_goal: fn(Point) -> Bool) {
 }
 
 fn Game.fetch(edit self, item: Item) {
-  place = @trip().lane
+  place = trip_of(self).lane
   @walk_to(point => place.at(point).item == item)
 }
 
 fn Game.walk_to_inn(edit self) {
-  place = @trip().lane
+  place = trip_of(self).lane
   @walk_to(point => place.at(point).ground is :door)
 }
 
@@ -81,15 +73,10 @@ fn Game.hurry_to_inn(edit self) {
   }
 }
 
-fn Game.play_until(edit self, is_done: fn(Game) -> Bool) {
-  var rng = random.new(@seed)
-  while not is_done(self) { @obey(player.next_command(self, :careful, edit rng)) }
-}
-
 // She walks at the nearest goose until one flees.
 fn Game.rout_goose(edit self) {
-  while not @trip().notices.has(:struck(0)) {
-    trip = @trip()
+  while not trip_of(self).notices.has(:struck(0)) {
+    trip = trip_of(self)
     expect not trip.has_fallen()
     way = player.heading_for(
       trip,
@@ -104,7 +91,7 @@ test "she has rowed across a lake only once she's on the far shore" {
   var app = after_telling([:puddle, :penny, :apple])
   lake = app.game.bands(:puddle)[0]
   app.game.walk_to(point => point.x == lake.west)
-  expect not app.game.trip().tools.has(:puddle) and not look(app.game).says("lake")
+  expect not trip_of(app.game).tools.has(:puddle) and not look(app.game).says("lake")
 
   app.game.fetch(:tool(:puddle))
   for x in lake.west..lake.east {
@@ -149,7 +136,7 @@ test "Meg hears of one penny in three, and makes it five" {
   )
 
   app.game.obey(:carry_on)
-  place = app.game.trip().lane
+  place = trip_of(app.game).lane
   expect place.points().count(point => place.at(point).item == :prize(:penny)) == 5
 }
 
@@ -162,7 +149,7 @@ test "shooing one goose beats hurrying past three" {
 
 test "a puddle counts once, however often she steps in it" {
   var app = after_telling([:apple, :puddle, :penny])
-  place = app.game.trip().lane
+  place = trip_of(app.game).lane
   puddle = app.game.bands(:puddle)[0]
   for _ in 0..3 {
     app.game.walk_to(point => point.x == puddle.west and place.at(point).ground is :shallows)
@@ -190,7 +177,7 @@ test "she names the cudgel only if she had it when the goose fled" {
 
 test "each listener heard, word for word, what was picked at the inn" {
   var picked = Set<(Subject, Text)>()  // A key that does nothing shows the same telling again.
-  ended = player.play_until(each(u32(1), 2, 7), :reckless, state => {
+  ended = play_until(Game.new(each(u32(1), 2, 7)), manner: :reckless, is_done: state => {
     if state.phase is :telling(evening) and evening.told.last() is some(telling) {
       var before = copy state
       before.obey(:take_back)
@@ -202,7 +189,7 @@ test "each listener heard, word for word, what was picked at the inn" {
       picked.add((telling.event.subject(), entry))
     }
 
-    state.phase is :legend
+    is_over(state)
   })
 
   expect picked.size == 15
@@ -241,7 +228,7 @@ fn after_stroll(seed: u32, prizes: [Subject]) -> App {
 }
 
 fn Game.prizes_in_each(self, place: Subject, prize: Subject) -> List<Int> {
-  columns = @trip().lane.columns
+  columns = trip_of(self).lane.columns
   @bands(place).map(band => {
     columns[band.west..band.east].sum(column => column.count(cell => cell.item == :prize(prize)))
   })
@@ -250,7 +237,7 @@ fn Game.prizes_in_each(self, place: Subject, prize: Subject) -> List<Int> {
 // The renown and hearts for each time that she does the deed, if she hunts down all that she can
 // with hearts to spare. It leaves out any blow in the same turn.
 fn Game.rewards(self, deed: Deed) -> List<(Int, Int)> {
-  var trip = Walk.new(@trip().lane, 1000), rewards = List<(Int, Int)>()
+  var trip = Walk.new(trip_of(self).lane, 1000), rewards = List<(Int, Int)>()
   while not trip.has_arrived() {
     (renown, hearts) = (trip.renown, trip.hearts)
     way = player.heading_for(trip, point => trip.geese.any(bird => bird.covers(point)), _ => false)
@@ -288,7 +275,7 @@ test "a penny that was near the puddle becomes three in the middle of a lake" {
 }
 
 fn Game.fetch_by_boat(edit self) {
-  if not @trip().tools.has(:puddle) { @fetch(:tool(:puddle)) }
+  if not trip_of(self).tools.has(:puddle) { @fetch(:tool(:puddle)) }
   @fetch(:prize(:penny))
 }
 
@@ -302,7 +289,8 @@ test "the pennies stay in their home as it grows, and the landlady doesn't ask a
   _ = press(edit app, "\r")
   expect app.game.prizes_in_each(:puddle, :penny) == [1, 1, 1]
 
-  app.game.play_until(now => now.trip().happened.any(story => story.deed is :pocketed))
+  app.game =
+    play_until(app.game, now => trip_of(now).happened.any(story => story.deed is :pocketed))
   app.game.hurry_to_inn()
   expect look(app.game).says("She picked up one of three pennies. That was near a lake.")
   app.press_numbers([:hedge, :penny, :puddle])
@@ -349,11 +337,11 @@ test "an answer that's taken back leaves no trace" {
 
 // She goes up to the goose, leads it to such a square, and shoos it once it's beside her.
 fn Game.lure_goose(edit self, is_goal: fn(Point) -> Bool) {
-  nest = @trip().lane.nests[0]
+  nest = trip_of(self).lane.nests[0]
   @walk_to(point => point.distance(nest) <= 4)
   @walk_to(is_goal)
-  while @trip().geese[0].distance(@trip().position) > 1 {
-    expect @trip().turn < 200
+  while trip_of(self).geese[0].distance(trip_of(self).position) > 1 {
+    expect trip_of(self).turn < 200
     @obey(:wait)
   }
 
@@ -377,13 +365,13 @@ test "a goose that's shooed by the puddle becomes three in the lake, which she c
 
 test "a goose that's shooed by the molehill ends as three church-sized geese in one hill" {
   var app = strolling(1)
-  place = app.game.trip().lane
+  place = trip_of(app.game).lane
   app.game.lure_goose(point => place.at(point.toward(:east)).ground is :mound)
   expect look(app.game).says("She shooed one cross goose with her twig. That was near a molehill.")
   app.game.walk_to_inn()
   app.tell([:molehill, :goose, :puddle, :goose])
   for _ in 0..4 {
-    app.game.play_until(now => now.phase is :telling(_))
+    app.game = play_until(app.game, is_at_inn)
     app.tell([:goose, :hedge, :puddle])
   }
 
@@ -393,7 +381,7 @@ test "a goose that's shooed by the molehill ends as three church-sized geese in 
 
   _ = press(edit app, "\r")
   [hill] = app.game.bands(:molehill) else panic("there's one hill")
-  trip = app.game.trip()
+  trip = trip_of(app.game)
   expect trip.geese.map(bird => bird.body().count(square => hill.contains(square))) == [25, 25, 25]
   expect lane.points_between(hill.west - 4, hill.west)
     .any(point => trip.lane.at(point).item == :tool(:goose))

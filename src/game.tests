@@ -1,4 +1,4 @@
-import ./player { Manner, play_until }
+import ./player { Manner, is_at_inn, is_over, play_until, trip_of }
 import ./samples
 import ./words
 
@@ -6,7 +6,7 @@ fn Feature.growth(self) -> Size { @size + @number + @danger }
 
 test "a game reaches its legend, and every link is an event of the walk before it" {
   var walks = List<List<Event>>()
-  ended = play_until(each(u32(1), 2, 3), each(Manner.all), state => {
+  ended = play_until(Game.new(each(u32(1), 2, 3)), manner: each(Manner.all), is_done: state => {
     if state.phase is :telling(evening) and walks.size == state.tale.rounds {
       walks.push(evening.happened)
     }
@@ -15,7 +15,7 @@ test "a game reaches its legend, and every link is an event of the walk before i
       expect trip.lane.features == state.tale.features()
     }
 
-    state.phase is :legend
+    is_over(state)
   })
 
   expect walks.size == 5
@@ -43,7 +43,7 @@ test "however she wanders, the stroll gives her more than three things to tell" 
 }
 
 test "she can't leave the inn until all three have heard something" {
-  var state = play_until(1, :careful, now => now.phase is :telling(_))
+  var state = play_until(Game.new(1), is_at_inn)
   for command in [Command.tell(0), :tell(1), :tell(1), :go(:east), :carry_on] {
     state.obey(command)
   }
@@ -56,18 +56,18 @@ test "she can't leave the inn until all three have heard something" {
 
 test "after a fall she starts the same lane again, with one more heart and half the renown" {
   // She stands still and lets the goose peck her.
-  var state = play_until(1, :reckless, now => {
+  var state = play_until(Game.new(1), manner: :reckless, is_done: now => {
     now.phase is :walking(trip) and trip.threat_at(trip.position) == :goose
   })
 
   for _ in 0..40 { state.obey(:wait) }
-  :walking(fallen) = copy state.phase else panic("she's on a walk")
+  fallen = trip_of(state)
   expect fallen.has_fallen() and fallen.renown > 0
   state.obey(:go(:west))
   expect state.phase == :walking(fallen)
 
   state.obey(:carry_on)
-  :walking(again) = state.phase else panic("she's on a walk")
+  again = trip_of(state)
   expect again.hearts == 6 and again.position == lane.gate and again.happened.is_empty()
   expect again.lane.bands == fallen.lane.bands
   expect state.renown_with(fallen) == state.renown + fallen.renown / 2
@@ -77,7 +77,7 @@ test "the fact beside the legend is word for word her account of the stroll" (
   seed: u32,
   manner: Manner,
 ) {
-  story = play_until(seed, manner, state => state.phase is :telling(_)).tale
+  story = play_until(Game.new(seed), is_at_inn, manner).tale
   for thread in story.threads {
     expect words.fact(thread) == words.account(thread.fact, Feature { subject: thread.subject() })
   }
@@ -116,19 +116,14 @@ test "a player who ignores every warning gets through the tallest tales in the e
     [:molehill, :goose, :hedge],
     [:hedge, :molehill, :goose],
   )
-  var state = Game.new(1), rng = random.new(1), most_falls = 0
-  while state.phase is not :legend {
-    var command = player.next_command(state, :reckless, edit rng)
-    if state.phase is :telling(evening) and subjects.get(evening.told.size) is some(subject) {
-      choice = evening.happened.find_where(event => event.subject() == subject)
-      command = :tell(choice else panic("she has a story about every obstacle"))
-    }
-
-    state.obey(command)
+  talk = player.Talk.planned(List.filled(5, subjects))
+  var most_falls = 0
+  ended = play_until(Game.new(1), manner: :reckless, talk: talk, is_done: state => {
     most_falls = max(most_falls, state.falls)
-  }
+    is_over(state)
+  })
 
-  expect subjects.all(subject => state.tale.thread(subject).feature().growth() == 5)
+  expect subjects.all(subject => ended.tale.thread(subject).feature().growth() == 5)
   expect most_falls > 0
 }
 
@@ -147,9 +142,9 @@ fn fingerprint(place: Lane) -> u32 {
 test "a game with no answer has the lanes and the renown that it always had" {
   endings = [u32(1), 7, 14, 17].map(seed => {
     var lanes: u32 = 0
-    ended = play_until(seed, :careful, state => {
+    ended = play_until(Game.new(seed), state => {
       if state.phase is :setting_out { lanes = lanes +% fingerprint(lane_for(state.tale, seed)) }
-      state.phase is :legend
+      is_over(state)
     })
 
     (lanes, ended.renown)

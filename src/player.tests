@@ -1,12 +1,28 @@
 // A player for the tests. She fetches every tool and prize from west to east, and then goes to the
-// inn.
+// inn. `play_until` plays a game with her.
 import random { Rng }
 import ./game { Command, Game }
 import ./lane { Direction, Point }
+import ./tavern { Evening }
+import ./things { Subject }
 import ./walk { Walk }
 
 // A careful player keeps off marked squares, and a reckless one ignores them.
 pub type Manner = careful | reckless
+
+// How she chooses what to tell. A plan has each evening's things, for size, number and danger.
+pub type Talk = at_random | with_answers | planned(List<[Subject; 3]>)
+
+pub fn trip_of(state: Game) -> Walk {
+  :walking(trip) = state.phase else panic("she's on a walk")
+  trip
+}
+
+// Where the story of that thing is in the inn's list.
+pub fn choice_for(evening: Evening, subject: Subject) -> Size {
+  evening.happened.find_where(event => event.subject() == subject)
+    else panic("she has a story about it")
+}
 
 // The first step of a shortest way to a goal that crosses no shunned square, if there is one.
 pub fn heading_for(
@@ -62,20 +78,29 @@ pub fn careful_move(trip: Walk, wanted: Direction) -> Command {
   :go(Direction.all.first_where(way => is_safe(trip, way)) else wanted)
 }
 
-pub fn next_command(state: Game, manner: Manner, edit rng: Rng) -> Command {
+pub fn next_command(
+  state: Game,
+  edit rng: Rng,
+  manner: Manner = :careful,
+  talk: Talk = :at_random,
+) -> Command {
   match state.phase {
     // Even a careful player slips now and then, which also ends any dance that goes round in
     // circles.
     :walking(trip) if not trip.has_fallen() =>
       next_move(trip, if rng.chance(0.05) { :reckless } else { manner })
-    :telling(evening) if evening.listener() is not none => :tell(rng.below(evening.happened.size))
+    :telling(evening) => match talk {
+      :with_answers => angle_for_landlady(state, evening, edit rng)
+      _ if evening.listener() is none => :carry_on
+      :at_random => :tell(rng.below(evening.happened.size))
+      :planned(plan) => :tell(choice_for(evening, plan[state.tale.rounds][evening.told.size]))
+    }
     else => :carry_on
   }
 }
 
 // She tells a place to Hob and then all else that she can, and answers whenever the landlady asks.
-pub fn next_command_with_answers(state: Game, manner: Manner, edit rng: Rng) -> Command {
-  :telling(evening) = state.phase else return next_command(state, manner, edit rng)
+fn angle_for_landlady(state: Game, evening: Evening, edit rng: Rng) -> Command {
   choices = rng.sample(List.filled_by(evening.happened.size, at => at), evening.happened.size)
   if evening.listener() is some(teller) {
     untold = choices.filter(at => evening.telling_about(evening.happened[at].subject()) is none)
@@ -89,21 +114,32 @@ pub fn next_command_with_answers(state: Game, manner: Manner, edit rng: Rng) -> 
   if evening.answer is none and asked is some(choice) { :answer(choice) } else { :carry_on }
 }
 
-pub fn play_until(seed: u32, manner: Manner, is_done: fn(Game) -> Bool) -> Game {
-  var state = Game.new(seed), rng = random.new(seed)
+// Plays on from that game. `is_done` sees every state, the first and last too, so it can also check
+// them.
+pub fn play_until(
+  take state: Game,
+  is_done: fn(Game) -> Bool,
+  manner: Manner = :careful,
+  talk: Talk = :at_random,
+) -> Game {
+  var rng = random.new(state.seed)
   for _ in 0..200_000 {
     if is_done(state) { return state }
-    state.obey(next_command(state, manner, edit rng))
+    state.obey(next_command(state, edit rng, manner, talk))
   }
 
   panic("the game never got that far")
 }
 
+pub fn is_at_inn(state: Game) -> Bool { state.phase is :telling(_) }
+
+pub fn is_over(state: Game) -> Bool { state.phase is :legend }
+
 // The keys that play a whole game, and how it ends.
 pub fn keys_for_game(seed: u32) -> (Text, Game) {
   var state = Game.new(seed), rng = random.new(seed), keys = ""
   while state.phase is not :legend {
-    command = next_command(state, :careful, edit rng)
+    command = next_command(state, edit rng)
     state.obey(command)
     keys.add(match command {
       :go(:north) => "k"

@@ -1,9 +1,8 @@
 import random
 import ./lane { Direction }
-import ./player
+import ./player { Manner, is_at_inn, is_over, play_until, trip_of }
 import ./screens { letters, look, press }
 import ./things { Subject }
-import ./walk { Walk }
 
 test "the title page leads to the stroll" {
   var app = App { game: Game.new(1) }
@@ -20,7 +19,7 @@ test "quitting in the middle asks first, and the game waits" {
 }
 
 test "what she tells comes back, and then she walks it" {
-  var app = App { game: player.play_until(1, :careful, state => state.phase is :telling(_)) }
+  var app = App { game: play_until(Game.new(1), is_at_inn) }
   puddle = app.game.tale.threads.find_where(thread => thread.subject() is :puddle)
     else panic("she passed it")
   expect press(edit app, "{puddle + 1}123\r").text.contains("Her oar, -D, lies on the near shore.")
@@ -28,7 +27,7 @@ test "what she tells comes back, and then she walks it" {
 }
 
 test "the legend is shown beside the facts, and q then quits at once" {
-  var app = App { game: player.play_until(1, :careful, state => state.phase is :legend) }
+  var app = App { game: play_until(Game.new(1), is_over) }
   screen = press(edit app, "").text
   for line in legend.lines(app.game.tale) {
     expect screen.contains("{line.fact} | {line.legend}".trim_end())
@@ -38,16 +37,14 @@ test "the legend is shown beside the facts, and q then quits at once" {
 }
 
 test "at 60 columns, the legend is still beside the facts" {
-  var app = App { game: player.play_until(7, :careful, state => state.phase is :legend) }
+  var app = App { game: play_until(Game.new(7), is_over) }
   rows = press(edit app, "", (60, 40)).text.lines()
   first = rows.find_where(row => row.contains("She stepped round")) else panic("that's a fact")
   for row in rows[first..first + 4] { expect row.has('|') }
 }
 
 test "at any width, one column reads as just the facts and the other as just the legend" {
-  var app = App {
-    game: player.play_until(each(u32(1), 7), :careful, state => state.phase is :legend),
-  }
+  var app = App { game: play_until(Game.new(each(u32(1), 7)), is_over) }
 
   threads = app.game.tale.threads
   facts = "WHAT HAPPENED" + threads.map(thread => words.fact(thread)).join("")
@@ -62,16 +59,14 @@ test "at any width, one column reads as just the facts and the other as just the
 
 test "a whole game can be drawn at any size" {
   size = each((0, 0), (1, 1), (20, 6), (200, 60))
-  var app = App { game: Game.new(2) }, rng = random.new(2)
-  loop {
-    expect press(edit app, "", size).text.lines().size <= size.1
-    if app.game.phase is :legend { break }
-    app.game.obey(player.next_command(app.game, :careful, edit rng))
-  }
+  _ = play_until(Game.new(2), state => {
+    expect look(state, size).text.lines().size <= size.1
+    is_over(state)
+  })
 }
 
 test "every link of every chain can be read" {
-  ended = player.play_until(3, :careful, state => state.phase is :legend)
+  ended = play_until(Game.new(3), is_over)
   for at, thread in ended.tale.threads {
     var app = App { game: ended }
     screen = press(edit app, "c" + "\x1b[C".repeat(at), (200, 24)).text
@@ -83,13 +78,13 @@ test "every link of every chain can be read" {
 }
 
 test "a long chain scrolls to its end" {
-  var app = App { game: player.play_until(3, :careful, state => state.phase is :legend) }
+  var app = App { game: play_until(Game.new(3), is_over) }
   expect not press(edit app, "c", (40, 8)).text.contains("So now")
   expect press(edit app, "\x1b[B".repeat(60), (40, 8)).text.contains("So now")
 }
 
 test "on a walk, the chains open at what's ahead, and reading them takes no turn" {
-  underway = player.play_until(1, :careful, state => {
+  underway = play_until(Game.new(1), state => {
     state.tale.rounds == 1 and state.phase is :walking(trip) and trip.notices.has(:did(:cut))
   })
 
@@ -106,7 +101,7 @@ test "there's no chain to read until the stroll is over" {
 
 test "all through a game, the screen has her renown, the evening, and just the true warnings" {
   var warnings = 0
-  _ = player.play_until(each(u32(1), 4), :reckless, state => {
+  _ = play_until(Game.new(each(u32(1), 4)), manner: :reckless, is_done: state => {
     screen = look(state)
     title = screen.text.lines()[0].trim()
     match state.phase {
@@ -126,7 +121,7 @@ test "all through a game, the screen has her renown, the evening, and just the t
       }
     }
 
-    state.phase is :legend
+    is_over(state)
   })
 
   expect warnings > 0  // Or else this game tested nothing.
@@ -143,7 +138,7 @@ test "stray keys never stop a game from reaching its legend" {
     if rng.chance(if app.game.phase is :walking(_) { 0.1 } else { 0.8 }) {
       expect not press(edit app, stray_keys[rng.below(stray_keys.size)]).has_quit
     } else {
-      app.game.obey(player.next_command(app.game, :careful, edit rng))
+      app.game.obey(player.next_command(app.game, edit rng))
     }
   }
 
@@ -151,7 +146,7 @@ test "stray keys never stop a game from reaching its legend" {
 }
 
 test "on a small screen, the legend scrolls to its end" {
-  var app = App { game: player.play_until(7, :careful, state => state.phase is :legend) }
+  var app = App { game: play_until(Game.new(7), is_over) }
   size = each((50, 10), (51, 10), (80, 10))
   expect not press(edit app, "", size).text.contains("apple")
   rows = press(edit app, "\x1b[B".repeat(60), size).text.lines()
@@ -159,17 +154,19 @@ test "on a small screen, the legend scrolls to its end" {
 }
 
 test "a game with answers reaches its legend, and its homes can all be read at 80 by 24" {
-  (seed, manner) = each((u32(1), player.Manner.careful), (14, :reckless), (17, :careful))
-  var app = App { game: Game.new(seed) }, rng = random.new(seed)
-  while app.game.phase is not :legend {
-    app.game.obey(player.next_command_with_answers(app.game, manner, edit rng))
-    if app.game.phase is not :setting_out { continue }
-    screen = letters(press(edit app, "").text)
-    for thread in app.game.tale.threads {
-      expect screen.contains(letters(words.legend(app.game.tale, thread)))
+  (seed, manner) = each((u32(1), Manner.careful), (14, :reckless), (17, :careful))
+  ended = play_until(Game.new(seed), manner: manner, talk: :with_answers, is_done: state => {
+    if state.phase is :setting_out {
+      screen = letters(look(state).text)
+      for thread in state.tale.threads {
+        expect screen.contains(letters(words.legend(state.tale, thread)))
+      }
     }
-  }
 
+    is_over(state)
+  })
+
+  var app = App { game: ended }
   story = copy app.game.tale
   expect story.features().any(thing => thing.home is not none)
   scrolling = ["", "\x1b[B".repeat(60)]
@@ -189,13 +186,14 @@ test "a game with answers reaches its legend, and its homes can all be read at 8
 
 // No change to throwing may alter these numbers. They leave out the last row, which lists the keys.
 test "a game with no throw has the screens that it always had, key for key" {
-  fingerprints = [(u32(1), player.Manner.careful), (10, :reckless)].map(((seed, manner)) => {
-    var app = App { game: Game.new(seed) }, rng = random.new(seed), hash: u32 = 0
-    while app.game.phase is not :legend {
-      app.game.obey(player.next_command_with_answers(app.game, manner, edit rng))
-      screen = press(edit app, "").text.lines()[..23].join("\n")
+  fingerprints = [(u32(1), Manner.careful), (10, :reckless)].map(((seed, manner)) => {
+    var hash: u32 = 0
+    _ = play_until(Game.new(seed), manner: manner, talk: :with_answers, is_done: state => {
+      if state.phase is :setting_out and state.is_stroll() { return false }
+      screen = look(state).text.lines()[..23].join("\n")
       for byte in screen.bytes { hash = hash *% 31 +% u32(byte) }
-    }
+      is_over(state)
+    })
 
     hash
   })
@@ -203,15 +201,10 @@ test "a game with no throw has the screens that it always had, key for key" {
   expect fingerprints == [1748224382, 1208285616]
 }
 
-fn App.trip(self) -> Walk {
-  :walking(trip) = @game.phase else panic("she's on a walk")
-  trip
-}
-
 test "she throws her scissors once the goose is in range, takes them up and routs it" {
   var app = App { game: Game.new(10) }
   expect press(edit app, "\rllllllt").text.contains("No goose is in a clear line")
-  expect app.trip().turn == 6 and app.trip().tools.size == 3
+  expect trip_of(app.game).turn == 6 and trip_of(app.game).tools.size == 3
 
   screen = press(edit app, "lt")
   expect screen.text.contains("She throws her scissors. The goose reels.")
@@ -220,12 +213,12 @@ test "she throws her scissors once the goose is in range, takes them up and rout
 
   for squares in reverse 1..=3 {
     expect press(edit app, "l").glyph(:east, squares) == "<g"
-    expect app.trip().lane.points().all(point => app.trip().threat_at(point) is none)
+    expect trip_of(app.game).lane.points().all(point => trip_of(app.game).threat_at(point) is none)
   }
 
   expect press(edit app, "").text.contains("She takes up her scissors.")
   expect press(edit app, "l").text.contains("Thwack! 1 more blow should do it.")
-  expect press(edit app, "l").text.contains("The goose flees.") and app.trip().hearts == 5
+  expect press(edit app, "l").text.contains("The goose flees.") and trip_of(app.game).hearts == 5
 }
 
 test "she throws all three tools, and gathers them before the goose moves" {
@@ -233,7 +226,8 @@ test "she throws all three tools, and gathers them before the goose moves" {
   thrown = press(edit app, "\rlllllllttt")
   expect [1, 2, 3, 4].map(squares => thrown.glyph(:east, squares)) == ["-D", "+-", "8<", "<g"]
   expect thrown.text.contains("She is empty-handed.")
-  expect press(edit app, "t").text.contains("She has nothing to throw.") and app.trip().turn == 10
+  expect press(edit app, "t").text.contains("She has nothing to throw.")
+    and trip_of(app.game).turn == 10
 
   gathered = press(edit app, "lll")
   expect gathered.text.contains("She has her spoon, twig, scissors.")
@@ -243,53 +237,45 @@ test "she throws all three tools, and gathers them before the goose moves" {
 test "she can't throw at a goose that's out of line, or next to her" {
   var app = App { game: Game.new(1) }
   expect press(edit app, "\rlllllllt").text.contains("No goose is in a clear line")
-  expect app.trip().geese[0].corner == app.trip().position.toward(:east, 5).toward(:south)
+  expect trip_of(app.game).geese[0].corner
+    == trip_of(app.game).position.toward(:east, 5).toward(:south)
 
   screen = press(edit app, "lllt")
   expect screen.text.contains("No goose is in a clear line") and screen.warns()
-  expect app.trip().turn == 10 and app.trip().hearts == 5 and app.trip().tools.size == 3
+  expect trip_of(app.game).turn == 10
+    and trip_of(app.game).hearts == 5
+    and trip_of(app.game).tools.size == 3
 }
 
 test "once she has fallen she can't throw, and the next try starts with all her tools" {
   var app = App { game: Game.new(10) }
   _ = press(edit app, "\r")
-  outset = app.trip()
+  outset = trip_of(app.game)
   fallen = press(edit app, "lllllllt" + " ".repeat(40)).text
   expect fallen.contains("She falls.") and not fallen.contains("t throw")
   expect press(edit app, "t").text == fallen
   expect press(edit app, "\r").text.contains("She has her spoon, twig, scissors.")
-  expect app.trip().lane == outset.lane
+  expect trip_of(app.game).lane == outset.lane
 }
 
 test "a tale's line of keys fits in 80 columns" {
-  var app = App { game: player.play_until(1, :careful, state => state.tale.rounds == 1) }
+  var app = App { game: play_until(Game.new(1), state => state.tale.rounds == 1) }
   expect press(edit app, "\r").text.lines()[23].trim()
     == "arrows move, cut, strike   Space wait   t throw   c who says so?   q quit"
 }
 
 test "a bewitched apple that's in a tunnel among twelve pennies marks its square, and gets her" {
-  seed = each(u32(954), 4723, 5439)
-  var app = App { game: Game.new(seed) }, rng = random.new(seed)
-  while app.game.tale.rounds < 5 {
-    var command = player.next_command(app.game, :careful, edit rng)
-    subjects: [Subject; 3] = if app.game.tale.rounds == 2 {
-      [:puddle, :penny, :molehill]
-    } else {
-      [:molehill, :penny, :apple]
-    }
+  var plan = List.filled(5, [Subject.molehill, :penny, :apple])
+  plan[2] = [:puddle, :penny, :molehill]
+  on_apple = play_until(
+    Game.new(each(u32(954), 4723, 5439)),
+    talk: :planned(plan),
+    is_done: state => {
+      state.tale.rounds == 5 and state.phase is :walking(trip) and trip.notices.has(:did(:ate))
+    },
+  )
 
-    if app.game.phase is :telling(evening) and subjects.get(evening.told.size) is some(subject) {
-      choice = evening.happened.find_where(event => event.subject() == subject)
-      command = :tell(choice else panic("she takes every prize"))
-    }
-
-    app.game.obey(command)
-  }
-
-  while not (app.game.phase is :walking(trip) and trip.notices.has(:did(:ate))) {
-    app.game.obey(player.next_command(app.game, :careful, edit rng))
-  }
-
+  var app = App { game: on_apple }
   turns = List.filled_by(4, _ => press(edit app, " "))
   expect [0, 1, 2].any(at => {
     turns[at].warns() and turns[at + 1].text.contains("The bewitched apple gets her!")
@@ -324,7 +310,7 @@ test "afloat, she keeps her oar and throws her twig, and then takes it up" {
   screen = press(edit app, "t").text
   expect screen.contains("She throws her twig. The goose reels.")
   expect screen.contains("She has her oar.")
-  expect app.trip().lane.at(app.trip().position.toward(:south)).item == :tool(:goose)
+  expect trip_of(app.game).lane.at(trip_of(app.game).position.toward(:south)).item == :tool(:goose)
   expect press(edit app, "j").text.contains("She has her oar, twig.")
 }
 
@@ -337,8 +323,8 @@ test "Ctrl-H takes back the apple, and leaves the hedge told" {
 }
 
 test "on every kind of screen, Ctrl-H does just what Backspace does, and never moves her" {
-  var state = Game.new(1), rng = random.new(1), answers = 0
-  loop {
+  var answers = 0
+  _ = play_until(Game.new(1), talk: :with_answers, is_done: state => {
     // These keys open a chain, or the question about quitting.
     for opening in ["", "c", "q"] {
       if state.phase is :walking(trip) and trip.turn % 50 != 0 { continue }
@@ -347,23 +333,18 @@ test "on every kind of screen, Ctrl-H does just what Backspace does, and never m
       expect by_ctrl_h == by_backspace and (state.phase is :telling(_) or by_ctrl_h.game == state)
     }
 
-    if state.phase is :legend { break }
     answers += Int(state.phase is :telling(evening) and evening.answer is not none)
-    state.obey(player.next_command_with_answers(state, :careful, edit rng))
-  }
+    is_over(state)
+  })
 
   expect answers > 0  // Or else it never took back an answer to the landlady.
 }
 
 test "a move that makes two stories is worth telling just once, and the inn offers both" {
-  var app = App { game: Game.new(122) }, rng = random.new(122)
+  var app = App { game: Game.new(122) }
   expect press(edit app, "\rlllllll").text.lines()[19..21].map(line => line.trim())
     == ["She ate an apple. That was near a puddle.", "That's worth telling."]
 
-  while app.game.phase is :walking(_) {
-    app.game.obey(player.next_command(app.game, :careful, edit rng))
-  }
-
-  expect press(edit app, "").text
-    .contains(each("] She ate an apple.", "] She stepped round a puddle"))
+  inn = look(play_until(app.game, is_at_inn))
+  expect inn.text.contains(each("] She ate an apple.", "] She stepped round a puddle"))
 }
