@@ -30,8 +30,7 @@ test "however she wanders, the stroll gives her more than three things to tell" 
   seed: u32,
   detour: List<Direction>,
 ) {
-  var rng = random.new(seed)
-  var trip = Walk.new(layout.build(Subject.all.map(subject => Feature { subject }), edit rng), 1000)
+  var trip = Walk.new(samples.lane_of(Subject.all.map(subject => Feature { subject }), seed), 1000)
   for way in detour {
     if not trip.has_arrived() { trip.act(:go(way)) }
   }

@@ -4,15 +4,10 @@ import ./flood
 import ./goose
 import ./lane { Band, Direction, Lane, Point }
 import ./layout
-import ./samples
+import ./samples { lane_of }
 import ./things { Feature, Subject }
 
 const places = [Subject.puddle, :hedge, :molehill]
-
-fn built_from(features: [Feature], seed: Int) -> Lane {
-  var rng = random.new(seed)
-  layout.build(features, edit rng)
-}
 
 fn Lane.homes_of(self, thing: Feature) -> List<Band> {
   @bands.filter(band => band.subject == thing.home)
@@ -76,7 +71,7 @@ fn expect_good_homes(built: Lane) {
 test "every form of a thing is shared out inside its homes, which still bar the lane" {
   place = Feature { subject: each(places), size: 1, number: each(0, 1), danger: 1 }
   for seed, form in samples.every_form(each(Subject.goose, :penny, :apple)) {
-    expect_good_homes(built_from([place, Feature { ..form, home: place.subject }], seed))
+    expect_good_homes(lane_of([place, Feature { ..form, home: place.subject }], seed))
   }
 }
 
@@ -95,7 +90,7 @@ test "the smallest home holds thirteen dangerous prizes, and it and they all kee
   ]
 
   for seed in 0..30 {
-    built = built_from(features, seed)
+    built = lane_of(features, seed)
     expect_good_homes(built)
     expect Set.of(built.hazards.values().map(hazard => hazard.source)).size == 3
     for point in built.points() {
@@ -108,7 +103,7 @@ test "the smallest home holds thirteen dangerous prizes, and it and they all kee
 test "her grown weapon lies just before the first home that has a goose" (seed: u32) {
   home = each(places)
   geese = Feature { subject: :goose, size: each(0, 2), home }
-  built = built_from(places.map(subject => Feature { subject, size: 1, number: 1 }) + [geese], seed)
+  built = lane_of(places.map(subject => Feature { subject, size: 1, number: 1 }) + [geese], seed)
   weapons = built.points().filter(point => built.at(point).item == :tool(:goose))
   expect weapons.size == Int(geese.size > 0)
   for weapon in weapons {
@@ -124,7 +119,7 @@ test "only geese widen a home, and each telling for size still adds as much to i
     thing = Feature { ..form, home }
     gains = [1, 2, 3].map(size => {
       widths = [form, thing].map(one => {
-        band = built_from([Feature { subject: home, size }, one], seed).homes_of(thing)[0]
+        band = lane_of([Feature { subject: home, size }, one], seed).homes_of(thing)[0]
         band.east - band.west
       })
 

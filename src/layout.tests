@@ -1,10 +1,5 @@
 import ./flood { is_passable }
-import ./samples
-
-fn lane_with(feature: Feature, seed: Int) -> Lane {
-  var rng = random.new(seed)
-  build(samples.truth_but(feature), edit rng)
-}
+import ./samples { lane_of, truth_but }
 
 fn count_in(built: Lane, subject: Subject) -> Int {
   built.bands.count(band => band.subject == subject)
@@ -13,7 +8,7 @@ fn count_in(built: Lane, subject: Subject) -> Int {
 
 test "every form of every thing can be passed, and there are as many as the tale says" {
   for seed, feature in samples.every_form(each(Subject.all)) {
-    built = lane_with(feature, seed)
+    built = lane_of(truth_but(feature), seed)
     expect is_passable(built)
     expect count_in(built, feature.subject) == feature.count()
   }
@@ -27,7 +22,7 @@ test "any whole tale can be passed" (seed: u32) {
 
 test "each goose starts on grass" (seed: u32) {
   feature = Feature { subject: :goose, size: each(0..=5), number: 1 }
-  built = lane_with(feature, seed)
+  built = lane_of(truth_but(feature), seed)
   expect built.nests.size == 3
   for nest in built.nests {
     expect goose.Goose.new(feature, nest).body().all(square => built.at(square).ground is :grass)
@@ -36,7 +31,7 @@ test "each goose starts on grass" (seed: u32) {
 
 test "a lake or a thicket really needs its tool" (seed: u32) {
   subject = each(Subject.puddle, Subject.hedge)
-  var built = lane_with(Feature { subject, size: 1 }, seed)
+  var built = lane_of(truth_but(Feature { subject, size: 1 }), seed)
   for point in built.points() { built.set_item(point, none) }
   expect not is_passable(built)
 }
@@ -47,7 +42,7 @@ test "each telling for size makes an obstacle larger, and there's then no way ro
   subject = each(Subject.puddle, :hedge, :molehill)
   var smaller_width = 0
   for size in 0..=5 {
-    built = lane_with(Feature { subject, size }, seed)
+    built = lane_of(truth_but(Feature { subject, size }), seed)
     band = built.bands.first_where(one => one.subject == subject) else panic("it's in the tale")
     expect band.east - band.west > smaller_width
     smaller_width = band.east - band.west
@@ -69,20 +64,20 @@ fn measures(built: Lane) -> (Set<(Subject, Int)>, Set<Int>) {
 test "each of many things is as wide, and strikes as often, as it would alone" {
   for seed, feature in samples.every_form(each(Subject.all)).filter(form => form.number > 0) {
     alone = Feature { ..feature, number: 0 }
-    expect measures(lane_with(feature, seed)) == measures(lane_with(alone, seed))
+    expect measures(lane_of(truth_but(feature), seed)) == measures(lane_of(truth_but(alone), seed))
   }
 }
 
 test "no telling for danger makes a thing strike less often" {
   subject = each(Subject.all.filter(any_one => any_one is not :goose))
   periods = [5, 4, 3, 2, 1].map(
-    danger => lane_with(Feature { subject, danger }, 1).hazards.values()[0].period
+    danger => lane_of(truth_but(Feature { subject, danger }), 1).hazards.values()[0].period
   )
   expect periods.is_sorted() and periods[0] < periods[4]
 }
 
 test "the stroll has nothing enlarged, and fits on one screen" (seed: u32) {
-  built = lane_with(Feature { subject: :puddle }, seed)
+  built = lane_of(truth_but(Feature { subject: :puddle }), seed)
   expect built.width() <= 40
   for point in built.points() {
     expect not built.at(point).ground is :deeps | :rock | :tunnel
@@ -91,15 +86,14 @@ test "the stroll has nothing enlarged, and fits on one screen" (seed: u32) {
 }
 
 test "a thing that isn't in the tale isn't in the lane" {
-  var rng = random.new(1)
-  built = build([Feature { subject: :puddle, size: 2, number: 1 }], edit rng)
+  built = lane_of([Feature { subject: :puddle, size: 2, number: 1 }], 1)
   expect Subject.all.map(subject => count_in(built, subject)) == [3, 0, 0, 0, 0, 0]
 }
 
 test "only what was told for danger has hazards" {
   subject = each(Subject.all.filter(any_one => any_one is not :goose))
   for seed, feature in samples.every_form(subject) {
-    hazards = lane_with(feature, seed).hazards
+    hazards = lane_of(truth_but(feature), seed).hazards
     expect hazards.is_empty() == (feature.danger == 0)
     expect hazards.values().all(hazard => hazard.source == subject)
   }
@@ -108,7 +102,7 @@ test "only what was told for danger has hazards" {
 test "a dangerous obstacle has a hazard on every square that she could stand on" {
   subject = each(Subject.puddle, :hedge, :molehill)
   for seed, feature in samples.every_form(subject).filter(form => form.danger > 0) {
-    built = lane_with(feature, seed)
+    built = lane_of(truth_but(feature), seed)
     for band in built.bands.filter(one => one.subject == subject) {
       for point in lane.points_between(band.west, band.east) {
         expect built.hazards.has(point) == (built.at(point).ground.footing is not :solid)
@@ -124,8 +118,7 @@ test "a dangerous prize has its own hazard, whatever other dangers are near" (se
     Feature { subject: :apple, number: 3, danger: 1 },
   ]
 
-  var rng = random.new(seed)
-  built = build(features, edit rng)
+  built = lane_of(features, seed)
   for point in built.points() {
     some(:prize(subject)) = built.at(point).item else continue
     expect built.hazards.get(point)?.source == subject
@@ -134,8 +127,7 @@ test "a dangerous prize has its own hazard, whatever other dangers are near" (se
 
 test "an unlucky penny among nine waspy apples can still hurt her" {
   story = samples.tale_after([[1, 5, 4], [4, 5, 1], [4, 5, 1], [4, 5, 1], [4, 1, 5]])
-  var rng = random.new(72)
-  expect build(story.features(), edit rng).hazards.values().any(hazard => hazard.source is :penny)
+  expect lane_of(story.features(), 72).hazards.values().any(hazard => hazard.source is :penny)
 }
 
 // Searches over squares and turns, with every tool in hand. All hazards repeat within 12 turns.
@@ -168,6 +160,5 @@ test "it does in a tale with homes too" (seed: u32) {
 
 test "good timing gets her through a smoking crag that has booby-trapped pennies in it" {
   story = samples.tale_after([[3, 0, 4], [3, 0, 4], [5, 4, 3], [5, 4, 3], [5, 4, 3]])
-  var rng = random.new(904)
-  expect has_unhurt_route(build(story.features(), edit rng))
+  expect has_unhurt_route(lane_of(story.features(), 904))
 }

@@ -1,12 +1,9 @@
-import ./lane { Point }
 import ./samples
 import ./things { Feature }
 
 fn guarded(marks: Str, verge: u8, goose: Feature, columns: [Int]) -> Lane {
   features = [goose, Feature { subject: :puddle, size: 1 }, Feature { subject: :hedge, size: 1 }]
-  var place = samples.corridor(marks, features, verge)
-  for x in columns { place.nests.push(Point { x, y: gate.y }) }
-  place
+  samples.corridor(marks, features, verge, geese: columns)
 }
 
 test "she gets past a goose in a tunnel, in a hedge's gap, on her oar, on a lake or in the door" {

@@ -1,6 +1,7 @@
 // Tales and lanes for the tests of several modules.
 import random
-import ./lane { Band, Cell, Lane }
+import ./lane { Band, Cell, Lane, Point }
+import ./layout
 import ./tale { Tale }
 import ./tavern { Evening }
 import ./things { Deed, Event, Feature, Subject }
@@ -91,6 +92,12 @@ pub fn truth_but(changed: Feature) -> List<Feature> {
   Subject.all.map(subject => if subject == changed.subject { changed } else { Feature { subject } })
 }
 
+// The lane that the game lays out for those things.
+pub fn lane_of(features: [Feature], seed: Int) -> Lane {
+  var rng = random.new(seed)
+  layout.build(features, edit rng)
+}
+
 table cell_for(mark: u8) -> Cell {
   '.'  => Cell { ground: :grass }
   '-'  => Cell { ground: :shallows }
@@ -113,9 +120,10 @@ table obstacle_for(mark: u8) -> Subject? {
 }
 
 // A lane whose middle row is drawn in `marks`. Its other rows are all `verge`. Each stretch of
-// water or hedge is one obstacle, and any rock is a hill's.
-pub fn corridor(marks: Str, features: [Feature], verge: u8 = '#') -> Lane {
-  var built = Lane { features }
+// water or hedge is one obstacle, and any rock is a hill's. A goose starts on the middle row in
+// each of the columns in `geese`.
+pub fn corridor(marks: Str, features: [Feature], verge: u8 = '#', geese: [Int] = []) -> Lane {
+  var built = Lane { features, nests: geese.map(x => Point { x, y: lane.gate.y }) }
   if not features.any(feature => feature.subject is :molehill) {
     built.features.push(Feature { subject: :molehill, size: 1 })
   }

@@ -1,6 +1,6 @@
 import random
 import ./player
-import ./samples
+import ./samples { lane_of, truth_but }
 import ./things { Feature }
 
 fn drawn(trip: Walk, size: (Int, Int) = (80, 15)) -> Text {
@@ -9,13 +9,8 @@ fn drawn(trip: Walk, size: (Int, Int) = (80, 15)) -> Text {
   frame.text()
 }
 
-fn walk_among(features: [Feature], seed: Int = 1) -> Walk {
-  var rng = random.new(seed)
-  Walk.new(layout.build(features, edit rng), 1000)
-}
-
 test "the whole stroll is in view" {
-  picture = drawn(walk_among(samples.truth_but(Feature { subject: :goose })))
+  picture = drawn(Walk.new(lane_of(truth_but(Feature { subject: :goose }), 1), 1000))
   expect picture.contains(each("@", "--", "<g", "%", "$$", "o'", ">>", "THE LONGBOW"))
 }
 
@@ -27,7 +22,8 @@ test "a goose's picture fills its body" {
 }
 
 test "she stays in view, even on a tiny screen" {
-  var trip = walk_among(samples.truth_but(Feature { subject: :molehill, size: 2, number: 1 }))
+  var trip =
+    Walk.new(lane_of(truth_but(Feature { subject: :molehill, size: 2, number: 1 }), 1), 1000)
   size = each((2, 1), (21, 6), (80, 15))
   while not trip.has_arrived() {
     expect drawn(trip, size).count("@") == 1
@@ -39,7 +35,7 @@ test "wherever she gets hurt, the map had shown a warning" {
   var blows = 0
   for seed in 0..10 {
     var rng = random.new(seed)
-    var trip = walk_among(samples.random_features(5, edit rng), seed)
+    var trip = Walk.new(lane_of(samples.random_features(5, edit rng), seed), 1000)
     while not trip.has_arrived() {
       before = copy trip
       trip.act(:go(player.heading(trip)))

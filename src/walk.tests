@@ -92,20 +92,17 @@ test "a hazard is marked, and then strikes whoever is on it, until she falls" {
   expect trip.has_fallen()
 }
 
-fn facing_goose(marks: Str, feature: Feature, column: Int) -> Walk {
-  var green = corridor(marks, [feature], '.')
-  green.nests.push(Point { x: column, y: lane.gate.y })
-  Walk.new(green, 5)
-}
+const cross = Feature { subject: :goose }
 
 test "she's pecked if she stands her ground" {
-  var trip = facing_goose("....", Feature { subject: :goose }, 2)
+  var trip = Walk.new(corridor("....", [cross], '.', geese: [2]), 5)
   trip.go("..e")
   expect trip.hearts == 4 and trip.happened == [Event { deed: :pecked, step: 3 }]
 }
 
 test "a step back dodges a cross goose, even if it's one of three" {
-  var trip = facing_goose("......", Feature { subject: :goose, number: each(0, 1) }, 2)
+  var trip =
+    Walk.new(corridor("......", [Feature { ..cross, number: each(0, 1) }], '.', geese: [2]), 5)
   trip.go("e.")
   expect trip.threat_at(trip.position) == :goose
   trip.go("w")
@@ -113,7 +110,7 @@ test "a step back dodges a cross goose, even if it's one of three" {
 }
 
 test "she can dodge, and rout the goose while it's winded" {
-  var trip = facing_goose("....", Feature { subject: :goose }, 2)
+  var trip = Walk.new(corridor("....", [cross], '.', geese: [2]), 5)
   trip.go("..nsee")
   expect trip.hearts == 5 and trip.geese.is_empty() and trip.renown == 1
   expect trip.happened == [Event { deed: :routed, step: 6 }]
@@ -121,15 +118,14 @@ test "she can dodge, and rout the goose while it's winded" {
 
 test "a big goose takes fewer blows from the weapon that grew with it" {
   (marks, blows_left) = each((".c....", 2), ("......", 7))
-  var trip = facing_goose(marks, Feature { subject: :goose, size: 2 }, 2)
+  var trip = Walk.new(corridor(marks, [Feature { ..cross, size: 2 }], '.', geese: [2]), 5)
   trip.go("ee")
   expect trip.notices == [:struck(blows_left)]
 }
 
 test "a cudgel that she had for only the second goose isn't in her story" {
-  var trip = facing_goose("....c.......", Feature { subject: :goose, size: 1, number: 1 }, 2)
-  trip.geese.push(Goose.new(trip.geese[0].feature, Point { x: 10, y: lane.gate.y }))
-  trip.hearts = 100
+  pony_sized = Feature { subject: :goose, size: 1, number: 1 }
+  var trip = Walk.new(corridor("....c.......", [pony_sized], '.', geese: [2, 10]), 100)
   trip.go("eeeeee")
   expect trip.geese.size == 1 and trip.tools.is_empty()
   trip.go("eeeeeeeeee")
@@ -139,7 +135,7 @@ test "a cudgel that she had for only the second goose isn't in her story" {
 
 test "she doesn't say that she spared a cudgel that she has struck with" {
   pony_sized = Feature { subject: :goose, size: 1 }
-  var trip = facing_goose(".c........", pony_sized, 3)
+  var trip = Walk.new(corridor(".c........", [pony_sized], '.', geese: [3]), 5)
   trip.lane.bands = [Band { subject: :goose, west: 2, east: 6 }]
   trip.go("eense")
   expect trip.notices == [:struck(1)]
@@ -149,8 +145,7 @@ test "she doesn't say that she spared a cudgel that she has struck with" {
 }
 
 test "a housed goose adds its home's worth, even if it's routed elsewhere" {
-  var green = corridor("....", [lake, Feature { subject: :goose, home: :puddle }], '.')
-  green.nests.push(Point { x: 1, y: lane.gate.y })
+  green = corridor("....", [lake, Feature { subject: :goose, home: :puddle }], '.', geese: [1])
   var trip = Walk.new(green, 5)
   trip.go("ee")
   expect trip.geese.is_empty() and trip.renown == 4
@@ -159,7 +154,7 @@ test "a housed goose adds its home's worth, even if it's routed elsewhere" {
 const vicious = Feature { subject: :goose, danger: 1 }
 
 test "a throw takes away a goose's marks at once, and is no blow and no story" {
-  var trip = facing_goose("......", vicious, 2)
+  var trip = Walk.new(corridor("......", [vicious], '.', geese: [2]), 5)
   trip.go("..")
   expect trip.threat_at(trip.position) == :goose
   trip.go("t")
@@ -171,7 +166,7 @@ test "a throw takes away a goose's marks at once, and is no blow and no story" {
 }
 
 test "a cudgel that she throws and takes up again strikes as hard as ever" {
-  var trip = facing_goose(".c......", Feature { subject: :goose, size: 1 }, 4)
+  var trip = Walk.new(corridor(".c......", [Feature { ..cross, size: 1 }], '.', geese: [4]), 5)
   trip.go("et")
   expect trip.lane.at(trip.position.toward(:east, 2)).item == :tool(:goose)
   trip.go("eee")
@@ -179,7 +174,7 @@ test "a cudgel that she throws and takes up again strikes as hard as ever" {
 }
 
 test "a goose reels for that turn and the next three, and another hit starts the count afresh" {
-  var trip = facing_goose("........", vicious, 3)
+  var trip = Walk.new(corridor("........", [vicious], '.', geese: [3]), 5)
   trip.tools.push(:puddle)
   trip.go(each("t", "tt", "t..t", "t...t"))
   for _ in 0..4 {
@@ -191,14 +186,14 @@ test "a goose reels for that turn and the next three, and another hit starts the
 }
 
 test "a hazard still strikes as she throws" {
-  var trip = facing_goose("......", vicious, 4)
+  var trip = Walk.new(corridor("......", [vicious], '.', geese: [4]), 5)
   trip.lane.hazards[lane.gate] = Hazard { source: :molehill, period: 3, offset: 0 }
   trip.go("t")
   expect trip.hearts == 4 and trip.notices == [:threw(:goose), :hurt_by(:molehill)]
 }
 
 test "so does another goose" {
-  var trip = facing_goose("......", Feature { ..vicious, number: 1 }, 2)
+  var trip = Walk.new(corridor("......", [Feature { ..vicious, number: 1 }], '.', geese: [2]), 5)
   trip.geese.push(Goose.new(trip.geese[0].feature, lane.gate.toward(:north, 2)))
   trip.go("..t")
   expect trip.hearts == 4
@@ -206,15 +201,13 @@ test "so does another goose" {
 }
 
 test "with rock between her and the goose, a throw changes nothing and takes no turn" {
-  var hill = corridor("_#_", [vicious])
-  hill.nests.push(lane.gate.toward(:east, 2))
+  hill = corridor("_#_", [vicious], geese: [2])
   trip = Walk.new(hill, 5)
   expect trip.after(:throw) == Walk { ..trip, notices: [:cannot_throw(:no_target)] }
 }
 
 test "she cuts her way to a twig that has dropped in a hedge" {
-  var green = corridor(".%..", [Feature { subject: :hedge }, vicious])
-  green.nests.push(lane.gate.toward(:east, 2))
+  green = corridor(".%..", [Feature { subject: :hedge }, vicious], geese: [2])
   var trip = Walk.new(green, 5)
   trip.go("te")
   expect trip.tools == [:hedge]
@@ -224,8 +217,7 @@ test "she cuts her way to a twig that has dropped in a hedge" {
 
 // She holds those tools at the gate, with deep water to each side, and a goose three squares east.
 fn wading(marks: Str, tools: [Subject]) -> Walk {
-  var water = corridor(marks, [lake, vicious, Feature { subject: :hedge }], '~')
-  water.nests.push(lane.gate.toward(:east, 3))
+  water = corridor(marks, [lake, vicious, Feature { subject: :hedge }], '~', geese: [3])
   Walk { ..Walk.new(water, 5), tools }
 }
 

@@ -1,12 +1,12 @@
 import random
 import ./layout
 import ./player
-import ./samples
+import ./samples { corridor }
 import ./screens { of_walk }
 import ./things { Feature }
 
 fn by_the_lake(marks: Str) -> Walk {
-  Walk.new(samples.corridor(marks, [Feature { subject: :puddle, size: 1 }]), 3)
+  Walk.new(corridor(marks, [Feature { subject: :puddle, size: 1 }]), 3)
 }
 
 test "arrows, hjkl and wasd all move her" {
@@ -26,16 +26,15 @@ test "it says which tool she lacks" {
 }
 
 test "it doesn't say which side of a hedge her thrown scissors are on" {
-  var green =
-    samples.corridor(".%..", [Feature { subject: :goose }, Feature { subject: :hedge }], '.')
-  green.nests.push(lane.gate.toward(:east, 3))
+  green =
+    corridor(".%..", [Feature { subject: :goose }, Feature { subject: :hedge }], '.', geese: [3])
   trip = Walk.new(green, 5).after(:throw).after(:go(:east))
   expect of_walk(trip).text.contains("She needs her scissors.")
 }
 
 test "it doesn't say that her oar is on this side of a lake that she has crossed by its islets" {
   lake = Feature { subject: :puddle, size: 1, number: 1 }
-  var place = samples.corridor(".-~~~~-.-~D", [lake, Feature { subject: :penny, number: 2 }], '~')
+  var place = corridor(".-~~~~-.-~D", [lake, Feature { subject: :penny, number: 2 }], '~')
   place.set_item(lane.gate, :tool(:puddle))
   for x in 2..6 {
     place.columns[x][lane.gate.y] = lane.Cell { ground: :grass, item: :prize(:penny) }
@@ -104,8 +103,7 @@ test "it says why she can't throw" {
   )
 
   features = [Subject.puddle, :goose].map(subject => Feature { subject, size: 1 })
-  var place = samples.corridor(marks, features)
-  place.nests.push(lane.gate.toward(:east, 3))
+  place = corridor(marks, features, geese: [3])
   trip = Walk.new(place, 5).after(:go(:east)).after(:throw)
   expect of_walk(trip).text.contains(reason) and trip.turn == 1
 }
@@ -122,8 +120,7 @@ test "it says how to go on after a fall" {
 
 test "a long account is shown in full, with the notices below it" {
   geese = Feature { subject: :goose, size: 2, number: 1, danger: 2 }
-  var green = samples.corridor(".c.....", [geese], '.')
-  green.nests.push(lane.Point { x: 3, y: lane.gate.y })
+  green = corridor(".c.....", [geese], '.', geese: [3])
   var trip = Walk.new(green, 5)
   trip.act(:go(:east))
   while trip.hearts == 5 { trip.act(:wait) }
@@ -138,8 +135,8 @@ test "a turn is worth telling once if it has any new or better deeds, however ma
   for seed in 0..100 {
     var rng = random.new(seed)
     marks = rng.sample(["-", "%", "$", "a", "."], 5).join("")
-    var green = samples.corridor(".{marks}.D", samples.truth_but(vicious), '.')
-    green.nests.push(lane.Point { x: rng.below(7), y: lane.gate.y + 1 })
+    var green = corridor(".{marks}.D", samples.truth_but(vicious), '.', geese: [rng.below(7)])
+    green.nests[0].y += 1  // It starts beside her way, and not in it.
     var trip = Walk.new(green, 1000)
     while not trip.has_arrived() {
       earlier = trip.happened.map(story => story.deed)
