@@ -1,11 +1,6 @@
 // Lanes in which the landlady has housed something.
-import random
 import ./flood
-import ./goose
-import ./lane { Band, Direction, Lane, Point }
-import ./layout
 import ./samples { lane_of }
-import ./things { Feature, Subject }
 
 const places = [Subject.puddle, :hedge, :molehill]
 
@@ -77,7 +72,7 @@ test "every form of a thing is shared out inside its homes, which still bar the 
 
 test "so is all that any whole tale houses" (seed: u32) {
   var rng = random.new(seed)
-  expect_good_homes(layout.build(samples.random_housed_tale(5, edit rng).features(), edit rng))
+  expect_good_homes(build(samples.random_housed_tale(5, edit rng).features(), edit rng))
 }
 
 test "the smallest home holds thirteen dangerous prizes, and it and they all keep their hazards" {
