@@ -13,6 +13,14 @@ pub fn strolling(seed: u32) -> App {
   app
 }
 
+// The first evening on seed 1494. The inn lists: 1 puddle, 2 penny, 3 apple, 4 goose, 5 hedge and
+// 6 molehill.
+pub fn with_six_stories() -> App {
+  var app = strolling(1494)
+  _ = press(edit app, "lllllllllklllljjllllllllllllllllllk")
+  app
+}
+
 pub fn bands_of(state: Game, subject: Subject) -> List<Band> {
   trip_of(state).lane.bands.filter(band => band.subject == subject)
 }

@@ -1,5 +1,9 @@
 import ./flood { is_passable }
+import ./game { Game }
+import ./player { play_until }
 import ./samples { lane_of, truth_but }
+import ./screens { press }
+import ./view { App }
 
 fn count_in(built: Lane, subject: Subject) -> Int {
   built.bands.count(band => band.subject == subject)
@@ -68,14 +72,6 @@ test "each of many things is as wide, and strikes as often, as it would alone" {
   }
 }
 
-test "no telling for danger makes a thing strike less often" {
-  subject = each(Subject.all.filter(any_one => any_one is not :goose))
-  periods = [5, 4, 3, 2, 1].map(
-    danger => lane_of(truth_but(Feature { subject, danger }), 1).hazards.values()[0].period
-  )
-  expect periods.is_sorted() and periods[0] < periods[4]
-}
-
 test "the stroll has nothing enlarged, and fits on one screen" (seed: u32) {
   built = lane_of(truth_but(Feature { subject: :puddle }), seed)
   expect built.width() <= 40
@@ -88,6 +84,14 @@ test "the stroll has nothing enlarged, and fits on one screen" (seed: u32) {
 test "a thing that isn't in the tale isn't in the lane" {
   built = lane_of([Feature { subject: :puddle, size: 2, number: 1 }], 1)
   expect Subject.all.map(subject => count_in(built, subject)) == [3, 0, 0, 0, 0, 0]
+}
+
+test "no telling for danger makes a thing strike less often" {
+  subject = each(Subject.all.filter(any_one => any_one is not :goose))
+  periods = [5, 4, 3, 2, 1].map(
+    danger => lane_of(truth_but(Feature { subject, danger }), 1).hazards.values()[0].period
+  )
+  expect periods.is_sorted() and periods[0] < periods[4]
 }
 
 test "only what was told for danger has hazards" {
@@ -128,6 +132,25 @@ test "a dangerous prize has its own hazard, whatever other dangers are near" (se
 test "an unlucky penny among nine waspy apples can still hurt her" {
   story = samples.tale_after([[1, 5, 4], [4, 5, 1], [4, 5, 1], [4, 5, 1], [4, 1, 5]])
   expect lane_of(story.features(), 72).hazards.values().any(hazard => hazard.source is :penny)
+}
+
+// On these seeds, this plan puts the apple next to a penny, whose square keeps the tunnel's hazard.
+test "a bewitched apple that's in a tunnel among twelve pennies marks its square, and gets her" {
+  var plan = List.filled(5, [Subject.molehill, :penny, :apple])
+  plan[2] = [:puddle, :penny, :molehill]
+  on_apple = play_until(
+    Game.new(each(u32(954), 4723, 5439)),
+    talk: :planned(plan),
+    is_done: state => {
+      state.tale.rounds == 5 and state.phase is :walking(trip) and trip.notices.has(:did(:ate))
+    },
+  )
+
+  var app = App { game: on_apple }
+  turns = List.filled_by(4, _ => press(edit app, " "))
+  expect [0, 1, 2].any(at => {
+    turns[at].warns() and turns[at + 1].text.contains("The bewitched apple gets her!")
+  })
 }
 
 // Searches over squares and turns, with every tool in hand. All hazards repeat within 12 turns.

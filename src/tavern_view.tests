@@ -1,7 +1,11 @@
 import random
+import ./errands
+import ./game { Game }
+import ./player { is_over, play_until }
 import ./samples
-import ./screens { of_inn }
+import ./screens { of_inn, press }
 import ./things { Event }
+import ./view { App }
 
 const untold = samples.tale_after([])
 
@@ -19,6 +23,33 @@ test "each listener shows what they've made of it" {
 
 test "Backspace takes a telling back" {
   expect of_inn(untold, samples.facts, "12\x7f").text == of_inn(untold, samples.facts, "1").text
+}
+
+test "Ctrl-H takes back the apple, and leaves the hedge told" {
+  var app = errands.with_six_stories()
+  errands.press_numbers(edit app, [:hedge, :apple])
+  screen = press(edit app, "\x08").text
+  expect screen.contains("What does she tell Tally Meg, who stretches the number of things?")
+  expect app.game.phase is :telling(evening)
+    and evening.told.map(telling => telling.event.subject()) == [:hedge]
+}
+
+test "on every kind of screen, Ctrl-H does just what Backspace does, and never moves her" {
+  var answers = 0
+  _ = play_until(Game.new(1), talk: :with_answers, is_done: state => {
+    // These keys open a chain, or the question about quitting.
+    for opening in ["", "c", "q"] {
+      if state.phase is :walking(trip) and trip.turn % 50 != 0 { continue }
+      var by_ctrl_h = App { game: state }, by_backspace = App { game: state }
+      expect press(edit by_ctrl_h, "{opening}\x08") == press(edit by_backspace, "{opening}\x7f")
+      expect by_ctrl_h == by_backspace and (state.phase is :telling(_) or by_ctrl_h.game == state)
+    }
+
+    answers += Int(state.phase is :telling(evening) and evening.answer is not none)
+    is_over(state)
+  })
+
+  expect answers > 0  // Or else it never took back an answer to the landlady.
 }
 
 test "a long outcry fits in its seat" {

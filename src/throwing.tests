@@ -1,10 +1,13 @@
 import random
 import ./flood
+import ./game { Game }
 import ./lane { Ground, gate }
 import ./layout
-import ./player
+import ./player { trip_of }
 import ./samples { corridor }
+import ./screens { press }
 import ./things { Feature }
+import ./view { App }
 import ./walk { Walk }
 
 const middle = Point { x: 8, y: gate.y }
@@ -149,4 +152,83 @@ test "she gets through a tall tale with all her tools, however often she throws 
   }
 
   expect throws > 100 and refusals > 0
+}
+
+// On seed 10's stroll, the goose grazes in her row, and her seventh step east brings it in range.
+test "she throws her scissors once the goose is in range, takes them up and routs it" {
+  var app = App { game: Game.new(10) }
+  expect press(edit app, "\rllllllt").text.contains("No goose is in a clear line")
+  expect trip_of(app.game).turn == 6 and trip_of(app.game).tools.size == 3
+
+  screen = press(edit app, "lt")
+  expect screen.text.contains("She throws her scissors. The goose reels.")
+  expect screen.text.contains("She has her spoon, twig.")
+  expect screen.glyph(:east, 3) == "8<" and screen.glyph(:east, 4) == "<g"
+
+  for squares in reverse 1..=3 {
+    expect press(edit app, "l").glyph(:east, squares) == "<g"
+    expect trip_of(app.game).lane.points().all(point => trip_of(app.game).threat_at(point) is none)
+  }
+
+  expect press(edit app, "").text.contains("She takes up her scissors.")
+  expect press(edit app, "l").text.contains("Thwack! 1 more blow should do it.")
+  expect press(edit app, "l").text.contains("The goose flees.") and trip_of(app.game).hearts == 5
+}
+
+test "she throws all three tools, and gathers them before the goose moves" {
+  var app = App { game: Game.new(10) }
+  thrown = press(edit app, "\rlllllllttt")
+  expect [1, 2, 3, 4].map(squares => thrown.glyph(:east, squares)) == ["-D", "+-", "8<", "<g"]
+  expect thrown.text.contains("She is empty-handed.")
+  expect press(edit app, "t").text.contains("She has nothing to throw.")
+    and trip_of(app.game).turn == 10
+
+  gathered = press(edit app, "lll")
+  expect gathered.text.contains("She has her spoon, twig, scissors.")
+    and gathered.glyph(:east, 1) == "<g"
+}
+
+test "she can't throw at a goose that's out of line, or next to her" {
+  var app = App { game: Game.new(1) }  // Here the goose grazes one row south of hers.
+  expect press(edit app, "\rlllllllt").text.contains("No goose is in a clear line")
+  afar = trip_of(app.game)
+  expect afar.geese[0].corner == afar.position.toward(:east, 5).toward(:south)
+
+  screen = press(edit app, "lllt")
+  expect screen.text.contains("No goose is in a clear line") and screen.warns()
+  beside = trip_of(app.game)
+  expect beside.turn == 10 and beside.hearts == 5 and beside.tools.size == 3
+}
+
+test "once she has fallen she can't throw, and the next try starts with all her tools" {
+  var app = App { game: Game.new(10) }
+  _ = press(edit app, "\r")
+  outset = trip_of(app.game)
+
+  // She throws, and then waits while the goose pecks her hearts away.
+  fallen = press(edit app, "lllllllt" + " ".repeat(40)).text
+  expect fallen.contains("She falls.") and not fallen.contains("t throw")
+  expect press(edit app, "t").text == fallen
+  expect press(edit app, "\r").text.contains("She has her spoon, twig, scissors.")
+  expect trip_of(app.game).lane == outset.lane
+}
+
+test "afloat, she keeps her oar and throws her twig, and then takes it up" {
+  stroll = "\rllllllkkklllklllllllllllllljjjjjjllllllllkk"
+  tell_of_a_lake_and_three_geese = "231\r"
+  shoo_one_by_the_lake = "\rlllkllllljjjjjllllllklklkhhhhlllllllllllklllllllllllllllljlllllk"
+  house_the_geese_in_it = "4511\r"
+  row_until_one_is_two_squares_south = "\rlljjjlkklllkl"
+
+  var app = App { game: Game.new(173) }
+  _ = press(edit app, stroll + tell_of_a_lake_and_three_geese)
+  _ = press(edit app, shoo_one_by_the_lake + house_the_geese_in_it)
+  expect press(edit app, row_until_one_is_two_squares_south).text.contains("She has her twig, oar.")
+
+  screen = press(edit app, "t").text
+  expect screen.contains("She throws her twig. The goose reels.")
+  expect screen.contains("She has her oar.")
+  trip = trip_of(app.game)
+  expect trip.lane.at(trip.position.toward(:south)).item == :tool(:goose)
+  expect press(edit app, "j").text.contains("She has her oar, twig.")
 }

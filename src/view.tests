@@ -1,8 +1,7 @@
 import random
 import ./lane { Direction }
-import ./player { Manner, is_at_inn, is_over, play_until, trip_of }
+import ./player { Manner, is_at_inn, is_over, play_until }
 import ./screens { letters, look, press }
-import ./things { Subject }
 
 test "the title page leads to the stroll" {
   var app = App { game: Game.new(1) }
@@ -63,40 +62,6 @@ test "a whole game can be drawn at any size" {
     expect look(state, size).text.lines().size <= size.1
     is_over(state)
   })
-}
-
-test "every link of every chain can be read" {
-  ended = play_until(Game.new(3), is_over)
-  for at, thread in ended.tale.threads {
-    var app = App { game: ended }
-    screen = press(edit app, "c" + "\x1b[C".repeat(at), (200, 24)).text
-    expect screen.contains(words.fact(thread)) and screen.contains(words.legend(ended.tale, thread))
-    for link in thread.links {
-      expect screen.contains("Evening {link.round}. {link.teller.title}")
-    }
-  }
-}
-
-test "a long chain scrolls to its end" {
-  var app = App { game: play_until(Game.new(3), is_over) }
-  expect not press(edit app, "c", (40, 8)).text.contains("So now")
-  expect press(edit app, "\x1b[B".repeat(60), (40, 8)).text.contains("So now")
-}
-
-test "on a walk, the chains open at what's ahead, and reading them takes no turn" {
-  underway = play_until(Game.new(1), state => {
-    state.tale.rounds == 1 and state.phase is :walking(trip) and trip.notices.has(:did(:cut))
-  })
-
-  var app = App { game: underway }
-  expect press(edit app, "c").text.contains(words.fact(underway.tale.thread(:hedge)))
-  expect press(edit app, "\x1b[C\x1b[Bl c").text.contains("Tale 1 of 5")
-  expect app.game == underway
-}
-
-test "there's no chain to read until the stroll is over" {
-  var app = App { game: Game.new(1) }
-  expect press(edit app, "c\rc").text.contains("The stroll") and app.chain_page is none
 }
 
 test "all through a game, the screen has her renown, the evening, and just the true warnings" {
@@ -199,152 +164,4 @@ test "a game with no throw has the screens that it always had, key for key" {
   })
 
   expect fingerprints == [1748224382, 1208285616]
-}
-
-test "she throws her scissors once the goose is in range, takes them up and routs it" {
-  var app = App { game: Game.new(10) }
-  expect press(edit app, "\rllllllt").text.contains("No goose is in a clear line")
-  expect trip_of(app.game).turn == 6 and trip_of(app.game).tools.size == 3
-
-  screen = press(edit app, "lt")
-  expect screen.text.contains("She throws her scissors. The goose reels.")
-  expect screen.text.contains("She has her spoon, twig.")
-  expect screen.glyph(:east, 3) == "8<" and screen.glyph(:east, 4) == "<g"
-
-  for squares in reverse 1..=3 {
-    expect press(edit app, "l").glyph(:east, squares) == "<g"
-    expect trip_of(app.game).lane.points().all(point => trip_of(app.game).threat_at(point) is none)
-  }
-
-  expect press(edit app, "").text.contains("She takes up her scissors.")
-  expect press(edit app, "l").text.contains("Thwack! 1 more blow should do it.")
-  expect press(edit app, "l").text.contains("The goose flees.") and trip_of(app.game).hearts == 5
-}
-
-test "she throws all three tools, and gathers them before the goose moves" {
-  var app = App { game: Game.new(10) }
-  thrown = press(edit app, "\rlllllllttt")
-  expect [1, 2, 3, 4].map(squares => thrown.glyph(:east, squares)) == ["-D", "+-", "8<", "<g"]
-  expect thrown.text.contains("She is empty-handed.")
-  expect press(edit app, "t").text.contains("She has nothing to throw.")
-    and trip_of(app.game).turn == 10
-
-  gathered = press(edit app, "lll")
-  expect gathered.text.contains("She has her spoon, twig, scissors.")
-    and gathered.glyph(:east, 1) == "<g"
-}
-
-test "she can't throw at a goose that's out of line, or next to her" {
-  var app = App { game: Game.new(1) }
-  expect press(edit app, "\rlllllllt").text.contains("No goose is in a clear line")
-  expect trip_of(app.game).geese[0].corner
-    == trip_of(app.game).position.toward(:east, 5).toward(:south)
-
-  screen = press(edit app, "lllt")
-  expect screen.text.contains("No goose is in a clear line") and screen.warns()
-  expect trip_of(app.game).turn == 10
-    and trip_of(app.game).hearts == 5
-    and trip_of(app.game).tools.size == 3
-}
-
-test "once she has fallen she can't throw, and the next try starts with all her tools" {
-  var app = App { game: Game.new(10) }
-  _ = press(edit app, "\r")
-  outset = trip_of(app.game)
-  fallen = press(edit app, "lllllllt" + " ".repeat(40)).text
-  expect fallen.contains("She falls.") and not fallen.contains("t throw")
-  expect press(edit app, "t").text == fallen
-  expect press(edit app, "\r").text.contains("She has her spoon, twig, scissors.")
-  expect trip_of(app.game).lane == outset.lane
-}
-
-test "a tale's line of keys fits in 80 columns" {
-  var app = App { game: play_until(Game.new(1), state => state.tale.rounds == 1) }
-  expect press(edit app, "\r").text.lines()[23].trim()
-    == "arrows move, cut, strike   Space wait   t throw   c who says so?   q quit"
-}
-
-test "a bewitched apple that's in a tunnel among twelve pennies marks its square, and gets her" {
-  var plan = List.filled(5, [Subject.molehill, :penny, :apple])
-  plan[2] = [:puddle, :penny, :molehill]
-  on_apple = play_until(
-    Game.new(each(u32(954), 4723, 5439)),
-    talk: :planned(plan),
-    is_done: state => {
-      state.tale.rounds == 5 and state.phase is :walking(trip) and trip.notices.has(:did(:ate))
-    },
-  )
-
-  var app = App { game: on_apple }
-  turns = List.filled_by(4, _ => press(edit app, " "))
-  expect [0, 1, 2].any(at => {
-    turns[at].warns() and turns[at + 1].text.contains("The bewitched apple gets her!")
-  })
-}
-
-// On seed 1494, these keys take her to the inn, and tell Big Hob of the hedge and Meg of the apple.
-const two_told = "\rlllllllllklllljjllllllllllllllllllk53"
-
-test "it names no side for shears that she has thrown, but does for ones that she hasn't found" {
-  (keys, hint) = each(
-    ("lllllllkkklklllklllllllllllllljjjjjjjhhhhhhhjjtl", "She needs her shears."),
-    ("llllllllllllllllllll", "She needs her shears, back on this side."),
-  )
-
-  var app = App { game: Game.new(1494) }
-  expect press(edit app, "{two_told}4\r\r{keys}").text.contains(hint)
-}
-
-test "nor for an oar that she has thrown to the far shore" {
-  var app = App { game: Game.new(333) }
-  _ = press(edit app, "\rllllllllllkkkkklllllllllllllllklllljljjjjjl135\r\r")
-  expect press(edit app, "lllklllllljjlllllltk").text.contains("She needs her oar.")
-}
-
-test "afloat, she keeps her oar and throws her twig, and then takes it up" {
-  var app = App { game: Game.new(173) }
-  _ = press(edit app, "\rllllllkkklllklllllllllllllljjjjjjllllllllkk231\r\r")
-  _ = press(edit app, "lllkllllljjjjjllllllklklkhhhhlllllllllllklllllllllllllllljlllllk4511\r\r")
-  expect press(edit app, "lljjjlkklllkl").text.contains("She has her twig, oar.")
-
-  screen = press(edit app, "t").text
-  expect screen.contains("She throws her twig. The goose reels.")
-  expect screen.contains("She has her oar.")
-  expect trip_of(app.game).lane.at(trip_of(app.game).position.toward(:south)).item == :tool(:goose)
-  expect press(edit app, "j").text.contains("She has her oar, twig.")
-}
-
-test "Ctrl-H takes back the apple, and leaves the hedge told" {
-  var app = App { game: Game.new(1494) }
-  screen = press(edit app, "{two_told}\x08").text
-  expect screen.contains("What does she tell Tally Meg, who stretches the number of things?")
-  expect app.game.phase is :telling(evening)
-    and evening.told.map(telling => telling.event.subject()) == [:hedge]
-}
-
-test "on every kind of screen, Ctrl-H does just what Backspace does, and never moves her" {
-  var answers = 0
-  _ = play_until(Game.new(1), talk: :with_answers, is_done: state => {
-    // These keys open a chain, or the question about quitting.
-    for opening in ["", "c", "q"] {
-      if state.phase is :walking(trip) and trip.turn % 50 != 0 { continue }
-      var by_ctrl_h = App { game: state }, by_backspace = App { game: state }
-      expect press(edit by_ctrl_h, "{opening}\x08") == press(edit by_backspace, "{opening}\x7f")
-      expect by_ctrl_h == by_backspace and (state.phase is :telling(_) or by_ctrl_h.game == state)
-    }
-
-    answers += Int(state.phase is :telling(evening) and evening.answer is not none)
-    is_over(state)
-  })
-
-  expect answers > 0  // Or else it never took back an answer to the landlady.
-}
-
-test "a move that makes two stories is worth telling just once, and the inn offers both" {
-  var app = App { game: Game.new(122) }
-  expect press(edit app, "\rlllllll").text.lines()[19..21].map(line => line.trim())
-    == ["She ate an apple. That was near a puddle.", "That's worth telling."]
-
-  inn = look(play_until(app.game, is_at_inn))
-  expect inn.text.contains(each("] She ate an apple.", "] She stepped round a puddle"))
 }

@@ -1,9 +1,11 @@
 import random
+import ./errands
 import ./layout
-import ./player
+import ./player { is_at_inn, play_until }
 import ./samples { corridor }
-import ./screens { of_walk }
+import ./screens { look, of_walk, press }
 import ./things { Feature }
+import ./view { App }
 
 fn by_the_lake(marks: Str) -> Walk {
   Walk.new(corridor(marks, [Feature { subject: :puddle, size: 1 }]), 3)
@@ -19,6 +21,12 @@ test "arrows, hjkl and wasd all move her" {
   expect commands == [:go(:north), :go(:south), :go(:west), :go(:east), :wait]
 }
 
+test "a tale's line of keys fits in 80 columns" {
+  var app = App { game: play_until(Game.new(1), state => state.tale.rounds == 1) }
+  expect press(edit app, "\r").text.lines()[23].trim()
+    == "arrows move, cut, strike   Space wait   t throw   c who says so?   q quit"
+}
+
 test "it says which tool she lacks" {
   var trip = by_the_lake(".~D")
   trip.act(:go(:east))
@@ -30,6 +38,32 @@ test "it doesn't say which side of a hedge her thrown scissors are on" {
     corridor(".%..", [Feature { subject: :goose }, Feature { subject: :hedge }], '.', geese: [3])
   trip = Walk.new(green, 5).after(:throw).after(:go(:east))
   expect of_walk(trip).text.contains("She needs her scissors.")
+}
+
+test "it names no side for shears that she has thrown, but does for ones that she hasn't found" {
+  // She takes the shears, cuts through the thicket, comes back, and throws them over it.
+  after_a_throw = "lllllllkkklklllklllllllllllllljjjjjjjhhhhhhhjjtl"
+  straight_past_them = "l".repeat(20)
+  (walk_into_thicket, hint) = each(
+    (after_a_throw, "She needs her shears."),
+    (straight_past_them, "She needs her shears, back on this side."),
+  )
+
+  var app = errands.with_six_stories()
+  errands.tell(edit app, [:hedge, :apple, :goose])
+  expect press(edit app, "\r{walk_into_thicket}").text.contains(hint)
+}
+
+test "nor for an oar that she has thrown to the far shore" {
+  stroll = "\rllllllllllkkkkklllllllllllllllklllljljjjjjl"
+  tell_of_a_lake_and_three_geese = "135\r"
+  row_nearly_across = "\rlllklllllljjllllll"
+
+  var app = App { game: Game.new(333) }
+  _ = press(edit app, stroll + tell_of_a_lake_and_three_geese + row_nearly_across)
+
+  // She throws it at a goose that's ashore, and then tries the deep water to her north.
+  expect press(edit app, "tk").text.contains("She needs her oar.")
 }
 
 test "it doesn't say that her oar is on this side of a lake that she has crossed by its islets" {
@@ -149,6 +183,15 @@ test "a turn is worth telling once if it has any new or better deeds, however ma
   }
 
   expect busy_turns > busy_turns_with_a_blow > 0
+}
+
+test "a move that makes two stories is worth telling just once, and the inn offers both" {
+  var app = App { game: Game.new(122) }  // Her seventh step passes the puddle, onto the apple.
+  expect press(edit app, "\rlllllll").text.lines()[19..21].map(line => line.trim())
+    == ["She ate an apple. That was near a puddle.", "That's worth telling."]
+
+  inn = look(play_until(app.game, is_at_inn))
+  expect inn.text.contains(each("] She ate an apple.", "] She stepped round a puddle"))
 }
 
 test "it shows exactly her hearts" {
