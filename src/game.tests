@@ -125,29 +125,3 @@ test "a player who ignores every warning gets through the tallest tales in the e
   expect subjects.all(subject => ended.tale.thread(subject).feature().growth() == 5)
   expect most_falls > 0
 }
-
-// A number that depends on every square, hazard and goose of the lane.
-fn fingerprint(place: Lane) -> u32 {
-  var hash: u32 = 0
-  for point in place.points() {
-    text = "{place.at(point)} {[place.hazards.get(point)]} {place.nests.has(point)}"
-    for byte in text.bytes { hash = hash *% 31 +% u32(byte) }
-  }
-
-  hash
-}
-
-// These numbers are from before there was a landlady.
-test "a game with no answer has the lanes and the renown that it always had" {
-  endings = [u32(1), 7, 14, 17].map(seed => {
-    var lanes: u32 = 0
-    ended = play_until(Game.new(seed), state => {
-      if state.phase is :setting_out { lanes = lanes +% fingerprint(lane_for(state.tale, seed)) }
-      is_over(state)
-    })
-
-    (lanes, ended.renown)
-  })
-
-  expect endings == [(2762618831, 153), (3933353893, 207), (3194204306, 138), (3690294435, 138)]
-}

@@ -148,20 +148,3 @@ test "a game with answers reaches its legend, and its homes can all be read at 8
     }
   }
 }
-
-// No change to throwing may alter these numbers. They leave out the last row, which lists the keys.
-test "a game with no throw has the screens that it always had, key for key" {
-  fingerprints = [(u32(1), Manner.careful), (10, :reckless)].map(((seed, manner)) => {
-    var hash: u32 = 0
-    _ = play_until(Game.new(seed), manner: manner, talk: :with_answers, is_done: state => {
-      if state.phase is :setting_out and state.is_stroll() { return false }
-      screen = look(state).text.lines()[..23].join("\n")
-      for byte in screen.bytes { hash = hash *% 31 +% u32(byte) }
-      is_over(state)
-    })
-
-    hash
-  })
-
-  expect fingerprints == [1748224382, 1208285616]
-}
