@@ -133,7 +133,7 @@ test "a cudgel that she had for only the second goose isn't in her story" {
   expect trip.happened is [Event { deed: :routed, count: 2, lacked_tool: true, .. }]
 }
 
-test "she doesn't say that she spared a cudgel that she has struck with" {
+test "if she strikes a goose and then runs, she says only that she had her cudgel in hand" {
   pony_sized = Feature { subject: :goose, size: 1 }
   var trip = Walk.new(corridor(".c........", [pony_sized], '.', geese: [3]), 5)
   trip.lane.bands = [Band { subject: :goose, west: 2, east: 6 }]
@@ -141,7 +141,8 @@ test "she doesn't say that she spared a cudgel that she has struck with" {
   expect trip.notices == [:struck(1)]
   trip.go("nneeewee")
   expect trip.happened is [Event { deed: :dodged, .. }]
-  expect not words.account(trip.happened[0], pony_sized).contains("spared")
+  expect words.account(trip.happened[0], pony_sized)
+    == "She outran one cross pony-sized goose, with her cudgel in hand."
 }
 
 test "a housed goose adds its home's worth, even if it's routed elsewhere" {
