@@ -1,3 +1,4 @@
+import ./errands
 import ./player { is_over, play_until }
 import ./screens { press }
 import ./view { App }
@@ -34,4 +35,16 @@ test "on a walk, the chains open at what's ahead, and reading them takes no turn
 test "there's no chain to read until the stroll is over" {
   var app = App { game: Game.new(1) }
   expect press(edit app, "c\rc").text.contains("The stroll") and app.chain_page is none
+}
+
+test "a tale of four things has just their four tabs, and Escape goes back to it" {
+  var app = errands.with_four_stories()
+  returning = press(edit app, "123\r").text
+  sentences = returning.lines().map(line => line.trim()).filter(line => line.starts_with("She "))
+  expect sentences.size == 4
+  expect sentences[0] == "She charted a lake, and sounded the depths with her oar."
+
+  tabs = press(edit app, "c").text.lines()[1]
+  expect tabs.words().list() == ["puddle", "goose", "hedge", "molehill"]
+  expect press(edit app, "\x1b").text == returning
 }

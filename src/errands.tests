@@ -13,6 +13,14 @@ pub fn strolling(seed: u32) -> App {
   app
 }
 
+// The first evening on seed 7, after going straight there. The inn lists: 1 puddle, 2 goose,
+// 3 hedge and 4 molehill.
+pub fn with_four_stories() -> App {
+  var app = strolling(7)
+  _ = press(edit app, "l".repeat(33))
+  app
+}
+
 // The first evening on seed 1494. The inn lists: 1 puddle, 2 penny, 3 apple, 4 goose, 5 hedge and
 // 6 molehill.
 pub fn with_six_stories() -> App {

@@ -28,6 +28,15 @@ test "a whole game ends by printing the legend beside the facts" {
   expect Stdout.out.ends_with("{legend.broadsheet(ended.tale, ended.renown)}\n")
 }
 
+test "the largest seed starts a stroll" {
+  run_as_written()  // Every key has to arrive.
+  Env.arguments = ["--seed", "4294967295"]
+  Stdin.after(1s, "\r")
+  Stdin.after(2s, "qy")
+  expect main() == 0 and Stdout.out.contains("The stroll")
+}
+
+// test/options.stet tries --help, which would end a test here, and an unknown option.
 test "a seed that's out of range is refused" {
   Env.arguments = ["--seed", each("-1", "4294967296", "goose")]
   expect main() == 2

@@ -3,7 +3,7 @@ import ./errands
 import ./game { Game }
 import ./player { is_over, play_until }
 import ./samples
-import ./screens { of_inn, press }
+import ./screens { look, of_inn, press }
 import ./things { Event }
 import ./view { App }
 
@@ -14,6 +14,15 @@ test "it lists what happened, and says whose turn it is" {
     .contains(each("[1] She splashed", "[6] She ate an apple.", "tell Big Hob"))
   expect of_inn(untold, samples.facts, "1").text
     .contains(each("told She splashed", "a lake", "tell Tally Meg"))
+}
+
+test "with no penny or apple it lists four stories, and 5 and 6 change nothing" {
+  var app = errands.with_four_stories()
+  (before, inn) = (copy app, look(app.game).text)
+  expect before.game.phase is :telling(evening)
+    and evening.happened.map(event => event.subject()) == [:puddle, :goose, :hedge, :molehill]
+  expect inn.count("] She ") == 4 and inn.lines()[23].trim().starts_with("1-4 tell")
+  expect press(edit app, each("5", "6")).text == inn and app == before
 }
 
 test "each listener shows what they've made of it" {

@@ -1,4 +1,5 @@
 import random
+import ./errands
 import ./lane { Direction }
 import ./player { Manner, is_at_inn, is_over, play_until }
 import ./screens { letters, look, press }
@@ -17,12 +18,41 @@ test "quitting in the middle asks first, and the game waits" {
   expect press(edit app, "qy").has_quit
 }
 
+test "Escape puts the question about quitting away, and the screen is as it was" {
+  var app = App { game: Game.new(7) }
+  outset = press(edit app, "\r")
+  expect outset.says(
+    "She is the @. The inn's door, >>, is to the east. Don't end a move on a red !."
+  )
+  expect press(edit app, "q").says("Leave the tale unfinished?")
+  expect press(edit app, "\x1b") == outset
+}
+
 test "what she tells comes back, and then she walks it" {
   var app = App { game: play_until(Game.new(1), is_at_inn) }
   puddle = app.game.tale.threads.find_where(thread => thread.subject() is :puddle)
     else panic("she passed it")
   expect press(edit app, "{puddle + 1}123\r").text.contains("Her oar, -D, lies on the near shore.")
   expect press(edit app, "\r").text.contains(each("Tale 1 of 5", "-D", "~~"))
+}
+
+test "an enlarged hedge, goose or molehill comes back with advice under it" {
+  (numbers, sentence, hint) = each(
+    ("534", "She felled a thicket with her shears.", "Look for her shears, 8<, at the edge of it."),
+    (
+      "453",
+      "She outran one cross pony-sized goose, with her cudgel in hand.",
+      "Her cudgel, +-, lies on the way. Or she could run.",
+    ),
+    (
+      "653",
+      "She strode over a hill, scorning the burrow.",
+      "The burrow comes out on the far side.",
+    ),
+  )
+
+  var app = errands.with_six_stories()
+  expect press(edit app, "{numbers}\r").text.contains(" {sentence}\n   {hint}\n")
 }
 
 test "the legend is shown beside the facts, and q then quits at once" {

@@ -1,7 +1,7 @@
 import random
 import ./errands
 import ./layout
-import ./player { is_at_inn, play_until }
+import ./player { is_at_inn, play_until, trip_of }
 import ./samples { corridor }
 import ./screens { look, of_walk, press }
 import ./things { Feature }
@@ -146,6 +146,29 @@ test "it says what she has, and what has just happened" {
   var trip = by_the_lake(".o~D")
   for _ in 0..3 { trip.act(:go(:east)) }
   expect of_walk(trip).text.contains(each("She has her oar.", "She rowed across a lake"))
+}
+
+test "it counts down the blows that a big goose will take, and says when it gets her" {
+  var app = errands.with_six_stories()
+  errands.tell(edit app, [:goose, :hedge, :apple])
+
+  // She leaves her cudgel lying, and walks into the goose.
+  screen = press(edit app, "\rkkk" + "l".repeat(10))
+  expect trip_of(app.game).hearts == 4 and not trip_of(app.game).tools.has(:goose)
+  expect screen.says(
+    "She was mauled by one cross pony-sized goose. Thwack! 4 more blows should do it. The cross pony-sized goose gets her! That's worth telling."
+  )
+
+  expect press(edit app, "l").says("Thwack! 3 more blows should do it.")
+}
+
+test "when she falls, the tavern protests, and it says what got her" {
+  var app = errands.strolling(10)
+
+  // She throws at the goose, and then waits while it pecks her hearts away.
+  expect press(edit app, "lllllllt" + " ".repeat(40)).says(
+    `She falls. "That's not how it went!" roars the tavern. They'll grant her one more heart, and less of the renown. The cross goose gets her!`
+  )
 }
 
 test "it says how to go on after a fall" {
