@@ -113,7 +113,7 @@ test "each listener heard, word for word, what was picked at the inn" {
       inn = look(before).prose()
       offer = inn.cut_text("[{choice + 1}] ").1 else panic("it was on the list")
       round = state.tale.rounds + 1
-      entry = "Evening {round}. {telling.teller.title} heard: {offer.cut('.').0}."
+      entry = "Evening {round}. {telling.listener.title} heard: {offer.cut('.').0}."
       picked.add((telling.event.subject(), entry))
     }
 

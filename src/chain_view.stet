@@ -28,7 +28,7 @@ pub fn show(story: Tale, edit page: Size) {
       ui.text("\n{entry.source}", style: styles.aside)
       style = match entry.voice {
         :stroll => styles.heading
-        :teller(teller) => styles.voice(teller)
+        :listener(listener) => styles.voice(listener)
         :landlady => styles.landlady
       }
 

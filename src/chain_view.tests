@@ -10,7 +10,7 @@ test "every link of every chain can be read" {
     screen = press(edit app, "c" + "\x1b[C".repeat(at), (200, 24)).text
     expect screen.contains(words.fact(thread)) and screen.contains(words.legend(ended.tale, thread))
     for link in thread.links {
-      expect screen.contains("Evening {link.round}. {link.teller.title}")
+      expect screen.contains("Evening {link.round}. {link.listener.title}")
     }
   }
 }

@@ -168,7 +168,7 @@ fn Game.carry_on(edit self) {
       @falls += 1
       @set_out()
     }
-    :telling(evening) if evening.listener() is none => {
+    :telling(evening) if evening.next_listener() is none => {
       @tale.retell(evening)
       @phase = :setting_out
     }

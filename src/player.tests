@@ -91,7 +91,7 @@ pub fn next_command(
       next_move(trip, if rng.chance(0.05) { :reckless } else { manner })
     :telling(evening) => match talk {
       :with_answers => angle_for_landlady(state, evening, edit rng)
-      _ if evening.listener() is none => :carry_on
+      _ if evening.next_listener() is none => :carry_on
       :at_random => :tell(rng.below(evening.happened.size))
       :planned(plan) => :tell(choice_for(evening, plan[state.tale.rounds][evening.told.size]))
     }
@@ -102,10 +102,9 @@ pub fn next_command(
 // She tells a place to Hob and then all else that she can, and answers whenever the landlady asks.
 fn angle_for_landlady(state: Game, evening: Evening, edit rng: Rng) -> Command {
   choices = rng.sample(List.filled_by(evening.happened.size, at => at), evening.happened.size)
-  if evening.listener() is some(teller) {
+  if evening.next_listener() is some(listener) {
     untold = choices.filter(at => evening.telling_about(evening.happened[at].subject()) is none)
-    wanted =
-      untold.first_where(at => evening.happened[at].subject().is_place == (teller is :miller))
+    wanted = untold.first_where(at => evening.happened[at].subject().is_place == (listener is :hob))
     return :tell(wanted else untold[0])
   }
 

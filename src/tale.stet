@@ -2,12 +2,12 @@
 //
 // A feature's size and home aren't stored. They're worked out from the chain, so nothing can be
 // exaggerated without a link that says who did it.
-import ./tavern { Evening, Teller }
+import ./tavern { Evening, Listener }
 import ./things { Event, Feature, Subject, round_count }
 
-// On the evening of that round, she told the teller about an event of the walk just before it.
+// On the evening of that round, she told the listener about an event of the walk just before it.
 // `is_answer` says that she told the landlady too.
-pub data Link { round: Size, teller: Teller, event: Event, is_answer: Bool }
+pub data Link { round: Size, listener: Listener, event: Event, is_answer: Bool }
 
 // Where the landlady put the thing that evening. She always turns near into in.
 pub fn Link.new_home(self) -> Subject? {
@@ -25,9 +25,9 @@ pub fn Thread.feature_after(self, link_count: Size) -> Feature {
   links = @links[..link_count]
   Feature {
     subject: @subject(),
-    size: links.count(link => link.teller is :miller),
-    number: links.count(link => link.teller is :shepherd),
-    danger: links.count(link => link.teller is :sexton),
+    size: links.count(link => link.listener is :hob),
+    number: links.count(link => link.listener is :meg),
+    danger: links.count(link => link.listener is :grimm),
     home: links.last_where(link => link.is_answer)?.new_home(),
   }
 }
@@ -55,18 +55,18 @@ pub spec fn Thread.has_fitting_links(self) -> Bool {
   every at, link in @links { link.event.fits(@feature_after(at)) }
 }
 
-// Whatever the thing, the round or the chain so far, a link adds one level of its teller's kind.
-pub proof fn tellers_keep_their_habits(thread: Thread, at: Size) {
+// Whatever the thing, the round or the chain so far, a link adds one level of its listener's kind.
+pub proof fn listeners_keep_their_habits(thread: Thread, at: Size) {
   require at < thread.links.size
 
   spec heard = thread.feature_after(at)
   spec said = thread.feature_after(at + 1)
   spec gain = (said.size - heard.size, said.number - heard.number, said.danger - heard.danger)
   claim said.subject == heard.subject
-  claim match thread.links[at].teller {
-    :miller => gain == (1, 0, 0)
-    :shepherd => gain == (0, 1, 0)
-    :sexton => gain == (0, 0, 1)
+  claim match thread.links[at].listener {
+    :hob => gain == (1, 0, 0)
+    :meg => gain == (0, 1, 0)
+    :grimm => gain == (0, 0, 1)
   }
 }
 
@@ -166,7 +166,7 @@ pub fn Thread.retold(self, evening: Evening, round: Size) -> Thread {
   telling = evening.telling_about(@subject()) else return self
   link = Link {
     round,
-    teller: telling.teller,
+    listener: telling.listener,
     event: telling.event,
     is_answer: evening.answer == telling.event,
   }
@@ -194,17 +194,19 @@ spec fn follows(before: Thread, after: Thread, evening: Evening, round: Int) -> 
     and link.round == round
     and link.is_answer == (evening.answer == link.event)
     and link.event.deed.subject == before.fact.deed.subject
-    and evening.told.any(telling => telling.teller == link.teller and telling.event == link.event)
+    and evening.told.any(
+      telling => telling.listener == link.listener and telling.event == link.event
+    )
 }
 
 // What that evening makes of a thing.
 spec fn is_stretched(before: Feature, after: Feature, evening: Evening) -> Bool {
   opaque
-  teller = evening.telling_about(before.subject)?.teller
+  listener = evening.telling_about(before.subject)?.listener
   after.subject == before.subject
-    and after.size == before.size + Int(teller == :miller)
-    and after.number == before.number + Int(teller == :shepherd)
-    and after.danger == before.danger + Int(teller == :sexton)
+    and after.size == before.size + Int(listener == :hob)
+    and after.number == before.number + Int(listener == :meg)
+    and after.danger == before.danger + Int(listener == :grimm)
     and after.home
       == if evening.answer is some(event) and event.subject() == before.subject {
         event.near?.subject

@@ -2,13 +2,13 @@
 // the landlady where one of them happened.
 import ./things { Event, Feature, Subject }
 
-pub table Teller | title: Str     | habit: Str {
-  miller         | "Big Hob"      | "size"
-  shepherd       | "Tally Meg"    | "number"
-  sexton         | "Sexton Grimm" | "danger"
+pub table Listener | title: Str     | habit: Str {
+  hob              | "Big Hob"      | "size"
+  meg              | "Tally Meg"    | "number"
+  grimm            | "Sexton Grimm" | "danger"
 }
 
-pub data Telling { teller: Teller, event: Event }
+pub data Telling { listener: Listener, event: Event }
 
 pub type Evening {
   pub readonly happened: List<Event>,
@@ -21,7 +21,7 @@ pub type Evening {
 
   // The three listeners take one turn each.
   claim @told.size <= 3
-  claim every turn, telling in @told { Int(telling.teller) == turn }
+  claim every turn, telling in @told { Int(telling.listener) == turn }
 
   // No two of them hear about the same thing.
   claim every i in 0..@told.size {
@@ -36,10 +36,10 @@ pub type Evening {
 pub fn Evening.new(take happened: List<Event>) -> Evening { Evening { happened, told: [] } }
 
 // Whose turn it is to listen, or none once they've all heard something.
-pub fn Evening.listener(self) -> Teller? {
+pub fn Evening.next_listener(self) -> Listener? {
   claim (result is none) == (@told.size == 3)
 
-  Teller.all.get(@told.size)
+  Listener.all.get(@told.size)
 }
 
 pub fn Evening.telling_about(self, subject: Subject) -> Telling? {
@@ -58,15 +58,15 @@ pub fn Evening.tell(edit self, choice: Int) {
     @told == old @told
   }
 
-  teller = @listener() else return
+  listener = @next_listener() else return
   event = @happened.get(choice) else return
-  if @telling_about(event.subject()) is none { @told.push(Telling { teller, event }) }
+  if @telling_about(event.subject()) is none { @told.push(Telling { listener, event }) }
 }
 
 // Whether the landlady asks where that happened. `features` is the tale as the evening began.
 pub fn Evening.is_asked_about(self, event: Event, features: [Feature]) -> Bool {
   place = event.near?.subject else return false
-  is_enlarged_tonight = @telling_about(place)?.teller == :miller
+  is_enlarged_tonight = @telling_about(place)?.listener == :hob
   @told.size == 3
     and @told.any(telling => telling.event == event)
     and features.any(thing => thing.subject == place and (thing.size > 0 or is_enlarged_tonight))

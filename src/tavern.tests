@@ -13,11 +13,11 @@ fn after_telling(choices: [Int]) -> Evening {
 
 test "each listener hears one thing, and a fourth goes untold" {
   evening = after_telling([3, 0, 1, 2])
-  expect evening.listener() is none
+  expect evening.next_listener() is none
   expect evening.told == [
-    Telling { teller: :miller, event: happened[3] },
-    Telling { teller: :shepherd, event: happened[0] },
-    Telling { teller: :sexton, event: happened[1] },
+    Telling { listener: :hob, event: happened[3] },
+    Telling { listener: :meg, event: happened[0] },
+    Telling { listener: :grimm, event: happened[1] },
   ]
 }
 
@@ -29,10 +29,10 @@ test "what she takes back can be told again" {
   var evening = after_telling([0])
   evening.take_back()
   evening.take_back()
-  expect evening.listener() == :miller
+  expect evening.next_listener() == :hob
   evening.tell(1)
   evening.tell(0)
-  expect evening.telling_about(:puddle)?.teller == :shepherd
+  expect evening.telling_about(:puddle)?.listener == :meg
 }
 
 const puddle = Feature { subject: :puddle }

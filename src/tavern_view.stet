@@ -4,14 +4,14 @@ import extra/tui { Style }
 import ./game { Command }
 import ./styles
 import ./tale { Tale }
-import ./tavern { Evening, Teller }
+import ./tavern { Evening, Listener }
 import ./things { Event, Feature, Subject, round_count }
 import ./words
 
-table portrait(teller: Teller) -> [Str; 3] {
-  :miller   => [`  _.---._  `, ` (  o o  ) `, `(_  \_/  _)`]
-  :shepherd => [`  .@@@@.  ?`, ` @( ^^ )@ |`, `   \_o/   |`]
-  :sexton   => [`  _|===|_  `, `   |O O|   `, `   \ ~ /   `]
+table portrait(listener: Listener) -> [Str; 3] {
+  :hob   => [`  _.---._  `, ` (  o o  ) `, `(_  \_/  _)`]
+  :meg   => [`  .@@@@.  ?`, ` @( ^^ )@ |`, `   \_o/   |`]
+  :grimm => [`  _|===|_  `, `   |O O|   `, `   \ ~ /   `]
 }
 
 // Returns the command for the key that was pressed, if there is one.
@@ -21,12 +21,15 @@ pub fn show(story: Tale, evening: Evening) -> Command? {
   has_landlady = evening.happened.any(event => evening.is_asked_about(event, story.features()))
   ui.label(" The Longbow Inn, evening {story.rounds + 1} of {round_count}", style: styles.heading)
   ui.scroll("evening", () => {
-    ui.row(height: :fixed(10), () => for teller in Teller.all { seat(story, evening, teller) })
+    ui.row(
+      height: :fixed(10),
+      () => for listener in Listener.all { seat(story, evening, listener) },
+    )
     if has_landlady { landlady(story, evening) }
-    if evening.listener() is some(teller) {
+    if evening.next_listener() is some(listener) {
       ui.label(
-        " What does she tell {teller.title}, who stretches the {teller.habit} of things?",
-        style: styles.voice(teller),
+        " What does she tell {listener.title}, who stretches the {listener.habit} of things?",
+        style: styles.voice(listener),
       )
     } else if has_landlady and evening.answer is none {
       ui.label(
@@ -48,7 +51,7 @@ pub fn show(story: Tale, evening: Evening) -> Command? {
   var command: Command? = none
   for at, digit in "123456".char_list() {
     if ui.is_pressed(:char(digit)) {
-      command = if evening.listener() is none { :answer(at) } else { :tell(at) }
+      command = if evening.next_listener() is none { :answer(at) } else { :tell(at) }
     }
   }
 
@@ -62,14 +65,17 @@ fn as_retold(story: Tale, evening: Evening, subject: Subject) -> Feature {
   story.thread(subject).retold(evening, story.rounds + 1).feature()
 }
 
-fn seat(story: Tale, evening: Evening, teller: Teller) {
-  is_listening = evening.listener() == teller
-  border = if is_listening { styles.voice(teller) } else { styles.aside }
-  ui.panel("{teller.title}: {teller.habit}", width: :fill, border_style: border, () => {
-    for line in portrait(teller) { ui.label(line, style: styles.voice(teller), align: :center) }
-    if evening.told.first_where(telling => telling.teller == teller) is some(heard) {
+fn seat(story: Tale, evening: Evening, listener: Listener) {
+  is_listening = evening.next_listener() == listener
+  border = if is_listening { styles.voice(listener) } else { styles.aside }
+  ui.panel("{listener.title}: {listener.habit}", width: :fill, border_style: border, () => {
+    for line in portrait(listener) {
+      ui.label(line, style: styles.voice(listener), align: :center)
+    }
+
+    if evening.told.first_where(telling => telling.listener == listener) is some(heard) {
       ui.text(
-        words.outcry(teller, as_retold(story, evening, heard.event.subject())),
+        words.outcry(listener, as_retold(story, evening, heard.event.subject())),
         align: :center,
       )
     } else {
@@ -93,13 +99,13 @@ fn choices(story: Tale, evening: Evening, has_landlady: Bool) {
   proved require story.allows(evening.happened)
 
   for at, event in evening.happened {
-    teller = evening.telling_about(event.subject())?.teller
+    listener = evening.telling_about(event.subject())?.listener
     account = words.account(event, story.thread(event.subject()).feature())
     if evening.answer is none and evening.is_asked_about(event, story.features()) {
       list_item("  [{at + 1}]", account, styles.landlady)
       list_item("", prospect(story, evening, event), styles.landlady)
-    } else if teller is some(listener) {
-      list_item(" told", account, styles.voice(listener))
+    } else if listener is some(told_to) {
+      list_item(" told", account, styles.voice(told_to))
       if evening.answer == event {
         list_item("", prospect(story, evening, event), styles.landlady)
       }

@@ -95,7 +95,7 @@ fn returning_tale(story: Tale) {
     () => {
       for thread in story.threads {
         fresh = thread.links.first_where(link => link.round == story.rounds)
-        style = fresh.map(link => styles.voice(link.teller)) else Style {}
+        style = fresh.map(link => styles.voice(link.listener)) else Style {}
         ui.text("\n{words.legend(story, thread)}", style: style)
         if advice(thread.feature()) is some(hint) { ui.text("  {hint}", style: styles.aside) }
       }

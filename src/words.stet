@@ -1,6 +1,6 @@
 // What things are called as they grow, and the sentences that tell of them.
 import ./tale { Link, Tale, Thread }
-import ./tavern { Evening, Teller }
+import ./tavern { Evening, Listener }
 import ./things { Deed, Event, Feature, Subject, round_count }
 
 // Each of these tables has an entry for each level, from the truth upward.
@@ -152,19 +152,19 @@ pub fn legend(story: Tale, thread: Thread) -> Text {
 
 pub fn landladys_cry(home: Feature) -> Text { "Near? It was {inside(home)}!" }
 
-// How a teller passes a thing on, given what they've made of it.
-pub fn outcry(teller: Teller, said: Feature) -> Text {
-  match teller {
-    :miller => match means_name(said) {
+// How a listener passes a thing on, given what they've made of it.
+pub fn outcry(listener: Listener, said: Feature) -> Text {
+  match listener {
+    :hob => match means_name(said) {
       some(tool) => "Bigger! It was {phrase(said)}, and you should have seen the {tool}!"
       none => "Bigger! It was {phrase(said)}!"
     }
-    :shepherd => "More! I counted {phrase(said)}!"
-    :sexton => "Worse! It was {phrase(said)}, mark my words."
+    :meg => "More! I counted {phrase(said)}!"
+    :grimm => "Worse! It was {phrase(said)}, mark my words."
   }
 }
 
-// What the teller of that link heard from her.
+// What the listener of that link heard from her.
 fn heard(thread: Thread, at: Size) -> Text {
   proved require thread.has_fitting_links()
 
@@ -173,7 +173,7 @@ fn heard(thread: Thread, at: Size) -> Text {
 
 // An evening's link has her account of the thing as it stood that evening, and no later evening
 // changes a word of it.
-pub proof fn tellers_hear_her_own_words(thread: Thread, evening: Evening, round: Size, at: Size) {
+pub proof fn listeners_hear_her_own_words(thread: Thread, evening: Evening, round: Size, at: Size) {
   require thread.links.size < round_count, thread.can_take(evening)
 
   spec later = thread.retold(evening, round)
@@ -185,12 +185,16 @@ pub proof fn tellers_hear_her_own_words(thread: Thread, evening: Evening, round:
 }
 
 // Who a step of a chain comes from.
-pub type Voice = stroll | teller(Teller) | landlady
+pub type Voice = stroll | listener(Listener) | landlady
 
 pub data ChainEntry { voice: Voice, source: Text, words: Text }
 
 spec fn voices_of(link: Link) -> [Voice] {
-  if link.new_home() is none { [:teller(link.teller)] } else { [:teller(link.teller), :landlady] }
+  if link.new_home() is none {
+    [:listener(link.listener)]
+  } else {
+    [:listener(link.listener), :landlady]
+  }
 }
 
 pub fn chain(story: Tale, thread: Thread) -> List<ChainEntry> {
@@ -214,9 +218,9 @@ pub fn chain(story: Tale, thread: Thread) -> List<ChainEntry> {
 
   for at, link in thread.links {
     entries.push(ChainEntry {
-      voice: :teller(link.teller),
-      source: "Evening {link.round}. {link.teller.title} heard: {heard(thread, at)}",
-      words: "\"{outcry(link.teller, thread.feature_after(at + 1))}\"",
+      voice: :listener(link.listener),
+      source: "Evening {link.round}. {link.listener.title} heard: {heard(thread, at)}",
+      words: "\"{outcry(link.listener, thread.feature_after(at + 1))}\"",
     })
 
     home = link.new_home() else continue
