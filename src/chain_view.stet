@@ -13,18 +13,18 @@ pub fn first_page(state: Game) -> Size {
     else panic("all that's in a tale's lane has a thread")
 }
 
-pub fn show(story: Tale, edit page: Size) {
+pub fn show(tale: Tale, edit page: Size) {
   ui.label(" Who says so?", style: styles.heading)
   ui.tabs(
     "things",
-    story.threads.map(thread => thread.subject().name),
+    tale.threads.map(thread => thread.subject().name),
     edit page,
     takes_focus: false,
   )
 
-  shown = story.threads[page]
+  shown = tale.threads[page]
   ui.scroll("chain {page}", () => ui.column(padding: (1, 0), () => {
-    for entry in words.chain(story, shown) {
+    for entry in words.chain(tale, shown) {
       ui.text("\n{entry.source}", style: styles.aside)
       style = match entry.voice {
         :stroll => styles.heading
@@ -39,7 +39,7 @@ pub fn show(story: Tale, edit page: Size) {
       if shown.links.is_empty() {
         "\nNobody has improved on it yet."
       } else {
-        "\nSo now: {words.legend(story, shown)}"
+        "\nSo now: {words.legend(tale, shown)}"
       }
     )
   }))

@@ -48,12 +48,12 @@ spec fn has_every_obstacle(events: [Event]) -> Bool {
 }
 
 // The stroll has the plain truth of every thing. A later lane has just what the chains have made.
-spec fn has_features_of(place: Lane, story: Tale) -> Bool {
+spec fn has_features_of(place: Lane, tale: Tale) -> Bool {
   place.features
-    == if story.rounds == 0 {
+    == if tale.rounds == 0 {
       Subject.all.map(subject => Feature { subject })
     } else {
-      story.threads.map(thread => thread.feature())
+      tale.threads.map(thread => thread.feature())
     }
 }
 
@@ -181,18 +181,18 @@ fn Game.set_out(edit self) {
   @phase = :walking(Walk.new(lane_for(@tale, @seed), starting_hearts + @falls))
 }
 
-fn lane_for(story: Tale, seed: u32) -> Lane {
-  proved require story.rounds == 0 or has_every_obstacle(story.threads.map(thread => thread.fact))
-  claim has_features_of(result, story) and route.is_passable(result)
+fn lane_for(tale: Tale, seed: u32) -> Lane {
+  proved require tale.rounds == 0 or has_every_obstacle(tale.threads.map(thread => thread.fact))
+  claim has_features_of(result, tale) and route.is_passable(result)
   claim result.is_as_told() and result.has_staggered_hazards()
 
-  features = if story.rounds == 0 {
+  features = if tale.rounds == 0 {
     Subject.all.map(subject => Feature { subject })
   } else {
-    story.features()
+    tale.features()
   }
 
-  var rng = random.stream(seed, story.rounds)
+  var rng = random.stream(seed, tale.rounds)
   layout.build(features, edit rng)
 }
 
@@ -222,8 +222,8 @@ fn Game.arrive(edit self, trip: Walk) {
   @phase = if @tale.rounds == round_count { :legend } else { :telling(Evening.new(trip.happened)) }
 }
 
-proof fn stories_fit_the_tale(story: Tale, trip: Walk) {
-  require trip.has_fitting_stories(), has_features_of(trip.lane, story)
-  require story.rounds > 0 or story.threads.map(thread => thread.fact) == trip.happened
-  claim story.allows(trip.happened)
+proof fn stories_fit_the_tale(tale: Tale, trip: Walk) {
+  require trip.has_fitting_stories(), has_features_of(trip.lane, tale)
+  require tale.rounds > 0 or tale.threads.map(thread => thread.fact) == trip.happened
+  claim tale.allows(trip.happened)
 }

@@ -76,8 +76,8 @@ test "the fact beside the legend is word for word her account of the stroll" (
   seed: u32,
   manner: Manner,
 ) {
-  story = play_until(Game.new(seed), is_at_inn, manner).tale
-  for thread in story.threads {
+  tale = play_until(Game.new(seed), is_at_inn, manner).tale
+  for thread in tale.threads {
     expect words.fact(thread) == words.account(thread.fact, Feature { subject: thread.subject() })
   }
 }
@@ -105,8 +105,8 @@ test "the facts are still her own account if she has thrown her tools away" {
 }
 
 test "each seed lays out its own lanes, and the same ones each time" {
-  story = samples.tale_after([[0, 1, 2]])
-  expect lane_for(story, 7) == lane_for(story, 7) and lane_for(story, 7) != lane_for(story, 8)
+  tale = samples.tale_after([[0, 1, 2]])
+  expect lane_for(tale, 7) == lane_for(tale, 7) and lane_for(tale, 7) != lane_for(tale, 8)
 }
 
 test "a player who ignores every warning gets through the tallest tales in the end" {

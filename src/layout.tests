@@ -130,8 +130,8 @@ test "a dangerous prize has its own hazard, whatever other dangers are near" (se
 }
 
 test "an unlucky penny among nine waspy apples can still hurt her" {
-  story = samples.tale_after([[1, 5, 4], [4, 5, 1], [4, 5, 1], [4, 5, 1], [4, 1, 5]])
-  expect lane_of(story.features(), 72).hazards.values().any(hazard => hazard.source is :penny)
+  tale = samples.tale_after([[1, 5, 4], [4, 5, 1], [4, 5, 1], [4, 5, 1], [4, 1, 5]])
+  expect lane_of(tale.features(), 72).hazards.values().any(hazard => hazard.source is :penny)
 }
 
 // On these seeds, this plan puts the apple next to a penny, whose square keeps the tunnel's hazard.
@@ -182,6 +182,6 @@ test "it does in a tale with homes too" (seed: u32) {
 }
 
 test "good timing gets her through a smoking crag that has booby-trapped pennies in it" {
-  story = samples.tale_after([[3, 0, 4], [3, 0, 4], [5, 4, 3], [5, 4, 3], [5, 4, 3]])
-  expect has_unhurt_route(lane_of(story.features(), 904))
+  tale = samples.tale_after([[3, 0, 4], [3, 0, 4], [5, 4, 3], [5, 4, 3], [5, 4, 3]])
+  expect has_unhurt_route(lane_of(tale.features(), 904))
 }

@@ -36,20 +36,20 @@ fn side_by_side(fact: Str, legend: Str, width: Size) -> List<Line> {
   List.filled_by(left.size, at => Line { fact: left[at].pad_end(width), legend: right[at] })
 }
 
-pub fn lines(story: Tale, width: Size = widest_column) -> List<Line> {
+pub fn lines(tale: Tale, width: Size = widest_column) -> List<Line> {
   var page = side_by_side("WHAT HAPPENED", "THE LEGEND", width)
-  for thread in story.threads {
+  for thread in tale.threads {
     page.push(Line { fact: " ".repeat(width), legend: "" })
-    page += side_by_side(words.fact(thread), words.legend(story, thread), width)
+    page += side_by_side(words.fact(thread), words.legend(tale, thread), width)
   }
 
   page
 }
 
 // The whole page as plain text.
-pub fn broadsheet(story: Tale, renown: Size) -> Text {
+pub fn broadsheet(tale: Tale, renown: Size) -> Text {
   var text = "IT GROWS IN THE TELLING\n\n"
-  for line in lines(story) {
+  for line in lines(tale) {
     row = "{line.fact}{divider}{line.legend}"
     text.add("{row.trim_end()}\n")
   }

@@ -2,8 +2,8 @@ import ./samples
 import ./tavern { Evening }
 
 test "each fact stands beside what became of it" {
-  story = samples.tale_after([[0, 1, 2], [1, 0, 2], [1, 4, 0], [3, 2, 1], [0, 4, 1]])
-  expect broadsheet(story, 150) == """
+  tale = samples.tale_after([[0, 1, 2], [1, 0, 2], [1, 4, 0], [3, 2, 1], [0, 4, 1]])
+  expect broadsheet(tale, 150) == """
     IT GROWS IN THE TELLING
 
     WHAT HAPPENED                         | THE LEGEND
@@ -35,12 +35,12 @@ test "a penny that's told for number and for danger becomes unlucky pennies" {
 }
 
 test "the legend has the last story that she told, and the fact stays the first" {
-  var story = samples.tale_after([[1, 0, 2]]), happened = samples.facts
+  var tale = samples.tale_after([[1, 0, 2]]), happened = samples.facts
   happened[1].deed = :routed
   var evening = Evening.new(happened)
   for choice in [0, 2, 1] { evening.tell(choice) }
-  story.retell(evening)
-  expect broadsheet(story, 0)
+  tale.retell(evening)
+  expect broadsheet(tale, 0)
     .contains("She was pecked by one cross goose, in | She vanquished one vicious pony-sized")
 }
 

@@ -18,30 +18,30 @@ pub const facts: List<Event> = [
 
 // Each evening lists the facts that are told for size, for number and for danger.
 pub fn tale_after(evenings: [[Int; 3]]) -> Tale {
-  var story = Tale.new(facts)
+  var tale = Tale.new(facts)
   for choices in evenings {
     var evening = Evening.new(facts)
     for choice in choices { evening.tell(choice) }
-    story.retell(evening)
+    tale.retell(evening)
   }
 
-  story
+  tale
 }
 
 // The facts, with the story of that thing having been near that place.
-pub fn facts_near(story: Tale, thing: Subject, place: Subject) -> List<Event> {
+pub fn facts_near(tale: Tale, thing: Subject, place: Subject) -> List<Event> {
   var happened = facts
-  happened[Int(thing)].near = story.thread(place).feature()
+  happened[Int(thing)].near = tale.thread(place).feature()
   happened
 }
 
 // One more evening, on which she tells the landlady, if she asks, that the thing was near the
 // place.
-pub fn house(edit story: Tale, choices: [Int], thing: Subject, place: Subject) {
-  var evening = Evening.new(facts_near(story, thing, place))
+pub fn house(edit tale: Tale, choices: [Int], thing: Subject, place: Subject) {
+  var evening = Evening.new(facts_near(tale, thing, place))
   for choice in choices { evening.tell(choice) }
-  evening.answer_with(Int(thing), story.features())
-  story.retell(evening)
+  evening.answer_with(Int(thing), tale.features())
+  tale.retell(evening)
 }
 
 // The tale after so many evenings of telling things at random.
@@ -57,7 +57,7 @@ pub fn random_tale(rounds: Int, edit rng: random.Rng) -> Tale {
 
 // The same, but each evening she tries the landlady with one of the three.
 pub fn random_housed_tale(rounds: Int, edit rng: random.Rng) -> Tale {
-  var story = tale_after([])
+  var tale = tale_after([])
   places = rng.sample([Subject.puddle, :hedge, :molehill], 2)
   for round in 0..rounds {
     thing = [Subject.goose, :penny, :apple][rng.below(3)]
@@ -65,10 +65,10 @@ pub fn random_housed_tale(rounds: Int, edit rng: random.Rng) -> Tale {
     others = Subject.all.filter(subject => subject != thing and subject != place)
     var told = [place, thing] + rng.sample(others, 2)
     if round > 0 { rng.shuffle(edit told) }
-    house(edit story, told.map(subject => Int(subject)), thing, place)
+    house(edit tale, told.map(subject => Int(subject)), thing, place)
   }
 
-  story
+  tale
 }
 
 pub fn random_features(rounds: Int, edit rng: random.Rng) -> List<Feature> {

@@ -64,12 +64,12 @@ pub fn of_walk(trip: Walk) -> Screen {
 }
 
 // The inn after those keys, on an evening when that's what she has to tell.
-pub fn of_inn(story: Tale, happened: [Event], keys: Str, size: (Int, Int) = usual_size) -> Screen {
+pub fn of_inn(tale: Tale, happened: [Event], keys: Str, size: (Int, Int) = usual_size) -> Screen {
   var evening = Evening.new(happened)
   render(keys, size, (edit provider) => with ui.View = edit provider {
-    match tavern_view.show(story, evening) {
+    match tavern_view.show(tale, evening) {
       some(:tell(choice)) => evening.tell(choice)
-      some(:answer(choice)) => evening.answer_with(choice, story.features())
+      some(:answer(choice)) => evening.answer_with(choice, tale.features())
       some(:take_back) => evening.take_back()
       else => {}
     }

@@ -20,13 +20,13 @@ test "exaggerations pile up over five rounds, on top of the same fact" {
 }
 
 test "a home lasts until an answer moves it, and can be shared" {
-  var story = samples.tale_after([])
-  samples.house(edit story, [0, 4, 2], :penny, :puddle)
-  samples.house(edit story, [3, 4, 1], :goose, :puddle)
-  expect story.features().map(thing => thing.home) == [none, :puddle, none, none, :puddle, none]
-  samples.house(edit story, [0, 1, 4], :penny, :molehill)
-  expect story.features().map(thing => thing.home) == [none, :puddle, none, none, :molehill, none]
+  var tale = samples.tale_after([])
+  samples.house(edit tale, [0, 4, 2], :penny, :puddle)
+  samples.house(edit tale, [3, 4, 1], :goose, :puddle)
+  expect tale.features().map(thing => thing.home) == [none, :puddle, none, none, :puddle, none]
+  samples.house(edit tale, [0, 1, 4], :penny, :molehill)
+  expect tale.features().map(thing => thing.home) == [none, :puddle, none, none, :molehill, none]
 
   unanswered = samples.tale_after([[0, 4, 2], [3, 4, 1], [0, 1, 4]])
-  expect story.features().map(thing => Feature { ..thing, home: none }) == unanswered.features()
+  expect tale.features().map(thing => Feature { ..thing, home: none }) == unanswered.features()
 }

@@ -15,17 +15,14 @@ table portrait(listener: Listener) -> [Str; 3] {
 }
 
 // Returns the command for the key that was pressed, if there is one.
-pub fn show(story: Tale, evening: Evening) -> Command? {
-  proved require story.allows(evening.happened)
+pub fn show(tale: Tale, evening: Evening) -> Command? {
+  proved require tale.allows(evening.happened)
 
-  has_landlady = evening.happened.any(event => evening.is_asked_about(event, story.features()))
-  ui.label(" The Longbow Inn, evening {story.rounds + 1} of {round_count}", style: styles.heading)
+  has_landlady = evening.happened.any(event => evening.is_asked_about(event, tale.features()))
+  ui.label(" The Longbow Inn, evening {tale.rounds + 1} of {round_count}", style: styles.heading)
   ui.scroll("evening", () => {
-    ui.row(
-      height: :fixed(10),
-      () => for listener in Listener.all { seat(story, evening, listener) },
-    )
-    if has_landlady { landlady(story, evening) }
+    ui.row(height: :fixed(10), () => for listener in Listener.all { seat(tale, evening, listener) })
+    if has_landlady { landlady(tale, evening) }
     if evening.next_listener() is some(listener) {
       ui.label(
         " What does she tell {listener.title}, who stretches the {listener.habit} of things?",
@@ -43,7 +40,7 @@ pub fn show(story: Tale, evening: Evening) -> Command? {
       )
     }
 
-    choices(story, evening, has_landlady)
+    choices(tale, evening, has_landlady)
   })
 
   first_key: Text = if has_landlady { "Enter go on" } else { "1-{evening.happened.size} tell" }
@@ -61,11 +58,11 @@ pub fn show(story: Tale, evening: Evening) -> Command? {
 }
 
 // That thing, with what has been made of it so far this evening.
-fn as_retold(story: Tale, evening: Evening, subject: Subject) -> Feature {
-  story.thread(subject).retold(evening, story.rounds + 1).feature()
+fn as_retold(tale: Tale, evening: Evening, subject: Subject) -> Feature {
+  tale.thread(subject).retold(evening, tale.rounds + 1).feature()
 }
 
-fn seat(story: Tale, evening: Evening, listener: Listener) {
+fn seat(tale: Tale, evening: Evening, listener: Listener) {
   is_listening = evening.next_listener() == listener
   border = if is_listening { styles.voice(listener) } else { styles.aside }
   ui.panel("{listener.title}: {listener.habit}", width: :fill, border_style: border, () => {
@@ -75,7 +72,7 @@ fn seat(story: Tale, evening: Evening, listener: Listener) {
 
     if evening.told.first_where(telling => telling.listener == listener) is some(heard) {
       ui.text(
-        words.outcry(listener, as_retold(story, evening, heard.event.subject())),
+        words.outcry(listener, as_retold(tale, evening, heard.event.subject())),
         align: :center,
       )
     } else {
@@ -85,9 +82,9 @@ fn seat(story: Tale, evening: Evening, listener: Listener) {
   })
 }
 
-fn landlady(story: Tale, evening: Evening) {
+fn landlady(tale: Tale, evening: Evening) {
   said: Text = match evening.answer?.near {
-    some(place) => words.landladys_cry(as_retold(story, evening, place.subject))
+    some(place) => words.landladys_cry(as_retold(tale, evening, place.subject))
     none => "And where was this?"
   }
 
@@ -95,19 +92,19 @@ fn landlady(story: Tale, evening: Evening) {
 }
 
 // The untold stories make way for the landlady, or it wouldn't all fit in 24 rows.
-fn choices(story: Tale, evening: Evening, has_landlady: Bool) {
-  proved require story.allows(evening.happened)
+fn choices(tale: Tale, evening: Evening, has_landlady: Bool) {
+  proved require tale.allows(evening.happened)
 
   for at, event in evening.happened {
     listener = evening.telling_about(event.subject())?.listener
-    account = words.account(event, story.thread(event.subject()).feature())
-    if evening.answer is none and evening.is_asked_about(event, story.features()) {
+    account = words.account(event, tale.thread(event.subject()).feature())
+    if evening.answer is none and evening.is_asked_about(event, tale.features()) {
       list_item("  [{at + 1}]", account, styles.landlady)
-      list_item("", prospect(story, evening, event), styles.landlady)
+      list_item("", prospect(tale, evening, event), styles.landlady)
     } else if listener is some(told_to) {
       list_item(" told", account, styles.voice(told_to))
       if evening.answer == event {
-        list_item("", prospect(story, evening, event), styles.landlady)
+        list_item("", prospect(tale, evening, event), styles.landlady)
       }
     } else if not has_landlady {
       list_item("  [{at + 1}]", account, Style {})
@@ -123,10 +120,10 @@ fn list_item(mark: Str, text: Str, style: Style) {
 }
 
 // What that story's thing would be worth, if it lived where the story was near.
-fn prospect(story: Tale, evening: Evening, event: Event) -> Text {
+fn prospect(tale: Tale, evening: Evening, event: Event) -> Text {
   place = event.near?.subject else panic("the landlady asks only about what was near a place")
-  home = as_retold(story, evening, place)
-  thing = Feature { ..as_retold(story, evening, event.subject()), home: place }
+  home = as_retold(tale, evening, place)
+  thing = Feature { ..as_retold(tale, evening, event.subject()), home: place }
   reward = if thing.subject is :apple {
     "{thing.healing()} hearts"
   } else {

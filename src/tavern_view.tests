@@ -62,15 +62,15 @@ test "on every kind of screen, Ctrl-H does just what Backspace does, and never m
 }
 
 test "a long outcry fits in its seat" {
-  story = samples.tale_after([[0, 2, 1], [0, 2, 1], [0, 2, 1], [0, 1, 2]])
-  expect of_inn(story, samples.facts, "2").text.contains("cudgel!")
+  tale = samples.tale_after([[0, 2, 1], [0, 2, 1], [0, 2, 1], [0, 1, 2]])
+  expect of_inn(tale, samples.facts, "2").text.contains("cudgel!")
 }
 
 test "the landlady marks what she asks about, with its worth, and cries out at an answer" {
-  story = samples.tale_after([[0, 1, 2]])
-  var happened = samples.facts_near(story, :penny, :puddle)
+  tale = samples.tale_after([[0, 1, 2]])
+  var happened = samples.facts_near(tale, :penny, :puddle)
   happened[5].near = happened[4].near
-  expect of_inn(story, happened, "516").text.lines()[11..18].map(line => line.trim()) == [
+  expect of_inn(tale, happened, "516").text.lines()[11..18].map(line => line.trim()) == [
     `The landlady: "And where was this?"`,
     "Answer with a story's number, or press Enter to go on without.",
     "told She rowed across a lake with her oar.",
@@ -80,7 +80,7 @@ test "the landlady marks what she asks about, with its worth, and cries out at a
     "Worth 2 hearts each, in the middle of three lakes.",
   ]
 
-  expect of_inn(story, happened, "51665").text.lines()[11..17].map(line => line.trim()) == [
+  expect of_inn(tale, happened, "51665").text.lines()[11..17].map(line => line.trim()) == [
     `The landlady: "Near? It was in the middle of three lakes!"`,
     "It's going round the room. Press Enter to hear it come back.",
     "told She rowed across a lake with her oar.",
@@ -90,10 +90,10 @@ test "the landlady marks what she asks about, with its worth, and cries out at a
   ]
 }
 
-fn longest_stories(story: Tale) -> List<Event> {
-  places = story.features().filter(feature => feature.subject.is_place)
+fn longest_stories(tale: Tale) -> List<Event> {
+  places = tale.features().filter(feature => feature.subject.is_place)
   near = places.max_by(place => (place.size > 0, words.name(place).size))
-  story.features().map(feature => {
+  tale.features().map(feature => {
     events = samples.wordiest_events(feature, near)
     events.max_by(event => words.account(event, feature).size) else panic("each thing has a deed")
   })
@@ -101,20 +101,18 @@ fn longest_stories(story: Tale) -> List<Event> {
 
 test "her longest stories can all be read at once" (seed: u32) {
   var rng = random.new(seed)
-  story = samples.random_tale(4, edit rng)
-  happened = longest_stories(story)
-  shown = of_inn(story, happened, "").prose()
-  for at, feature in story.features() {
-    expect shown.contains(words.account(happened[at], feature))
-  }
+  tale = samples.random_tale(4, edit rng)
+  happened = longest_stories(tale)
+  shown = of_inn(tale, happened, "").prose()
+  for at, feature in tale.features() { expect shown.contains(words.account(happened[at], feature)) }
 }
 
 test "so can three that the landlady asks about, and their worth" (seed: u32) {
   var rng = random.new(seed)
-  story = samples.random_housed_tale(4, edit rng)
-  happened = longest_stories(story)
-  shown = of_inn(story, happened, "256").prose()
-  things = story.features().filter(feature => not feature.subject.is_place)
+  tale = samples.random_housed_tale(4, edit rng)
+  happened = longest_stories(tale)
+  shown = of_inn(tale, happened, "256").prose()
+  things = tale.features().filter(feature => not feature.subject.is_place)
   for thing in things {
     expect shown.contains(words.account(happened[Int(thing.subject)], thing))
   }

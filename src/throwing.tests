@@ -136,8 +136,8 @@ test "she gets through a tall tale with all her tools, however often she throws 
   var throws = 0, refusals = 0
   for seed in 0..20 {
     var rng = random.new(seed)
-    story = samples.random_housed_tale(5, edit rng)
-    var trip = Walk.new(layout.build(story.features(), edit rng), 100_000)
+    tale = samples.random_housed_tale(5, edit rng)
+    var trip = Walk.new(layout.build(tale.features(), edit rng), 100_000)
     tools = census(trip)
     while not trip.has_arrived() {
       trip.act(if rng.chance(0.5) { :throw } else { :go(player.heading(trip)) })

@@ -88,15 +88,15 @@ fn title_page() {
   })
 }
 
-fn returning_tale(story: Tale) {
+fn returning_tale(tale: Tale) {
   page(
-    "The tale comes back ({story.rounds} of {round_count})",
+    "The tale comes back ({tale.rounds} of {round_count})",
     "Enter walk it   c who says so?   q quit",
     () => {
-      for thread in story.threads {
-        fresh = thread.links.first_where(link => link.round == story.rounds)
+      for thread in tale.threads {
+        fresh = thread.links.first_where(link => link.round == tale.rounds)
         style = fresh.map(link => styles.voice(link.listener)) else Style {}
-        ui.text("\n{words.legend(story, thread)}", style: style)
+        ui.text("\n{words.legend(tale, thread)}", style: style)
         if advice(thread.feature()) is some(hint) { ui.text("  {hint}", style: styles.aside) }
       }
     },

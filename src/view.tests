@@ -162,18 +162,18 @@ test "a game with answers reaches its legend, and its homes can all be read at 8
   })
 
   var app = App { game: ended }
-  story = copy app.game.tale
-  expect story.features().any(thing => thing.home is not none)
+  tale = copy app.game.tale
+  expect tale.features().any(thing => thing.home is not none)
   scrolling = ["", "\x1b[B".repeat(60)]
   pages = scrolling.map(keys => press(edit app, keys).text)
-  for line in legend.lines(story) {
+  for line in legend.lines(tale) {
     expect pages.any(shown => shown.contains("{line.fact} | {line.legend}".trim_end()))
   }
 
-  for at, thread in story.threads {
+  for at, thread in tale.threads {
     app.chain_page = at
     chain_pages = scrolling.map(keys => letters(press(edit app, keys).text.replace("┃", "")))
-    for entry in words.chain(story, thread) {
+    for entry in words.chain(tale, thread) {
       expect chain_pages.any(shown => shown.contains(letters(entry.source + entry.words)))
     }
   }

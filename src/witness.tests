@@ -129,13 +129,13 @@ fn next_move(trip: Walk, whim: Whim, furthest_column: Int, edit rng: Rng) -> Dir
 test "at every turn, her account is what a witness saw" (seed: u32, has_homes: Bool, throws: Bool) {
   var rng = random.new(seed)
   rounds = rng.between(0, 5)
-  story = if has_homes {
+  tale = if has_homes {
     samples.random_housed_tale(rounds, edit rng)
   } else {
     samples.random_tale(rounds, edit rng)
   }
 
-  var trip = Walk.new(layout.build(story.features(), edit rng), 100_000)
+  var trip = Walk.new(layout.build(tale.features(), edit rng), 100_000)
   var seen = Map<Feat, Scene>(), whim = Whim.hurry, furthest_column = 0
   while furthest_column < layout.inn_corner(trip.lane).x {
     if rng.chance(0.15) { whim = Whim.all[rng.below(Whim.all.size)] }
@@ -152,9 +152,9 @@ test "at every turn, her account is what a witness saw" (seed: u32, has_homes: B
     if (seen.size, trip.happened) == earlier { continue }
 
     // The inn as it would be if the walk ended now, wide enough to keep each story on one line.
-    inn = screens.of_inn(story, trip.happened, "", (160, 24))
+    inn = screens.of_inn(tale, trip.happened, "", (160, 24))
     offered = inn.text.lines().filter_map(line => line.cut(']').1.map(told => Text(told.trim())))
-    expected = story.features().filter_map(feature => true_account(seen, feature))
+    expected = tale.features().filter_map(feature => true_account(seen, feature))
     expect offered.sorted() == expected.sorted()
   }
 }

@@ -143,11 +143,11 @@ pub fn inside(home: Feature) -> Text {
 }
 
 // The tavern goes by the last thing that she told it. It adds no tool to what she has never told.
-pub fn legend(story: Tale, thread: Thread) -> Text {
+pub fn legend(tale: Tale, thread: Thread) -> Text {
   event = thread.links.last()?.event else thread.fact
   told = sentence(event.deed, thread.feature(), event.lacked_tool and thread.links.is_empty())
   home = thread.feature().home else return told
-  "{told.trim_suffix(".")}, {inside(story.thread(home).feature())}."
+  "{told.trim_suffix(".")}, {inside(tale.thread(home).feature())}."
 }
 
 pub fn landladys_cry(home: Feature) -> Text { "Near? It was {inside(home)}!" }
@@ -197,7 +197,7 @@ spec fn voices_of(link: Link) -> [Voice] {
   }
 }
 
-pub fn chain(story: Tale, thread: Thread) -> List<ChainEntry> {
+pub fn chain(tale: Tale, thread: Thread) -> List<ChainEntry> {
   proved require thread.has_fitting_links()
 
   // It has the fact, and then every link in order, with the landlady after each that she heard.
@@ -227,7 +227,7 @@ pub fn chain(story: Tale, thread: Thread) -> List<ChainEntry> {
     entries.push(ChainEntry {
       voice: :landlady,
       source: "Evening {link.round}. The landlady heard: {heard(thread, at)}",
-      words: "\"{landladys_cry(story.thread(home).feature_on(link.round))}\"",
+      words: "\"{landladys_cry(tale.thread(home).feature_on(link.round))}\"",
     })
   }
 

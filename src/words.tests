@@ -2,19 +2,19 @@ import extra/tui
 import ./samples
 
 test "the puddle becomes a lake, and her spoon an oar" {
-  story = samples.tale_after([[0, 1, 2]])
-  puddle = story.threads[0]
+  tale = samples.tale_after([[0, 1, 2]])
+  puddle = tale.threads[0]
   expect fact(puddle) == "She splashed through a puddle, and got her spoon wet."
-  expect legend(story, puddle) == "She rowed across a lake with her oar."
+  expect legend(tale, puddle) == "She rowed across a lake with her oar."
 }
 
 test "a fact names no tool that she lacked, and nor does the legend until she tells of it" {
   var facts = samples.facts
   for edit event in facts[..3] { event.lacked_tool = true }
-  var story = Tale.new(facts), evening = Evening.new(facts)
+  var tale = Tale.new(facts), evening = Evening.new(facts)
   for choice in [0, 3, 4] { evening.tell(choice) }
-  story.retell(evening)
-  expect story.threads[..2].map(thread => (fact(thread), legend(story, thread))) == [
+  tale.retell(evening)
+  expect tale.threads[..2].map(thread => (fact(thread), legend(tale, thread))) == [
     ("She splashed through a puddle.", "She rowed across a lake with her oar."),
     ("She was pecked by one cross goose.", "She was pecked by one cross goose."),
   ]
@@ -47,13 +47,13 @@ test "no two features have the same name, so every exaggeration shows" {
   expect seen.size == 6 * 216
 }
 
-fn read_chain(story: Tale, subject: Subject) -> Text {
-  chain(story, story.thread(subject)).map(entry => "{entry.source}\n{entry.words}").join("\n")
+fn read_chain(tale: Tale, subject: Subject) -> Text {
+  chain(tale, tale.thread(subject)).map(entry => "{entry.source}\n{entry.words}").join("\n")
 }
 
 test "a chain reads from the fact to the latest telling" {
-  story = samples.tale_after([[0, 1, 2], [3, 4, 5], [1, 0, 2], [1, 2, 0]])
-  expect read_chain(story, :puddle) == """
+  tale = samples.tale_after([[0, 1, 2], [3, 4, 5], [1, 0, 2], [1, 2, 0]])
+  expect read_chain(tale, :puddle) == """
     The stroll, step 5:
     She splashed through a puddle, and got her spoon wet.
     Evening 1. Big Hob heard: She splashed through a puddle, and got her spoon wet.
@@ -88,12 +88,12 @@ test "with its whereabouts, it takes at most two" {
 }
 
 test "the landlady's cry keeps the home as it stood that evening, and the legend has it as it is" {
-  var story = samples.tale_after([])
-  samples.house(edit story, [0, 4, 2], :penny, :puddle)
-  samples.house(edit story, [3, 0, 4], :penny, :molehill)
-  samples.house(edit story, [2, 3, 5], :apple, :hedge)
-  samples.house(edit story, [3, 0, 1], :goose, :molehill)
-  expect read_chain(story, :penny) == """
+  var tale = samples.tale_after([])
+  samples.house(edit tale, [0, 4, 2], :penny, :puddle)
+  samples.house(edit tale, [3, 0, 4], :penny, :molehill)
+  samples.house(edit tale, [2, 3, 5], :apple, :hedge)
+  samples.house(edit tale, [3, 0, 1], :goose, :molehill)
+  expect read_chain(tale, :penny) == """
     The stroll, step 23:
     She picked up a penny.
     Evening 1. Tally Meg heard: She picked up a penny. That was near a puddle.
@@ -106,9 +106,9 @@ test "the landlady's cry keeps the home as it stood that evening, and the legend
     "Near? It was deep under a hill!"
     """
 
-  expect read_chain(story, :goose)
+  expect read_chain(tale, :goose)
     .ends_with("near a hill.\n\"Near? It was deep under three crags!\"")
-  expect [Subject.goose, :penny, :apple].map(subject => legend(story, story.thread(subject))) == [
+  expect [Subject.goose, :penny, :apple].map(subject => legend(tale, tale.thread(subject))) == [
     "She was pecked by one vicious goose, in spite of her twig, deep under three crags.",
     "She picked up three unlucky pennies, deep under three crags.",
     "She ate a waspy apple, in the heart of a thorny thicket.",
