@@ -109,12 +109,12 @@ test "each listener heard, word for word, what was picked at the inn" {
     if state.phase is :telling(evening) and evening.told.last() is some(telling) {
       var before = copy state
       before.obey(:take_back)
-      choice = evening.happened.find(telling.event) else panic("she tells only what happened")
+      choice = evening.happened.find(telling.story) else panic("she tells only what happened")
       inn = look(before).prose()
       offer = inn.cut_text("[{choice + 1}] ").1 else panic("it was on the list")
       round = state.tale.rounds + 1
       entry = "Evening {round}. {telling.listener.title} heard: {offer.cut('.').0}."
-      picked.add((telling.event.subject(), entry))
+      picked.add((telling.story.subject(), entry))
     }
 
     is_over(state)

@@ -71,7 +71,7 @@ spec fn is_behind(square: Point, bands: [Band], column: Int) -> Bool {
   bands.any(band => band.west <= square.x < band.east and band.east <= column)
 }
 
-spec fn count_told(stories: [Event], deed: Deed) -> Int {
+spec fn count_told(stories: [Story], deed: Deed) -> Int {
   opaque
 
   claim result >= 0
@@ -126,7 +126,7 @@ pub spec fn Walk.has_story_of_all_passed(self) -> Bool {
   @position.x <= @furthest_column and has_stories_up_to(@furthest_column, @lane, @happened)
 }
 
-spec fn has_stories_up_to(column: Int, place: Lane, stories: [Event]) -> Bool {
+spec fn has_stories_up_to(column: Int, place: Lane, stories: [Story]) -> Bool {
   place.has_bands_in_order()
     and (every band in place.bands {
       if band.subject.is_place and band.east <= column { is_about(stories, band.subject) }
@@ -137,14 +137,14 @@ spec fn has_stories_up_to(column: Int, place: Lane, stories: [Event]) -> Bool {
 }
 
 // She still has a story about each thing that she had one about.
-spec fn Walk.forgets_nothing(self, before: [Event]) -> Bool {
+spec fn Walk.forgets_nothing(self, before: [Story]) -> Bool {
   every subject: Subject {
     not is_about(before, subject) or is_about(@happened, subject)
   }
 }
 
 // Each story is as it was, or has been earned on one of those occasions.
-spec fn Walk.adds_only(self, before: [Event], occasions: [Occasion]) -> Bool {
+spec fn Walk.adds_only(self, before: [Story], occasions: [Occasion]) -> Bool {
   every story in @happened {
     before.has(story)
       or (occasions.has(occasion_of(story.deed, @lane))
@@ -161,7 +161,7 @@ spec fn count_gained(deed: Deed, place: Lane, x: Int) -> Int {
 
 // A story starts at that count or goes up by it, names only a tool that she holds, and never
 // gets back a tool that it has left out.
-spec fn is_earned(story: Event, before: [Event], tools: [Subject], count: Int) -> Bool {
+spec fn is_earned(story: Story, before: [Story], tools: [Subject], count: Int) -> Bool {
   subject = story.deed.subject
   (story.lacked_tool or not subject.has_tool or tools.has(subject))
     and (story.count == count or any earlier in before {
@@ -172,7 +172,7 @@ spec fn is_earned(story: Event, before: [Event], tools: [Subject], count: Int) -
 }
 
 // Each story is as it was, or names the place that she's near now.
-spec fn Walk.says_where(self, before: [Event]) -> Bool {
+spec fn Walk.says_where(self, before: [Story]) -> Bool {
   every story in @happened {
     before.has(story) or is_where(story.deed, story.near, @lane, @position)
   }

@@ -5,7 +5,7 @@ import ./layout
 import ./route
 import ./tale { Tale }
 import ./tavern { Evening }
-import ./things { Event, Feature, Subject, round_count }
+import ./things { Story, Feature, Subject, round_count }
 import ./walk { Action, Walk }
 
 const starting_hearts = 5
@@ -43,8 +43,8 @@ pub type Game {
   }
   claim if @phase is :telling(evening) { has_every_obstacle(evening.happened) }
 
-spec fn has_every_obstacle(events: [Event]) -> Bool {
-  every subject: Subject { not subject.is_obstacle or things.is_about(events, subject) }
+spec fn has_every_obstacle(stories: [Story]) -> Bool {
+  every subject: Subject { not subject.is_obstacle or things.is_about(stories, subject) }
 }
 
 // The stroll has the plain truth of every thing. A later lane has just what the chains have made.
@@ -140,10 +140,10 @@ pub fn Game.obey(edit self, command: Command) {
   }
 
   // Only the player answers the landlady.
-  claim if @phase is :telling(evening) and evening.answer is some(event) {
+  claim if @phase is :telling(evening) and evening.answer is some(story) {
     old @phase is :telling(earlier)
-      and (earlier.answer == event
-        or (command is :answer(choice) and earlier.happened.get(choice) == event))
+      and (earlier.answer == story
+        or (command is :answer(choice) and earlier.happened.get(choice) == story))
   }
 
   claim @seed == old @seed

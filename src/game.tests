@@ -4,8 +4,8 @@ import ./words
 
 fn Feature.growth(self) -> Size { @size + @number + @danger }
 
-test "a game reaches its legend, and every link is an event of the walk before it" {
-  var walks = List<List<Event>>()
+test "a game reaches its legend, and every link is a story of the walk before it" {
+  var walks = List<List<Story>>()
   ended = play_until(Game.new(each(u32(1), 2, 3)), manner: each(Manner.all), is_done: state => {
     if state.phase is :telling(evening) and walks.size == state.tale.rounds {
       walks.push(evening.happened)
@@ -22,7 +22,7 @@ test "a game reaches its legend, and every link is an event of the walk before i
   expect ended.tale.threads.map(thread => thread.fact) == walks[0]
   expect ended.tale.features().sum(feature => feature.growth()) == 15
   for thread in ended.tale.threads {
-    for link in thread.links { expect walks[link.round - 1].has(link.event) }
+    for link in thread.links { expect walks[link.round - 1].has(link.story) }
   }
 }
 
@@ -37,7 +37,7 @@ test "however she wanders, the stroll gives her more than three things to tell" 
 
   while not trip.has_arrived() { trip.act(:go(player.heading(trip))) }
 
-  subjects = Set.of(trip.happened.map(event => event.subject()))
+  subjects = Set.of(trip.happened.map(story => story.subject()))
   expect subjects.count(subject => subject.is_obstacle) == 4
 }
 

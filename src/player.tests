@@ -20,7 +20,7 @@ pub fn trip_of(state: Game) -> Walk {
 
 // Where the story of that thing is in the inn's list.
 pub fn choice_for(evening: Evening, subject: Subject) -> Size {
-  evening.happened.find_where(event => event.subject() == subject)
+  evening.happened.find_where(story => story.subject() == subject)
     else panic("she has a story about it")
 }
 

@@ -4,16 +4,16 @@ import ./lane { Band, Cell, Lane, Point }
 import ./layout
 import ./tale { Tale }
 import ./tavern { Evening }
-import ./things { Deed, Event, Feature, Subject }
+import ./things { Deed, Story, Feature, Subject }
 
 // Their positions are: 0 puddle, 1 goose, 2 hedge, 3 molehill, 4 penny, 5 apple.
-pub const facts: List<Event> = [
-  Event { deed: :crossed, step: 5 },
-  Event { deed: :pecked, step: 9 },
-  Event { deed: :cut, step: 14 },
-  Event { deed: :passed, step: 20 },
-  Event { deed: :pocketed, step: 23 },
-  Event { deed: :ate, step: 30 },
+pub const facts: List<Story> = [
+  Story { deed: :crossed, step: 5 },
+  Story { deed: :pecked, step: 9 },
+  Story { deed: :cut, step: 14 },
+  Story { deed: :passed, step: 20 },
+  Story { deed: :pocketed, step: 23 },
+  Story { deed: :ate, step: 30 },
 ]
 
 // Each evening lists the facts that are told for size, for number and for danger.
@@ -29,7 +29,7 @@ pub fn tale_after(evenings: [[Int; 3]]) -> Tale {
 }
 
 // The facts, with the story of that thing having been near that place.
-pub fn facts_near(tale: Tale, thing: Subject, place: Subject) -> List<Event> {
+pub fn facts_near(tale: Tale, thing: Subject, place: Subject) -> List<Story> {
   var happened = facts
   happened[Int(thing)].near = tale.thread(place).feature()
   happened
@@ -145,10 +145,10 @@ pub fn corridor(marks: Str, features: [Feature], verge: u8 = '#', geese: [Int] =
 }
 
 // For each deed, her account at its longest: "one of three", or "three of five" and up.
-pub fn wordiest_events(feature: Feature, place: Feature? = none) -> List<Event> {
+pub fn wordiest_stories(feature: Feature, place: Feature? = none) -> List<Story> {
   near = if feature.subject.is_place { none } else { place }
   count = if feature.count() == 12 { 11 } else if feature.count() > 3 { 3 } else { 1 }
   Deed.all
     .filter(deed => deed.subject == feature.subject)
-    .map(deed => Event { deed, step: 1, count, near })
+    .map(deed => Story { deed, step: 1, count, near })
 }

@@ -6,7 +6,7 @@ import ./lane { Direction }
 import ./tale { Tale }
 import ./tavern { Evening }
 import ./tavern_view
-import ./things { Event, Subject }
+import ./things { Story, Subject }
 import ./view { App }
 import ./walk { Walk }
 import ./walk_view
@@ -64,7 +64,7 @@ pub fn of_walk(trip: Walk) -> Screen {
 }
 
 // The inn after those keys, on an evening when that's what she has to tell.
-pub fn of_inn(tale: Tale, happened: [Event], keys: Str, size: (Int, Int) = usual_size) -> Screen {
+pub fn of_inn(tale: Tale, happened: [Story], keys: Str, size: (Int, Int) = usual_size) -> Screen {
   var evening = Evening.new(happened)
   render(keys, size, (edit provider) => with ui.View = edit provider {
     match tavern_view.show(tale, evening) {

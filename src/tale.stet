@@ -3,18 +3,18 @@
 // A feature's size and home aren't stored. They're worked out from the chain, so nothing can be
 // exaggerated without a link that says who did it.
 import ./tavern { Evening, Listener }
-import ./things { Event, Feature, Subject, round_count }
+import ./things { Story, Feature, Subject, round_count }
 
-// On the evening of that round, she told the listener about an event of the walk just before it.
+// On the evening of that round, she told the listener about a story of the walk just before it.
 // `is_answer` says that she told the landlady too.
-pub data Link { round: Size, listener: Listener, event: Event, is_answer: Bool }
+pub data Link { round: Size, listener: Listener, story: Story, is_answer: Bool }
 
 // Where the landlady put the thing that evening. She always turns near into in.
 pub fn Link.new_home(self) -> Subject? {
-  if @is_answer { @event.near?.subject } else { none }
+  if @is_answer { @story.near?.subject } else { none }
 }
 
-pub data Thread { fact: Event, links: List<Link> } where links.size <= round_count
+pub data Thread { fact: Story, links: List<Link> } where links.size <= round_count
 
 pub fn Thread.subject(self) -> Subject { @fact.deed.subject }
 
@@ -50,9 +50,9 @@ pub proof fn later_evenings_leave_the_past(
   claim thread.retold(evening, round).feature_on(past) == thread.feature_on(past)
 }
 
-// Each link's event fits the thing as it stood on the walk that she told of.
+// Each link's story fits the thing as it stood on the walk that she told of.
 pub spec fn Thread.has_fitting_links(self) -> Bool {
-  every at, link in @links { link.event.fits(@feature_after(at)) }
+  every at, link in @links { link.story.fits(@feature_after(at)) }
 }
 
 // Whatever the thing, the round or the chain so far, a link adds one level of its listener's kind.
@@ -77,7 +77,7 @@ pub proof fn only_an_answer_gives_a_home(thread: Thread, at: Size) {
   spec link = thread.links[at]
   claim thread.feature_after(0).home is none
   claim thread.feature_after(at + 1).home
-    == if link.is_answer { link.event.near?.subject } else { thread.feature_after(at).home }
+    == if link.is_answer { link.story.near?.subject } else { thread.feature_after(at).home }
 }
 
 pub type Tale { pub readonly threads: List<Thread>, pub readonly rounds: Size }
@@ -88,7 +88,7 @@ pub type Tale { pub readonly threads: List<Thread>, pub readonly rounds: Size }
 
   // A chain never wanders off to another thing.
   claim every thread in @threads {
-    every link in thread.links { link.event.deed.subject == thread.fact.deed.subject }
+    every link in thread.links { link.story.deed.subject == thread.fact.deed.subject }
   }
 
   // Its links are from evenings that have been, in order, and no two are from the same one.
@@ -107,7 +107,7 @@ pub type Tale { pub readonly threads: List<Thread>, pub readonly rounds: Size }
   // So does Sexton Grimm, so a penny and an apple that touch can take turns to strike.
   claim things.has_few_dangers(@threads.map(thread => thread.feature()), @rounds)
 
-pub fn Tale.new(facts: [Event]) -> Tale {
+pub fn Tale.new(facts: [Story]) -> Tale {
   proved require facts.all_distinct(fact => fact.deed.subject)
 
   claim result.rounds == 0 and result.threads.size == facts.size
@@ -123,14 +123,14 @@ pub fn Tale.thread(self, subject: Subject) -> Thread {
     else panic("she can only meet what's in the tale")
 }
 
-// Each of those events fits a thing as this tale has it.
-pub spec fn Tale.allows(self, events: [Event]) -> Bool {
-  every event in events { @threads.any(thread => event.fits(thread.feature())) }
+// Each of those stories fits a thing as this tale has it.
+pub spec fn Tale.allows(self, stories: [Story]) -> Bool {
+  every story in stories { @threads.any(thread => story.fits(thread.feature())) }
 }
 
 // If she has answered the landlady, it's with a story that she was asked about.
 pub spec fn Tale.allows_answer(self, evening: Evening) -> Bool {
-  if evening.answer is some(event) { evening.is_asked_about(event, @features()) }
+  if evening.answer is some(story) { evening.is_asked_about(story, @features()) }
 }
 
 // Passes what she told that evening around the tavern.
@@ -167,8 +167,8 @@ pub fn Thread.retold(self, evening: Evening, round: Size) -> Thread {
   link = Link {
     round,
     listener: telling.listener,
-    event: telling.event,
-    is_answer: evening.answer == telling.event,
+    story: telling.story,
+    is_answer: evening.answer == telling.story,
   }
 
   Thread { fact: @fact, links: @links + [link] }
@@ -177,13 +177,13 @@ pub fn Thread.retold(self, evening: Evening, round: Size) -> Thread {
 // Its links fit, and so does anything that she told about it that evening.
 pub spec fn Thread.can_take(self, evening: Evening) -> Bool {
   @has_fitting_links() and every telling in evening.told {
-    telling.event.deed.subject != @fact.deed.subject or telling.event.fits(@feature())
+    telling.story.deed.subject != @fact.deed.subject or telling.story.fits(@feature())
   }
 }
 
 // The fact and the old links stay, and there's one new link exactly if she told about this thing.
 spec fn follows(before: Thread, after: Thread, evening: Evening, round: Int) -> Bool {
-  if not evening.told.any(telling => telling.event.deed.subject == before.fact.deed.subject) {
+  if not evening.told.any(telling => telling.story.deed.subject == before.fact.deed.subject) {
     return after == before
   }
 
@@ -192,10 +192,10 @@ spec fn follows(before: Thread, after: Thread, evening: Evening, round: Int) -> 
     and after.links[..before.links.size] == before.links
     and after.links.last() is some(link)
     and link.round == round
-    and link.is_answer == (evening.answer == link.event)
-    and link.event.deed.subject == before.fact.deed.subject
+    and link.is_answer == (evening.answer == link.story)
+    and link.story.deed.subject == before.fact.deed.subject
     and evening.told.any(
-      telling => telling.listener == link.listener and telling.event == link.event
+      telling => telling.listener == link.listener and telling.story == link.story
     )
 }
 
@@ -208,8 +208,8 @@ spec fn is_stretched(before: Feature, after: Feature, evening: Evening) -> Bool 
     and after.number == before.number + Int(listener == :meg)
     and after.danger == before.danger + Int(listener == :grimm)
     and after.home
-      == if evening.answer is some(event) and event.subject() == before.subject {
-        event.near?.subject
+      == if evening.answer is some(story) and story.subject() == before.subject {
+        story.near?.subject
       } else {
         before.home
       }
@@ -219,7 +219,7 @@ proof fn tale_stays_sound(before: [Feature], after: [Feature], evening: Evening,
   require after.size == before.size,
     before.size <= 1 << 48,
     every at, thing in after { is_stretched(before[at], thing, evening) }
-  require if evening.answer is some(event) { evening.is_asked_about(event, before) }
+  require if evening.answer is some(story) { evening.is_asked_about(story, before) }
   require things.has_sound_homes(before), things.has_few_prizes(before, rounds)
   require things.has_few_dangers(before, rounds)
   claim things.has_sound_homes(after) and things.has_few_prizes(after, rounds + 1)

@@ -1,8 +1,8 @@
-const happened: List<Event> = [
-  Event { deed: :crossed, step: 5 },
-  Event { deed: :pecked, step: 9, near: puddle },
-  Event { deed: :cut, step: 14 },
-  Event { deed: :ate, step: 20, near: puddle },
+const happened: List<Story> = [
+  Story { deed: :crossed, step: 5 },
+  Story { deed: :pecked, step: 9, near: puddle },
+  Story { deed: :cut, step: 14 },
+  Story { deed: :ate, step: 20, near: puddle },
 ]
 
 fn after_telling(choices: [Int]) -> Evening {
@@ -15,9 +15,9 @@ test "each listener hears one thing, and a fourth goes untold" {
   evening = after_telling([3, 0, 1, 2])
   expect evening.next_listener() is none
   expect evening.told == [
-    Telling { listener: :hob, event: happened[3] },
-    Telling { listener: :meg, event: happened[0] },
-    Telling { listener: :grimm, event: happened[1] },
+    Telling { listener: :hob, story: happened[3] },
+    Telling { listener: :meg, story: happened[0] },
+    Telling { listener: :grimm, story: happened[1] },
   ]
 }
 
@@ -40,7 +40,7 @@ const lake = Feature { subject: :puddle, size: 1 }
 
 fn asked_about(choices: [Int], features: [Feature]) -> List<Subject> {
   evening = after_telling(choices)
-  happened.filter(event => evening.is_asked_about(event, features)).map(event => event.subject())
+  happened.filter(story => evening.is_asked_about(story, features)).map(story => story.subject())
 }
 
 test "the landlady asks about what was told, if it was near a place that has been told for size" {

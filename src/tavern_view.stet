@@ -5,7 +5,7 @@ import ./game { Command }
 import ./styles
 import ./tale { Tale }
 import ./tavern { Evening, Listener }
-import ./things { Event, Feature, Subject, round_count }
+import ./things { Story, Feature, Subject, round_count }
 import ./words
 
 table portrait(listener: Listener) -> [Str; 3] {
@@ -18,7 +18,7 @@ table portrait(listener: Listener) -> [Str; 3] {
 pub fn show(tale: Tale, evening: Evening) -> Command? {
   proved require tale.allows(evening.happened)
 
-  has_landlady = evening.happened.any(event => evening.is_asked_about(event, tale.features()))
+  has_landlady = evening.happened.any(story => evening.is_asked_about(story, tale.features()))
   ui.label(" The Longbow Inn, evening {tale.rounds + 1} of {round_count}", style: styles.heading)
   ui.scroll("evening", () => {
     ui.row(height: :fixed(10), () => for listener in Listener.all { seat(tale, evening, listener) })
@@ -72,7 +72,7 @@ fn seat(tale: Tale, evening: Evening, listener: Listener) {
 
     if evening.told.first_where(telling => telling.listener == listener) is some(heard) {
       ui.text(
-        words.outcry(listener, as_retold(tale, evening, heard.event.subject())),
+        words.outcry(listener, as_retold(tale, evening, heard.story.subject())),
         align: :center,
       )
     } else {
@@ -95,16 +95,16 @@ fn landlady(tale: Tale, evening: Evening) {
 fn choices(tale: Tale, evening: Evening, has_landlady: Bool) {
   proved require tale.allows(evening.happened)
 
-  for at, event in evening.happened {
-    listener = evening.telling_about(event.subject())?.listener
-    account = words.account(event, tale.thread(event.subject()).feature())
-    if evening.answer is none and evening.is_asked_about(event, tale.features()) {
+  for at, story in evening.happened {
+    listener = evening.telling_about(story.subject())?.listener
+    account = words.account(story, tale.thread(story.subject()).feature())
+    if evening.answer is none and evening.is_asked_about(story, tale.features()) {
       list_item("  [{at + 1}]", account, styles.landlady)
-      list_item("", prospect(tale, evening, event), styles.landlady)
+      list_item("", prospect(tale, evening, story), styles.landlady)
     } else if listener is some(told_to) {
       list_item(" told", account, styles.voice(told_to))
-      if evening.answer == event {
-        list_item("", prospect(tale, evening, event), styles.landlady)
+      if evening.answer == story {
+        list_item("", prospect(tale, evening, story), styles.landlady)
       }
     } else if not has_landlady {
       list_item("  [{at + 1}]", account, Style {})
@@ -120,10 +120,10 @@ fn list_item(mark: Str, text: Str, style: Style) {
 }
 
 // What that story's thing would be worth, if it lived where the story was near.
-fn prospect(tale: Tale, evening: Evening, event: Event) -> Text {
-  place = event.near?.subject else panic("the landlady asks only about what was near a place")
+fn prospect(tale: Tale, evening: Evening, story: Story) -> Text {
+  place = story.near?.subject else panic("the landlady asks only about what was near a place")
   home = as_retold(tale, evening, place)
-  thing = Feature { ..as_retold(tale, evening, event.subject()), home: place }
+  thing = Feature { ..as_retold(tale, evening, story.subject()), home: place }
   reward = if thing.subject is :apple {
     "{thing.healing()} hearts"
   } else {

@@ -4,7 +4,7 @@ import ./game { Game }
 import ./player { is_over, play_until }
 import ./samples
 import ./screens { look, of_inn, press }
-import ./things { Event }
+import ./things { Story }
 import ./view { App }
 
 const untold = samples.tale_after([])
@@ -20,7 +20,7 @@ test "with no penny or apple it lists four stories, and 5 and 6 change nothing" 
   var app = errands.with_four_stories()
   (before, inn) = (copy app, look(app.game).text)
   expect before.game.phase is :telling(evening)
-    and evening.happened.map(event => event.subject()) == [:puddle, :goose, :hedge, :molehill]
+    and evening.happened.map(story => story.subject()) == [:puddle, :goose, :hedge, :molehill]
   expect inn.count("] She ") == 4 and inn.lines()[23].trim().starts_with("1-4 tell")
   expect press(edit app, each("5", "6")).text == inn and app == before
 }
@@ -40,7 +40,7 @@ test "Ctrl-H takes back the apple, and leaves the hedge told" {
   screen = press(edit app, "\x08").text
   expect screen.contains("What does she tell Tally Meg, who stretches the number of things?")
   expect app.game.phase is :telling(evening)
-    and evening.told.map(telling => telling.event.subject()) == [:hedge]
+    and evening.told.map(telling => telling.story.subject()) == [:hedge]
 }
 
 test "on every kind of screen, Ctrl-H does just what Backspace does, and never moves her" {
@@ -90,12 +90,12 @@ test "the landlady marks what she asks about, with its worth, and cries out at a
   ]
 }
 
-fn longest_stories(tale: Tale) -> List<Event> {
+fn longest_stories(tale: Tale) -> List<Story> {
   places = tale.features().filter(feature => feature.subject.is_place)
   near = places.max_by(place => (place.size > 0, words.name(place).size))
   tale.features().map(feature => {
-    events = samples.wordiest_events(feature, near)
-    events.max_by(event => words.account(event, feature).size) else panic("each thing has a deed")
+    stories = samples.wordiest_stories(feature, near)
+    stories.max_by(story => words.account(story, feature).size) else panic("each thing has a deed")
   })
 }
 

@@ -28,10 +28,11 @@ pub table Deed | subject: Subject | drama: Int {
   ate          | :apple           | 0
 }
 
-// Something that happened on a walk. She did the deed to `count` different ones of its subject, and
-// to the last of them at that step. `lacked_tool` says that she was without its tool for any of
-// them. `near` is the place that she was near at that step, as it stood on that walk.
-pub data Event {
+// What she has to tell of one thing that she met on a walk. She did the deed to `count` different
+// ones of its subject, and to the last of them at that step. `lacked_tool` says that she was
+// without its tool for any of them. `near` is the place that she was near at that step, as it stood
+// on that walk.
+pub data Story {
   deed: Deed,
   step: Size,
   count: Size = 1,
@@ -39,11 +40,11 @@ pub data Event {
   near: Feature? = none,
 } where near is not some(place) or (place.subject.is_place and not deed.subject.is_place)
 
-pub fn Event.subject(self) -> Subject { @deed.subject }
+pub fn Story.subject(self) -> Subject { @deed.subject }
 
-pub spec fn is_about(events: [Event], subject: Subject) -> Bool {
+pub spec fn is_about(stories: [Story], subject: Subject) -> Bool {
   opaque
-  events.any(event => event.deed.subject == subject)
+  stories.any(story => story.deed.subject == subject)
 }
 
 // How often a thing has been stretched in one way. At 0, it's the plain truth.
@@ -82,7 +83,7 @@ pub fn Feature.healing(self) -> Size { 1 + @size + Int(@home is not none) }
 pub fn Feature.harm(self) -> Size { [1, 1, 1, 2, 2, 3][@danger] }
 
 // It's about that thing, and counts at least one of them and no more than there are.
-pub spec fn Event.fits(self, thing: Feature) -> Bool {
+pub spec fn Story.fits(self, thing: Feature) -> Bool {
   @deed.subject == thing.subject and 1 <= @count <= thing.count()
 }
 

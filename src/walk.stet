@@ -3,7 +3,7 @@ part walk_rules, account_rules
 
 import ./goose { Goose }
 import ./lane { Band, Cell, Direction, Lane, Point, pocket }
-import ./things { Deed, Event, Feature, Subject, is_about }
+import ./things { Deed, Story, Feature, Subject, is_about }
 import ./throwing { Refusal }
 
 // The pluck that a goose loses to a blow from the weapon that grew with it. Any other blow takes
@@ -34,7 +34,7 @@ pub type Walk {
   pub readonly renown: Size = 0,
   pub readonly turn: Size = 0,
   // The best story that she has about each thing, in the order that she met them.
-  pub readonly happened: List<Event> = [],
+  pub readonly happened: List<Story> = [],
   // What came of the latest key.
   pub readonly notices: List<Notice> = [],
   // The squares that she has been near enough to see, were they underground.
@@ -220,7 +220,7 @@ fn Walk.suffer(edit self, source: Subject) {
   @notices.push(:hurt_by(source))
 
   // She can't tell one beak from another, so she only ever counts the first.
-  if source is :goose and not @happened.any(event => event.deed is :pecked) { @record(:pecked) }
+  if source is :goose and not @happened.any(story => story.deed is :pecked) { @record(:pecked) }
 }
 
 fn Walk.strike(edit self, at: Size) {
@@ -335,7 +335,7 @@ fn Walk.pick_up(edit self, square: Point) {
   }
 }
 
-// Just getting by is an event, so any walk to the inn gives her one for each obstacle. There's no
+// Just getting by makes a story, so any walk to the inn gives her one for each obstacle. There's no
 // way round a lake or a hill, and she hasn't crossed it or gone under it until she's past.
 table deed_of_passing(subject: Subject, is_enlarged: Bool) -> Deed? {
   :puddle                    | false => :skirted
@@ -392,12 +392,12 @@ fn Walk.record(edit self, deed: Deed, count: Size = 1) {
   }
 
   lacked_tool = deed.subject.has_tool and not @tools.has(deed.subject)
-  event = Event { deed, step: @turn + 1, count, lacked_tool, near: @whereabouts(deed) }
-  if @happened.find_where(story => story.subject() == deed.subject) is some(at) {
+  story = Story { deed, step: @turn + 1, count, lacked_tool, near: @whereabouts(deed) }
+  if @happened.find_where(told => told.subject() == deed.subject) is some(at) {
     earlier = @happened[at]
     if earlier.deed == deed {
-      @happened[at] = Event {
-        ..event,
+      @happened[at] = Story {
+        ..story,
         count: earlier.count + count,
         lacked_tool: earlier.lacked_tool or lacked_tool,
       }
@@ -406,11 +406,11 @@ fn Walk.record(edit self, deed: Deed, count: Size = 1) {
     }
 
     if earlier.deed.drama > deed.drama { return }
-    @happened[at] = event
+    @happened[at] = story
   } else {
     @met.push_unique(deed.subject)
-    @happened.push(event)
-    @happened.sort_by(story => @met.find(story.subject()) else panic("she has met it"))
+    @happened.push(story)
+    @happened.sort_by(told => @met.find(told.subject()) else panic("she has met it"))
   }
 
   @notices.push(:did(deed))

@@ -33,7 +33,7 @@ test "she needs the oar to cross the lake" {
   expect stuck.happened.is_empty()
 
   across = walked(".o~~D", lake, "eeee")
-  expect across.has_arrived() and across.happened == [Event { deed: :crossed, step: 4 }]
+  expect across.has_arrived() and across.happened == [Story { deed: :crossed, step: 4 }]
 }
 
 test "a lake or a hill is listed before a penny that she finds halfway through it" {
@@ -43,12 +43,12 @@ test "a lake or a hill is listed before a penny that she finds halfway through i
   place.bands = [Band { subject: deed.subject, west: 2, east: 5 }]
   var trip = Walk.new(place, 5)
   trip.go("eeeee")
-  expect trip.happened == [Event { deed, step: 5 }, Event { deed: :pocketed, step: 3, near }]
+  expect trip.happened == [Story { deed, step: 5 }, Story { deed: :pocketed, step: 3, near }]
 }
 
 test "cutting a hedge takes a turn, and leaves a way through" {
   trip = walked(".%D", Feature { subject: :hedge }, "eee")
-  expect trip.has_arrived() and trip.happened == [Event { deed: :cut, step: 1 }]
+  expect trip.has_arrived() and trip.happened == [Story { deed: :cut, step: 1 }]
 }
 
 test "a prize is had once, and is worth more as it grows" {
@@ -73,9 +73,9 @@ test "a housed penny adds its home's worth, and a housed apple a heart" {
 test "passing a thing counts once, and a better story replaces it" {
   var trip = Walk.new(corridor(".-.D", [Feature { subject: :puddle }], '.'), 5)
   trip.go("nees")
-  expect trip.happened == [Event { deed: :skirted, step: 3 }]
+  expect trip.happened == [Story { deed: :skirted, step: 3 }]
   trip.go("we")
-  expect trip.happened == [Event { deed: :crossed, step: 5 }] and trip.renown == 1
+  expect trip.happened == [Story { deed: :crossed, step: 5 }] and trip.renown == 1
 }
 
 test "a hazard is marked, and then strikes whoever is on it, until she falls" {
@@ -97,7 +97,7 @@ const cross = Feature { subject: :goose }
 test "she's pecked if she stands her ground" {
   var trip = Walk.new(corridor("....", [cross], '.', geese: [2]), 5)
   trip.go("..e")
-  expect trip.hearts == 4 and trip.happened == [Event { deed: :pecked, step: 3 }]
+  expect trip.hearts == 4 and trip.happened == [Story { deed: :pecked, step: 3 }]
 }
 
 test "a step back dodges a cross goose, even if it's one of three" {
@@ -113,7 +113,7 @@ test "she can dodge, and rout the goose while it's winded" {
   var trip = Walk.new(corridor("....", [cross], '.', geese: [2]), 5)
   trip.go("..nsee")
   expect trip.hearts == 5 and trip.geese.is_empty() and trip.renown == 1
-  expect trip.happened == [Event { deed: :routed, step: 6 }]
+  expect trip.happened == [Story { deed: :routed, step: 6 }]
 }
 
 test "a big goose takes fewer blows from the weapon that grew with it" {
@@ -130,7 +130,7 @@ test "a cudgel that she had for only the second goose isn't in her story" {
   expect trip.geese.size == 1 and trip.tools.is_empty()
   trip.go("eeeeeeeeee")
   expect trip.tools == [:goose]
-  expect trip.happened is [Event { deed: :routed, count: 2, lacked_tool: true, .. }]
+  expect trip.happened is [Story { deed: :routed, count: 2, lacked_tool: true, .. }]
 }
 
 test "if she strikes a goose and then runs, she says only that she had her cudgel in hand" {
@@ -140,7 +140,7 @@ test "if she strikes a goose and then runs, she says only that she had her cudge
   trip.go("eense")
   expect trip.notices == [:struck(1)]
   trip.go("nneeewee")
-  expect trip.happened is [Event { deed: :dodged, .. }]
+  expect trip.happened is [Story { deed: :dodged, .. }]
   expect words.account(trip.happened[0], pony_sized)
     == "She outran one cross pony-sized goose, with her cudgel in hand."
 }
@@ -198,7 +198,7 @@ test "so does another goose" {
   trip.geese.push(Goose.new(trip.geese[0].feature, lane.gate.toward(:north, 2)))
   trip.go("..t")
   expect trip.hearts == 4
-  expect trip.happened is [Event { deed: :pecked, lacked_tool: true, .. }]
+  expect trip.happened is [Story { deed: :pecked, lacked_tool: true, .. }]
 }
 
 test "with rock between her and the goose, a throw changes nothing and takes no turn" {

@@ -26,7 +26,7 @@ pub fn show(state: Game, trip: Walk) -> Command? {
   ui.canvas((edit frame) => scenery.draw(edit frame, trip))
   ui.column(height: :fixed(5), padding: (1, 0), () => {
     ui.label("")
-    if trip.has_fallen() { protest() } else { latest_event(trip) }
+    if trip.has_fallen() { protest() } else { latest_story(trip) }
     ui.styled_text(announcements(trip))
   })
 
@@ -74,10 +74,10 @@ fn pack(trip: Walk) -> Text {
   if names.is_empty() { " She is empty-handed." } else { " She has her {names.join(", ")}." }
 }
 
-fn latest_event(trip: Walk) {
+fn latest_story(trip: Walk) {
   proved require trip.has_fitting_stories()
 
-  if trip.happened.max_by(event => event.step) is some(latest) {
+  if trip.happened.max_by(story => story.step) is some(latest) {
     ui.text(words.account(latest, trip.lane.feature(latest.subject())))
   } else {
     ui.text("She is the @. The inn's door, >>, is to the east. Don't end a move on a red !.")

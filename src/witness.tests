@@ -201,7 +201,7 @@ test "she never says that she left unused what she has used" (seed: u32) {
     trip.act(:go(way))
     furthest_column = max(furthest_column, trip.position.x)
     if means_used(before, trip, way) is some(subject) { used.add(subject) }
-    for story in trip.happened.filter(event => used.has(event.subject())) {
+    for story in trip.happened.filter(story => used.has(story.subject())) {
       account = words.account(story, trip.lane.feature(story.subject()))
       for denial in denials { expect not account.contains(denial) }
     }

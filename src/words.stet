@@ -1,7 +1,7 @@
 // What things are called as they grow, and the sentences that tell of them.
 import ./tale { Link, Tale, Thread }
 import ./tavern { Evening, Listener }
-import ./things { Deed, Event, Feature, Subject, round_count }
+import ./things { Deed, Story, Feature, Subject, round_count }
 
 // Each of these tables has an entry for each level, from the truth upward.
 table singular_nouns(subject: Subject) -> [Str; 6] {
@@ -105,20 +105,20 @@ pub fn sentence(deed: Deed, feature: Feature, lacked_tool: Bool = false) -> Text
   filled_in(deed, phrase(feature), feature, lacked_tool)
 }
 
-// Her own account of an event, given the thing as it stood on that walk.
-pub fn account(event: Event, feature: Feature) -> Text {
-  require 1 <= event.count <= feature.count()
-  proved require event.fits(feature)
+// A story in her own words, given the thing as it stood on that walk.
+pub fn account(story: Story, feature: Feature) -> Text {
+  require 1 <= story.count <= feature.count()
+  proved require story.fits(feature)
 
-  share = if event.count < feature.count() { "{numeral(event.count)} of " } else { "" }
-  told = filled_in(event.deed, "{share}{phrase(feature)}", feature, event.lacked_tool)
-  told + whereabouts(event)
+  share = if story.count < feature.count() { "{numeral(story.count)} of " } else { "" }
+  told = filled_in(story.deed, "{share}{phrase(feature)}", feature, story.lacked_tool)
+  told + whereabouts(story)
 }
 
 // She was near just one of the place, however many there were.
-fn whereabouts(event: Event) -> Text {
-  place = event.near else return ""
-  which = if event.count > 1 { "The last" } else { "That" }
+fn whereabouts(story: Story) -> Text {
+  place = story.near else return ""
+  which = if story.count > 1 { "The last" } else { "That" }
   " {which} was near {phrase(Feature { ..place, number: 0 })}."
 }
 
@@ -144,8 +144,8 @@ pub fn inside(home: Feature) -> Text {
 
 // The tavern goes by the last thing that she told it. It adds no tool to what she has never told.
 pub fn legend(tale: Tale, thread: Thread) -> Text {
-  event = thread.links.last()?.event else thread.fact
-  told = sentence(event.deed, thread.feature(), event.lacked_tool and thread.links.is_empty())
+  story = thread.links.last()?.story else thread.fact
+  told = sentence(story.deed, thread.feature(), story.lacked_tool and thread.links.is_empty())
   home = thread.feature().home else return told
   "{told.trim_suffix(".")}, {inside(tale.thread(home).feature())}."
 }
@@ -168,7 +168,7 @@ pub fn outcry(listener: Listener, said: Feature) -> Text {
 fn heard(thread: Thread, at: Size) -> Text {
   proved require thread.has_fitting_links()
 
-  account(thread.links[at].event, thread.feature_after(at))
+  account(thread.links[at].story, thread.feature_after(at))
 }
 
 // An evening's link has her account of the thing as it stood that evening, and no later evening
@@ -178,7 +178,7 @@ pub proof fn listeners_hear_her_own_words(thread: Thread, evening: Evening, roun
 
   spec later = thread.retold(evening, round)
   claim if evening.telling_about(thread.subject()) is some(telling) {
-    heard(later, thread.links.size) == account(telling.event, thread.feature())
+    heard(later, thread.links.size) == account(telling.story, thread.feature())
   }
 
   claim if at < thread.links.size { heard(later, at) == heard(thread, at) }

@@ -10,7 +10,7 @@ test "the puddle becomes a lake, and her spoon an oar" {
 
 test "a fact names no tool that she lacked, and nor does the legend until she tells of it" {
   var facts = samples.facts
-  for edit event in facts[..3] { event.lacked_tool = true }
+  for edit story in facts[..3] { story.lacked_tool = true }
   var tale = Tale.new(facts), evening = Evening.new(facts)
   for choice in [0, 3, 4] { evening.tell(choice) }
   tale.retell(evening)
@@ -68,8 +68,8 @@ test "a chain reads from the fact to the latest telling" {
 // That's the room under the map, and in the inn's list, on a screen of 80 by 24.
 test "in 72 columns, her account takes one line for a prize and at most two for an obstacle" {
   for feature in samples.every_form(each(Subject.all)) {
-    for event in samples.wordiest_events(feature) {
-      rows = tui.wrap([tui.Run { text: account(event, feature) }], 72)
+    for story in samples.wordiest_stories(feature) {
+      rows = tui.wrap([tui.Run { text: account(story, feature) }], 72)
       expect rows.size <= if feature.subject.is_obstacle { 2 } else { 1 }
     }
   }
@@ -81,8 +81,8 @@ test "with its whereabouts, it takes at most two" {
     // Each listener hears only five stories in all.
     places =
       forms.filter(place => place.size + feature.size <= 5 and place.danger + feature.danger <= 5)
-    for event in samples.wordiest_events(feature, places.max_by(place => name(place).size)) {
-      expect tui.wrap([tui.Run { text: account(event, feature) }], 72).size <= 2
+    for story in samples.wordiest_stories(feature, places.max_by(place => name(place).size)) {
+      expect tui.wrap([tui.Run { text: account(story, feature) }], 72).size <= 2
     }
   }
 }
