@@ -64,8 +64,8 @@ test "Meg hears of one penny in three, and makes it five" {
   )
 
   app.game.obey(:carry_on)
-  place = trip_of(app.game).lane
-  expect place.points().count(point => place.at(point).item == :prize(:penny)) == 5
+  lane = trip_of(app.game).lane
+  expect lane.points().count(point => lane.at(point).item == :prize(:penny)) == 5
 }
 
 test "shooing one goose beats hurrying past three" {
@@ -77,10 +77,10 @@ test "shooing one goose beats hurrying past three" {
 
 test "a puddle counts once, however often she steps in it" {
   var app = after_telling([:apple, :puddle, :penny])
-  place = trip_of(app.game).lane
+  lane = trip_of(app.game).lane
   puddle = bands_of(app.game, :puddle)[0]
   for _ in 0..3 {
-    walk_to(edit app.game, point => point.x == puddle.west and place.at(point).ground is :shallows)
+    walk_to(edit app.game, point => point.x == puddle.west and lane.at(point).ground is :shallows)
     walk_to(edit app.game, point => point.x < puddle.west)
   }
 

@@ -12,10 +12,10 @@ pub spec fn Walk.keeps_count(self) -> Bool {
 // What makes her record a deed.
 spec type Occasion = touch | prize | passing | rout | blow
 
-spec fn occasion_of(deed: Deed, place: Lane) -> Occasion {
+spec fn occasion_of(deed: Deed, lane: Lane) -> Occasion {
   match deed {
     :cut => :touch
-    :crossed | :delved => if place.form_of(deed.subject).size == 0 { :touch } else { :passing }
+    :crossed | :delved => if lane.form_of(deed.subject).size == 0 { :touch } else { :passing }
     :skirted | :dodged | :squeezed | :passed => :passing
     :pocketed | :ate => :prize
     :routed => :rout
@@ -36,8 +36,8 @@ spec fn Walk.count_shown(self, deed: Deed) -> Int {
 }
 
 // She can do that again and again to the obstacle in that column.
-spec fn is_repeatable(deed: Deed, place: Lane, x: Int) -> Bool {
-  occasion_of(deed, place) is :touch and every band in place.bands {
+spec fn is_repeatable(deed: Deed, lane: Lane, x: Int) -> Bool {
+  occasion_of(deed, lane) is :touch and every band in lane.bands {
     if band.west <= x < band.east { band.subject == deed.subject }
   }
 }
@@ -115,10 +115,10 @@ proof fn passing_adds_one(bands: [Band], from: Int, to: Int) {
   }
 }
 
-proof fn outrunning_adds_all(place: Lane, from: Int, to: Int) {
-  require place.has_bands_in_order(), from < to
-  claim count_outrun(place.nests, place.bands, to)
-    >= count_outrun(place.nests, place.bands, from) + count_gained(:dodged, place, to)
+proof fn outrunning_adds_all(lane: Lane, from: Int, to: Int) {
+  require lane.has_bands_in_order(), from < to
+  claim count_outrun(lane.nests, lane.bands, to)
+    >= count_outrun(lane.nests, lane.bands, from) + count_gained(:dodged, lane, to)
 }
 
 // She has a story about each obstacle that she has been beyond.
@@ -126,13 +126,13 @@ pub spec fn Walk.has_story_of_all_passed(self) -> Bool {
   @position.x <= @furthest_column and has_stories_up_to(@furthest_column, @lane, @happened)
 }
 
-spec fn has_stories_up_to(column: Int, place: Lane, stories: [Story]) -> Bool {
-  place.has_bands_in_order()
-    and (every band in place.bands {
+spec fn has_stories_up_to(column: Int, lane: Lane, stories: [Story]) -> Bool {
+  lane.has_bands_in_order()
+    and (every band in lane.bands {
       if band.subject.is_place and band.east <= column { is_about(stories, band.subject) }
     })
-    and every nest in place.nests {
-      if is_behind(nest, place.bands, column) { is_about(stories, :goose) }
+    and every nest in lane.nests {
+      if is_behind(nest, lane.bands, column) { is_about(stories, :goose) }
     }
 }
 
@@ -153,10 +153,10 @@ spec fn Walk.adds_only(self, before: [Story], occasions: [Occasion]) -> Bool {
 }
 
 // How many she does that to at once, in that column.
-spec fn count_gained(deed: Deed, place: Lane, x: Int) -> Int {
+spec fn count_gained(deed: Deed, lane: Lane, x: Int) -> Int {
   if deed is not :dodged { return 1 }
-  passed = place.bands.first_where(band => band.east == x) else return 0
-  place.nests.count(nest => passed.west <= nest.x < passed.east)
+  passed = lane.bands.first_where(band => band.east == x) else return 0
+  lane.nests.count(nest => passed.west <= nest.x < passed.east)
 }
 
 // A story starts at that count or goes up by it, names only a tool that she holds, and never
@@ -179,9 +179,9 @@ spec fn Walk.says_where(self, before: [Story]) -> Bool {
 }
 
 // A story of a place names no other, and nor does one of getting past a goose.
-spec fn is_where(deed: Deed, near: Feature?, place: Lane, square: Point) -> Bool {
+spec fn is_where(deed: Deed, near: Feature?, lane: Lane, square: Point) -> Bool {
   opaque
   if deed.subject.is_place or deed is :dodged { return near is none }
-  place.is_whereabouts(square, near?.subject)
-    and if near is some(found) { found == place.form_of(found.subject) }
+  lane.is_whereabouts(square, near?.subject)
+    and if near is some(found) { found == lane.form_of(found.subject) }
 }

@@ -65,13 +65,13 @@ pub fn walk_to(edit state: Game, is_goal: fn(Point) -> Bool) {
 }
 
 pub fn fetch(edit state: Game, item: Item) {
-  place = trip_of(state).lane
-  walk_to(edit state, point => place.at(point).item == item)
+  lane = trip_of(state).lane
+  walk_to(edit state, point => lane.at(point).item == item)
 }
 
 pub fn walk_to_inn(edit state: Game) {
-  place = trip_of(state).lane
-  walk_to(edit state, point => place.at(point).ground is :door)
+  lane = trip_of(state).lane
+  walk_to(edit state, point => lane.at(point).ground is :door)
 }
 
 // She heeds the warnings, and stops only for tools.

@@ -5,12 +5,12 @@ import ./things { Feature, Subject }
 import ./walk { Walk }
 
 // Every square that she can get to from those, with her tools and any that she finds on the way.
-fn reachable(place: Lane, starts: [Point], held: [Subject]) -> Set<Point> {
+fn reachable(lane: Lane, starts: [Point], held: [Subject]) -> Set<Point> {
   var tools = copy held, reached = Set<Point>()
   var pending = copy starts, refused = List<Point>()
   while pending.pop() is some(point) {
     if reached.has(point) { continue }
-    cell = place.at(point)
+    cell = lane.at(point)
     if not cell.ground.admits(tools) {
       refused.push(point)
       continue
@@ -29,8 +29,8 @@ fn reachable(place: Lane, starts: [Point], held: [Subject]) -> Set<Point> {
 }
 
 // Whether she can get to the inn, and to every tool, prize and goose.
-pub fn is_passable(place: Lane) -> Bool {
-  has_every_goal(place, reachable(place, [gate], place.pocket_tools()))
+pub fn is_passable(lane: Lane) -> Bool {
+  has_every_goal(lane, reachable(lane, [gate], lane.pocket_tools()))
 }
 
 // The same from where she has got to. She may be afloat, so it starts with the squares round her.
@@ -39,10 +39,10 @@ pub fn is_still_passable(trip: Walk) -> Bool {
   has_every_goal(trip.lane, reachable(trip.lane, starts, trip.tools))
 }
 
-fn has_every_goal(place: Lane, reached: Set<Point>) -> Bool {
-  reached.any(point => place.at(point).ground is :door)
-    and place.points().all(point => place.at(point).item is none or reached.has(point))
-    and place.nests.all(nest => reached.has(nest))
+fn has_every_goal(lane: Lane, reached: Set<Point>) -> Bool {
+  reached.any(point => lane.at(point).ground is :door)
+    and lane.points().all(point => lane.at(point).item is none or reached.has(point))
+    and lane.nests.all(nest => reached.has(nest))
 }
 
 const enlarged = [Feature { subject: :puddle, size: 1 }, Feature { subject: :hedge, size: 1 }]

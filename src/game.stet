@@ -48,8 +48,8 @@ spec fn has_every_obstacle(stories: [Story]) -> Bool {
 }
 
 // The stroll has the plain truth of every thing. A later lane has just what the chains have made.
-spec fn has_features_of(place: Lane, tale: Tale) -> Bool {
-  place.features
+spec fn has_features_of(lane: Lane, tale: Tale) -> Bool {
+  lane.features
     == if tale.rounds == 0 {
       Subject.all.map(subject => Feature { subject })
     } else {

@@ -66,7 +66,7 @@ pub spec fn Goose.has_rested_since(self, before: Goose) -> Bool {
 }
 
 // The goose a turn later. `flock` is all the geese, with this one among them.
-pub fn Goose.after_turn(self, prey: Point, place: Lane, flock: [Goose]) -> Goose {
+pub fn Goose.after_turn(self, prey: Point, lane: Lane, flock: [Goose]) -> Goose {
   claim result.feature == @feature and result.pluck == @pluck and result.has_rested_since(self)
 
   // It never treads on her, which would hide her and any warning on her square.
@@ -78,16 +78,16 @@ pub fn Goose.after_turn(self, prey: Point, place: Lane, flock: [Goose]) -> Goose
     :winded(turns_left) if turns_left > 1 => Goose { ..self, mood: :winded(turns_left - 1) }
     :grazing | :winded(_) => Goose { ..self, mood: :chasing }
     :chasing => {
-      var moved = if @can_reach(prey, place) { self } else { @waddled(prey, place, flock) }
-      if moved.can_reach(prey, place) { moved.mood = :rearing(moved.aim(prey)) }
+      var moved = if @can_reach(prey, lane) { self } else { @waddled(prey, lane, flock) }
+      if moved.can_reach(prey, lane) { moved.mood = :rearing(moved.aim(prey)) }
       moved
     }
   }
 }
 
 // Danger lengthens its reach, but not through rock.
-fn Goose.can_reach(self, prey: Point, place: Lane) -> Bool {
-  is_underground = place.at(prey).ground is :tunnel or place.at(@corner).ground is :tunnel
+fn Goose.can_reach(self, prey: Point, lane: Lane) -> Bool {
+  is_underground = lane.at(prey).ground is :tunnel or lane.at(@corner).ground is :tunnel
   @distance(prey) <= if is_underground { 1 } else { 1 + @feature.danger }
 }
 
@@ -106,11 +106,11 @@ fn Goose.aim(self, prey: Point) -> List<Point> {
   marks
 }
 
-fn Goose.waddled(self, prey: Point, place: Lane, flock: [Goose]) -> Goose {
+fn Goose.waddled(self, prey: Point, lane: Lane, flock: [Goose]) -> Goose {
   for way in Direction.all {
     moved = Goose { ..self, corner: @corner.toward(way) }
     if not 0 < moved.distance(prey) < @distance(prey) { continue }
-    has_room = moved.body().all(square => @covers(square) or is_free(square, place, flock))
+    has_room = moved.body().all(square => @covers(square) or is_free(square, lane, flock))
     if has_room { return moved }
   }
 
@@ -118,7 +118,7 @@ fn Goose.waddled(self, prey: Point, place: Lane, flock: [Goose]) -> Goose {
 }
 
 // Geese swim, but can't get through a hedge.
-fn is_free(square: Point, place: Lane, flock: [Goose]) -> Bool {
-  ground = place.at(square).ground
+fn is_free(square: Point, lane: Lane, flock: [Goose]) -> Bool {
+  ground = lane.at(square).ground
   (ground.footing is :open or ground is :deeps) and not flock.any(other => other.covers(square))
 }

@@ -5,9 +5,9 @@ const true_goose = Feature { subject: :goose }
 
 // A goose that starts at the end of the corridor, after that many turns with her at the gate.
 fn goose_after(turns: Int, marks: Str, feature: Feature = true_goose) -> Goose {
-  place = corridor(marks, [feature])
+  lane = corridor(marks, [feature])
   var bird = Goose.new(feature, Point { x: marks.size - 1, y: gate.y })
-  for _ in 0..turns { bird = bird.after_turn(gate, place, [bird]) }
+  for _ in 0..turns { bird = bird.after_turn(gate, lane, [bird]) }
   bird
 }
 
@@ -61,7 +61,7 @@ test "one goose always leaves her a square to dodge to" {
 }
 
 test "it waits behind another, and doesn't stand on it" {
-  place = corridor(".....", [true_goose])
+  lane = corridor(".....", [true_goose])
   flock = [2, 3].map(x => Goose { ..Goose.new(true_goose, Point { x, y: gate.y }), mood: :chasing })
-  expect flock.map(bird => bird.after_turn(gate, place, flock).corner.x) == [1, 3]
+  expect flock.map(bird => bird.after_turn(gate, lane, flock).corner.x) == [1, 3]
 }

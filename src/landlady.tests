@@ -3,7 +3,7 @@ import ./errands {
   bands_of, fetch, hurry_to_inn, press_numbers, rout_goose, strolling, tell, walk_to, walk_to_inn,
 }
 import ./game { Game }
-import ./lane { Point }
+import ./lane { Point, points_between }
 import ./player { is_at_inn, play_until, trip_of }
 import ./screens { look, press }
 import ./things { Deed, Subject }
@@ -156,8 +156,8 @@ test "a goose that's shooed by the puddle becomes three in the lake, which she c
 
 test "a goose that's shooed by the molehill ends as three church-sized geese in one hill" {
   var app = strolling(1)
-  place = trip_of(app.game).lane
-  app.game.lure_goose(point => place.at(point.toward(:east)).ground is :mound)
+  lane = trip_of(app.game).lane
+  app.game.lure_goose(point => lane.at(point.toward(:east)).ground is :mound)
   expect look(app.game).says("She shooed one cross goose with her twig. That was near a molehill.")
   walk_to_inn(edit app.game)
   tell(edit app, [:molehill, :goose, :puddle, :goose])
@@ -174,7 +174,7 @@ test "a goose that's shooed by the molehill ends as three church-sized geese in 
   [hill] = bands_of(app.game, :molehill) else panic("there's one hill")
   trip = trip_of(app.game)
   expect trip.geese.map(bird => bird.body().count(square => hill.contains(square))) == [25, 25, 25]
-  expect lane.points_between(hill.west - 4, hill.west)
+  expect points_between(hill.west - 4, hill.west)
     .any(point => trip.lane.at(point).item == :tool(:goose))
   expect app.game.rewards(:routed) == List.filled(3, (12, 0))
 }

@@ -1,4 +1,4 @@
-// The place that she walks: a grid from her gate in the west to the inn's door in the east.
+// The map of one walk: a grid from her gate in the west to the inn's door in the east.
 part lane_rules
 
 import ./things { Feature, Subject }

@@ -127,17 +127,17 @@ spec fn Hazard.strikes(self, turn: Int) -> Bool { (turn + @offset) % @period == 
 
 // So hazards never corner her, even in a tunnel. If the square ahead is marked then her own isn't,
 // and a turn later the one ahead is clear.
-pub proof fn she_can_step_or_wait(place: Lane, square: Point, way: Direction, turn: Size) {
-  require place.has_staggered_hazards(), place.contains(square), turn < Size.largest()
+pub proof fn she_can_step_or_wait(lane: Lane, square: Point, way: Direction, turn: Size) {
+  require lane.has_staggered_hazards(), lane.contains(square), turn < Size.largest()
 
   spec ahead = square.toward(way)
-  claim place.hazard_at(ahead, turn) is none
-    or (place.hazard_at(square, turn) is none and place.hazard_at(ahead, turn + 1) is none)
+  claim lane.hazard_at(ahead, turn) is none
+    or (lane.hazard_at(square, turn) is none and lane.hazard_at(ahead, turn + 1) is none)
 }
 
-pub spec fn Lane.prizes_left(self, subject: Subject) -> Int { prizes_in(@columns, subject) }
+pub spec fn Lane.prizes_left(self, subject: Subject) -> Int { count_prizes(@columns, subject) }
 
-spec fn prizes_in(columns: [[Cell; height]], subject: Subject) -> Int {
+spec fn count_prizes(columns: [[Cell; height]], subject: Subject) -> Int {
   opaque
 
   claim result >= 0
@@ -145,9 +145,9 @@ spec fn prizes_in(columns: [[Cell; height]], subject: Subject) -> Int {
   columns.sum(column => column.count(cell => cell.item == :prize(subject)))
 }
 
-pub spec fn Lane.tools_lying(self, tool: Subject) -> Int { tools_in(@columns, tool) }
+pub spec fn Lane.tools_lying(self, tool: Subject) -> Int { count_tools(@columns, tool) }
 
-spec fn tools_in(columns: [[Cell; height]], tool: Subject) -> Int {
+spec fn count_tools(columns: [[Cell; height]], tool: Subject) -> Int {
   opaque
   columns.sum(column => column.count(cell => cell.item == :tool(tool)))
 }

@@ -13,10 +13,10 @@ fn hashed(text: Str, take hash: u32) -> u32 {
 }
 
 // A number that depends on every square, hazard and goose of the lane, as they're printed.
-fn fingerprint(place: Lane) -> u32 {
+fn fingerprint(lane: Lane) -> u32 {
   var hash: u32 = 0
-  for point in place.points() {
-    hash = hashed("{place.at(point)} {[place.hazards.get(point)]} {place.nests.has(point)}", hash)
+  for point in lane.points() {
+    hash = hashed("{lane.at(point)} {[lane.hazards.get(point)]} {lane.nests.has(point)}", hash)
   }
 
   hash

@@ -20,7 +20,7 @@ test "she gets past a goose in a tunnel, in a hedge's gap, on her oar, on a lake
 
 test "she gets past twelve geese that fill a tunnel" {
   geese = Feature { subject: :goose, number: 5 }
-  place = guarded(".____________D", '#', geese, List.filled_by(12, at => 1 + at))
-  trip = follow(place, List.filled(13, Direction.east), 1000)
+  lane = guarded(".____________D", '#', geese, List.filled_by(12, at => 1 + at))
+  trip = follow(lane, List.filled(13, Direction.east), 1000)
   expect trip.has_arrived() and trip.geese.is_empty() and trip.turn == 13 + 12 * 2
 }

@@ -3,7 +3,8 @@
 pub const round_count = 5
 
 // An obstacle lies across the lane. Anything else is a prize, which she may leave where it is. The
-// molehill has a route in place of a tool. A place is somewhere that a deed can be near.
+// molehill has a route in place of a tool. A place is a puddle, a hedge or a molehill, of any size:
+// somewhere that a deed can be near.
 pub table Subject | is_obstacle: Bool | has_tool: Bool | is_place: Bool {
   puddle          | true              | true           | true
   goose           | true              | true           | false

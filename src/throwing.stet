@@ -17,8 +17,8 @@ pub data Throw { tool_at: Size, goose_at: Size, landing: Point }
 pub type Refusal = empty_handed | no_target | no_room | out_of_reach
 
 // `tools` is what she holds, and she throws the last of them that has somewhere to drop.
-pub fn plan(place: Lane, geese: [Goose], from: Point, tools: [Subject]) -> Throw {
-  claim if outcome(place, geese, from, tools) is some(due) {
+pub fn plan(lane: Lane, geese: [Goose], from: Point, tools: [Subject]) -> Throw {
+  claim if outcome(lane, geese, from, tools) is some(due) {
     succeeds
       and (result.tool_at, result.goose_at) == (due.tool_at, due.goose_at)
       and (result.landing.x, result.landing.y) == (due.x, due.y)
@@ -30,28 +30,28 @@ pub fn plan(place: Lane, geese: [Goose], from: Point, tools: [Subject]) -> Throw
   claim if succeeds {
     (x, y) = (result.landing.x, result.landing.y)
     result.tool_at < tools.size
-      and place.cell(x, y).item is none
-      and fetch.can_fetch(place, from, tools.without(result.tool_at), x, y)
+      and lane.cell(x, y).item is none
+      and fetch.can_fetch(lane, from, tools.without(result.tool_at), x, y)
   }
 
   if tools.is_empty() { fail Refusal.empty_handed }
-  target = aim(place, geese, from) else fail Refusal.no_target
+  target = aim(lane, geese, from) else fail Refusal.no_target
 
   var refusal = Refusal.no_room
   for tool_at in reverse 0..tools.size {
-    invariant last_to_drop(place, from, tools, tool_at - 1, target.way, target.distance - 1)
-      == last_to_drop(place, from, tools, tools.size - 1, target.way, target.distance - 1)
+    invariant last_to_drop(lane, from, tools, tool_at - 1, target.way, target.distance - 1)
+      == last_to_drop(lane, from, tools, tools.size - 1, target.way, target.distance - 1)
 
     kept = tools[..tool_at] + tools[tool_at + 1..]
     for distance in reverse 1..target.distance {
-      invariant drop_distance(place, from, kept, target.way, distance - 1)
-        == drop_distance(place, from, kept, target.way, target.distance - 1)
+      invariant drop_distance(lane, from, kept, target.way, distance - 1)
+        == drop_distance(lane, from, kept, target.way, target.distance - 1)
 
       landing = from.toward(target.way, distance)
-      if place.at(landing).item is not none { continue }
+      if lane.at(landing).item is not none { continue }
 
       // A tool that she couldn't get back might strand her, as her oar would in deep water.
-      if fetch.is_sure_to_reach(place, from, kept, landing) {
+      if fetch.is_sure_to_reach(lane, from, kept, landing) {
         return Throw { tool_at, goose_at: target.goose_at, landing }
       }
 
@@ -64,24 +64,24 @@ pub fn plan(place: Lane, geese: [Goose], from: Point, tools: [Subject]) -> Throw
 
 data Target { goose_at: Size, way: Direction, distance: Int }
 
-fn aim(place: Lane, geese: [Goose], from: Point) -> Target? {
+fn aim(lane: Lane, geese: [Goose], from: Point) -> Target? {
   claim if result is some(target) {
-    line_of_throw(place, geese, from) == (target.way, target.distance)
+    line_of_throw(lane, geese, from) == (target.way, target.distance)
       and goose_along(geese, from, target.way, target.distance) == target.goose_at
   } else {
-    line_of_throw(place, geese, from) is none
+    line_of_throw(lane, geese, from) is none
   }
 
   for distance in min_range..=max_range {
-    invariant every nearer in 2..distance { line_at(place, geese, from, nearer) is none }
+    invariant every nearer in 2..distance { line_at(lane, geese, from, nearer) is none }
 
     for at, way in aiming_order {
       invariant every earlier in aiming_order[..at] {
-        not can_hit(place, geese, from, earlier, distance)
+        not can_hit(lane, geese, from, earlier, distance)
       }
 
       goose_at = geese.find_where(bird => bird.covers(from.toward(way, distance))) else continue
-      if is_clear(place, geese, from, way, distance) { return Target { goose_at, way, distance } }
+      if is_clear(lane, geese, from, way, distance) { return Target { goose_at, way, distance } }
     }
   }
 
@@ -89,12 +89,12 @@ fn aim(place: Lane, geese: [Goose], from: Point) -> Target? {
 }
 
 // Whether nothing stops a throw short of that distance.
-fn is_clear(place: Lane, geese: [Goose], from: Point, way: Direction, distance: Int) -> Bool {
-  claim result == flies_to(place, geese, from, way, distance)
+fn is_clear(lane: Lane, geese: [Goose], from: Point, way: Direction, distance: Int) -> Bool {
+  claim result == flies_to(lane, geese, from, way, distance)
 
   for along in 1..distance {
     square = from.toward(way, along)
-    if place.at(square).ground is :rock | :inn | :door { return false }
+    if lane.at(square).ground is :rock | :inn | :door { return false }
     if geese.any(bird => bird.covers(square)) { return false }
   }
 

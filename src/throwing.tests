@@ -1,7 +1,7 @@
 import random
 import ./flood
 import ./game { Game }
-import ./lane { Ground, gate }
+import ./lane { Band, Ground, gate, points_between }
 import ./layout
 import ./player { trip_of }
 import ./samples { corridor }
@@ -17,9 +17,9 @@ fn open_grass() -> Lane { corridor(".".repeat(20), [], '.') }
 fn goose_at(corner: Point) -> Goose { Goose.new(Feature { subject: :goose }, corner) }
 
 // Which of the geese she hits from the middle. Each is so many squares that way from her.
-fn hit(spots: [(Direction, Int)], place: Lane = open_grass()) -> Size {
+fn hit(spots: [(Direction, Int)], lane: Lane = open_grass()) -> Size {
   geese = spots.map(((way, distance)) => goose_at(middle.toward(way, distance)))
-  plan(place, geese, middle, [:goose]).goose_at
+  plan(lane, geese, middle, [:goose]).goose_at
 }
 
 test "she hits a goose that's two to five squares away in her row or column" {
@@ -43,9 +43,9 @@ test "a goose that's next to her shields the one behind it" {
 
 test "a throw flies over anything but rock or the inn" {
   ground = each(Ground.all)
-  var place = open_grass()
-  place.set_ground(middle.toward(:east), ground)
-  expect hit([(:east, 3), (:south, 5)], place) == if ground is :rock | :inn | :door { 1 } else { 0 }
+  var lane = open_grass()
+  lane.set_ground(middle.toward(:east), ground)
+  expect hit([(:east, 3), (:south, 5)], lane) == if ground is :rock | :inn | :door { 1 } else { 0 }
 }
 
 test "she counts to the first square of a large goose that's on her line" {
@@ -90,9 +90,9 @@ test "she throws her oar from deep water only if she can step ashore" {
 }
 
 test "it never drops beyond the edge of the lane" {
-  var place = corridor("....", [], '.')
-  place.set_ground(gate.toward(:east, 2), :nothing)
-  expect plan(place, [goose_at(gate.toward(:east, 3))], gate, [:goose]).landing.x == 1
+  var lane = corridor("....", [], '.')
+  lane.set_ground(gate.toward(:east, 2), :nothing)
+  expect plan(lane, [goose_at(gate.toward(:east, 3))], gate, [:goose]).landing.x == 1
 }
 
 // How many of each tool she holds or could find.
@@ -107,16 +107,16 @@ test "however she throws and wanders among pools and hedges, she's never strande
   features = [Subject.puddle, :goose, :hedge].map(subject => Feature { subject })
   var turns_adrift = 0, earlier_tools_thrown = 0
   for seed in 0..300 {
-    var rng = random.new(seed), place = corridor("........D", rng.sample(features, 3))
-    place.bands = [lane.Band { subject: :hedge, west: 0, east: 8 }]
-    patch = lane.points_between(1, 8).filter(point => (point.y - gate.y).abs() <= 1)
+    var rng = random.new(seed), lane = corridor("........D", rng.sample(features, 3))
+    lane.bands = [Band { subject: :hedge, west: 0, east: 8 }]
+    patch = points_between(1, 8).filter(point => (point.y - gate.y).abs() <= 1)
     for point in patch {
-      place.set_ground(point, [Ground.grass, :deeps, :hedge][rng.below(3)])
+      lane.set_ground(point, [Ground.grass, :deeps, :hedge][rng.below(3)])
     }
 
-    place.nests = rng.sample(patch, 4)
+    lane.nests = rng.sample(patch, 4)
 
-    var trip = Walk.new(place, 1000)
+    var trip = Walk.new(lane, 1000)
     tools = census(trip)
     for _ in 0..100 {
       last_tool = trip.tools.last()

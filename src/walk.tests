@@ -39,9 +39,9 @@ test "she needs the oar to cross the lake" {
 test "a lake or a hill is listed before a penny that she finds halfway through it" {
   (marks, deed) = each((".o~$~D", Deed.crossed), (".._$_D", Deed.delved))
   near = Feature { subject: deed.subject, size: 1 }
-  var place = corridor(marks, [near, Feature { subject: :penny }])
-  place.bands = [Band { subject: deed.subject, west: 2, east: 5 }]
-  var trip = Walk.new(place, 5)
+  var lane = corridor(marks, [near, Feature { subject: :penny }])
+  lane.bands = [Band { subject: deed.subject, west: 2, east: 5 }]
+  var trip = Walk.new(lane, 5)
   trip.go("eeeee")
   expect trip.happened == [Story { deed, step: 5 }, Story { deed: :pocketed, step: 3, near }]
 }

@@ -129,20 +129,20 @@ spec fn Walk.renown_gained(self, move: Move) -> Int {
     + if x > @furthest_column { renown_for_passing(@lane, x) } else { 0 }
 }
 
-spec fn renown_for_prize(place: Lane, x: Int, y: Int) -> Int {
-  some(:prize(subject)) = place.cell(x, y).item else return 0
-  if subject is :apple { 0 } else { renown_with_home(place.form_of(subject), place) }
+spec fn renown_for_prize(lane: Lane, x: Int, y: Int) -> Int {
+  some(:prize(subject)) = lane.cell(x, y).item else return 0
+  if subject is :apple { 0 } else { renown_with_home(lane.form_of(subject), lane) }
 }
 
-spec fn renown_for_passing(place: Lane, column: Int) -> Int {
-  passed = place.bands.first_where(band => band.east == column) else return 0
-  if passed.subject is :goose { 0 } else { renown_for(place.form_of(passed.subject)) }
+spec fn renown_for_passing(lane: Lane, column: Int) -> Int {
+  passed = lane.bands.first_where(band => band.east == column) else return 0
+  if passed.subject is :goose { 0 } else { renown_for(lane.form_of(passed.subject)) }
 }
 
 spec fn renown_for(thing: Feature) -> Int { (2 * thing.size + 1) * (2 * thing.danger + 1) }
 
-spec fn renown_with_home(thing: Feature, place: Lane) -> Int {
-  renown_for(thing) + if thing.home is some(home) { renown_for(place.form_of(home)) } else { 0 }
+spec fn renown_with_home(thing: Feature, lane: Lane) -> Int {
+  renown_for(thing) + if thing.home is some(home) { renown_for(lane.form_of(home)) } else { 0 }
 }
 
 // She has made that move, and nothing has struck her or moved since.

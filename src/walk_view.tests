@@ -1,5 +1,6 @@
 import random
 import ./errands
+import ./lane { Band, Cell, gate }
 import ./layout
 import ./player { is_at_inn, play_until, trip_of }
 import ./samples { corridor }
@@ -68,13 +69,13 @@ test "nor for an oar that she has thrown to the far shore" {
 
 test "it doesn't say that her oar is on this side of a lake that she has crossed by its islets" {
   lake = Feature { subject: :puddle, size: 1, number: 1 }
-  var place = corridor(".-~~~~-.-~D", [lake, Feature { subject: :penny, number: 2 }], '~')
-  place.set_item(lane.gate, :tool(:puddle))
+  var lane = corridor(".-~~~~-.-~D", [lake, Feature { subject: :penny, number: 2 }], '~')
+  lane.set_item(gate, :tool(:puddle))
   for x in 2..6 {
-    place.columns[x][lane.gate.y] = lane.Cell { ground: :grass, item: :prize(:penny) }
+    lane.columns[x][gate.y] = Cell { ground: :grass, item: :prize(:penny) }
   }
 
-  var trip = Walk.new(place, 5)
+  var trip = Walk.new(lane, 5)
   for _ in 0..6 { trip.act(:go(:east)) }
   expect of_walk(trip.after(:go(:north))).text.contains("She needs her oar.")
 
@@ -84,7 +85,7 @@ test "it doesn't say that her oar is on this side of a lake that she has crossed
 }
 
 // Whether she can get to that tool without going through the middle of that obstacle.
-fn is_on_her_side(trip: Walk, tool: Subject, obstacle: lane.Band) -> Bool {
+fn is_on_her_side(trip: Walk, tool: Subject, obstacle: Band) -> Bool {
   way = player.heading_for(
     trip,
     point => trip.lane.at(point).item == :tool(tool),
@@ -137,8 +138,8 @@ test "it says why she can't throw" {
   )
 
   features = [Subject.puddle, :goose].map(subject => Feature { subject, size: 1 })
-  place = corridor(marks, features, geese: [3])
-  trip = Walk.new(place, 5).after(:go(:east)).after(:throw)
+  lane = corridor(marks, features, geese: [3])
+  trip = Walk.new(lane, 5).after(:go(:east)).after(:throw)
   expect of_walk(trip).text.contains(reason) and trip.turn == 1
 }
 

@@ -66,8 +66,8 @@ pub fn phrase(feature: Feature) -> Text {
   if "aeiou".has(each_one[0]) { "an {each_one}" } else { "a {each_one}" }
 }
 
-// Each sentence names the tool or route, so that it has a place in the facts before it grows. That
-// part comes second, and can be left out.
+// Each sentence names the tool or route, so that it's in the facts before it grows. That part comes
+// second, and can be left out.
 table wording(deed: Deed, is_enlarged: Bool) -> (Str, Str) {
   :skirted  | false => ("She stepped round THING", ", and kept her MEANS dry")
   :skirted  | true  => ("She charted THING", ", and sounded the depths with her MEANS")

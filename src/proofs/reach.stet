@@ -1,37 +1,37 @@
 // Lemmas about where she can get to.
 part of route
 
-proof fn every_start_leads_somewhere(place: Lane, steps: [Direction], count: Int) {
-  require progress(place, steps) is not none, 0 <= count <= steps.size
-  claim progress(place, steps[..count]) is not none
+proof fn every_start_leads_somewhere(lane: Lane, steps: [Direction], count: Int) {
+  require progress(lane, steps) is not none, 0 <= count <= steps.size
+  claim progress(lane, steps[..count]) is not none
 }
 
-pub proof fn starts_at_gate(place: Lane) {
-  claim can_bring(place, gate.x, gate.y, lane.pocket(place.features))
+pub proof fn starts_at_gate(lane: Lane) {
+  claim can_bring(lane, gate.x, gate.y, pocket(lane.features))
 }
 
-pub proof fn brings_fewer(place: Lane, x: Int, y: Int, tools: [Subject], fewer: [Subject]) {
-  require can_bring(place, x, y, tools), every tool in fewer { tools.has(tool) }
-  claim can_bring(place, x, y, fewer)
+pub proof fn brings_fewer(lane: Lane, x: Int, y: Int, tools: [Subject], fewer: [Subject]) {
+  require can_bring(lane, x, y, tools), every tool in fewer { tools.has(tool) }
+  claim can_bring(lane, x, y, fewer)
 }
 
-pub proof fn takes_step(place: Lane, x: Int, y: Int, way: Direction, tools: [Subject]) {
-  spec next = place.cell(x + way.dx, y + way.dy)
+pub proof fn takes_step(lane: Lane, x: Int, y: Int, way: Direction, tools: [Subject]) {
+  spec next = lane.cell(x + way.dx, y + way.dy)
 
-  require can_bring(place, x, y, tools), place.cell(x, y).ground is not :door
+  require can_bring(lane, x, y, tools), lane.cell(x, y).ground is not :door
   require can_tread(next.ground, tools)
 
-  claim can_bring(place, x + way.dx, y + way.dy, tools)
+  claim can_bring(lane, x + way.dx, y + way.dy, tools)
   claim if next.item is some(:tool(found)) {
-    can_bring(place, x + way.dx, y + way.dy, tools + [found])
+    can_bring(lane, x + way.dx, y + way.dy, tools + [found])
   }
 
   prove every route: Route {
     longer = Route { steps: route.steps + [way] }
-    if route.leads_to(place, x, y, tools) {
-      longer.leads_to(place, x + way.dx, y + way.dy, tools)
+    if route.leads_to(lane, x, y, tools) {
+      longer.leads_to(lane, x + way.dx, y + way.dy, tools)
         and if next.item is some(:tool(found)) {
-          longer.leads_to(place, x + way.dx, y + way.dy, tools + [found])
+          longer.leads_to(lane, x + way.dx, y + way.dy, tools + [found])
         }
     }
   }
@@ -46,7 +46,7 @@ pub spec fn is_as_open(after: Lane, before: Lane) -> Bool {
       every y in 0..lane.height {
         (was, now) = (before.cell(x, y), after.cell(x, y))
         was.ground.footing is :solid
-          or ((now.ground == was.ground or now.ground is :grass) and tools_in(now) == tools_in(was))
+          or ((now.ground == was.ground or now.ground is :grass) and tools_on(now) == tools_on(was))
       }
     }
 }
