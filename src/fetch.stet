@@ -1,7 +1,7 @@
 // Whether she could go and fetch a thing, from where she stands partway through a walk.
 part fetch_rules
 
-import ./lane { Direction, Lane, Point, height }
+import ./lane { Direction, Lane, Point, height, touches }
 import ./route { can_tread }
 import ./things { Subject }
 

@@ -40,8 +40,7 @@ spec fn is_tour(lane: Lane, start: Start, squares: [Point]) -> Bool {
 }
 
 spec fn adjoins(start: Start, earlier: [Point], next: Point) -> Bool {
-  (next.x == start.x and next.y == start.y)
-    or any square in earlier { (square.x - next.x).abs() + (square.y - next.y).abs() == 1 }
+  (next.x == start.x and next.y == start.y) or any square in earlier { touches(square, next) }
 }
 
 // The walk doesn't end there, and she has held or come by any tool that it needs.

@@ -1,6 +1,12 @@
 // What it means that a lane has what its tale says, for the claims on layouts and walks.
 part of lane
 
+// The claims measure by this, and the code by `Point.distance`, so that one slip can't change both.
+spec fn squares_apart(a: Point, b: Point) -> Int { (a.x - b.x).abs() + (a.y - b.y).abs() }
+
+// The two squares share a side.
+pub spec fn touches(a: Point, b: Point) -> Bool { squares_apart(a, b) == 1 }
+
 // As it's laid out, before she has taken anything.
 pub spec fn Lane.is_as_told(self) -> Bool {
   @has_its_obstacles()
@@ -110,7 +116,7 @@ pub spec fn Lane.has_armed_prizes(self) -> Bool {
 pub spec fn Lane.has_staggered_hazards(self) -> Bool {
   every square: Point {
     every next: Point {
-      if (square.x - next.x).abs() + (square.y - next.y).abs() == 1
+      if touches(square, next)
           and @hazards.get(square) is some(hazard)
           and @hazards.get(next) is some(other) {
         hazard.never_strikes_with(other)
@@ -194,5 +200,3 @@ spec fn Lane.is_closest_of(self, squares: [Point], point: Point, closest: (Int, 
       }
     }
 }
-
-spec fn squares_apart(a: Point, b: Point) -> Int { (a.x - b.x).abs() + (a.y - b.y).abs() }

@@ -4,7 +4,7 @@ part homes, prize_hazards, proofs/maze, proofs/way_through, proofs/counts, proof
 
 import random { Rng }
 import ./goose
-import ./lane { Band, Cell, Direction, Ground, Hazard, Lane, Point, gate, height }
+import ./lane { Band, Cell, Direction, Ground, Hazard, Lane, Point, gate, height, touches }
 import ./route { can_bring, can_reach, can_tread }
 import ./things { Feature, Subject }
 

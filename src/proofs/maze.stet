@@ -10,8 +10,6 @@ spec fn Tunnel.is_in_one_piece(self) -> Bool {
   }
 }
 
-spec fn touches(a: Point, b: Point) -> Bool { (a.x - b.x).abs() + (a.y - b.y).abs() == 1 }
-
 // The band is bare rock, apart from that tunnel.
 spec fn has_tunnel(built: Lane, band: Band, dug: Tunnel) -> Bool {
   dug.is_in_one_piece()

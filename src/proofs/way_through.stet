@@ -141,35 +141,31 @@ proof fn column_is_joined(built: Lane, x: Int, y: Int, tools: [Subject]) {
 
   if y < gate.y {
     column_is_joined(built, x, y + 1, tools)
-    neighbors_are_joined(built, x, y, x, y + 1, tools)
+    neighbors_are_joined(built, Point { x, y }, Point { x, y: y + 1 }, tools)
   } else if y > gate.y {
     column_is_joined(built, x, y - 1, tools)
-    neighbors_are_joined(built, x, y, x, y - 1, tools)
+    neighbors_are_joined(built, Point { x, y }, Point { x, y: y - 1 }, tools)
   }
 }
 
-proof fn neighbors_are_joined(
-  built: Lane,
-  x: Int,
-  y: Int,
-  next_x: Int,
-  next_y: Int,
-  tools: [Subject],
-) {
-  require (x - next_x).abs() + (y - next_y).abs() == 1
-  require can_tread(built.cell(x, y).ground, tools), built.cell(x, y).ground is not :door
-  require can_tread(built.cell(next_x, next_y).ground, tools),
-    built.cell(next_x, next_y).ground is not :door
-  claim can_bring(built, x, y, tools) == can_bring(built, next_x, next_y, tools)
+proof fn neighbors_are_joined(built: Lane, square: Point, next: Point, tools: [Subject]) {
+  spec here = built.cell(square.x, square.y).ground
+  spec there = built.cell(next.x, next.y).ground
 
-  if can_bring(built, x, y, tools) {
-    route.takes_step(built, x, y, heading(next_x - x, next_y - y), tools)
-  } else if can_bring(built, next_x, next_y, tools) {
-    route.takes_step(built, next_x, next_y, heading(x - next_x, y - next_y), tools)
+  require touches(square, next)
+  require can_tread(here, tools), here is not :door, can_tread(there, tools), there is not :door
+
+  claim can_bring(built, square.x, square.y, tools) == can_bring(built, next.x, next.y, tools)
+
+  if can_bring(built, square.x, square.y, tools) {
+    route.takes_step(built, square.x, square.y, heading(square, next), tools)
+  } else if can_bring(built, next.x, next.y, tools) {
+    route.takes_step(built, next.x, next.y, heading(next, square), tools)
   }
 }
 
-spec fn heading(dx: Int, dy: Int) -> Direction {
+spec fn heading(from: Point, to: Point) -> Direction {
+  (dx, dy) = (to.x - from.x, to.y - from.y)
   if dx > 0 { :east } else if dx < 0 { :west } else if dy > 0 { :south } else { :north }
 }
 
@@ -227,14 +223,7 @@ proof fn tunnel_is_joined(built: Lane, band: Band, dug: Tunnel, at: Int, tools: 
 
   if dug.squares[..at].find_where(other => touches(square, other)) is some(earlier) {
     tunnel_is_joined(built, band, dug, earlier, tools)
-    neighbors_are_joined(
-      built,
-      square.x,
-      square.y,
-      dug.squares[earlier].x,
-      dug.squares[earlier].y,
-      tools,
-    )
+    neighbors_are_joined(built, square, dug.squares[earlier], tools)
   }
 }
 
