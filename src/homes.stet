@@ -9,61 +9,10 @@ fn next_share(left: Size, homes_left: Int) -> Size {
   left.ceil_div(homes_left)
 }
 
-// Where a prize may lie in a home: off its edges, and two squares in from the west if it's deep
-// enough for that. So no line of islets or glades ever makes a way across.
-fn is_interior(home: Band, point: Point) -> Bool {
-  0 < point.y < height - 1 and min(home.west + 2, home.east - 2) <= point.x < home.east - 1
-}
-
 // The squares whose hazards a home never gives up. No prize lies on one or touches one, since
 // they'd have to give way to the prize's own hazard.
 fn is_kept_by(home: Band, point: Point) -> Bool {
   point.x == home.west and not is_interior(home, point.toward(:east))
-}
-
-// Whether a prize may go on that square: inside that home, or else anywhere past the first
-// clearing.
-fn can_hold_prize(built: Lane, home: Band?, point: Point) -> Bool {
-  claim result == is_spot(built, home, point)
-
-  cell = built.at(point)
-  if cell.item is not none { return false }
-  if home is some(band) {
-    return is_interior(band, point) and cell.ground.footing is not :solid
-  }
-
-  point.x >= wide_clearing
-    and cell.ground is :grass | :tunnel | :deeps
-    and not built.bands.any(band => {
-      band.west - 1 <= point.x < band.east
-        and built.is_home(band.subject)
-        and not is_interior(band, point)
-    })
-}
-
-// Lays out all of that prize, shared among its homes if it has any.
-fn add_prizes(edit built: Lane, prize: Feature, edit rng: Rng) {
-  proved require ends_in_clearing(built, tools_so_far(built)) and built.has_bands_in_order()
-  proved require prize == built.form_of(prize.subject) and not prize.subject.is_obstacle
-  proved require is_roomy(built) and prize.count() <= room_needed(built)
-  proved require if prize.home is some(place) {
-    built.bands.count(band => band.subject == place) > 0
-  }
-
-  claim never panics
-  claim has_gained(built, old built, prize.subject, prize.count())
-
-  place = prize.home else return scatter(edit built, prize, prize.count(), none, edit rng)
-  homes = built.bands.filter(band => band.subject == place)
-  var left = prize.count()
-  for at, home in homes {
-    invariant 0 <= left <= prize.count() and (at < homes.size or left == 0)
-    invariant has_gained(built, old built, prize.subject, prize.count() - left)
-
-    share = next_share(left, homes.size - at)
-    scatter(edit built, prize, share, home, edit rng)
-    left -= share
-  }
 }
 
 // The geese that start in one home. Each is `span` squares across, and has those columns to itself.

@@ -1,6 +1,6 @@
 // Turns the features of a tale into a lane. Each obstacle gets a band of columns, with a clearing
 // before it, so the lane gets longer as the tale grows.
-part homes, maze, prize_hazards
+part maze, homes, prizes, prize_hazards
 part proofs/maze, proofs/way_through, proofs/counts, proofs/room, proofs/nests
 
 import random { Rng }
@@ -298,33 +298,6 @@ fn cover(edit built: Lane, band: Band, ground: Ground, is_chosen: fn(Point) -> B
   }
 }
 
-// Lays out so many of a prize. One in a lake gets an islet, and one in a hedge gets a glade.
-fn scatter(edit built: Lane, prize: Feature, count: Size, home: Band?, edit rng: Rng) {
-  proved require ends_in_clearing(built, tools_so_far(built))
-  proved require prize == built.form_of(prize.subject) and not prize.subject.is_obstacle
-  proved require is_roomy(built) and count <= room_needed(built) and built.has_bands_in_order()
-  proved require home?.subject == prize.home and if home is some(band) { built.bands.has(band) }
-  claim never panics
-  claim has_gained(built, old built, prize.subject, count)
-
-  spots = choose_spots(built, count, home, edit rng)
-  for placed, spot in spots {
-    invariant is_strewn(built, old built)
-      and has_more_prizes(built, old built, prize.subject, placed)
-    invariant every later in spots[placed..] { is_spot(built, home, later) }
-    invariant is_roomy(built)
-    invariant if (old built).has_prizes_at_home() { built.has_prizes_at_home() }
-
-    spec earlier = built
-    if built.at(spot).ground is :deeps | :hedge { built.set_ground(spot, :grass) }
-    built.set_item(spot, :prize(prize.subject))
-    proof lane_stays_roomy(earlier, built, spot)
-    endanger(edit built, prize, spot, guarded_by(built, spot))
-  }
-
-  proof prizes_block_nothing(old built, built, tools_so_far(built))
-}
-
 // The squares that the prize on that spot may endanger. It leaves another item's square alone, so
 // that an earlier prize keeps its own danger, and so it does those that a home keeps.
 fn guarded_by(built: Lane, spot: Point) -> List<Point> {
@@ -338,26 +311,6 @@ fn guarded_by(built: Lane, spot: Point) -> List<Point> {
         and built.at(point).item is none
         and not homes.any(home => is_kept_by(home, point)))
   })
-}
-
-fn choose_spots(built: Lane, count: Size, home: Band?, edit rng: Rng) -> List<Point> {
-  proved require built.has_bands_in_order() and if home is some(band) { built.bands.has(band) }
-  proved require has_room(built, home, count)
-  claim never panics
-  claim result.size == count and are_spots(built, home, result)
-
-  spots = built.points().filter(point => can_hold_prize(built, home, point))
-  proof room_is_found(built, home, spots, count)
-
-  // Homes crowd prizes together, so where there are homes, apples keep away from pennies if there's
-  // room.
-  if built.features.any(thing => thing.home is not none) {
-    apart = spots.filter(spot => Direction.all.all(way => built.at(spot.toward(way)).item is none))
-    prove are_spots(built, home, apart)
-    if apart.size >= count { return rng.sample(apart, count) }
-  }
-
-  rng.sample(spots, count)
 }
 
 // The inn's north-west square.
