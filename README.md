@@ -134,7 +134,7 @@ whole games.
 | In src/ | What it has |
 |-|-|
 | things, tavern, tale | Stories, an evening's tellings and answer, and the chains that they make |
-| lane, layout, maze, homes, prizes, prize_hazards | The map, and how a tale becomes one |
+| lane, layout, maze, homes, prizes, hazards | The map, and how a tale becomes one |
 | walk, goose | The rules of a turn |
 | throwing, fetch | Where a throw goes, and whether she could get the tool back |
 | game | The order of the rounds |

@@ -9,12 +9,6 @@ fn next_share(left: Size, homes_left: Int) -> Size {
   left.ceil_div(homes_left)
 }
 
-// The squares whose hazards a home never gives up. No prize lies on one or touches one, since
-// they'd have to give way to the prize's own hazard.
-fn is_kept_by(home: Band, point: Point) -> Bool {
-  point.x == home.west and not is_interior(home, point.toward(:east))
-}
-
 // The geese that start in one home. Each is `span` squares across, and has those columns to itself.
 data Flock { count: Size, span: Int } where count <= 12 and 1 <= span <= 6
 

@@ -1,7 +1,7 @@
 // Turns the features of a tale into a lane. Each obstacle gets a band of columns, with a clearing
 // before it, so the lane gets longer as the tale grows.
-part maze, homes, prizes, prize_hazards
-part proofs/maze, proofs/way_through, proofs/counts, proofs/room, proofs/nests
+part maze, homes, prizes, hazards
+part proofs/maze, proofs/way_through, proofs/counts, proofs/room, proofs/nests, proofs/arming
 
 import random { Rng }
 import ./goose
@@ -18,9 +18,6 @@ const max_verge = 2
 // The first obstacle of each kind has a wider clearing, with room for its tool.
 const wide_clearing = 4
 const narrow_clearing = 2
-
-// How far a prize's danger reaches.
-const guard_radius = 2
 
 pub fn build(features: [Feature], edit rng: Rng) -> Lane {
   proved require features.all_distinct(feature => feature.subject)
@@ -259,32 +256,6 @@ fn fill_band(edit built: Lane, obstacle: Feature, band: Band, center: Point, edi
   }
 }
 
-// How often a dangerous thing strikes each of its squares.
-fn period_of(source: Feature) -> Int { [6, 4, 4, 3, 3][source.danger - 1] }
-
-// The source takes over that area from any earlier danger. Squares that touch get offsets that are
-// one or two apart, so it leaves calm only those squares where it meets another danger.
-fn endanger(edit built: Lane, source: Feature, center: Point, area: [Point]) {
-  proved require source == built.form_of(source.subject)
-  claim if (old built).has_no_untold_danger() { built.has_no_untold_danger() }
-  claim if (old built).has_staggered_hazards() { built.has_staggered_hazards() }
-
-  if source.danger == 0 { return }
-  for point in area { built.hazards.swap_remove(point) }
-
-  period = period_of(source)
-  for point in area {
-    if built.at(point).ground.footing is :solid { continue }
-    offset = match source.subject {
-      :puddle => point.x + (point.y % 4 - 2).abs()  // waves that roll toward her
-      :hedge => 2 * point.x + point.y               // scattered thorns
-      else => -point.distance(center)               // rings that spread outward
-    }
-
-    built.add_hazard(point, Hazard { source: source.subject, period, offset })
-  }
-}
-
 // Lays that ground on the chosen squares between the band's verges.
 fn cover(edit built: Lane, band: Band, ground: Ground, is_chosen: fn(Point) -> Bool) {
   claim is_covering(built, old built, band, ground)
@@ -296,21 +267,6 @@ fn cover(edit built: Lane, band: Band, ground: Ground, is_chosen: fn(Point) -> B
       built.set_ground(point, ground)
     }
   }
-}
-
-// The squares that the prize on that spot may endanger. It leaves another item's square alone, so
-// that an earlier prize keeps its own danger, and so it does those that a home keeps.
-fn guarded_by(built: Lane, spot: Point) -> List<Point> {
-  proved require built.has_bands_in_order() and built.contains(spot)
-  claim never panics
-
-  homes = built.bands.filter(band => built.is_home(band.subject))
-  built.points().filter(point => {
-    point == spot
-      or (point.distance(spot) <= guard_radius
-        and built.at(point).item is none
-        and not homes.any(home => is_kept_by(home, point)))
-  })
 }
 
 // The inn's north-west square.

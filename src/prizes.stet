@@ -47,6 +47,8 @@ fn scatter(edit built: Lane, prize: Feature, count: Size, home: Band?, edit rng:
     if built.at(spot).ground is :deeps | :hedge { built.set_ground(spot, :grass) }
     built.set_item(spot, :prize(prize.subject))
     proof lane_stays_roomy(earlier, built, spot)
+
+    // This may leave the prize's own square calm, so `arm_prizes` sets that one again at the end.
     endanger(edit built, prize, spot, guarded_by(built, spot))
   }
 

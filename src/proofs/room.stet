@@ -122,7 +122,7 @@ proof fn lane_is_roomy(built: Lane) {
   require east >= wide_clearing + 3, every x in east - 3..east { is_bare_grass(built, x) }
   require has_empty_homes(built), every band in built.bands { band.east <= east - 3 }
   require if built.features.any(thing => thing.home is not none) {
-    things.has_few_prizes(built.features, 5)
+    things.has_few_prizes(built.features, things.round_count)
   }
 
   claim is_roomy(built)
