@@ -90,7 +90,7 @@ pub fn hurry_to_inn(edit state: Game) {
 
 // She walks at the nearest goose until one flees.
 pub fn rout_goose(edit state: Game) {
-  while not trip_of(state).notices.has(:struck(0)) {
+  while not trip_of(state).notices.has(:goose_fled) {
     trip = trip_of(state)
     expect not trip.has_fallen()
     way = player.heading_for(

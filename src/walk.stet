@@ -22,6 +22,7 @@ pub type Notice =
   | lacks_tool(Subject, is_on_this_side: Bool)
   | hurt_by(Subject)
   | struck(blows_left: Int)
+  | goose_fled
   | threw(Subject)
   | cannot_throw(Refusal)
 
@@ -236,7 +237,7 @@ fn Walk.strike(edit self, at: Size) {
 
   @geese.remove(at)
   @renown += feature.worth_in(@lane.features)
-  @notices.push(:struck(0))
+  @notices.push(:goose_fled)
   @record(:routed)
 }
 

@@ -113,8 +113,8 @@ fn announcement(trip: Walk, notice: Notice) -> Run {
       "She needs her {tool_name(trip, tool)}, back on this side."
     :lacks_tool(tool, _) => "She needs her {tool_name(trip, tool)}."
     :hurt_by(source) => "The {words.name(trip.lane.feature(source))} gets her!"
-    :struck(0) => "The goose flees."
     :struck(left) => "Thwack! {left.with_noun("more blow", "more blows")} should do it."
+    :goose_fled => "The goose flees."
     :threw(tool) => "She throws her {tool_name(trip, tool)}. The goose reels."
     :cannot_throw(refusal) => excuse(refusal)
   }

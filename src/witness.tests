@@ -164,7 +164,7 @@ const denials = [" dry", "spared", "no help", "kept out", "scorning"]
 
 // The thing whose tool or route she used in that turn, if any.
 fn means_used(before: Walk, after: Walk, way: Direction) -> Subject? {
-  if after.notices.any(notice => notice is :struck(_)) {
+  if after.notices.any(notice => notice is :struck(_) | :goose_fled) {
     return if after.tools.has(:goose) { :goose } else { none }
   }
 
