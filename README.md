@@ -136,6 +136,7 @@ whole games.
 | things, tavern, tale | Stories, an evening's tellings and answer, and the chains that they make |
 | lane, layout, maze, homes, prizes, hazards | The map, and how a tale becomes one |
 | walk, goose | The rules of a turn |
+| account | Which of her deeds become stories |
 | throwing, fetch | Where a throw goes, and whether she could get the tool back |
 | game | The order of the rounds |
 | words, legend | Names, sentences and the last page |

@@ -4,7 +4,6 @@ import ./game { Game }
 import ./legend
 import ./player { is_at_inn, is_over, play_until, trip_of }
 import ./screens { look }
-import ./things { Subject }
 import ./view { App }
 
 // The start of the first tale, after a stroll on which she picked up the penny and the apple.

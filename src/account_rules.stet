@@ -1,4 +1,4 @@
-// What her record of a walk may say, for the claims on a Walk.
+// What her account of a walk may say, for the claims on a Walk.
 part of walk
 
 // No story counts more than the walk shows that she did.
@@ -6,7 +6,7 @@ pub spec fn Walk.keeps_count(self) -> Bool {
   opaque
   @lane.has_its_obstacles()
     and every subject: Subject { not subject.is_obstacle or @lane.prizes_left(subject) == 0 }
-    and every deed: Deed { count_told(@happened, deed) <= @count_shown(deed) }
+    and every deed: Deed { count_told(@account.stories, deed) <= @count_shown(deed) }
 }
 
 // What makes her record a deed.
@@ -26,7 +26,7 @@ spec fn occasion_of(deed: Deed, lane: Lane) -> Occasion {
 // How many she has done that to, going by what's gone from the lane and how far she has got.
 spec fn Walk.count_shown(self, deed: Deed) -> Int {
   match occasion_of(deed, @lane) {
-    :touch => count_touched(@lane.bands, deed, @done)
+    :touch => count_touched(@lane.bands, deed, @account.done)
     :prize => @lane.number_of(deed.subject) - @lane.prizes_left(deed.subject)
     :passing if deed is :dodged => count_outrun(@lane.nests, @lane.bands, @furthest_column)
     :passing => count_passed(@lane.bands, deed.subject, @furthest_column)
@@ -81,7 +81,7 @@ spec fn count_told(stories: [Story], deed: Deed) -> Int {
 
 // She never tells of four pennies when there were three.
 pub spec fn Walk.has_fitting_stories(self) -> Bool {
-  every story in @happened { 1 <= story.count <= @lane.number_of(story.deed.subject) }
+  every story in @account.stories { 1 <= story.count <= @lane.number_of(story.deed.subject) }
 }
 
 pub proof fn no_story_outnumbers_its_thing(trip: Walk) {
@@ -90,7 +90,9 @@ pub proof fn no_story_outnumbers_its_thing(trip: Walk) {
   about trip.keeps_count()
   claim trip.has_fitting_stories()
 
-  prove every story in trip.happened { story.count == count_told(trip.happened, story.deed) }
+  prove every story in trip.account.stories {
+    story.count == count_told(trip.account.stories, story.deed)
+  }
 }
 
 proof fn touching_adds_one(
@@ -123,7 +125,7 @@ proof fn outrunning_adds_all(lane: Lane, from: Int, to: Int) {
 
 // She has a story about each obstacle that she has been beyond.
 pub spec fn Walk.has_story_of_all_passed(self) -> Bool {
-  @position.x <= @furthest_column and has_stories_up_to(@furthest_column, @lane, @happened)
+  @position.x <= @furthest_column and has_stories_up_to(@furthest_column, @lane, @account.stories)
 }
 
 spec fn has_stories_up_to(column: Int, lane: Lane, stories: [Story]) -> Bool {
@@ -139,13 +141,13 @@ spec fn has_stories_up_to(column: Int, lane: Lane, stories: [Story]) -> Bool {
 // She still has a story about each thing that she had one about.
 spec fn Walk.forgets_nothing(self, before: [Story]) -> Bool {
   every subject: Subject {
-    not is_about(before, subject) or is_about(@happened, subject)
+    not is_about(before, subject) or is_about(@account.stories, subject)
   }
 }
 
 // Each story is as it was, or has been earned on one of those occasions.
 spec fn Walk.adds_only(self, before: [Story], occasions: [Occasion]) -> Bool {
-  every story in @happened {
+  every story in @account.stories {
     before.has(story)
       or (occasions.has(occasion_of(story.deed, @lane))
         and is_earned(story, before, @tools, count_gained(story.deed, @lane, @position.x)))
@@ -173,7 +175,7 @@ spec fn is_earned(story: Story, before: [Story], tools: [Subject], count: Int) -
 
 // Each story is as it was, or names the place that she's near now.
 spec fn Walk.says_where(self, before: [Story]) -> Bool {
-  every story in @happened {
+  every story in @account.stories {
     before.has(story) or is_where(story.deed, story.near, @lane, @position)
   }
 }

@@ -71,11 +71,12 @@ spec fn Game.is_ready_to_set_out(self) -> Bool {
 // She has just come in from that walk. The inn offers its record, which is also the facts if it was
 // the stroll, and she has gained its renown divided by her tries.
 spec fn Game.is_end_of(self, trip: Walk, before: Game) -> Bool {
-  is_offered =
-    @phase is :telling(evening) and evening.happened == trip.happened and evening.told.is_empty()
+  is_offered = @phase is :telling(evening)
+    and evening.happened == trip.account.stories
+    and evening.told.is_empty()
 
   (if before.tale.rounds == 5 { @phase is :legend } else { is_offered })
-    and (before.tale.rounds > 0 or @tale.threads.map(thread => thread.fact) == trip.happened)
+    and (before.tale.rounds > 0 or @tale.threads.map(thread => thread.fact) == trip.account.stories)
     and @renown == before.renown + trip.renown / (before.falls + 1)
     and @falls == 0
 }
@@ -209,21 +210,25 @@ fn Game.arrive(edit self, trip: Walk) {
 
   prove every band in trip.lane.bands { band.east <= trip.position.x }
   prove trip.lane.nests.size > 0 and trip.lane.bands.any(band => band.contains(trip.lane.nests[0]))
-  prove things.is_about(trip.happened, :goose)
+  prove things.is_about(trip.account.stories, :goose)
   prove every place: Subject {
     if place.is_place { trip.lane.form_of(place).home is none }
   }
 
-  prove has_every_obstacle(trip.happened)
+  prove has_every_obstacle(trip.account.stories)
   @renown = @renown_with(trip)
   @falls = 0
-  if @is_stroll() { @tale = Tale.new(trip.happened) }
+  if @is_stroll() { @tale = Tale.new(trip.account.stories) }
   proof stories_fit_the_tale(@tale, trip)
-  @phase = if @tale.rounds == round_count { :legend } else { :telling(Evening.new(trip.happened)) }
+  @phase = if @tale.rounds == round_count {
+    :legend
+  } else {
+    :telling(Evening.new(trip.account.stories))
+  }
 }
 
 proof fn stories_fit_the_tale(tale: Tale, trip: Walk) {
   require trip.has_fitting_stories(), has_features_of(trip.lane, tale)
-  require tale.rounds > 0 or tale.threads.map(thread => thread.fact) == trip.happened
-  claim tale.allows(trip.happened)
+  require tale.rounds > 0 or tale.threads.map(thread => thread.fact) == trip.account.stories
+  claim tale.allows(trip.account.stories)
 }

@@ -37,7 +37,7 @@ test "however she wanders, the stroll gives her more than three things to tell" 
 
   while not trip.has_arrived() { trip.act(:go(player.heading(trip))) }
 
-  subjects = Set.of(trip.happened.map(story => story.subject()))
+  subjects = Set.of(trip.account.stories.map(story => story.subject()))
   expect subjects.count(subject => subject.is_obstacle) == 4
 }
 
@@ -67,7 +67,7 @@ test "after a fall she starts the same lane again, with one more heart and half 
 
   state.obey(:carry_on)
   again = trip_of(state)
-  expect again.hearts == 6 and again.position == lane.gate and again.happened.is_empty()
+  expect again.hearts == 6 and again.position == lane.gate and again.account.stories.is_empty()
   expect again.lane.bands == fallen.lane.bands
   expect state.renown_with(fallen) == state.renown + fallen.renown / 2
 }

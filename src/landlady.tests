@@ -39,7 +39,7 @@ fn Game.rewards(self, deed: Deed) -> List<(Int, Int)> {
       0
     })
 
-    if trip.happened.any(story => story.deed == deed and story.step == trip.turn) {
+    if trip.account.stories.any(story => story.deed == deed and story.step == trip.turn) {
       rewards.push((trip.renown - renown, trip.hearts + harm - hearts))
     }
   }
@@ -81,7 +81,7 @@ test "the pennies stay in their home as it grows, and the landlady doesn't ask a
   expect app.game.prizes_in_each(:puddle, :penny) == [1, 1, 1]
 
   app.game =
-    play_until(app.game, now => trip_of(now).happened.any(story => story.deed is :pocketed))
+    play_until(app.game, now => trip_of(now).account.stories.any(story => story.deed is :pocketed))
   hurry_to_inn(edit app.game)
   expect look(app.game).says("She picked up one of three pennies. That was near a lake.")
   press_numbers(edit app, [:hedge, :penny, :puddle])

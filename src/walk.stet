@@ -1,5 +1,6 @@
-// One trip along a lane, a turn at a time, and the record of what happened on it.
-part walk_rules, account_rules
+// One trip along a lane, and the rules of each turn. What she can tell of it afterward is left to
+// the `record` methods, in account.stet.
+part account, walk_rules, account_rules
 
 import ./goose { Goose }
 import ./lane { Band, Cell, Direction, Lane, Point, pocket }
@@ -34,23 +35,15 @@ pub type Walk {
   pub readonly tools: List<Subject>,
   pub readonly renown: Size = 0,
   pub readonly turn: Size = 0,
-  // The best story that she has about each thing, in the order that she met them.
-  pub readonly happened: List<Story> = [],
+  pub readonly account: Account = Account {},
   // What came of the latest key.
   pub readonly notices: List<Notice> = [],
   // The squares that she has been near enough to see, were they underground.
   pub readonly explored: Set<Point> = Set(),
   furthest_column: Int = 0,
-  // She meets a lake or a hill when she steps into it, before she has any story about it.
-  met: List<Subject> = [],
   // The tools that she has thrown on this try, which may lie anywhere.
   thrown: Set<Subject> = Set(),
-  // What she has done to which obstacle, so that doing it again doesn't count.
-  done: Set<(Deed, Band)> = Set(),
 }
-  claim @happened.all_distinct(story => story.deed.subject)
-  claim every story in @happened { story.count >= 1 }
-
   // Each goose is the goose of the lane's tale.
   claim every bird in @geese { bird.feature == @lane.form_of(:goose) }
 
@@ -58,7 +51,7 @@ pub fn Walk.new(take lane: Lane, hearts: Size) -> Walk {
   claim if result.lane.is_as_told() { result.keeps_count() }
   claim identical(result.lane, old lane) and result.geese.size == result.lane.nests.size
   claim every at, bird in result.geese { bird.corner == result.lane.nests[at] }
-  claim result.hearts == hearts and result.renown == 0 and result.happened.is_empty()
+  claim result.hearts == hearts and result.renown == 0 and result.account.stories.is_empty()
   claim result.tools == pocket(result.lane.features)
 
   geese = lane.nests.map(nest => Goose.new(lane.feature(:goose), nest))
@@ -110,14 +103,19 @@ pub fn Walk.act(edit self, action: Action) {
   // A turn adds to a story's count only one, or the geese that she has just got beyond, and it adds
   // no tool that she lacks.
   claim if (old @lane).is_banded() {
-    every story in @happened {
-      (old @happened).has(story)
-        or is_earned(story, old @happened, @tools, count_gained(story.deed, @lane, @position.x))
+    every story in @account.stories {
+      (old @account.stories).has(story)
+        or is_earned(
+          story,
+          old @account.stories,
+          @tools,
+          count_gained(story.deed, @lane, @position.x),
+        )
     }
   }
 
   // A story that changes says where she now stands.
-  claim @says_where(old @happened)
+  claim @says_where(old @account.stories)
 
   // Each blow wears a goose down, and none ever recovers or is replaced.
   claim if move is :strike(_) {
@@ -130,7 +128,7 @@ pub fn Walk.act(edit self, action: Action) {
   claim move is :blocked or have_rested((old self).geese_after(move), @geese)
 
   // A throw makes no story, though another goose may peck her as she throws.
-  claim if action is :throw { @adds_only(old @happened, [:blow]) }
+  claim if action is :throw { @adds_only(old @account.stories, [:blow]) }
   claim if move is :blocked { @geese == old @geese }
 
   @notices.clear()
@@ -214,14 +212,12 @@ fn Walk.throw(edit self) -> Bool {
 }
 
 fn Walk.suffer(edit self, source: Subject) {
-  claim @adds_only(old @happened, [:blow])
+  claim @adds_only(old @account.stories, [:blow])
   claim if (old self).keeps_count() { @keeps_count() }
 
   @hearts = max(@hearts - @lane.feature(source).harm(), 0)
   @notices.push(:hurt_by(source))
-
-  // She can't tell one beak from another, so she only ever counts the first.
-  if source is :goose and not @happened.any(story => story.deed is :pecked) { @record(:pecked) }
+  if source is :goose { @record_peck() }
 }
 
 fn Walk.strike(edit self, at: Size) {
@@ -256,48 +252,29 @@ fn Walk.enter(edit self, target: Point) {
 
   @position = target
   @look_around()
-  @tread(target)
+  @record_step(target)
   @pick_up(target)
   if target.x > @furthest_column { @advance_to(target.x) }
-}
-
-fn Walk.tread(edit self, square: Point) {
-  claim if @lane.is_banded() { @adds_only(old @happened, [:touch]) }
-  claim @forgets_nothing(old @happened)
-  claim every story in @happened { (old @happened).has(story) or story.deed.subject.is_place }
-  claim if (old self).keeps_count() { @keeps_count() }
-
-  ground = @lane.at(square).ground
-  if ground is :shallows | :deeps { @met.push_unique(:puddle) }
-  if ground is :tunnel { @met.push_unique(:molehill) }
-  if ground is :shallows and @lane.feature(:puddle).size == 0 { @record_once(:crossed, square) }
-  if ground is :mound { @record_once(:delved, square) }
 }
 
 fn Walk.advance_to(edit self, column: Int) {
   proved require column > @furthest_column and column == @position.x
   claim @furthest_column == column and @renown == old @renown + renown_for_passing(@lane, column)
-  claim @adds_only(old @happened, [:passing]) and @says_where(old @happened)
+  claim @adds_only(old @account.stories, [:passing]) and @says_where(old @account.stories)
   claim if (old self).keeps_count() { @keeps_count() }
   claim if column == old @furthest_column + 1
-      and has_stories_up_to(old @furthest_column, @lane, old @happened) {
-    has_stories_up_to(column, @lane, @happened)
+      and has_stories_up_to(old @furthest_column, @lane, old @account.stories) {
+    has_stories_up_to(column, @lane, @account.stories)
   }
 
   proof passing_adds_one(@lane.bands, @furthest_column, column)
   proof if @lane.has_bands_in_order() { outrunning_adds_all(@lane, @furthest_column, column) }
   @furthest_column = column
   passed = @lane.bands.first_where(band => band.east == column) else return
-  @pass(passed.subject)
+  @record_passing(passed)
 
-  // She has outrun all the geese that started there.
-  geese = @lane.nests.count(nest => passed.contains(nest))
-  prove geese == count_gained(:dodged, @lane, column)
-  prove if (old self).keeps_count() {
-    @keeps_count() and count_told(@happened, :dodged) + geese <= @count_shown(:dodged)
-  }
-
-  if geese > 0 { @record(:dodged, geese) }
+  // There's no glory in running from a goose.
+  if passed.subject is not :goose { @renown += @lane.feature(passed.subject).worth() }
 }
 
 fn Walk.look_around(edit self) {
@@ -314,8 +291,8 @@ fn Walk.pick_up(edit self, square: Point) {
   claim is_left_by(move, old @lane, @lane) and @tools == (old self).tools_after(move)
   claim @hearts == old @hearts + (old self).hearts_gained(move)
   claim @renown == old @renown + renown_for_prize(old @lane, square.x, square.y)
-  claim @adds_only(old @happened, [:prize]) and @forgets_nothing(old @happened)
-  claim @has_tools_of(old self) and @says_where(old @happened)
+  claim @adds_only(old @account.stories, [:prize]) and @forgets_nothing(old @account.stories)
+  claim @has_tools_of(old self) and @says_where(old @account.stories)
   claim if (old self).keeps_count() { @keeps_count() }
 
   item = @lane.at(square).item else return
@@ -334,93 +311,4 @@ fn Walk.pick_up(edit self, square: Point) {
       @record(:pocketed)
     }
   }
-}
-
-// Just getting by makes a story, so any walk to the inn gives her one for each obstacle. There's no
-// way round a lake or a hill, and she hasn't crossed it or gone under it until she's past.
-table deed_of_passing(subject: Subject, is_enlarged: Bool) -> Deed? {
-  :puddle                    | false => :skirted
-  :puddle                    | true  => :crossed
-  :hedge                     | _     => :squeezed
-  :molehill                  | false => :passed
-  :molehill                  | true  => :delved
-  :goose or :penny or :apple | _     => none
-}
-
-fn Walk.pass(edit self, subject: Subject) {
-  claim @adds_only(old @happened, [:passing]) and @says_where(old @happened)
-  claim every story in @happened { story.deed is not :dodged or (old @happened).has(story) }
-  claim every deed: Deed {
-    is_passing =
-      deed.subject == subject and deed is not :dodged and occasion_of(deed, @lane) is :passing
-    count_told(@happened, deed) <= count_told(old @happened, deed) + Int(is_passing)
-  }
-
-  feature = @lane.feature(subject)
-  if deed_of_passing(subject, feature.size > 0) is some(deed) { @record(deed) }
-
-  // There's no glory in running from a goose.
-  if subject is not :goose { @renown += feature.worth() }
-}
-
-// For a deed that she can repeat, on the obstacle that has that square.
-fn Walk.record_once(edit self, deed: Deed, square: Point) {
-  claim if (old self).keeps_count() and is_repeatable(deed, old @lane, square.x) { @keeps_count() }
-
-  band = @lane.band_at(square)
-  if @done.add((deed, band)) { @record(deed) }
-  proof if band.subject == deed.subject {
-    touching_adds_one(@lane.bands, old @done, @done, (deed, band))
-  }
-}
-
-// She has done that deed to so many that she hadn't done it to before.
-fn Walk.record(edit self, deed: Deed, count: Size = 1) {
-  proved require count > 0
-  claim every story in @happened {
-    (old @happened).has(story)
-      or (story.deed == deed and is_earned(story, old @happened, @tools, count))
-  }
-
-  claim @says_where(old @happened)
-  claim every told: Deed {
-    count_told(@happened, told)
-      <= count_told(old @happened, told) + if told == deed { count } else { 0 }
-  }
-
-  claim every subject: Subject {
-    is_about(@happened, subject) == (subject == deed.subject or is_about(old @happened, subject))
-  }
-
-  lacked_tool = deed.subject.has_tool and not @tools.has(deed.subject)
-  story = Story { deed, step: @turn + 1, count, lacked_tool, near: @whereabouts(deed) }
-  if @happened.find_where(told => told.subject() == deed.subject) is some(at) {
-    earlier = @happened[at]
-    if earlier.deed == deed {
-      @happened[at] = Story {
-        ..story,
-        count: earlier.count + count,
-        lacked_tool: earlier.lacked_tool or lacked_tool,
-      }
-
-      return
-    }
-
-    if earlier.deed.drama > deed.drama { return }
-    @happened[at] = story
-  } else {
-    @met.push_unique(deed.subject)
-    @happened.push(story)
-    @happened.sort_by(told => @met.find(told.subject()) else panic("she has met it"))
-  }
-
-  @notices.push(:did(deed))
-}
-
-// The place that a story of that deed would name, if she did it where she stands.
-fn Walk.whereabouts(self, deed: Deed) -> Feature? {
-  claim is_where(deed, result, @lane, @position)
-
-  if deed is not :pecked | :routed | :pocketed | :ate { return none }
-  @lane.feature(try @lane.place_near(@position))
 }

@@ -30,10 +30,10 @@ test "walls and edges stop her, and cost no turn" {
 test "she needs the oar to cross the lake" {
   stuck = walked(".~D", lake, "ee")
   expect stuck.position.x == 0 and stuck.notices == [:lacks_tool(:puddle, true)]
-  expect stuck.happened.is_empty()
+  expect stuck.account.stories.is_empty()
 
   across = walked(".o~~D", lake, "eeee")
-  expect across.has_arrived() and across.happened == [Story { deed: :crossed, step: 4 }]
+  expect across.has_arrived() and across.account.stories == [Story { deed: :crossed, step: 4 }]
 }
 
 test "a lake or a hill is listed before a penny that she finds halfway through it" {
@@ -43,12 +43,12 @@ test "a lake or a hill is listed before a penny that she finds halfway through i
   lane.bands = [Band { subject: deed.subject, west: 2, east: 5 }]
   var trip = Walk.new(lane, 5)
   trip.go("eeeee")
-  expect trip.happened == [Story { deed, step: 5 }, Story { deed: :pocketed, step: 3, near }]
+  expect trip.account.stories == [Story { deed, step: 5 }, Story { deed: :pocketed, step: 3, near }]
 }
 
 test "cutting a hedge takes a turn, and leaves a way through" {
   trip = walked(".%D", Feature { subject: :hedge }, "eee")
-  expect trip.has_arrived() and trip.happened == [Story { deed: :cut, step: 1 }]
+  expect trip.has_arrived() and trip.account.stories == [Story { deed: :cut, step: 1 }]
 }
 
 test "a prize is had once, and is worth more as it grows" {
@@ -73,9 +73,9 @@ test "a housed penny adds its home's worth, and a housed apple a heart" {
 test "passing a thing counts once, and a better story replaces it" {
   var trip = Walk.new(corridor(".-.D", [Feature { subject: :puddle }], '.'), 5)
   trip.go("nees")
-  expect trip.happened == [Story { deed: :skirted, step: 3 }]
+  expect trip.account.stories == [Story { deed: :skirted, step: 3 }]
   trip.go("we")
-  expect trip.happened == [Story { deed: :crossed, step: 5 }] and trip.renown == 1
+  expect trip.account.stories == [Story { deed: :crossed, step: 5 }] and trip.renown == 1
 }
 
 test "a hazard is marked, and then strikes whoever is on it, until she falls" {
@@ -97,7 +97,7 @@ const cross = Feature { subject: :goose }
 test "she's pecked if she stands her ground" {
   var trip = Walk.new(corridor("....", [cross], '.', geese: [2]), 5)
   trip.go("..e")
-  expect trip.hearts == 4 and trip.happened == [Story { deed: :pecked, step: 3 }]
+  expect trip.hearts == 4 and trip.account.stories == [Story { deed: :pecked, step: 3 }]
 }
 
 test "a step back dodges a cross goose, even if it's one of three" {
@@ -113,7 +113,7 @@ test "she can dodge, and rout the goose while it's winded" {
   var trip = Walk.new(corridor("....", [cross], '.', geese: [2]), 5)
   trip.go("..nsee")
   expect trip.hearts == 5 and trip.geese.is_empty() and trip.renown == 1
-  expect trip.happened == [Story { deed: :routed, step: 6 }]
+  expect trip.account.stories == [Story { deed: :routed, step: 6 }]
 }
 
 test "a big goose takes fewer blows from the weapon that grew with it" {
@@ -130,7 +130,7 @@ test "a cudgel that she had for only the second goose isn't in her story" {
   expect trip.geese.size == 1 and trip.tools.is_empty()
   trip.go("eeeeeeeeee")
   expect trip.tools == [:goose]
-  expect trip.happened is [Story { deed: :routed, count: 2, lacked_tool: true, .. }]
+  expect trip.account.stories is [Story { deed: :routed, count: 2, lacked_tool: true, .. }]
 }
 
 test "if she strikes a goose and then runs, she says only that she had her cudgel in hand" {
@@ -140,8 +140,8 @@ test "if she strikes a goose and then runs, she says only that she had her cudge
   trip.go("eense")
   expect trip.notices == [:struck(1)]
   trip.go("nneeewee")
-  expect trip.happened is [Story { deed: :dodged, .. }]
-  expect words.account(trip.happened[0], pony_sized)
+  expect trip.account.stories is [Story { deed: :dodged, .. }]
+  expect words.account(trip.account.stories[0], pony_sized)
     == "She outran one cross pony-sized goose, with her cudgel in hand."
 }
 
@@ -162,7 +162,7 @@ test "a throw takes away a goose's marks at once, and is no blow and no story" {
   expect trip.lane.points().all(point => trip.threat_at(point) is none)
   expect trip.hearts == 5 and trip.turn == 3 and trip.position == lane.gate
   expect trip.tools.is_empty() and trip.lane.at(lane.gate.toward(:east)).item == :tool(:goose)
-  expect trip.geese[0].pluck == 2 and trip.renown == 0 and trip.happened.is_empty()
+  expect trip.geese[0].pluck == 2 and trip.renown == 0 and trip.account.stories.is_empty()
   expect trip.notices == [:threw(:goose)]
 }
 
@@ -198,7 +198,7 @@ test "so does another goose" {
   trip.geese.push(Goose.new(trip.geese[0].feature, lane.gate.toward(:north, 2)))
   trip.go("..t")
   expect trip.hearts == 4
-  expect trip.happened is [Story { deed: :pecked, lacked_tool: true, .. }]
+  expect trip.account.stories is [Story { deed: :pecked, lacked_tool: true, .. }]
 }
 
 test "with rock between her and the goose, a throw changes nothing and takes no turn" {

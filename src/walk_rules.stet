@@ -156,10 +156,10 @@ spec fn Walk.is_after_move(self, before: Walk, move: Move) -> Bool {
     and @tools == before.tools_after(move)
     and @geese == before.geese_after(move)
     and is_left_by(move, before.lane, @lane)
-    and @says_where(before.happened)
+    and @says_where(before.account.stories)
     and if before.has_story_of_all_passed() { @has_story_of_all_passed() }
     and if before.keeps_count() { @keeps_count() }
     and if before.lane.is_banded() {
-      @adds_only(before.happened, [:touch, :prize, :passing, :rout])
+      @adds_only(before.account.stories, [:touch, :prize, :passing, :rout])
     }
 }

@@ -77,7 +77,7 @@ fn pack(trip: Walk) -> Text {
 fn latest_story(trip: Walk) {
   proved require trip.has_fitting_stories()
 
-  if trip.happened.max_by(story => story.step) is some(latest) {
+  if trip.account.stories.max_by(story => story.step) is some(latest) {
     ui.text(words.account(latest, trip.lane.feature(latest.subject())))
   } else {
     ui.text("She is the @. The inn's door, >>, is to the east. Don't end a move on a red !.")

@@ -197,9 +197,9 @@ test "a turn is worth telling once if it has any new or better deeds, however ma
     green.nests[0].y += 1  // It starts beside her way, and not in it.
     var trip = Walk.new(green, 1000)
     while not trip.has_arrived() {
-      earlier = trip.happened.map(story => story.deed)
+      earlier = trip.account.stories.map(story => story.deed)
       trip.act(if rng.chance(0.8) { :go(:east) } else { :wait })
-      deeds = trip.happened.count(story => not earlier.has(story.deed))
+      deeds = trip.account.stories.count(story => not earlier.has(story.deed))
       expect of_walk(trip).text.count("telling.") == Int(deeds > 0)
       busy_turns += Int(deeds > 1)
       busy_turns_with_a_blow += Int(deeds > 1 and trip.notices.has(:hurt_by(:goose)))

@@ -139,7 +139,7 @@ test "at every turn, her account is what a witness saw" (seed: u32, has_homes: B
   var seen = Map<Feat, Scene>(), whim = Whim.hurry, furthest_column = 0
   while furthest_column < layout.inn_corner(trip.lane).x {
     if rng.chance(0.15) { whim = Whim.all[rng.below(Whim.all.size)] }
-    earlier = (seen.size, trip.happened)
+    earlier = (seen.size, trip.account.stories)
     way = next_move(trip, whim, furthest_column, edit rng)
     trip.act(if throws and rng.chance(0.3) { :throw } else { :go(way) })
     furthest_column = max(furthest_column, trip.position.x)
@@ -149,10 +149,10 @@ test "at every turn, her account is what a witness saw" (seed: u32, has_homes: B
       }
     }
 
-    if (seen.size, trip.happened) == earlier { continue }
+    if (seen.size, trip.account.stories) == earlier { continue }
 
     // The inn as it would be if the walk ended now, wide enough to keep each story on one line.
-    inn = screens.of_inn(tale, trip.happened, "", (160, 24))
+    inn = screens.of_inn(tale, trip.account.stories, "", (160, 24))
     offered = inn.text.lines().filter_map(line => line.cut(']').1.map(told => Text(told.trim())))
     expected = tale.features().filter_map(feature => true_account(seen, feature))
     expect offered.sorted() == expected.sorted()
@@ -201,7 +201,7 @@ test "she never says that she left unused what she has used" (seed: u32) {
     trip.act(:go(way))
     furthest_column = max(furthest_column, trip.position.x)
     if means_used(before, trip, way) is some(subject) { used.add(subject) }
-    for story in trip.happened.filter(story => used.has(story.subject())) {
+    for story in trip.account.stories.filter(story => used.has(story.subject())) {
       account = words.account(story, trip.lane.feature(story.subject()))
       for denial in denials { expect not account.contains(denial) }
     }
