@@ -1,10 +1,53 @@
-// Her own account, as it's read under the map, at the inn and in a chain.
+// Her own account, first as a walk keeps it, and then as it's read under the map, at the inn and in
+// a chain.
 import ./errands { bands_of, fetch, rout_goose, strolling, tell, walk_to, walk_to_inn }
 import ./game { Game }
 import ./legend
 import ./player { is_at_inn, is_over, play_until, trip_of }
+import ./samples { corridor }
 import ./screens { look }
 import ./view { App }
+import ./words
+
+test "a lake or a hill is listed before a penny that she finds halfway through it" {
+  (marks, deed) = each((".o~$~D", Deed.crossed), (".._$_D", Deed.delved))
+  near = Feature { subject: deed.subject, size: 1 }
+  var lane = corridor(marks, [near, Feature { subject: :penny }])
+  lane.bands = [Band { subject: deed.subject, west: 2, east: 5 }]
+  var trip = Walk.new(lane, 5)
+  trip.go("eeeee")
+  expect trip.account.stories == [Story { deed, step: 5 }, Story { deed: :pocketed, step: 3, near }]
+}
+
+test "passing a thing counts once, and a better story replaces it" {
+  var trip = Walk.new(corridor(".-.D", [Feature { subject: :puddle }], '.'), 5)
+  trip.go("nees")
+  expect trip.account.stories == [Story { deed: :skirted, step: 3 }]
+  trip.go("we")
+  expect trip.account.stories == [Story { deed: :crossed, step: 5 }] and trip.renown == 1
+}
+
+test "a cudgel that she had for only the second goose isn't in her story" {
+  pony_sized = Feature { subject: :goose, size: 1, number: 1 }
+  var trip = Walk.new(corridor("....c.......", [pony_sized], '.', geese: [2, 10]), 100)
+  trip.go("eeeeee")
+  expect trip.geese.size == 1 and trip.tools.is_empty()
+  trip.go("eeeeeeeeee")
+  expect trip.tools == [:goose]
+  expect trip.account.stories is [Story { deed: :routed, count: 2, lacked_tool: true, .. }]
+}
+
+test "if she strikes a goose and then runs, she says only that she had her cudgel in hand" {
+  pony_sized = Feature { subject: :goose, size: 1 }
+  var trip = Walk.new(corridor(".c........", [pony_sized], '.', geese: [3]), 5)
+  trip.lane.bands = [Band { subject: :goose, west: 2, east: 6 }]
+  trip.go("eense")
+  expect trip.notices == [:struck(1)]
+  trip.go("nneeewee")
+  expect trip.account.stories is [Story { deed: :dodged, .. }]
+  expect words.account(trip.account.stories[0], pony_sized)
+    == "She outran one cross pony-sized goose, with her cudgel in hand."
+}
 
 // The start of the first tale, after a stroll on which she picked up the penny and the apple.
 fn after_telling(subjects: [Subject; 3]) -> App {

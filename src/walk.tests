@@ -1,7 +1,6 @@
 import ./lane { Hazard }
 import ./samples { corridor }
 import ./things { Feature }
-import ./words
 
 // Each letter is a compass direction, t to throw, or a dot to wait.
 fn Walk.go(edit self, moves: Str) {
@@ -36,16 +35,6 @@ test "she needs the oar to cross the lake" {
   expect across.has_arrived() and across.account.stories == [Story { deed: :crossed, step: 4 }]
 }
 
-test "a lake or a hill is listed before a penny that she finds halfway through it" {
-  (marks, deed) = each((".o~$~D", Deed.crossed), (".._$_D", Deed.delved))
-  near = Feature { subject: deed.subject, size: 1 }
-  var lane = corridor(marks, [near, Feature { subject: :penny }])
-  lane.bands = [Band { subject: deed.subject, west: 2, east: 5 }]
-  var trip = Walk.new(lane, 5)
-  trip.go("eeeee")
-  expect trip.account.stories == [Story { deed, step: 5 }, Story { deed: :pocketed, step: 3, near }]
-}
-
 test "cutting a hedge takes a turn, and leaves a way through" {
   trip = walked(".%D", Feature { subject: :hedge }, "eee")
   expect trip.has_arrived() and trip.account.stories == [Story { deed: :cut, step: 1 }]
@@ -68,14 +57,6 @@ test "a housed penny adds its home's worth, and a housed apple a heart" {
   var trip = Walk.new(corridor(".$a.D", features), 5)
   trip.go("eew")
   expect (trip.renown, trip.hearts) == if home is none { (3, 7) } else { (3 + 15, 8) }
-}
-
-test "passing a thing counts once, and a better story replaces it" {
-  var trip = Walk.new(corridor(".-.D", [Feature { subject: :puddle }], '.'), 5)
-  trip.go("nees")
-  expect trip.account.stories == [Story { deed: :skirted, step: 3 }]
-  trip.go("we")
-  expect trip.account.stories == [Story { deed: :crossed, step: 5 }] and trip.renown == 1
 }
 
 test "a hazard is marked, and then strikes whoever is on it, until she falls" {
@@ -121,28 +102,6 @@ test "a big goose takes fewer blows from the weapon that grew with it" {
   var trip = Walk.new(corridor(marks, [Feature { ..cross, size: 2 }], '.', geese: [2]), 5)
   trip.go("ee")
   expect trip.notices == [:struck(blows_left)]
-}
-
-test "a cudgel that she had for only the second goose isn't in her story" {
-  pony_sized = Feature { subject: :goose, size: 1, number: 1 }
-  var trip = Walk.new(corridor("....c.......", [pony_sized], '.', geese: [2, 10]), 100)
-  trip.go("eeeeee")
-  expect trip.geese.size == 1 and trip.tools.is_empty()
-  trip.go("eeeeeeeeee")
-  expect trip.tools == [:goose]
-  expect trip.account.stories is [Story { deed: :routed, count: 2, lacked_tool: true, .. }]
-}
-
-test "if she strikes a goose and then runs, she says only that she had her cudgel in hand" {
-  pony_sized = Feature { subject: :goose, size: 1 }
-  var trip = Walk.new(corridor(".c........", [pony_sized], '.', geese: [3]), 5)
-  trip.lane.bands = [Band { subject: :goose, west: 2, east: 6 }]
-  trip.go("eense")
-  expect trip.notices == [:struck(1)]
-  trip.go("nneeewee")
-  expect trip.account.stories is [Story { deed: :dodged, .. }]
-  expect words.account(trip.account.stories[0], pony_sized)
-    == "She outran one cross pony-sized goose, with her cudgel in hand."
 }
 
 test "a housed goose adds its home's worth, even if it's routed elsewhere" {
