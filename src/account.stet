@@ -18,10 +18,10 @@ pub type Account {
 fn Account.add(edit self, story: Story) -> Bool {
   proved require story.count >= 1
 
-  at = @stories.find_where(told => told.subject() == story.subject()) else {
+  at = @stories.find_where(kept => kept.subject() == story.subject()) else {
     @met.push_unique(story.subject())
     @stories.push(story)
-    @stories.sort_by(told => @met.find(told.subject()) else panic("she has met it"))
+    @stories.sort_by(kept => @met.find(kept.subject()) else panic("she has met it"))
     return true
   }
 

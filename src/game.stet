@@ -5,7 +5,7 @@ import ./layout
 import ./route
 import ./tale { Tale }
 import ./tavern { Evening }
-import ./things { Story, Feature, Subject, round_count }
+import ./things { Feature, Story, Subject, round_count }
 import ./walk { Action, Walk }
 
 const starting_hearts = 5

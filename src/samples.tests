@@ -4,7 +4,7 @@ import ./lane { Band, Cell, Lane, Point }
 import ./layout
 import ./tale { Tale }
 import ./tavern { Evening }
-import ./things { Deed, Story, Feature, Subject }
+import ./things { Deed, Feature, Story, Subject }
 
 // Their positions are: 0 puddle, 1 goose, 2 hedge, 3 molehill, 4 penny, 5 apple.
 pub const facts: List<Story> = [

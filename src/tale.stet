@@ -3,7 +3,7 @@
 // A feature's size and home aren't stored. They're worked out from the chain, so nothing can be
 // exaggerated without a link that says who did it.
 import ./tavern { Evening, Listener }
-import ./things { Story, Feature, Subject, round_count }
+import ./things { Feature, Story, Subject, round_count }
 
 // On the evening of that round, she told the listener about a story of the walk just before it.
 // `is_answer` says that she told the landlady too.

@@ -1,6 +1,6 @@
 // An evening at the inn, at which she tells one thing to each of three listeners, and may then tell
 // the landlady where one of them happened.
-import ./things { Story, Feature, Subject }
+import ./things { Feature, Story, Subject }
 
 pub table Listener | title: Str     | habit: Str {
   hob              | "Big Hob"      | "size"

@@ -5,7 +5,7 @@ import ./game { Command }
 import ./styles
 import ./tale { Tale }
 import ./tavern { Evening, Listener }
-import ./things { Story, Feature, Subject, round_count }
+import ./things { Feature, Story, Subject, round_count }
 import ./words
 
 table portrait(listener: Listener) -> [Str; 3] {

@@ -4,7 +4,7 @@ part account, walk_rules, account_rules
 
 import ./goose { Goose }
 import ./lane { Band, Cell, Direction, Lane, Point, pocket }
-import ./things { Deed, Story, Feature, Subject, is_about }
+import ./things { Deed, Feature, Story, Subject, is_about }
 import ./throwing { Refusal }
 
 // The pluck that a goose loses to a blow from the weapon that grew with it. Any other blow takes

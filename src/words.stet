@@ -1,7 +1,7 @@
 // What things are called as they grow, and the sentences that tell of them.
 import ./tale { Link, Tale, Thread }
 import ./tavern { Evening, Listener }
-import ./things { Deed, Story, Feature, Subject, round_count }
+import ./things { Deed, Feature, Story, Subject, round_count }
 
 // Each of these tables has an entry for each level, from the truth upward.
 table singular_nouns(subject: Subject) -> [Str; 6] {
