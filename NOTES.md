@@ -118,8 +118,9 @@ This is the line under the map, the list at the inn, and what a listener "heard"
   So she makes it only if she can step ashore, and can get to the tool from wherever she does.
 - A throw takes a turn, in which she stays where she is, and hazards and other geese strike as
   usual. One that can't be made takes no turn, and the screen says why.
-- A reeling goose is drawn as a winded one is, and another hit starts its count afresh.
+- A reeling goose neither moves nor rears. It's drawn as a winded one is, and another hit starts its
+  count afresh.
 - A throw isn't a blow, gives no renown, and neither makes a story nor changes one that she has.
   So "kept her spoon dry" is about the moment when she passed the puddle.
-- To take up a tool that has dropped in a hedge, she cuts the hedge first. A tool that she takes up
-  goes to the end of her list.
+- To take up a tool that has dropped in a hedge, she cuts the hedge first.
+- A throw leaves her other tools in their order, and one that she takes up goes to the end.

@@ -36,6 +36,23 @@ test "what she tells comes back, and then she walks it" {
   expect press(edit app, "\r").text.contains(each("Tale 1 of 5", "-D", "~~"))
 }
 
+test "the example in README.md runs as it's shown" {
+  var app = App { game: Game.new(7) }
+  screen = press(edit app, "\r" + "l".repeat(33) + "123\r")
+  expect screen.text.lines()[..10].map(line => line.trim_prefix(" ")).join("\n") == """
+    The tale comes back (1 of 5)
+
+    She charted a lake, and sounded the depths with her oar.
+      Her oar, -D, lies on the near shore.
+
+    She shooed three cross geese with her twig.
+
+    She snipped at a thorny hedge with her scissors.
+
+    She trod on a molehill, and put her foot down the mole hole.
+    """
+}
+
 test "an enlarged hedge, goose or molehill comes back with advice under it" {
   (numbers, sentence, hint) = each(
     ("534", "She felled a thicket with her shears.", "Look for her shears, 8<, at the edge of it."),
