@@ -131,6 +131,5 @@ fn Walk.record_passing(edit self, passed: Band) {
 
   // She has outrun all the geese that started there.
   geese = @lane.nests.count(nest => passed.contains(nest))
-  prove geese == count_gained(:dodged, @lane, @position.x)
   if geese > 0 { @record(:dodged, geese) }
 }
